@@ -1,0 +1,18 @@
+# Notes
+
+## Open questions
+SPEC.md is a brief, so these were decided here. README.md has the rules in full.
+- **What do the surveys look like?** One text file for each date, with `x y z` in meters on each line. A fourth column is refused, since it may mean that the first three are something else.
+- **Which dates are compared?** Each one with the next, in the order that they're named.
+- **Is the stated error that of one survey, or of a difference?** Of a difference. A cell beyond it counts with its whole difference, and not just the excess.
+- **What is an isolated spike?** A height that's more than a limit above all of those around it, or below all of them. Two stray heights that agree with each other are kept.
+- **Do cells that meet only at a corner join?** Yes, or a narrow strip that runs diagonally would fall apart.
+- **What's the unit of a whole-number volume?** The cubic millimeter, in which nothing has to be rounded.
+
+## Rules that must always hold
+1. Ground that's missing from either survey is never reported as changed.
+2. A difference within the stated measuring error is ignored, and every larger one is in exactly one patch.
+3. A patch has the same cells and the same whole-number volume wherever the tile boundaries fall.
+4. An isolated spike never shows up as erosion or buildup.
+5. Memory grows with the ground that was measured, and not with the area that it's spread over.
+6. A line that can't be read stops the run. It's never skipped or guessed at.
