@@ -1,0 +1,20 @@
+// Every length in the program is a whole number of millimeters, so that sums are exact and don't
+// depend on the order of their terms.
+
+// A million kilometers is more than any map projection needs.
+pub const max_coordinate = 1_000_000_000_000
+
+// No land is higher than this, and it keeps a "no data" mark such as -9999 from passing as ground.
+pub const max_height = 9_000_000
+
+pub type Coordinate = Int where -max_coordinate <= it <= max_coordinate
+pub type Height = i32 where -max_height <= it <= max_height
+
+// A later height minus an earlier one.
+pub type Change = i32 where -2 * max_height <= it <= 2 * max_height
+
+// The length of a cell's edge.
+pub type CellSize = Int where 1 <= it <= max_coordinate
+
+// A difference in height that's still acceptable.
+pub type Tolerance = Int where it >= 0

@@ -1,0 +1,117 @@
+// Reads height points from text that has `x y z`, in meters, on each line.
+import ./units { Coordinate, Height, max_coordinate }
+
+const blanks = ascii_set(" \t\r")
+const digits = ascii_set("0123456789")
+const byte_order_mark = "\u{feff}"
+const max_exponent_digits = 3
+
+pub data Point { x: Coordinate, y: Coordinate, height: Height }
+
+pub table Problem | message: Str {
+  malformed       | "expected three numbers, x y z"
+  too_far         | "x and y must be within 1,000,000,000 m of 0"
+  too_high_or_low | "a height must be within 9,000 m of 0"
+}
+
+pub data BadLine { number: Int, problem: Problem }
+
+// Passes each point in `text` to `add`. The text is whole lines of a file, from `first_line` on.
+pub fn each_point(text: [u8], first_line: Int, add: fn(Point)) {
+  var at = 0, number = first_line
+  while at < text.size {
+    end = at + text[at..].find_or_end('\n')
+    point = read_line(text[at..end], number == 1) catch problem { fail BadLine { number, problem } }
+    if point is some(found) { add(found) }
+    at = end + 1
+    number += 1
+  }
+}
+
+// Returns none for a blank line, a comment, or a header, which is a first line with no digits.
+fn read_line(raw: [u8], is_first: Bool) -> Point? {
+  line =
+    (if is_first { raw.strip_prefix(byte_order_mark) else raw } else { raw }).trim_chars(blanks)
+  if line.is_empty() or line[0] == '#' { return none }
+  if is_first and line.find_in(digits) is none { return none }
+
+  var at = 0
+  x = read_number(line, edit at)
+  skip_separator(line, edit at)
+  y = read_number(line, edit at)
+  skip_separator(line, edit at)
+  z = read_number(line, edit at)
+  if at != line.size { fail Problem.malformed }
+
+  east = Coordinate.of(x) else fail Problem.too_far
+  north = Coordinate.of(y) else fail Problem.too_far
+  height = Height.of(z) else fail Problem.too_high_or_low
+  Point { x: east, y: north, height }
+}
+
+// A separator is a comma, some blanks, or a comma with blanks around it.
+fn skip_separator(line: [u8], edit at: Int) {
+  start = at
+  at = line.skip(at, blanks)
+  if skip_byte(line, edit at, ',') { at = line.skip(at, blanks) }
+  if at == start { fail Problem.malformed }
+}
+
+// Reads a number of meters, such as -1.25 or 2.5e-3, and returns the nearest millimeter. If that's
+// too large for a Coordinate, it may return another number that is.
+//
+// A half always rounds up, even below 0. So two heights that are within the measuring error of each
+// other still are after rounding, wherever the datum is.
+fn read_number(line: [u8], edit at: Int) -> Int {
+  sign = read_sign(line, edit at)
+  whole = read_digits(line, edit at)
+  fraction = if skip_byte(line, edit at, '.') { read_digits(line, edit at) } else { line[..0] }
+  if whole.is_empty() and fraction.is_empty() { fail Problem.malformed }
+
+  kept_digits = whole.size + read_exponent(line, edit at) + 3
+  var magnitude = 0
+  for i in 0..kept_digits {
+    magnitude = 10 * magnitude + digit_at(whole, fraction, i)
+    if magnitude > max_coordinate { return sign * magnitude }
+  }
+
+  next = digit_at(whole, fraction, kept_digits)
+  var has_more = false
+  for i in max(kept_digits + 1, 0)..whole.size + fraction.size {
+    if digit_at(whole, fraction, i) != 0 { has_more = true }
+  }
+
+  rounds_away = next > 5 or (next == 5 and (has_more or sign > 0))
+  sign * (magnitude + Int(rounds_away))
+}
+
+// Counts from a number's first digit, as if it had endless zeros on both sides.
+fn digit_at(whole: [u8], fraction: [u8], i: Int) -> Int {
+  Int(whole.get(i) else fraction.get(i - whole.size) else '0') - '0'
+}
+
+fn read_exponent(line: [u8], edit at: Int) -> Int {
+  if not (skip_byte(line, edit at, 'e') or skip_byte(line, edit at, 'E')) { return 0 }
+  sign = read_sign(line, edit at)
+  exponent = read_digits(line, edit at)
+  if exponent.size > max_exponent_digits { fail Problem.malformed }
+  sign * (exponent.parse_digits(10) else fail Problem.malformed)
+}
+
+fn read_sign(line: [u8], edit at: Int) -> Int {
+  if skip_byte(line, edit at, '-') { return -1 }
+  _ = skip_byte(line, edit at, '+')
+  1
+}
+
+fn read_digits(line: [u8], edit at: Int) -> [u8] {
+  start = at
+  at = line.skip(at, digits)
+  line[start..at]
+}
+
+fn skip_byte(line: [u8], edit at: Int, byte: u8) -> Bool {
+  is_there = line.get(at) == byte
+  if is_there { at += 1 }
+  is_there
+}

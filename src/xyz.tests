@@ -1,0 +1,72 @@
+fn points_in(text: [u8], first_line: Int = 1) -> List<Point> {
+  var points = List<Point>()
+  each_point(text, first_line, point => points.push(point))
+  points
+}
+
+fn x_of(number: Str) -> Int { points_in("{number} 0 0")[0].x }
+
+test "columns are split by blanks or commas" {
+  line = each("1.5 -2 0.25", "1.5,-2,0.25\n", " 1.5\t-2  +.25 \r\n", "1.500 , -2., 25e-2\n")
+  expect points_in(line) == [Point { x: 1500, y: -2000, height: 250 }]
+}
+
+test "a header, comments and blank lines hold no points" {
+  start = each("", "x,y,z\n", "\u{feff}", "\u{feff}동 북 높이\r\n", "# 2026-03-01\n\n \r\n")
+  expect points_in("{start}1 2 3\n# end") == [Point { x: 1000, y: 2000, height: 3000 }]
+}
+
+test "only a file's first line can be a header" {
+  expect points_in("1 2 3\nx y z\n") fails BadLine { number: 2, problem: :malformed }
+  expect points_in("x y z\n", 70) fails BadLine { number: 70, problem: :malformed }
+}
+
+test "a line that isn't three numbers is refused" {
+  line = each(
+    "1 2",
+    "1 2 3 4",
+    "1,,2,3",
+    "1,2,3,",
+    "1 2 nan",
+    "1 2 -",
+    "1 2 .",
+    "1-2-3",
+    "1.2.3 4",
+    "1 2 3m",
+    "1 2 3e",
+    "1 2 3e0001",
+    "1,5 2,5 3,5",
+    "1 2 --3",
+    "1 2 3\r4 5 6",
+  )
+
+  expect points_in("0 0 0\n{line}\n0 0 0\n") fails BadLine { number: 2, problem: :malformed }
+}
+
+test "numbers are checked against their ranges" {
+  expect points_in("1000000000 -1000000000 -9000\n")
+    == [Point { x: max_coordinate, y: -max_coordinate, height: -9_000_000 }]
+
+  far = each("1000000000.001", "-1000000000.0006", "99999999999999999999999", "1e999")
+  expect points_in("{far} 0 0\n") fails BadLine { number: 1, problem: :too_far }
+  expect points_in("0 {far} 0\n") fails BadLine { number: 1, problem: :too_far }
+  expect points_in("0 0 -9999\n") fails BadLine { number: 1, problem: :too_high_or_low }
+  expect points_in("0 0 9000.001\n") fails BadLine { number: 1, problem: :too_high_or_low }
+}
+
+test "a number is rounded to the nearest millimeter, and a half goes up" {
+  expect ["0.0005", "0.00049", "-0.0005", "-0.00050001"].map(x_of) == [1, 0, 0, -1]
+  expect ["2.999999999999999889e-01", "5e-05", "5E-4", "1e-999"].map(x_of) == [300, 0, 1, 0]
+  expect ["0e999", "4.1e+6", "00000000000000000000007"].map(x_of) == [0, 4_100_000_000, 7000]
+}
+
+test "a number means the same however it's written" (units: i32) {
+  places = each(0..8)
+  scale = 10.pow(places)
+  sign = if units < 0 { "-" } else { "" }
+  magnitude = Int(units).abs() % 1_000_000_000
+  exact = Int(units).sign() * magnitude
+  nearest = (2000 * exact + scale).floor_div(2 * scale)
+  expect x_of("{sign}{magnitude / scale}.{(magnitude % scale).zero_pad(places)}") == nearest
+  expect x_of("{exact}e-{places}") == nearest
+}
