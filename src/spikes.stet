@@ -1,0 +1,62 @@
+// The rule for spikes, and its use on the points that fall in one cell.
+import ./units { Height, Tolerance, max_height }
+
+// `lowest` and `highest` are those of the other heights around this one.
+pub fn is_spike(height: Height, lowest: Height, highest: Height, limit: Tolerance) -> Bool {
+  height - highest > limit or lowest - height > limit
+}
+
+// Sums up a cell's points in a fixed space. Only the highest or the lowest point can be a spike,
+// so it's enough to keep two from each end. Those next to the ends mean nothing until there are
+// two points.
+pub type Tally {
+  count: Int where it >= 1,
+  sum: Int,
+  lowest: Height,
+  second_lowest: Height,
+  second_highest: Height,
+  highest: Height,
+}
+
+// A cell's height, which is none if every point in it was a spike.
+pub data Reading { height: Height?, spikes: Int }
+
+pub fn Tally.new(height: Height) -> Tally {
+  Tally {
+    count: 1,
+    sum: height,
+    lowest: height,
+    second_lowest: max_height,
+    second_highest: -max_height,
+    highest: height,
+  }
+}
+
+pub fn Tally.add(edit self, height: Height) {
+  @count += 1
+  @sum += height
+  @second_lowest = min(@second_lowest, max(@lowest, height))
+  @second_highest = max(@second_highest, min(@highest, height))
+  @lowest = min(@lowest, height)
+  @highest = max(@highest, height)
+}
+
+// Averages the points that aren't spikes.
+pub fn Tally.reading(self, limit: Tolerance) -> Reading {
+  if @count == 1 { return Reading { height: @lowest, spikes: 0 } }
+
+  var count: Int = @count, sum = @sum
+  if is_spike(@lowest, @second_lowest, @highest, limit) {
+    count -= 1
+    sum -= @lowest
+  }
+
+  if is_spike(@highest, @lowest, @second_highest, limit) {
+    count -= 1
+    sum -= @highest
+  }
+
+  // A half rounds up, as it does when a number is read.
+  height = if count == 0 { none } else { Height((2 * sum + count).floor_div(2 * count)) }
+  Reading { height, spikes: @count - count }
+}

@@ -1,0 +1,49 @@
+fn reading_of(heights: [Height], limit: Tolerance) -> Reading {
+  var tally = Tally.new(heights[0])
+  for height in heights[1..] { tally.add(height) }
+  tally.reading(limit)
+}
+
+test "a bird or a stray echo doesn't move a cell's height" {
+  expect reading_of([100, 2100, 104], 300) == Reading { height: 102, spikes: 1 }
+  expect reading_of([-900, 100, 104, 2100], 300) == Reading { height: 102, spikes: 2 }
+}
+
+test "a point at exactly the limit is kept" {
+  expect reading_of([0, 0, 300], 300) == Reading { height: 100, spikes: 0 }
+  expect reading_of([0, 0, 301], 300) == Reading { height: 0, spikes: 1 }
+}
+
+test "two points that disagree leave the cell unmeasured" {
+  expect reading_of([100, 2100], 300) == Reading { height: none, spikes: 2 }
+}
+
+test "a half rounds up on both sides of the datum" {
+  expect reading_of([1, 2], 9).height == 2 and reading_of([-1, -2], 9).height == -1
+}
+
+test "the highest and lowest possible heights are ordinary" {
+  height: Height = each(-max_height, max_height)
+  expect reading_of([height], 0) == Reading { height, spikes: 0 }
+  expect reading_of([height, -height, height], 0) == Reading { height, spikes: 1 }
+}
+
+test "a tally agrees with a look at every point" (first: i8, rest: List<i8>, limit: u8) {
+  var heights: List<Height> = [first]
+  for height in rest { heights.push(height) }
+
+  var kept = List<Int>()
+  for i, height in heights {
+    others = heights[..i] + heights[i + 1..]
+    is_above_all = others.all(other => height > other + limit)
+    is_below_all = others.all(other => height < other - limit)
+    if others.is_empty() or not (is_above_all or is_below_all) { kept.push(height) }
+  }
+
+  reading = reading_of(heights, limit)
+  expect reading.spikes == heights.size - kept.size
+  expect (reading.height is none) == kept.is_empty()
+  if reading.height is some(mean) {
+    expect -kept.size < 2 * (mean * kept.size - kept.sum()) <= kept.size
+  }
+}
