@@ -1,0 +1,51 @@
+// Decides which cells changed between two surveys.
+import ./survey { Survey }
+import ./units { Change, Height, Tolerance }
+
+// `by_slot` follows the later survey's tiling, and has 0 where there's no change to report.
+// `shared_cells` counts the cells that both surveys measured.
+pub data Changes { by_slot: List<Change>, shared_cells: Int }
+
+// Returns 0 if there's no change to report.
+pub fn change_between(before: Height?, after: Height?, error: Tolerance) -> Change {
+  earlier = before else return 0
+  later = after else return 0
+  if (later - earlier).abs() > error { later - earlier } else { 0 }
+}
+
+// Takes one lookup for each tile, since both surveys lay a tile's cells out in the same order.
+pub fn find(earlier: Survey, later: Survey, error: Tolerance) -> Changes {
+  require earlier.tiling.slots_per_tile() == later.tiling.slots_per_tile()
+
+  size = later.tiling.slots_per_tile()
+  var by_slot = List<Change>.filled(later.heights.size, 0), shared_cells = 0
+  for start in 0..later.heights.size by size {
+    earlier_start = earlier.tiling.find(later.tiling.cell_at(start)) else continue
+    shared_cells += compare_tile(
+      earlier.heights[earlier_start..earlier_start + size],
+      later.heights[start..start + size],
+      error,
+      edit by_slot[start..start + size],
+    )
+  }
+
+  Changes { by_slot, shared_cells }
+}
+
+// Fills in `changes`, and returns the number of cells that were measured both times.
+fn compare_tile(
+  before: [Height?],
+  after: [Height?],
+  error: Tolerance,
+  edit changes: [Change],
+) -> Int {
+  require before.size == changes.size, after.size == changes.size
+
+  var shared_cells = 0
+  for i in 0..changes.size {
+    changes[i] = change_between(before[i], after[i], error)
+    if before[i] is not none and after[i] is not none { shared_cells += 1 }
+  }
+
+  shared_cells
+}
