@@ -1,0 +1,37 @@
+import ./sketch { sketched, tile_sizes }
+
+// Compares a drawing with level ground at 5 cm, and gives each patch's kind, cells and depth.
+fn patches_of(rows: [Str], error: Tolerance = 0) -> List<(Kind, Int, Int)> {
+  size = each(tile_sizes)
+  level = rows.map(row => "5".repeat(row.size))
+  comparison = compare(sketched(level.map(row => row[..]), size), sketched(rows, size), error)
+  comparison.patches.map(patch => (patch.kind, patch.cells.size, patch.total_depth))
+}
+
+test "a patch that winds in and out of tiles is one patch" {
+  expect patches_of(["4444444", "5555554", "4444454", "4555554", "4444444"])
+    == [(:erosion, 23, 230)]
+}
+
+test "cells that meet at a corner join" {
+  expect patches_of(["6556", "5665", "5665", "6556"]) == [(:buildup, 8, 80)]
+}
+
+test "erosion and buildup never join or cancel" {
+  expect patches_of(["3388"]) == [(:buildup, 2, 60), (:erosion, 2, 40)]
+  expect patches_of(["46", "64"]) == [(:erosion, 2, 20), (:buildup, 2, 20)]
+}
+
+test "unmeasured or unchanged ground divides patches" {
+  expect patches_of(["9.867"], 10) == [(:buildup, 1, 40), (:buildup, 1, 30), (:buildup, 1, 20)]
+}
+
+test "patches of equal volume are listed from the south, and then from the west" {
+  expect patches_of(["55554", "55555", "65455"])
+    == [(:erosion, 1, 10), (:buildup, 1, 10), (:erosion, 1, 10)]
+}
+
+test "a volume may be too large for 64 bits" {
+  patch = Patch { kind: :buildup, cells: [], total_depth: 18_000_000 }
+  expect patch.volume(1_000_000_000).text() == "18000000000000000000000000"
+}
