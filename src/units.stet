@@ -18,3 +18,6 @@ pub type CellSize = Int where 1 <= it <= max_coordinate
 
 // A difference in height that's still acceptable.
 pub type Tolerance = Int where it >= 0
+
+// A length as people write it. Its `units` are millimeters.
+pub type Meters = Decimal(3)
