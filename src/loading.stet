@@ -1,0 +1,45 @@
+// Reads a survey file a piece at a time. Pieces are parsed on all cores, and added in order.
+import cores
+import io
+import streams
+import system
+import ./survey { Builder, Sample, Settings, Survey }
+import ./units { CellSize }
+import ./xyz
+
+const piece_bytes = 256 * 1024
+
+type Source { file: io.Reader, lines: streams.LineReader }
+
+// Whole lines of the file.
+type Piece { text: List<u8>, first_line: Int }
+
+// If several lines are bad, it fails with the first.
+pub fn load(path: Path, settings: Settings) -> Survey {
+  lines = streams.LineReader.new_batching(system.no_limit, piece_bytes)
+  (builder, _) = cores.fold_stream(
+    Source { file: io.reader(path), lines },
+    Source.next,
+    :in_order,
+    Builder.new(settings.tile_size),
+    piece => samples_in(piece, settings.cell_size),
+    (edit builder, take samples) => builder.add_all(samples),
+  )
+
+  builder.finish(settings.spike_limit)
+}
+
+fn Source.next(edit self) -> Piece? {
+  first_line = @lines.number + 1
+  has_more = @lines.next(() => @file.next()) catch streams.LineTooLong(_) {
+    panic("lines have no limit")
+  }
+
+  if has_more { Piece { text: @lines.take_line_with_ending(), first_line } } else { none }
+}
+
+fn samples_in(piece: Piece, cell_size: CellSize) -> List<Sample> {
+  var samples = List<Sample>()
+  xyz.each_point(piece.text, piece.first_line, point => samples.push(Sample.of(point, cell_size)))
+  samples
+}
