@@ -6,7 +6,7 @@ import io
 import printf
 import system
 import ./loading
-import ./patches
+import ./patches { Comparison }
 import ./report
 import ./survey { Settings, Survey }
 import ./tiling { TileSize }
@@ -23,6 +23,7 @@ data Options {
   error: Margin,        // ignore height differences up to this measuring error
   cell: Edge = 0.5,     // the length of a cell's edge
   spike: Margin = 0.3,  // reject a height that's more than this above or below all around it
+  map: cli.File?,       // write every changed cell to this CSV file
   tile: TileSize = 16,  // cells along a tile's edge, which only affects speed and memory
 } where surveys.size >= 2, "name at least two surveys"
 
@@ -31,11 +32,12 @@ Options is cli.Cli {
   error as "--error METERS",
   cell as "--cell METERS",
   spike as "--spike METERS",
+  map as "--map FILE",
   tile as "--tile CELLS"
 }
 
 // The ways that a run can fail. Each one holds the message for the user.
-type Failure = bad_survey(Text) | read_failed(Text) | write_failed(Text)
+type Failure = bad_survey(Text) | read_failed(Text) | map_is_a_survey(Text) | write_failed(Text)
 
 fn load(file: cli.File, settings: Settings) -> Survey {
   loading.load(file.path(), settings) catch e {
@@ -47,8 +49,9 @@ fn load(file: cli.File, settings: Settings) -> Survey {
   }
 }
 
-// Returns the report. At most two surveys are in memory at a time.
-fn compare_all(options: Options) -> Text {
+// Returns the report, and passes each comparison to `handle` with the number of its earlier survey.
+// At most two surveys are in memory at a time.
+fn compare_all<E>(options: Options, handle: fn(Int, Comparison) fails E) -> Text {
   settings = Settings {
     cell_size: options.cell.units,
     tile_size: options.tile,
@@ -63,6 +66,7 @@ fn compare_all(options: Options) -> Text {
     if previous is some(earlier) {
       comparison = patches.compare(earlier, current, options.error.units)
       comparisons.add(report.describe_comparison(i, comparison, settings.cell_size))
+      handle(i, comparison)
     }
 
     previous = current
@@ -71,9 +75,35 @@ fn compare_all(options: Options) -> Text {
   surveys + comparisons
 }
 
+// Returns the report. If the run fails, a file that was already at `map` is left as it was.
+fn compare_and_save(options: Options, map: Path) -> Text {
+  for file in options.surveys {
+    is_same = io.is_same_file(file.path(), map) catch e { fail Failure.read_failed(e.unquoted()) }
+    if is_same {
+      fail Failure.map_is_a_survey("--map would overwrite {file.text()}")
+    }
+  }
+
+  var text = ""
+  io.save_or_print(map, add => {
+    add(report.map_heading)
+    text = compare_all(options, (from, comparison) => {
+      report.each_map_row(from, comparison, options.cell.units, row => add(row))
+    })
+  }) catch io.Error(e) {
+    fail Failure.write_failed(e.unquoted())
+  }
+
+  text
+}
+
 // Nothing is printed until every survey has been read, so a report is never partial.
 fn run(options: Options) {
-  text = compare_all(options)
+  text = match options.map {
+    some(map) => compare_and_save(options, map.path())
+    none => compare_all(options, (_, _) => {})
+  }
+
   io.with_stdout(add => add(text)) catch e {
     fail Failure.write_failed("the output is incomplete: {e.text()}")
   }
@@ -89,7 +119,7 @@ fn main() -> u8 {
   run(options) catch failure {
     return match failure {
       :bad_survey(message) => report_error(1, message)
-      :read_failed(message) => report_error(2, message)
+      :read_failed(message) | :map_is_a_survey(message) => report_error(2, message)
       :write_failed(message) => report_error(3, message)
     }
   }

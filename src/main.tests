@@ -1,5 +1,7 @@
 // These tests run the real main on a simulated machine.
-import server/scenarios { CommandResult, run_command, start_command, write_file }
+import server/scenarios {
+  CommandResult, check_all_or_nothing, read_file, run_command, start_command, write_file,
+}
 
 const march = "x y z\n0 0 1.00\n0.5 0 1.00\n1 0 1.00\n1.5 0 1.00\n2 0 1.00\n"
 const june = "0,0,0.90\n0.5,0,0.92\n1,0,1.03\n1.5,0,1.10\n2.5,0,1.20\n"
@@ -57,6 +59,56 @@ test "lines are numbered across the pieces of a long file" with scenarios {
     write_file("long", "{comments}1 2\n{comments}3\n")
     expect run_command("--error 0 march long")
       == refusal(1, "long:601: expected three numbers, x y z")
+  })
+}
+
+test "the map lists every changed cell" with scenarios {
+  expected = """
+    from,to,patch,west,south,change_mm
+    1,2,1,0.000,0.000,-100
+    1,2,1,0.500,0.000,-80
+    1,2,2,1.500,0.000,100
+    2,3,1,0.000,0.000,100
+    2,3,1,0.500,0.000,80
+    2,3,2,1.500,0.000,-100
+
+    """
+
+  with_tool(() => {
+    expect run_command("--error 0.03 --map map.csv march june march")
+      == run_command("--error 0.03 march june march")
+    expect read_file("map.csv") == expected
+  })
+}
+
+test "the map never replaces a survey" with scenarios {
+  with_tool(() => {
+    expect run_command("--error 0 --map ./june march june")
+      == refusal(2, "--map would overwrite june")
+    expect read_file("june") == june
+  })
+}
+
+test "a bad survey leaves an earlier map alone" with scenarios {
+  with_tool(() => {
+    write_file("map.csv", "earlier")
+    write_file("bad", "1\n")
+    expect run_command("--error 0 --map map.csv march june bad").exit_code == 1
+    expect read_file("map.csv") == "earlier"
+  })
+}
+
+test "a map that can't be written fails the run" with scenarios {
+  with_tool(() => {
+    expect run_command("--error 0 --map nowhere/map.csv march june")
+      == refusal(3, "nowhere/map.csv: no such file or folder")
+  })
+}
+
+test "whatever fails, the map is the old one or the new one" with scenarios {
+  with_tool(() => {
+    write_file("map.csv", "earlier")
+    check_all_or_nothing("--error 0 --map map.csv march june")
   })
 }
 

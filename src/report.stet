@@ -10,6 +10,8 @@ const headings: List<Text> = [
   "patch", "kind", "cells", "volume_mm3", "volume_m3", "depth_m", "west", "south", "east", "north",
 ]
 
+pub const map_heading = "from,to,patch,west,south,change_mm\n"
+
 // Surveys are numbered from 1.
 pub fn describe_survey(number: Int, name: Str, counts: Counts) -> Text {
   points = counts.points.with_noun("point")
@@ -34,6 +36,25 @@ pub fn describe_comparison(from: Int, comparison: Comparison, cell_size: CellSiz
   alignments[1] = :left
   text.add(unicode.format_table(rows, alignments))
   text
+}
+
+// Passes `add` a line of CSV for each changed cell. Patches are numbered as in the description.
+pub fn each_map_row<E>(
+  from: Int,
+  comparison: Comparison,
+  cell_size: CellSize,
+  add: fn(Str) fails E,
+) {
+  var row = ""
+  for i, patch in comparison.patches {
+    for changed in patch.cells {
+      west = Meters.units(changed.cell.x * cell_size)
+      south = Meters.units(changed.cell.y * cell_size)
+      row.clear()
+      row.add("{from},{from + 1},{i + 1},{west},{south},{changed.change}\n")
+      add(row)
+    }
+  }
 }
 
 fn describe_total(kind: Kind, all: [Patch], cell_size: CellSize) -> Text {
