@@ -1,7 +1,10 @@
 // These tests run the real main on a simulated machine.
+import random
 import server/scenarios {
   CommandResult, check_all_or_nothing, read_file, run_command, start_command, write_file,
 }
+import ./model { PlainPatch, Rules, plain_patches }
+import ./sketch { tile_sizes }
 
 const march = "x y z\n0 0 1.00\n0.5 0 1.00\n1 0 1.00\n1.5 0 1.00\n2 0 1.00\n"
 const june = "0,0,0.90\n0.5,0,0.92\n1,0,1.03\n1.5,0,1.10\n2.5,0,1.20\n"
@@ -138,5 +141,78 @@ test "a reader that goes away ends the tool with 141" with scenarios {
     process = start_command("--error 0 march june")
     process.close_output()
     expect process.wait_for_exit(1m) == 141
+  })
+}
+
+// Scatters points over ten by ten cells, thinly or thickly, with a spike now and then.
+fn scatter(edit rng: random.Rng, west: Int, south: Int, cell: Int) -> List<(Int, Int, Int)> {
+  List.filled_by(20 + rng.below(300), _ => {
+    height = if rng.below(12) == 0 { rng.below(401) - 200 } else { rng.below(41) - 20 }
+    (west + rng.below(10 * cell), south + rng.below(10 * cell), height)
+  })
+}
+
+fn meters_text(millimeters: Int) -> Text { (F64(millimeters) / 1000.0).to_fixed(3) }
+
+fn survey_text(points: [(Int, Int, Int)]) -> Text {
+  points.map(((x, y, z)) => "{meters_text(x)} {meters_text(y)} {meters_text(z)}\n").join("")
+}
+
+fn expected_map(plain: [PlainPatch]) -> Text {
+  var text = "from,to,patch,west,south,change_mm\n"
+  for i, patch in plain {
+    for (south, west, change) in patch.cells {
+      text.add("1,2,{i + 1},{meters_text(west)},{meters_text(south)},{change}\n")
+    }
+  }
+
+  text
+}
+
+// The table's rows, without the rounded volume.
+fn expected_rows(plain: [PlainPatch], cell: Int) -> List<Text> {
+  List.filled_by(plain.size, i => {
+    cells = plain[i].cells
+    kind = if cells[0].2 < 0 { "erosion" } else { "buildup" }
+    depths = cells.map(c => c.2.abs()).sorted()
+    xs = cells.map(c => c.1).sorted()
+    ys = cells.map(c => c.0).sorted()
+    last = cells.size - 1
+    lengths = [depths[last], xs[0], ys[0], xs[last] + cell, ys[last] + cell].map(meters_text)
+    "{i + 1} {kind} {cells.size} {plain[i].volume} {lengths.join(" ")}"
+  })
+}
+
+fn table_rows(stdout: Str) -> List<Text> {
+  rows = stdout.lines()
+    .map(line => line.words().list())
+    .filter(words => { words.first() is some(word) and word.to_int() is not none })
+
+  rows.map(words => (words[..4] + words[5..]).join(" "))
+}
+
+// The corner moves the ground against the tile boundaries, and across the origin.
+test "it matches a model with no tiles, wherever the boundaries fall" (
+  seed: u64,
+  west: i32,
+  south: i32,
+) with scenarios {
+  var rng = random.new(seed)
+  rules = Rules { cell: 1 + rng.below(700), spike: 10 + rng.below(60), error: rng.below(20) }
+  earlier = scatter(edit rng, Int(west) - 5 * rules.cell, Int(south) - 5 * rules.cell, rules.cell)
+  later = scatter(edit rng, Int(west) - 4 * rules.cell, Int(south) - 6 * rules.cell, rules.cell)
+  plain = plain_patches(earlier, later, rules)
+  options = "--cell {meters_text(rules.cell)} --spike {meters_text(rules.spike)}"
+    + " --error {meters_text(rules.error)} --map map.csv"
+
+  with_tool(() => {
+    write_file("earlier", survey_text(earlier))
+    write_file("later", survey_text(later))
+    for size in tile_sizes {
+      outcome = run_command("{options} --tile {size} earlier later")
+      expect outcome.exit_code == 0
+      expect table_rows(outcome.stdout) == expected_rows(plain, rules.cell)
+      expect read_file("map.csv") == expected_map(plain)
+    }
   })
 }

@@ -70,3 +70,15 @@ test "a number means the same however it's written" (units: i32) {
   expect x_of("{sign}{magnitude / scale}.{(magnitude % scale).zero_pad(places)}") == nearest
   expect x_of("{exact}e-{places}") == nearest
 }
+
+test "a damaged file is read or refused, and never panics" (position: u8, new_byte: u8?) {
+  var text = copy "x y z\n# note\n-1.5, 2.25 ,3e-2\r\n285000.1234 4100000 .5\n".bytes
+  index = Int(position) % text.size
+  if new_byte is some(byte) { text[index] = byte } else { text.truncate(index) }
+  points = points_in(text) catch bad {
+    expect 1 <= bad.number <= 5
+    return
+  }
+
+  expect points.size <= 2
+}

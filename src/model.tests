@@ -1,0 +1,83 @@
+// A slow and plain version of the whole program, with no tiles. It follows README.md, and calls
+// none of the real code. Lengths are in millimeters.
+
+type Position = (Int, Int)
+
+pub data Rules { cell: Int, spike: Int, error: Int }
+
+// Each cell is its south edge, its west edge and its change.
+pub data PlainPatch { volume: Int, cells: List<(Int, Int, Int)> }
+
+fn stands_out(height: Int, others: [Int], limit: Int) -> Bool {
+  if others.is_empty() { return false }
+  others.all(other => height > other + limit) or others.all(other => height < other - limit)
+}
+
+fn touch(a: Position, b: Position, cell: Int) -> Bool {
+  a != b and (a.0 - b.0).abs() <= cell and (a.1 - b.1).abs() <= cell
+}
+
+fn ground(points: [(Int, Int, Int)], rules: Rules) -> Map<Position, Int> {
+  var gathered = Map<Position, List<Int>>()
+  for (x, y, z) in points {
+    gathered.get_or_insert((y - y.floor_mod(rules.cell), x - x.floor_mod(rules.cell)), []).push(z)
+  }
+
+  var means = Map<Position, Int>()
+  for position, heights in gathered {
+    var kept = List<Int>()
+    for i, height in heights {
+      if not stands_out(height, heights[..i] + heights[i + 1..], rules.spike) { kept.push(height) }
+    }
+
+    if kept.is_empty() { continue }
+    rounds_up = 2 * kept.sum().floor_mod(kept.size) >= kept.size
+    means[position] = kept.sum().floor_div(kept.size) + Int(rounds_up)
+  }
+
+  var result = Map<Position, Int>()
+  for position, height in means {
+    var around = List<Int>()
+    for other, other_height in means {
+      if touch(position, other, rules.cell) { around.push(other_height) }
+    }
+
+    if not stands_out(height, around, rules.spike) { result[position] = height }
+  }
+
+  result
+}
+
+pub fn plain_patches(
+  earlier: [(Int, Int, Int)],
+  later: [(Int, Int, Int)],
+  rules: Rules,
+) -> List<PlainPatch> {
+  before = ground(earlier, rules)
+  var groups = List<List<(Int, Int, Int)>>()
+  for (south, west), height in ground(later, rules) {
+    change = height - (before.get((south, west)) else continue)
+    if change.abs() <= rules.error { continue }
+
+    // The cell merges all the groups that it touches, if they changed in the same direction.
+    var merged: List<(Int, Int, Int)> = [(south, west, change)]
+    var apart = List<List<(Int, Int, Int)>>()
+    for group in groups {
+      joins = group.any(((y, x, other)) => {
+        touch((south, west), (y, x), rules.cell) and other.sign() == change.sign()
+      })
+
+      if joins { merged.extend(group) } else { apart.push(group) }
+    }
+
+    apart.push(merged)
+    groups = apart
+  }
+
+  groups
+    .map(group => PlainPatch {
+      volume: group.sum(cell => cell.2.abs() * rules.cell * rules.cell),
+      cells: group.sorted(),
+    })
+    .sorted_by(patch => (-patch.volume, patch.cells[0]))
+}
