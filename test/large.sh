@@ -1,0 +1,43 @@
+#!/bin/sh
+# Runs the built program, $PROGRAM, on three surveys of 3 million points each, whose changes are
+# known. A dense grid over their area would need hundreds of billions of cells.
+set -eu
+
+# Prints ten winding strips that lie 50 km apart, each 40 cells wide and 2,500 rows long, with three
+# points in a cell. In every 100 rows, the first 30 sink 5 cm from one date to the next, and 20
+# others rise 8 cm. The noise stays within 2 cm, and some points are birds.
+survey() {
+  awk -v date="$1" 'BEGIN {
+    for (strip = 0; strip < 10; strip++) for (row = 0; row < 2500; row++) {
+      west = 100000 + 50000 * strip + int(60 * sin(row / 50)) / 2
+      y = 3800000 + 50000 * strip + row / 2 + 0.25
+      part = row % 100
+      z = part < 30 ? -0.05 * date : part >= 50 && part < 70 ? 0.08 * date : 0.01 * (date % 3)
+      for (cell = 0; cell < 40; cell++) for (point = 0; point < 3; point++) {
+        bird = point == date && (row * 40 + cell) % 1000 == 0 ? 2 : 0
+        printf "%.3f %.3f %.3f\n", west + cell / 2 + point / 10, y, z + bird
+      }
+    }
+  }'
+}
+
+for date in 0 1 2; do survey $date > date$date & done
+wait
+
+"$PROGRAM" --error 0.02 --map map date0 date1 date2 > out
+
+expect_lines() {
+  found=$(grep -cF -- "$2" out || true)
+  [ "$found" = "$1" ] || { echo "expected '$2' $1 times, but got:"; head -n 12 out; exit 1; }
+}
+
+expect_lines 3 '3,000,000 points read, 1,000 points and 0 cells rejected as spikes, 1,000,000 cells'
+expect_lines 2 '1,000,000 cells measured both times'
+expect_lines 2 'erosion: 250 patches, 300,000 cells, 3750000000000 mm3 (3750.000 m3)'
+expect_lines 2 'buildup: 250 patches, 200,000 cells, 4000000000000 mm3 (4000.000 m3)'
+
+for size in 1 64; do
+  "$PROGRAM" --error 0.02 --tile $size --map other_map date0 date1 date2 > other_out
+  cmp out other_out
+  cmp map other_map
+done
