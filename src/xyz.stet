@@ -1,4 +1,5 @@
 // Reads height points from text that has `x y z`, in meters, on each line.
+import ./plain_line
 import ./units { Coordinate, Height, max_coordinate }
 
 const blanks = ascii_set(" \t\r")
@@ -20,10 +21,19 @@ pub data BadLine { number: Int, problem: Problem }
 pub fn each_point(text: [u8], first_line: Int, add: fn(Point)) {
   var at = 0, number = first_line
   while at < text.size {
-    end = at + text[at..].find_or_end('\n')
-    point = read_line(text[at..end], number == 1) catch problem { fail BadLine { number, problem } }
-    if point is some(found) { add(found) }
-    at = end + 1
+    if plain_line.read(text[at..]) is some(line) {
+      add(checked_point(line.x, line.y, line.z) catch problem { fail BadLine { number, problem } })
+      at += line.size
+    } else {
+      end = at + text[at..].find_or_end('\n')
+      point = read_line(text[at..end], number == 1) catch problem {
+        fail BadLine { number, problem }
+      }
+
+      if point is some(found) { add(found) }
+      at = end + 1
+    }
+
     number += 1
   }
 }
@@ -42,7 +52,10 @@ fn read_line(raw: [u8], is_first: Bool) -> Point? {
   skip_separator(line, edit at)
   z = read_number(line, edit at)
   if at != line.size { fail Problem.malformed }
+  checked_point(x, y, z)
+}
 
+fn checked_point(x: Int, y: Int, z: Int) -> Point {
   east = Coordinate.of(x) else fail Problem.too_far
   north = Coordinate.of(y) else fail Problem.too_far
   height = Height.of(z) else fail Problem.too_high_or_low

@@ -82,3 +82,57 @@ test "a damaged file is read or refused, and never panics" (position: u8, new_by
 
   expect points.size <= 2
 }
+
+// The fast reader leaves the last few lines of a text to the general one.
+const padding = "#".repeat(64)
+
+fn expect_readers_agree(line: [u8]) {
+  fast = plain_line.read(concat([line, "\n", padding])) else return
+  expect fast.size == line.size + 1
+  point = read_line(line, false) catch problem {
+    expect problem == :too_high_or_low and fast.z.abs() > 9_000_000
+    return
+  }
+
+  expect point == Point { x: fast.x, y: fast.y, height: Height(fast.z) }
+}
+
+test "the fast reader takes ordinary lines" {
+  expect plain_line.read("-12.5,300\t0.125\r\n{padding}")
+    == plain_line.PlainLine { x: -12_500, y: 300_000, z: 125, size: 17 }
+
+  longest = "-99999999.99999999"
+  expect plain_line.read("{longest} {longest} {longest}\r\n{padding}")?.size == 58
+}
+
+test "a bad line has the same number and problem after fast ones" {
+  expect points_in("1 2 3\n1 2 3\n1 2 -9999\n{padding}") fails BadLine {
+    number: 3,
+    problem: :too_high_or_low,
+  }
+}
+
+test "the fast reader rounds as the general one does, at every length" {
+  sign = each("", "-")
+  for whole_size in 0..=10 {
+    for fraction_size in 0..=10 {
+      for pattern in ["9876543210", "0005000000", "0005000100", "9994999999", "9999999999"] {
+        number = "{sign}{pattern[..whole_size]}.{pattern[..fraction_size]}"
+        expect_readers_agree("{number} {number} 1")
+        expect_readers_agree("{sign}{pattern[..whole_size]},1,{number}")
+      }
+    }
+  }
+}
+
+test "the fast reader agrees with the general one if any one byte is changed" {
+  original = "-285000.1235 41000001,-0.0005\r"
+  for at in 0..original.size {
+    for byte in 0..256 {
+      if byte == '\n' { continue }  // That would make two lines.
+      var line = copy original.bytes
+      line[at] = u8(byte)
+      expect_readers_agree(line)
+    }
+  }
+}
