@@ -24,7 +24,7 @@ data Options {
   cell: Edge = 0.5,     // the length of a cell's edge
   spike: Margin = 0.3,  // reject a height that's more than this above or below all around it
   map: cli.File?,       // write every changed cell to this CSV file
-  tile: TileSize = 16,  // cells along a tile's edge, which only affects speed and memory
+  tile: TileSize = 8,   // cells along a tile's edge, which only affects speed and memory
 } where surveys.size >= 2, "name at least two surveys"
 
 Options is cli.Cli {
