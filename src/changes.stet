@@ -8,14 +8,33 @@ pub data Changes { by_slot: List<Change>, shared_cells: Int }
 
 // Returns 0 if there's no change to report.
 pub fn change_between(before: Height?, after: Height?, error: Tolerance) -> Change {
+  // Missing ground never changes.
+  claim if before is none or after is none { result == 0 }
+
+  // Noise is ignored, and anything more is reported in full.
+  claim if before is some(was) and after is some(now) {
+    if was - error <= now <= was + error { result == 0 } else { was + result == now }
+  }
+
   earlier = before else return 0
   later = after else return 0
   if (later - earlier).abs() > error { later - earlier } else { 0 }
 }
 
+// Swapping the dates turns erosion into the same amount of buildup, so neither is favored.
+pub proof fn neither_direction_is_favored(a: Height?, b: Height?, error: Tolerance) {
+  claim change_between(a, b, error) == -change_between(b, a, error)
+}
+
 // Takes one lookup for each tile, since both surveys lay a tile's cells out in the same order.
 pub fn find(earlier: Survey, later: Survey, error: Tolerance) -> Changes {
   require earlier.tiling.slots_per_tile() == later.tiling.slots_per_tile()
+
+  // Nothing is reported where the later survey has no height.
+  claim result.by_slot.size == later.heights.size
+  claim every slot in 0..later.heights.size {
+    if later.heights[slot] is none { result.by_slot[slot] == 0 }
+  }
 
   size = later.tiling.slots_per_tile()
   var by_slot = List<Change>.filled(later.heights.size, 0), shared_cells = 0
@@ -40,6 +59,7 @@ fn compare_tile(
   edit changes: [Change],
 ) -> Int {
   require before.size == changes.size, after.size == changes.size
+  claim every i in 0..changes.size { changes[i] == change_between(before[i], after[i], error) }
 
   var shared_cells = 0
   for i in 0..changes.size {

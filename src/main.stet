@@ -25,6 +25,7 @@ data Options {
   spike: Margin = 0.3,  // reject a height that's more than this above or below all around it
   map: cli.File?,       // write every changed cell to this CSV file
   tile: TileSize = 8,   // cells along a tile's edge, which only affects speed and memory
+  stats: Bool,          // also say how many tiles each survey took, and how they were found
 } where surveys.size >= 2, "name at least two surveys"
 
 Options is cli.Cli {
@@ -63,6 +64,7 @@ fn compare_all<E>(options: Options, handle: fn(Int, Comparison) fails E) -> Text
     current = load(file, settings)
     name = printf.replace_control_chars(file.text())
     surveys.add(report.describe_survey(i + 1, name, current.counts))
+    if options.stats { surveys.add(report.describe_tiles(current.tiling)) }
     if previous is some(earlier) {
       comparison = patches.compare(earlier, current, options.error.units)
       comparisons.add(report.describe_comparison(i, comparison, settings.cell_size))

@@ -41,6 +41,14 @@ test "each survey is compared with the next" with scenarios {
   })
 }
 
+test "--stats says how the tiles were found" with scenarios {
+  with_tool(() => {
+    write_file("back", "0 0 1\n0.5 0 1\n1 0 1\n0 0 1\n0 0 1\n0 0 1\n")
+    expect run_command("--error 0 --tile 2 --stats back june").stdout.lines()[1]
+      == "  2 tiles: 3 points in the last tile used, 1 by a link, 2 by a lookup"
+  })
+}
+
 test "an empty survey shares no ground" with scenarios {
   with_tool(() => {
     write_file("empty", "")

@@ -14,6 +14,9 @@ pub data PlainLine { x: Int, y: Int, z: Int, size: Int }
 
 // Reads the line at the start of `text`.
 pub inline fn read(text: [u8]) -> PlainLine? {
+  claim never panics
+  claim if result is some(line) { 0 < line.size <= text.size and text[line.size - 1] == '\n' }
+
   if text.size < reach { return none }
 
   (x, x_end) = try read_number(text, 0)

@@ -2,6 +2,7 @@
 import unicode
 import ./patches { Comparison, Kind, Patch }
 import ./survey { Counts }
+import ./tiling { Tiling }
 import ./units { CellSize, Meters }
 
 const cubic_mm_per_liter = 1_000_000
@@ -18,6 +19,14 @@ pub fn describe_survey(number: Int, name: Str, counts: Counts) -> Text {
   cells = counts.cells.with_noun("cell")
   spikes = "{counts.spike_points.with_noun("point")} and {counts.spike_cells.with_noun("cell")}"
   "Survey {number}, {name}: {points} read, {spikes} rejected as spikes, {cells} kept\n"
+}
+
+pub fn describe_tiles(tiling: Tiling) -> Text {
+  tiles = tiling.tile_count().with_noun("tile")
+  same_tile = tiling.visits.same_tile.with_noun("point")
+  by_link = tiling.visits.by_link.with_commas()
+  by_directory = tiling.visits.by_directory.with_commas()
+  "  {tiles}: {same_tile} in the last tile used, {by_link} by a link, {by_directory} by a lookup\n"
 }
 
 // Describes the change from survey `from` to the next one.

@@ -6,6 +6,18 @@ pub fn is_spike(height: Height, lowest: Height, highest: Height, limit: Toleranc
   height - highest > limit or lowest - height > limit
 }
 
+// A height that another one backs up is never thrown away.
+pub proof fn agreement_is_never_a_spike(
+  height: Height,
+  other: Height,
+  lowest: Height,
+  highest: Height,
+  limit: Tolerance,
+) {
+  require lowest <= other <= highest, other - limit <= height <= other + limit
+  claim not is_spike(height, lowest, highest, limit)
+}
+
 // Sums up a cell's points in a fixed space. Only the highest or the lowest point can be a spike,
 // so it's enough to keep two from each end. Those next to the ends mean nothing until there are
 // two points.

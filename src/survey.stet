@@ -12,6 +12,10 @@ pub data Sample { cell: Cell, height: Height }
 
 // A cell includes its south and west edges.
 pub fn Sample.of(point: Point, cell_size: CellSize) -> Sample {
+  claim result.cell.x * cell_size <= point.x < (result.cell.x + 1) * cell_size
+  claim result.cell.y * cell_size <= point.y < (result.cell.y + 1) * cell_size
+  claim result.height == point.height
+
   cell = Cell { x: point.x.floor_div(cell_size), y: point.y.floor_div(cell_size) }
   Sample { cell, height: point.height }
 }

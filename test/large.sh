@@ -41,3 +41,8 @@ for size in 1 64; do
   cmp out other_out
   cmp map other_map
 done
+
+# Tiles hold less than twice the measured cells, and a point only needs a lookup if it's the first
+# in its tile, or jumps back across the strip to begin one of the 25,000 rows.
+"$PROGRAM" --error 0.02 --stats date0 date1 | sed -n 2p | tr -d , > stats
+awk '{ ok = $1 * 64 < 2000000 && $(NF - 3) <= $1 + 25000 } END { exit !ok }' stats || { cat stats; exit 1; }
