@@ -5,8 +5,9 @@ SPEC.md is a brief, so these were decided here. README.md has the rules in full.
 - **What do the surveys look like?** One text file for each date, with `x y z` in meters on each line. A fourth column is refused, since it may mean that the first three are something else.
 - **Which dates are compared?** Each one with the next, in the order that they're named.
 - **Is the stated error that of one survey, or of a difference?** Of a difference. A cell beyond it counts with its whole difference, and not just the excess.
-- **What is an isolated spike?** A height that's more than a limit above all of those around it, or below all of them. Two stray heights that agree with each other are kept.
+- **What is an isolated spike?** A height that's more than a limit above all of those around it, or below all of them. Two stray heights that agree with each other are kept, and so is one with nothing measured around it, since a sparse survey has only those. Either can show up as a small patch.
 - **Do cells that meet only at a corner join?** Yes, or a narrow strip that runs diagonally would fall apart.
+- **How is missing ground marked?** By leaving the point out. A height beyond 9,000 m, such as -9999, is refused so that it can't pass as ground.
 - **What's the unit of a whole-number volume?** The cubic millimeter, in which nothing has to be rounded.
 
 ## Rules that must always hold
@@ -16,3 +17,9 @@ SPEC.md is a brief, so these were decided here. README.md has the rules in full.
 4. An isolated spike never shows up as erosion or buildup.
 5. Memory grows with the ground that was measured, and not with the area that it's spread over.
 6. A line that can't be read stops the run. It's never skipped or guessed at.
+
+## Other rules
+- Patches of equal volume are listed by their first cell, from the south and then from the west. The map lists a patch's cells in the same order.
+- An empty survey isn't an error. It shares no ground with any other.
+- `--map` is refused if it names one of the surveys.
+- Lengths on the command line have at most three decimal places, and are never rounded.
