@@ -40,6 +40,12 @@ fn Source.next(edit self) -> Piece? {
 
 fn samples_in(piece: Piece, cell_size: CellSize) -> List<Sample> {
   var samples = List<Sample>()
-  xyz.each_point(piece.text, piece.first_line, point => samples.push(Sample.of(point, cell_size)))
+  var reader = xyz.Reader.new(piece.first_line == 1)
+  reader.read(piece.text, batch => {
+    for i in 0..batch.size { samples.push(Sample.of(batch.get(i), cell_size)) }
+  }) catch bad {
+    fail xyz.BadLine { ..bad, number: piece.first_line - 1 + bad.number }
+  }
+
   samples
 }

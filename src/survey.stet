@@ -1,8 +1,8 @@
 // Turns one date's points into a height for each cell that was measured.
+import ./batch { Point }
 import ./spikes { Tally, is_spike }
 import ./tiling { Cell, Slot, TileSize, Tiling, directions }
 import ./units { CellSize, Height, Tolerance, max_height }
-import ./xyz { Point }
 
 // The surveys that are compared have to share these.
 pub data Settings { cell_size: CellSize, tile_size: TileSize, spike_limit: Tolerance }

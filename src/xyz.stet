@@ -1,13 +1,13 @@
 // Reads height points from text that has `x y z`, in meters, on each line.
+import ./batch { Batch, Point, capacity }
 import ./plain_line
+import ./shapes { Shapes, Starts }
 import ./units { Coordinate, Height, max_coordinate }
 
 const blanks = ascii_set(" \t\r")
 const digits = ascii_set("0123456789")
 const byte_order_mark = "\u{feff}"
 const max_exponent_digits = 3
-
-pub data Point { x: Coordinate, y: Coordinate, height: Height }
 
 pub table Problem | message: Str {
   malformed       | "expected three numbers, x y z"
@@ -17,25 +17,68 @@ pub table Problem | message: Str {
 
 pub data BadLine { number: Int, problem: Problem }
 
-// Passes each point in `text` to `add`. The text is whole lines of a file, from `first_line` on.
-pub fn each_point(text: [u8], first_line: Int, add: fn(Point)) {
-  var at = 0, number = first_line
-  while at < text.size {
-    if plain_line.read(text[at..]) is some(line) {
-      add(checked_point(line.x, line.y, line.z) catch problem { fail BadLine { number, problem } })
-      at += line.size
-    } else {
-      end = at + text[at..].find_or_end('\n')
-      point = read_line(text[at..end], number == 1) catch problem {
-        fail BadLine { number, problem }
-      }
+// Each line goes to the fastest of three readers that will take it: `shapes`, `plain_line`, and
+// the general one below, which alone defines the format.
+pub type Reader {
+  shapes: Shapes = Shapes.new(),
+  batch: Batch = Batch {},
+  starts: Starts = [0; capacity + 4],
+  missed: List<Int> = [],
+  starts_file: Bool,
+  pub readonly lines: Int = 0,  // How many have been read.
+}
 
-      if point is some(found) { add(found) }
-      at = end + 1
+// Lines are numbered from the first that this reader gets, even if that doesn't start a file.
+pub fn Reader.new(starts_file: Bool) -> Reader { Reader { starts_file } }
+
+// Passes the points in `text` to `add`, in order. The text is the file's next whole lines.
+pub fn Reader.read(edit self, text: [u8], add: fn(Batch)) {
+  var at: Size = 0
+  while at < text.size {
+    var count = shapes.find_lines(text, at, edit @starts)
+    @batch.size = count
+    @missed.clear()
+    @shapes.read(text, @starts, edit @batch, edit @missed)
+    if count == 0 {
+      // The last line has no ending.
+      (count, @batch.size, @starts[1]) = (1, 1, text.size)
+      @missed.push(0)
     }
 
-    number += 1
+    if not @missed.is_empty() { @read_missed(text) }
+    if @batch.size > 0 { add(@batch) }
+    @lines += count
+    at = @starts[count]
   }
+}
+
+// Fills in the batch's missed lines, and closes it up over those that hold no point.
+fn Reader.read_missed(edit self, text: [u8]) {
+  var empty = List<Int>()
+  for i in @missed {
+    number = @lines + i + 1
+    is_first = @starts_file and number == 1
+    (start, end) = (@starts[i], @starts[i + 1])
+    found = read_next_line(text[start..], is_first) catch problem {
+      fail BadLine { number, problem }
+    }
+
+    if found is some(point) {
+      @batch.set(i, point)
+
+      // The first line may have a byte order mark, and the last may have no ending.
+      if not is_first and end < text.size { @shapes.note_miss(text[start..end]) }
+    } else {
+      empty.push(i)
+    }
+  }
+
+  @batch.remove_all(empty)
+}
+
+inline fn read_next_line(text: [u8], is_first: Bool) -> Point? {
+  if plain_line.read(text) is some(line) { return checked_point(line.x, line.y, line.z) }
+  read_line(text[..text.find_or_end('\n')], is_first)
 }
 
 // Returns none for a blank line, a comment, or a header, which is a first line with no digits.

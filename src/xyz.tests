@@ -1,6 +1,11 @@
-fn points_in(text: [u8], first_line: Int = 1) -> List<Point> {
-  var points = List<Point>()
-  each_point(text, first_line, point => points.push(point))
+import random
+
+fn points_in(text: [u8], starts_file: Bool = true) -> List<Point> {
+  var points = List<Point>(), reader = Reader.new(starts_file)
+  reader.read(text, found => {
+    for i in 0..found.size { points.push(found.get(i)) }
+  })
+
   points
 }
 
@@ -18,7 +23,7 @@ test "a header, comments and blank lines hold no points" {
 
 test "only a file's first line can be a header" {
   expect points_in("1 2 3\nx y z\n") fails BadLine { number: 2, problem: :malformed }
-  expect points_in("x y z\n", 70) fails BadLine { number: 70, problem: :malformed }
+  expect points_in("x y z\n", starts_file: false) fails BadLine { number: 1, problem: :malformed }
 }
 
 test "a line that isn't three numbers is refused" {
@@ -135,4 +140,71 @@ test "the fast reader agrees with the general one if any one byte is changed" {
       expect_readers_agree(line)
     }
   }
+}
+
+// Reads a file with the general reader alone.
+fn plain_points_in(text: [u8]) -> List<Point> {
+  var points = List<Point>()
+  for i, line in text.split('\n').list() {
+    found = read_line(line, i == 0) catch problem { fail BadLine { number: i + 1, problem } }
+    if found is some(point) { points.push(point) }
+  }
+
+  points
+}
+
+fn expect_same_as_plain(text: [u8]) {
+  expected = plain_points_in(text) catch plain_bad {
+    _ = points_in(text) catch bad {
+      expect bad == plain_bad
+      return
+    }
+
+    panic("a bad line was accepted")
+  }
+
+  expect points_in(text) == expected
+}
+
+test "a line of a known shape is read the same if any one byte is changed" {
+  original = each("270012.345 3930456.789 -1.234\n", "-123456789.12,+.5 , 8999.999 \t\r\n")
+  at = each(0..original.size)
+  for byte in 0..256 {
+    var line = copy original.bytes
+    line[at] = u8(byte)
+
+    // The blank lines fill up the batch that the shape is learned from.
+    expect_same_as_plain(concat([original, "\n".repeat(capacity), line, padding]))
+  }
+}
+
+// Returns a number with a `d` for each digit.
+fn any_pattern(edit rng: random.Rng, max_whole: Int) -> Text {
+  sign = ["", "", "-", "+"][rng.below(4)]
+  fraction = ["", ".", ".d", ".dd", ".ddd", ".ddd", ".dddd", "e-d"][rng.below(8)]
+  "{sign}{"d".repeat(1 + rng.below(max_whole))}{fraction}"
+}
+
+test "a long file with lines of a few shapes is read as the general reader would" (seed: u64) {
+  var rng = random.new(seed)
+  patterns = List.filled_by(1 + rng.below(5), _ => {
+    if rng.below(8) == 0 { return "{["", "# d d d"][rng.below(2)]}\n" }
+    numbers = [any_pattern(edit rng, 9), any_pattern(edit rng, 9), any_pattern(edit rng, 3)]
+    numbers.join([" ", ",", "\t", ", "][rng.below(4)]) + ["\n", "\r\n"][rng.below(2)]
+  })
+
+  var text = List<u8>()
+  for _ in 0..rng.below(4 * capacity) {
+    for byte in patterns[rng.below(patterns.size)].bytes {
+      text.push(if byte == 'd' { u8('0' + rng.below(10)) } else { byte })
+    }
+  }
+
+  expect_same_as_plain(text)
+  expect_same_as_plain(text[..rng.below(text.size + 1)])
+}
+
+test "a byte order mark isn't learned as part of a shape" {
+  line = "\u{feff}1 2 3\n"
+  expect points_in("{line}{"\n".repeat(capacity)}{line}{padding}") fails BadLine { .. }
 }
