@@ -1,6 +1,6 @@
 // Decides which cells changed between two surveys.
 import ./survey { Survey }
-import ./units { Change, Height, Tolerance }
+import ./units { Change, Height, Level, Tolerance, height_of, unmeasured }
 
 // `by_slot` follows the later survey's tiling, and has 0 where there's no change to report.
 // `shared_cells` counts the cells that both surveys measured.
@@ -31,18 +31,18 @@ pub fn find(earlier: Survey, later: Survey, error: Tolerance) -> Changes {
   require earlier.tiling.slots_per_tile() == later.tiling.slots_per_tile()
 
   // Nothing is reported where the later survey has no height.
-  claim result.by_slot.size == later.heights.size
-  claim every slot in 0..later.heights.size {
-    if later.heights[slot] is none { result.by_slot[slot] == 0 }
+  claim result.by_slot.size == later.levels.size
+  claim every slot in 0..later.levels.size {
+    if later.levels[slot] == unmeasured { result.by_slot[slot] == 0 }
   }
 
   size = later.tiling.slots_per_tile()
-  var by_slot = List<Change>.filled(later.heights.size, 0), shared_cells = 0
-  for start in 0..later.heights.size by size {
+  var by_slot = List<Change>.filled(later.levels.size, 0), shared_cells = 0
+  for start in 0..later.levels.size by size {
     earlier_start = earlier.tiling.find(later.tiling.cell_at(start)) else continue
     shared_cells += compare_tile(
-      earlier.heights[earlier_start..earlier_start + size],
-      later.heights[start..start + size],
+      earlier.levels[earlier_start..earlier_start + size],
+      later.levels[start..start + size],
       error,
       edit by_slot[start..start + size],
     )
@@ -52,19 +52,16 @@ pub fn find(earlier: Survey, later: Survey, error: Tolerance) -> Changes {
 }
 
 // Fills in `changes`, and returns the number of cells that were measured both times.
-fn compare_tile(
-  before: [Height?],
-  after: [Height?],
-  error: Tolerance,
-  edit changes: [Change],
-) -> Int {
+fn compare_tile(before: [Level], after: [Level], error: Tolerance, edit changes: [Change]) -> Int {
   require before.size == changes.size, after.size == changes.size
-  claim every i in 0..changes.size { changes[i] == change_between(before[i], after[i], error) }
+  claim every i in 0..changes.size {
+    changes[i] == change_between(height_of(before[i]), height_of(after[i]), error)
+  }
 
   var shared_cells = 0
   for i in 0..changes.size {
-    changes[i] = change_between(before[i], after[i], error)
-    if before[i] is not none and after[i] is not none { shared_cells += 1 }
+    changes[i] = change_between(height_of(before[i]), height_of(after[i]), error)
+    if before[i] > unmeasured and after[i] > unmeasured { shared_cells += 1 }
   }
 
   shared_cells

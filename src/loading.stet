@@ -21,12 +21,12 @@ pub fn load(path: Path, settings: Settings) -> Survey {
     Source { file: io.reader(path), lines },
     Source.next,
     :in_order,
-    Builder.new(settings.tile_size),
+    Builder.new(settings),
     piece => samples_in(piece, settings.cell_size),
     (edit builder, take samples) => builder.add_all(samples),
   )
 
-  builder.finish(settings.spike_limit)
+  builder.finish()
 }
 
 fn Source.next(edit self) -> Piece? {

@@ -21,7 +21,7 @@ pub proof fn agreement_is_never_a_spike(
 // Sums up a cell's points in a fixed space. Only the highest or the lowest point can be a spike,
 // so it's enough to keep two from each end. Those next to the ends mean nothing until there are
 // two points.
-pub type Tally {
+pub data Tally {
   count: Int where it >= 1,
   sum: Int,
   lowest: Height,
@@ -44,13 +44,13 @@ pub fn Tally.new(height: Height) -> Tally {
   }
 }
 
-pub fn Tally.add(edit self, height: Height) {
-  @count += 1
-  @sum += height
-  @second_lowest = min(@second_lowest, max(@lowest, height))
-  @second_highest = max(@second_highest, min(@highest, height))
-  @lowest = min(@lowest, height)
-  @highest = max(@highest, height)
+pub inline fn Tally.merge(edit self, other: Tally) {
+  @count += other.count
+  @sum += other.sum
+  @second_lowest = min(min(@second_lowest, other.second_lowest), max(@lowest, other.lowest))
+  @second_highest = max(max(@second_highest, other.second_highest), min(@highest, other.highest))
+  @lowest = min(@lowest, other.lowest)
+  @highest = max(@highest, other.highest)
 }
 
 // Averages the points that aren't spikes.
@@ -68,7 +68,8 @@ pub fn Tally.reading(self, limit: Tolerance) -> Reading {
     sum -= @highest
   }
 
-  // A half rounds up, as it does when a number is read.
-  height = if count == 0 { none } else { Height((2 * sum + count).floor_div(2 * count)) }
-  Reading { height, spikes: @count - count }
+  Reading { height: if count == 0 { none } else { mean(sum, count) }, spikes: @count - count }
 }
+
+// A half rounds up, as it does when a number is read.
+pub fn mean(sum: Int, count: Int) -> Height { Height((2 * sum + count).floor_div(2 * count)) }

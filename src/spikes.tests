@@ -1,6 +1,6 @@
 fn reading_of(heights: [Height], limit: Tolerance) -> Reading {
   var tally = Tally.new(heights[0])
-  for height in heights[1..] { tally.add(height) }
+  for height in heights[1..] { tally.merge(Tally.new(height)) }
   tally.reading(limit)
 }
 

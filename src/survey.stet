@@ -1,8 +1,14 @@
 // Turns one date's points into a height for each cell that was measured.
-import ./batch { Point }
+import masks
+import parallel
+import ./batch { Point, lanes }
+import ./cells { Cells }
 import ./spikes { Tally, is_spike }
 import ./tiling { Cell, Slot, TileSize, Tiling, directions }
-import ./units { CellSize, Height, Tolerance, max_height }
+import ./units { CellSize, Height, Level, Tolerance, height_of, max_height, unmeasured }
+
+// How many slots a core looks through for spikes at a time.
+const slots_per_job = 1 << 16
 
 // The surveys that are compared have to share these.
 pub data Settings { cell_size: CellSize, tile_size: TileSize, spike_limit: Tolerance }
@@ -25,70 +31,100 @@ pub data Counts { points: Int = 0, cells: Int = 0, spike_points: Int = 0, spike_
 
 pub type Survey {
   pub readonly tiling: Tiling,
-  pub readonly heights: List<Height?>,  // One for each slot.
+  pub readonly levels: List<Level>,  // One for each slot.
   pub readonly counts: Counts,
 }
 
-// A tally is much larger than a height, and a narrow strip leaves most of a tile empty. So a slot
-// only has an index, and tallies are made for the cells that get a point.
-pub type Builder { tiling: Tiling, tally_of_slot: List<u32>, tallies: List<Tally>, points: Int }
+pub type Builder { settings: Settings, tiling: Tiling, cells: Cells, points: Int = 0 }
 
-const no_tally = u32.max_value()
-
-pub fn Builder.new(tile_size: TileSize) -> Builder {
-  Builder { tiling: Tiling.new(tile_size), tally_of_slot: [], tallies: [], points: 0 }
+pub fn Builder.new(settings: Settings) -> Builder {
+  Builder {
+    settings,
+    tiling: Tiling.new(settings.tile_size),
+    cells: Cells.new(settings.spike_limit),
+  }
 }
 
 pub fn Builder.add_all(edit self, samples: [Sample]) {
   for sample in samples {
     slot = @tiling.place(sample.cell)
-    if slot >= @tally_of_slot.size { @tally_of_slot.grow_to(@tiling.slot_count(), no_tally) }
-
-    index = @tally_of_slot[slot]
-    if index == no_tally {
-      if @tallies.size == no_tally { panic("a survey can't have 2^32 measured cells") }
-      @tally_of_slot[slot] = u32(@tallies.size)
-      @tallies.push(Tally.new(sample.height))
-    } else {
-      @tallies[index].add(sample.height)
-    }
+    @cells.grow_to(@tiling.slot_count())
+    @cells.add(slot, Tally.new(sample.height))
   }
 
   @points += samples.size
 }
 
 // Rejects spikes, first among each cell's points and then among neighboring cells.
-pub fn Builder.finish(take self, spike_limit: Tolerance) -> Survey {
-  var counts = Counts { points: @points }
-  var heights = List<Height?>.filled(@tally_of_slot.size, none)
-  for slot, index in @tally_of_slot {
-    if index == no_tally { continue }
-    reading = @tallies[index].reading(spike_limit)
-    heights[slot] = reading.height
-    counts.spike_points += reading.spikes
-    if reading.height is not none { counts.cells += 1 }
-  }
+pub fn Builder.finish(take self) -> Survey {
+  Builder { settings, tiling, cells, points } = take self
+  (finished, spike_points) = cells.finish()
 
   // Every cell is judged before any is removed. Otherwise the answer would depend on the order of
   // the slots, and so on where the tile boundaries fall.
-  var rejected = List<Slot>()
-  for slot in 0..heights.size {
-    if is_spike_cell(@tiling, heights, slot, spike_limit) { rejected.push(slot) }
+  verdicts = parallel.filled_by(finished.size.ceil_div(slots_per_job), job => {
+    start = job * slots_per_job
+    judge(tiling, finished, start, min(start + slots_per_job, finished.size), settings.spike_limit)
+  })
+
+  var levels = finished, counts = Counts { points, spike_points }
+  for verdict in verdicts {
+    for slot in verdict.spikes { levels[slot] = unmeasured }
+    counts.cells += verdict.measured - verdict.spikes.size
+    counts.spike_cells += verdict.spikes.size
   }
 
-  for slot in rejected { heights[slot] = none }
-  counts.cells -= rejected.size
-  counts.spike_cells = rejected.size
-  Survey { tiling: take @tiling, heights, counts }
+  Survey { tiling, levels, counts }
+}
+
+data Verdict { measured: Int = 0, spikes: List<Slot> = [] }
+
+// Nearly every cell is backed up by the one east or west of it, which is quick to see for 16 slots
+// at once. Only the others get the whole rule.
+simd fn judge(
+  tiling: Tiling,
+  levels: [Level],
+  start: Slot,
+  end: Slot,
+  limit: Tolerance,
+) -> Verdict {
+  near = i32(min(limit, 2 * max_height))
+  is_followed_in_row = masks.bitmask_x16(k => (k + 1) % min(tiling.tile_size(), lanes) != 0)
+  var verdict = Verdict {}, at = start
+  while at + lanes <= end {
+    var row = [Level(0); lanes], next = [Level(0); lanes]
+    for k in 0..lanes { row[k] = levels[at + k] }
+    for k in 0..lanes { next[k] = row[(k + 1) % lanes] }
+    is_measured = masks.bitmask_x16(k => row[k] > unmeasured)
+    is_close = masks.bitmask_x16(k => (row[k] - next[k]).abs() <= near)
+    agrees = is_close & is_followed_in_row & is_measured & (is_measured >> 1)
+    verdict.measured += is_measured.count_ones()
+
+    var doubtful = u64(is_measured & ~(agrees | (agrees <<% 1)))
+    while doubtful != 0 {
+      slot = at + masks.first_set_bit(doubtful)
+      if is_spike_cell(tiling, levels, slot, limit) { verdict.spikes.push(slot) }
+      doubtful = masks.clear_first_set_bit(doubtful)
+    }
+
+    at += lanes
+  }
+
+  for slot in at..end {
+    verdict.measured += Int(levels[slot] > unmeasured)
+    if is_spike_cell(tiling, levels, slot, limit) { verdict.spikes.push(slot) }
+  }
+
+  verdict
 }
 
 // A cell with no measured neighbor has nothing to stand out from, and isn't a spike.
-fn is_spike_cell(tiling: Tiling, heights: [Height?], slot: Slot, limit: Tolerance) -> Bool {
-  height = heights[slot] else return false
+fn is_spike_cell(tiling: Tiling, levels: [Level], slot: Slot, limit: Tolerance) -> Bool {
+  height = height_of(levels[slot]) else return false
   var lowest: Height = max_height, highest: Height = -max_height, has_neighbor = false
   for (east, north) in directions {
     beside = tiling.neighbor(slot, east, north) else continue
-    other = heights[beside] else continue
+    other = height_of(levels[beside]) else continue
     lowest = min(lowest, other)
     highest = max(highest, other)
     has_neighbor = true

@@ -1,6 +1,8 @@
 import ./sketch { sketched, tile_sizes }
 
-fn Survey.height_at(self, x: Int, y: Int) -> Height? { @heights[try @tiling.find(Cell { x, y })] }
+fn Survey.height_at(self, x: Int, y: Int) -> Height? {
+  height_of(@levels[try @tiling.find(Cell { x, y })])
+}
 
 fn spike_cells(rows: [Str]) -> Int { sketched(rows, each(tile_sizes), 3).counts.spike_cells }
 
@@ -11,14 +13,15 @@ test "a cell includes its south and west edges, on both sides of the origin" {
 }
 
 test "a cell's points are gathered across visits" {
-  var builder = Builder.new(each(tile_sizes))
+  var builder =
+    Builder.new(Settings { cell_size: 1, tile_size: each(tile_sizes), spike_limit: 300 })
   heights: [Height; 3] = [10, 900, 14]
   for height in heights {
     builder.add_all([Sample { cell: Cell { x: 0, y: 0 }, height }])
     builder.add_all([Sample { cell: Cell { x: 1000, y: 0 }, height: 5 }])
   }
 
-  survey = builder.finish(300)
+  survey = builder.finish()
   expect survey.counts == Counts { points: 6, cells: 2, spike_points: 1 }
   expect survey.height_at(0, 0) == 12 and survey.height_at(1000, 0) == 5
   expect survey.height_at(1, 0) is none

@@ -54,6 +54,8 @@ pub fn Tiling.new(size: TileSize) -> Tiling {
 
 pub fn Tiling.tile_count(self) -> Size { @tiles.size }
 
+pub fn Tiling.tile_size(self) -> TileSize { 1 << @shift }
+
 pub fn Tiling.slots_per_tile(self) -> Size { 1 << (2 * @shift) }
 
 pub fn Tiling.slot_count(self) -> Size { @tiles.size * @slots_per_tile() }

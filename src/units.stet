@@ -21,3 +21,15 @@ pub type Tolerance = Int where it >= 0
 
 // A length as people write it. Its `units` are millimeters.
 pub type Meters = Decimal(3)
+
+// A cell's height or a mark in its place, in a form that vector code can work on.
+pub type Level = i32 where set_aside <= it <= max_height
+
+pub const unmeasured = -max_height - 1
+
+// While a survey is being built, this marks a cell whose tally is kept elsewhere.
+pub const set_aside = -max_height - 2
+
+pub fn height_of(level: Level) -> Height? {
+  if level > unmeasured { level } else { none }
+}

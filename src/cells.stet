@@ -1,0 +1,88 @@
+// Keeps the tallies of a survey's cells while it's being read, in eight bytes for an ordinary cell.
+//
+// A cell is *ordinary* if it has few points, and they're so close that none is a spike. It's stored
+// as its finished height, and a *detail* that brings its tally back if more points arrive.
+import ./spikes { Tally }
+import ./tiling { Slot }
+import ./units { Height, Level, Tolerance, set_aside, unmeasured }
+
+// From its low bits up, a detail has the count, what the height's rounding left of the sum, and how
+// far the lowest and highest points are from the height.
+const max_count = 63
+const max_spread = 1023
+const remainder_shift = 6
+const remainder_bias = 32
+const below_shift = 12
+const above_shift = 22
+
+data Unusual { slot: Slot, tally: Tally }
+
+// If a slot's level is `set_aside`, its detail is an index into `unusual`.
+pub type Cells {
+  spike_limit: Tolerance,
+  levels: List<Level> = [],
+  details: List<u32> = [],
+  unusual: List<Unusual> = [],
+}
+
+pub fn Cells.new(spike_limit: Tolerance) -> Cells { Cells { spike_limit } }
+
+// The new cells are unmeasured.
+pub fn Cells.grow_to(edit self, size: Size) {
+  @levels.grow_to(size, unmeasured)
+  @details.grow_to(size, 0)
+}
+
+pub inline fn Cells.add(edit self, slot: Slot, more: Tally) {
+  match @levels[slot] {
+    units.unmeasured => @store(slot, more)
+    units.set_aside => @unusual[@details[slot]].tally.merge(more)
+    else => {
+      var tally = @unpack(slot)
+      tally.merge(more)
+      @store(slot, tally)
+    }
+  }
+}
+
+inline fn Cells.store(edit self, slot: Slot, tally: Tally) {
+  if tally.count > max_count or tally.highest - tally.lowest > min(@spike_limit, max_spread) {
+    @levels[slot] = set_aside
+    @details[slot] = u32.of(@unusual.size) else panic("a survey can't have 2^32 measured cells")
+    @unusual.push(Unusual { slot, tally })
+    return
+  }
+
+  height = spikes.mean(tally.sum, tally.count)
+  remainder = tally.sum - height * tally.count + remainder_bias
+  (below, above) = (Int(height) - tally.lowest, Int(tally.highest) - height)
+  @levels[slot] = height
+  @details[slot] = u32(
+    tally.count | (remainder << remainder_shift) | (below << below_shift) | (above << above_shift)
+  )
+}
+
+// The points next to the ends weren't kept. They were near enough to back the ends up, which is all
+// that they're for, so the ends themselves stand in for them.
+inline fn Cells.unpack(self, slot: Slot) -> Tally {
+  (height, detail) = (Height(@levels[slot]), Int(@details[slot]))
+  count = detail & max_count
+  if count == 1 { return Tally.new(height) }
+
+  sum = height * count + ((detail >> remainder_shift) & max_count) - remainder_bias
+  lowest = Height(height - ((detail >> below_shift) & max_spread))
+  highest = Height(height + (detail >> above_shift))
+  Tally { count, sum, lowest, second_lowest: lowest, second_highest: highest, highest }
+}
+
+// Returns each slot's height or `unmeasured`, and how many points were spikes.
+pub fn Cells.finish(take self) -> (List<Level>, Int) {
+  var levels = take @levels, spike_points = 0
+  for cell in @unusual {
+    reading = cell.tally.reading(@spike_limit)
+    levels[cell.slot] = reading.height else unmeasured
+    spike_points += reading.spikes
+  }
+
+  (levels, spike_points)
+}
