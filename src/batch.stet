@@ -21,7 +21,7 @@ pub data Batch {
   squares: [i32; capacity] = [0; capacity],
   xs: [i32; capacity] = [0; capacity],
   ys: [i32; capacity] = [0; capacity],
-  heights: [i32; capacity] = [0; capacity],
+  heights: [Height; capacity] = [0; capacity],
   size: Count = 0,
 }
 

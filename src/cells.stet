@@ -2,6 +2,9 @@
 //
 // A cell is *ordinary* if it has few points, and they're so close that none is a spike. It's stored
 // as its finished height, and a *detail* that brings its tally back if more points arrive.
+import masks
+import ./batch { lanes }
+import ./directory { TileId }
 import ./spikes { Tally }
 import ./tiling { Slot }
 import ./units { Height, Level, Tolerance, set_aside, unmeasured }
@@ -60,6 +63,69 @@ inline fn Cells.store(edit self, slot: Slot, tally: Tally) {
   @details[slot] = u32(
     tally.count | (remainder << remainder_shift) | (below << below_shift) | (above << above_shift)
   )
+}
+
+// The tallies of 16 cells, without what an ordinary cell doesn't need. A count may be 0. Only the
+// low 32 bits of a sum are given, since the lowest point implies the rest.
+pub data Briefs {
+  counts: [i32; lanes] = [0; lanes],
+  sums: [i32; lanes] = [0; lanes],
+  lowest: [Height; lanes] = [0; lanes],
+  highest: [Height; lanes] = [0; lanes],
+}
+
+// Does what `store` does, for the ordinary cells among 16 unmeasured ones from `first` on. Returns
+// a bit for each of the others that has points.
+pub inline fn Cells.store_ordinary(edit self, first: Slot, briefs: Briefs) -> u16 {
+  require first + lanes <= @levels.size, first + lanes <= @details.size
+
+  widest = i32(min(@spike_limit, max_spread))
+  var levels = [i32(0); lanes], details = [u32(0); lanes], checked = [Level(0); lanes]
+  for k in 0..lanes {
+    // The masks change nothing for an ordinary cell, and any other's answers are dropped.
+    count = briefs.counts[k] & max_count
+    spread = briefs.highest[k] - briefs.lowest[k]
+    excess = (briefs.sums[k] -% count * briefs.lowest[k]) & 0xffff
+
+    // The numbers are so small that the quotient is never rounded up to a whole number.
+    below = i32((F32(2 * excess + count) / F32(2 * count)).to_int_clamped(0, max_spread))
+    remainder = (excess - below * count + remainder_bias) & max_count
+    above = (spread - below) & max_spread
+    is_ordinary = (briefs.counts[k] <= max_count) & (0 <= spread) & (spread <= widest)
+    levels[k] = if is_ordinary { briefs.lowest[k] + below } else { unmeasured }
+    details[k] = u32(count | (remainder << remainder_shift) | (below << below_shift))
+      | (u32(above) << above_shift)
+  }
+
+  for k in 0..lanes { checked[k] = Level(levels[k]) }
+  for k in 0..lanes { @levels[first + k] = checked[k] }
+  for k in 0..lanes { @details[first + k] = details[k] }
+  masks.bitmask_x16(k => (levels[k] == unmeasured) & (briefs.counts[k] > 0))
+}
+
+// Adds the cells of `part`, whose tile i is `tiles[i]` here. Tiles that are new here come in order.
+pub fn Cells.absorb(edit self, part: Cells, tiles: [TileId], slots_per_tile: Size) {
+  known_slots = @levels.size
+  for i, tile in tiles {
+    (from, to) = (i * slots_per_tile, tile * slots_per_tile)
+    if to >= known_slots {
+      @levels.extend(part.levels[from..from + slots_per_tile])
+      @details.extend(part.details[from..from + slots_per_tile])
+      continue
+    }
+
+    for k in 0..slots_per_tile {
+      if part.levels[from + k] > unmeasured { @add(to + k, part.unpack(from + k)) }
+    }
+  }
+
+  for cell in part.unusual {
+    slot = tiles[cell.slot / slots_per_tile] * slots_per_tile + cell.slot % slots_per_tile
+
+    // A mark that was just copied points into the part's list.
+    if slot >= known_slots { @levels[slot] = unmeasured }
+    @add(slot, cell.tally)
+  }
 }
 
 // The points next to the ends weren't kept. They were near enough to back the ends up, which is all

@@ -3,11 +3,11 @@ import cores
 import io
 import streams
 import system
-import ./survey { Builder, Sample, Settings, Survey }
-import ./units { CellSize }
+import ./parts { Gatherer, Part, Settings }
+import ./survey { Builder, Survey }
 import ./xyz
 
-const piece_bytes = 256 * 1024
+const piece_bytes = 1 << 20
 
 type Source { file: io.Reader, lines: streams.LineReader }
 
@@ -22,8 +22,8 @@ pub fn load(path: Path, settings: Settings) -> Survey {
     Source.next,
     :in_order,
     Builder.new(settings),
-    piece => samples_in(piece, settings.cell_size),
-    (edit builder, take samples) => builder.add_all(samples),
+    piece => part_of(piece, settings),
+    (edit builder, take part) => builder.add(part),
   )
 
   builder.finish()
@@ -38,14 +38,11 @@ fn Source.next(edit self) -> Piece? {
   if has_more { Piece { text: @lines.take_line_with_ending(), first_line } } else { none }
 }
 
-fn samples_in(piece: Piece, cell_size: CellSize) -> List<Sample> {
-  var samples = List<Sample>()
-  var reader = xyz.Reader.new(piece.first_line == 1)
-  reader.read(piece.text, batch => {
-    for i in 0..batch.size { samples.push(Sample.of(batch.get(i), cell_size)) }
-  }) catch bad {
+fn part_of(piece: Piece, settings: Settings) -> Part {
+  var gatherer = Gatherer.new(settings), reader = xyz.Reader.new(piece.first_line == 1)
+  reader.read(piece.text, points => gatherer.add(points)) catch bad {
     fail xyz.BadLine { ..bad, number: piece.first_line - 1 + bad.number }
   }
 
-  samples
+  gatherer.finish()
 }

@@ -6,9 +6,10 @@ import io
 import printf
 import system
 import ./loading
+import ./parts { Settings }
 import ./patches { Comparison }
 import ./report
-import ./survey { Settings, Survey }
+import ./survey { Survey }
 import ./tiling { TileSize }
 import ./units { Meters }
 import ./xyz

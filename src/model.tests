@@ -1,7 +1,7 @@
 // A slow and plain version of the whole program, with no tiles. It follows README.md, and calls
 // none of the real code. Lengths are in millimeters.
 
-type Position = (Int, Int)
+pub type Position = (Int, Int)
 
 pub data Rules { cell: Int, spike: Int, error: Int }
 
@@ -17,7 +17,7 @@ fn touch(a: Position, b: Position, cell: Int) -> Bool {
   a != b and (a.0 - b.0).abs() <= cell and (a.1 - b.1).abs() <= cell
 }
 
-fn ground(points: [(Int, Int, Int)], rules: Rules) -> Map<Position, Int> {
+pub fn ground(points: [(Int, Int, Int)], rules: Rules) -> Map<Position, Int> {
   var gathered = Map<Position, List<Int>>()
   for (x, y, z) in points {
     gathered.get_or_insert((y - y.floor_mod(rules.cell), x - x.floor_mod(rules.cell)), []).push(z)

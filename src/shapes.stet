@@ -6,6 +6,7 @@
 import arrays
 import masks
 import ./batch { Batch, Count, capacity, lanes, square_stride }
+import ./units { Height }
 
 // The longest line that can have a shape, with its ending.
 const width = 32
@@ -151,8 +152,10 @@ inline fn Shapes.join_pairs(self, first: Size, edit batch: Batch) {
 
   (xz_front, ys_front) = unzip(@numbers(first), @numbers(first + 4))
   (xz_back, ys_back) = unzip(@numbers(first + 8), @numbers(first + 12))
-  (xs, heights) = unzip(xz_front, xz_back)
+  (xs, zs) = unzip(xz_front, xz_back)
   (ys, squares) = unzip(ys_front, ys_back)
+  var heights = [Height(0); lanes]
+  for k in 0..lanes { heights[k] = Height(zs[k]) }
   for k in 0..lanes { batch.xs[first + k] = xs[k] }
   for k in 0..lanes { batch.ys[first + k] = ys[k] }
   for k in 0..lanes { batch.heights[first + k] = heights[k] }

@@ -1,30 +1,15 @@
 // Turns one date's points into a height for each cell that was measured.
 import masks
 import parallel
-import ./batch { Point, lanes }
+import ./batch { lanes }
 import ./cells { Cells }
+import ./parts { Part, Settings }
 import ./spikes { Tally, is_spike }
-import ./tiling { Cell, Slot, TileSize, Tiling, directions }
-import ./units { CellSize, Height, Level, Tolerance, height_of, max_height, unmeasured }
+import ./tiling { Slot, Tiling, directions }
+import ./units { Height, Level, Tolerance, height_of, max_height, unmeasured }
 
 // How many slots a core looks through for spikes at a time.
 const slots_per_job = 1 << 16
-
-// The surveys that are compared have to share these.
-pub data Settings { cell_size: CellSize, tile_size: TileSize, spike_limit: Tolerance }
-
-// A point whose cell has been worked out.
-pub data Sample { cell: Cell, height: Height }
-
-// A cell includes its south and west edges.
-pub fn Sample.of(point: Point, cell_size: CellSize) -> Sample {
-  claim result.cell.x * cell_size <= point.x < (result.cell.x + 1) * cell_size
-  claim result.cell.y * cell_size <= point.y < (result.cell.y + 1) * cell_size
-  claim result.height == point.height
-
-  cell = Cell { x: point.x.floor_div(cell_size), y: point.y.floor_div(cell_size) }
-  Sample { cell, height: point.height }
-}
 
 // `cells` counts those that are left with a height.
 pub data Counts { points: Int = 0, cells: Int = 0, spike_points: Int = 0, spike_cells: Int = 0 }
@@ -45,14 +30,17 @@ pub fn Builder.new(settings: Settings) -> Builder {
   }
 }
 
-pub fn Builder.add_all(edit self, samples: [Sample]) {
-  for sample in samples {
+// Parts have to be added in the file's order, or the tiling's visits would be miscounted.
+pub fn Builder.add(edit self, part: Part) {
+  tiles = @tiling.absorb(part.tiling)
+  @cells.absorb(part.cells, tiles, @tiling.slots_per_tile())
+  for sample in part.leftovers {
     slot = @tiling.place(sample.cell)
     @cells.grow_to(@tiling.slot_count())
     @cells.add(slot, Tally.new(sample.height))
   }
 
-  @points += samples.size
+  @points += part.points
 }
 
 // Rejects spikes, first among each cell's points and then among neighboring cells.

@@ -1,4 +1,9 @@
-import ./sketch { sketched, tile_sizes }
+import random
+import ./batch { Point }
+import ./model { Rules, ground }
+import ./parts { Sample }
+import ./sketch { built_from, part_of, sketched, tile_sizes }
+import ./tiling { Cell }
 
 fn Survey.height_at(self, x: Int, y: Int) -> Height? {
   height_of(@levels[try @tiling.find(Cell { x, y })])
@@ -13,15 +18,18 @@ test "a cell includes its south and west edges, on both sides of the origin" {
 }
 
 test "a cell's points are gathered across visits" {
-  var builder =
-    Builder.new(Settings { cell_size: 1, tile_size: each(tile_sizes), spike_limit: 300 })
   heights: [Height; 3] = [10, 900, 14]
-  for height in heights {
-    builder.add_all([Sample { cell: Cell { x: 0, y: 0 }, height }])
-    builder.add_all([Sample { cell: Cell { x: 1000, y: 0 }, height: 5 }])
+  visits: List<List<Point>> = heights.map(height => {
+    [Point { x: 0, y: 0, height }, Point { x: 1000, y: 0, height: 5 }].list()
+  })
+
+  settings = Settings { cell_size: 1, tile_size: each(tile_sizes), spike_limit: 300 }
+  survey = if each(true, false) {
+    built_from(visits, settings)
+  } else {
+    built_from([visits.flatten()], settings)
   }
 
-  survey = builder.finish()
   expect survey.counts == Counts { points: 6, cells: 2, spike_points: 1 }
   expect survey.height_at(0, 0) == 12 and survey.height_at(1000, 0) == 5
   expect survey.height_at(1, 0) is none
@@ -40,3 +48,47 @@ test "a ridge that runs diagonally isn't a spike" { expect spike_cells(["900", "
 test "a cell at exactly the limit isn't a spike" { expect spike_cells(["00300"]) == 0 }
 test "a cell with no neighbors isn't a spike" { expect spike_cells(["0.9.0"]) == 0 }
 test "removing one spike doesn't make or hide another" { expect spike_cells(["00049.09"]) == 3 }
+
+fn expect_same_as_model(pieces: [List<Point>], settings: Settings) {
+  survey = built_from(pieces, settings)
+  points = pieces.flatten()
+  rules = Rules { cell: settings.cell_size, spike: settings.spike_limit, error: 0 }
+  heights = ground(points.map(point => (Int(point.x), Int(point.y), Int(point.height))), rules)
+  expect survey.counts.points == points.size and survey.counts.cells == heights.size
+  for (south, west), height in heights {
+    expect survey.height_at(west / rules.cell, south / rules.cell) == Height(height)
+  }
+
+  var plain = Tiling.new(settings.tile_size)
+  for point in points { _ = plain.place(Sample.of(point, rules.cell).cell) }
+  expect survey.tiling.visits == plain.visits and survey.tiling.tile_count() == plain.tile_count()
+}
+
+test "a survey is the same however its file is cut into parts" (seed: u64) {
+  var rng = random.new(seed)
+  width = [10, 40, 120][rng.below(3)]
+  far = [0, 900_000_000][rng.below(2)]
+  pieces = List.filled_by(1 + rng.below(4), _ => List.filled_by(rng.below(300), _ => {
+    height = Height(rng.below(if rng.below(15) == 0 { 3000 } else { 60 }) - 30)
+    Point { x: rng.below(width) - 20 + far * rng.below(2), y: rng.below(width) - 20, height }
+  }))
+
+  spike_limit = [0, 30, 300, 2000][rng.below(4)]
+  expect_same_as_model(pieces, Settings {
+    cell_size: 10,
+    tile_size: tile_sizes[rng.below(7)],
+    spike_limit,
+  })
+}
+
+test "the points that a part has no room for still count" {
+  settings = Settings { cell_size: 1, tile_size: 64, spike_limit: 300 }
+  points = List.filled_by(600, i => Point {
+    x: 64 * (i % 70) + i / 500 * 640,
+    y: 0,
+    height: Height(i % 7),
+  })
+
+  expect not part_of(points, settings).leftovers.is_empty()
+  expect_same_as_model([points, points], settings)
+}

@@ -12,7 +12,7 @@ pub type Slot = Size
 // The number of cells along a tile's edge.
 pub type TileSize = Int where it is 1 | 2 | 4 | 8 | 16 | 32 | 64, "must be a power of two up to 64"
 
-type Shift = Int where 0 <= it <= 6
+pub type Shift = Int where 0 <= it <= 6
 
 // A move of at most one cell, or one tile, along an axis.
 pub type Step = Int where -1 <= it <= 1
@@ -29,13 +29,14 @@ pub const directions: [(Step, Step); 8] = [
 ]
 
 // `links` has the three-by-three block of tiles around this one, in the order of `link_index`.
-type Tile { key: TileKey, links: [TileId?; 9] }
+// `entered_from` was the last tile used when this one was made.
+type Tile { key: TileKey, links: [TileId?; 9], entered_from: TileId? }
 
-// How many calls of `place` found their tile in each way.
+// How many points found their tile in each way.
 pub data Visits { same_tile: Int = 0, by_link: Int = 0, by_directory: Int = 0 }
 
 pub type Tiling {
-  shift: Shift,
+  pub readonly shift: Shift,
   directory: Directory,
   tiles: List<Tile>,
   last: TileId?,
@@ -58,13 +59,40 @@ pub fn Tiling.tile_size(self) -> TileSize { 1 << @shift }
 
 pub fn Tiling.slots_per_tile(self) -> Size { 1 << (2 * @shift) }
 
+pub fn Tiling.first_slot(self, tile: TileId) -> Slot { Int(tile) << (2 * @shift) }
+
 pub fn Tiling.slot_count(self) -> Size { @tiles.size * @slots_per_tile() }
 
 // Returns the cell's slot, and makes its tile if there's none yet.
 pub inline fn Tiling.place(edit self, cell: Cell) -> Slot {
   tile = @visit(key_of(cell, @shift))
-  @last = tile
   @slot_in(tile, cell.x, cell.y)
+}
+
+// Returns a point's tile, and makes it if there's none yet.
+pub inline fn Tiling.visit(edit self, key: TileKey) -> TileId {
+  tile = @reach(key)
+  @last = tile
+  tile
+}
+
+// Counts points that the caller has seen to be in the last tile used.
+pub fn Tiling.stay(edit self, points: Int) { @visits.same_tile += points }
+
+// Has the effect of placing all the points that `later` was given, and returns where its tiles are
+// here. Only the first visit to each could have gone differently, so just those are made again.
+pub fn Tiling.absorb(edit self, later: Tiling) -> List<TileId> {
+  var ids = List<TileId>()
+  for tile in later.tiles {
+    if tile.entered_from is some(previous) { @last = ids[previous] }
+    ids.push(@visit(tile.key))
+  }
+
+  if later.last is some(last) { @last = ids[last] }
+  @visits.same_tile += later.visits.same_tile
+  @visits.by_link += later.visits.by_link
+  @visits.by_directory += later.visits.by_directory - later.tiles.size
+  ids
 }
 
 // Returns the cell's slot, if its tile has been made.
@@ -90,7 +118,7 @@ pub inline fn Tiling.neighbor(self, slot: Slot, east: Step, north: Step) -> Slot
 }
 
 // A survey moves along its strip, so a point is usually in the last tile or one that touches it.
-inline fn Tiling.visit(edit self, key: TileKey) -> TileId {
+inline fn Tiling.reach(edit self, key: TileKey) -> TileId {
   if @last is some(last) {
     east = key.x - @tiles[last].key.x
     north = key.y - @tiles[last].key.y
@@ -122,13 +150,13 @@ fn Tiling.add_tile(edit self, key: TileKey) -> TileId {
     @tiles[other].links[link_index(-east, -north)] = tile
   }
 
-  @tiles.push(Tile { key, links })
+  @tiles.push(Tile { key, links, entered_from: @last })
   @directory.add(key, tile)
   tile
 }
 
 fn Tiling.slot_in(self, tile: TileId, x: Int, y: Int) -> Slot {
-  (Int(tile) << (2 * @shift)) + (within_tile(y, @shift) << @shift) + within_tile(x, @shift)
+  @first_slot(tile) + (within_tile(y, @shift) << @shift) + within_tile(x, @shift)
 }
 
 // The shift rounds down, so the tiles west and south of the origin are like all the others.

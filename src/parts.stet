@@ -1,0 +1,146 @@
+// Tallies one part of a survey file in tiles of its own, so that each core can take another part.
+import masks
+import ./batch { Batch, Point, capacity, lanes }
+import ./cells { Cells }
+import ./locator { Locator }
+import ./spikes { Tally }
+import ./tiling { Cell, Slot, TileSize, Tiling }
+import ./units { CellSize, Height, Tolerance, max_height }
+
+// Tiles cost more than they save if the points are scattered. So once a part has this many slots,
+// it leaves the rest of its points to be added to the survey one by one.
+const max_slots = 1 << 18
+
+// A *total* is the sum of a cell's heights, above this many bits that count them.
+const count_bits = 20
+const max_points = (1 << count_bits) - 1
+
+// The surveys that are compared have to share these.
+pub data Settings { cell_size: CellSize, tile_size: TileSize, spike_limit: Tolerance }
+
+// A point whose cell has been worked out.
+pub data Sample { cell: Cell, height: Height }
+
+// A cell includes its south and west edges.
+pub fn Sample.of(point: Point, cell_size: CellSize) -> Sample {
+  claim result.cell.x * cell_size <= point.x < (result.cell.x + 1) * cell_size
+  claim result.cell.y * cell_size <= point.y < (result.cell.y + 1) * cell_size
+  claim result.height == point.height
+
+  cell = Cell { x: point.x.floor_div(cell_size), y: point.y.floor_div(cell_size) }
+  Sample { cell, height: point.height }
+}
+
+// The `leftovers` came after the points in `cells`, and `points` counts both.
+pub data Part { tiling: Tiling, cells: Cells, leftovers: List<Sample>, points: Int }
+
+// Each slot has four *ends*: its lowest height, minus its highest, and the same for the next ones
+// in. Smaller is then more extreme for all four, so a point updates them with one vector minimum.
+pub type Gatherer {
+  settings: Settings,
+  tiling: Tiling,
+  locator: Locator,
+  steps: [i32; capacity] = [0; capacity],
+  ends: List<[Height; 4]> = [],
+  totals: List<Int> = [],
+  leftovers: List<Sample> = [],
+  points: Int = 0,
+}
+
+pub fn Gatherer.new(settings: Settings) -> Gatherer {
+  tiling = Tiling.new(settings.tile_size)
+  Gatherer { settings, locator: Locator.new(settings.cell_size, tiling.shift), tiling }
+}
+
+pub fn Gatherer.add(edit self, points: Batch) {
+  @points += points.size
+  if @points > max_points or @tiling.slot_count() > max_slots {
+    for i in 0..points.size {
+      @leftovers.push(Sample.of(points.get(i), @settings.cell_size))
+    }
+
+    return
+  }
+
+  if not @locator.place(points, edit @tiling, edit @steps) { @place_one_by_one(points) }
+  slots = @tiling.slot_count().round_up(lanes)
+  @ends.grow_to(slots, [max_height; 4])
+  @totals.grow_to(slots, 0)
+  add_heights(points, @steps, edit @ends, edit @totals)
+}
+
+fn Gatherer.place_one_by_one(edit self, points: Batch) {
+  var previous = 0
+  for i in 0..points.size {
+    slot = @tiling.place(Sample.of(points.get(i), @settings.cell_size).cell)
+    @steps[i] = i32(slot - previous)
+    previous = slot
+  }
+}
+
+simd fn add_heights(
+  points: Batch,
+  steps: [i32; capacity],
+  edit ends: [[Height; 4]],
+  edit totals: [Int],
+) {
+  require ends.size == totals.size
+
+  var slot = 0
+  for i in 0..points.size {
+    slot += steps[i]
+    height = points.heights[i]
+    var had = [Height(0); 4], offered = [Height(0); 4], floors = [Height(0); 4]
+    for k in 0..4 { had[k] = ends[slot][k] }
+    for k in 0..4 { offered[k] = height }
+    for k in 0..4 {
+      offered[k] = if k % 2 == 0 { offered[k] } else { -offered[k] }
+    }
+
+    for k in 0..4 {
+      floors[k] = if k < 2 { -max_height } else { had[k - 2] }
+    }
+
+    for k in 0..4 { had[k] = min(had[k], max(floors[k], offered[k])) }
+    for k in 0..4 { ends[slot][k] = had[k] }
+    totals[slot] += (Int(height) << count_bits) + 1
+  }
+}
+
+pub fn Gatherer.finish(take self) -> Part {
+  var cells = pack(@ends, @totals, @settings.spike_limit)
+  Part { tiling: take @tiling, cells, leftovers: take @leftovers, points: @points }
+}
+
+simd fn pack(ends: [[Height; 4]], totals: [Int], spike_limit: Tolerance) -> Cells {
+  var packed = Cells.new(spike_limit)
+  packed.grow_to(totals.size)
+  for first in 0..totals.size by lanes {
+    (some_ends, some_totals) = (ends[first..first + lanes], totals[first..first + lanes])
+    var brief = cells.Briefs {}
+    for k in 0..lanes { brief.counts[k] = i32(some_totals[k] & max_points) }
+    for k in 0..lanes { brief.sums[k] = i32.wrap(some_totals[k] >> count_bits) }
+    for k in 0..lanes { brief.lowest[k] = some_ends[k][0] }
+    for k in 0..lanes { brief.highest[k] = -some_ends[k][1] }
+
+    var unusual = u64(packed.store_ordinary(first, brief))
+    while unusual != 0 {
+      slot = first + masks.first_set_bit(unusual)
+      packed.add(slot, tally_of(ends[slot], totals[slot]))
+      unusual = masks.clear_first_set_bit(unusual)
+    }
+  }
+
+  packed
+}
+
+fn tally_of(ends: [Height; 4], total: Int) -> Tally {
+  Tally {
+    count: total & max_points,
+    sum: total >> count_bits,
+    lowest: ends[0],
+    highest: -ends[1],
+    second_lowest: ends[2],
+    second_highest: -ends[3],
+  }
+}
