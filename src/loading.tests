@@ -1,0 +1,40 @@
+import random
+import system { FakeDisk }
+
+with Fs, Disk, FileInfo, FileControl = FakeDisk.new()
+
+const settings = Settings { cell_size: 1000, tile_size: 2, spike_limit: 3000 }
+
+// Points, blank lines and comments, some of which are longer than a part or a buffer.
+fn any_lines(edit rng: random.Rng) -> List<Text> {
+  List.filled_by(1 + rng.below(30), _ => {
+    point = "{rng.below(6)} {rng.below(6)} {rng.below(9)}"
+    blanks = " ".repeat(rng.below(400))
+    [point, point, "{point}\r", "{blanks}{point}", "", "#{blanks}"][rng.below(6)]
+  })
+}
+
+fn any_sizes(edit rng: random.Rng) -> Sizes {
+  Sizes { part: 10 + rng.below(300), buffer: 1 + rng.below(150) }
+}
+
+test "every line is read once, wherever the parts and buffers end" (seed: u64) {
+  var rng = random.new(seed)
+  io.save("survey", "x y z\n" + any_lines(edit rng).join("\n"))
+  whole = load("survey", settings)
+  cut = load("survey", settings, any_sizes(edit rng))
+  expect cut.counts == whole.counts and cut.levels == whole.levels
+  expect cut.tiling.visits == whole.tiling.visits
+}
+
+test "the first bad line is named, wherever the parts and buffers end" (seed: u64) {
+  var rng = random.new(seed)
+  lines = any_lines(edit rng)
+  io.save("survey", "{lines.join("\n")}\nx y z\n{lines.join("\n")}\n0 0 -9999")
+  _ = load("survey", settings, any_sizes(edit rng)) catch BadLine(bad) {
+    expect bad == BadLine { number: lines.size + 1, problem: :malformed }
+    return
+  }
+
+  panic("a bad line was accepted")
+}
