@@ -1,10 +1,34 @@
 // Decides which cells changed between two surveys.
+import masks
+import parallel
+import ./directory { TileId }
 import ./survey { Survey }
-import ./units { Change, Height, Level, Tolerance, height_of, unmeasured }
+import ./tiling { Cell, Slot, Tiling }
+import ./units { Change, Height, Level, Tolerance, height_of, max_height, unmeasured }
 
-// `by_slot` follows the later survey's tiling, and has 0 where there's no change to report.
+// How many slots a core compares at a time. It's a whole number of tiles of any size.
+const slots_per_job = 1 << 16
+
+// Slots are searched for runs this many at a time, which is a whole number of rows of any tile.
+const group_size = 64
+
+pub type Kind = erosion | buildup
+
+// Cells in one row of one tile that changed in the same direction, from `start` eastward.
+pub data Run {
+  start: Cell,
+  first_change: Size,  // Where its cells are in `Changes.amounts`.
+  total_depth: i32,    // The sum of their changes, without the sign.
+  size: u8,
+  kind: Kind,
+}
+
 // `shared_cells` counts the cells that both surveys measured.
-pub data Changes { by_slot: List<Change>, shared_cells: Int }
+pub data Changes { runs: List<Run> = [], amounts: List<Change> = [], shared_cells: Int = 0 }
+
+pub fn Changes.amounts_in(self, run: Run) -> [Change] {
+  @amounts[run.first_change..run.first_change + run.size]
+}
 
 // Returns 0 if there's no change to report.
 pub fn change_between(before: Height?, after: Height?, error: Tolerance) -> Change {
@@ -26,42 +50,113 @@ pub proof fn neither_direction_is_favored(a: Height?, b: Height?, error: Toleran
   claim change_between(a, b, error) == -change_between(b, a, error)
 }
 
-// Takes one lookup for each tile, since both surveys lay a tile's cells out in the same order.
 pub fn find(earlier: Survey, later: Survey, error: Tolerance) -> Changes {
   require earlier.tiling.slots_per_tile() == later.tiling.slots_per_tile()
 
-  // Nothing is reported where the later survey has no height.
-  claim result.by_slot.size == later.levels.size
-  claim every slot in 0..later.levels.size {
-    if later.levels[slot] == unmeasured { result.by_slot[slot] == 0 }
+  // Nothing is reported where either survey has no height.
+  tested claim result.runs.all(run => every x in run.start.x..run.start.x + run.size {
+    earlier.height_at(x, run.start.y) is not none and later.height_at(x, run.start.y) is not none
+  })
+
+  pieces = parallel.filled_by(later.levels.size.ceil_div(slots_per_job), job => {
+    start = job * slots_per_job
+    find_in(earlier, later, start, min(start + slots_per_job, later.levels.size), error)
+  })
+
+  var all = Changes {}
+  all.runs.reserve_exact(pieces.sum(piece => piece.runs.size))
+  all.amounts.reserve_exact(pieces.sum(piece => piece.amounts.size))
+  for piece in pieces {
+    for run in piece.runs {
+      all.runs.push(Run { ..run, first_change: all.amounts.size + run.first_change })
+    }
+
+    all.amounts.extend(piece.amounts)
+    all.shared_cells += piece.shared_cells
   }
 
+  all
+}
+
+// Compares some slots of `later`. Both surveys lay a tile's cells out in the same order.
+simd fn find_in(earlier: Survey, later: Survey, from: Slot, to: Slot, error: Tolerance) -> Changes {
   size = later.tiling.slots_per_tile()
-  var by_slot = List<Change>.filled(later.levels.size, 0), shared_cells = 0
-  for start in 0..later.levels.size by size {
-    earlier_start = earlier.tiling.find(later.tiling.cell_at(start)) else continue
-    shared_cells += compare_tile(
-      earlier.levels[earlier_start..earlier_start + size],
+  row_starts = later.tiling.row_starts()
+  var found = Changes {}, nearby: TileId? = none
+  var amounts = List<Change>.filled(max(size, group_size), 0)
+  for start in from..to by size {
+    tile = earlier.tiling.find_tile(later.tiling.key_at(start), nearby) else continue
+    nearby = tile
+    found.shared_cells += compare_tile(
+      earlier.levels.chunk(tile, size),
       later.levels[start..start + size],
       error,
-      edit by_slot[start..start + size],
+      edit amounts[..size],
     )
+
+    for at in 0..size by group_size {
+      found.add_runs(later.tiling, start + at, amounts[at..at + group_size], row_starts)
+    }
   }
 
-  Changes { by_slot, shared_cells }
+  found
+}
+
+// `amounts` has the changes of a group of slots from `first` on, with 0 where there's none.
+inline fn Changes.add_runs(
+  edit self,
+  tiling: Tiling,
+  first: Slot,
+  amounts: [Change],
+  row_starts: u64,
+) {
+  require amounts.size == group_size
+
+  rose = masks.bitmask_x64(k => amounts[k] > 0)
+  sank = masks.bitmask_x64(k => amounts[k] < 0)
+  continues = ((rose & (rose <<% 1)) | (sank & (sank <<% 1))) & ~row_starts
+  var starts = (rose | sank) & ~continues, lasts = (rose | sank) & ~(continues >> 1)
+  while starts != 0 {
+    (from, to) = (masks.first_set_bit(starts), masks.first_set_bit(lasts) + 1)
+    first_change = @amounts.size
+    var sum = 0
+    for amount in amounts[from..to] {
+      @amounts.push(amount)
+      sum += amount
+    }
+
+    @runs.push(Run {
+      start: tiling.cell_at(first + from),
+      first_change,
+      total_depth: i32(sum.abs()),
+      size: u8(to - from),
+      kind: if sum < 0 { :erosion } else { :buildup },
+    })
+
+    (starts, lasts) = (masks.clear_first_set_bit(starts), masks.clear_first_set_bit(lasts))
+  }
 }
 
 // Fills in `changes`, and returns the number of cells that were measured both times.
-fn compare_tile(before: [Level], after: [Level], error: Tolerance, edit changes: [Change]) -> Int {
+inline fn compare_tile(
+  before: [Level],
+  after: [Level],
+  error: Tolerance,
+  edit changes: [Change],
+) -> Int {
   require before.size == changes.size, after.size == changes.size
   claim every i in 0..changes.size {
     changes[i] == change_between(height_of(before[i]), height_of(after[i]), error)
   }
 
+  // No difference is larger than this, so a larger error has the same effect.
+  noise = i32(min(error, 2 * max_height))
   var shared_cells = 0
   for i in 0..changes.size {
-    changes[i] = change_between(height_of(before[i]), height_of(after[i]), error)
-    if before[i] > unmeasured and after[i] > unmeasured { shared_cells += 1 }
+    is_shared = min(before[i], after[i]) > unmeasured
+    difference = max(after[i], -max_height) - max(before[i], -max_height)
+    changes[i] = if is_shared & (difference.abs() > noise) { difference } else { 0 }
+    shared_cells += Int(is_shared)
   }
 
   shared_cells

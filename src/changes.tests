@@ -22,8 +22,8 @@ test "only the ground that both strips cover is compared" {
   expect changes.shared_cells == 3
 
   var found = List<(Int, Int)>()
-  for slot, change in changes.by_slot {
-    if change != 0 { found.push((later.tiling.cell_at(slot).x, change)) }
+  for run in changes.runs {
+    for i, change in changes.amounts_in(run) { found.push((run.start.x + i, change)) }
   }
 
   expect found == [(3, -40), (4, 40)]

@@ -5,6 +5,7 @@ import cli
 import io
 import printf
 import system
+import ./changes
 import ./loading
 import ./parts { Settings }
 import ./patches { Comparison }
@@ -67,7 +68,7 @@ fn compare_all<E>(options: Options, handle: fn(Int, Comparison) fails E) -> Text
     surveys.add(report.describe_survey(i + 1, name, current.counts))
     if options.stats { surveys.add(report.describe_tiles(current.tiling)) }
     if previous is some(earlier) {
-      comparison = patches.compare(earlier, current, options.error.units)
+      comparison = patches.join(changes.find(earlier, current, options.error.units))
       comparisons.add(report.describe_comparison(i, comparison, settings.cell_size))
       handle(i, comparison)
     }

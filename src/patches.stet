@@ -1,68 +1,138 @@
-// Joins changed cells into patches of erosion and buildup, across the edges of tiles.
-import ./changes
-import ./survey { Survey }
-import ./tiling { Cell, Slot, Tiling, directions }
-import ./units { CellSize, Change, Tolerance }
-
-pub type Kind = erosion | buildup
-
-pub data ChangedCell { cell: Cell, change: Change }
+// Joins runs of changed cells into patches of erosion and buildup, across the edges of tiles.
+import ./changes { Changes, Kind, Run }
+import ./units { CellSize }
 
 // Cells that changed in the same direction, each of which touches another by an edge or a corner.
+// The bounds are in cells, and `east` and `north` are just outside the patch.
 pub data Patch {
   kind: Kind,
-  cells: List<ChangedCell>,  // In rows from south to north, and each row from west to east.
-  total_depth: Int,          // The sum of the cells' changes, without their sign.
+  cells: Int,
+  total_depth: Int,  // The sum of the cells' changes, without their sign.
+  max_depth: Int,
+  west: Int,
+  south: Int,
+  east: Int,
+  north: Int,
 }
-
-// The largest patch by volume comes first.
-pub data Comparison { patches: List<Patch>, shared_cells: Int }
 
 // In cubic millimeters.
-pub fn Patch.volume(self, cell_size: CellSize) -> i128 {
-  i128(@total_depth) * cell_size * cell_size
+pub fn volume(total_depth: Int, cell_size: CellSize) -> i128 {
+  i128(total_depth) * cell_size * cell_size
 }
 
-// Nothing in the result depends on the tiles, not even its order.
-pub fn compare(earlier: Survey, later: Survey, error: Tolerance) -> Comparison {
-  var found = changes.find(earlier, later, error)
-  var patches = List<Patch>(), pending = List<Slot>()
-  for slot in 0..found.by_slot.size {
-    if found.by_slot[slot] == 0 { continue }
-    patches.push(take_patch(later.tiling, edit found.by_slot, slot, edit pending))
-  }
+// A patch is a chain of runs, in rows from south to north and each row from west to east.
+data Chain { first: Size, last: Size, total_depth: Int }
 
-  patches.sort_by(patch => (-patch.total_depth, row_order(patch.cells[0].cell)))
-  Comparison { patches, shared_cells: found.shared_cells }
-}
+// Patches are indexed from the largest volume down.
+pub type Comparison { pub readonly changes: Changes, chains: List<Chain>, next_run: List<Size> }
 
-// Floods outward from `seed`. Each cell's change is cleared as the cell is taken, so that no cell
-// is counted twice. `pending` is scratch space.
-fn take_patch(
-  tiling: Tiling,
-  edit unclaimed: [Change],
-  seed: Slot,
-  edit pending: List<Slot>,
-) -> Patch {
-  sign = unclaimed[seed].sign()
-  var cells: List<ChangedCell> = [take_cell(tiling, edit unclaimed, seed)]
-  pending.push(seed)
-  while pending.pop() is some(slot) {
-    for (east, north) in directions {
-      beside = tiling.neighbor(slot, east, north) else continue
-      if unclaimed[beside] * sign <= 0 { continue }
-      cells.push(take_cell(tiling, edit unclaimed, beside))
-      pending.push(beside)
+// Nothing that the result tells depends on the tiles, not even the order of its patches.
+pub fn join(take found: Changes) -> Comparison {
+  sort_in_rows(edit found.runs)
+
+  // Each run points to an earlier one of its patch, which has already been given its chain.
+  var owners = link_touching(found.runs)
+  var chains = List<Chain>(), next_run = List<Size>.filled(found.runs.size, 0)
+  for i, run in found.runs {
+    if owners[i] == i {
+      owners[i] = chains.size
+      chains.push(Chain { first: i, last: i, total_depth: run.total_depth })
+    } else {
+      owners[i] = owners[owners[i]]
+      edit chain = chains[owners[i]]
+      next_run[chain.last] = i
+      chain.last = i
+      chain.total_depth += run.total_depth
     }
   }
 
-  cells.sort_by(changed => row_order(changed.cell))
-  total_depth = cells.sum(changed => Int(changed.change).abs())
-  Patch { kind: if sign < 0 { :erosion } else { :buildup }, cells, total_depth }
+  // The sort is stable, so equal volumes stay in the order of their first cells.
+  chains.sort_by_int(chain => -chain.total_depth)
+  Comparison { changes: found, chains, next_run }
 }
 
-fn take_cell(tiling: Tiling, edit unclaimed: [Change], slot: Slot) -> ChangedCell {
-  ChangedCell { cell: tiling.cell_at(slot), change: replace(edit unclaimed[slot], 0) }
+pub fn Comparison.patch_count(self) -> Size { @chains.size }
+
+pub inline fn Comparison.each_run<E>(self, index: Size, visit: fn(Run) fails E) {
+  var at = @chains[index].first
+  loop {
+    visit(@changes.runs[at])
+    if at == @chains[index].last { return }
+    at = @next_run[at]
+  }
 }
 
-fn row_order(cell: Cell) -> (Int, Int) { (cell.y, cell.x) }
+pub inline fn Comparison.patch(self, index: Size) -> Patch {
+  chain = @chains[index]
+  first = @changes.runs[chain.first]
+  var cells = 0, max_depth = 0, west = first.start.x, east = first.start.x
+  @each_run(index, run => {
+    cells += run.size
+    west = min(west, run.start.x)
+    east = max(east, run.start.x + run.size)
+    for amount in @changes.amounts_in(run) { max_depth = max(max_depth, Int(amount).abs()) }
+  })
+
+  (south, north) = (first.start.y, @changes.runs[chain.last].start.y + 1)
+  Patch {
+    kind: first.kind,
+    cells,
+    total_depth: chain.total_depth,
+    max_depth,
+    west,
+    south,
+    east,
+    north,
+  }
+}
+
+fn sort_in_rows(edit runs: [Run]) {
+  runs.sort_by_int(run => run.start.x)
+  runs.sort_by_int(run => run.start.y)
+}
+
+// Returns a union-find forest over runs that are sorted in rows. A patch's root is its first run.
+fn link_touching(runs: [Run]) -> List<Size> {
+  var parents = List<Size>.filled_by(runs.size, i => i)
+
+  // This is the first run that isn't wholly before the cell southwest of the current one.
+  var below: Size = 0
+  for i, run in runs {
+    (x, y) = (run.start.x, run.start.y)
+    while (runs[below].start.y, end_of(runs[below])) < (y - 1, x) { below += 1 }
+
+    var other = below
+    while runs[other].start.y < y and runs[other].start.x <= end_of(run) {
+      if runs[other].kind == run.kind { unite(edit parents, other, i) }
+      other += 1
+    }
+
+    // A tile's edge may have cut a row of the patch in two.
+    if runs.get(i - 1) is some(west)
+        and west.start.y == y
+        and end_of(west) == x
+        and west.kind == run.kind {
+      unite(edit parents, i - 1, i)
+    }
+  }
+
+  parents
+}
+
+fn end_of(run: Run) -> Int { run.start.x + run.size }
+
+fn unite(edit parents: [Size], a: Size, b: Size) {
+  (one, other) = (root_of(edit parents, a), root_of(edit parents, b))
+  parents[max(one, other)] = min(one, other)
+}
+
+// Halves the path as it goes, so that long ones don't stay long.
+fn root_of(edit parents: [Size], run: Size) -> Size {
+  var at = run
+  while parents[at] != at {
+    parents[at] = parents[parents[at]]
+    at = parents[at]
+  }
+
+  at
+}

@@ -1,11 +1,15 @@
 import ./sketch { sketched, tile_sizes }
+import ./units { Tolerance }
 
 // Compares a drawing with level ground at 5 cm, and gives each patch's kind, cells and depth.
 fn patches_of(rows: [Str], error: Tolerance = 0) -> List<(Kind, Int, Int)> {
   size = each(tile_sizes)
   level = rows.map(row => "5".repeat(row.size))
-  comparison = compare(sketched(level.map(row => row[..]), size), sketched(rows, size), error)
-  comparison.patches.map(patch => (patch.kind, patch.cells.size, patch.total_depth))
+  earlier = sketched(level.map(row => row[..]), size)
+  comparison = join(changes.find(earlier, sketched(rows, size), error))
+  List
+    .filled_by(comparison.patch_count(), i => comparison.patch(i))
+    .map(patch => (patch.kind, patch.cells, patch.total_depth))
 }
 
 test "a patch that winds in and out of tiles is one patch" {
@@ -32,6 +36,5 @@ test "patches of equal volume are listed from the south, and then from the west"
 }
 
 test "a volume may be too large for 64 bits" {
-  patch = Patch { kind: :buildup, cells: [], total_depth: 18_000_000 }
-  expect patch.volume(1_000_000_000).text() == "18000000000000000000000000"
+  expect volume(18_000_000, 1_000_000_000).text() == "18000000000000000000000000"
 }

@@ -1,6 +1,7 @@
 // Writes the results as text.
 import unicode
-import ./patches { Comparison, Kind, Patch }
+import ./changes { Kind }
+import ./patches { Comparison, Patch }
 import ./survey { Counts }
 import ./tiling { Tiling }
 import ./units { CellSize, Meters }
@@ -31,16 +32,15 @@ pub fn describe_tiles(tiling: Tiling) -> Text {
 
 // Describes the change from survey `from` to the next one.
 pub fn describe_comparison(from: Int, comparison: Comparison, cell_size: CellSize) -> Text {
-  shared_cells = comparison.shared_cells.with_noun("cell")
+  all = List.filled_by(comparison.patch_count(), i => comparison.patch(i))
+  shared_cells = comparison.changes.shared_cells.with_noun("cell")
   var text = "\nSurvey {from} to {from + 1}: {shared_cells} measured both times\n"
-  for kind in Kind.all {
-    text.add(describe_total(kind, comparison.patches, cell_size))
-  }
+  for kind in Kind.all { text.add(describe_total(kind, all, cell_size)) }
 
-  if comparison.patches.is_empty() { return text }
+  if all.is_empty() { return text }
 
   var rows: List<List<Text>> = [headings]
-  for i, patch in comparison.patches { rows.push(patch_row(i + 1, patch, cell_size)) }
+  for i, patch in all { rows.push(patch_row(i + 1, patch, cell_size)) }
   var alignments = List.filled(headings.size, unicode.Align.right)
   alignments[1] = :left
   text.add(unicode.format_table(rows, alignments))
@@ -55,14 +55,17 @@ pub fn each_map_row<E>(
   add: fn(Str) fails E,
 ) {
   var row = ""
-  for i, patch in comparison.patches {
-    for changed in patch.cells {
-      west = Meters.units(changed.cell.x * cell_size)
-      south = Meters.units(changed.cell.y * cell_size)
-      row.clear()
-      row.add("{from},{from + 1},{i + 1},{west},{south},{changed.change}\n")
-      add(row)
-    }
+  for i in 0..comparison.patch_count() {
+    comparison.each_run(
+      i,
+      run => for k, change in comparison.changes.amounts_in(run) {
+        west = Meters.units((run.start.x + k) * cell_size)
+        south = Meters.units(run.start.y * cell_size)
+        row.clear()
+        row.add("{from},{from + 1},{i + 1},{west},{south},{change}\n")
+        add(row)
+      },
+    )
   }
 }
 
@@ -71,8 +74,8 @@ fn describe_total(kind: Kind, all: [Patch], cell_size: CellSize) -> Text {
   for patch in all {
     if patch.kind != kind { continue }
     count += 1
-    cells += patch.cells.size
-    volume += patch.volume(cell_size)
+    cells += patch.cells
+    volume += patches.volume(patch.total_depth, cell_size)
   }
 
   amount = "{volume} mm3 ({cubic_meters(volume)} m3)"
@@ -80,27 +83,18 @@ fn describe_total(kind: Kind, all: [Patch], cell_size: CellSize) -> Text {
 }
 
 fn patch_row(number: Int, patch: Patch, cell_size: CellSize) -> List<Text> {
-  first = patch.cells[0].cell
-  last = patch.cells[patch.cells.size - 1].cell
-  var west = first.x, east = first.x, depth = 0
-  for changed in patch.cells {
-    west = min(west, changed.cell.x)
-    east = max(east, changed.cell.x)
-    depth = max(depth, Int(changed.change).abs())
-  }
-
-  volume = patch.volume(cell_size)
+  volume = patches.volume(patch.total_depth, cell_size)
   [
     "{number}",
     patch.kind.name,
-    "{patch.cells.size}",
+    "{patch.cells}",
     "{volume}",
     cubic_meters(volume),
-    meters(depth),
-    meters(west * cell_size),
-    meters(first.y * cell_size),
-    meters((east + 1) * cell_size),
-    meters((last.y + 1) * cell_size),
+    meters(patch.max_depth),
+    meters(patch.west * cell_size),
+    meters(patch.south * cell_size),
+    meters(patch.east * cell_size),
+    meters(patch.north * cell_size),
   ]
 }
 

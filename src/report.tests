@@ -7,7 +7,8 @@ test "a survey's counts" {
 }
 
 test "totals come first, and then a row for each patch" {
-  comparison = patches.compare(sketched(["5555", "5555"], 2), sketched(["5356", "155."], 2), 0)
+  found = changes.find(sketched(["5555", "5555"], 2), sketched(["5356", "155."], 2), 0)
+  comparison = patches.join(found)
   expect describe_comparison(2, comparison, 500) == """
 
     Survey 2 to 3: 7 cells measured both times
@@ -21,7 +22,7 @@ test "totals come first, and then a row for each patch" {
 }
 
 test "there's no table if nothing changed" {
-  expect describe_comparison(1, Comparison { patches: [], shared_cells: 0 }, 500) == """
+  expect describe_comparison(1, patches.join(changes.Changes {}), 500) == """
 
     Survey 1 to 2: 0 cells measured both times
     erosion: 0 patches, 0 cells, 0 mm3 (0.000 m3)

@@ -5,7 +5,7 @@ import ./batch { lanes }
 import ./cells { Cells }
 import ./parts { Part, Settings }
 import ./spikes { Tally, is_spike }
-import ./tiling { Slot, Tiling, directions }
+import ./tiling { Cell, Slot, Tiling, directions }
 import ./units { Height, Level, Tolerance, height_of, max_height, unmeasured }
 
 // How many slots a core looks through for spikes at a time.
@@ -18,6 +18,10 @@ pub type Survey {
   pub readonly tiling: Tiling,
   pub readonly levels: List<Level>,  // One for each slot.
   pub readonly counts: Counts,
+}
+
+pub fn Survey.height_at(self, x: Int, y: Int) -> Height? {
+  height_of(@levels[try @tiling.find(Cell { x, y })])
 }
 
 pub type Builder { settings: Settings, tiling: Tiling, cells: Cells, points: Int = 0 }
@@ -77,7 +81,7 @@ simd fn judge(
   limit: Tolerance,
 ) -> Verdict {
   near = i32(min(limit, 2 * max_height))
-  is_followed_in_row = masks.bitmask_x16(k => (k + 1) % min(tiling.tile_size(), lanes) != 0)
+  is_followed_in_row = u16.wrap(~tiling.row_starts() >> 1)
   var verdict = Verdict {}, at = start
   while at + lanes <= end {
     var row = [Level(0); lanes], next = [Level(0); lanes]

@@ -3,11 +3,6 @@ import ./batch { Point }
 import ./model { Rules, ground }
 import ./parts { Sample }
 import ./sketch { built_from, part_of, sketched, tile_sizes }
-import ./tiling { Cell }
-
-fn Survey.height_at(self, x: Int, y: Int) -> Height? {
-  height_of(@levels[try @tiling.find(Cell { x, y })])
-}
 
 fn spike_cells(rows: [Str]) -> Int { sketched(rows, each(tile_sizes), 3).counts.spike_cells }
 

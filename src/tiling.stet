@@ -55,8 +55,6 @@ pub fn Tiling.new(size: TileSize) -> Tiling {
 
 pub fn Tiling.tile_count(self) -> Size { @tiles.size }
 
-pub fn Tiling.tile_size(self) -> TileSize { 1 << @shift }
-
 pub fn Tiling.slots_per_tile(self) -> Size { 1 << (2 * @shift) }
 
 pub fn Tiling.first_slot(self, tile: TileId) -> Slot { Int(tile) << (2 * @shift) }
@@ -100,8 +98,27 @@ pub fn Tiling.find(self, cell: Cell) -> Slot? {
   @slot_in(try @directory.get(key_of(cell, @shift)), cell.x, cell.y)
 }
 
+// Returns a tile, if it has been made. That takes no lookup if it touches `nearby`.
+pub inline fn Tiling.find_tile(self, key: TileKey, nearby: TileId?) -> TileId? {
+  if nearby is some(tile) {
+    (east, north) = (key.x - @tiles[tile].key.x, key.y - @tiles[tile].key.y)
+    if -1 <= east <= 1 and -1 <= north <= 1 { return @tiles[tile].links[link_index(east, north)] }
+  }
+
+  @directory.get(key)
+}
+
+// Returns a bit for each of 64 slots, from a tile's first on, that's at the west end of a row.
+pub fn Tiling.row_starts(self) -> u64 {
+  var bits = u64(0)
+  for k in 0..64 by 1 << @shift { bits |= u64(1) << k }
+  bits
+}
+
+pub fn Tiling.key_at(self, slot: Slot) -> TileKey { @tiles[slot >> (2 * @shift)].key }
+
 pub fn Tiling.cell_at(self, slot: Slot) -> Cell {
-  key = @tiles[slot >> (2 * @shift)].key
+  key = @key_at(slot)
   Cell {
     x: (key.x << @shift) + within_tile(slot, @shift),
     y: (key.y << @shift) + within_tile(slot >> @shift, @shift),
