@@ -30,6 +30,21 @@ pub fn Changes.amounts_in(self, run: Run) -> [Change] {
   @amounts[run.first_change..run.first_change + run.size]
 }
 
+// Once the runs have been rearranged, this lets their amounts be read without a cache miss for
+// each.
+pub fn Changes.put_amounts_in_order(edit self) {
+  var ordered = List<Change>()
+  ordered.reserve_exact(@amounts.size)
+  for i in 0..@runs.size {
+    if @runs.get(i + 16) is some(coming) { @amounts.prefetch(coming.first_change) }
+    first_change = ordered.size
+    for amount in @amounts_in(@runs[i]) { ordered.push(amount) }
+    @runs[i].first_change = first_change
+  }
+
+  @amounts = ordered
+}
+
 // Returns 0 if there's no change to report.
 pub fn change_between(before: Height?, after: Height?, error: Tolerance) -> Change {
   // Missing ground never changes.

@@ -5,6 +5,7 @@ import cli
 import io
 import printf
 import system
+import ./cell_map
 import ./changes
 import ./loading
 import ./parts { Settings }
@@ -90,9 +91,9 @@ fn compare_and_save(options: Options, map: Path) -> Text {
 
   var text = ""
   io.save_or_print(map, add => {
-    add(report.map_heading)
+    add(cell_map.heading)
     text = compare_all(options, (from, comparison) => {
-      report.each_map_row(from, comparison, options.cell.units, row => add(row))
+      cell_map.write(from, comparison, options.cell.units, add)
     })
   }) catch io.Error(e) {
     fail Failure.write_failed(e.unquoted())

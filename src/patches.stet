@@ -20,70 +20,67 @@ pub fn volume(total_depth: Int, cell_size: CellSize) -> i128 {
   i128(total_depth) * cell_size * cell_size
 }
 
-// A patch is a chain of runs, in rows from south to north and each row from west to east.
-data Chain { first: Size, last: Size, total_depth: Int }
-
-// Patches are indexed from the largest volume down.
-pub type Comparison { pub readonly changes: Changes, chains: List<Chain>, next_run: List<Size> }
+// Patches are indexed from the largest volume down, and patch i has the runs from `bounds[i]` to
+// `bounds[i + 1]`. Those are in rows from south to north, and each row from west to east.
+pub type Comparison { pub readonly changes: Changes, bounds: List<Size> }
 
 // Nothing that the result tells depends on the tiles, not even the order of its patches.
 pub fn join(take found: Changes) -> Comparison {
   sort_in_rows(edit found.runs)
 
-  // Each run points to an earlier one of its patch, which has already been given its chain.
-  var owners = link_touching(found.runs)
-  var chains = List<Chain>(), next_run = List<Size>.filled(found.runs.size, 0)
+  // Each run points to an earlier one of its patch, which has already been given its number.
+  var owners = link_touching(found.runs), tallies = List<PatchTally>()
   for i, run in found.runs {
     if owners[i] == i {
-      owners[i] = chains.size
-      chains.push(Chain { first: i, last: i, total_depth: run.total_depth })
+      owners[i] = tallies.size
+      tallies.push(PatchTally { number: tallies.size })
     } else {
       owners[i] = owners[owners[i]]
-      edit chain = chains[owners[i]]
-      next_run[chain.last] = i
-      chain.last = i
-      chain.total_depth += run.total_depth
     }
+
+    tallies[owners[i]].runs += 1
+    tallies[owners[i]].total_depth += run.total_depth
   }
 
   // The sort is stable, so equal volumes stay in the order of their first cells.
-  chains.sort_by_int(chain => -chain.total_depth)
-  Comparison { changes: found, chains, next_run }
+  tallies.sort_by_int(tally => -tally.total_depth)
+  var bounds = List<Size>.filled(tallies.size + 1, 0), places = List<Size>.filled(tallies.size, 0)
+  for i, tally in tallies {
+    places[tally.number] = bounds[i]
+    bounds[i + 1] = bounds[i] + tally.runs
+  }
+
+  for i, run in copy found.runs {
+    found.runs[places[owners[i]]] = run
+    places[owners[i]] += 1
+  }
+
+  found.put_amounts_in_order()
+  Comparison { changes: found, bounds }
 }
 
-pub fn Comparison.patch_count(self) -> Size { @chains.size }
+data PatchTally { number: Size, runs: Size = 0, total_depth: Int = 0 }
 
-pub inline fn Comparison.each_run<E>(self, index: Size, visit: fn(Run) fails E) {
-  var at = @chains[index].first
-  loop {
-    visit(@changes.runs[at])
-    if at == @chains[index].last { return }
-    at = @next_run[at]
-  }
+pub fn Comparison.patch_count(self) -> Size { @bounds.size - 1 }
+
+pub fn Comparison.runs_of(self, index: Size) -> [Run] {
+  @changes.runs[@bounds[index]..@bounds[index + 1]]
 }
 
 pub inline fn Comparison.patch(self, index: Size) -> Patch {
-  chain = @chains[index]
-  first = @changes.runs[chain.first]
-  var cells = 0, max_depth = 0, west = first.start.x, east = first.start.x
-  @each_run(index, run => {
+  runs = @runs_of(index)
+  first = runs[0]
+  var cells = 0, total_depth = 0, max_depth = 0, west = first.start.x, east = first.start.x
+  for run in runs {
     cells += run.size
+    total_depth += run.total_depth
     west = min(west, run.start.x)
-    east = max(east, run.start.x + run.size)
+    east = max(east, end_of(run))
     for amount in @changes.amounts_in(run) { max_depth = max(max_depth, Int(amount).abs()) }
-  })
-
-  (south, north) = (first.start.y, @changes.runs[chain.last].start.y + 1)
-  Patch {
-    kind: first.kind,
-    cells,
-    total_depth: chain.total_depth,
-    max_depth,
-    west,
-    south,
-    east,
-    north,
   }
+
+  (south, north) = (first.start.y, runs[runs.size - 1].start.y + 1)
+  Patch { kind: first.kind, cells, total_depth, max_depth, west, south, east, north }
 }
 
 fn sort_in_rows(edit runs: [Run]) {

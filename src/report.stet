@@ -12,8 +12,6 @@ const headings: List<Text> = [
   "patch", "kind", "cells", "volume_mm3", "volume_m3", "depth_m", "west", "south", "east", "north",
 ]
 
-pub const map_heading = "from,to,patch,west,south,change_mm\n"
-
 // Surveys are numbered from 1.
 pub fn describe_survey(number: Int, name: Str, counts: Counts) -> Text {
   points = counts.points.with_noun("point")
@@ -45,28 +43,6 @@ pub fn describe_comparison(from: Int, comparison: Comparison, cell_size: CellSiz
   alignments[1] = :left
   text.add(unicode.format_table(rows, alignments))
   text
-}
-
-// Passes `add` a line of CSV for each changed cell. Patches are numbered as in the description.
-pub fn each_map_row<E>(
-  from: Int,
-  comparison: Comparison,
-  cell_size: CellSize,
-  add: fn(Str) fails E,
-) {
-  var row = ""
-  for i in 0..comparison.patch_count() {
-    comparison.each_run(
-      i,
-      run => for k, change in comparison.changes.amounts_in(run) {
-        west = Meters.units((run.start.x + k) * cell_size)
-        south = Meters.units(run.start.y * cell_size)
-        row.clear()
-        row.add("{from},{from + 1},{i + 1},{west},{south},{change}\n")
-        add(row)
-      },
-    )
-  }
 }
 
 fn describe_total(kind: Kind, all: [Patch], cell_size: CellSize) -> Text {
