@@ -2,6 +2,7 @@
 //
 // Compares each survey with the next, and prints the patches of erosion and buildup.
 import cli
+import cores
 import io
 import printf
 import system
@@ -9,8 +10,9 @@ import ./cell_map
 import ./changes
 import ./loading
 import ./parts { Settings }
+import ./patch_table { Table }
 import ./patches { Comparison }
-import ./report
+import ./report { Section }
 import ./survey { Survey }
 import ./tiling { TileSize }
 import ./units { Meters }
@@ -55,33 +57,37 @@ fn load(file: cli.File, settings: Settings) -> Survey {
 
 // Returns the report, and passes each comparison to `handle` with the number of its earlier survey.
 // At most two surveys are in memory at a time.
-fn compare_all<E>(options: Options, handle: fn(Int, Comparison) fails E) -> Text {
+fn compare_all<E>(options: Options, handle: fn(Int, Comparison) fails E) -> List<Section> {
   settings = Settings {
     cell_size: options.cell.units,
     tile_size: options.tile,
     spike_limit: options.spike.units,
   }
 
-  var surveys = "", comparisons = "", previous: Survey? = none
+  var sections: List<Section> = [Section { summary: "", rows: Table.new(settings.cell_size) }]
+  var previous: Survey? = none
   for i, file in options.surveys {
     current = load(file, settings)
     name = printf.replace_control_chars(file.text())
-    surveys.add(report.describe_survey(i + 1, name, current.counts))
-    if options.stats { surveys.add(report.describe_tiles(current.tiling)) }
+    sections[0].summary.add(report.describe_survey(i + 1, name, current.counts))
+    if options.stats {
+      sections[0].summary.add(report.describe_tiles(current.tiling))
+    }
+
     if previous is some(earlier) {
       comparison = patches.join(changes.find(earlier, current, options.error.units))
-      comparisons.add(report.describe_comparison(i, comparison, settings.cell_size))
+      sections.push(report.describe_comparison(i, comparison, settings.cell_size))
       handle(i, comparison)
     }
 
     previous = current
   }
 
-  surveys + comparisons
+  sections
 }
 
 // Returns the report. If the run fails, a file that was already at `map` is left as it was.
-fn compare_and_save(options: Options, map: Path) -> Text {
+fn compare_and_save(options: Options, map: Path) -> List<Section> {
   for file in options.surveys {
     is_same = io.is_same_file(file.path(), map) catch e { fail Failure.read_failed(e.unquoted()) }
     if is_same {
@@ -89,27 +95,42 @@ fn compare_and_save(options: Options, map: Path) -> Text {
     }
   }
 
-  var text = ""
+  var sections = List<Section>()
   io.save_or_print(map, add => {
     add(cell_map.heading)
-    text = compare_all(options, (from, comparison) => {
+    sections = compare_all(options, (from, comparison) => {
       cell_map.write(from, comparison, options.cell.units, add)
     })
   }) catch io.Error(e) {
     fail Failure.write_failed(e.unquoted())
   }
 
-  text
+  sections
+}
+
+fn print(sections: [Section]) {
+  var pages = List<(Size, Size)>()
+  for i, section in sections {
+    for page in 0..section.page_count() { pages.push((i, page)) }
+  }
+
+  cores.fold(
+    pages,
+    :in_order,
+    (),
+    ((i, page)) => sections[i].page(page),
+    (edit _, take text) => { io.with_stdout(add => add(text)) },
+  )
 }
 
 // Nothing is printed until every survey has been read, so a report is never partial.
 fn run(options: Options) {
-  text = match options.map {
+  sections = match options.map {
     some(map) => compare_and_save(options, map.path())
     none => compare_all(options, (_, _) => {})
   }
 
-  io.with_stdout(add => add(text)) catch e {
+  print(sections) catch e {
     fail Failure.write_failed("the output is incomplete: {e.text()}")
   }
 }

@@ -1,16 +1,19 @@
 // Writes the results as text.
-import unicode
 import ./changes { Kind }
-import ./patches { Comparison, Patch }
+import ./patch_table { Table, cubic_meters }
+import ./patches { Comparison }
 import ./survey { Counts }
 import ./tiling { Tiling }
-import ./units { CellSize, Meters }
+import ./units { CellSize }
 
-const cubic_mm_per_liter = 1_000_000
+// Some text and then a table, which may be empty. Its pages can be written on different cores.
+pub data Section { summary: Text, rows: Table }
 
-const headings: List<Text> = [
-  "patch", "kind", "cells", "volume_mm3", "volume_m3", "depth_m", "west", "south", "east", "north",
-]
+pub fn Section.page_count(self) -> Size { 1 + @rows.page_count() }
+
+pub fn Section.page(self, index: Size) -> List<u8> {
+  if index == 0 { @summary.bytes } else { @rows.page(index - 1) }
+}
 
 // Surveys are numbered from 1.
 pub fn describe_survey(number: Int, name: Str, counts: Counts) -> Text {
@@ -28,58 +31,31 @@ pub fn describe_tiles(tiling: Tiling) -> Text {
   "  {tiles}: {same_tile} in the last tile used, {by_link} by a link, {by_directory} by a lookup\n"
 }
 
+data Total { patches: Int = 0, cells: Int = 0, depth: Int = 0 }
+
 // Describes the change from survey `from` to the next one.
-pub fn describe_comparison(from: Int, comparison: Comparison, cell_size: CellSize) -> Text {
-  all = List.filled_by(comparison.patch_count(), i => comparison.patch(i))
-  shared_cells = comparison.changes.shared_cells.with_noun("cell")
-  var text = "\nSurvey {from} to {from + 1}: {shared_cells} measured both times\n"
-  for kind in Kind.all { text.add(describe_total(kind, all, cell_size)) }
-
-  if all.is_empty() { return text }
-
-  var rows: List<List<Text>> = [headings]
-  for i, patch in all { rows.push(patch_row(i + 1, patch, cell_size)) }
-  var alignments = List.filled(headings.size, unicode.Align.right)
-  alignments[1] = :left
-  text.add(unicode.format_table(rows, alignments))
-  text
-}
-
-fn describe_total(kind: Kind, all: [Patch], cell_size: CellSize) -> Text {
-  var count = 0, cells = 0, volume: i128 = 0
-  for patch in all {
-    if patch.kind != kind { continue }
-    count += 1
-    cells += patch.cells
-    volume += patches.volume(patch.total_depth, cell_size)
+pub fn describe_comparison(from: Int, comparison: Comparison, cell_size: CellSize) -> Section {
+  var rows = Table.new(cell_size), totals = [Total {}; 2]
+  for i in 0..comparison.patch_count() {
+    patch = comparison.patch(i)
+    rows.add(patch)
+    edit total = totals[Int(patch.kind)]
+    total.patches += 1
+    total.cells += patch.cells
+    total.depth += patch.total_depth
   }
 
-  amount = "{volume} mm3 ({cubic_meters(volume)} m3)"
-  "{kind.name}: {count.with_noun("patch", "patches")}, {cells.with_noun("cell")}, {amount}\n"
+  shared_cells = comparison.changes.shared_cells.with_noun("cell")
+  var summary = "\nSurvey {from} to {from + 1}: {shared_cells} measured both times\n"
+  for kind in Kind.all {
+    summary.add(describe_total(kind, totals[Int(kind)], cell_size))
+  }
+
+  Section { summary, rows }
 }
 
-fn patch_row(number: Int, patch: Patch, cell_size: CellSize) -> List<Text> {
-  volume = patches.volume(patch.total_depth, cell_size)
-  [
-    "{number}",
-    patch.kind.name,
-    "{patch.cells}",
-    "{volume}",
-    cubic_meters(volume),
-    meters(patch.max_depth),
-    meters(patch.west * cell_size),
-    meters(patch.south * cell_size),
-    meters(patch.east * cell_size),
-    meters(patch.north * cell_size),
-  ]
-}
-
-fn meters(millimeters: Int) -> Text { "{Meters.units(millimeters)}" }
-
-// Rounds to the nearest liter.
-fn cubic_meters(cubic_mm: i128) -> Text {
-  require cubic_mm >= 0
-
-  liters = (cubic_mm + cubic_mm_per_liter / 2) / cubic_mm_per_liter
-  "{liters / 1000}.{Int(liters % 1000).zero_pad(3)}"
+fn describe_total(kind: Kind, total: Total, cell_size: CellSize) -> Text {
+  volume = patches.volume(total.depth, cell_size)
+  counts = "{total.patches.with_noun("patch", "patches")}, {total.cells.with_noun("cell")}"
+  "{kind.name}: {counts}, {volume} mm3 ({cubic_meters(volume)} m3)\n"
 }

@@ -1,5 +1,9 @@
 import ./sketch { sketched }
 
+fn text_of(section: Section) -> Text {
+  List.filled_by(section.page_count(), i => section.page(i)).flatten().utf8_lossy()
+}
+
 test "a survey's counts" {
   counts = Counts { points: 1200, cells: 300, spike_points: 2, spike_cells: 1 }
   expect describe_survey(1, "may.xyz", counts)
@@ -9,7 +13,7 @@ test "a survey's counts" {
 test "totals come first, and then a row for each patch" {
   found = changes.find(sketched(["5555", "5555"], 2), sketched(["5356", "155."], 2), 0)
   comparison = patches.join(found)
-  expect describe_comparison(2, comparison, 500) == """
+  expect text_of(describe_comparison(2, comparison, 500)) == """
 
     Survey 2 to 3: 7 cells measured both times
     erosion: 1 patch, 2 cells, 15000000 mm3 (0.015 m3)
@@ -22,7 +26,7 @@ test "totals come first, and then a row for each patch" {
 }
 
 test "there's no table if nothing changed" {
-  expect describe_comparison(1, patches.join(changes.Changes {}), 500) == """
+  expect text_of(describe_comparison(1, patches.join(changes.Changes {}), 500)) == """
 
     Survey 1 to 2: 0 cells measured both times
     erosion: 0 patches, 0 cells, 0 mm3 (0.000 m3)
@@ -30,6 +34,3 @@ test "there's no table if nothing changed" {
 
     """
 }
-
-expect meters(-1) == "-0.001"
-expect cubic_meters(499_999) == "0.000" and cubic_meters(999_500_000) == "1.000"

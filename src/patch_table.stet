@@ -1,0 +1,209 @@
+// The report's table of patches. Nothing is printed until the last survey has been read, so rows
+// wait in about six bytes each, where their text would take a hundred.
+import leb128
+import ./changes { Kind }
+import ./numerals { int_size, max_number_bytes, put_int, put_thousandths, thousandths_size }
+import ./patches { Patch }
+import ./units { CellSize }
+
+const rows_per_page = 2048
+const cubic_mm_per_liter = 1_000_000
+const gap = 2
+
+const headings: [Str; 10] = [
+  "patch", "kind   ", "cells", "volume_mm3", "volume_m3", "depth_m", "west", "south", "east",
+  "north",
+]
+
+// What a page's first row is packed against.
+const no_patch = Patch {
+  kind: :erosion,
+  cells: 0,
+  total_depth: 0,
+  max_depth: 0,
+  west: 0,
+  south: 0,
+  east: 0,
+  north: 0,
+}
+
+// `lowest` and `highest` have each column's extremes, one of which is its widest number.
+pub type Table {
+  cell_size: CellSize,
+  pages: List<List<u8>> = [],
+  rows: Size = 0,
+  last: Patch = no_patch,
+  lowest: Patch = no_patch,
+  highest: Patch = no_patch,
+}
+
+pub fn Table.new(cell_size: CellSize) -> Table { Table { cell_size } }
+
+pub fn Table.page_count(self) -> Size { @pages.size }
+
+pub fn Table.add(edit self, patch: Patch) {
+  if @rows % rows_per_page == 0 {
+    if edit @pages.last() is some(full) { full.shrink_to_fit() }
+    @pages.push([])
+    @last = no_patch
+  }
+
+  pack(patch, @last, edit @pages[@pages.size - 1])
+  @rows += 1
+  @last = patch
+  @lowest = combine(@lowest, patch, (a, b) => min(a, b))
+  @highest = combine(@highest, patch, (a, b) => max(a, b))
+}
+
+inline fn combine(a: Patch, b: Patch, choose: fn(Int, Int) -> Int) -> Patch {
+  Patch {
+    kind: a.kind,
+    cells: choose(a.cells, b.cells),
+    total_depth: choose(a.total_depth, b.total_depth),
+    max_depth: choose(a.max_depth, b.max_depth),
+    west: choose(a.west, b.west),
+    south: choose(a.south, b.south),
+    east: choose(a.east, b.east),
+    north: choose(a.north, b.north),
+  }
+}
+
+// Most patches are one cell, and are near the row above in volume and position.
+inline fn pack(patch: Patch, above: Patch, edit page: List<u8>) {
+  leb128.put_zigzag(edit page, if patch.kind is :erosion { -patch.cells } else { patch.cells })
+  leb128.put_zigzag(edit page, patch.total_depth - above.total_depth)
+  leb128.put_zigzag(edit page, patch.west - above.west)
+  leb128.put_zigzag(edit page, patch.south - above.south)
+  if patch.cells > 1 {
+    leb128.put_zigzag(edit page, patch.max_depth)
+    leb128.put_zigzag(edit page, patch.east - patch.west)
+    leb128.put_zigzag(edit page, patch.north - patch.south)
+  }
+}
+
+inline fn unpack(page: [u8], edit at: Int, above: Patch) -> Patch {
+  signed_cells = next_number(page, edit at)
+  total_depth = above.total_depth + next_number(page, edit at)
+  west = above.west + next_number(page, edit at)
+  south = above.south + next_number(page, edit at)
+
+  kind: Kind = if signed_cells < 0 { :erosion } else { :buildup }
+  cells = signed_cells.abs()
+  (max_depth, width, height) = if cells == 1 {
+    (total_depth, 1, 1)
+  } else {
+    (next_number(page, edit at), next_number(page, edit at), next_number(page, edit at))
+  }
+
+  Patch {
+    kind,
+    cells,
+    total_depth,
+    max_depth,
+    west,
+    south,
+    east: west + width,
+    north: south + height,
+  }
+}
+
+inline fn next_number(page: [u8], edit at: Int) -> Int {
+  leb128.from_zigzag(leb128.read(page, edit at) else panic("a page has all of its rows"))
+}
+
+// Returns a page's text. The first has the headings.
+pub fn Table.page(self, index: Size) -> List<u8> {
+  // A column's numbers are aligned to its end.
+  var ends = [0; 10], heading = ""
+  for column, width in @widths() {
+    heading.add(headings[column].pad_start(if column == 0 { width } else { gap + width }))
+    ends[column] = heading.size
+  }
+
+  var text = if index == 0 { "{heading}\n".into_bytes() } else { List<u8>() }
+  (first, start, line_size) = (index * rows_per_page, text.size, heading.size + 1)
+  rows = min(rows_per_page, @rows - first)
+  text.grow_by(rows * line_size + max_number_bytes, ' ')
+
+  var patch = no_patch, at = 0
+  for i in 0..rows {
+    patch = unpack(@pages[index], edit at, patch)
+    write_row(edit text[start + i * line_size..], ends, first + i + 1, patch, @cell_size)
+  }
+
+  text.truncate(start + rows * line_size)
+  text
+}
+
+fn Table.widths(self) -> List<Int> {
+  volume = patches.volume(@highest.total_depth, @cell_size)
+  widest = [
+    int_size(@rows),
+    0,
+    int_size(@highest.cells),
+    "{volume}".size,
+    cubic_meters(volume).size,
+    thousandths_size(@highest.max_depth),
+    @bound_width(@lowest.west, @highest.west),
+    @bound_width(@lowest.south, @highest.south),
+    @bound_width(@lowest.east, @highest.east),
+    @bound_width(@lowest.north, @highest.north),
+  ]
+
+  List.filled_by(headings.size, column => max(widest[column], headings[column].size))
+}
+
+fn Table.bound_width(self, lowest: Int, highest: Int) -> Int {
+  max(thousandths_size(lowest * @cell_size), thousandths_size(highest * @cell_size))
+}
+
+// `line` is blank. It's written from left to right, since a number may blank what follows it.
+inline fn write_row(
+  edit line: [u8],
+  ends: [Int; 10],
+  number: Int,
+  patch: Patch,
+  cell_size: CellSize,
+) {
+  align_int(edit line, ends[0], number)
+  line[ends[1] - headings[1].size..ends[1]].copy_from(patch.kind.name)
+  align_int(edit line, ends[2], patch.cells)
+
+  volume = patches.volume(patch.total_depth, cell_size)
+  if volume < 1 << 62 {
+    align_int(edit line, ends[3], Int(volume))
+    align_thousandths(
+      edit line,
+      ends[4],
+      (Int(volume) + cubic_mm_per_liter / 2) / cubic_mm_per_liter,
+    )
+  } else {
+    align_text(edit line, ends[3], "{volume}")
+    align_text(edit line, ends[4], cubic_meters(volume))
+  }
+
+  align_thousandths(edit line, ends[5], patch.max_depth)
+  for i, bound in [patch.west, patch.south, patch.east, patch.north] {
+    align_thousandths(edit line, ends[6 + i], bound * cell_size)
+  }
+
+  line[ends[9]] = '\n'
+}
+
+inline fn align_int(edit line: [u8], end: Int, number: Int) {
+  _ = put_int(edit line, end - int_size(number), number)
+}
+
+inline fn align_thousandths(edit line: [u8], end: Int, number: Int) {
+  _ = put_thousandths(edit line, end - thousandths_size(number), number)
+}
+
+fn align_text(edit line: [u8], end: Int, text: Str) { line[end - text.size..end].copy_from(text) }
+
+// Rounds to the nearest liter.
+pub fn cubic_meters(cubic_mm: i128) -> Text {
+  require cubic_mm >= 0
+
+  liters = (cubic_mm + cubic_mm_per_liter / 2) / cubic_mm_per_liter
+  "{liters / 1000}.{Int(liters % 1000).zero_pad(3)}"
+}
