@@ -1,12 +1,47 @@
 // Writes every changed cell as a line of CSV.
+import file_changes
+import file_details
+import io
 import ./numerals { max_number_bytes, put_int, put_thousandths }
 import ./patches { Comparison }
 import ./units { CellSize }
 
-pub const heading = "from,to,patch,west,south,change_mm\n"
+const heading = "from,to,patch,west,south,change_mm\n"
 
 const page_bytes = 256 << 10
 const max_row_bytes = 6 * max_number_bytes
+const bytes_per_sync = 8 << 20
+
+// Saves the heading and the lines that `fill` adds. If that fails, a file at `path` is left alone.
+pub fn save<E>(path: Path, fill: fn(fn([u8]) fails io.Error) fails E | io.Error) {
+  if not is_plain_file(path) {
+    io.save_or_print(path, add => {
+      add(heading)
+      fill(add)
+    })
+
+    return
+  }
+
+  // Syncing along the way lets the disk work while surveys are read, and not all at the end.
+  file_changes.save_by_writer(path, (edit writer) => {
+    writer.add(heading)
+    var synced = 0
+    fill(lines => {
+      writer.add(lines)
+      if writer.position() - synced >= bytes_per_sync {
+        writer.sync()
+        synced = writer.position()
+      }
+    })
+  })
+}
+
+// That includes one that's yet to be made, but not a link, a pipe or a device.
+fn is_plain_file(path: Path) -> Bool {
+  details = file_details.metadata(path, follow: false) else return true
+  details.kind is :file
+}
 
 // Passes `add` the lines for the change from survey `from` to the next, a page at a time. Patches
 // are numbered as in the report.

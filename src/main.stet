@@ -5,9 +5,11 @@ import cli
 import cores
 import io
 import printf
+import queue { Queue }
 import system
+import tasks
 import ./cell_map
-import ./changes
+import ./changes { Changes }
 import ./loading
 import ./parts { Settings }
 import ./patch_table { Table }
@@ -15,7 +17,7 @@ import ./patches { Comparison }
 import ./report { Section }
 import ./survey { Survey }
 import ./tiling { TileSize }
-import ./units { Meters }
+import ./units { CellSize, Meters }
 import ./xyz
 
 type Margin = Meters where it >= 0, "can't be negative"
@@ -55,57 +57,104 @@ fn load(file: cli.File, settings: Settings) -> Survey {
   }
 }
 
-// Returns the report, and passes each comparison to `handle` with the number of its earlier survey.
+// What the task that reads the surveys tells the one that describes their changes.
+type News = compared(Changes) | finished | stopped(Failure)
+
+// Returns the lines that describe the surveys, and passes each comparison's changes to `handle`.
 // At most two surveys are in memory at a time.
-fn compare_all<E>(options: Options, handle: fn(Int, Comparison) fails E) -> List<Section> {
+fn read_all(options: Options, handle: fn(take Changes)) -> Text {
   settings = Settings {
     cell_size: options.cell.units,
     tile_size: options.tile,
     spike_limit: options.spike.units,
   }
 
-  var sections: List<Section> = [Section { summary: "", rows: Table.new(settings.cell_size) }]
-  var previous: Survey? = none
+  var text = "", previous: Survey? = none
   for i, file in options.surveys {
     current = load(file, settings)
     name = printf.replace_control_chars(file.text())
-    sections[0].summary.add(report.describe_survey(i + 1, name, current.counts))
-    if options.stats {
-      sections[0].summary.add(report.describe_tiles(current.tiling))
-    }
-
-    if previous is some(earlier) {
-      comparison = patches.join(changes.find(earlier, current, options.error.units))
-      sections.push(report.describe_comparison(i, comparison, settings.cell_size))
-      handle(i, comparison)
-    }
-
+    text.add(report.describe_survey(i + 1, name, current.counts))
+    if options.stats { text.add(report.describe_tiles(current.tiling)) }
+    if previous is some(earlier) { handle(changes.find(earlier, current, options.error.units)) }
     previous = current
   }
 
-  sections
+  text
 }
 
-// Returns the report. If the run fails, a file that was already at `map` is left as it was.
-fn compare_and_save(options: Options, map: Path) -> List<Section> {
-  for file in options.surveys {
-    is_same = io.is_same_file(file.path(), map) catch e { fail Failure.read_failed(e.unquoted()) }
-    if is_same {
-      fail Failure.map_is_a_survey("--map would overwrite {file.text()}")
+// Returns a section for each comparison, and passes each to `handle` with the number of its earlier
+// survey.
+fn describe_all<E>(
+  cell_size: CellSize,
+  next: fn() -> News,
+  handle: fn(Int, Comparison) fails E,
+) -> List<Section> {
+  var sections = List<Section>()
+  loop {
+    match next() {
+      :compared(found) => {
+        from = sections.size + 1
+        comparison = patches.join(found)
+        sections.push(report.describe_comparison(from, comparison, cell_size))
+        handle(from, comparison)
+      }
+      :finished => return sections
+      :stopped(failure) => fail failure
     }
   }
+}
 
+// If the run fails, a file that was already at the map's path is left as it was.
+fn describe_and_save(options: Options, next: fn() -> News) -> List<Section> {
+  cell_size = options.cell.units
+  map = options.map else return describe_all(cell_size, next, (_, _) => {})
   var sections = List<Section>()
-  io.save_or_print(map, add => {
-    add(cell_map.heading)
-    sections = compare_all(options, (from, comparison) => {
-      cell_map.write(from, comparison, options.cell.units, add)
+  cell_map.save(map.path(), add => {
+    sections = describe_all(cell_size, next, (from, comparison) => {
+      cell_map.write(from, comparison, cell_size, add)
     })
   }) catch io.Error(e) {
     fail Failure.write_failed(e.unquoted())
   }
 
   sections
+}
+
+// One comparison is described and saved while the other cores get on with the next survey.
+fn compare_all(options: Options) -> List<Section> {
+  (summary, comparisons) = Queue<News>.new(1).with_handle(
+    line => tasks.all(
+      () => {
+        // If nobody takes the news, the other task has failed, and that's what is reported.
+        text = read_all(options, (take found) => {
+          _ = queue.put(line, :compared(found))
+        }) catch failure {
+          _ = queue.put(line, :stopped(failure))
+          return ""
+        }
+
+        _ = queue.put(line, :finished)
+        text
+      },
+      () => describe_and_save(options, () => {
+        :ok(news) = queue.pop(line) else panic("the reading task always says how it ended")
+        news
+      }),
+    )
+  )
+
+  var sections: List<Section> = [Section { summary, rows: Table.new(options.cell.units) }]
+  sections.append(comparisons)
+  sections
+}
+
+fn refuse_to_overwrite(surveys: [cli.File], map: Path) {
+  for file in surveys {
+    is_same = io.is_same_file(file.path(), map) catch e { fail Failure.read_failed(e.unquoted()) }
+    if is_same {
+      fail Failure.map_is_a_survey("--map would overwrite {file.text()}")
+    }
+  }
 }
 
 fn print(sections: [Section]) {
@@ -125,11 +174,8 @@ fn print(sections: [Section]) {
 
 // Nothing is printed until every survey has been read, so a report is never partial.
 fn run(options: Options) {
-  sections = match options.map {
-    some(map) => compare_and_save(options, map.path())
-    none => compare_all(options, (_, _) => {})
-  }
-
+  if options.map is some(map) { refuse_to_overwrite(options.surveys, map.path()) }
+  sections = compare_all(options)
   print(sections) catch e {
     fail Failure.write_failed("the output is incomplete: {e.text()}")
   }
