@@ -1,61 +1,85 @@
-// A flat hash table from a tile's position to its number, with open addressing. Positions are
-// stored in the table itself, so a lookup usually touches one cache line.
+// A flat hash table from a tile's position to its number, with open addressing.
+//
+// A new tile looks up the ones around it, so each block of four by four tiles hashes to entries
+// that are side by side. Those are then in the cache already, and the table seldom has to be waited
+// for.
 
-const initial_entries = 16
+const block_entries = 16
+const initial_entries = 1024
+
+// A search moves on to the next block's entries. The step is odd, so it can reach every entry.
+const probe_step = block_entries + 1
 
 // A tile's position, counted in tiles east and north of the origin.
 pub data TileKey { x: Int, y: Int }
 
+// Tiles are numbered in the order that they're added.
 pub type TileId = u32
 
-data Entry { key: TileKey, tile: TileId? }
+pub const no_tile = TileId.max_value()
 
-const vacant = Entry { key: TileKey { x: 0, y: 0 }, tile: none }
+// The hash rules out nearly every other key, without a look at it.
+data Entry { hash: u32, tile: TileId }
+
+const vacant = Entry { hash: 0, tile: no_tile }
 
 // At least half of the entries are vacant, so a search soon reaches one.
-pub type Directory { entries: List<Entry>, size: Size } where entries.size.is_power_of_two()
+pub type Directory { entries: List<Entry>, pub readonly keys: List<TileKey> }
+  where entries.size.is_power_of_two()
 
 pub fn Directory.new() -> Directory {
-  Directory { entries: List.filled(initial_entries, vacant), size: 0 }
+  Directory { entries: List.filled(initial_entries, vacant), keys: [] }
 }
 
-pub fn Directory.get(self, key: TileKey) -> TileId? { @entries[probe(@entries, key)].tile }
+pub inline fn Directory.get(self, key: TileKey) -> TileId? {
+  hash = hash_of(key)
+  mask = @entries.size - 1
+  var at = Int(hash) & mask
+  while @entries[at].tile != no_tile {
+    entry = @entries[at]
+    if entry.hash == hash and @keys[entry.tile] == key { return entry.tile }
+    at = (at + probe_step) & mask
+  }
 
-// Adds a key that isn't in the directory yet.
-pub fn Directory.add(edit self, key: TileKey, tile: TileId) {
-  at = probe(@entries, key)
-  if @entries[at].tile is not none { panic("a tile is only added once") }
-  @entries[at] = Entry { key, tile }
-  @size += 1
-  if @size > @entries.size / 2 { @grow() }
+  none
+}
+
+// Adds a key that isn't in the directory yet, and returns its number.
+pub inline fn Directory.add(edit self, key: TileKey) -> TileId {
+  if @keys.size == no_tile { panic("a survey can't have 2^32 tiles") }
+  tile = TileId(@keys.size)
+  @keys.push(key)
+  insert(edit @entries, Entry { hash: hash_of(key), tile })
+  if @keys.size > @entries.size / 2 { @grow() }
+  tile
 }
 
 fn Directory.grow(edit self) {
   var larger = List.filled(2 * @entries.size, vacant)
-  for entry in @entries {
-    if entry.tile is not none { larger[probe(larger, entry.key)] = entry }
+  for tile, key in @keys {
+    insert(edit larger, Entry { hash: hash_of(key), tile: TileId(tile) })
   }
 
   @entries = larger
 }
 
-// Returns the entry that holds the key, or else the vacant one where it belongs.
-fn probe(entries: [Entry], key: TileKey) -> Int {
+inline fn insert(edit entries: [Entry], entry: Entry) {
   require entries.size.is_power_of_two()
 
   mask = entries.size - 1
-  var at = Int(hash(key) & u64(mask))
-  while entries[at].tile is not none and entries[at].key != key { at = (at + 1) & mask }
-  at
+  var at = Int(entry.hash) & mask
+  while entries[at].tile != no_tile { at = (at + probe_step) & mask }
+  entries[at] = entry
 }
 
-// Strips put their tiles in rows, columns and diagonals. Mixing x before y comes in keeps any of
+// Strips put their blocks in rows, columns and diagonals. Mixing x before y comes in keeps any of
 // those from piling up in one part of the table.
-fn hash(key: TileKey) -> u64 { mix(mix(u64.wrap(key.x)) +% u64.wrap(key.y)) }
+inline fn hash_of(key: TileKey) -> u32 {
+  block = mix(mix(u64.wrap(key.x >> 2)) +% u64.wrap(key.y >> 2))
+  u32.wrap(block) +% u32(4 * (key.y & 3) + (key.x & 3))
+}
 
-fn mix(word: u64) -> u64 {
+inline fn mix(word: u64) -> u64 {
   factor = u64(0xd6e8_feb8_6659_fd93)
-  product = (word ^ (word >> 32)) *% factor
-  again = (product ^ (product >> 32)) *% factor
-  again ^ (again >> 32)
+  (word *% factor) ^ word.mul_high(factor)
 }

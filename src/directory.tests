@@ -4,7 +4,7 @@ test "it finds the same tiles as the built-in Map" (positions: List<(Int, Int)>)
     key = TileKey { x, y }
     expect directory.get(key) == model.get(key)
     if model.has(key) { continue }
-    directory.add(key, TileId(model.size))
+    expect directory.add(key) == TileId(model.size)
     model[key] = TileId(model.size)
   }
 
@@ -15,7 +15,7 @@ test "the origin isn't mistaken for a vacant entry" {
   var directory = Directory.new()
   origin = TileKey { x: 0, y: 0 }
   expect directory.get(origin) is none
-  directory.add(origin, 0)
+  _ = directory.add(origin)
   expect directory.get(origin) == 0
 }
 
@@ -23,13 +23,18 @@ test "tiles in a straight line stay close to where they hash" {
   (east, north) = each((1, 0), (0, 1), (1, 1), (1, -1), (1 << 20, 1 << 32))
   keys = List.filled_by(4000, i => TileKey { x: i * east, y: i * north })
   var directory = Directory.new()
-  for i, key in keys { directory.add(key, TileId(i)) }
+  for key in keys { _ = directory.add(key) }
   for i, key in keys { expect directory.get(key) == TileId(i) }
 
   size = directory.entries.size
-  extra_steps = keys.sum(key => {
-    (probe(directory.entries, key) - Int(hash(key) % u64(size))).floor_mod(size)
-  })
+  var extra_steps = 0
+  for i, key in keys {
+    var at = Int(hash_of(key)) % size
+    while directory.entries[at].tile != i {
+      at = (at + probe_step) % size
+      extra_steps += 1
+    }
+  }
 
   expect extra_steps < keys.size
 }

@@ -19,6 +19,7 @@ data Axis { first_tile: Int = 0, margins: [u32; lanes] = [0; lanes] }
 pub type Locator {
   cell_size: CellSize,
   shift: Shift,
+  divider: Divider,
   center: i32? = none,  // The square that the axes were worked out for.
   east: Axis = Axis {},
   north: Axis = Axis {},
@@ -30,7 +31,10 @@ pub type Locator {
 // A slot, counted from the first of its tile.
 type Offset = i32 where 0 <= it < 1 << 13
 
-pub fn Locator.new(cell_size: CellSize, shift: Shift) -> Locator { Locator { cell_size, shift } }
+pub fn Locator.new(cell_size: CellSize, shift: Shift) -> Locator {
+  // With a larger cell, `place` never divides.
+  Locator { cell_size, shift, divider: Divider.new(min(cell_size, max_tile_edge)) }
+}
 
 // Makes the points' tiles, and sets `steps[i]` to point i's slot minus that of the point before.
 // Returns false, and places nothing, if the points are too far apart or the tiles too large.
@@ -44,31 +48,38 @@ pub simd fn Locator.place(
   if @center != points.squares[0] { @center_on(points.squares[0]) }
   if not @find_tiles(points) { return false }
 
-  var tile_start = 0
+  // The first point is placed by its key, and each of the others by how far it is from the last.
+  var tile_start = tiling.first_slot(tiling.visit(@first_key()))
+  (@tile_xs[0], @tile_ys[0]) = (@tile_xs[1], @tile_ys[1])
+  first_slot = tile_start + @offsets[1]
+  var stayed = points.size - 1
   for first in 0..points.size by 64 {
-    var moves = u64(first == 0)
+    var moves = u64(0)
     for group in 0..4 {
       moves |= u64(@find_steps(first + group * lanes, edit steps)) << (group * lanes)
     }
 
     if points.size - first < 64 { moves &= (u64(1) << (points.size - first)) - 1 }
-    tiling.stay(min(points.size - first, 64) - moves.count_ones())
+    stayed -= moves.count_ones()
 
     while moves != 0 {
       i = first + masks.first_set_bit(moves)
-      key = TileKey {
-        x: @east.first_tile + @tile_xs[i + 1],
-        y: @north.first_tile + @tile_ys[i + 1],
-      }
-
-      start = tiling.first_slot(tiling.visit(key))
+      east = Int(@tile_xs[i + 1]) - @tile_xs[i]
+      north = Int(@tile_ys[i + 1]) - @tile_ys[i]
+      start = tiling.first_slot(tiling.move_by(east, north))
       steps[i] = i32(steps[i] + start - tile_start)
       tile_start = start
       moves = masks.clear_first_set_bit(moves)
     }
   }
 
+  steps[0] = i32(first_slot)
+  tiling.stay(stayed)
   true
+}
+
+fn Locator.first_key(self) -> TileKey {
+  TileKey { x: @east.first_tile + @tile_xs[1], y: @north.first_tile + @tile_ys[1] }
 }
 
 fn Locator.center_on(edit self, square: i32) {
@@ -89,7 +100,6 @@ fn axis_around(center: Int, tile_edge: Int) -> Axis {
 
 // Fills in the columns, and returns whether every point was in one of the nine squares.
 inline fn Locator.find_tiles(edit self, points: Batch) -> Bool {
-  divider = Divider.new(@cell_size)
   southwest = u32.wrap(points.squares[0] - square_stride - 1)
   shift = @shift
   mask = (u32(1) << shift) - 1
@@ -115,8 +125,8 @@ inline fn Locator.find_tiles(edit self, points: Batch) -> Bool {
       ys[k] = @north.margins[rows[k] % lanes] +% u32.wrap(points.ys[first + k])
     }
 
-    for k in 0..lanes { xs[k] = divider.divide(xs[k]) }
-    for k in 0..lanes { ys[k] = divider.divide(ys[k]) }
+    @divider.divide(edit xs)
+    @divider.divide(edit ys)
     for k in 0..lanes {
       offsets[k] = Offset(((ys[k] & mask) << shift) + (xs[k] & mask))
     }
@@ -145,13 +155,18 @@ inline fn Locator.find_steps(self, first: Size, edit steps: [i32; capacity]) -> 
 
 // Divides by multiplying with a reciprocal that's rounded up. It has enough bits to be exact for
 // every distance (Granlund and Montgomery, 1994).
-type Divider { reciprocal: u32, shift: Int where 0 <= it <= distance_bits }
+type Divider { reciprocals: [u32; lanes], shift: Int where 0 <= it <= distance_bits }
 
 fn Divider.new(divisor: Int) -> Divider {
   shift = (divisor - 1).bit_width()
-  Divider { reciprocal: u32((1 << (distance_bits + shift)).ceil_div(divisor)), shift }
+  Divider { reciprocals: [u32((1 << (distance_bits + shift)).ceil_div(divisor)); lanes], shift }
 }
 
-inline fn Divider.divide(self, distance: u32) -> u32 {
-  u32((u64(distance <<% (32 - distance_bits)) * u64(@reciprocal)) >> 32) >> @shift
+inline fn Divider.divide(self, edit distances: [u32; lanes]) {
+  for k in 0..lanes { distances[k] = distances[k] <<% (32 - distance_bits) }
+  for k in 0..lanes {
+    distances[k] = u32((u64(distances[k]) * u64(@reciprocals[k])) >> 32)
+  }
+
+  for k in 0..lanes { distances[k] >>= @shift }
 }

@@ -2,7 +2,8 @@
 //
 // A tiling holds no heights. It gives each cell of each tile a *slot*, which is an index into
 // whatever lists its owner keeps. A tile's slots are consecutive, in rows from south to north.
-import ./directory { Directory, TileId, TileKey }
+import hint
+import ./directory { Directory, TileId, TileKey, no_tile }
 
 // A cell's position, counted in cells east and north of the origin.
 pub data Cell { x: Int, y: Int }
@@ -28,9 +29,9 @@ pub const directions: [(Step, Step); 8] = [
   (1, 1),
 ]
 
-// `links` has the three-by-three block of tiles around this one, in the order of `link_index`.
-// `entered_from` was the last tile used when this one was made.
-type Tile { key: TileKey, links: [TileId?; 9], entered_from: TileId? }
+// `links` has the three-by-three block of tiles around this one, in the order of `link_index`, and
+// `entered_from` was the last tile used when this one was made. Any of them may be `no_tile`.
+type Tile { links: [TileId; 9], entered_from: TileId }
 
 // How many points found their tile in each way.
 pub data Visits { same_tile: Int = 0, by_link: Int = 0, by_directory: Int = 0 }
@@ -39,7 +40,7 @@ pub type Tiling {
   pub readonly shift: Shift,
   directory: Directory,
   tiles: List<Tile>,
-  last: TileId?,
+  last: TileId,
   pub readonly visits: Visits,
 }
 
@@ -48,7 +49,7 @@ pub fn Tiling.new(size: TileSize) -> Tiling {
     shift: size.bit_width() - 1,
     directory: Directory.new(),
     tiles: [],
-    last: none,
+    last: no_tile,
     visits: Visits {},
   }
 }
@@ -74,6 +75,25 @@ pub inline fn Tiling.visit(edit self, key: TileKey) -> TileId {
   tile
 }
 
+// Like `visit`, for a point in another tile that's this many tiles from the last one used.
+pub inline fn Tiling.move_by(edit self, east: Int, north: Int) -> TileId {
+  if -1 <= east <= 1
+      and -1 <= north <= 1
+      and @linked(@last, link_index(east, north)) is some(tile) {
+    @visits.by_link += 1
+    @last = tile
+    return tile
+  }
+
+  @jump_by(east, north)
+}
+
+fn Tiling.jump_by(edit self, east: Int, north: Int) -> TileId {
+  hint.no_inline()
+  from = @directory.keys[@last]
+  @visit(TileKey { x: from.x + east, y: from.y + north })
+}
+
 // Counts points that the caller has seen to be in the last tile used.
 pub fn Tiling.stay(edit self, points: Int) { @visits.same_tile += points }
 
@@ -81,12 +101,12 @@ pub fn Tiling.stay(edit self, points: Int) { @visits.same_tile += points }
 // here. Only the first visit to each could have gone differently, so just those are made again.
 pub fn Tiling.absorb(edit self, later: Tiling) -> List<TileId> {
   var ids = List<TileId>()
-  for tile in later.tiles {
-    if tile.entered_from is some(previous) { @last = ids[previous] }
-    ids.push(@visit(tile.key))
+  for i, tile in later.tiles {
+    if tile.entered_from != no_tile { @last = ids[tile.entered_from] }
+    ids.push(@visit(later.directory.keys[i]))
   }
 
-  if later.last is some(last) { @last = ids[last] }
+  if later.last != no_tile { @last = ids[later.last] }
   @visits.same_tile += later.visits.same_tile
   @visits.by_link += later.visits.by_link
   @visits.by_directory += later.visits.by_directory - later.tiles.size
@@ -100,11 +120,7 @@ pub fn Tiling.find(self, cell: Cell) -> Slot? {
 
 // Returns a tile, if it has been made. That takes no lookup if it touches `nearby`.
 pub inline fn Tiling.find_tile(self, key: TileKey, nearby: TileId?) -> TileId? {
-  if nearby is some(tile) {
-    (east, north) = (key.x - @tiles[tile].key.x, key.y - @tiles[tile].key.y)
-    if -1 <= east <= 1 and -1 <= north <= 1 { return @tiles[tile].links[link_index(east, north)] }
-  }
-
+  if nearby is some(tile) and @link_toward(tile, key) is some(link) { return @linked(tile, link) }
   @directory.get(key)
 }
 
@@ -115,7 +131,7 @@ pub fn Tiling.row_starts(self) -> u64 {
   bits
 }
 
-pub fn Tiling.key_at(self, slot: Slot) -> TileKey { @tiles[slot >> (2 * @shift)].key }
+pub fn Tiling.key_at(self, slot: Slot) -> TileKey { @directory.keys[slot >> (2 * @shift)] }
 
 pub fn Tiling.cell_at(self, slot: Slot) -> Cell {
   key = @key_at(slot)
@@ -130,45 +146,48 @@ pub fn Tiling.cell_at(self, slot: Slot) -> Cell {
 pub inline fn Tiling.neighbor(self, slot: Slot, east: Step, north: Step) -> Slot? {
   x = within_tile(slot, @shift) + east
   y = within_tile(slot >> @shift, @shift) + north
-  tile = try @tiles[slot >> (2 * @shift)].links[link_index(x >> @shift, y >> @shift)]
+  tile = try @linked(slot >> (2 * @shift), link_index(x >> @shift, y >> @shift))
   @slot_in(tile, x, y)
+}
+
+inline fn Tiling.linked(self, tile: Size, link: Int) -> TileId? {
+  other = @tiles[tile].links[link]
+  if other == no_tile { none } else { other }
+}
+
+// Returns which of a tile's links is for `key`, if that's near enough to have one.
+inline fn Tiling.link_toward(self, tile: TileId, key: TileKey) -> Int? {
+  (east, north) = (key.x - @directory.keys[tile].x, key.y - @directory.keys[tile].y)
+  if -1 <= east <= 1 and -1 <= north <= 1 { link_index(east, north) } else { none }
 }
 
 // A survey moves along its strip, so a point is usually in the last tile or one that touches it.
 inline fn Tiling.reach(edit self, key: TileKey) -> TileId {
-  if @last is some(last) {
-    east = key.x - @tiles[last].key.x
-    north = key.y - @tiles[last].key.y
-    if east == 0 and north == 0 {
-      @visits.same_tile += 1
-      return last
-    }
-
-    if -1 <= east <= 1
-        and -1 <= north <= 1
-        and @tiles[last].links[link_index(east, north)] is some(linked) {
-      @visits.by_link += 1
-      return linked
-    }
+  if @last != no_tile and @link_toward(@last, key) is some(link) {
+    // Tiles that touch are always linked, so without a link the tile is new.
+    tile = @linked(@last, link) else return @add_tile(key)
+    if tile == @last { @visits.same_tile += 1 } else { @visits.by_link += 1 }
+    return tile
   }
 
+  tile = @directory.get(key) else return @add_tile(key)
   @visits.by_directory += 1
-  @directory.get(key) else @add_tile(key)
+  tile
 }
 
 // Makes a tile, and links it both ways with each one that it touches.
 fn Tiling.add_tile(edit self, key: TileKey) -> TileId {
-  tile = TileId(@tiles.size)
-  var links: [TileId?; 9] = [none; 9]
-  links[link_index(0, 0)] = tile
+  @visits.by_directory += 1
+  tile = @directory.add(key)
+  @tiles.push(Tile { links: [no_tile; 9], entered_from: @last })
+  @tiles[tile].links[link_index(0, 0)] = tile
+  nearby = if @last == no_tile { none } else { @last }
   for (east, north) in directions {
-    other = @directory.get(TileKey { x: key.x + east, y: key.y + north }) else continue
-    links[link_index(east, north)] = other
+    other = @find_tile(TileKey { x: key.x + east, y: key.y + north }, nearby) else continue
+    @tiles[tile].links[link_index(east, north)] = other
     @tiles[other].links[link_index(-east, -north)] = tile
   }
 
-  @tiles.push(Tile { key, links, entered_from: @last })
-  @directory.add(key, tile)
   tile
 }
 
