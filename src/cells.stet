@@ -141,14 +141,24 @@ inline fn Cells.unpack(self, slot: Slot) -> Tally {
   Tally { count, sum, lowest, second_lowest: lowest, second_highest: highest, highest }
 }
 
-// Returns each slot's height or `unmeasured`, and how many points were spikes.
-pub fn Cells.finish(take self) -> (List<Level>, Int) {
-  var levels = take @levels, spike_points = 0
+// Returns each slot's height or `unmeasured`, and how many points were spikes. No cells are left.
+pub fn Cells.finish(edit self) -> (List<Level>, Int) {
+  var spike_points = 0
   for cell in @unusual {
     reading = cell.tally.reading(@spike_limit)
-    levels[cell.slot] = reading.height else unmeasured
+    @levels[cell.slot] = reading.height else unmeasured
     spike_points += reading.spikes
   }
 
-  (levels, spike_points)
+  @details.clear()
+  @unusual.clear()
+  (@levels.take(), spike_points)
+}
+
+// Gives a finished Cells the memory of levels that are no longer needed.
+pub fn Cells.reuse(edit self, take levels: List<Level>) {
+  require @levels.is_empty()
+
+  @levels = levels
+  @levels.clear()
 }

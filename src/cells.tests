@@ -14,7 +14,8 @@ test "a cell gives the reading of one tally of all its points" (seed: u64) {
     if whole is some(earlier) { point.merge(earlier) }
     whole = point
 
-    (levels, spike_points) = cells.finish()
+    var so_far = copy cells
+    (levels, spike_points) = so_far.finish()
     expect height_of(levels[0]) == point.reading(limit).height
     expect spike_points == point.reading(limit).spikes
   }

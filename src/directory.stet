@@ -31,6 +31,11 @@ pub fn Directory.new() -> Directory {
   Directory { entries: List.filled(initial_entries, vacant), keys: [] }
 }
 
+pub fn Directory.clear(edit self) {
+  @entries.fill(vacant)
+  @keys.clear()
+}
+
 pub inline fn Directory.get(self, key: TileKey) -> TileId? {
   hash = hash_of(key)
   mask = @entries.size - 1

@@ -4,7 +4,7 @@ import io
 import streams
 import system
 import ./parts { Gatherer, Part, Settings }
-import ./survey { Builder, Survey }
+import ./survey { Builder }
 import ./xyz { BadLine }
 
 // In bytes. A part's tallies and the buffer that it's read through fit in one core's cache.
@@ -18,17 +18,18 @@ type Outcome = tallied(Part, lines: Int) | refused(BadLine)
 
 type Progress { builder: Builder, lines: Int = 0 }
 
-// If several lines are bad, it fails with the first.
-pub fn load(path: Path, settings: Settings, sizes: Sizes = Sizes {}) -> Survey {
+// Adds a file's points to an empty builder. If several lines are bad, it fails with the first.
+pub fn load(path: Path, take builder: Builder, sizes: Sizes = Sizes {}) -> Builder {
   input = io.reader(path)
-  start = Progress { builder: Builder.new(settings) }
+  settings = builder.settings
+  start = Progress { builder }
   end = if input.size() is some(size) and size > sizes.buffer {
     read_file(io.open(path), start, settings, sizes)
   } else {
     read_stream(input, start, settings, sizes)
   }
 
-  (take end.builder).finish()
+  take end.builder
 }
 
 fn Progress.add(edit self, take outcome: Outcome) {

@@ -1,9 +1,15 @@
 import random
 import system { FakeDisk }
+import ./survey { Survey }
 
 with Fs, Disk, FileInfo, FileControl = FakeDisk.new()
 
 const settings = Settings { cell_size: 1000, tile_size: 2, spike_limit: 3000 }
+
+fn loaded(sizes: Sizes) -> Survey {
+  var builder = load("survey", Builder.new(settings), sizes)
+  builder.finish()
+}
 
 // Points, blank lines and comments, some of which are longer than a part or a buffer.
 fn any_lines(edit rng: random.Rng) -> List<Text> {
@@ -21,8 +27,8 @@ fn any_sizes(edit rng: random.Rng) -> Sizes {
 test "every line is read once, wherever the parts and buffers end" (seed: u64) {
   var rng = random.new(seed)
   io.save("survey", "x y z\n" + any_lines(edit rng).join("\n"))
-  whole = load("survey", settings)
-  cut = load("survey", settings, any_sizes(edit rng))
+  whole = loaded(Sizes {})
+  cut = loaded(any_sizes(edit rng))
   expect cut.counts == whole.counts and cut.levels == whole.levels
   expect cut.tiling.visits == whole.tiling.visits
 }
@@ -31,7 +37,7 @@ test "the first bad line is named, wherever the parts and buffers end" (seed: u6
   var rng = random.new(seed)
   lines = any_lines(edit rng)
   io.save("survey", "{lines.join("\n")}\nx y z\n{lines.join("\n")}\n0 0 -9999")
-  _ = load("survey", settings, any_sizes(edit rng)) catch BadLine(bad) {
+  _ = loaded(any_sizes(edit rng)) catch BadLine(bad) {
     expect bad == BadLine { number: lines.size + 1, problem: :malformed }
     return
   }

@@ -15,7 +15,7 @@ import ./parts { Settings }
 import ./patch_table { Table }
 import ./patches { Comparison }
 import ./report { Section }
-import ./survey { Survey }
+import ./survey { Builder, Survey }
 import ./tiling { TileSize }
 import ./units { CellSize, Meters }
 import ./xyz
@@ -47,8 +47,8 @@ Options is cli.Cli {
 // The ways that a run can fail. Each one holds the message for the user.
 type Failure = bad_survey(Text) | read_failed(Text) | map_is_a_survey(Text) | write_failed(Text)
 
-fn load(file: cli.File, settings: Settings) -> Survey {
-  loading.load(file.path(), settings) catch e {
+fn load(file: cli.File, take builder: Builder) -> Builder {
+  loading.load(file.path(), builder) catch e {
     match e {
       xyz.BadLine(bad) =>
         fail Failure.bad_survey("{file.text()}:{bad.number}: {bad.problem.message}")
@@ -69,13 +69,18 @@ fn read_all(options: Options, handle: fn(take Changes)) -> Text {
     spike_limit: options.spike.units,
   }
 
-  var text = "", previous: Survey? = none
+  var text = "", builder = Builder.new(settings), previous: Survey? = none
   for i, file in options.surveys {
-    current = load(file, settings)
+    builder = load(file, take builder)
+    current = builder.finish()
     name = printf.replace_control_chars(file.text())
     text.add(report.describe_survey(i + 1, name, current.counts))
     if options.stats { text.add(report.describe_tiles(current.tiling)) }
-    if previous is some(earlier) { handle(changes.find(earlier, current, options.error.units)) }
+    if previous.take() is some(earlier) {
+      handle(changes.find(earlier, current, options.error.units))
+      builder.reuse(take earlier)
+    }
+
     previous = current
   }
 

@@ -11,6 +11,9 @@ import ./units { CellSize, Height, Tolerance, max_height }
 // it leaves the rest of its points to be added to the survey one by one.
 const max_slots = 1 << 18
 
+// Room for this many is made at the start, so that most parts never have to move their tallies.
+const usual_slots = 1 << 15
+
 // A *total* is the sum of a cell's heights, above this many bits that count them.
 const count_bits = 20
 const max_points = (1 << count_bits) - 1
@@ -49,7 +52,11 @@ pub type Gatherer {
 
 pub fn Gatherer.new(settings: Settings) -> Gatherer {
   tiling = Tiling.new(settings.tile_size)
-  Gatherer { settings, locator: Locator.new(settings.cell_size, tiling.shift), tiling }
+  locator = Locator.new(settings.cell_size, tiling.shift)
+  var gatherer = Gatherer { settings, tiling, locator }
+  gatherer.ends.reserve_exact(usual_slots)
+  gatherer.totals.reserve_exact(usual_slots)
+  gatherer
 }
 
 pub fn Gatherer.add(edit self, points: Batch) {

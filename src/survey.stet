@@ -24,7 +24,7 @@ pub fn Survey.height_at(self, x: Int, y: Int) -> Height? {
   height_of(@levels[try @tiling.find(Cell { x, y })])
 }
 
-pub type Builder { settings: Settings, tiling: Tiling, cells: Cells, points: Int = 0 }
+pub type Builder { pub readonly settings: Settings, tiling: Tiling, cells: Cells, points: Int = 0 }
 
 pub fn Builder.new(settings: Settings) -> Builder {
   Builder {
@@ -48,15 +48,17 @@ pub fn Builder.add(edit self, part: Part) {
 }
 
 // Rejects spikes, first among each cell's points and then among neighboring cells.
-pub fn Builder.finish(take self) -> Survey {
-  Builder { settings, tiling, cells, points } = take self
-  (finished, spike_points) = cells.finish()
+// The builder is left empty, for the next survey.
+pub fn Builder.finish(edit self) -> Survey {
+  tiling = replace(edit @tiling, Tiling.new(@settings.tile_size))
+  (points, limit) = (replace(edit @points, 0), @settings.spike_limit)
+  (finished, spike_points) = @cells.finish()
 
   // Every cell is judged before any is removed. Otherwise the answer would depend on the order of
   // the slots, and so on where the tile boundaries fall.
   verdicts = parallel.filled_by(finished.size.ceil_div(slots_per_job), job => {
     start = job * slots_per_job
-    judge(tiling, finished, start, min(start + slots_per_job, finished.size), settings.spike_limit)
+    judge(tiling, finished, start, min(start + slots_per_job, finished.size), limit)
   })
 
   var levels = finished, counts = Counts { points, spike_points }
@@ -67,6 +69,14 @@ pub fn Builder.finish(take self) -> Survey {
   }
 
   Survey { tiling, levels, counts }
+}
+
+// Has an empty builder use the memory of a survey that's done with. Fresh memory costs more to get
+// from the system than to fill.
+pub fn Builder.reuse(edit self, take retired: Survey) {
+  @cells.reuse(take retired.levels)
+  @tiling = take retired.tiling
+  @tiling.clear()
 }
 
 data Verdict { measured: Int = 0, spikes: List<Slot> = [] }

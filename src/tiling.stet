@@ -33,6 +33,8 @@ pub const directions: [(Step, Step); 8] = [
 // `entered_from` was the last tile used when this one was made. Any of them may be `no_tile`.
 type Tile { links: [TileId; 9], entered_from: TileId }
 
+const unlinked = Tile { links: [no_tile; 9], entered_from: no_tile }
+
 // How many points found their tile in each way.
 pub data Visits { same_tile: Int = 0, by_link: Int = 0, by_directory: Int = 0 }
 
@@ -52,6 +54,14 @@ pub fn Tiling.new(size: TileSize) -> Tiling {
     last: no_tile,
     visits: Visits {},
   }
+}
+
+// Removes every tile, and keeps the memory.
+pub fn Tiling.clear(edit self) {
+  @directory.clear()
+  @tiles.clear()
+  @last = no_tile
+  @visits = Visits {}
 }
 
 pub fn Tiling.tile_count(self) -> Size { @tiles.size }
@@ -179,7 +189,8 @@ inline fn Tiling.reach(edit self, key: TileKey) -> TileId {
 fn Tiling.add_tile(edit self, key: TileKey) -> TileId {
   @visits.by_directory += 1
   tile = @directory.add(key)
-  @tiles.push(Tile { links: [no_tile; 9], entered_from: @last })
+  @tiles.push(unlinked)
+  @tiles[tile].entered_from = @last
   @tiles[tile].links[link_index(0, 0)] = tile
   nearby = if @last == no_tile { none } else { @last }
   for (east, north) in directions {
