@@ -5,11 +5,14 @@
 // what each is worth. A line that doesn't fit is left to the caller, and never rejected here.
 import arrays
 import masks
-import ./batch { Batch, Count, capacity, lanes, square_stride }
-import ./units { Height }
+import ./batch { Batch, capacity, lanes, square_stride }
+import ./units { Height, max_height }
 
 // The longest line that can have a shape, with its ending.
 const width = 32
+
+// Where shapes are mixed, this many lines are read one by one before the next guess.
+const stretch = 32
 
 const digits = ascii_set("0123456789")
 const number_starts = ascii_set("0123456789.-")
@@ -36,7 +39,7 @@ const misses_per_lesson = 16
 
 // Byte k of a line may be from `lowest[k]` to `lowest[k] + spans[k]`. Place k of a row gets the
 // digit at `sources[k]`, and its weight is 10 or 1 with the number's sign, or 0 if it has no digit.
-// No line fits the default, since it has no line feed.
+// No line that has an ending fits the default, since that has no line feed.
 type Shape {
   lowest: [u8; width] = [0; width],
   spans: [Digit; width] = [0; width],
@@ -50,22 +53,106 @@ type Four = i32 where -18_180 <= it <= 18_180
 type Source = u8 where it < width
 type Weight = i8 where -10 <= it <= 10
 
-// Line i of a batch goes from `starts[i]` to `starts[i + 1]`.
-pub type Starts = [Size; capacity + 4]
+type Row = [u8; width]
+
+// A line that fitted no shape. It's `text[start..end]`, and its place in the batch is `index`.
+pub data Miss { index: Size, start: Size, end: Size }
 
 pub type Shapes {
   by_size: [Shape; width] = [Shape {}; width],
   pairs: [Pair; capacity * width / 2] = [0; capacity * width / 2],  // A row for each line.
+  starts: [Size; stretch + 4] = [0; stretch + 4],
   misses: [Int; width] = [0; width],
+  last_size: Int where 1 <= it <= width = 1,
 }
 
 pub fn Shapes.new() -> Shapes { Shapes {} }
 
-// Finds a batch of lines from `from` on, and returns how many, which is 0 if no line feed is left.
-pub simd fn find_lines(text: [u8], from: Size, edit starts: Starts) -> Count {
+// Reads a batch of lines from `from` on, apart from those that it adds to `missed`, and returns
+// where the next line starts. It ends the batch soon after a miss, so that it can learn from it.
+pub simd fn Shapes.read(
+  edit self,
+  text: [u8],
+  from: Size,
+  edit batch: Batch,
+  edit missed: List<Miss>,
+) -> Size {
+  var at = from, count: Size = 0
+  while at < text.size and count + lanes <= capacity and missed.is_empty() {
+    if @read_alike(text, at, count) {
+      at += lanes * @last_size
+      count += lanes
+      continue
+    }
+
+    lines = min(find_lines(text, at, edit @starts), capacity - count)
+    var done: Size = 0
+    loop {
+      done = @read_mixed(text, done, lines, count)
+      if done >= lines { break }
+      @pairs.chunk(count + done, width / 2).fill(0)
+      missed.push(Miss { index: count + done, start: @starts[done], end: @starts[done + 1] })
+      done += 1
+    }
+
+    at = @starts[lines]
+    count += lines
+    @last_size = min(at - @starts[lines - 1], width)
+  }
+
+  batch.size = count
+  for first in 0..batch.size by lanes { @join_pairs(first, edit batch) }
+  at
+}
+
+// Guesses that the next 16 lines have the last one's shape, which saves looking for their ends. If
+// they do, it has filled in their rows, from `first` on.
+inline fn Shapes.read_alike(edit self, text: [u8], at: Size, first: Size) -> Bool {
+  require first + lanes <= capacity
+
+  is_learned = @by_size[@last_size - 1].lowest[@last_size - 1] == '\n'
+  if not is_learned or at + lanes * width > text.size { return false }
+
+  (size, lines) = (@last_size, text[at..at + lanes * width])
+  var shape = Shape {}, highest: Row = [0; width]
+  for k in 0..width { shape.lowest[k] = @by_size[size - 1].lowest[k] }
+  for k in 0..width { shape.spans[k] = @by_size[size - 1].spans[k] }
+  for k in 0..width { shape.sources[k] = @by_size[size - 1].sources[k] }
+  for k in 0..width { shape.weights[k] = @by_size[size - 1].weights[k] }
+  for i in 0..lanes {
+    values = shape.values_at(lines, i * size)
+    for k in 0..width { highest[k] = max(highest[k], values[k]) }
+    row = shape.pair_digits(values)
+    for k in 0..width / 2 { @pairs[(first + i) * (width / 2) + k] = row[k] }
+  }
+
+  shape.allows(highest, size)
+}
+
+// Fills in rows, each by its own shape, from line `from` of the stretch until one doesn't fit.
+// Returns where it stopped. The stretch's rows begin at `first`.
+inline fn Shapes.read_mixed(edit self, text: [u8], from: Size, to: Size, first: Size) -> Size {
+  require to <= stretch, first + to <= capacity
+
+  for i in from..to {
+    at = @starts[i]
+    size = @starts[i + 1] - at
+    if not 1 <= size <= width or at >= text.size - width { return i }
+    values = @by_size[size - 1].values_at(text, at)
+    if not @by_size[size - 1].allows(values, size) { return i }
+    row = @by_size[size - 1].pair_digits(values)
+    for k in 0..width / 2 { @pairs[(first + i) * (width / 2) + k] = row[k] }
+  }
+
+  to
+}
+
+// Finds a stretch of lines from `from` on, and returns how many. Line i goes from `starts[i]` to
+// `starts[i + 1]`.
+inline fn find_lines(text: [u8], from: Size, edit starts: [Size; stretch + 4]) -> Size {
   starts[0] = from
   var count: Size = 0, at = from
-  while at + 128 <= text.size {
+  while at + 64 < text.size {
     var feeds = masks.bitmask_x64(k => text[at + k] == '\n')
     total = count + feeds.count_ones()
 
@@ -76,19 +163,20 @@ pub simd fn find_lines(text: [u8], from: Size, edit starts: Starts) -> Count {
     }
 
     if feeds != 0 {
-      for i in count + 4..=min(total, capacity) {
+      for i in count + 4..=min(total, stretch) {
         starts[i] = at + 1 + masks.first_set_bit(feeds)
         feeds = masks.clear_first_set_bit(feeds)
       }
     }
 
-    if total >= capacity { return capacity }
+    if total >= stretch { return stretch }
     count = total
     at += 64
   }
 
-  while count < capacity and text[at..].find('\n') is some(feed) {
-    at += feed + 1
+  // The last line may have no ending.
+  while count < stretch and at < text.size {
+    at = min(at + text[at..].find_or_end('\n') + 1, text.size)
     count += 1
     starts[count] = at
   }
@@ -96,54 +184,36 @@ pub simd fn find_lines(text: [u8], from: Size, edit starts: Starts) -> Count {
   count
 }
 
-// Reads the first `batch.size` lines into `batch`, apart from those that it adds to `missed`.
-pub simd fn Shapes.read(
-  edit self,
-  text: [u8],
-  starts: Starts,
-  edit batch: Batch,
-  edit missed: List<Int>,
-) {
-  var i: Size = 0
-  loop {
-    i = @pair_digits(text, starts, i, batch.size)
-    if i >= batch.size { break }
-    @pairs.chunk(i, width / 2).fill(0)
-    missed.push(i)
-    i += 1
-  }
+// Returns how far each byte is above its lowest. One that's too low wraps around, and is too high.
+inline fn Shape.values_at(self, text: [u8], at: Size) -> Row {
+  require at + width <= text.size
 
-  for group in 0..batch.size.ceil_div(lanes) { @join_pairs(group * lanes, edit batch) }
+  var values: Row = [0; width]
+  for k in 0..width { values[k] = text[at + k] -% @lowest[k] }
+  values
 }
 
-// Fills in rows, from line `from` until one doesn't fit, and returns where it stopped.
-inline fn Shapes.pair_digits(edit self, text: [u8], starts: Starts, from: Size, to: Count) -> Size {
-  for i in from..to {
-    at = starts[i]
-    last = starts[i + 1] - at - 1
-    if not 0 <= last < width or at > text.size - width { return i }
+inline fn Shape.allows(self, values: Row, size: Int) -> Bool {
+  (~masks.bitmask_x32(k => min(values[k], @spans[k]) == values[k])).trailing_zeros() >= size
+}
 
-    // A byte that's too low wraps around, and is then too high.
-    var values = [u8(0); width], allowed = [Digit(0); width]
-    for k in 0..width { values[k] = text[at + k] -% @by_size[last].lowest[k] }
-    for k in 0..width { allowed[k] = min(values[k], @by_size[last].spans[k]) }
-    fitting = masks.bitmask_x32(k => values[k] == allowed[k])
-    if (~fitting).trailing_zeros() <= last { return i }
+// Puts the digits in their places, and joins them two by two. The result only means something if
+// the shape allows the values.
+inline fn Shape.pair_digits(self, values: Row) -> [Pair; width / 2] {
+  var allowed = [Digit(0); width], placed = [Digit(0); width], row = [Pair(0); width / 2]
+  var weights = [Weight(0); width]
+  for k in 0..width { weights[k] = @weights[k] }
+  for k in 0..width { allowed[k] = min(values[k], @spans[k]) }
+  for k in 0..width { placed[k] = allowed[@sources[k]] }
+  for k in 0..width / 2 {
+    tens = i32(placed[2 * k]) * i32(weights[2 * k])
+    ones = i32(placed[2 * k + 1]) * i32(weights[2 * k + 1])
 
-    var placed = [Digit(0); width], weights = [Weight(0); width], row = [Pair(0); width / 2]
-    for k in 0..width { weights[k] = @by_size[last].weights[k] }
-    for k in 0..width { placed[k] = allowed[@by_size[last].sources[k]] }
-    for k in 0..width / 2 {
-      // The sum is always in range. With the clamp it's one instruction, and without it, eight.
-      sum = i32(placed[2 * k]) * i32(weights[2 * k])
-        + i32(placed[2 * k + 1]) * i32(weights[2 * k + 1])
-      row[k] = Pair(sum.clamp(-32_768, 32_767))
-    }
-
-    for k in 0..width / 2 { @pairs[i * (width / 2) + k] = row[k] }
+    // The sum is always in range. With the clamp this is one instruction, and without it, eight.
+    row[k] = Pair((tens + ones).clamp(-32_768, 32_767))
   }
 
-  to
+  row
 }
 
 // Turns the rows of 16 lines into columns of numbers.
@@ -155,7 +225,9 @@ inline fn Shapes.join_pairs(self, first: Size, edit batch: Batch) {
   (xs, zs) = unzip(xz_front, xz_back)
   (ys, squares) = unzip(ys_front, ys_back)
   var heights = [Height(0); lanes]
-  for k in 0..lanes { heights[k] = Height(zs[k]) }
+  for k in 0..lanes { heights[k] = zs[k].clamp(-max_height, max_height) }
+  if masks.bitmask_x16(k => heights[k] != zs[k]) != 0 { panic("no shape allows such a height") }
+
   for k in 0..lanes { batch.xs[first + k] = xs[k] }
   for k in 0..lanes { batch.ys[first + k] = ys[k] }
   for k in 0..lanes { batch.heights[first + k] = heights[k] }

@@ -2,12 +2,12 @@ import ./batch { Point }
 
 // Returns what `line` is read as once `lesson` has been seen, or none if it's missed.
 fn read_after(lesson: Str, line: Str) -> Point? {
-  text = "{line}{"#".repeat(width)}"
-  var shapes = Shapes.new(), starts: Starts = [0; capacity + 4], missed = List<Int>()
+  text = "{line.repeat(each(1, 100))}{"#".repeat(width)}"
+  var shapes = Shapes.new(), found = Batch {}, missed = List<Miss>()
   shapes.note_miss(lesson)
-  var found = Batch { size: find_lines(text, 0, edit starts) }
-  shapes.read(text, starts, edit found, edit missed)
-  if missed.is_empty() { found.get(0) } else { none }
+  shapes.last_size = lesson.size
+  _ = shapes.read(text, 0, edit found, edit missed)
+  if missed.all(miss => miss.index > 0) { found.get(0) } else { none }
 }
 
 test "a line that only differs in its digits is read" {

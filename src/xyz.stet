@@ -1,7 +1,7 @@
 // Reads height points from text that has `x y z`, in meters, on each line.
-import ./batch { Batch, Point, capacity }
+import ./batch { Batch, Point }
 import ./plain_line
-import ./shapes { Shapes, Starts }
+import ./shapes { Miss, Shapes }
 import ./units { Coordinate, Height, max_coordinate }
 
 const blanks = ascii_set(" \t\r")
@@ -22,8 +22,7 @@ pub data BadLine { number: Int, problem: Problem }
 pub type Reader {
   shapes: Shapes = Shapes.new(),
   batch: Batch = Batch {},
-  starts: Starts = [0; capacity + 4],
-  missed: List<Int> = [],
+  missed: List<Miss> = [],
   starts_file: Bool,
   pub readonly lines: Int = 0,  // How many have been read.
 }
@@ -35,45 +34,37 @@ pub fn Reader.new(starts_file: Bool) -> Reader { Reader { starts_file } }
 pub fn Reader.read(edit self, text: [u8], add: fn(Batch)) {
   var at: Size = 0
   while at < text.size {
-    var count = shapes.find_lines(text, at, edit @starts)
-    @batch.size = count
-    @missed.clear()
-    @shapes.read(text, @starts, edit @batch, edit @missed)
-    if count == 0 {
-      // The last line has no ending.
-      (count, @batch.size, @starts[1]) = (1, 1, text.size)
-      @missed.push(0)
-    }
-
+    at = @shapes.read(text, at, edit @batch, edit @missed)
+    lines = @batch.size
     if not @missed.is_empty() { @read_missed(text) }
     if @batch.size > 0 { add(@batch) }
-    @lines += count
-    at = @starts[count]
+    @lines += lines
   }
 }
 
 // Fills in the batch's missed lines, and closes it up over those that hold no point.
 fn Reader.read_missed(edit self, text: [u8]) {
   var empty = List<Int>()
-  for i in @missed {
-    number = @lines + i + 1
+  for miss in @missed {
+    Miss { index, start, end } = miss
+    number = @lines + index + 1
     is_first = @starts_file and number == 1
-    (start, end) = (@starts[i], @starts[i + 1])
     found = read_next_line(text[start..], is_first) catch problem {
       fail BadLine { number, problem }
     }
 
     if found is some(point) {
-      @batch.set(i, point)
+      @batch.set(index, point)
 
       // The first line may have a byte order mark, and the last may have no ending.
       if not is_first and end < text.size { @shapes.note_miss(text[start..end]) }
     } else {
-      empty.push(i)
+      empty.push(index)
     }
   }
 
   @batch.remove_all(empty)
+  @missed.clear()
 }
 
 inline fn read_next_line(text: [u8], is_first: Bool) -> Point? {

@@ -1,4 +1,5 @@
 import random
+import ./batch { capacity }
 
 fn points_in(text: [u8], starts_file: Bool = true) -> List<Point> {
   var points = List<Point>(), reader = Reader.new(starts_file)
@@ -175,6 +176,7 @@ test "a line of a known shape is read the same if any one byte is changed" {
 
     // The blank lines fill up the batch that the shape is learned from.
     expect_same_as_plain(concat([original, "\n".repeat(capacity), line, padding]))
+    expect_same_as_plain(concat([original.repeat(40), line, original.repeat(12)]))
   }
 }
 
@@ -194,8 +196,11 @@ test "a long file with lines of a few shapes is read as the general reader would
   })
 
   var text = List<u8>()
+  var pattern = 0
+  changes_every = [1, 50][rng.below(2)]
   for _ in 0..rng.below(4 * capacity) {
-    for byte in patterns[rng.below(patterns.size)].bytes {
+    if rng.below(changes_every) == 0 { pattern = rng.below(patterns.size) }
+    for byte in patterns[pattern].bytes {
       text.push(if byte == 'd' { u8('0' + rng.below(10)) } else { byte })
     }
   }
@@ -207,4 +212,11 @@ test "a long file with lines of a few shapes is read as the general reader would
 test "a byte order mark isn't learned as part of a shape" {
   line = "\u{feff}1 2 3\n"
   expect points_in("{line}{"\n".repeat(capacity)}{line}{padding}") fails BadLine { .. }
+}
+
+test "the zero bytes of a damaged file don't fit a shape that's yet to be learned" {
+  zeros = List.filled(each(32, 1000), u8(0))
+  expect points_in(concat(["\n".repeat(each(0, 32)), zeros]), starts_file: false) fails BadLine {
+    ..,
+  }
 }
