@@ -80,9 +80,10 @@ pub inline fn Cells.store_ordinary(edit self, first: Slot, briefs: Briefs) -> u1
   require first + lanes <= @levels.size, first + lanes <= @details.size
 
   widest = i32(min(@spike_limit, max_spread))
-  var levels = [i32(0); lanes], details = [u32(0); lanes], checked = [Level(0); lanes]
+  var levels = [Level(0); lanes], details = [u32(0); lanes]
   for k in 0..lanes {
-    // The masks change nothing for an ordinary cell, and any other's answers are dropped.
+    // The masks and bounds change nothing for an ordinary cell, and any other's answers are
+    // dropped.
     count = briefs.counts[k] & max_count
     spread = briefs.highest[k] - briefs.lowest[k]
     excess = (briefs.sums[k] -% count * briefs.lowest[k]) & 0xffff
@@ -91,14 +92,14 @@ pub inline fn Cells.store_ordinary(edit self, first: Slot, briefs: Briefs) -> u1
     below = i32((F32(2 * excess + count) / F32(2 * count)).to_int_clamped(0, max_spread))
     remainder = (excess - below * count + remainder_bias) & max_count
     above = (spread - below) & max_spread
+    height = min(briefs.lowest[k] + below, briefs.highest[k])
     is_ordinary = (briefs.counts[k] <= max_count) & (0 <= spread) & (spread <= widest)
-    levels[k] = if is_ordinary { briefs.lowest[k] + below } else { unmeasured }
+    levels[k] = if is_ordinary { height } else { unmeasured }
     details[k] = u32(count | (remainder << remainder_shift) | (below << below_shift))
       | (u32(above) << above_shift)
   }
 
-  for k in 0..lanes { checked[k] = Level(levels[k]) }
-  for k in 0..lanes { @levels[first + k] = checked[k] }
+  for k in 0..lanes { @levels[first + k] = levels[k] }
   for k in 0..lanes { @details[first + k] = details[k] }
   masks.bitmask_x16(k => (levels[k] == unmeasured) & (briefs.counts[k] > 0))
 }

@@ -1,8 +1,8 @@
 // Decides which cells changed between two surveys.
 import masks
 import parallel
-import ./directory { TileId }
-import ./survey { Survey }
+import ./batch { lanes }
+import ./survey { Survey, prefetch_slots }
 import ./tiling { Cell, Slot, Tiling }
 import ./units { Change, Height, Level, Tolerance, height_of, max_height, unmeasured }
 
@@ -11,6 +11,9 @@ const slots_per_job = 1 << 16
 
 // Slots are searched for runs this many at a time, which is a whole number of rows of any tile.
 const group_size = 64
+
+// A measuring error in 32 bits. No difference is larger than this, so a larger error acts the same.
+type Noise = i32 where 0 <= it <= 2 * max_height
 
 pub type Kind = erosion | buildup
 
@@ -73,9 +76,10 @@ pub fn find(earlier: Survey, later: Survey, error: Tolerance) -> Changes {
     earlier.height_at(x, run.start.y) is not none and later.height_at(x, run.start.y) is not none
   })
 
+  noise = Noise(min(error, 2 * max_height))
   pieces = parallel.filled_by(later.levels.size.ceil_div(slots_per_job), job => {
     start = job * slots_per_job
-    find_in(earlier, later, start, min(start + slots_per_job, later.levels.size), error)
+    find_in(earlier, later, start, min(start + slots_per_job, later.levels.size), noise)
   })
 
   var all = Changes {}
@@ -94,18 +98,26 @@ pub fn find(earlier: Survey, later: Survey, error: Tolerance) -> Changes {
 }
 
 // Compares some slots of `later`. Both surveys lay a tile's cells out in the same order.
-simd fn find_in(earlier: Survey, later: Survey, from: Slot, to: Slot, error: Tolerance) -> Changes {
+simd fn find_in(earlier: Survey, later: Survey, from: Slot, to: Slot, noise: Noise) -> Changes {
   size = later.tiling.slots_per_tile()
+  tiles_ahead = prefetch_slots.ceil_div(size)
   row_starts = later.tiling.row_starts()
-  var found = Changes {}, nearby: TileId? = none
-  var amounts = List<Change>.filled(max(size, group_size), 0)
-  for start in from..to by size {
-    tile = earlier.tiling.find_tile(later.tiling.key_at(start), nearby) else continue
-    nearby = tile
+  partners = earlier.tiling.find_tiles_of(later.tiling, from, to)
+  var found = Changes {}, amounts = List<Change>.filled(max(size, group_size), 0)
+  for i, partner in partners {
+    start = from + i * size
+    if partners.get(i + tiles_ahead) is some(some(coming)) {
+      for k in 0..size by lanes {
+        earlier.levels.prefetch(earlier.tiling.first_slot(coming) + k)
+        later.levels.prefetch(start + tiles_ahead * size + k)
+      }
+    }
+
+    tile = partner else continue
     found.shared_cells += compare_tile(
       earlier.levels.chunk(tile, size),
       later.levels[start..start + size],
-      error,
+      noise,
       edit amounts[..size],
     )
 
@@ -156,16 +168,14 @@ inline fn Changes.add_runs(
 inline fn compare_tile(
   before: [Level],
   after: [Level],
-  error: Tolerance,
+  noise: Noise,
   edit changes: [Change],
 ) -> Int {
   require before.size == changes.size, after.size == changes.size
   claim every i in 0..changes.size {
-    changes[i] == change_between(height_of(before[i]), height_of(after[i]), error)
+    changes[i] == change_between(height_of(before[i]), height_of(after[i]), noise)
   }
 
-  // No difference is larger than this, so a larger error has the same effect.
-  noise = i32(min(error, 2 * max_height))
   var shared_cells = 0
   for i in 0..changes.size {
     is_shared = min(before[i], after[i]) > unmeasured

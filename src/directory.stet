@@ -49,6 +49,10 @@ pub inline fn Directory.get(self, key: TileKey) -> TileId? {
   none
 }
 
+pub fn Directory.prefetch(self, key: TileKey) {
+  @entries.prefetch(Int(hash_of(key)) & (@entries.size - 1))
+}
+
 // Adds a key that isn't in the directory yet, and returns its number.
 pub inline fn Directory.add(edit self, key: TileKey) -> TileId {
   if @keys.size == no_tile { panic("a survey can't have 2^32 tiles") }

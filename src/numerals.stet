@@ -1,15 +1,14 @@
-// Writes numbers as text into a page of bytes, up to eight digits at a time.
+// Writes numbers as text into a page of bytes, three digits at a time.
+import arrays
 
 // The most that one number takes, with the blanks that may be written after it.
 pub const max_number_bytes = 32
 
-const each_byte = u64(0x0101_0101_0101_0101)
-const eight_digits = 100_000_000
+// These are little-endian words, from "0   " to "999 ", and from "000 " to "999 ".
+const leading_groups: [u32; 1000] = arrays.filled_by(n => "{n}".pad_end(4).bytes.load_le32(0))
+const full_groups: [u32; 1000] = arrays.filled_by(n => "{n.zero_pad(3)} ".bytes.load_le32(0))
 
-// ".000" to ".999", as little-endian words.
-const fractions: List<u32> = List.filled_by(1000, n => ".{n.zero_pad(3)}".bytes.load_le32(0))
-
-// Each of these writes at `at`, and returns where its text ends. Up to seven blanks may follow.
+// Each of these writes at `at`, and returns where its text ends. Up to three blanks may follow.
 pub inline fn put_int(edit page: [u8], at: Size, number: Int) -> Size {
   page[at] = '-'
   put_whole(edit page, at + Int(number < 0), u64(number.abs()))
@@ -20,7 +19,7 @@ pub inline fn put_thousandths(edit page: [u8], at: Size, number: Int) -> Size {
   page[at] = '-'
   magnitude = u64(number.abs())
   dot = put_whole(edit page, at + Int(number < 0), magnitude / 1000)
-  page.store_le32(dot, fractions[Int(magnitude % 1000)])
+  page.store_le32(dot, (full_groups[Int(magnitude % 1000)] <<% 8) | '.')
   dot + 4
 }
 
@@ -32,30 +31,30 @@ pub inline fn thousandths_size(number: Int) -> Int {
 
 inline fn digit_count(number: u64) -> Int { (number | 1).ilog10() + 1 }
 
+// Up to nine digits need no call.
 inline fn put_whole(edit page: [u8], at: Size, number: u64) -> Size {
-  if number >= eight_digits { return put_long(edit page, at, number) }
+  if number < 1000 { return put_leading(edit page, at, number) }
 
-  digits = digits_of(number)
-  zeros = (digits | (1 << 56)).trailing_zeros() / 8
-  blanks = ' ' * each_byte
-  page.store_le64(at, ((digits | ('0' * each_byte)) >> (8 * zeros)) | blanks)
-  at + 8 - zeros
+  thousands = number / 1000
+  end = if thousands < 1000 {
+    put_leading(edit page, at, thousands)
+  } else if thousands < 1_000_000 {
+    put_group(edit page, put_leading(edit page, at, thousands / 1000), thousands % 1000)
+  } else {
+    put_long(edit page, at, thousands)
+  }
+
+  put_group(edit page, end, number % 1000)
 }
 
-fn put_long(edit page: [u8], at: Size, number: u64) -> Size {
-  end = put_whole(edit page, at, number / eight_digits)
-  page.store_le64(end, digits_of(number % eight_digits) | ('0' * each_byte))
-  end + 8
+fn put_long(edit page: [u8], at: Size, number: u64) -> Size { put_whole(edit page, at, number) }
+
+inline fn put_leading(edit page: [u8], at: Size, group: u64) -> Size {
+  page.store_le32(at, leading_groups[Int(group)])
+  at + 1 + Int(group >= 10) + Int(group >= 100)
 }
 
-// Splits a number into fours, then pairs, and then eight digits, with the first in the low byte.
-// The multipliers divide every field at once, by 100 and then by 10.
-inline fn digits_of(number: u64) -> u64 {
-  require number < eight_digits
-
-  fours = (number / 10_000) | ((number % 10_000) << 32)
-  hundreds = ((fours * 10_486) >> 20) & 0x0000_007f_0000_007f
-  pairs = hundreds | ((fours - hundreds * 100) << 16)
-  tens = ((pairs * 103) >> 10) & 0x000f_000f_000f_000f
-  tens | ((pairs - tens * 10) << 8)
+inline fn put_group(edit page: [u8], at: Size, group: u64) -> Size {
+  page.store_le32(at, full_groups[Int(group)])
+  at + 3
 }

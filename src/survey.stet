@@ -11,6 +11,9 @@ import ./units { Height, Level, Tolerance, height_of, max_height, unmeasured }
 // How many slots a core looks through for spikes at a time.
 const slots_per_job = 1 << 16
 
+// Slots are asked for this far ahead, so that they're in the cache when their turn comes.
+pub const prefetch_slots = 1024
+
 // `cells` counts those that are left with a height.
 pub data Counts { points: Int = 0, cells: Int = 0, spike_points: Int = 0, spike_cells: Int = 0 }
 
@@ -90,15 +93,16 @@ simd fn judge(
   end: Slot,
   limit: Tolerance,
 ) -> Verdict {
-  near = i32(min(limit, 2 * max_height))
+  near = [i32(min(limit, 2 * max_height)); lanes]
   is_followed_in_row = u16.wrap(~tiling.row_starts() >> 1)
   var verdict = Verdict {}, at = start
   while at + lanes <= end {
+    levels.prefetch(at + prefetch_slots)
     var row = [Level(0); lanes], next = [Level(0); lanes]
     for k in 0..lanes { row[k] = levels[at + k] }
     for k in 0..lanes { next[k] = row[(k + 1) % lanes] }
     is_measured = masks.bitmask_x16(k => row[k] > unmeasured)
-    is_close = masks.bitmask_x16(k => (row[k] - next[k]).abs() <= near)
+    is_close = masks.bitmask_x16(k => (row[k] - next[k]).abs() <= near[k])
     agrees = is_close & is_followed_in_row & is_measured & (is_measured >> 1)
     verdict.measured += is_measured.count_ones()
 

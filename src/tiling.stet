@@ -111,6 +111,7 @@ pub fn Tiling.stay(edit self, points: Int) { @visits.same_tile += points }
 // here. Only the first visit to each could have gone differently, so just those are made again.
 pub fn Tiling.absorb(edit self, later: Tiling) -> List<TileId> {
   var ids = List<TileId>()
+  for key in later.directory.keys { @directory.prefetch(key) }
   for i, tile in later.tiles {
     if tile.entered_from != no_tile { @last = ids[tile.entered_from] }
     ids.push(@visit(later.directory.keys[i]))
@@ -128,8 +129,20 @@ pub fn Tiling.find(self, cell: Cell) -> Slot? {
   @slot_in(try @directory.get(key_of(cell, @shift)), cell.x, cell.y)
 }
 
+// Returns the tile here, if any, that's in the place of each of `other`'s between two slots.
+pub fn Tiling.find_tiles_of(self, other: Tiling, from: Slot, to: Slot) -> List<TileId?> {
+  var found = List<TileId?>(), nearby: TileId? = none
+  for start in from..to by other.slots_per_tile() {
+    tile = @find_tile(other.key_at(start), nearby)
+    found.push(tile)
+    nearby = tile else nearby
+  }
+
+  found
+}
+
 // Returns a tile, if it has been made. That takes no lookup if it touches `nearby`.
-pub inline fn Tiling.find_tile(self, key: TileKey, nearby: TileId?) -> TileId? {
+inline fn Tiling.find_tile(self, key: TileKey, nearby: TileId?) -> TileId? {
   if nearby is some(tile) and @link_toward(tile, key) is some(link) { return @linked(tile, link) }
   @directory.get(key)
 }
@@ -156,6 +169,7 @@ pub fn Tiling.cell_at(self, slot: Slot) -> Cell {
 pub inline fn Tiling.neighbor(self, slot: Slot, east: Step, north: Step) -> Slot? {
   x = within_tile(slot, @shift) + east
   y = within_tile(slot >> @shift, @shift) + north
+  if (x | y) >> @shift == 0 { return slot + (north << @shift) + east }
   tile = try @linked(slot >> (2 * @shift), link_index(x >> @shift, y >> @shift))
   @slot_in(tile, x, y)
 }

@@ -20,8 +20,9 @@ pub data BadLine { number: Int, problem: Problem }
 // Each line goes to the fastest of three readers that will take it: `shapes`, `plain_line`, and
 // the general one below, which alone defines the format.
 pub type Reader {
-  shapes: Shapes = Shapes.new(),
-  batch: Batch = Batch {},
+  // Boxes start at a cache line, so no vector has to straddle two.
+  shapes: Box<Shapes> = Box.of(Shapes.new()),
+  batch: Box<Batch> = Box.of(Batch {}),
   missed: List<Miss> = [],
   starts_file: Bool,
   pub readonly lines: Int = 0,  // How many have been read.
