@@ -88,7 +88,7 @@ fn each_stretch(
     wanted = max(min(buffer_size, to - at + margin), margin)
     filled = min(wanted, size - at)
     buffer.grow_to(filled, 0)
-    if file.read_at(at, edit buffer[..filled]) < filled { fail file.error(:busy) }
+    read_exactly(file, at, edit buffer[..filled])
     text = buffer[..filled]
     start = if is_at_line_start { 0 } else { text.find_or_end('\n') + 1 }
     if start > filled {
@@ -104,6 +104,19 @@ fn each_stretch(
     add(text[start..end])
     at += end
     is_at_line_start = true
+  }
+}
+
+// Unlike `File.read_at`, this never lets another task have the core. One that ran for long in the
+// middle of a part would hold up the merging, and with it all the other cores.
+fn read_exactly(file: io.File, at: Size, edit into: [u8]) {
+  var filled: Size = 0
+  while filled < into.size {
+    match Disk.read_at(file.handle, at + filled, edit into[filled..]) {
+      :ok(0) => fail file.error(:busy)  // The file has become shorter.
+      :ok(size) => filled += size
+      :failed(reason) => fail file.error(reason)
+    }
   }
 }
 

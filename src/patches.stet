@@ -84,8 +84,21 @@ pub inline fn Comparison.patch(self, index: Size) -> Patch {
 }
 
 fn sort_in_rows(edit runs: [Run]) {
-  runs.sort_by_int(run => run.start.x)
-  runs.sort_by_int(run => run.start.y)
+  first = (runs.first() else return).start
+  var west = first.x, east = first.x, south = first.y, north = first.y
+  for run in runs {
+    (west, east) = (min(west, run.start.x), max(east, run.start.x))
+    (south, north) = (min(south, run.start.y), max(north, run.start.y))
+  }
+
+  // One sort does, unless there are too many cells between the runs to number them.
+  width = east - west + 1
+  if width.checked_mul(north - south + 1) is not none {
+    runs.sort_by_int(run => (run.start.y - south) * width + (run.start.x - west))
+  } else {
+    runs.sort_by_int(run => run.start.x)
+    runs.sort_by_int(run => run.start.y)
+  }
 }
 
 // Returns a union-find forest over runs that are sorted in rows. A patch's root is its first run.

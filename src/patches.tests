@@ -1,4 +1,5 @@
 import ./sketch { sketched, tile_sizes }
+import ./tiling { Cell }
 import ./units { Tolerance }
 
 // Compares a drawing with level ground at 5 cm, and gives each patch's kind, cells and depth.
@@ -37,4 +38,22 @@ test "patches of equal volume are listed from the south, and then from the west"
 
 test "a volume may be too large for 64 bits" {
   expect volume(18_000_000, 1_000_000_000).text() == "18000000000000000000000000"
+}
+
+test "they're listed that way however far apart they are" {
+  far = each(10, 1_000_000_000_000)
+  var found = Changes { amounts: [5] }
+  for (x, y) in [(far, far), (far, -far), (-far, far), (-far, -far)] {
+    found.runs.push(Run {
+      start: Cell { x, y },
+      first_change: 0,
+      total_depth: 5,
+      size: 1,
+      kind: :buildup,
+    })
+  }
+
+  comparison = join(found)
+  expect List.filled_by(4, i => (comparison.patch(i).west, comparison.patch(i).south))
+    == [(-far, -far), (far, -far), (-far, far), (far, far)]
 }
