@@ -7,8 +7,8 @@ import ./spikes { Tally }
 import ./tiling { Cell, Slot, TileSize, Tiling }
 import ./units { CellSize, Height, Tolerance, max_height }
 
-// Tiles cost more than they save if the points are scattered. So once a part has this many slots,
-// it leaves the rest of its points to be added to the survey one by one.
+// A part that has this many slots leaves the rest of its points to be added to the survey one by
+// one.
 const max_slots = 1 << 18
 
 // Room for this many is made at the start, so that most parts never have to move their tallies.
@@ -61,7 +61,7 @@ pub fn Gatherer.new(settings: Settings) -> Gatherer {
 
 pub fn Gatherer.add(edit self, points: Batch) {
   @points += points.size
-  if @points > max_points or @tiling.slot_count() > max_slots {
+  if @is_full() {
     for i in 0..points.size {
       @leftovers.push(Sample.of(points.get(i), @settings.cell_size))
     }
@@ -74,6 +74,13 @@ pub fn Gatherer.add(edit self, points: Batch) {
   @ends.grow_to(slots, [max_height; 4])
   @totals.grow_to(slots, 0)
   add_heights(points, @steps, edit @ends, edit @totals)
+}
+
+// Tiles cost more than they save if the points are scattered, so such a part gives up early.
+fn Gatherer.is_full(self) -> Bool {
+  is_scattered = @tiling.visits.by_directory > @points / 3
+  room = if is_scattered { usual_slots / 2 } else { max_slots }
+  not @leftovers.is_empty() or @points > max_points or @tiling.slot_count() > room
 }
 
 fn Gatherer.place_one_by_one(edit self, points: Batch) {
