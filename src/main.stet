@@ -20,6 +20,8 @@ import ./tiling { TileSize }
 import ./units { CellSize, Meters }
 import ./xyz
 
+const short_report_rows = 10_000
+
 type Margin = Meters where it >= 0, "can't be negative"
 type Edge = Meters where 0 < it <= 1_000_000_000, "must be from 0.001 to 1000000000"
 
@@ -166,6 +168,13 @@ fn print(sections: [Section]) {
   var pages = List<(Size, Size)>()
   for i, section in sections {
     for page in 0..section.page_count() { pages.push((i, page)) }
+  }
+
+  // A short report goes in one write, so that it's all in a pipe before the reader can leave.
+  if sections.sum(section => section.rows.size) <= short_report_rows {
+    text = pages.flat_map(((i, page)) => sections[i].page(page))
+    io.with_stdout(add => add(text))
+    return
   }
 
   cores.fold(

@@ -31,7 +31,7 @@ const no_patch = Patch {
 pub type Table {
   cell_size: CellSize,
   pages: List<List<u8>> = [],
-  rows: Size = 0,
+  pub readonly size: Size = 0,
   last: Patch = no_patch,
   lowest: Patch = no_patch,
   highest: Patch = no_patch,
@@ -42,14 +42,14 @@ pub fn Table.new(cell_size: CellSize) -> Table { Table { cell_size } }
 pub fn Table.page_count(self) -> Size { @pages.size }
 
 pub fn Table.add(edit self, patch: Patch) {
-  if @rows % rows_per_page == 0 {
+  if @size % rows_per_page == 0 {
     if edit @pages.last() is some(full) { full.shrink_to_fit() }
     @pages.push([])
     @last = no_patch
   }
 
   pack(patch, @last, edit @pages[@pages.size - 1])
-  @rows += 1
+  @size += 1
   @last = patch
   @lowest = combine(@lowest, patch, (a, b) => min(a, b))
   @highest = combine(@highest, patch, (a, b) => max(a, b))
@@ -122,7 +122,7 @@ pub fn Table.page(self, index: Size) -> List<u8> {
 
   var text = if index == 0 { "{heading}\n".into_bytes() } else { List<u8>() }
   (first, start, line_size) = (index * rows_per_page, text.size, heading.size + 1)
-  rows = min(rows_per_page, @rows - first)
+  rows = min(rows_per_page, @size - first)
   text.grow_by(rows * line_size + max_number_bytes, ' ')
 
   var patch = no_patch, at = 0
@@ -138,7 +138,7 @@ pub fn Table.page(self, index: Size) -> List<u8> {
 fn Table.widths(self) -> List<Int> {
   volume = patches.volume(@highest.total_depth, @cell_size)
   widest = [
-    int_size(@rows),
+    int_size(@size),
     0,
     int_size(@highest.cells),
     "{volume}".size,

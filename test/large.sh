@@ -42,6 +42,23 @@ for size in 1 64; do
   cmp map other_map
 done
 
+# A pipe is cut into parts in another way than a file.
+"$PROGRAM" --error 0.02 --stats date0 /dev/stdin < date1 > from_file
+cat date1 | "$PROGRAM" --error 0.02 --stats date0 /dev/stdin > from_pipe
+cmp from_file from_pipe
+
+# A long report is written on several cores, and its rows still come in order.
+for height in 0 1; do
+  awk -v z=$height 'BEGIN { for (x = 0; x < 30000; x++) print x, 0, z }' > posts$height
+done
+"$PROGRAM" --error 0 posts0 posts1 > long
+awk 'NR > 7 && ($1 != NR - 7 || $7 != NR - 8) { bad = 1 } END { exit bad || NR != 30007 }' long
+if [ -w /dev/full ]; then
+  code=0
+  "$PROGRAM" --error 0 posts0 posts1 > /dev/full 2> err || code=$?
+  [ "$code" = 3 ] || { echo "expected exit code 3 for a full disk, but got $code"; exit 1; }
+fi
+
 # Tiles hold less than twice the measured cells, and a point only needs a lookup if it's the first
 # in its tile, or jumps back across the strip to begin one of the 25,000 rows.
 "$PROGRAM" --error 0.02 --stats date0 date1 | sed -n 2p | tr -d , > stats
