@@ -1,12 +1,11 @@
 // Writes numbers as text into a page of bytes, three digits at a time.
-import arrays
 
 // The most that one number takes, with the blanks that may be written after it.
 pub const max_number_bytes = 32
 
 // These are little-endian words, from "0   " to "999 ", and from "000 " to "999 ".
-const leading_groups: [u32; 1000] = arrays.filled_by(n => "{n}".pad_end(4).bytes.load_le32(0))
-const full_groups: [u32; 1000] = arrays.filled_by(n => "{n.zero_pad(3)} ".bytes.load_le32(0))
+const leading_groups: List<u32> = List.filled_by(1000, n => "{n}".pad_end(4).bytes.load_le32(0))
+const full_groups: List<u32> = List.filled_by(1000, n => "{n.zero_pad(3)} ".bytes.load_le32(0))
 
 // Each of these writes at `at`, and returns where its text ends. Up to three blanks may follow.
 pub inline fn put_int(edit page: [u8], at: Size, number: Int) -> Size {

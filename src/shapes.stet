@@ -3,7 +3,6 @@
 // Two lines have the same *shape* if they only differ in the values of their digits. A survey has
 // few shapes, so one is remembered for each size of line. It says which bytes a line may have, and
 // what each is worth. A line that doesn't fit is left to the caller, and never rejected here.
-import arrays
 import masks
 import ./batch { Batch, capacity, lanes, square_stride }
 import ./units { Height, max_height }
@@ -27,9 +26,7 @@ const places: [List<Int>; 3] = [
 ]
 
 // What each group of four digits is worth. Only the negative of a square's stride fits an i16.
-const scales: [i16; 32] = arrays.filled_by(k => {
-  i16([10_000, 1, 10_000, 1, 10_000, 1, -square_stride, -1][k % 8])
-})
+const scales: [i16; 8] = [10_000, 1, 10_000, 1, 10_000, 1, -square_stride, -1]
 
 // Heights of 9,000 m and more are left to the caller, so a line that fits is always in range.
 const height_kilometers_place = 17
@@ -238,6 +235,8 @@ inline fn Shapes.join_pairs(self, first: Size, edit batch: Batch) {
 inline fn Shapes.numbers(self, first: Size) -> [i32; 16] {
   var front = [Pair(0); 32], back = [Pair(0); 32], fours = [i16(0); 32]
   var front_fours = [Four(0); 16], back_fours = [Four(0); 16], numbers = [i32(0); 16]
+  var factors = [i16(0); 32]
+  for k in 0..32 { factors[k] = scales[k % 8] }
   for k in 0..32 { front[k] = @pairs[16 * first + k] }
   for k in 0..32 { back[k] = @pairs[16 * first + 32 + k] }
   for k in 0..16 {
@@ -254,7 +253,7 @@ inline fn Shapes.numbers(self, first: Size) -> [i32; 16] {
 
   for k in 0..16 {
     numbers[k] =
-      i32(fours[2 * k]) * i32(scales[2 * k]) + i32(fours[2 * k + 1]) * i32(scales[2 * k + 1])
+      i32(fours[2 * k]) * i32(factors[2 * k]) + i32(fours[2 * k + 1]) * i32(factors[2 * k + 1])
   }
 
   numbers

@@ -2,7 +2,6 @@
 //
 // A tiling holds no heights. It gives each cell of each tile a *slot*, which is an index into
 // whatever lists its owner keeps. A tile's slots are consecutive, in rows from south to north.
-import hint
 import ./directory { Directory, TileId, TileKey, no_tile }
 
 // A cell's position, counted in cells east and north of the origin.
@@ -99,7 +98,6 @@ pub inline fn Tiling.move_by(edit self, east: Int, north: Int) -> TileId {
 }
 
 fn Tiling.jump_by(edit self, east: Int, north: Int) -> TileId {
-  hint.no_inline()
   from = @directory.keys[@last]
   @visit(TileKey { x: from.x + east, y: from.y + north })
 }
