@@ -3,6 +3,7 @@ import cores
 import io
 import streams
 import system
+import tasks
 import ./parts { Gatherer, Part, Settings }
 import ./survey { Builder }
 import ./xyz { BadLine }
@@ -110,6 +111,8 @@ fn each_stretch(
 // Unlike `File.read_at`, this never lets another task have the core. One that ran for long in the
 // middle of a part would hold up the merging, and with it all the other cores.
 fn read_exactly(file: io.File, at: Size, edit into: [u8]) {
+  if tasks.is_canceled() { fail file.error(:canceled) }
+
   var filled: Size = 0
   while filled < into.size {
     match Disk.read_at(file.handle, at + filled, edit into[filled..]) {
