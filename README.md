@@ -40,17 +40,24 @@ It exits with 1 for a bad line, which it names, with 2 for a wrong option or an 
 3. **Spikes among cells.** A cell that stands out in the same way from all the measured cells among its eight neighbors becomes unmeasured. A point or a cell with nothing to compare it with is kept.
 4. **Patches.** A cell has changed if both surveys measured it and the heights differ by more than `--error`. Cells that changed in the same direction join if they share an edge or a corner. A patch's volume is the sum of its cells' whole differences, times a cell's area.
 
-On four cores, three surveys of 3 million points each, in strips spread over 450 km, take about 0.25 s and 65 MB. The worst case is points that each get a tile of their own. Two surveys of a million such points take 1.1 GB, or 0.3 GB with `--tile 2`.
+## Speed
+Each core reads its own 2 MB parts of a file, parses them with vector instructions and tallies them in tiles of its own. The parts are merged in order, at eight bytes for an ordinary cell. One comparison's patches are joined and saved while the next survey is read.
+
+On four cores, twelve surveys of 10 million points each (3.6 GB, already in the system's cache) take about 0.5 s and 75 MB with `--error 0.05` and `--map`. bench/surveys.sh writes such surveys. Lines are read fastest if they have at most 32 bytes and three decimal places, and points if they come in the order that they were scanned.
+
+The worst case is points that each get a tile of their own. Two surveys of a million such points take 1 GB, or 0.3 GB with `--tile 2`.
 
 ## What's proved and what's tested
 Proved, for every input:
-- When two tiles are compared, a cell that's missing from either has no change, and nor does one within the measuring error. Any other cell gets its exact difference. Finding the matching tile, and carrying the changes into patches and the report, are only tested.
-- A point is assigned to the cell that contains it, and a cell's tile and its position in that tile identify it exactly, for every tile size.
-- The spike rule never rejects a height that's within the limit of another one around it. Gathering those heights is only tested.
-- The fast reader for ordinary lines never panics. The numbers that it reads are only tested, against the general reader.
+- When two tiles are compared, a cell that's missing from either has no change, and nor does one within the measuring error. Any other cell gets its exact difference. Finding the matching tile, passing it the error, and carrying the changes into patches and the report, are only tested.
+- The plain way to place a point assigns it to the cell that contains it, and a cell's tile and its position in that tile identify it exactly, for every tile size. Most points are placed by vector code instead, which is only tested against that.
+- The spike rule never rejects a height that's within the limit of another one around it. Gathering those heights, and the shortcuts that skip the rule where heights are close, are only tested.
+- The reader that takes eight digits at a time never panics. The numbers that it reads are only tested, against the general reader. So is all of the vector reader, which gets most lines.
 
 Tested:
 - Patches have the same cells and volumes wherever the tile boundaries fall. The whole program is compared with a model that has no tiles, on random surveys at random places, for every tile size.
+- A survey is the same however its file is cut into parts, and a packed cell gives the height that all its points would.
+- The report's table and its numbers are compared with plain versions.
 - Spike rejection, the directory, the links between tiles, bad input, and that a failed run leaves the map file whole.
 - Nine million points with known changes, including how many tiles and lookups they take.
 

@@ -48,7 +48,7 @@ pub fn Changes.put_amounts_in_order(edit self) {
   @amounts = ordered
 }
 
-// Returns 0 if there's no change to report.
+// The plain rule, which `compare_tile` is proved to follow. It returns 0 if there's no change.
 pub fn change_between(before: Height?, after: Height?, error: Tolerance) -> Change {
   // Missing ground never changes.
   claim if before is none or after is none { result == 0 }

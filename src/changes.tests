@@ -15,6 +15,10 @@ test "the largest difference fits" {
   expect change_between(max_height, -max_height, 0) == -2 * max_height
 }
 
+test "an error that's larger than any difference hides them all" {
+  expect find(sketched(["09"], 2), sketched(["90"], 2), 1 << 40).runs.is_empty()
+}
+
 test "only the ground that both strips cover is compared" {
   size = each(tile_sizes)
   later = sketched(["..519555", "5"], size)
