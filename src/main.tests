@@ -3,7 +3,7 @@ import random
 import server/scenarios {
   CommandResult, check_all_or_nothing, read_file, run_command, start_command, write_file,
 }
-import ./model { PlainPatch, Rules, plain_patches }
+import ./model { PlainPatch, Rules, ground, plain_patches }
 import ./sketch { tile_sizes }
 
 const march = "x y z\n0 0 1.00\n0.5 0 1.00\n1 0 1.00\n1.5 0 1.00\n2 0 1.00\n"
@@ -166,11 +166,14 @@ fn survey_text(points: [(Int, Int, Int)]) -> Text {
   points.map(((x, y, z)) => "{meters_text(x)} {meters_text(y)} {meters_text(z)}\n").join("")
 }
 
-fn expected_map(plain: [PlainPatch]) -> Text {
-  var text = "from,to,patch,west,south,change_mm\n"
+const map_heading = "from,to,patch,west,south,change_mm\n"
+
+// The map's lines for the change from survey `from` to the next.
+fn expected_lines(from: Int, plain: [PlainPatch]) -> Text {
+  var text = ""
   for i, patch in plain {
     for (south, west, change) in patch.cells {
-      text.add("1,2,{i + 1},{meters_text(west)},{meters_text(south)},{change}\n")
+      text.add("{from},{from + 1},{i + 1},{meters_text(west)},{meters_text(south)},{change}\n")
     }
   }
 
@@ -193,6 +196,7 @@ fn expected_rows(plain: [PlainPatch], cell: Int) -> List<Text> {
 
 fn table_rows(stdout: Str) -> List<Text> {
   rows = stdout.lines()
+    .filter(line => not line.contains("tile"))
     .map(line => line.words().list())
     .filter(words => { words.first() is some(word) and word.to_int() is not none })
 
@@ -220,7 +224,64 @@ test "it matches a model with no tiles, wherever the boundaries fall" (
       outcome = run_command("{options} --tile {size} earlier later")
       expect outcome.exit_code == 0
       expect table_rows(outcome.stdout) == expected_rows(plain, rules.cell)
-      expect read_file("map.csv") == expected_map(plain)
+      expect read_file("map.csv") == map_heading + expected_lines(1, plain)
     }
   })
+}
+
+// Ten islands of four by four cells. Each lies on a corner of four tiles, whatever their size. A
+// date skips two islands, and takes the rest in its own order, so a tile's number means other
+// ground on each date.
+fn islands(edit rng: random.Rng, cell: Int) -> List<(Int, Int, Int)> {
+  var order = List.filled_by(10, i => i), points = List<(Int, Int, Int)>()
+  rng.shuffle(edit order)
+  for island in order[2..] {
+    (west, south) = (128 * (island % 5 - 2) - 2, -128_000 * (island / 5) - 2)
+    for _ in 0..24 {
+      height = if rng.below(12) == 0 { rng.below(401) - 200 } else { rng.below(41) - 20 }
+      points.push((west * cell + rng.below(4 * cell), south * cell + rng.below(4 * cell), height))
+    }
+  }
+
+  points
+}
+
+// The third date on is built in an earlier one's memory. With `--tile 64` a job is 16 tiles, so
+// each search for spikes and each comparison is split.
+test "it matches the model on five dates that each miss other ground" (seed: u64) with scenarios {
+  set_time_limit(120s)
+  var rng = random.new(seed)
+  rules = Rules { cell: 1 + rng.below(700), spike: 10 + rng.below(60), error: rng.below(20) }
+  var dates = List.filled_by(5, _ => islands(edit rng, rules.cell))
+  if rng.below(2) == 0 { dates[rng.below(5)].truncate(rng.below(40)) }
+
+  var rows = List<Text>(), map = "{map_heading}", shared_lines = List<Text>()
+  for from in 1..dates.size {
+    plain = plain_patches(dates[from - 1], dates[from], rules)
+    rows.append(expected_rows(plain, rules.cell))
+    map.add(expected_lines(from, plain))
+    before = ground(dates[from - 1], rules)
+    cells = ground(dates[from], rules).keys().count(position => before.has(position))
+    shared_lines.push("Survey {from} to {from + 1}: {cells.with_noun("cell")} measured both times")
+  }
+
+  options = "--cell {meters_text(rules.cell)} --spike {meters_text(rules.spike)}"
+    + " --error {meters_text(rules.error)} --map map.csv --stats"
+
+  with_tool(() => {
+    for i, points in dates { write_file("date{i}", survey_text(points)) }
+    for size in [tile_sizes[Int(seed % 6)], 64] {
+      outcome = run_command("{options} --tile {size} date0 date1 date2 date3 date4")
+      expect outcome.exit_code == 0
+      expect table_rows(outcome.stdout) == rows
+      expect read_file("map.csv") == map
+      for line in shared_lines { expect outcome.stdout.contains(line) }
+      expect tile_counts(outcome.stdout).count(tiles => tiles > 16) >= 4
+    }
+  })
+}
+
+// How many tiles each survey took, by `--stats`.
+fn tile_counts(stdout: Str) -> List<Int> {
+  stdout.lines().filter_map(line => line.cut_text(" tiles:").0.trim().to_int())
 }
