@@ -3,6 +3,7 @@
 // A new tile looks up the ones around it, so each block of four by four tiles hashes to entries
 // that are side by side. Those are then in the cache already, and the table seldom has to be waited
 // for.
+part proofs/directory
 
 const block_entries = 16
 const initial_entries = 1024
@@ -26,26 +27,47 @@ const vacant = Entry { hash: 0, tile: no_tile }
 // At least half of the entries are vacant, so a search soon reaches one.
 pub type Directory { entries: List<Entry>, pub readonly keys: List<TileKey> }
   where entries.size.is_power_of_two()
+  // No position has two tiles.
+  claim every a in 0..@keys.size {
+    every b in 0..a { @keys[a] != @keys[b] }
+  }
+  claim @keys.size <= no_tile and indexes(@entries, @keys)
 
 pub fn Directory.new() -> Directory {
+  claim result.keys.is_empty()
+
   Directory { entries: List.filled(initial_entries, vacant), keys: [] }
 }
 
 pub fn Directory.clear(edit self) {
+  claim @keys.is_empty()
+
   @entries.fill(vacant)
   @keys.clear()
 }
 
 pub inline fn Directory.get(self, key: TileKey) -> TileId? {
+  // A tile that was added is always found, and never mistaken for another.
+  claim if result is some(tile) { tile < @keys.size and @keys[tile] == key }
+  claim if result is none { not @keys.has(key) }
+
   hash = hash_of(key)
   mask = @entries.size - 1
   var at = Int(hash) & mask
+  spec var steps = 0
   while @entries[at].tile != no_tile {
+    invariant steps >= 0 and at == probe(hash, steps, @entries.size)
+    invariant every n in 0..steps {
+      is_passed(@entries[probe(hash, n, @entries.size)], @keys, key)
+    }
+
     entry = @entries[at]
     if entry.hash == hash and @keys[entry.tile] == key { return entry.tile }
     at = (at + probe_step) & mask
+    spec steps += 1
   }
 
+  proof vacancy_ends_the_search(@entries, @keys, key, steps)
   none
 }
 
@@ -55,6 +77,9 @@ pub fn Directory.prefetch(self, key: TileKey) {
 
 // Adds a key that isn't in the directory yet, and returns its number.
 pub inline fn Directory.add(edit self, key: TileKey) -> TileId {
+  proved require not @keys.has(key)
+  claim @keys == old @keys + [key] and result == old @keys.size and result != no_tile
+
   if @keys.size == no_tile { panic("a survey can't have 2^32 tiles") }
   tile = TileId(@keys.size)
   @keys.push(key)
@@ -64,8 +89,12 @@ pub inline fn Directory.add(edit self, key: TileKey) -> TileId {
 }
 
 fn Directory.grow(edit self) {
+  claim @keys == old @keys
+
   var larger = List.filled(2 * @entries.size, vacant)
   for tile, key in @keys {
+    invariant larger.size == 2 * @entries.size and indexes(larger, @keys[..tile])
+
     insert(edit larger, Entry { hash: hash_of(key), tile: TileId(tile) })
   }
 
@@ -74,11 +103,24 @@ fn Directory.grow(edit self) {
 
 inline fn insert(edit entries: [Entry], entry: Entry) {
   require entries.size.is_power_of_two()
+  claim entries.size == old entries.size and is_findable(entries, entry)
+  claim every other: Entry {
+    if other.tile != no_tile and is_findable(old entries, other) { is_findable(entries, other) }
+  }
 
   mask = entries.size - 1
   var at = Int(entry.hash) & mask
-  while entries[at].tile != no_tile { at = (at + probe_step) & mask }
+  spec var steps = 0
+  while entries[at].tile != no_tile {
+    invariant steps >= 0 and at == probe(entry.hash, steps, entries.size)
+    invariant every n in 0..steps { entries[probe(entry.hash, n, entries.size)].tile != no_tile }
+
+    at = (at + probe_step) & mask
+    spec steps += 1
+  }
+
   entries[at] = entry
+  prove is_found_after(entries, entry, Steps { count: steps })
 }
 
 // Strips put their blocks in rows, columns and diagonals. Mixing x before y comes in keeps any of

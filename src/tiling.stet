@@ -2,6 +2,8 @@
 //
 // A tiling holds no heights. It gives each cell of each tile a *slot*, which is an index into
 // whatever lists its owner keeps. A tile's slots are consecutive, in rows from south to north.
+part proofs/tiling
+
 import ./directory { Directory, TileId, TileKey, no_tile }
 
 // A cell's position, counted in cells east and north of the origin.
@@ -32,8 +34,6 @@ pub const directions: [(Step, Step); 8] = [
 // `entered_from` was the last tile used when this one was made. Any of them may be `no_tile`.
 type Tile { links: [TileId; 9], entered_from: TileId }
 
-const unlinked = Tile { links: [no_tile; 9], entered_from: no_tile }
-
 // How many points found their tile in each way.
 pub data Visits { same_tile: Int = 0, by_link: Int = 0, by_directory: Int = 0 }
 
@@ -44,8 +44,16 @@ pub type Tiling {
   last: TileId,
   pub readonly visits: Visits,
 }
+  claim @tiles.size == @directory.keys.size and (@last == no_tile or @last < @tiles.size)
+
+  // Tiles are linked if they touch, and only then.
+  claim every tile in 0..@tiles.size {
+    is_linked(@tiles[tile].links, @directory.keys[tile], @directory.keys)
+  }
 
 pub fn Tiling.new(size: TileSize) -> Tiling {
+  claim result.tile_count() == 0 and 1 << result.shift == size
+
   Tiling {
     shift: size.bit_width() - 1,
     directory: Directory.new(),
@@ -57,10 +65,26 @@ pub fn Tiling.new(size: TileSize) -> Tiling {
 
 // Removes every tile, and keeps the memory.
 pub fn Tiling.clear(edit self) {
+  claim @tile_count() == 0 and @shift == old @shift
+
   @directory.clear()
   @tiles.clear()
   @last = no_tile
   @visits = Visits {}
+}
+
+// Each tile's position.
+pub spec fn Tiling.keys(self) -> [TileKey] { @directory.keys }
+
+pub spec fn Tiling.last_key(self) -> TileKey? { @directory.keys.get(@last) }
+
+// `tile` is the one at (x, y), and no other has been made or moved.
+pub spec fn Tiling.has_visited(self, before: Tiling, x: Int, y: Int, tile: TileId) -> Bool {
+  @shift == before.shift
+    and tile < @keys().size
+    and @keys()[tile].x == x
+    and @keys()[tile].y == y
+    and (@keys() == before.keys() or @keys() == before.keys() + [@keys()[tile]])
 }
 
 pub fn Tiling.tile_count(self) -> Size { @tiles.size }
@@ -79,6 +103,8 @@ pub inline fn Tiling.place(edit self, cell: Cell) -> Slot {
 
 // Returns a point's tile, and makes it if there's none yet.
 pub inline fn Tiling.visit(edit self, key: TileKey) -> TileId {
+  claim @has_visited(old self, key.x, key.y, result) and @last == result
+
   tile = @reach(key)
   @last = tile
   tile
@@ -86,6 +112,8 @@ pub inline fn Tiling.visit(edit self, key: TileKey) -> TileId {
 
 // Like `visit`, for a point in another tile that's this many tiles from the last one used.
 pub inline fn Tiling.move_by(edit self, east: Int, north: Int) -> TileId {
+  claim @has_moved(old self, east, north, result)
+
   if -1 <= east <= 1
       and -1 <= north <= 1
       and @linked(@last, link_index(east, north)) is some(tile) {
@@ -98,8 +126,17 @@ pub inline fn Tiling.move_by(edit self, east: Int, north: Int) -> TileId {
 }
 
 fn Tiling.jump_by(edit self, east: Int, north: Int) -> TileId {
+  claim @has_moved(old self, east, north, result)
+
   from = @directory.keys[@last]
   @visit(TileKey { x: from.x + east, y: from.y + north })
+}
+
+// This is `move_by`'s result.
+pub spec fn Tiling.has_moved(self, before: Tiling, east: Int, north: Int, tile: TileId) -> Bool {
+  before.last_key() is some(from)
+    and @has_visited(before, from.x + east, from.y + north, tile)
+    and @last == tile
 }
 
 // Counts points that the caller has seen to be in the last tile used.
@@ -108,9 +145,16 @@ pub fn Tiling.stay(edit self, points: Int) { @visits.same_tile += points }
 // Has the effect of placing all the points that `later` was given, and returns where its tiles are
 // here. Only the first visit to each could have gone differently, so just those are made again.
 pub fn Tiling.absorb(edit self, later: Tiling) -> List<TileId> {
+  claim @shift == old @shift and (old self).keys().is_prefix_of(@keys())
+  claim result.size == later.tile_count()
+  claim every i, tile in result { tile < @tile_count() and @keys()[tile] == later.keys()[i] }
+
   var ids = List<TileId>()
   for key in later.directory.keys { @directory.prefetch(key) }
   for i, tile in later.tiles {
+    invariant @shift == old @shift and (old self).keys().is_prefix_of(@keys()) and ids.size == i
+    invariant every k, id in ids { id < @tile_count() and @keys()[id] == later.keys()[k] }
+
     if tile.entered_from != no_tile { @last = ids[tile.entered_from] }
     ids.push(@visit(later.directory.keys[i]))
   }
@@ -141,6 +185,8 @@ pub fn Tiling.find_tiles_of(self, other: Tiling, from: Slot, to: Slot) -> List<T
 
 // Returns a tile, if it has been made. That takes no lookup if it touches `nearby`.
 inline fn Tiling.find_tile(self, key: TileKey, nearby: TileId?) -> TileId? {
+  claim is_tile_at(result else no_tile, key.x, key.y, @keys())
+
   if nearby is some(tile) and @link_toward(tile, key) is some(link) { return @linked(tile, link) }
   @directory.get(key)
 }
@@ -185,6 +231,8 @@ inline fn Tiling.link_toward(self, tile: TileId, key: TileKey) -> Int? {
 
 // A survey moves along its strip, so a point is usually in the last tile or one that touches it.
 inline fn Tiling.reach(edit self, key: TileKey) -> TileId {
+  claim @has_visited(old self, key.x, key.y, result)
+
   if @last != no_tile and @link_toward(@last, key) is some(link) {
     // Tiles that touch are always linked, so without a link the tile is new.
     tile = @linked(@last, link) else return @add_tile(key)
@@ -199,19 +247,67 @@ inline fn Tiling.reach(edit self, key: TileKey) -> TileId {
 
 // Makes a tile, and links it both ways with each one that it touches.
 fn Tiling.add_tile(edit self, key: TileKey) -> TileId {
+  proved require not @keys().has(key)
+  claim @has_visited(old self, key.x, key.y, result)
+
+  var links = @links_around(key)
   @visits.by_directory += 1
   tile = @directory.add(key)
-  @tiles.push(unlinked)
-  @tiles[tile].entered_from = @last
-  @tiles[tile].links[link_index(0, 0)] = tile
+  links[link_index(0, 0)] = tile
+  @tiles.push(Tile { links, entered_from: @last })
+  link_back(edit @tiles, links, tile)
+  tile
+}
+
+// Returns the links of a tile that's yet to be made.
+inline fn Tiling.links_around(self, key: TileKey) -> [TileId; 9] {
+  proved require not @keys().has(key)
+  claim is_linked(result, key, @keys())
+
+  var links = [no_tile; 9]
   nearby = if @last == no_tile { none } else { @last }
-  for (east, north) in directions {
-    other = @find_tile(TileKey { x: key.x + east, y: key.y + north }, nearby) else continue
-    @tiles[tile].links[link_index(east, north)] = other
-    @tiles[other].links[link_index(-east, -north)] = tile
+  for link in 0..9 {
+    invariant every done in 0..9 {
+      if done < link { is_link(links[done], done, key, @keys()) } else { links[done] == no_tile }
+    }
+
+    if link == link_index(0, 0) { continue }
+    beside = TileKey { x: key.x + link % 3 - 1, y: key.y + link / 3 - 1 }
+    links[link] = @find_tile(beside, nearby) else no_tile
   }
 
-  tile
+  links
+}
+
+// The link in the opposite direction is as far from the end as this one is from the start.
+inline fn link_back(edit tiles: [Tile], links: [TileId; 9], tile: TileId) {
+  claim tiles.size == old tiles.size
+  claim every other in 0..tiles.size {
+    every link in 0..9 {
+      tiles[other].links[link]
+        == if links[8 - link] != no_tile and links[8 - link] == other {
+          tile
+        } else {
+          (old tiles)[other].links[link]
+        }
+    }
+  }
+
+  for link in 0..9 {
+    invariant tiles.size == old tiles.size
+    invariant every other in 0..tiles.size {
+      every back in 0..9 {
+        tiles[other].links[back]
+          == if 8 - back < link and links[8 - back] != no_tile and links[8 - back] == other {
+            tile
+          } else {
+            (old tiles)[other].links[back]
+          }
+      }
+    }
+
+    if links[link] != no_tile { tiles[links[link]].links[8 - link] = tile }
+  }
 }
 
 fn Tiling.slot_in(self, tile: TileId, x: Int, y: Int) -> Slot {
