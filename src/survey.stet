@@ -1,11 +1,13 @@
 // Turns one date's points into a height for each cell that was measured.
+part proofs/survey
+
 import masks
 import parallel
 import ./batch { lanes }
 import ./cells { Cells }
 import ./parts { Part, Settings }
 import ./spikes { Tally, is_spike }
-import ./tiling { Cell, Slot, Tiling, directions }
+import ./tiling { Cell, Position, Slot, Tiling, directions }
 import ./units { Height, Level, Tolerance, height_of, max_height, unmeasured }
 
 // How many slots a core looks through for spikes at a time.
@@ -22,8 +24,44 @@ pub type Survey {
   pub readonly levels: List<Level>,  // One for each slot.
   pub readonly counts: Counts,
 }
+  claim @levels.size == @tiling.slot_count()
+
+// A cell's height, if it was measured.
+pub spec fn Survey.ground(self, x: Int, y: Int) -> Height? { height_in(@tiling, @levels, x, y) }
+
+pub spec fn height_in(tiling: Tiling, levels: [Level], x: Int, y: Int) -> Height? {
+  height_of(try levels.get(try tiling.slot_of(x, y)))
+}
+
+// The cell has a measured neighbor, and is more than the limit above all of them, or below them
+// all.
+pub spec fn is_isolated_spike(
+  tiling: Tiling,
+  levels: [Level],
+  x: Int,
+  y: Int,
+  limit: Tolerance,
+) -> Bool {
+  opaque
+
+  height = height_in(tiling, levels, x, y) else return false
+  around = [(-1, 0), (1, 0), (0, -1), (0, 1), (-1, -1), (1, -1), (-1, 1), (1, 1)].map(
+    ((east, north)) => height_in(tiling, levels, x + east, y + north)
+  )
+  is_above = every beside in around {
+    if beside is some(other) { height > other + limit }
+  }
+
+  is_below = every beside in around {
+    if beside is some(other) { height < other - limit }
+  }
+
+  around.any(beside => beside is not none) and (is_above or is_below)
+}
 
 pub fn Survey.height_at(self, x: Int, y: Int) -> Height? {
+  claim result == @ground(x, y)
+
   height_of(@levels[try @tiling.find(Cell { x, y })])
 }
 
@@ -55,7 +93,28 @@ pub fn Builder.add(edit self, part: Part) {
 pub fn Builder.finish(edit self) -> Survey {
   tiling = replace(edit @tiling, Tiling.new(@settings.tile_size))
   (points, limit) = (replace(edit @points, 0), @settings.spike_limit)
-  (finished, spike_points) = @cells.finish()
+  (levels, spike_points) = @cells.finish()
+  without_spikes(tiling, levels, Counts { points, spike_points }, limit)
+}
+
+fn without_spikes(
+  take tiling: Tiling,
+  take finished: List<Level>,
+  take counts: Counts,
+  limit: Tolerance,
+) -> Survey {
+  require finished.size == tiling.slot_count()
+
+  // Every isolated spike becomes unmeasured ground, and every other cell keeps its height.
+  claim result.tiling.shift == tiling.shift
+  claim every at: Position {
+    result.ground(at.x, at.y)
+      == if is_isolated_spike(tiling, finished, at.x, at.y, limit) {
+        none
+      } else {
+        height_in(tiling, finished, at.x, at.y)
+      }
+  }
 
   // Every cell is judged before any is removed. Otherwise the answer would depend on the order of
   // the slots, and so on where the tile boundaries fall.
@@ -64,9 +123,37 @@ pub fn Builder.finish(edit self) -> Survey {
     judge(tiling, finished, start, min(start + slots_per_job, finished.size), limit)
   })
 
-  var levels = finished, counts = Counts { points, spike_points }
-  for verdict in verdicts {
-    for slot in verdict.spikes { levels[slot] = unmeasured }
+  spec judged = finished
+  var levels = finished
+  for job, verdict in verdicts {
+    invariant levels.size == judged.size
+    invariant every slot in 0..levels.size {
+      levels[slot]
+        == if slot < job * slots_per_job and is_spike_slot(tiling, judged, slot, limit) {
+          unmeasured
+        } else {
+          judged[slot]
+        }
+    }
+
+    prove are_the_spikes(
+      verdict.spikes,
+      tiling,
+      judged,
+      job * slots_per_job,
+      min((job + 1) * slots_per_job, judged.size),
+      limit,
+    )
+    spec before = levels
+    for i, slot in verdict.spikes {
+      invariant levels.size == judged.size
+      invariant every other in 0..levels.size {
+        levels[other] == if verdict.spikes[..i].has(other) { unmeasured } else { before[other] }
+      }
+
+      levels[slot] = unmeasured
+    }
+
     counts.cells += verdict.measured - verdict.spikes.size
     counts.spike_cells += verdict.spikes.size
   }
@@ -93,30 +180,46 @@ simd fn judge(
   end: Slot,
   limit: Tolerance,
 ) -> Verdict {
+  proved require levels.size == tiling.slot_count(), start % lanes == 0, start <= end <= levels.size
+  claim are_the_spikes(result.spikes, tiling, levels, start, end, limit)
+
   near = [i32(min(limit, 2 * max_height)); lanes]
   is_followed_in_row = u16.wrap(~tiling.row_starts() >> 1)
   var verdict = Verdict {}, at = start
   while at + lanes <= end {
+    invariant start <= at <= end and at % lanes == 0
+    invariant are_the_spikes(verdict.spikes, tiling, levels, start, at, limit)
+
     levels.prefetch(at + prefetch_slots)
-    var row = [Level(0); lanes], next = [Level(0); lanes]
-    for k in 0..lanes { row[k] = levels[at + k] }
-    for k in 0..lanes { next[k] = row[(k + 1) % lanes] }
-    is_measured = masks.bitmask_x16(k => row[k] > unmeasured)
-    is_close = masks.bitmask_x16(k => (row[k] - next[k]).abs() <= near[k])
-    agrees = is_close & is_followed_in_row & is_measured & (is_measured >> 1)
+    (is_measured, agrees) = compare_eastward(levels, at, near, is_followed_in_row)
     verdict.measured += is_measured.count_ones()
 
     var doubtful = u64(is_measured & ~(agrees | (agrees <<% 1)))
+    proof only_the_doubtful_can_be_spikes(tiling, levels, at, limit, is_measured, agrees)
+    spec var done = 0
     while doubtful != 0 {
+      invariant 0 <= done <= lanes
+        and are_the_spikes(verdict.spikes, tiling, levels, start, at + done, limit)
+      invariant every k in 0..64 {
+        if has_bit(doubtful, k) { done <= k < lanes }
+      }
+
+      invariant every k in done..lanes {
+        if is_spike_slot(tiling, levels, at + k, limit) { has_bit(doubtful, k) }
+      }
+
       slot = at + masks.first_set_bit(doubtful)
       if is_spike_cell(tiling, levels, slot, limit) { verdict.spikes.push(slot) }
       doubtful = masks.clear_first_set_bit(doubtful)
+      spec done = slot - at + 1
     }
 
     at += lanes
   }
 
   for slot in at..end {
+    invariant are_the_spikes(verdict.spikes, tiling, levels, start, slot, limit)
+
     verdict.measured += Int(levels[slot] > unmeasured)
     if is_spike_cell(tiling, levels, slot, limit) { verdict.spikes.push(slot) }
   }
@@ -124,11 +227,61 @@ simd fn judge(
   verdict
 }
 
+// Returns a bit for each of 16 slots that's measured, and one for each that the next backs up.
+inline fn compare_eastward(
+  levels: [Level],
+  at: Slot,
+  near: [i32; lanes],
+  is_followed_in_row: u16,
+) -> (u16, u16) {
+  claim at + lanes <= levels.size
+  claim every k in 0..lanes { has_bit(result.0, k) == (levels[at + k] > unmeasured) }
+  claim every k in 0..lanes {
+    if has_bit(result.1, k) {
+      k + 1 < lanes
+        and has_bit(is_followed_in_row, k)
+        and min(levels[at + k], levels[at + k + 1]) > unmeasured
+        and (levels[at + k] - levels[at + k + 1]).abs() <= near[k]
+    }
+  }
+
+  var row = [Level(0); lanes], next = [Level(0); lanes]
+  for k in 0..lanes { row[k] = levels[at + k] }
+  for k in 0..lanes { next[k] = row[(k + 1) % lanes] }
+  is_measured = masks.bitmask_x16(k => row[k] > unmeasured)
+  is_close = masks.bitmask_x16(k => (row[k] - next[k]).abs() <= near[k])
+  (is_measured, is_close & is_followed_in_row & is_measured & (is_measured >> 1))
+}
+
 // A cell with no measured neighbor has nothing to stand out from, and isn't a spike.
 fn is_spike_cell(tiling: Tiling, levels: [Level], slot: Slot, limit: Tolerance) -> Bool {
+  proved require levels.size == tiling.slot_count(), slot < levels.size
+  claim result == is_spike_slot(tiling, levels, slot, limit)
+
+  spec at = tiling.position_of(slot)
+  proof spike_by_directions(tiling, levels, at, limit)
   height = height_of(levels[slot]) else return false
   var lowest: Height = max_height, highest: Height = -max_height, has_neighbor = false
-  for (east, north) in directions {
+  for i, (east, north) in directions {
+    invariant has_neighbor == any k in 0..i { height_toward(tiling, levels, at, k) is not none }
+    invariant every k in 0..i {
+      if height_toward(tiling, levels, at, k) is some(other) { lowest <= other <= highest }
+    }
+
+    invariant if has_neighbor {
+      is_spike(height, lowest, highest, limit)
+    } else {
+      lowest == max_height and highest == -max_height
+    }
+
+    invariant if has_neighbor {
+      any k in 0..i { height_toward(tiling, levels, at, k) == lowest }
+    }
+
+    invariant if has_neighbor {
+      any k in 0..i { height_toward(tiling, levels, at, k) == highest }
+    }
+
     beside = tiling.neighbor(slot, east, north) else continue
     other = height_of(levels[beside]) else continue
     lowest = min(lowest, other)

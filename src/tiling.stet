@@ -9,6 +9,9 @@ import ./directory { Directory, TileId, TileKey, no_tile }
 // A cell's position, counted in cells east and north of the origin.
 pub data Cell { x: Int, y: Int }
 
+// The same for claims, whose numbers have no limit.
+pub spec data Position { x: Int, y: Int }
+
 pub type Slot = Size
 
 // The number of cells along a tile's edge.
@@ -28,6 +31,16 @@ pub const directions: [(Step, Step); 8] = [
   (1, -1),
   (-1, 1),
   (1, 1),
+]
+
+const row_starts_by_shift: [u64; 7] = [
+  0xffff_ffff_ffff_ffff,
+  0x5555_5555_5555_5555,
+  0x1111_1111_1111_1111,
+  0x0101_0101_0101_0101,
+  0x0001_0001_0001_0001,
+  0x0000_0001_0000_0001,
+  0x0000_0000_0000_0001,
 ]
 
 // `links` has the three-by-three block of tiles around this one, in the order of `link_index`, and
@@ -95,9 +108,56 @@ pub fn Tiling.first_slot(self, tile: TileId) -> Slot { Int(tile) << (2 * @shift)
 
 pub fn Tiling.slot_count(self) -> Size { @tiles.size * @slots_per_tile() }
 
+// The cell that a slot stands for.
+pub spec fn Tiling.position_of(self, slot: Int) -> Position {
+  opaque
+
+  require @has_slot(slot)
+
+  edge = 1 << @shift
+  key = @keys()[slot >> (2 * @shift)]
+  Position { x: key.x * edge + slot % edge, y: key.y * edge + slot / edge % edge }
+}
+
+pub spec fn Tiling.has_slot(self, slot: Int) -> Bool { 0 <= slot < @keys().size << (2 * @shift) }
+
+// The slot that stands for a cell. Claims speak of cells through this, so they don't depend on
+// tiles.
+pub spec fn Tiling.slot_of(self, x: Int, y: Int) -> Int? {
+  opaque
+
+  claim if result is some(slot) { @has_slot(slot) and @position_of(slot) == Position { x, y } }
+
+  range_list(0, @keys().size << (2 * @shift))
+    .find_where(slot => @position_of(slot) == Position { x, y })
+}
+
+// No two slots stand for the same cell.
+pub proof fn a_cell_has_one_slot(tiling: Tiling, slot: Int) {
+  about tiling.position_of(slot)
+
+  require tiling.has_slot(slot)
+
+  claim tiling.slot_of(tiling.position_of(slot).x, tiling.position_of(slot).y) == slot
+
+  Position { x, y } = tiling.position_of(slot)
+  prove tiling.slot_of(x, y) is not none by { unfold tiling.slot_of(x, y) }
+  if tiling.slot_of(x, y) is some(other) {
+    slot_is_in_its_tile(tiling, slot)
+    slot_is_in_its_tile(tiling, other)
+  }
+}
+
 // Returns the cell's slot, and makes its tile if there's none yet.
 pub inline fn Tiling.place(edit self, cell: Cell) -> Slot {
+  claim @slot_of(cell.x, cell.y) == result
+
+  // The only tile that's ever made is the one that holds the cell.
+  claim @shift == old @shift
+  claim @keys() == old @keys() or @keys() == old @keys() + [key_of(cell, @shift)]
+
   tile = @visit(key_of(cell, @shift))
+  proof slot_is_by_tile(self, cell.x, cell.y)
   @slot_in(tile, cell.x, cell.y)
 }
 
@@ -168,6 +228,9 @@ pub fn Tiling.absorb(edit self, later: Tiling) -> List<TileId> {
 
 // Returns the cell's slot, if its tile has been made.
 pub fn Tiling.find(self, cell: Cell) -> Slot? {
+  claim result == @slot_of(cell.x, cell.y)
+
+  proof slot_is_by_tile(self, cell.x, cell.y)
   @slot_in(try @directory.get(key_of(cell, @shift)), cell.x, cell.y)
 }
 
@@ -191,16 +254,31 @@ inline fn Tiling.find_tile(self, key: TileKey, nearby: TileId?) -> TileId? {
   @directory.get(key)
 }
 
+pub spec fn Tiling.starts_row(self, slot: Int) -> Bool { slot % (1 << @shift) == 0 }
+
+pub proof fn Tiling.rows_run_east(self, slot: Int) {
+  require @has_slot(slot), not @starts_row(slot)
+  claim slot > 0
+      and @position_of(slot)
+        == Position { x: @position_of(slot - 1).x + 1, y: @position_of(slot - 1).y } by {
+    cases @shift
+  }
+}
+
 // Returns a bit for each of 64 slots, from a tile's first on, that's at the west end of a row.
 pub fn Tiling.row_starts(self) -> u64 {
-  var bits = u64(0)
-  for k in 0..64 by 1 << @shift { bits |= u64(1) << k }
-  bits
+  claim every k in 0..64 { has_bit(result, k) == @starts_row(k) } by { cases @shift }
+
+  row_starts_by_shift[@shift]
 }
 
 pub fn Tiling.key_at(self, slot: Slot) -> TileKey { @directory.keys[slot >> (2 * @shift)] }
 
 pub fn Tiling.cell_at(self, slot: Slot) -> Cell {
+  claim @has_slot(slot) and @position_of(slot) == Position { x: result.x, y: result.y } by {
+    cases @shift
+  }
+
   key = @key_at(slot)
   Cell {
     x: (key.x << @shift) + within_tile(slot, @shift),
@@ -211,6 +289,11 @@ pub fn Tiling.cell_at(self, slot: Slot) -> Cell {
 // Returns the slot of a cell that touches this one, if its tile has been made. It follows a link
 // across a tile's edge, and never needs the directory.
 pub inline fn Tiling.neighbor(self, slot: Slot, east: Step, north: Step) -> Slot? {
+  proved require @has_slot(slot)
+  claim result == @slot_of(@position_of(slot).x + east, @position_of(slot).y + north)
+
+  proof step_from_slot(self, slot, east, north)
+  proof slot_is_by_tile(self, @position_of(slot).x + east, @position_of(slot).y + north)
   x = within_tile(slot, @shift) + east
   y = within_tile(slot >> @shift, @shift) + north
   if (x | y) >> @shift == 0 { return slot + (north << @shift) + east }
@@ -311,6 +394,8 @@ inline fn link_back(edit tiles: [Tile], links: [TileId; 9], tile: TileId) {
 }
 
 fn Tiling.slot_in(self, tile: TileId, x: Int, y: Int) -> Slot {
+  claim result == (Int(tile) << (2 * @shift)) + offset_of(x, y, @shift) by { cases @shift }
+
   @first_slot(tile) + (within_tile(y, @shift) << @shift) + within_tile(x, @shift)
 }
 
