@@ -234,16 +234,55 @@ pub fn Tiling.find(self, cell: Cell) -> Slot? {
   @slot_in(try @directory.get(key_of(cell, @shift)), cell.x, cell.y)
 }
 
-// Returns the tile here, if any, that's in the place of each of `other`'s between two slots.
-pub fn Tiling.find_tiles_of(self, other: Tiling, from: Slot, to: Slot) -> List<TileId?> {
+// Returns the tile here, if any, that's in the place of each of `other`'s in `from..to`.
+pub fn Tiling.find_tiles_of(self, other: Tiling, from: Size, to: Size) -> List<TileId?> {
+  require from <= to
+  claim result.size == to - from and (from == to or to <= other.tile_count())
+  claim every i, tile in result {
+    if tile is some(id) {
+      @keys().get(id) == other.keys()[from + i]
+    } else {
+      not @keys().has(other.keys()[from + i])
+    }
+  }
+
   var found = List<TileId?>(), nearby: TileId? = none
-  for start in from..to by other.slots_per_tile() {
-    tile = @find_tile(other.key_at(start), nearby)
+  for at in from..to {
+    invariant found.size == at - from and (at == from or at <= other.tile_count())
+    invariant every i, tile in found {
+      if tile is some(id) {
+        @keys().get(id) == other.keys()[from + i]
+      } else {
+        not @keys().has(other.keys()[from + i])
+      }
+    }
+
+    tile = @find_tile(other.directory.keys[at], nearby)
     found.push(tile)
     nearby = tile else nearby
   }
 
   found
+}
+
+// Two tilings with the same size of tile lay a tile's cells out in the same order.
+pub proof fn Tiling.matches_tile(self, partner: TileId?, other: Tiling, tile: Int, offset: Int) {
+  require @shift == other.shift, 0 <= tile < other.tile_count(), 0 <= offset < @slots_per_tile()
+  require if partner is some(id) {
+    @keys().get(id) == other.keys()[tile]
+  } else {
+    not @keys().has(other.keys()[tile])
+  }
+
+  spec slot = tile * @slots_per_tile() + offset
+  claim other.has_slot(slot) by { cases @shift }
+  claim @slot_of(other.position_of(slot).x, other.position_of(slot).y)
+    == if partner is some(id) { id * @slots_per_tile() + offset } else { none }
+
+  prove slot >> (2 * @shift) == tile by { cases @shift }
+  prove other.has_slot(slot) by { cases @shift }
+  slot_is_in_its_tile(other, slot)
+  slot_is_by_tile(self, other.position_of(slot).x, other.position_of(slot).y)
 }
 
 // Returns a tile, if it has been made. That takes no lookup if it touches `nearby`.
