@@ -39,9 +39,17 @@ pub fn Changes.amounts_in(self, run: Run) -> [Change] {
 // Once the runs have been rearranged, this lets their amounts be read without a cache miss for
 // each.
 pub fn Changes.put_amounts_in_order(edit self) {
+  claim @runs.size == old @runs.size
+  claim every i, run in @runs { run.is_copy_of(@amounts, (old @runs)[i], old @amounts) }
+
   var ordered = List<Change>()
   ordered.reserve_exact(@amounts.size)
   for i in 0..@runs.size {
+    invariant @runs.size == old @runs.size and @amounts == old @amounts
+    invariant every k, run in @runs {
+      if k < i { run.is_copy_of(ordered, (old @runs)[k], @amounts) } else { run == (old @runs)[k] }
+    }
+
     if @runs.get(i + 16) is some(coming) { @amounts.prefetch(coming.first_change) }
     first_change = ordered.size
     for amount in @amounts_in(@runs[i]) { ordered.push(amount) }
@@ -49,6 +57,16 @@ pub fn Changes.put_amounts_in_order(edit self) {
   }
 
   @amounts = ordered
+}
+
+// The two runs have the same cells and changes, each in its own list of amounts.
+pub spec fn Run.is_copy_of(self, amounts: [Change], other: Run, other_amounts: [Change]) -> Bool {
+  Run { ..self, first_change: other.first_change } == other
+    and @first_change + @size <= amounts.size
+    and other.first_change + @size <= other_amounts.size
+    and every k in 0..Int(@size) {
+      amounts[@first_change + k] == other_amounts[other.first_change + k]
+    }
 }
 
 // The plain rule, which `compare_tile` is proved to follow. It returns 0 if there's no change.
@@ -102,15 +120,15 @@ pub spec fn Run.is_true(self, amounts: [Change], difference: Difference) -> Bool
       amounts[@first_change + x - @start.x] == amount
         and (if @kind is :erosion { amount < 0 } else { amount > 0 })
     })
-    and @total_depth == depth_of(difference, @start.x, @start.y, @size)
+    and @total_depth == row_depth(difference, @start.x, @start.y, @size)
 }
 
 // The sum of the changes, without their sign, of some cells from (x, y) eastward.
-pub spec fn depth_of(difference: Difference, x: Int, y: Int, cells: Int) -> Int {
+pub spec fn row_depth(difference: Difference, x: Int, y: Int, cells: Int) -> Int {
   if cells <= 0 {
     0
   } else {
-    depth_of(difference, x, y, cells - 1) + Int(difference.at(x + cells - 1, y)).abs()
+    row_depth(difference, x, y, cells - 1) + Int(difference.at(x + cells - 1, y)).abs()
   }
 }
 
@@ -367,8 +385,8 @@ inline fn Changes.add_run(
   var sum = 0
   for k, amount in amounts {
     invariant @runs == old @runs and @amounts == old @amounts + amounts[..k]
-    invariant (if amounts[0] < 0 { -sum } else { sum }) == depth_of(job.difference, at.x, at.y, k)
-      and depth_of(job.difference, at.x, at.y, k) >= k
+    invariant (if amounts[0] < 0 { -sum } else { sum }) == row_depth(job.difference, at.x, at.y, k)
+      and row_depth(job.difference, at.x, at.y, k) >= k
 
     @amounts.push(amount)
     sum += amount

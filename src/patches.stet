@@ -1,8 +1,10 @@
 // Joins runs of changed cells into patches of erosion and buildup, across the edges of tiles.
-part proofs/linking
+part proofs/grouping, proofs/linking, proofs/patches
 
-import ./changes { Changes, Kind, Run }
-import ./units { CellSize }
+import ./changes { Changes, Difference, Kind, Run, are_disjoint, overlap }
+import ./survey { Survey }
+import ./tiling { Position }
+import ./units { CellSize, Change, Tolerance }
 
 // Cells that changed in the same direction, each of which touches another by an edge or a corner.
 // The bounds are in cells, and `east` and `north` are just outside the patch.
@@ -19,6 +21,8 @@ pub data Patch {
 
 // In cubic millimeters.
 pub fn volume(total_depth: Int, cell_size: CellSize) -> i128 {
+  claim result == total_depth * cell_size * cell_size
+
   i128(total_depth) * cell_size * cell_size
 }
 
@@ -26,13 +30,132 @@ pub fn volume(total_depth: Int, cell_size: CellSize) -> i128 {
 // `bounds[i + 1]`. Those are in rows from south to north, and each row from west to east.
 pub type Comparison { pub readonly changes: Changes, bounds: List<Size> }
 
+pub spec fn Comparison.runs_in(self, index: Int) -> [Run] {
+  if 0 <= index
+      and index + 1 < @bounds.size
+      and @bounds[index] <= @bounds[index + 1] <= @changes.runs.size {
+    @changes.runs[@bounds[index]..@bounds[index + 1]]
+  } else {
+    []
+  }
+}
+
+pub spec fn Comparison.cells_of(self, index: Int) -> [Position] { cells_in(@runs_in(index)) }
+
+// Any cells at all.
+pub spec data Region { cells: List<Position> }
+
+// The cells touch by an edge or a corner, and changed in the same direction.
+pub spec fn belong_together(difference: Difference, a: Position, b: Position) -> Bool {
+  -1 <= a.x - b.x <= 1
+    and -1 <= a.y - b.y <= 1
+    and (difference.at(a.x, a.y) > 0 and difference.at(b.x, b.y) > 0
+      or difference.at(a.x, a.y) < 0 and difference.at(b.x, b.y) < 0)
+}
+
+// No cell outside belongs together with one inside.
+pub spec fn is_closed(difference: Difference, cells: [Position]) -> Bool {
+  every a in cells {
+    every b: Position {
+      if belong_together(difference, a, b) { cells.has(b) }
+    }
+  }
+}
+
+// A patch is some changed cells, each listed once. It's closed, and no smaller part of it is.
+pub spec fn is_patch(difference: Difference, cells: [Position]) -> Bool {
+  opaque
+
+  cells.size > 0
+    and (every cell in cells {
+      cells.count_of(cell) == 1 and difference.at(cell.x, cell.y) != 0
+    })
+    and is_closed(difference, cells)
+    and every region: Region {
+      if is_closed(difference, region.cells) and (any cell in cells { region.cells.has(cell) }) {
+        every cell in cells { region.cells.has(cell) }
+      }
+    }
+}
+
+// The sum of the cells' changes, without their sign.
+pub spec fn depth_of(difference: Difference, cells: [Position]) -> Int {
+  cells.sum(cell => Int(difference.at(cell.x, cell.y)).abs())
+}
+
+// Its patches are patches, their runs have the true changes, and each changed cell is in exactly
+// one.
+pub spec fn Comparison.describes(self, difference: Difference) -> Bool {
+  (every i in 0..@bounds.size - 1 { is_patch(difference, @cells_of(i)) })
+    and (every i in 0..@bounds.size - 1 {
+      every run in @runs_in(i) { run.is_true(@changes.amounts, difference) }
+    })
+    and (every at: Position {
+      if difference.at(at.x, at.y) != 0 {
+        any i in 0..@bounds.size - 1 { @cells_of(i).has(at) }
+      }
+    })
+    and (every j in 0..@bounds.size - 1 {
+      every i in 0..j {
+        every cell in @cells_of(i) { not @cells_of(j).has(cell) }
+      }
+    })
+}
+
 // Nothing that the result tells depends on the tiles, not even the order of its patches.
 pub fn join(take found: Changes) -> Comparison {
+  claim every difference: Difference {
+    if found.are_exactly(difference) { result.describes(difference) }
+  }
+
+  spec unsorted = found
   sort_in_rows(edit found.runs)
+  spec sorted = found
+  var owners = link_touching(found.runs)
+  spec parents = owners
+  var tallies = number_patches(found.runs, edit owners)
+
+  // The sort is stable, so equal volumes stay in the order of their first cells.
+  spec numbered = tallies
+  tallies.sort_by_int(tally => -tally.total_depth)
+  proof sorting_keeps_tallies(numbered, tallies, owners)
+  bounds = group_by_patch(edit found.runs, owners, tallies)
+  spec grouped = found
+  found.put_amounts_in_order()
+  comparison = Comparison { changes: found, bounds }
+  prove every difference: Difference {
+    if unsorted.are_exactly(difference) { comparison.describes(difference) }
+  } by {
+    sorting_keeps_changes(unsorted, sorted, difference)
+    owners_are_patches(sorted.runs, parents, owners)
+    groups_are_patches(comparison, grouped, sorted, owners, tallies, difference)
+  }
+
+  comparison
+}
+
+data PatchTally { number: Size, runs: Size = 0, total_depth: Int = 0 }
+
+// Turns each run's parent into the number of its patch, and returns a tally for each number.
+fn number_patches(runs: [Run], edit owners: [Size]) -> List<PatchTally> {
+  proved require owners.size == runs.size, is_forest(owners)
+  claim owners.size == runs.size
+    and numbers_the_roots(owners, old owners)
+    and are_tallies(result, owners)
+  claim every number, tally in result { tally.number == number }
 
   // Each run points to an earlier one of its patch, which has already been given its number.
-  var owners = link_touching(found.runs), tallies = List<PatchTally>()
-  for i, run in found.runs {
+  var tallies = List<PatchTally>()
+  for i, run in runs {
+    invariant owners.size == runs.size
+      and every k in i..owners.size { owners[k] == (old owners)[k] }
+    invariant every k in 0..i { owners[k] < tallies.size }
+    invariant numbers_the_roots(owners[..i], old owners)
+    invariant every number, tally in tallies {
+      tally.number == number and tally.runs > 0 and tally.runs == members(owners[..i], number).size
+    }
+
+    spec done = owners[..i]
     if owners[i] == i {
       owners[i] = tallies.size
       tallies.push(PatchTally { number: tallies.size })
@@ -40,40 +163,108 @@ pub fn join(take found: Changes) -> Comparison {
       owners[i] = owners[owners[i]]
     }
 
+    prove owners[..i + 1][..i] == done
     tallies[owners[i]].runs += 1
     tallies[owners[i]].total_depth += run.total_depth
   }
 
-  // The sort is stable, so equal volumes stay in the order of their first cells.
-  tallies.sort_by_int(tally => -tally.total_depth)
+  tallies
+}
+
+// Puts each patch's runs together, in the order of the tallies, and returns the bounds between
+// them.
+fn group_by_patch(edit runs: [Run], owners: [Size], tallies: [PatchTally]) -> List<Size> {
+  proved require owners.size == runs.size, are_tallies(tallies, owners)
+  claim are_grouped(runs, result, old runs, owners, tallies)
+
   var bounds = List<Size>.filled(tallies.size + 1, 0), places = List<Size>.filled(tallies.size, 0)
   for i, tally in tallies {
+    invariant bounds.size == tallies.size + 1 and places.size == tallies.size
+    invariant every k in 0..i {
+      places[tallies[k].number] == bounds[k] and bounds[k + 1] == bounds[k] + tallies[k].runs
+    }
+
+    invariant every b in 0..=i {
+      every a in 0..b { bounds[a] <= bounds[b] }
+    }
+
     places[tally.number] = bounds[i]
     bounds[i + 1] = bounds[i] + tally.runs
   }
 
-  for i, run in copy found.runs {
-    found.runs[places[owners[i]]] = run
+  for i, run in copy runs {
+    invariant runs.size == owners.size and places.size == tallies.size
+    invariant every k, tally in tallies {
+      places[tally.number] == bounds[k] + members(owners[..i], tally.number).size
+    }
+
+    invariant every k, tally in tallies {
+      holds(runs, bounds[k], old runs, members(owners[..i], tally.number))
+    }
+
+    proof members_grow(owners, i)
+    spec rank = tallies.find_where(tally => tally.number == owners[i]) else 0
+    prove tallies[rank].number == owners[i] and bounds[rank] <= places[owners[i]] < bounds[rank + 1]
+    prove every k, tally in tallies {
+      k == rank or places[owners[i]] < bounds[k] or places[owners[i]] >= places[tally.number]
+    }
+
+    runs[places[owners[i]]] = run
     places[owners[i]] += 1
   }
 
-  found.put_amounts_in_order()
-  Comparison { changes: found, bounds }
+  bounds
 }
-
-data PatchTally { number: Size, runs: Size = 0, total_depth: Int = 0 }
 
 pub fn Comparison.patch_count(self) -> Size { @bounds.size - 1 }
 
 pub fn Comparison.runs_of(self, index: Size) -> [Run] {
+  claim result == @runs_in(index)
+
   @changes.runs[@bounds[index]..@bounds[index + 1]]
 }
 
 pub inline fn Comparison.patch(self, index: Size) -> Patch {
+  claim every difference: Difference {
+    if @describes(difference) {
+      result.cells == @cells_of(index).size
+        and result.total_depth == depth_of(difference, @cells_of(index))
+    }
+  }
+
+  claim every difference: Difference {
+    if @describes(difference) {
+      every cell in @cells_of(index) {
+        (difference.at(cell.x, cell.y) < 0) == (result.kind is :erosion)
+      }
+    }
+  }
+
   runs = @runs_of(index)
+  prove every difference: Difference {
+    if @describes(difference) {
+      runs.sum(run => run.total_depth) == depth_of(difference, cells_in(runs))
+    }
+  } by {
+    depths_add_up(runs, @changes.amounts, difference)
+  }
+
   first = runs[0]
+  prove every difference: Difference {
+    if @describes(difference) {
+      every cell in cells_in(runs) {
+        (difference.at(cell.x, cell.y) < 0) == (first.kind is :erosion)
+      }
+    }
+  } by {
+    patch_has_one_kind(runs, @changes.amounts, difference)
+  }
+
   var cells = 0, total_depth = 0, max_depth = 0, west = first.start.x, east = first.start.x
-  for run in runs {
+  for i, run in runs {
+    invariant cells == runs[..i].sum(run => run.size)
+      and total_depth == runs[..i].sum(run => run.total_depth)
+
     cells += run.size
     total_depth += run.total_depth
     west = min(west, run.start.x)
@@ -83,6 +274,54 @@ pub inline fn Comparison.patch(self, index: Size) -> Patch {
 
   (south, north) = (first.start.y, runs[runs.size - 1].start.y + 1)
   Patch { kind: first.kind, cells, total_depth, max_depth, west, south, east, north }
+}
+
+// No missing ground and no noise is in a patch, and all other ground is.
+pub proof fn patches_have_just_the_changed_ground(
+  earlier: Survey,
+  later: Survey,
+  error: Tolerance,
+  at: Position,
+) {
+  require earlier.tiling.shift == later.tiling.shift
+
+  spec has_changed = earlier.ground(at.x, at.y) is some(was)
+    and later.ground(at.x, at.y) is some(now)
+    and (now - was).abs() > error
+  claim if changes.find(earlier, later, error) returns found and join(found) returns comparison {
+    comparison.describes(Difference { earlier, later, error })
+      and has_changed == any i in 0..comparison.bounds.size - 1 { comparison.cells_of(i).has(at) }
+  }
+}
+
+// Two surveys may be laid out in any tiles. If their ground is the same, so is each patch: it has
+// the same cells, and so the same volume.
+pub proof fn tiles_never_change_a_patch(
+  one: Comparison,
+  a: Difference,
+  other: Comparison,
+  b: Difference,
+  index: Size,
+) {
+  require every at: Position {
+    a.earlier.ground(at.x, at.y) == b.earlier.ground(at.x, at.y)
+      and a.later.ground(at.x, at.y) == b.later.ground(at.x, at.y)
+  }
+
+  require a.error == b.error, one.describes(a), other.describes(b), index < one.bounds.size - 1
+  claim any twin in 0..other.bounds.size - 1 {
+    is_permutation(one.cells_of(index), other.cells_of(twin))
+      and depth_of(a, one.cells_of(index)) == depth_of(b, other.cells_of(twin))
+  }
+
+  cells = one.cells_of(index)
+  unfold is_patch(a, cells)
+  first = cells[0]
+  prove b.at(first.x, first.y) != 0
+  if range_list(0, other.bounds.size - 1).first_where(i => other.cells_of(i).has(first))
+      is some(twin) {
+    patches_that_meet_are_one(cells, a, other.cells_of(twin), b)
+  }
 }
 
 fn sort_in_rows(edit runs: [Run]) {
