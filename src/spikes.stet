@@ -1,4 +1,6 @@
 // The rule for spikes, and its use on the points that fall in one cell.
+part proofs/spikes
+
 import ./units { Height, Tolerance, max_height }
 
 // `lowest` and `highest` are those of the other heights around this one.
@@ -18,6 +20,83 @@ pub proof fn agreement_is_never_a_spike(
   claim not is_spike(height, lowest, highest, limit)
 }
 
+// No height is that far from the others and kept.
+pub proof fn standing_out_is_always_a_spike(height: Height, others: [Height], limit: Tolerance) {
+  require others.all(other => height > other + limit) or others.all(other => height < other - limit)
+  claim if others.min() is some(lowest) and others.max() is some(highest) {
+    is_spike(height, lowest, highest, limit)
+  }
+}
+
+// One of a cell's points is *stray* if there are others, and all of them are more than the limit
+// below it, or all are more than that above it.
+pub spec fn is_stray(height: Height, heights: [Height], limit: Tolerance) -> Bool {
+  others = heights.size - 1
+  others > 0
+    and (heights.count(other => other < height - limit) == others
+      or heights.count(other => other > height + limit) == others)
+}
+
+// The height of a cell that has these points: the mean of those that aren't stray.
+pub spec fn plain_height(heights: [Height], limit: Tolerance) -> Int? {
+  opaque
+
+  kept = heights.filter(height => not is_stray(height, heights, limit))
+  if kept.size == 0 { none } else { (2 * kept.sum() + kept.size).floor_div(2 * kept.size) }
+}
+
+// A cell's height follows from the summary of its points, and a tally is proved to keep that.
+pub proof fn a_summary_gives_the_height(heights: [Height], limit: Tolerance) {
+  claim summary_of(heights, limit).height() == plain_height(heights, limit)
+
+  summary = summary_of(heights, limit)
+  summary_is_true(heights, limit)
+  unfold plain_height(heights, limit)
+  if heights.size > 1 {
+    prove every height in heights {
+      is_stray(height, heights, limit)
+        == (height == summary.lowest and summary.is_lowest_alone
+          or height == summary.highest and summary.is_highest_alone)
+    } by {
+      only_an_end_can_stray(height, heights, limit)
+    }
+
+    (low, high) = (Height(summary.lowest), Height(summary.highest))
+    an_end_alone_is_there_once(heights, low, limit)
+    an_end_alone_is_there_once(heights, high, limit)
+    prove if summary.is_lowest_alone { heights.count_of(low) == 1 and low != high }
+    prove if summary.is_highest_alone { heights.count_of(high) == 1 }
+    dropping(
+      heights,
+      low,
+      summary.is_lowest_alone,
+      high,
+      summary.is_highest_alone,
+      height => not is_stray(height, heights, limit),
+    )
+  }
+}
+
+// However far out a spike is, the cell's height stays within the range of its other points.
+pub proof fn a_spike_never_pulls_a_height(
+  heights: [Height],
+  spike: Height,
+  low: Height,
+  high: Height,
+  limit: Tolerance,
+) {
+  require heights.size > 1,
+    heights.count_of(spike) == 1,
+    spike > high + limit or spike < low - limit
+  require every height in heights { height == spike or low <= height <= high }
+  claim if plain_height(heights, limit) is some(height) { low <= height <= high }
+
+  one_apart(heights, spike, limit)
+  prove is_stray(spike, heights, limit)
+  mean_is_within(heights.filter(height => not is_stray(height, heights, limit)), low, high)
+  unfold plain_height(heights, limit)
+}
+
 // Sums up a cell's points in a fixed space. Only the highest or the lowest point can be a spike,
 // so it's enough to keep two from each end. Those next to the ends mean nothing until there are
 // two points.
@@ -34,6 +113,9 @@ pub data Tally {
 pub data Reading { height: Height?, spikes: Int }
 
 pub fn Tally.new(height: Height) -> Tally {
+  claim result.is_sound()
+    and every limit: Tolerance { result.summary(limit) == Summary.of_one(height) }
+
   Tally {
     count: 1,
     sum: height,
@@ -45,6 +127,12 @@ pub fn Tally.new(height: Height) -> Tally {
 }
 
 pub inline fn Tally.merge(edit self, other: Tally) {
+  claim if (old self).is_sound() and other.is_sound() {
+    @is_sound() and every limit: Tolerance {
+      @summary(limit) == (old self).summary(limit).plus(other.summary(limit), limit)
+    }
+  }
+
   @count += other.count
   @sum += other.sum
   @second_lowest = min(min(@second_lowest, other.second_lowest), max(@lowest, other.lowest))
@@ -55,6 +143,8 @@ pub inline fn Tally.merge(edit self, other: Tally) {
 
 // Averages the points that aren't spikes.
 pub fn Tally.reading(self, limit: Tolerance) -> Reading {
+  claim if @is_sound() { result.height == @summary(limit).height() }
+
   if @count == 1 { return Reading { height: @lowest, spikes: 0 } }
 
   var count: Int = @count, sum = @sum
@@ -72,4 +162,8 @@ pub fn Tally.reading(self, limit: Tolerance) -> Reading {
 }
 
 // A half rounds up, as it does when a number is read.
-pub fn mean(sum: Int, count: Int) -> Height { Height((2 * sum + count).floor_div(2 * count)) }
+pub fn mean(sum: Int, count: Int) -> Height {
+  claim if count > 0 { -count < 2 * (result * count - sum) <= count }
+
+  Height((2 * sum + count).floor_div(2 * count))
+}
