@@ -1,9 +1,11 @@
 // Tallies one part of a survey file in tiles of its own, so that each core can take another part.
+part proofs/parts
+
 import masks
 import ./batch { Batch, Point, capacity, lanes }
 import ./cells { Cells }
 import ./locator { Locator }
-import ./spikes { Tally }
+import ./spikes { Summary, Tally }
 import ./tiling { Cell, Slot, TileSize, Tiling }
 import ./units { CellSize, Height, Tolerance, max_height }
 
@@ -127,18 +129,27 @@ pub fn Gatherer.finish(take self) -> Part {
 }
 
 simd fn pack(ends: [[Height; 4]], totals: [Int], spike_limit: Tolerance) -> Cells {
+  proved require are_sound(ends, totals), totals.size % lanes == 0
+  claim result.size() == totals.size and result.spike_limit == spike_limit
+  claim every slot: Slot {
+    result.summary_at(slot) == summary_in(ends, totals, slot, spike_limit)
+  }
+
   var packed = Cells.new(spike_limit)
   packed.grow_to(totals.size)
-  for first in 0..totals.size by lanes {
-    (some_ends, some_totals) = (ends[first..first + lanes], totals[first..first + lanes])
-    var brief = cells.Briefs {}
-    for k in 0..lanes { brief.counts[k] = i32(some_totals[k] & max_points) }
-    for k in 0..lanes { brief.sums[k] = i32.wrap(some_totals[k] >> count_bits) }
-    for k in 0..lanes { brief.lowest[k] = some_ends[k][0] }
-    for k in 0..lanes { brief.highest[k] = -some_ends[k][1] }
+  for group in 0..totals.size / lanes {
+    invariant is_packed_up_to(packed, ends, totals, spike_limit, group * lanes, 0)
 
-    var unusual = u64(packed.store_ordinary(first, brief))
+    first = group * lanes
+    spec tallies = range_list(first, first + lanes).map(slot => tally_in(ends, totals, slot))
+    var unusual =
+      u64(packed.store_ordinary(first, briefs_of(ends, totals, first), proof_only(tallies)))
     while unusual != 0 {
+      invariant is_packed_up_to(packed, ends, totals, spike_limit, first + lanes, unusual)
+      invariant every k in 0..64 {
+        if has_bit(unusual, k) { k < lanes and tally_in(ends, totals, first + k) is not none }
+      }
+
       slot = first + masks.first_set_bit(unusual)
       packed.add(slot, tally_of(ends[slot], totals[slot]))
       unusual = masks.clear_first_set_bit(unusual)
@@ -146,6 +157,19 @@ simd fn pack(ends: [[Height; 4]], totals: [Int], spike_limit: Tolerance) -> Cell
   }
 
   packed
+}
+
+inline fn briefs_of(ends: [[Height; 4]], totals: [Int], first: Slot) -> cells.Briefs {
+  proved require are_sound(ends, totals)
+  claim every k in 0..lanes { result.stand_for(k, tally_in(ends, totals, first + k)) }
+
+  (some_ends, some_totals) = (ends[first..first + lanes], totals[first..first + lanes])
+  var brief = cells.Briefs {}
+  for k in 0..lanes { brief.counts[k] = i32(some_totals[k] & max_points) }
+  for k in 0..lanes { brief.sums[k] = i32.wrap(some_totals[k] >> count_bits) }
+  for k in 0..lanes { brief.lowest[k] = some_ends[k][0] }
+  for k in 0..lanes { brief.highest[k] = -some_ends[k][1] }
+  brief
 }
 
 fn tally_of(ends: [Height; 4], total: Int) -> Tally {

@@ -202,18 +202,30 @@ pub spec fn Tiling.has_moved(self, before: Tiling, east: Int, north: Int, tile: 
 // Counts points that the caller has seen to be in the last tile used.
 pub fn Tiling.stay(edit self, points: Int) { @visits.same_tile += points }
 
+// No tile comes twice, and those from `known` on come in order with none left out.
+pub spec fn are_in_order(tiles: [TileId], known: Int) -> Bool {
+  tiles.all_distinct(tile => tile) and every i, tile in tiles {
+    tile < known or tile == known + tiles[..i].count(id => id >= known)
+  }
+}
+
 // Has the effect of placing all the points that `later` was given, and returns where its tiles are
 // here. Only the first visit to each could have gone differently, so just those are made again.
 pub fn Tiling.absorb(edit self, later: Tiling) -> List<TileId> {
+  spec known = old @tile_count()
   claim @shift == old @shift and (old self).keys().is_prefix_of(@keys())
   claim result.size == later.tile_count()
   claim every i, tile in result { tile < @tile_count() and @keys()[tile] == later.keys()[i] }
+  claim are_in_order(result, known) and @tile_count() == known + result.count(id => id >= known)
+  claim every tile in known..@tile_count() { result.has(TileId(tile)) }
 
   var ids = List<TileId>()
   for key in later.directory.keys { @directory.prefetch(key) }
   for i, tile in later.tiles {
     invariant @shift == old @shift and (old self).keys().is_prefix_of(@keys()) and ids.size == i
     invariant every k, id in ids { id < @tile_count() and @keys()[id] == later.keys()[k] }
+    invariant are_in_order(ids, known) and @tile_count() == known + ids.count(id => id >= known)
+    invariant every made in known..@tile_count() { ids.has(TileId(made)) }
 
     if tile.entered_from != no_tile { @last = ids[tile.entered_from] }
     ids.push(@visit(later.directory.keys[i]))
