@@ -1,5 +1,6 @@
 // Points in columns, so that vector code can work on many at a time.
-import ./units { Coordinate, Height }
+import ./tiling { Position }
+import ./units { CellSize, Coordinate, Height }
 
 // A batch and the scratch space that goes with it fit in the processor's first cache.
 pub const capacity = 256
@@ -17,13 +18,53 @@ pub data Point { x: Coordinate, y: Coordinate, height: Height }
 pub const square_edge = 100_000_000
 pub const square_stride = 1 << 15
 
-pub data Batch {
-  squares: [i32; capacity] = [0; capacity],
-  xs: [i32; capacity] = [0; capacity],
-  ys: [i32; capacity] = [0; capacity],
-  heights: [Height; capacity] = [0; capacity],
-  size: Count = 0,
+// No point is more than this many squares from the origin.
+const max_squares = 10_000
+
+pub type Batch {
+  pub readonly squares: [i32; capacity] = [0; capacity],
+  pub readonly xs: [i32; capacity] = [0; capacity],
+  pub readonly ys: [i32; capacity] = [0; capacity],
+  pub readonly heights: [Height; capacity] = [0; capacity],
+  pub size: Count = 0,
 }
+  claim every i in 0..capacity { is_in_range(@squares[i], @xs[i], @ys[i]) }
+
+pub fn Batch.new(size: Count = 0) -> Batch { Batch { size } }
+
+pub spec fn is_in_range(square: i32, x: i32, y: i32) -> Bool {
+  east_of(square).abs() <= max_squares
+    and north_of(square).abs() <= max_squares
+    and -square_edge < x < square_edge
+    and -square_edge < y < square_edge
+}
+
+pub spec fn east_of(square: Int) -> Int { (square + square_stride / 2).floor_div(square_stride) }
+pub spec fn north_of(square: Int) -> Int { square - east_of(square) * square_stride }
+
+// A point for claims, in millimeters.
+pub spec data Spot { x: Int, y: Int, height: Height }
+
+// A cell includes its south and west edges.
+pub spec fn Spot.cell(self, cell_size: CellSize) -> Position {
+  opaque
+
+  Position { x: @x.floor_div(cell_size), y: @y.floor_div(cell_size) }
+}
+
+pub spec fn spot_in(square: Int, x: Int, y: Int, height: Height) -> Spot {
+  Spot { x: east_of(square) * square_edge + x, y: north_of(square) * square_edge + y, height }
+}
+
+pub spec fn Batch.spot(self, i: Int) -> Spot {
+  if 0 <= i < capacity {
+    spot_in(@squares[i], @xs[i], @ys[i], @heights[i])
+  } else {
+    Spot { x: 0, y: 0, height: 0 }
+  }
+}
+
+pub spec fn Point.spot(self) -> Spot { Spot { x: @x, y: @y, height: @height } }
 
 // Returns where a square is, in millimeters east and north of the origin.
 pub fn corner_of(square: i32) -> (Int, Int) {
@@ -32,15 +73,48 @@ pub fn corner_of(square: i32) -> (Int, Int) {
 }
 
 pub inline fn Batch.get(self, i: Int) -> Point {
+  claim result.spot() == @spot(i)
+
   (x, y) = corner_of(@squares[i])
   Point { x: x + @xs[i], y: y + @ys[i], height: @heights[i] }
 }
 
 pub inline fn Batch.set(edit self, i: Int, point: Point) {
+  claim @size == old @size and every k in 0..capacity {
+    @spot(k) == if k == i { point.spot() } else { (old self).spot(k) }
+  }
+
   @squares[i] = i32(point.x / square_edge * square_stride + point.y / square_edge)
   @xs[i] = i32(point.x % square_edge)
   @ys[i] = i32(point.y % square_edge)
   @heights[i] = point.height
+}
+
+// Sets 16 points from `first` on.
+pub inline fn Batch.set_lanes(
+  edit self,
+  first: Size,
+  squares: [i32; lanes],
+  xs: [i32; lanes],
+  ys: [i32; lanes],
+  heights: [Height; lanes],
+) {
+  require first + lanes <= capacity
+  proved require every k in 0..lanes { is_in_range(squares[k], xs[k], ys[k]) }
+  claim @size == old @size and every i in 0..capacity {
+    k = i - first
+    @spot(i)
+      == if 0 <= k < lanes {
+        spot_in(squares[k], xs[k], ys[k], heights[k])
+      } else {
+        (old self).spot(i)
+      }
+  }
+
+  for k in 0..lanes { @xs[first + k] = xs[k] }
+  for k in 0..lanes { @ys[first + k] = ys[k] }
+  for k in 0..lanes { @heights[first + k] = heights[k] }
+  for k in 0..lanes { @squares[first + k] = squares[k] }
 }
 
 // `indexes` are in rising order.

@@ -4,7 +4,7 @@ import ./parts { Sample }
 import ./sketch { tile_sizes }
 
 fn batch_of(positions: [(Int, Int)]) -> Batch {
-  var points = Batch { size: positions.size }
+  var points = Batch.new(positions.size)
   for i, (x, y) in positions { points.set(i, Point { x, y, height: 0 }) }
   points
 }

@@ -220,15 +220,13 @@ inline fn Shapes.join_pairs(self, first: Size, edit batch: Batch) {
   (xz_front, ys_front) = unzip(@numbers(first), @numbers(first + 4))
   (xz_back, ys_back) = unzip(@numbers(first + 8), @numbers(first + 12))
   (xs, zs) = unzip(xz_front, xz_back)
-  (ys, squares) = unzip(ys_front, ys_back)
-  var heights = [Height(0); lanes]
+  (ys, minus_squares) = unzip(ys_front, ys_back)
+  var heights = [Height(0); lanes], squares = [i32(0); lanes]
   for k in 0..lanes { heights[k] = zs[k].clamp(-max_height, max_height) }
   if masks.bitmask_x16(k => heights[k] != zs[k]) != 0 { panic("no shape allows such a height") }
 
-  for k in 0..lanes { batch.xs[first + k] = xs[k] }
-  for k in 0..lanes { batch.ys[first + k] = ys[k] }
-  for k in 0..lanes { batch.heights[first + k] = heights[k] }
-  for k in 0..lanes { batch.squares[first + k] = -squares[k] }
+  for k in 0..lanes { squares[k] = -minus_squares[k] }
+  batch.set_lanes(first, squares, xs, ys, heights)
 }
 
 // Returns four numbers for each of four lines: two offsets, a height and minus the square.

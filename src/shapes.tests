@@ -3,7 +3,7 @@ import ./batch { Point }
 // Returns what `line` is read as once `lesson` has been seen, or none if it's missed.
 fn read_after(lesson: Str, line: Str) -> Point? {
   text = "{line.repeat(each(1, 100))}{"#".repeat(width)}"
-  var shapes = Shapes.new(), found = Batch {}, missed = List<Miss>()
+  var shapes = Shapes.new(), found = Batch.new(), missed = List<Miss>()
   shapes.note_miss(lesson)
   shapes.last_size = lesson.size
   _ = shapes.read(text, 0, edit found, edit missed)

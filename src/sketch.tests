@@ -31,7 +31,7 @@ pub fn built_from(pieces: [List<Point>], settings: Settings) -> Survey {
 pub fn part_of(points: [Point], settings: Settings) -> Part {
   var gatherer = Gatherer.new(settings)
   for few in points.chunks(capacity) {
-    var columns = Batch { size: few.size }
+    var columns = Batch.new(few.size)
     for i, point in few { columns.set(i, point) }
     gatherer.add(columns)
   }

@@ -91,6 +91,46 @@ pub spec fn Tiling.keys(self) -> [TileKey] { @directory.keys }
 
 pub spec fn Tiling.last_key(self) -> TileKey? { @directory.keys.get(@last) }
 
+// The first slot of the last tile used.
+pub spec fn Tiling.last_start(self) -> Int { Int(@last) << (2 * @shift) }
+
+// It has all the tiles that `before` had, in the same order.
+pub spec fn Tiling.extends(self, before: Tiling) -> Bool {
+  @shift == before.shift and before.keys().is_prefix_of(@keys())
+}
+
+// New tiles never move a cell.
+pub proof fn slots_stay(before: Tiling, after: Tiling) {
+  require after.extends(before)
+  claim every slot in 0..before.slot_count() {
+    after.has_slot(slot) and after.position_of(slot) == before.position_of(slot)
+  }
+
+  claim every at: Position {
+    if before.slot_of(at.x, at.y) is some(slot) {
+      after.slot_of(at.x, at.y) == slot
+    } else {
+      not before.has_slot(after.slot_of(at.x, at.y) else -1)
+    }
+  }
+
+  prove every slot in 0..before.slot_count() {
+    after.has_slot(slot) and after.position_of(slot) == before.position_of(slot)
+  } by {
+    slot_is_in_its_tile(before, slot)
+    prove after.has_slot(slot) by { cases after.shift }
+    unfold after.position_of(slot)
+    unfold before.position_of(slot)
+  }
+}
+
+pub proof fn Tiling.last_tile_has(self, at: Position) {
+  require @last_key() is some(key) and key.x == at.x >> @shift and key.y == at.y >> @shift
+  claim @slot_of(at.x, at.y) == @last_start() + offset_of(at.x, at.y, @shift)
+
+  tile_has_its_cell(self, @last, at.x, at.y)
+}
+
 // `tile` is the one at (x, y), and no other has been made or moved.
 pub spec fn Tiling.has_visited(self, before: Tiling, x: Int, y: Int, tile: TileId) -> Bool {
   @shift == before.shift
@@ -200,7 +240,11 @@ pub spec fn Tiling.has_moved(self, before: Tiling, east: Int, north: Int, tile: 
 }
 
 // Counts points that the caller has seen to be in the last tile used.
-pub fn Tiling.stay(edit self, points: Int) { @visits.same_tile += points }
+pub fn Tiling.stay(edit self, points: Int) {
+  claim @shift == old @shift and @keys() == old @keys()
+
+  @visits.same_tile += points
+}
 
 // No tile comes twice, and those from `known` on come in order with none left out.
 pub spec fn are_in_order(tiles: [TileId], known: Int) -> Bool {

@@ -22,7 +22,7 @@ pub data BadLine { number: Int, problem: Problem }
 pub type Reader {
   // Boxes start at a cache line, so no vector has to straddle two.
   shapes: Box<Shapes> = Box.of(Shapes.new()),
-  batch: Box<Batch> = Box.of(Batch {}),
+  batch: Box<Batch> = Box.of(Batch.new()),
   missed: List<Miss> = [],
   starts_file: Bool,
   pub readonly lines: Int = 0,  // How many have been read.

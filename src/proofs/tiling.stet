@@ -18,7 +18,7 @@ spec fn is_linked(links: [TileId; 9], from: TileKey, keys: [TileKey]) -> Bool {
 }
 
 // Where a cell is among its tile's slots.
-spec fn offset_of(x: Int, y: Int, shift: Shift) -> Int {
+pub spec fn offset_of(x: Int, y: Int, shift: Shift) -> Int {
   (y.floor_mod(1 << shift) << shift) + x.floor_mod(1 << shift)
 }
 
