@@ -64,6 +64,8 @@ pub spec fn Batch.spot(self, i: Int) -> Spot {
   }
 }
 
+pub spec fn Batch.spots(self) -> [Spot] { range_list(0, @size).map(i => @spot(i)) }
+
 pub spec fn Point.spot(self) -> Spot { Spot { x: @x, y: @y, height: @height } }
 
 // Returns where a square is, in millimeters east and north of the origin.

@@ -2,11 +2,11 @@
 part proofs/parts
 
 import masks
-import ./batch { Batch, Point, capacity, lanes }
+import ./batch { Batch, Point, Spot, capacity, lanes }
 import ./cells { Cells }
-import ./locator { Locator }
-import ./spikes { Summary, Tally }
-import ./tiling { Cell, Slot, TileSize, Tiling }
+import ./locator { Locator, is_step, slot_of_point }
+import ./spikes { Summary, Tally, summary_of }
+import ./tiling { Cell, Position, Slot, TileSize, Tiling, slots_stay }
 import ./units { CellSize, Height, Tolerance, max_height }
 
 // A part that has this many slots leaves the rest of its points to be added to the survey one by
@@ -31,18 +31,47 @@ pub fn Sample.of(point: Point, cell_size: CellSize) -> Sample {
   claim result.cell.x * cell_size <= point.x < (result.cell.x + 1) * cell_size
   claim result.cell.y * cell_size <= point.y < (result.cell.y + 1) * cell_size
   claim result.height == point.height
+  claim result.stands_for(point.spot(), cell_size)
 
   cell = Cell { x: point.x.floor_div(cell_size), y: point.y.floor_div(cell_size) }
   Sample { cell, height: point.height }
 }
 
-// The `leftovers` came after the points in `cells`, and `points` counts both.
-pub data Part { tiling: Tiling, cells: Cells, leftovers: List<Sample>, points: Int }
+pub spec fn Sample.stands_for(self, spot: Spot, cell_size: CellSize) -> Bool {
+  spot.cell(cell_size) == Position { x: @cell.x, y: @cell.y } and spot.height == @height
+}
+
+// The heights of the points that fall in a cell.
+pub spec fn heights_in(spots: [Spot], at: Position, cell_size: CellSize) -> [Height] {
+  spots.filter(spot => spot.cell(cell_size) == at).map(spot => spot.height)
+}
+
+// Each cell's slot sums up just the points in that cell, and a cell with no slot has no points.
+pub spec fn are_tallied(spots: [Spot], tiling: Tiling, cells: Cells, settings: Settings) -> Bool {
+  1 << tiling.shift == settings.tile_size
+    and cells.spike_limit == settings.spike_limit
+    and every at: Position {
+      cells.summary_at(tiling.slot_of(at.x, at.y) else -1) == summary_in_cell(spots, at, settings)
+    }
+}
+
+// `spots` are all its points, and `points` counts them. The `leftovers` are the last of them, and
+// the rest are in `cells`.
+pub type Part {
+  pub readonly settings: Settings,
+  pub readonly tiling: Tiling,
+  pub readonly cells: Cells,
+  pub readonly leftovers: List<Sample>,
+  pub readonly points: Int,
+  pub readonly spots: ProofOnly<List<Spot>>,
+}
+  claim @points == @spots.size and are_left_over(@leftovers, @spots, @settings.cell_size)
+  claim are_tallied(@spots[..@points - @leftovers.size], @tiling, @cells, @settings)
 
 // Each slot has four *ends*: its lowest height, minus its highest, and the same for the next ones
 // in. Smaller is then more extreme for all four, so a point updates them with one vector minimum.
 pub type Gatherer {
-  settings: Settings,
+  pub readonly settings: Settings,
   tiling: Tiling,
   locator: Locator,
   steps: [i32; capacity] = [0; capacity],
@@ -50,46 +79,105 @@ pub type Gatherer {
   totals: List<Int> = [],
   leftovers: List<Sample> = [],
   points: Int = 0,
+  pub readonly spots: ProofOnly<List<Spot>> = proof_only([]),
 }
+  claim 1 << @tiling.shift == @settings.tile_size
+    and @locator.shift == @tiling.shift
+    and @locator.cell_size == @settings.cell_size
+  claim @points == @spots.size and are_left_over(@leftovers, @spots, @settings.cell_size)
+  claim @totals.size % lanes == 0
+    and are_gathered(@spots[..@points - @leftovers.size], @tiling, @ends, @totals, @settings)
 
 pub fn Gatherer.new(settings: Settings) -> Gatherer {
+  claim result.settings == settings and result.spots.is_empty()
+
   tiling = Tiling.new(settings.tile_size)
   locator = Locator.new(settings.cell_size, tiling.shift)
   var gatherer = Gatherer { settings, tiling, locator }
   gatherer.ends.reserve_exact(usual_slots)
   gatherer.totals.reserve_exact(usual_slots)
+  proof no_points_no_summary(settings)
   gatherer
 }
 
 pub fn Gatherer.add(edit self, points: Batch) {
-  @points += points.size
-  if @is_full() {
+  claim @settings == old @settings and @spots == old @spots + points.spots()
+
+  if @is_full(@points + points.size) {
     for i in 0..points.size {
+      invariant @leftovers.size == old @leftovers.size + i
+      invariant are_left_over(@leftovers, @spots + points.spots()[..i], @settings.cell_size)
+
       @leftovers.push(Sample.of(points.get(i), @settings.cell_size))
     }
 
-    return
+    prove (@spots + points.spots())[..@points - old @leftovers.size]
+      == @spots[..@points - old @leftovers.size]
+  } else {
+    if not @locator.place(points, edit @tiling, edit @steps) {
+      place_one_by_one(points, @settings.cell_size, edit @tiling, edit @steps)
+    }
+
+    slots = @tiling.slot_count().round_up(lanes)
+    @ends.grow_to(slots, [max_height; 4])
+    @totals.grow_to(slots, 0)
+    proof new_slots_are_empty(
+      @spots,
+      old @tiling,
+      @tiling,
+      old @ends,
+      @ends,
+      old @totals,
+      @totals,
+      @settings,
+    )
+    add_heights(
+      points,
+      @steps,
+      edit @ends,
+      edit @totals,
+      proof_only(Layout { spots: @spots, tiling: @tiling, settings: @settings }),
+    )
   }
 
-  if not @locator.place(points, edit @tiling, edit @steps) { @place_one_by_one(points) }
-  slots = @tiling.slot_count().round_up(lanes)
-  @ends.grow_to(slots, [max_height; 4])
-  @totals.grow_to(slots, 0)
-  add_heights(points, @steps, edit @ends, edit @totals)
+  @points += points.size
+  @spots = proof_only(@spots + points.spots())
 }
 
 // Tiles cost more than they save if the points are scattered, so such a part gives up early.
-fn Gatherer.is_full(self) -> Bool {
-  is_scattered = @tiling.visits.by_directory > @points / 3
+fn Gatherer.is_full(self, points: Int) -> Bool {
+  is_scattered = @tiling.visits.by_directory > points / 3
   room = if is_scattered { usual_slots / 2 } else { max_slots }
-  not @leftovers.is_empty() or @points > max_points or @tiling.slot_count() > room
+  not @leftovers.is_empty() or points > max_points or @tiling.slot_count() > room
 }
 
-fn Gatherer.place_one_by_one(edit self, points: Batch) {
+fn place_one_by_one(
+  points: Batch,
+  cell_size: CellSize,
+  edit tiling: Tiling,
+  edit steps: [i32; capacity],
+) {
+  claim tiling.extends(old tiling)
+    and every i in 0..points.size { is_step(steps[i], tiling, points, cell_size, i) }
+
   var previous = 0
   for i in 0..points.size {
-    slot = @tiling.place(Sample.of(points.get(i), @settings.cell_size).cell)
-    @steps[i] = i32(slot - previous)
+    invariant tiling.extends(old tiling)
+      and every k in 0..i { is_step(steps[k], tiling, points, cell_size, k) }
+    invariant if i == 0 {
+      previous == 0
+    } else {
+      slot_of_point(tiling, points, cell_size, i - 1) == previous
+    }
+
+    spec before = tiling
+    slot = tiling.place(Sample.of(points.get(i), cell_size).cell)
+    proof slots_stay(before, tiling)
+    prove every k in 0..i {
+      slot_of_point(tiling, points, cell_size, k) == slot_of_point(before, points, cell_size, k)
+    }
+
+    steps[i] = i32(slot - previous)
     previous = slot
   }
 }
@@ -99,11 +187,35 @@ simd fn add_heights(
   steps: [i32; capacity],
   edit ends: [[Height; 4]],
   edit totals: [Int],
+  layout: ProofOnly<Layout>,
 ) {
   require ends.size == totals.size
+  proved require are_gathered(layout.spots, layout.tiling, ends, totals, layout.settings),
+    layout.spots.size + points.size <= max_points
+  proved require every i in 0..points.size {
+    is_step(steps[i], layout.tiling, points, layout.settings.cell_size, i)
+  }
+
+  claim are_gathered(layout.spots + points.spots(), layout.tiling, ends, totals, layout.settings)
+    and totals.size == old totals.size
 
   var slot = 0
   for i in 0..points.size {
+    invariant are_gathered(
+      layout.spots + points.spots()[..i],
+      layout.tiling,
+      ends,
+      totals,
+      layout.settings,
+    ) and totals.size == old totals.size
+    invariant if i == 0 {
+      slot == 0
+    } else {
+      slot_of_point(layout.tiling, points, layout.settings.cell_size, i - 1) == slot
+    }
+
+    spec ends_before = ends
+    spec totals_before = totals
     slot += steps[i]
     height = points.heights[i]
     var had = [Height(0); 4], offered = [Height(0); 4], floors = [Height(0); 4]
@@ -120,12 +232,34 @@ simd fn add_heights(
     for k in 0..4 { had[k] = min(had[k], max(floors[k], offered[k])) }
     for k in 0..4 { ends[slot][k] = had[k] }
     totals[slot] += (Int(height) << count_bits) + 1
+    proof one_more_is_gathered(
+      layout.spots + points.spots()[..i],
+      points.spot(i),
+      layout.tiling,
+      slot,
+      ends_before,
+      ends,
+      totals_before,
+      totals,
+      layout.settings,
+    )
+    prove layout.spots + points.spots()[..i] + [points.spot(i)]
+      == layout.spots + points.spots()[..i + 1]
   }
 }
 
 pub fn Gatherer.finish(take self) -> Part {
+  claim result.settings == @settings and result.spots == @spots
+
   var cells = pack(@ends, @totals, @settings.spike_limit)
-  Part { tiling: take @tiling, cells, leftovers: take @leftovers, points: @points }
+  Part {
+    settings: @settings,
+    tiling: take @tiling,
+    cells,
+    leftovers: take @leftovers,
+    points: @points,
+    spots: @spots,
+  }
 }
 
 simd fn pack(ends: [[Height; 4]], totals: [Int], spike_limit: Tolerance) -> Cells {

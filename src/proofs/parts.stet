@@ -2,7 +2,16 @@ part of parts
 
 spec fn tally_in(ends: [[Height; 4]], totals: [Int], slot: Int) -> Tally? {
   total = try totals.get(slot)
-  if total & max_points == 0 { none } else { tally_of(try ends.get(slot), total) }
+  four = try ends.get(slot)
+  if total & max_points == 0 { return none }
+  Tally {
+    count: total & max_points,
+    sum: total >> count_bits,
+    lowest: four[0],
+    highest: -four[1],
+    second_lowest: four[2],
+    second_highest: -four[3],
+  }
 }
 
 spec fn summary_in(ends: [[Height; 4]], totals: [Int], slot: Int, limit: Tolerance) -> Summary {
@@ -36,4 +45,158 @@ spec fn is_packed_up_to(
         Summary.empty()
       }
   }
+}
+
+pub spec fn summary_in_cell(spots: [Spot], at: Position, settings: Settings) -> Summary {
+  opaque
+
+  claim 0 <= result.count <= spots.size and (result.count > 0 or result == Summary.empty())
+
+  summary_of(heights_in(spots, at, settings.cell_size), settings.spike_limit)
+}
+
+pub proof fn no_points_no_summary(settings: Settings) {
+  claim every at: Position { summary_in_cell([], at, settings) == Summary.empty() }
+}
+
+pub proof fn cell_summaries_add_up(front: [Spot], back: [Spot], at: Position, settings: Settings) {
+  claim summary_in_cell(front + back, at, settings) == summary_in_cell(front, at, settings)
+    .plus(summary_in_cell(back, at, settings), settings.spike_limit)
+
+  prove heights_in(front + back, at, settings.cell_size)
+    == heights_in(front, at, settings.cell_size) + heights_in(back, at, settings.cell_size)
+
+  spikes.summaries_add_up(
+    heights_in(front, at, settings.cell_size),
+    heights_in(back, at, settings.cell_size),
+    settings.spike_limit,
+  )
+}
+
+pub proof fn one_more_point(spots: [Spot], spot: Spot, settings: Settings) {
+  claim every at: Position {
+    before = summary_in_cell(spots, at, settings)
+    summary_in_cell(spots + [spot], at, settings)
+      == if at == spot.cell(settings.cell_size) {
+        before.plus(Summary.of_one(spot.height), settings.spike_limit)
+      } else {
+        before
+      }
+  } by {
+    cell_summaries_add_up(spots, [spot], at, settings)
+    prove heights_in([spot], at, settings.cell_size)
+      == if at == spot.cell(settings.cell_size) { [spot.height] } else { [] }
+    unfold summary_in_cell([spot], at, settings)
+  }
+}
+
+pub spec fn are_left_over(leftovers: [Sample], spots: [Spot], cell_size: CellSize) -> Bool {
+  leftovers.size <= spots.size and every i, sample in leftovers {
+    sample.stands_for(spots[spots.size - leftovers.size + i], cell_size)
+  }
+}
+
+// The points that have been gathered so far, and where their cells are.
+spec data Layout { spots: List<Spot>, tiling: Tiling, settings: Settings }
+
+// `are_tallied`, for a gatherer's own lists.
+spec fn are_gathered(
+  spots: [Spot],
+  tiling: Tiling,
+  ends: [[Height; 4]],
+  totals: [Int],
+  settings: Settings,
+) -> Bool {
+  are_sound(ends, totals)
+    and (every slot in 0..totals.size { tiling.has_slot(slot) or totals[slot] == 0 })
+    and every at: Position {
+      summary_in(ends, totals, tiling.slot_of(at.x, at.y) else -1, settings.spike_limit)
+        == summary_in_cell(spots, at, settings)
+    }
+}
+
+proof fn new_slots_are_empty(
+  spots: [Spot],
+  before: Tiling,
+  after: Tiling,
+  old_ends: [[Height; 4]],
+  ends: [[Height; 4]],
+  old_totals: [Int],
+  totals: [Int],
+  settings: Settings,
+) {
+  require are_gathered(spots, before, old_ends, old_totals, settings), after.extends(before)
+  require old_ends.is_prefix_of(ends), old_totals.is_prefix_of(totals), ends.size == totals.size
+  require every slot in old_totals.size..totals.size {
+    totals[slot] == 0 and ends[slot] == [max_height; 4]
+  }
+
+  claim are_gathered(spots, after, ends, totals, settings)
+
+  slots_stay(before, after)
+}
+
+spec fn ends_with(ends: [Height; 4], height: Height) -> [Height; 4] {
+  [
+    min(ends[0], height),
+    min(ends[1], -height),
+    min(ends[2], max(ends[0], height)),
+    min(ends[3], max(ends[1], -height)),
+  ]
+}
+
+proof fn one_more_in_slot(
+  old_ends: [[Height; 4]],
+  ends: [[Height; 4]],
+  old_totals: [Int],
+  totals: [Int],
+  slot: Int,
+  height: Height,
+  limit: Tolerance,
+) {
+  require are_sound(old_ends, old_totals),
+    0 <= slot < totals.size,
+    ends.size == totals.size,
+    totals.size == old_totals.size
+  require summary_in(old_ends, old_totals, slot, limit).count < max_points
+  require ends[slot] == ends_with(old_ends[slot], height),
+    totals[slot] == old_totals[slot] + (height << count_bits) + 1
+  claim tally_in(ends, totals, slot) is some(tally) and tally.is_sound()
+  claim summary_in(ends, totals, slot, limit)
+    == summary_in(old_ends, old_totals, slot, limit).plus(Summary.of_one(height), limit)
+
+  prove totals[slot] & max_points == (old_totals[slot] & max_points) + 1
+  prove totals[slot] >> count_bits == (old_totals[slot] >> count_bits) + height
+}
+
+proof fn one_more_is_gathered(
+  spots: [Spot],
+  spot: Spot,
+  tiling: Tiling,
+  slot: Int,
+  old_ends: [[Height; 4]],
+  ends: [[Height; 4]],
+  old_totals: [Int],
+  totals: [Int],
+  settings: Settings,
+) {
+  spec cell = spot.cell(settings.cell_size)
+
+  require are_gathered(spots, tiling, old_ends, old_totals, settings), spots.size < max_points
+  require tiling.slot_of(cell.x, cell.y) == slot,
+    slot < totals.size,
+    ends.size == totals.size,
+    totals.size == old_totals.size
+  require ends[slot] == ends_with(old_ends[slot], spot.height),
+    totals[slot] == old_totals[slot] + (spot.height << count_bits) + 1
+  require every other in 0..totals.size {
+    other == slot or ends[other] == old_ends[other] and totals[other] == old_totals[other]
+  }
+
+  claim are_gathered(spots + [spot], tiling, ends, totals, settings)
+
+  prove summary_in(old_ends, old_totals, slot, settings.spike_limit)
+    == summary_in_cell(spots, cell, settings)
+  one_more_in_slot(old_ends, ends, old_totals, totals, slot, spot.height, settings.spike_limit)
+  one_more_point(spots, spot, settings)
 }
