@@ -3,11 +3,12 @@ part proofs/survey
 
 import masks
 import parallel
-import ./batch { lanes }
-import ./cells { Cells }
-import ./parts { Part, Settings }
-import ./spikes { Tally, is_spike }
-import ./tiling { Cell, Position, Slot, Tiling, directions }
+import ./batch { Spot, lanes }
+import ./cells { Cells, source_of }
+import ./directory { TileId }
+import ./parts { Part, Settings, are_tallied, summary_in_cell }
+import ./spikes { Summary, Tally, is_spike }
+import ./tiling { Cell, Position, Slot, Tiling, directions, slots_stay }
 import ./units { Height, Level, Tolerance, height_of, max_height, unmeasured }
 
 // How many slots a core looks through for spikes at a time.
@@ -33,30 +34,28 @@ pub spec fn height_in(tiling: Tiling, levels: [Level], x: Int, y: Int) -> Height
   height_of(try levels.get(try tiling.slot_of(x, y)))
 }
 
-// The cell has a measured neighbor, and is more than the limit above all of them, or below them
-// all.
-pub spec fn is_isolated_spike(
-  tiling: Tiling,
-  levels: [Level],
-  x: Int,
-  y: Int,
-  limit: Tolerance,
-) -> Bool {
-  opaque
-
-  height = height_in(tiling, levels, x, y) else return false
+// What a survey's points say of a cell, by README.md's rules and with no tiles: the mean of its
+// points that aren't stray, unless that's an isolated spike.
+pub spec fn plain_ground(spots: [Spot], at: Position, settings: Settings) -> Int? {
+  height = try mean_at(spots, at, settings)
   around = [(-1, 0), (1, 0), (0, -1), (0, 1), (-1, -1), (1, -1), (-1, 1), (1, 1)].map(
-    ((east, north)) => height_in(tiling, levels, x + east, y + north)
+    ((east, north)) => mean_at(spots, Position { x: at.x + east, y: at.y + north }, settings)
   )
   is_above = every beside in around {
-    if beside is some(other) { height > other + limit }
+    if beside is some(other) { height > other + settings.spike_limit }
   }
 
   is_below = every beside in around {
-    if beside is some(other) { height < other - limit }
+    if beside is some(other) { height < other - settings.spike_limit }
   }
 
-  around.any(beside => beside is not none) and (is_above or is_below)
+  if around.any(beside => beside is not none) and (is_above or is_below) { none } else { height }
+}
+
+pub spec fn mean_at(spots: [Spot], at: Position, settings: Settings) -> Int? {
+  opaque
+
+  spikes.plain_height(parts.heights_in(spots, at, settings.cell_size), settings.spike_limit)
 }
 
 pub fn Survey.height_at(self, x: Int, y: Int) -> Height? {
@@ -65,9 +64,20 @@ pub fn Survey.height_at(self, x: Int, y: Int) -> Height? {
   height_of(@levels[try @tiling.find(Cell { x, y })])
 }
 
-pub type Builder { pub readonly settings: Settings, tiling: Tiling, cells: Cells, points: Int = 0 }
+// `spots` are the points that it has been given, and `points` counts them.
+pub type Builder {
+  pub readonly settings: Settings,
+  tiling: Tiling,
+  cells: Cells,
+  points: Int = 0,
+  pub readonly spots: ProofOnly<List<Spot>> = proof_only([]),
+}
+  claim @points == @spots.size and is_built(@spots, @tiling, @cells, @settings)
 
 pub fn Builder.new(settings: Settings) -> Builder {
+  claim result.settings == settings and result.spots.is_empty()
+
+  proof parts.no_points_no_summary(settings)
   Builder {
     settings,
     tiling: Tiling.new(settings.tile_size),
@@ -77,23 +87,66 @@ pub fn Builder.new(settings: Settings) -> Builder {
 
 // Parts have to be added in the file's order, or the tiling's visits would be miscounted.
 pub fn Builder.add(edit self, part: Part) {
+  require part.settings == @settings
+  claim @settings == old @settings and @spots == old @spots + part.spots
+
+  spec tallied = part.points - part.leftovers.size
   tiles = @tiling.absorb(part.tiling)
+  prove @tiling.shift == part.tiling.shift by { cases @tiling.shift }
   @cells.absorb(part.cells, tiles, @tiling.slots_per_tile())
-  for sample in part.leftovers {
+  proof absorbing_builds(old self, part, tiles, @tiling, @cells)
+  for i, sample in part.leftovers {
+    invariant is_built(@spots + part.spots[..tallied + i], @tiling, @cells, @settings)
+
+    spec tiling_before = @tiling
+    spec cells_before = @cells
     slot = @tiling.place(sample.cell)
     @cells.grow_to(@tiling.slot_count())
     @cells.add(slot, Tally.new(sample.height))
+    proof one_more_builds(
+      @spots + part.spots[..tallied + i],
+      part.spots[tallied + i],
+      tiling_before,
+      @tiling,
+      cells_before,
+      @cells,
+      @settings,
+    )
+    prove @spots + part.spots[..tallied + i] + [part.spots[tallied + i]]
+      == @spots + part.spots[..tallied + i + 1]
   }
 
   @points += part.points
+  @spots = proof_only(@spots + part.spots)
 }
 
 // Rejects spikes, first among each cell's points and then among neighboring cells.
 // The builder is left empty, for the next survey.
 pub fn Builder.finish(edit self) -> Survey {
+  // The ground follows from the points alone, whatever the tiles and the parts were.
+  claim every at: Position {
+    result.ground(at.x, at.y) == plain_ground(old @spots, at, @settings)
+  }
+
+  claim result.counts.points == old @spots.size and @settings == old @settings and @spots.is_empty()
+
   tiling = replace(edit @tiling, Tiling.new(@settings.tile_size))
   (points, limit) = (replace(edit @points, 0), @settings.spike_limit)
   (levels, spike_points) = @cells.finish()
+  @spots = proof_only([])
+  proof parts.no_points_no_summary(@settings)
+  proof levels_are_means(old @spots, tiling, old @cells, levels, @settings)
+  prove every at: Position {
+    plain_ground(old @spots, at, @settings)
+      == if is_isolated_spike(tiling, levels, at.x, at.y, limit) {
+        none
+      } else {
+        height_in(tiling, levels, at.x, at.y)
+      }
+  } by {
+    means_give_the_ground(old @spots, tiling, levels, at, @settings)
+  }
+
   without_spikes(tiling, levels, Counts { points, spike_points }, limit)
 }
 
@@ -103,10 +156,9 @@ fn without_spikes(
   take counts: Counts,
   limit: Tolerance,
 ) -> Survey {
-  require finished.size == tiling.slot_count()
+  proved require finished.size == tiling.slot_count()
 
   // Every isolated spike becomes unmeasured ground, and every other cell keeps its height.
-  claim result.tiling.shift == tiling.shift
   claim every at: Position {
     result.ground(at.x, at.y)
       == if is_isolated_spike(tiling, finished, at.x, at.y, limit) {
@@ -115,6 +167,8 @@ fn without_spikes(
         height_in(tiling, finished, at.x, at.y)
       }
   }
+
+  claim result.counts.points == counts.points
 
   // Every cell is judged before any is removed. Otherwise the answer would depend on the order of
   // the slots, and so on where the tile boundaries fall.
@@ -164,6 +218,12 @@ fn without_spikes(
 // Has an empty builder use the memory of a survey that's done with. Fresh memory costs more to get
 // from the system than to fill.
 pub fn Builder.reuse(edit self, take retired: Survey) {
+  require @points == 0, retired.tiling.shift == @tiling.shift
+
+  // Nothing of the old survey is left.
+  claim @settings == old @settings and @spots.is_empty()
+
+  proof parts.no_points_no_summary(@settings)
   @cells.reuse(take retired.levels)
   @tiling = take retired.tiling
   @tiling.clear()

@@ -282,6 +282,40 @@ pub fn Tiling.absorb(edit self, later: Tiling) -> List<TileId> {
   ids
 }
 
+// A cell has the same place in its tile after that has been absorbed.
+pub proof fn absorbed_cell(whole: Tiling, part: Tiling, tiles: [TileId], at: Position) {
+  spec size = whole.slots_per_tile()
+
+  require whole.shift == part.shift, tiles.size == part.tile_count()
+  require every i, tile in tiles {
+    tile < whole.tile_count() and whole.keys()[tile] == part.keys()[i]
+  }
+
+  claim if part.slot_of(at.x, at.y) is some(slot) {
+    slot / size < tiles.size
+      and whole.slot_of(at.x, at.y) == tiles[slot / size] * size + slot % size
+  } else if whole.slot_of(at.x, at.y) is some(slot) {
+    every tile in tiles { tile != slot / size }
+  } else {
+    true
+  }
+
+  slot_is_by_tile(whole, at.x, at.y)
+  slot_is_by_tile(part, at.x, at.y)
+  if part.slot_of(at.x, at.y) is some(slot) {
+    slot_is_in_its_tile(part, slot)
+    prove slot >> (2 * whole.shift) == slot / size
+        and slot % size == offset_of(at.x, at.y, whole.shift) by {
+      cases whole.shift
+    }
+  }
+
+  if whole.slot_of(at.x, at.y) is some(slot) {
+    slot_is_in_its_tile(whole, slot)
+    prove slot >> (2 * whole.shift) == slot / size by { cases whole.shift }
+  }
+}
+
 // Returns the cell's slot, if its tile has been made.
 pub fn Tiling.find(self, cell: Cell) -> Slot? {
   claim result == @slot_of(cell.x, cell.y)

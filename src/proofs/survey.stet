@@ -1,5 +1,31 @@
 part of survey
 
+// The cell has a measured neighbor, and is more than the limit above all of them, or below them
+// all.
+spec fn is_isolated_spike(
+  tiling: Tiling,
+  levels: [Level],
+  x: Int,
+  y: Int,
+  limit: Tolerance,
+) -> Bool {
+  opaque
+
+  height = height_in(tiling, levels, x, y) else return false
+  around = [(-1, 0), (1, 0), (0, -1), (0, 1), (-1, -1), (1, -1), (-1, 1), (1, 1)].map(
+    ((east, north)) => height_in(tiling, levels, x + east, y + north)
+  )
+  is_above = every beside in around {
+    if beside is some(other) { height > other + limit }
+  }
+
+  is_below = every beside in around {
+    if beside is some(other) { height < other - limit }
+  }
+
+  around.any(beside => beside is not none) and (is_above or is_below)
+}
+
 spec fn is_spike_slot(tiling: Tiling, levels: [Level], slot: Int, limit: Tolerance) -> Bool {
   tiling.has_slot(slot)
     and is_isolated_spike(
@@ -103,4 +129,131 @@ proof fn only_the_doubtful_can_be_spikes(
 
     spike_by_directions(tiling, levels, tiling.position_of(at + k), limit)
   }
+}
+
+spec fn is_built(spots: [Spot], tiling: Tiling, cells: Cells, settings: Settings) -> Bool {
+  cells.size() == tiling.slot_count() and are_tallied(spots, tiling, cells, settings)
+}
+
+// New tiles change no cell's summary.
+proof fn summaries_stay(before: Tiling, after: Tiling, cells: Cells, at: Position) {
+  require after.extends(before), cells.size() == before.slot_count()
+  claim cells.summary_at(after.slot_of(at.x, at.y) else -1)
+    == cells.summary_at(before.slot_of(at.x, at.y) else -1)
+  claim after.slot_of(at.x, at.y) is not none or before.slot_of(at.x, at.y) is none
+
+  slots_stay(before, after)
+}
+
+proof fn absorbing_builds(before: Builder, part: Part, tiles: [TileId], whole: Tiling, all: Cells) {
+  spec (size, settings) = (whole.slots_per_tile(), before.settings)
+  spec tallied = part.spots[..part.points - part.leftovers.size]
+
+  require part.settings == settings, whole.extends(before.tiling), whole.shift == part.tiling.shift
+  require tiles.size == part.tiling.tile_count(), tiles.all_distinct(tile => tile)
+  require every i, tile in tiles {
+    tile < whole.tile_count() and whole.keys()[tile] == part.tiling.keys()[i]
+  }
+
+  require all.size() == whole.slot_count(), all.spike_limit == settings.spike_limit
+  require every slot: Slot {
+    all.summary_at(slot) == before.cells.summary_at(slot)
+      .plus(part.cells.summary_at(source_of(slot, tiles, size)), settings.spike_limit)
+  }
+
+  claim is_built(before.spots + tallied, whole, all, settings)
+
+  prove every at: Position {
+    all.summary_at(whole.slot_of(at.x, at.y) else -1)
+      == summary_in_cell(before.spots + tallied, at, settings)
+  } by {
+    parts.cell_summaries_add_up(before.spots, tallied, at, settings)
+    summaries_stay(before.tiling, whole, before.cells, at)
+    tiling.absorbed_cell(whole, part.tiling, tiles, at)
+    if part.tiling.slot_of(at.x, at.y) is some(source) {
+      cells.sources_of_tile(tiles, size, source / size)
+    }
+
+    if whole.slot_of(at.x, at.y) is some(slot) {
+      prove source_of(slot, tiles, size) == (part.tiling.slot_of(at.x, at.y) else -1)
+    }
+  }
+}
+
+proof fn one_more_builds(
+  spots: [Spot],
+  spot: Spot,
+  before: Tiling,
+  after: Tiling,
+  old_cells: Cells,
+  new_cells: Cells,
+  settings: Settings,
+) {
+  spec cell = spot.cell(settings.cell_size)
+  spec limit = settings.spike_limit
+
+  require is_built(spots, before, old_cells, settings),
+    after.extends(before),
+    after.slot_of(cell.x, cell.y) is not none
+  require new_cells.size() == after.slot_count(), new_cells.spike_limit == limit
+  require every slot: Slot {
+    new_cells.summary_at(slot)
+      == if after.slot_of(cell.x, cell.y) == slot {
+        old_cells.summary_at(slot).plus(Summary.of_one(spot.height), limit)
+      } else {
+        old_cells.summary_at(slot)
+      }
+  }
+
+  claim is_built(spots + [spot], after, new_cells, settings)
+
+  parts.one_more_point(spots, spot, settings)
+  prove every at: Position {
+    new_cells.summary_at(after.slot_of(at.x, at.y) else -1)
+      == summary_in_cell(spots + [spot], at, settings)
+  } by {
+    summaries_stay(before, after, old_cells, at)
+  }
+}
+
+proof fn levels_are_means(
+  spots: [Spot],
+  tiling: Tiling,
+  cells: Cells,
+  levels: [Level],
+  settings: Settings,
+) {
+  require is_built(spots, tiling, cells, settings), levels.size == cells.size()
+  require every slot, level in levels { height_of(level) == cells.summary_at(slot).height() }
+  claim every at: Position {
+    height_in(tiling, levels, at.x, at.y) == mean_at(spots, at, settings)
+  } by {
+    spikes.a_summary_gives_the_height(
+      parts.heights_in(spots, at, settings.cell_size),
+      settings.spike_limit,
+    )
+    unfold summary_in_cell(spots, at, settings)
+    unfold mean_at(spots, at, settings)
+  }
+}
+
+proof fn means_give_the_ground(
+  spots: [Spot],
+  tiling: Tiling,
+  levels: [Level],
+  at: Position,
+  settings: Settings,
+) {
+  require every other: Position {
+    height_in(tiling, levels, other.x, other.y) == mean_at(spots, other, settings)
+  }
+
+  claim plain_ground(spots, at, settings)
+    == if is_isolated_spike(tiling, levels, at.x, at.y, settings.spike_limit) {
+      none
+    } else {
+      height_in(tiling, levels, at.x, at.y)
+    }
+
+  unfold is_isolated_spike(tiling, levels, at.x, at.y, settings.spike_limit)
 }
