@@ -3,8 +3,10 @@
 // Two lines have the same *shape* if they only differ in the values of their digits. A survey has
 // few shapes, so one is remembered for each size of line. It says which bytes a line may have, and
 // what each is worth. A line that doesn't fit is left to the caller, and never rejected here.
+part proofs/lines, proofs/rows
+
 import masks
-import ./batch { Batch, capacity, lanes, square_stride }
+import ./batch { Batch, Spot, capacity, is_in_range, lanes, spot_in, square_edge, square_stride }
 import ./units { Height, max_height }
 
 // The longest line that can have a shape, with its ending.
@@ -52,16 +54,20 @@ type Weight = i8 where -10 <= it <= 10
 
 type Row = [u8; width]
 
+// A row for each line of a batch.
+type Pairs = [Pair; capacity * width / 2]
+
 // A line that fitted no shape. It's `text[start..end]`, and its place in the batch is `index`.
 pub data Miss { index: Size, start: Size, end: Size }
 
 pub type Shapes {
   by_size: [Shape; width] = [Shape {}; width],
-  pairs: [Pair; capacity * width / 2] = [0; capacity * width / 2],  // A row for each line.
+  pairs: Pairs = [0; capacity * width / 2],
   starts: [Size; stretch + 4] = [0; stretch + 4],
   misses: [Int; width] = [0; width],
   last_size: Int where 1 <= it <= width = 1,
 }
+  claim are_pairs(@pairs) and every shape in @by_size { has_small_weights(shape) }
 
 pub fn Shapes.new() -> Shapes { Shapes {} }
 
@@ -87,7 +93,7 @@ pub simd fn Shapes.read(
     loop {
       done = @read_mixed(text, done, lines, count)
       if done >= lines { break }
-      @pairs.chunk(count + done, width / 2).fill(0)
+      put_row(edit @pairs, count + done, [0; width / 2])
       missed.push(Miss { index: count + done, start: @starts[done], end: @starts[done + 1] })
       done += 1
     }
@@ -119,8 +125,7 @@ inline fn Shapes.read_alike(edit self, text: [u8], at: Size, first: Size) -> Boo
   for i in 0..lanes {
     values = shape.values_at(lines, i * size)
     for k in 0..width { highest[k] = max(highest[k], values[k]) }
-    row = shape.pair_digits(values)
-    for k in 0..width / 2 { @pairs[(first + i) * (width / 2) + k] = row[k] }
+    put_row(edit @pairs, first + i, shape.pair_digits(values))
   }
 
   shape.allows(highest, size)
@@ -137,8 +142,7 @@ inline fn Shapes.read_mixed(edit self, text: [u8], from: Size, to: Size, first: 
     if not 1 <= size <= width or at >= text.size - width { return i }
     values = @by_size[size - 1].values_at(text, at)
     if not @by_size[size - 1].allows(values, size) { return i }
-    row = @by_size[size - 1].pair_digits(values)
-    for k in 0..width / 2 { @pairs[(first + i) * (width / 2) + k] = row[k] }
+    put_row(edit @pairs, first + i, @by_size[size - 1].pair_digits(values))
   }
 
   to
@@ -147,32 +151,58 @@ inline fn Shapes.read_mixed(edit self, text: [u8], from: Size, to: Size, first: 
 // Finds a stretch of lines from `from` on, and returns how many. Line i goes from `starts[i]` to
 // `starts[i + 1]`.
 inline fn find_lines(text: [u8], from: Size, edit starts: [Size; stretch + 4]) -> Size {
+  proved require from < text.size
+  claim 0 < result <= stretch and starts[0] == from and are_lines(text, starts, result)
+
   starts[0] = from
   var count: Size = 0, at = from
   while at + 64 < text.size {
+    invariant count < stretch
+      and at < text.size
+      and starts[0] == from
+      and has_scanned(text, starts, count, at)
+
     var feeds = masks.bitmask_x64(k => text[at + k] == '\n')
     total = count + feeds.count_ones()
 
     // Storing three whether or not they're there saves a branch that can't be predicted.
-    for k in 1..=3 {
+    for k in 1..4 {
+      invariant starts[0] == from
+        and is_scanning(text, starts, min(count + k - 1, total), total, at, feeds)
+
+      spec before = starts
       starts[count + k] = at + 1 + masks.first_set_bit(feeds)
+      proof one_more_feed(text, before, starts, count + k, total, at, feeds)
       feeds = masks.clear_first_set_bit(feeds)
     }
 
     if feeds != 0 {
-      for i in count + 4..=min(total, stretch) {
+      for i in count + 4..min(total, stretch) + 1 {
+        invariant starts[0] == from
+          and is_scanning(text, starts, min(i - 1, total), total, at, feeds)
+
+        spec before = starts
         starts[i] = at + 1 + masks.first_set_bit(feeds)
+        proof one_more_feed(text, before, starts, i, total, at, feeds)
         feeds = masks.clear_first_set_bit(feeds)
       }
     }
 
     if total >= stretch { return stretch }
+    prove feeds == 0
+    proof zero_has_no_bits()
+    prove every k in at..at + 64 { not has_bit(feeds, k - at) }
     count = total
     at += 64
   }
 
   // The last line may have no ending.
   while count < stretch and at < text.size {
+    invariant count <= stretch
+      and starts[0] == from
+      and has_scanned(text, starts, count, at)
+      and (count > 0 or at < text.size)
+
     at = min(at + text[at..].find_or_end('\n') + 1, text.size)
     count += 1
     starts[count] = at
@@ -197,6 +227,11 @@ inline fn Shape.allows(self, values: Row, size: Int) -> Bool {
 // Puts the digits in their places, and joins them two by two. The result only means something if
 // the shape allows the values.
 inline fn Shape.pair_digits(self, values: Row) -> [Pair; width / 2] {
+  proved require has_small_weights(self)
+  claim are_pairs(result) and every k in 0..width / 2 {
+    result[k] == term(self, values, 2 * k) + term(self, values, 2 * k + 1)
+  }
+
   var allowed = [Digit(0); width], placed = [Digit(0); width], row = [Pair(0); width / 2]
   var weights = [Weight(0); width]
   for k in 0..width { weights[k] = @weights[k] }
@@ -213,9 +248,26 @@ inline fn Shape.pair_digits(self, values: Row) -> [Pair; width / 2] {
   row
 }
 
+inline fn put_row(edit pairs: Pairs, index: Size, row: [Pair; width / 2]) {
+  require index < capacity
+  claim if are_pairs(old pairs) and are_pairs(row) { are_pairs(pairs) }
+  claim every i in 0..capacity {
+    worth_of(pairs, i) == if i == index { worth_of(row, 0) } else { worth_of(old pairs, i) }
+  }
+
+  for k in 0..width / 2 { pairs[index * (width / 2) + k] = row[k] }
+}
+
 // Turns the rows of 16 lines into columns of numbers.
 inline fn Shapes.join_pairs(self, first: Size, edit batch: Batch) {
   require first + lanes <= capacity
+  claim batch.size == old batch.size and every i in 0..capacity {
+    if first <= i < first + lanes {
+      Xyz.of(batch.spot(i)) == worth_of(@pairs, i)
+    } else {
+      batch.spot(i) == (old batch).spot(i)
+    }
+  }
 
   (xz_front, ys_front) = unzip(@numbers(first), @numbers(first + 4))
   (xz_back, ys_back) = unzip(@numbers(first + 8), @numbers(first + 12))
@@ -226,11 +278,30 @@ inline fn Shapes.join_pairs(self, first: Size, edit batch: Batch) {
   if masks.bitmask_x16(k => heights[k] != zs[k]) != 0 { panic("no shape allows such a height") }
 
   for k in 0..lanes { squares[k] = -minus_squares[k] }
+  prove every k in 0..lanes {
+    xs[k] == number_in(@pairs, first + k, 0)
+      and ys[k] == number_in(@pairs, first + k, 1)
+      and heights[k] == number_in(@pairs, first + k, 2)
+      and squares[k] == -number_in(@pairs, first + k, 3)
+  } by {
+    cases k
+  }
+
+  prove every k in 0..lanes {
+    is_in_range(squares[k], xs[k], ys[k])
+      and Xyz.of(spot_in(squares[k], xs[k], ys[k], heights[k])) == worth_of(@pairs, first + k)
+  } by {
+    numbers_give_the_point(@pairs, first + k, squares[k], xs[k], ys[k], heights[k])
+  }
+
   batch.set_lanes(first, squares, xs, ys, heights)
 }
 
 // Returns four numbers for each of four lines: two offsets, a height and minus the square.
 inline fn Shapes.numbers(self, first: Size) -> [i32; 16] {
+  proved require first + 4 <= capacity
+  claim every k in 0..16 { result[k] == number_in(@pairs, first + k / 4, k % 4) } by { cases k }
+
   var front = [Pair(0); 32], back = [Pair(0); 32], fours = [i16(0); 32]
   var front_fours = [Four(0); 16], back_fours = [Four(0); 16], numbers = [i32(0); 16]
   var factors = [i16(0); 32]
@@ -259,6 +330,10 @@ inline fn Shapes.numbers(self, first: Size) -> [i32; 16] {
 
 // Deals out the items of `a` and then `b` into two rows.
 inline fn unzip(a: [i32; 16], b: [i32; 16]) -> ([i32; 16], [i32; 16]) {
+  claim every k in 0..16 {
+    result.0[k] == (a + b)[2 * k] and result.1[k] == (a + b)[2 * k + 1]
+  }
+
   var even = [i32(0); 16], odd = [i32(0); 16]
   for k in 0..16 {
     even[k] = if k < 8 { a[2 * k] } else { b[2 * k - 16] }
@@ -284,6 +359,8 @@ pub inline fn Shapes.note_miss(edit self, line: [u8]) {
 
 // Returns none if a number has an exponent, has to be rounded or has too many digits.
 fn shape_of(line: [u8]) -> Shape? {
+  claim if result is some(shape) { has_small_weights(shape) }
+
   if line.find_in(exponent_marks) is not none { return none }
 
   var shape = Shape {}
