@@ -3,7 +3,7 @@
 // Two lines have the same *shape* if they only differ in the values of their digits. A survey has
 // few shapes, so one is remembered for each size of line. It says which bytes a line may have, and
 // what each is worth. A line that doesn't fit is left to the caller, and never rejected here.
-part proofs/lines, proofs/rows
+part proofs/lines, proofs/rows, proofs/shapes
 
 import masks
 import ./batch { Batch, Spot, capacity, is_in_range, lanes, spot_in, square_edge, square_stride }
@@ -66,10 +66,102 @@ pub type Shapes {
   starts: [Size; stretch + 4] = [0; stretch + 4],
   misses: [Int; width] = [0; width],
   last_size: Int where 1 <= it <= width = 1,
+  lessons: ProofOnly<List<List<u8>>> = proof_only(range_list(0, width).map(_ => [])),
 }
+  claim @lessons.size == width
+    and every i, shape in @by_size { is_learned_from(shape, @lessons[i], i + 1) }
   claim are_pairs(@pairs) and every shape in @by_size { has_small_weights(shape) }
 
-pub fn Shapes.new() -> Shapes { Shapes {} }
+pub fn Shapes.new() -> Shapes {
+  claim every size in 1..=width { result.lesson(size).is_empty() }
+
+  Shapes {}
+}
+
+// The line that the shape of this size was learned from. It's empty if there's none yet.
+pub spec fn Shapes.lesson(self, size: Int) -> [u8] { @lessons.get(size - 1) else [] }
+
+// The lines only differ in the values of their digits.
+pub spec fn looks_like(line: [u8], lesson: [u8]) -> Bool {
+  line.size == lesson.size and every k, byte in lesson {
+    if byte.is_digit() { line[k].is_digit() } else { line[k] == byte }
+  }
+}
+
+// Where a number is in a line. It has a whole part in `start..dot`, and any fraction in
+// `dot + 1..end`.
+spec data Numeral { sign: Int, start: Int, dot: Int, end: Int }
+
+// The first number from `from` on.
+spec fn numeral_from(line: [u8], from: Int) -> Numeral {
+  opaque
+
+  first = end_of_run(line, from, false)
+  start = first + Int(line.get(first) == '-')
+  dot = end_of_run(line, start, true)
+  end = if line.get(dot) == '.' { end_of_run(line, dot + 1, true) } else { dot }
+  Numeral { sign: if start > first { -1 } else { 1 }, start, dot, end }
+}
+
+// Skips digits, or else the bytes that can't start a number.
+spec fn end_of_run(line: [u8], from: Int, of_digits: Bool) -> Int {
+  decreases max(line.size - from, 0)
+  claim result >= from
+
+  byte = line.get(from) else return from
+  goes_on = if of_digits {
+    byte.is_digit()
+  } else {
+    not byte.is_digit() and byte != '.' and byte != '-'
+  }
+
+  if goes_on { end_of_run(line, from + 1, of_digits) } else { from }
+}
+
+// Reads `count` digits from `from` on, with zeros for those at `end` and beyond.
+spec fn decimal(line: [u8], from: Int, count: Int, end: Int) -> Int {
+  decreases max(count, 0)
+
+  if count <= 0 { return 0 }
+  last = from + count - 1
+  10 * decimal(line, from, count - 1, end)
+    + if last < end and line.get(last) is some(byte) { byte - '0' } else { 0 }
+}
+
+spec fn millimeters(line: [u8], numeral: Numeral) -> Int {
+  opaque
+
+  meters = decimal(line, numeral.start, numeral.dot - numeral.start, numeral.dot)
+  numeral.sign * (1000 * meters + decimal(line, numeral.dot + 1, 3, numeral.end))
+}
+
+// The first three numbers, of a line that has no exponent and nothing to round.
+pub spec fn numbers_in(line: [u8]) -> Xyz {
+  opaque
+
+  x = numeral_from(line, 0)
+  y = numeral_from(line, x.end)
+  z = numeral_from(line, y.end)
+  Xyz { x: millimeters(line, x), y: millimeters(line, y), z: millimeters(line, z) }
+}
+
+// Where a text's lines start, counting from the one at `from`.
+pub spec fn line_start(text: [u8], from: Int, index: Int) -> Int {
+  decreases max(index, 0)
+
+  if index <= 0 { return from }
+  start = line_start(text, from, index - 1)
+  if 0 <= start <= text.size and text[start..].find_where(byte => byte == '\n') is some(feed) {
+    start + feed + 1
+  } else {
+    text.size
+  }
+}
+
+// `text[start..end]` looks like a line that was learned, and has just these numbers.
+pub spec fn Shapes.reads_as(self, text: [u8], start: Int, end: Int, numbers: Xyz) -> Bool {
+  is_read(@lesson(end - start), text, start, end, numbers)
+}
 
 // Reads a batch of lines from `from` on, apart from those that it adds to `missed`, and returns
 // where the next line starts. It ends the batch soon after a miss, so that it can learn from it.
@@ -80,21 +172,61 @@ pub simd fn Shapes.read(
   edit batch: Batch,
   edit missed: List<Miss>,
 ) -> Size {
+  claim result == line_start(text, from, batch.size) and @lessons == old @lessons
+
+  // No line is skipped or guessed at. It's read exactly, or it's passed on with its true bounds.
+  claim every i in 0..batch.size {
+    (start, end) = (line_start(text, from, i), line_start(text, from, i + 1))
+    @reads_as(text, start, end, Xyz.of(batch.spot(i))) or is_missed(missed, i, start, end)
+  }
+
   var at = from, count: Size = 0
   while at < text.size and count + lanes <= capacity and missed.is_empty() {
+    invariant at == line_start(text, from, count) and count <= capacity and @lessons == old @lessons
+    invariant has_read(@lessons, @pairs, missed, text, from, count)
+
+    spec before = @pairs
     if @read_alike(text, at, count) {
+      proof alike_lines_are_read(@lessons, before, @pairs, missed, text, from, count, @last_size)
       at += lanes * @last_size
       count += lanes
       continue
     }
 
+    proof later_rows_are_free(@lessons, before, @pairs, missed, missed, text, from, count)
     lines = min(find_lines(text, at, edit @starts), capacity - count)
+    prove every i in 0..lines + 1 { @starts[i] == line_start(text, from, count + i) } by {
+      if i > 0 { next_line_starts(text, from, count + i - 1, @starts[i]) }
+    }
+
     var done: Size = 0
     loop {
+      invariant done <= lines
+        and @lessons == old @lessons
+        and has_read(@lessons, @pairs, missed, text, from, count + done)
+
+      spec rows_before = @pairs
+      spec started = done
       done = @read_mixed(text, done, lines, count)
+      proof mixed_lines_are_read(
+        @lessons, rows_before, @pairs, missed, text, from, @starts, count, started, done,
+      )
       if done >= lines { break }
+      spec rows_read = @pairs
+      spec missed_before = missed
       put_row(edit @pairs, count + done, [0; width / 2])
       missed.push(Miss { index: count + done, start: @starts[done], end: @starts[done + 1] })
+      proof later_rows_are_free(
+        @lessons,
+        rows_read,
+        @pairs,
+        missed_before,
+        missed,
+        text,
+        from,
+        count + done,
+      )
+      prove is_missed(missed, count + done, @starts[done], @starts[done + 1])
       done += 1
     }
 
@@ -104,7 +236,13 @@ pub simd fn Shapes.read(
   }
 
   batch.size = count
-  for first in 0..batch.size by lanes { @join_pairs(first, edit batch) }
+  for group in 0..batch.size.ceil_div(lanes) {
+    invariant batch.size == count
+      and every i in 0..group * lanes { Xyz.of(batch.spot(i)) == worth_of(@pairs, i) }
+
+    @join_pairs(group * lanes, edit batch)
+  }
+
   at
 }
 
@@ -112,6 +250,14 @@ pub simd fn Shapes.read(
 // they do, it has filled in their rows, from `first` on.
 inline fn Shapes.read_alike(edit self, text: [u8], at: Size, first: Size) -> Bool {
   require first + lanes <= capacity
+  claim @lessons == old @lessons
+    and @last_size == old @last_size
+    and keeps_rows(old @pairs, @pairs, first)
+  claim if result {
+    every i in 0..lanes {
+      @reads_as(text, at + i * @last_size, at + (i + 1) * @last_size, worth_of(@pairs, first + i))
+    }
+  }
 
   is_learned = @by_size[@last_size - 1].lowest[@last_size - 1] == '\n'
   if not is_learned or at + lanes * width > text.size { return false }
@@ -122,10 +268,30 @@ inline fn Shapes.read_alike(edit self, text: [u8], at: Size, first: Size) -> Boo
   for k in 0..width { shape.spans[k] = @by_size[size - 1].spans[k] }
   for k in 0..width { shape.sources[k] = @by_size[size - 1].sources[k] }
   for k in 0..width { shape.weights[k] = @by_size[size - 1].weights[k] }
+  prove shape == @by_size[size - 1]
   for i in 0..lanes {
+    invariant are_pairs(@pairs) and keeps_rows(old @pairs, @pairs, first)
+    invariant if fits(shape, highest, size) {
+      every j in 0..i {
+        is_read(
+          @lessons[size - 1],
+          text,
+          at + j * size,
+          at + (j + 1) * size,
+          worth_of(@pairs, first + j),
+        )
+      }
+    }
+
+    spec highest_before = highest
     values = shape.values_at(lines, i * size)
     for k in 0..width { highest[k] = max(highest[k], values[k]) }
-    put_row(edit @pairs, first + i, shape.pair_digits(values))
+    row = shape.pair_digits(values)
+    put_row(edit @pairs, first + i, row)
+    proof if fits(shape, highest, size) {
+      prove fits(shape, highest_before, size) and fits(shape, values, size)
+      fitting_line_is_read(shape, @lessons[size - 1], text, at + i * size, size, values, row)
+    }
   }
 
   shape.allows(highest, size)
@@ -135,14 +301,34 @@ inline fn Shapes.read_alike(edit self, text: [u8], at: Size, first: Size) -> Boo
 // Returns where it stopped. The stretch's rows begin at `first`.
 inline fn Shapes.read_mixed(edit self, text: [u8], from: Size, to: Size, first: Size) -> Size {
   require to <= stretch, first + to <= capacity
+  proved require from <= to, are_lines(text, @starts, to)
+  claim @lessons == old @lessons
+    and @starts == old @starts
+    and keeps_rows(old @pairs, @pairs, first + from)
+  claim from <= result <= to and every i in from..result {
+    @reads_as(text, @starts[i], @starts[i + 1], worth_of(@pairs, first + i))
+  }
 
   for i in from..to {
+    invariant are_pairs(@pairs) and keeps_rows(old @pairs, @pairs, first + from)
+    invariant every j in from..i {
+      is_read(
+        @lessons.get(@starts[j + 1] - @starts[j] - 1) else [],
+        text,
+        @starts[j],
+        @starts[j + 1],
+        worth_of(@pairs, first + j),
+      )
+    }
+
     at = @starts[i]
     size = @starts[i + 1] - at
     if not 1 <= size <= width or at >= text.size - width { return i }
     values = @by_size[size - 1].values_at(text, at)
     if not @by_size[size - 1].allows(values, size) { return i }
-    put_row(edit @pairs, first + i, @by_size[size - 1].pair_digits(values))
+    row = @by_size[size - 1].pair_digits(values)
+    proof fitting_line_is_read(@by_size[size - 1], @lessons[size - 1], text, at, size, values, row)
+    put_row(edit @pairs, first + i, row)
   }
 
   to
@@ -214,6 +400,7 @@ inline fn find_lines(text: [u8], from: Size, edit starts: [Size; stretch + 4]) -
 // Returns how far each byte is above its lowest. One that's too low wraps around, and is too high.
 inline fn Shape.values_at(self, text: [u8], at: Size) -> Row {
   require at + width <= text.size
+  claim every k in 0..width { result[k] == text[at + k] -% @lowest[k] }
 
   var values: Row = [0; width]
   for k in 0..width { values[k] = text[at + k] -% @lowest[k] }
@@ -221,6 +408,9 @@ inline fn Shape.values_at(self, text: [u8], at: Size) -> Row {
 }
 
 inline fn Shape.allows(self, values: Row, size: Int) -> Bool {
+  proved require 0 <= size <= width
+  claim result == fits(self, values, size)
+
   (~masks.bitmask_x32(k => min(values[k], @spans[k]) == values[k])).trailing_zeros() >= size
 }
 
@@ -348,10 +538,15 @@ inline fn unzip(a: [i32; 16], b: [i32; 16]) -> ([i32; 16], [i32; 16]) {
 
 // Takes note of a line that was missed, and that the caller found to be a valid point.
 pub inline fn Shapes.note_miss(edit self, line: [u8]) {
+  claim every size in 1..=width {
+    @lesson(size) == (old self).lesson(size) or @lesson(size) == line
+  }
+
   if line.size > width { return }
   last = line.size - 1
   if @misses[last] % misses_per_lesson == 0 and shape_of(line) is some(shape) {
     @by_size[last] = shape
+    @lessons = proof_only(@lessons.with_item_at(last, line))
   }
 
   @misses[last] += 1
@@ -359,30 +554,56 @@ pub inline fn Shapes.note_miss(edit self, line: [u8]) {
 
 // Returns none if a number has an exponent, has to be rounded or has too many digits.
 fn shape_of(line: [u8]) -> Shape? {
-  claim if result is some(shape) { has_small_weights(shape) }
+  require line.size <= width
+  claim if result is some(shape) { has_small_weights(shape) and is_shape_of(shape, line) }
 
-  if line.find_in(exponent_marks) is not none { return none }
+  if line.find_in(exponent_marks) is not none or line.find('\n') != line.size - 1 { return none }
 
   var shape = Shape {}
   for k, byte in line {
+    invariant shape.weights == [0; width] and has_bytes_of(shape, line[..k])
+
     (shape.lowest[k], shape.spans[k]) = if byte.is_digit() { ('0', 9) } else { (byte, 0) }
   }
 
-  var at = 0
-  for number_places in places {
-    at += line[at..].find_in_or_end(number_starts)
-    sign = if line[at] == '-' { -1 } else { 1 }
-    start = at + Int(sign < 0)
-    dot = line.skip(start, digits)
-    at = if line[dot] == '.' { line.skip(dot + 1, digits) } else { dot }
-    for k in start..at {
-      if k == dot { continue }
-      place = try number_places.get(if k < dot { dot - k + 2 } else { dot - k + 3 })
-      shape.sources[place] = Source(k)
-      shape.weights[place] = Weight(if place % 2 == 0 { 10 * sign } else { sign })
-      if place == height_kilometers_place { shape.spans[k] = 8 }
-    }
+  x_end = try shape.learn_number(line, 0, 0)
+  y_end = try shape.learn_number(line, x_end, 1)
+  _ = try shape.learn_number(line, y_end, 2)
+  shape
+}
+
+// Gives the digits of the line's next number their places, and returns where it ends.
+fn Shape.learn_number(edit self, line: [u8], from: Size, axis: Int) -> Size? {
+  spec numeral = numeral_from(line, from)
+  proved require 0 <= axis < 3, has_bytes_of(self, line), has_small_weights(self)
+  proved require every place in 0..width { axis_of(place) < axis or @weights[place] == 0 }
+  claim if result is some(end) {
+    end == numeral.end
+      and has_learned(self, old self, line, numeral, axis, numeral.end)
+      and fits_places(numeral, line, axis)
   }
 
-  shape
+  first = from + line[from..].find_in_or_end(number_starts)
+  proof run_ends_at(line, from, first, false)
+  sign = if line[first] == '-' { -1 } else { 1 }
+  start = first + Int(sign < 0)
+  dot = line.skip(start, digits)
+  proof run_ends_at(line, start, dot, true)
+  end = if line[dot] == '.' { line.skip(dot + 1, digits) } else { dot }
+  proof if end > dot { run_ends_at(line, dot + 1, end, true) }
+  prove numeral == Numeral { sign, start, dot, end }
+  for k in start..end {
+    invariant has_learned(self, old self, line, numeral, axis, k)
+    invariant k <= dot + 4 and (k == start or dot - start + 3 <= places[axis].size)
+
+    if k == dot { continue }
+    power = if k < dot { dot - k + 2 } else { dot - k + 3 }
+    place = try places[axis].get(power)
+    proof places_are_known(axis, power)
+    @sources[place] = Source(k)
+    @weights[place] = Weight(if place % 2 == 0 { 10 * sign } else { sign })
+    if place == height_kilometers_place { @spans[k] = 8 }
+  }
+
+  end
 }

@@ -65,3 +65,143 @@ proof fn one_more_feed(
     prove is_line(text, after[i - 1], after[i])
   }
 }
+
+proof fn next_line_starts(text: [u8], from: Int, index: Int, end: Int) {
+  require index >= 0, is_line(text, line_start(text, from, index), end)
+  claim line_start(text, from, index + 1) == end
+
+  start = line_start(text, from, index)
+  prove text[start..][end - 1 - start] == text[end - 1]
+  prove every k in 0..end - 1 - start { text[start..][k] != '\n' }
+}
+
+pub spec fn is_missed(missed: [Miss], index: Int, start: Int, end: Int) -> Bool {
+  any miss in missed {
+    miss.index == index and miss.start == start and miss.end == end
+  }
+}
+
+// The first `count` rows are as they were.
+spec fn keeps_rows(before: [Pair], after: [Pair], count: Int) -> Bool {
+  every i in 0..count { worth_of(after, i) == worth_of(before, i) }
+}
+
+// Each of the first `count` lines has its row, or has been missed.
+spec fn has_read(
+  lessons: [List<u8>],
+  pairs: [Pair],
+  missed: [Miss],
+  text: [u8],
+  from: Int,
+  count: Int,
+) -> Bool {
+  every i in 0..count {
+    (start, end) = (line_start(text, from, i), line_start(text, from, i + 1))
+    is_read(lessons.get(end - start - 1) else [], text, start, end, worth_of(pairs, i))
+      or is_missed(missed, i, start, end)
+  }
+}
+
+proof fn later_rows_are_free(
+  lessons: [List<u8>],
+  before: [Pair],
+  after: [Pair],
+  missed: [Miss],
+  more: [Miss],
+  text: [u8],
+  from: Int,
+  count: Int,
+) {
+  require has_read(lessons, before, missed, text, from, count),
+    keeps_rows(before, after, count),
+    missed.is_prefix_of(more)
+  claim has_read(lessons, after, more, text, from, count)
+}
+
+proof fn alike_lines_are_read(
+  lessons: [List<u8>],
+  before: [Pair],
+  after: [Pair],
+  missed: [Miss],
+  text: [u8],
+  from: Int,
+  count: Int,
+  size: Int,
+) {
+  spec at = line_start(text, from, count)
+
+  require count >= 0,
+    has_read(lessons, before, missed, text, from, count),
+    keeps_rows(before, after, count)
+  require every i in 0..lanes {
+    is_read(
+      lessons.get(size - 1) else [],
+      text,
+      at + i * size,
+      at + (i + 1) * size,
+      worth_of(after, count + i),
+    )
+  }
+
+  claim has_read(lessons, after, missed, text, from, count + lanes)
+    and line_start(text, from, count + lanes) == at + lanes * size
+
+  prove every i in 0..lanes + 1 { line_start(text, from, count + i) == at + i * size } by {
+    if i > 0 {
+      unfold is_read(
+        lessons.get(size - 1) else [],
+        text,
+        at + (i - 1) * size,
+        at + i * size,
+        worth_of(after, count + (i - 1)),
+      )
+      next_line_starts(text, from, count + i - 1, at + i * size)
+    }
+  }
+
+  prove every i in count..count + lanes {
+    line_start(text, from, i) == at + (i - count) * size
+      and line_start(text, from, i + 1) == at + (i - count + 1) * size
+      and is_read(
+        lessons.get(size - 1) else [],
+        text,
+        line_start(text, from, i),
+        line_start(text, from, i + 1),
+        worth_of(after, i),
+      )
+  }
+}
+
+proof fn mixed_lines_are_read(
+  lessons: [List<u8>],
+  before: [Pair],
+  after: [Pair],
+  missed: [Miss],
+  text: [u8],
+  from: Int,
+  starts: [Size],
+  count: Int,
+  done: Int,
+  next: Int,
+) {
+  require 0 <= done <= next < starts.size,
+    has_read(lessons, before, missed, text, from, count + done),
+    keeps_rows(before, after, count + done)
+  require every i in 0..next + 1 { starts[i] == line_start(text, from, count + i) }
+  require every i in done..next {
+    is_read(
+      lessons.get(starts[i + 1] - starts[i] - 1) else [],
+      text,
+      starts[i],
+      starts[i + 1],
+      worth_of(after, count + i),
+    )
+  }
+
+  claim has_read(lessons, after, missed, text, from, count + next)
+
+  prove every i in count + done..count + next {
+    line_start(text, from, i) == starts[i - count]
+      and line_start(text, from, i + 1) == starts[i - count + 1]
+  }
+}
