@@ -47,6 +47,8 @@ const row_starts_by_shift: [u64; 7] = [
 // `entered_from` was the last tile used when this one was made. Any of them may be `no_tile`.
 type Tile { links: [TileId; 9], entered_from: TileId }
 
+const unlinked = Tile { links: [no_tile; 9], entered_from: no_tile }
+
 // How many points found their tile in each way.
 pub data Visits { same_tile: Int = 0, by_link: Int = 0, by_directory: Int = 0 }
 
@@ -462,12 +464,28 @@ fn Tiling.add_tile(edit self, key: TileKey) -> TileId {
   proved require not @keys().has(key)
   claim @has_visited(old self, key.x, key.y, result)
 
-  var links = @links_around(key)
+  links = @links_around(key)
   @visits.by_directory += 1
   tile = @directory.add(key)
-  links[link_index(0, 0)] = tile
-  @tiles.push(Tile { links, entered_from: @last })
-  link_back(edit @tiles, links, tile)
+  @tiles.push(unlinked)
+  @tiles[tile].entered_from = @last
+  link_both_ways(edit @tiles, links, tile)
+  @tiles[tile].links[link_index(0, 0)] = tile
+
+  // The earlier tiles only gain links to the new one.
+  prove every other in 0..Int(tile) {
+    is_linked(@tiles[other].links, @directory.keys[other], @directory.keys)
+  } by {
+    one_more_neighbor(
+      (old @tiles)[other].links,
+      @tiles[other].links,
+      other,
+      links,
+      key,
+      old @directory.keys,
+    )
+  }
+
   tile
 }
 
@@ -478,47 +496,30 @@ inline fn Tiling.links_around(self, key: TileKey) -> [TileId; 9] {
 
   var links = [no_tile; 9]
   nearby = if @last == no_tile { none } else { @last }
-  for link in 0..9 {
-    invariant every done in 0..9 {
-      if done < link { is_link(links[done], done, key, @keys()) } else { links[done] == no_tile }
+  for i, (east, north) in directions {
+    invariant links[link_index(0, 0)] == no_tile and every (x, y) in directions[..i] {
+      is_link(links[link_index(x, y)], link_index(x, y), key, @keys())
     }
 
-    if link == link_index(0, 0) { continue }
-    beside = TileKey { x: key.x + link % 3 - 1, y: key.y + link / 3 - 1 }
-    links[link] = @find_tile(beside, nearby) else no_tile
+    links[link_index(east, north)] =
+      @find_tile(TileKey { x: key.x + east, y: key.y + north }, nearby) else no_tile
   }
 
   links
 }
 
 // The link in the opposite direction is as far from the end as this one is from the start.
-inline fn link_back(edit tiles: [Tile], links: [TileId; 9], tile: TileId) {
-  claim tiles.size == old tiles.size
-  claim every other in 0..tiles.size {
-    every link in 0..9 {
-      tiles[other].links[link]
-        == if links[8 - link] != no_tile and links[8 - link] == other {
-          tile
-        } else {
-          (old tiles)[other].links[link]
-        }
-    }
-  }
+inline fn link_both_ways(edit tiles: [Tile], links: [TileId; 9], tile: TileId) {
+  proved require tile < tiles.size, tiles[tile].links == unlinked.links, not links.has(tile)
+  claim are_linked_both_ways(tiles, old tiles, links, tile, 9)
 
   for link in 0..9 {
-    invariant tiles.size == old tiles.size
-    invariant every other in 0..tiles.size {
-      every back in 0..9 {
-        tiles[other].links[back]
-          == if 8 - back < link and links[8 - back] != no_tile and links[8 - back] == other {
-            tile
-          } else {
-            (old tiles)[other].links[back]
-          }
-      }
-    }
+    invariant are_linked_both_ways(tiles, old tiles, links, tile, link)
 
-    if links[link] != no_tile { tiles[links[link]].links[8 - link] = tile }
+    other = links[link]
+    if other == no_tile { continue }
+    tiles[tile].links[link] = other
+    tiles[other].links[8 - link] = tile
   }
 }
 

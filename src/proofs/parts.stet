@@ -134,6 +134,13 @@ proof fn new_slots_are_empty(
   claim are_gathered(spots, after, ends, totals, settings)
 
   slots_stay(before, after)
+
+  // No slot's tally changes. Saying so first makes the proof much quicker.
+  prove every slot in -1..after.slot_count() + totals.size {
+    tally_in(ends, totals, slot) == tally_in(old_ends, old_totals, slot)
+  }
+
+  prove are_sound(ends, totals)
 }
 
 spec fn ends_with(ends: [Height; 4], height: Height) -> [Height; 4] {
@@ -199,4 +206,11 @@ proof fn one_more_is_gathered(
     == summary_in_cell(spots, cell, settings)
   one_more_in_slot(old_ends, ends, old_totals, totals, slot, spot.height, settings.spike_limit)
   one_more_point(spots, spot, settings)
+
+  // No other slot changes. Saying so first makes the proof much quicker.
+  prove every other in -1..tiling.slot_count() + totals.size {
+    other == slot or tally_in(ends, totals, other) == tally_in(old_ends, old_totals, other)
+  }
+
+  prove are_sound(ends, totals)
 }

@@ -17,6 +17,48 @@ spec fn is_linked(links: [TileId; 9], from: TileKey, keys: [TileKey]) -> Bool {
   every link in 0..9 { is_link(links[link], link, from, keys) }
 }
 
+// The first `done` of a new tile's links have been made both ways, and no other link has changed.
+spec fn are_linked_both_ways(
+  tiles: [Tile],
+  before: [Tile],
+  links: [TileId; 9],
+  tile: TileId,
+  done: Int,
+) -> Bool {
+  tiles.size == before.size and every other in 0..tiles.size {
+    every link in 0..9 {
+      is_back = 8 - link < done and links[8 - link] != no_tile and links[8 - link] == other
+      tiles[other].links[link]
+        == if other == tile and link < done {
+          links[link]
+        } else if is_back {
+          tile
+        } else {
+          before[other].links[link]
+        }
+    }
+  }
+}
+
+proof fn one_more_neighbor(
+  before: [TileId; 9],
+  after: [TileId; 9],
+  tile: Int,
+  links: [TileId; 9],
+  key: TileKey,
+  keys: [TileKey],
+) {
+  require 0 <= tile < keys.size < no_tile, not keys.has(key), keys.all_distinct(other => other)
+  require is_linked(before, keys[tile], keys), is_linked(links, key, keys)
+  require every link in 0..9 {
+    after[link] == if links[8 - link] == tile { TileId(keys.size) } else { before[link] }
+  }
+
+  claim every link in 0..9 { is_link(after[link], link, keys[tile], keys + [key]) } by {
+    cases link
+  }
+}
+
 // Where a cell is among its tile's slots.
 pub spec fn offset_of(x: Int, y: Int, shift: Shift) -> Int {
   (y.floor_mod(1 << shift) << shift) + x.floor_mod(1 << shift)
