@@ -96,6 +96,8 @@ inline fn Cells.store(edit self, slot: Slot, tally: Tally) {
   height = spikes.mean(tally.sum, tally.count)
   remainder = tally.sum - height * tally.count + remainder_bias
   (below, above) = (Int(height) - tally.lowest, Int(tally.highest) - height)
+
+  // The packed form sums up the same heights as the tally did.
   proof packing_keeps_tally(tally, height, @spike_limit)
   @levels[slot] = height
   @details[slot] = detail_of(u32(tally.count), u32(remainder), u32(below), u32(above))
@@ -191,10 +193,7 @@ inline fn pack_lane(
     prove count == whole.count
       and 0 <= whole.sum - count * whole.lowest <= count * spread <= count * max_spread
     prove excess == whole.sum - count * whole.lowest
-    prove below <= spread and height == whole.lowest + below
     packing_keeps_tally(whole, height, limit)
-    prove remainder == whole.sum - height * whole.count + remainder_bias
-      and above == whole.highest - height
   }
 
   detail = detail_of(u32(count), u32(remainder), u32(below), u32(above))
@@ -233,7 +232,6 @@ pub fn Cells.absorb(edit self, part: Cells, tiles: [TileId], slots_per_tile: Siz
 
     (from, to) = (i * slots_per_tile, tile * slots_per_tile)
     proof sources_of_tile(tiles, slots_per_tile, i)
-    prove (to >= known_slots) == (tile >= known)
     if to >= known_slots {
       prove to == @size()
       @append_ordinary(part, from, slots_per_tile)
@@ -241,7 +239,6 @@ pub fn Cells.absorb(edit self, part: Cells, tiles: [TileId], slots_per_tile: Siz
     }
 
     for k in 0..slots_per_tile {
-      invariant @size() == (known + tiles[..i].count(id => id >= known)) * slots_per_tile
       invariant @has_absorbed(old self, part, tiles, slots_per_tile, from + k, 0)
 
       if part.levels[from + k] > unmeasured { @add(to + k, part.unpack(from + k)) }
@@ -249,14 +246,10 @@ pub fn Cells.absorb(edit self, part: Cells, tiles: [TileId], slots_per_tile: Siz
   }
 
   for i, cell in part.unusual {
-    invariant @size() == (known + tiles.count(id => id >= known)) * slots_per_tile
     invariant @has_absorbed(old self, part, tiles, slots_per_tile, tiles.size * slots_per_tile, i)
 
     slot = tiles[cell.slot / slots_per_tile] * slots_per_tile + cell.slot % slots_per_tile
     proof sources_of_tile(tiles, slots_per_tile, cell.slot / slots_per_tile)
-    prove every other: Slot {
-      (source_of(other, tiles, slots_per_tile) == cell.slot) == (other == slot)
-    }
 
     @add(slot, cell.tally)
   }
@@ -307,15 +300,8 @@ pub fn Cells.finish(edit self) -> (List<Level>, Int) {
   claim every slot, level in result.0 { height_of(level) == (old self).summary_at(slot).height() }
 
   var spike_points = 0
-  for i, cell in @unusual {
+  for cell in @unusual {
     invariant @levels.size == old @levels.size
-    invariant every slot, level in @levels {
-      if (old @levels)[slot] == set_aside and @details[slot] < i {
-        height_of(level) == (old self).summary_at(slot).height()
-      } else {
-        level == (old @levels)[slot]
-      }
-    }
 
     reading = cell.tally.reading(@spike_limit)
     @levels[cell.slot] = reading.height else unmeasured

@@ -45,11 +45,6 @@ pub fn Changes.put_amounts_in_order(edit self) {
   var ordered = List<Change>()
   ordered.reserve_exact(@amounts.size)
   for i in 0..@runs.size {
-    invariant @runs.size == old @runs.size and @amounts == old @amounts
-    invariant every k, run in @runs {
-      if k < i { run.is_copy_of(ordered, (old @runs)[k], @amounts) } else { run == (old @runs)[k] }
-    }
-
     if @runs.get(i + 16) is some(coming) { @amounts.prefetch(coming.first_change) }
     first_change = ordered.size
     for amount in @amounts_in(@runs[i]) { ordered.push(amount) }
@@ -187,21 +182,13 @@ pub fn find(earlier: Survey, later: Survey, error: Tolerance) -> Changes {
     )
   }
 
-  proof whole_list_is_exact(all, difference)
   all
 }
 
 fn Changes.append(edit self, more: Changes) {
   claim is_joined(old self, more, self)
 
-  for i, run in more.runs {
-    invariant @amounts == old @amounts
-      and @runs.size == old @runs.size + i
-      and @runs[..old @runs.size] == old @runs
-    invariant every k in 0..i {
-      is_moved(more.runs[k], @runs[old @runs.size + k], @amounts.size)
-    }
-
+  for run in more.runs {
     @runs.push(Run { ..run, first_change: @amounts.size + run.first_change })
   }
 
@@ -250,7 +237,6 @@ simd fn find_in(earlier: Survey, later: Survey, from: Slot, to: Slot, error: Tol
       edit amounts[..size],
     )
 
-    prove every k in 0..size { amounts[k] == change_in(difference, start + k) }
     found.add_tile(later.tiling, start, amounts, row_starts, proof_only(Job { difference, from }))
   }
 
@@ -280,7 +266,6 @@ inline fn Changes.add_tile(
   proved require lists(@runs, @amounts, job.difference, job.from, start)
   claim lists(@runs, @amounts, job.difference, job.from, start + size)
 
-  prove amounts.size % group_size == 0 by { cases tiling.shift }
   for group in 0..amounts.size / group_size {
     invariant lists(
       @runs,
@@ -291,9 +276,6 @@ inline fn Changes.add_tile(
     )
 
     at = group * group_size
-    prove every k in 0..64 { has_bit(row_starts, k) == tiling.starts_row(start + at + k) } by {
-      cases tiling.shift
-    }
 
     @add_runs(tiling, start + at, amounts[at..at + group_size], row_starts, job)
   }
@@ -347,9 +329,6 @@ inline fn ends_of_runs(amounts: [Change], row_starts: u64) -> (u64, u64) {
   rose = masks.bitmask_x64(k => amounts[k] > 0)
   sank = masks.bitmask_x64(k => amounts[k] < 0)
   continues = ((rose & (rose <<% 1)) | (sank & (sank <<% 1))) & ~row_starts
-  prove every k in 0..64 {
-    has_bit(continues, k) == continues_run(amounts, row_starts, k)
-  }
 
   ((rose | sank) & ~continues, (rose | sank) & ~(continues >> 1))
 }
@@ -384,7 +363,6 @@ inline fn Changes.add_run(
   first_change = @amounts.size
   var sum = 0
   for k, amount in amounts {
-    invariant @runs == old @runs and @amounts == old @amounts + amounts[..k]
     invariant (if amounts[0] < 0 { -sum } else { sum }) == row_depth(job.difference, at.x, at.y, k)
       and row_depth(job.difference, at.x, at.y, k) >= k
 

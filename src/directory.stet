@@ -67,7 +67,6 @@ pub inline fn Directory.get(self, key: TileKey) -> TileId? {
     spec steps += 1
   }
 
-  proof vacancy_ends_the_search(@entries, @keys, key, steps)
   none
 }
 
@@ -120,7 +119,6 @@ inline fn insert(edit entries: [Entry], entry: Entry) {
   }
 
   entries[at] = entry
-  prove is_found_after(entries, entry, Steps { count: steps })
 }
 
 // Strips put their blocks in rows, columns and diagonals. Mixing x before y comes in keeps any of

@@ -77,13 +77,11 @@ pub simd fn Locator.place(
     }
 
     first = 64 * block
-    spec unplaced = steps
     var moves = @find_moves(first, points.size, edit steps)
     stayed -= moves.count_ones()
 
     spec end = min(first + 64, points.size)
     spec var done = max(first, 1)
-    proof other_steps_are_free(self, points, tiling, unplaced, steps, first_slot, done)
     while moves != 0 {
       invariant tiling.extends(old tiling) and tile_start == tiling.last_start()
       invariant max(first, 1) <= done <= end
@@ -94,7 +92,6 @@ pub simd fn Locator.place(
       }
 
       i = first + masks.first_set_bit(moves)
-      prove every j in done..i { not has_bit(moves, j - first) and not @starts_tile(j) }
       proof staying_places(self, points, tiling, steps, first_slot, done, i)
       spec tiling_before = tiling
       spec steps_before = steps
@@ -169,8 +166,6 @@ inline fn Locator.find_tiles(edit self, points: Batch) -> Bool {
   shift = @shift
   mask = (u32(1) << shift) - 1
   for group in 0..points.size.ceil_div(lanes) {
-    invariant every i in 0..min(group * lanes, points.size) { @has_column(points, i) }
-
     first = group * lanes
     (columns, rows) = squares_from_southwest(points, first)
     outside = masks.bitmask_x16(k => max(columns[k], rows[k]) > 2)

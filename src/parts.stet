@@ -96,7 +96,6 @@ pub fn Gatherer.new(settings: Settings) -> Gatherer {
   var gatherer = Gatherer { settings, tiling, locator }
   gatherer.ends.reserve_exact(usual_slots)
   gatherer.totals.reserve_exact(usual_slots)
-  proof no_points_no_summary(settings)
   gatherer
 }
 
@@ -173,9 +172,6 @@ fn place_one_by_one(
     spec before = tiling
     slot = tiling.place(Sample.of(points.get(i), cell_size).cell)
     proof slots_stay(before, tiling)
-    prove every k in 0..i {
-      slot_of_point(tiling, points, cell_size, k) == slot_of_point(before, points, cell_size, k)
-    }
 
     steps[i] = i32(slot - previous)
     previous = slot

@@ -126,7 +126,6 @@ pub fn join(take found: Changes) -> Comparison {
   prove every difference: Difference {
     if unsorted.are_exactly(difference) { comparison.describes(difference) }
   } by {
-    sorting_keeps_changes(unsorted, sorted, difference)
     owners_are_patches(sorted.runs, parents, owners)
     groups_are_patches(comparison, grouped, sorted, owners, tallies, difference)
   }
@@ -179,7 +178,6 @@ fn group_by_patch(edit runs: [Run], owners: [Size], tallies: [PatchTally]) -> Li
 
   var bounds = List<Size>.filled(tallies.size + 1, 0), places = List<Size>.filled(tallies.size, 0)
   for i, tally in tallies {
-    invariant bounds.size == tallies.size + 1 and places.size == tallies.size
     invariant every k in 0..i {
       places[tallies[k].number] == bounds[k] and bounds[k + 1] == bounds[k] + tallies[k].runs
     }
@@ -193,11 +191,11 @@ fn group_by_patch(edit runs: [Run], owners: [Size], tallies: [PatchTally]) -> Li
   }
 
   for i, run in copy runs {
-    invariant runs.size == owners.size and places.size == tallies.size
     invariant every k, tally in tallies {
       places[tally.number] == bounds[k] + members(owners[..i], tally.number).size
     }
 
+    // Each patch's place has been filled with its runs so far, in their order.
     invariant every k, tally in tallies {
       holds(runs, bounds[k], old runs, members(owners[..i], tally.number))
     }
@@ -205,9 +203,6 @@ fn group_by_patch(edit runs: [Run], owners: [Size], tallies: [PatchTally]) -> Li
     proof members_grow(owners, i)
     spec rank = tallies.find_where(tally => tally.number == owners[i]) else 0
     prove tallies[rank].number == owners[i] and bounds[rank] <= places[owners[i]] < bounds[rank + 1]
-    prove every k, tally in tallies {
-      k == rank or places[owners[i]] < bounds[k] or places[owners[i]] >= places[tally.number]
-    }
 
     runs[places[owners[i]]] = run
     places[owners[i]] += 1
@@ -330,7 +325,6 @@ fn sort_in_rows(edit runs: [Run]) {
   first = (runs.first() else return).start
   var west = first.x, east = first.x, south = first.y, north = first.y
   for i, run in runs {
-    invariant west <= east and south <= north
     invariant every done in runs[..i] {
       west <= done.start.x <= east and south <= done.start.y <= north
     }
@@ -368,7 +362,6 @@ fn link_touching(runs: [Run]) -> List<Size> {
   // This is the first run that isn't wholly before the cell southwest of the current one.
   var below: Size = 0
   for i, run in runs {
-    invariant parents.size == runs.size and is_forest(parents)
     invariant if are_in_rows(runs) {
       joins_touching(parents, runs, i) and joins_only_linked(parents, runs)
     }
@@ -388,7 +381,6 @@ fn link_touching(runs: [Run]) -> List<Size> {
 
     var other = below
     while runs[other].start.y < y and runs[other].start.x <= end_of(run) {
-      invariant parents.size == runs.size and is_forest(parents) and below <= other
       invariant if are_in_rows(runs) {
         joins_touching(parents, runs, i) and joins_only_linked(parents, runs)
       }
@@ -438,12 +430,6 @@ fn unite(edit parents: [Size], a: Size, b: Size, runs: ProofOnly<List<Run>>) {
   prove every k in 0..parents.size {
     root(parents, k) == if root(before, k) == high { low } else { root(before, k) }
   }
-
-  proof if runs.size == parents.size
-      and joins_only_linked(old parents, runs)
-      and touch(runs[a], runs[b]) {
-    uniting_links(old parents, parents, runs, a, b)
-  }
 }
 
 // Halves the path as it goes, so that long ones don't stay long.
@@ -461,6 +447,8 @@ fn root_of(edit parents: [Size], run: Size) -> Size {
       and parents.size == old parents.size
       and root(parents, at) == root(parents, run)
       and (at == run or run < parents.size)
+
+    // A shorter path leads to the same root.
     invariant every k in 0..parents.size { root(parents, k) == root(old parents, k) }
 
     spec before = parents

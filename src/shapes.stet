@@ -183,6 +183,8 @@ pub simd fn Shapes.read(
   var at = from, count: Size = 0
   while at < text.size and count + lanes <= capacity and missed.is_empty() {
     invariant at == line_start(text, from, count) and count <= capacity and @lessons == old @lessons
+
+    // Each line so far is in its row, or else among the missed.
     invariant has_read(@lessons, @pairs, missed, text, from, count)
 
     spec before = @pairs
@@ -193,18 +195,10 @@ pub simd fn Shapes.read(
       continue
     }
 
-    proof later_rows_are_free(@lessons, before, @pairs, missed, missed, text, from, count)
     lines = min(find_lines(text, at, edit @starts), capacity - count)
-    prove every i in 0..lines + 1 { @starts[i] == line_start(text, from, count + i) } by {
-      if i > 0 { next_line_starts(text, from, count + i - 1, @starts[i]) }
-    }
 
     var done: Size = 0
     loop {
-      invariant done <= lines
-        and @lessons == old @lessons
-        and has_read(@lessons, @pairs, missed, text, from, count + done)
-
       spec rows_before = @pairs
       spec started = done
       done = @read_mixed(text, done, lines, count)
@@ -212,21 +206,8 @@ pub simd fn Shapes.read(
         @lessons, rows_before, @pairs, missed, text, from, @starts, count, started, done,
       )
       if done >= lines { break }
-      spec rows_read = @pairs
-      spec missed_before = missed
       put_row(edit @pairs, count + done, [0; width / 2])
       missed.push(Miss { index: count + done, start: @starts[done], end: @starts[done + 1] })
-      proof later_rows_are_free(
-        @lessons,
-        rows_read,
-        @pairs,
-        missed_before,
-        missed,
-        text,
-        from,
-        count + done,
-      )
-      prove is_missed(missed, count + done, @starts[done], @starts[done + 1])
       done += 1
     }
 
@@ -270,7 +251,6 @@ inline fn Shapes.read_alike(edit self, text: [u8], at: Size, first: Size) -> Boo
   for k in 0..width { shape.weights[k] = @by_size[size - 1].weights[k] }
   prove shape == @by_size[size - 1]
   for i in 0..lanes {
-    invariant are_pairs(@pairs) and keeps_rows(old @pairs, @pairs, first)
     invariant if fits(shape, highest, size) {
       every j in 0..i {
         is_read(
@@ -310,17 +290,6 @@ inline fn Shapes.read_mixed(edit self, text: [u8], from: Size, to: Size, first: 
   }
 
   for i in from..to {
-    invariant are_pairs(@pairs) and keeps_rows(old @pairs, @pairs, first + from)
-    invariant every j in from..i {
-      is_read(
-        @lessons.get(@starts[j + 1] - @starts[j] - 1) else [],
-        text,
-        @starts[j],
-        @starts[j + 1],
-        worth_of(@pairs, first + j),
-      )
-    }
-
     at = @starts[i]
     size = @starts[i + 1] - at
     if not 1 <= size <= width or at >= text.size - width { return i }
@@ -376,8 +345,6 @@ inline fn find_lines(text: [u8], from: Size, edit starts: [Size; stretch + 4]) -
 
     if total >= stretch { return stretch }
     prove feeds == 0
-    proof zero_has_no_bits()
-    prove every k in at..at + 64 { not has_bit(feeds, k - at) }
     count = total
     at += 64
   }
@@ -473,8 +440,6 @@ inline fn Shapes.join_pairs(self, first: Size, edit batch: Batch) {
       and ys[k] == number_in(@pairs, first + k, 1)
       and heights[k] == number_in(@pairs, first + k, 2)
       and squares[k] == -number_in(@pairs, first + k, 3)
-  } by {
-    cases k
   }
 
   prove every k in 0..lanes {
@@ -490,7 +455,7 @@ inline fn Shapes.join_pairs(self, first: Size, edit batch: Batch) {
 // Returns four numbers for each of four lines: two offsets, a height and minus the square.
 inline fn Shapes.numbers(self, first: Size) -> [i32; 16] {
   proved require first + 4 <= capacity
-  claim every k in 0..16 { result[k] == number_in(@pairs, first + k / 4, k % 4) } by { cases k }
+  claim every k in 0..16 { result[k] == number_in(@pairs, first + k / 4, k % 4) }
 
   var front = [Pair(0); 32], back = [Pair(0); 32], fours = [i16(0); 32]
   var front_fours = [Four(0); 16], back_fours = [Four(0); 16], numbers = [i32(0); 16]
@@ -561,8 +526,6 @@ fn shape_of(line: [u8]) -> Shape? {
 
   var shape = Shape {}
   for k, byte in line {
-    invariant shape.weights == [0; width] and has_bytes_of(shape, line[..k])
-
     (shape.lowest[k], shape.spans[k]) = if byte.is_digit() { ('0', 9) } else { (byte, 0) }
   }
 
@@ -599,7 +562,6 @@ fn Shape.learn_number(edit self, line: [u8], from: Size, axis: Int) -> Size? {
     if k == dot { continue }
     power = if k < dot { dot - k + 2 } else { dot - k + 3 }
     place = try places[axis].get(power)
-    proof places_are_known(axis, power)
     @sources[place] = Source(k)
     @weights[place] = Weight(if place % 2 == 0 { 10 * sign } else { sign })
     if place == height_kilometers_place { @spans[k] = 8 }

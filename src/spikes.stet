@@ -62,8 +62,6 @@ pub proof fn a_summary_gives_the_height(heights: [Height], limit: Tolerance) {
     }
 
     (low, high) = (Height(summary.lowest), Height(summary.highest))
-    an_end_alone_is_there_once(heights, low, limit)
-    an_end_alone_is_there_once(heights, high, limit)
     prove if summary.is_lowest_alone { heights.count_of(low) == 1 and low != high }
     prove if summary.is_highest_alone { heights.count_of(high) == 1 }
     dropping(
@@ -92,9 +90,7 @@ pub proof fn a_spike_never_pulls_a_height(
   claim if plain_height(heights, limit) is some(height) { low <= height <= high }
 
   one_apart(heights, spike, limit)
-  prove is_stray(spike, heights, limit)
   mean_is_within(heights.filter(height => not is_stray(height, heights, limit)), low, high)
-  unfold plain_height(heights, limit)
 }
 
 // Sums up a cell's points in a fixed space. Only the highest or the lowest point can be a spike,

@@ -77,7 +77,6 @@ pub type Builder {
 pub fn Builder.new(settings: Settings) -> Builder {
   claim result.settings == settings and result.spots.is_empty()
 
-  proof parts.no_points_no_summary(settings)
   Builder {
     settings,
     tiling: Tiling.new(settings.tile_size),
@@ -134,18 +133,7 @@ pub fn Builder.finish(edit self) -> Survey {
   (points, limit) = (replace(edit @points, 0), @settings.spike_limit)
   (levels, spike_points) = @cells.finish()
   @spots = proof_only([])
-  proof parts.no_points_no_summary(@settings)
   proof levels_are_means(old @spots, tiling, old @cells, levels, @settings)
-  prove every at: Position {
-    plain_ground(old @spots, at, @settings)
-      == if is_isolated_spike(tiling, levels, at.x, at.y, limit) {
-        none
-      } else {
-        height_in(tiling, levels, at.x, at.y)
-      }
-  } by {
-    means_give_the_ground(old @spots, tiling, levels, at, @settings)
-  }
 
   without_spikes(tiling, levels, Counts { points, spike_points }, limit)
 }
@@ -190,17 +178,8 @@ fn without_spikes(
         }
     }
 
-    prove are_the_spikes(
-      verdict.spikes,
-      tiling,
-      judged,
-      job * slots_per_job,
-      min((job + 1) * slots_per_job, judged.size),
-      limit,
-    )
     spec before = levels
     for i, slot in verdict.spikes {
-      invariant levels.size == judged.size
       invariant every other in 0..levels.size {
         levels[other] == if verdict.spikes[..i].has(other) { unmeasured } else { before[other] }
       }
@@ -223,7 +202,6 @@ pub fn Builder.reuse(edit self, take retired: Survey) {
   // Nothing of the old survey is left.
   claim @settings == old @settings and @spots.is_empty()
 
-  proof parts.no_points_no_summary(@settings)
   @cells.reuse(take retired.levels)
   @tiling = take retired.tiling
   @tiling.clear()
@@ -278,8 +256,6 @@ simd fn judge(
   }
 
   for slot in at..end {
-    invariant are_the_spikes(verdict.spikes, tiling, levels, start, slot, limit)
-
     verdict.measured += Int(levels[slot] > unmeasured)
     if is_spike_cell(tiling, levels, slot, limit) { verdict.spikes.push(slot) }
   }
@@ -323,7 +299,6 @@ fn is_spike_cell(tiling: Tiling, levels: [Level], slot: Slot, limit: Tolerance) 
   height = height_of(levels[slot]) else return false
   var lowest: Height = max_height, highest: Height = -max_height, has_neighbor = false
   for i, (east, north) in directions {
-    invariant has_neighbor == any k in 0..i { height_toward(tiling, levels, at, k) is not none }
     invariant every k in 0..i {
       if height_toward(tiling, levels, at, k) is some(other) { lowest <= other <= highest }
     }
@@ -336,10 +311,6 @@ fn is_spike_cell(tiling: Tiling, levels: [Level], slot: Slot, limit: Tolerance) 
 
     invariant if has_neighbor {
       any k in 0..i { height_toward(tiling, levels, at, k) == lowest }
-    }
-
-    invariant if has_neighbor {
-      any k in 0..i { height_toward(tiling, levels, at, k) == highest }
     }
 
     beside = tiling.neighbor(slot, east, north) else continue

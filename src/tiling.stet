@@ -115,15 +115,6 @@ pub proof fn slots_stay(before: Tiling, after: Tiling) {
       not before.has_slot(after.slot_of(at.x, at.y) else -1)
     }
   }
-
-  prove every slot in 0..before.slot_count() {
-    after.has_slot(slot) and after.position_of(slot) == before.position_of(slot)
-  } by {
-    slot_is_in_its_tile(before, slot)
-    prove after.has_slot(slot) by { cases after.shift }
-    unfold after.position_of(slot)
-    unfold before.position_of(slot)
-  }
 }
 
 pub proof fn Tiling.last_tile_has(self, at: Position) {
@@ -183,7 +174,7 @@ pub proof fn a_cell_has_one_slot(tiling: Tiling, slot: Int) {
   claim tiling.slot_of(tiling.position_of(slot).x, tiling.position_of(slot).y) == slot
 
   Position { x, y } = tiling.position_of(slot)
-  prove tiling.slot_of(x, y) is not none by { unfold tiling.slot_of(x, y) }
+  prove tiling.slot_of(x, y) is not none
   if tiling.slot_of(x, y) is some(other) {
     slot_is_in_its_tile(tiling, slot)
     slot_is_in_its_tile(tiling, other)
@@ -367,12 +358,11 @@ pub proof fn Tiling.matches_tile(self, partner: TileId?, other: Tiling, tile: In
   }
 
   spec slot = tile * @slots_per_tile() + offset
-  claim other.has_slot(slot) by { cases @shift }
+  claim other.has_slot(slot)
   claim @slot_of(other.position_of(slot).x, other.position_of(slot).y)
     == if partner is some(id) { id * @slots_per_tile() + offset } else { none }
 
-  prove slot >> (2 * @shift) == tile by { cases @shift }
-  prove other.has_slot(slot) by { cases @shift }
+  prove slot >> (2 * @shift) == tile
   slot_is_in_its_tile(other, slot)
   slot_is_by_tile(self, other.position_of(slot).x, other.position_of(slot).y)
 }
@@ -398,7 +388,7 @@ pub proof fn Tiling.rows_run_east(self, slot: Int) {
 
 // Returns a bit for each of 64 slots, from a tile's first on, that's at the west end of a row.
 pub fn Tiling.row_starts(self) -> u64 {
-  claim every k in 0..64 { has_bit(result, k) == @starts_row(k) } by { cases @shift }
+  claim every k in 0..64 { has_bit(result, k) == @starts_row(k) }
 
   row_starts_by_shift[@shift]
 }
@@ -406,9 +396,7 @@ pub fn Tiling.row_starts(self) -> u64 {
 pub fn Tiling.key_at(self, slot: Slot) -> TileKey { @directory.keys[slot >> (2 * @shift)] }
 
 pub fn Tiling.cell_at(self, slot: Slot) -> Cell {
-  claim @has_slot(slot) and @position_of(slot) == Position { x: result.x, y: result.y } by {
-    cases @shift
-  }
+  claim @has_slot(slot) and @position_of(slot) == Position { x: result.x, y: result.y }
 
   key = @key_at(slot)
   Cell {
@@ -514,8 +502,6 @@ inline fn link_both_ways(edit tiles: [Tile], links: [TileId; 9], tile: TileId) {
   claim are_linked_both_ways(tiles, old tiles, links, tile, 9)
 
   for link in 0..9 {
-    invariant are_linked_both_ways(tiles, old tiles, links, tile, link)
-
     other = links[link]
     if other == no_tile { continue }
     tiles[tile].links[link] = other
@@ -524,7 +510,7 @@ inline fn link_both_ways(edit tiles: [Tile], links: [TileId; 9], tile: TileId) {
 }
 
 fn Tiling.slot_in(self, tile: TileId, x: Int, y: Int) -> Slot {
-  claim result == (Int(tile) << (2 * @shift)) + offset_of(x, y, @shift) by { cases @shift }
+  claim result == (Int(tile) << (2 * @shift)) + offset_of(x, y, @shift)
 
   @first_slot(tile) + (within_tile(y, @shift) << @shift) + within_tile(x, @shift)
 }

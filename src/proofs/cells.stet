@@ -135,9 +135,6 @@ pub proof fn sources_of_tile(tiles: [TileId], size: Size, i: Int) {
     } else {
       source < from or source >= from + size
     }
-  } by {
-    prove (to <= slot < to + size) == (tiles[i] == slot / size)
-    unfold source_of(slot, tiles, size)
   }
 }
 

@@ -55,9 +55,6 @@ proof fn lists_unchanged(
   } by {
     prove change_in(difference, difference.later.tiling.slot_of(at.x, at.y) else 0) == 0
   }
-
-  unfold lists(runs, amounts, difference, from, to)
-  unfold lists(runs, amounts, difference, from, further)
 }
 
 proof fn other_slots_never_overlap(
@@ -73,12 +70,6 @@ proof fn other_slots_never_overlap(
     lies_between(a, difference, from, middle),
     lies_between(b, difference, middle, to)
   claim not overlap(a, b)
-
-  x = max(a.start.x, b.start.x)
-  prove if overlap(a, b) {
-    is_between(difference, x, a.start.y, from, middle)
-      and is_between(difference, x, b.start.y, middle, to)
-  }
 }
 
 proof fn lists_one_more(
@@ -103,7 +94,6 @@ proof fn lists_one_more(
 
   claim lists(runs + [run], longer, difference, from, to + run.size)
 
-  unfold lists(runs, amounts, difference, from, to)
   prove every x in run.start.x..run.start.x + run.size {
     is_between(difference, x, run.start.y, to, to + run.size)
   } by {
@@ -115,16 +105,6 @@ proof fn lists_one_more(
   }
 
   prove every other in runs { other.is_true(longer, difference) }
-  prove every at: Position {
-    if is_between(difference, at.x, at.y, to, to + run.size) { run.covers(at.x, at.y) }
-  } by {
-    k = (tiling.slot_of(at.x, at.y) else 0) - to
-    prove tiling.position_of(to + k) == Position { x: run.start.x + k, y: run.start.y }
-  }
-
-  prove (runs + [run])[runs.size] == run
-  prove every i in 0..runs.size { (runs + [run])[i] == runs[i] }
-  unfold lists(runs + [run], longer, difference, from, to + run.size)
 }
 
 spec fn is_moved(run: Run, moved: Run, distance: Int) -> Bool {
@@ -155,17 +135,6 @@ proof fn lists_join(
   claim lists(all.runs, all.amounts, difference, 0, to)
 
   known = front.runs.size
-  unfold lists(front.runs, front.amounts, difference, 0, middle)
-  unfold lists(back.runs, back.amounts, difference, middle, to)
-  prove every i in 0..known { all.runs[i] == front.runs[i] }
-  prove every i in known..all.runs.size {
-    is_moved(back.runs[i - known], all.runs[i], front.amounts.size)
-  }
-
-  prove every i in 0..known {
-    all.runs[i].is_true(all.amounts, difference)
-      and lies_between(all.runs[i], difference, 0, middle)
-  }
 
   prove every i in known..all.runs.size {
     all.runs[i].is_true(all.amounts, difference)
@@ -179,14 +148,6 @@ proof fn lists_join(
   }
 
   prove are_disjoint(all.runs)
-  unfold lists(all.runs, all.amounts, difference, 0, to)
-}
-
-proof fn whole_list_is_exact(all: Changes, difference: Difference) {
-  require lists(all.runs, all.amounts, difference, 0, difference.later.levels.size)
-  claim all.are_exactly(difference)
-
-  unfold lists(all.runs, all.amounts, difference, 0, difference.later.levels.size)
 }
 
 proof fn jobs_are_whole_tiles(tiling: Tiling, from: Int, to: Int) {
@@ -196,9 +157,7 @@ proof fn jobs_are_whole_tiles(tiling: Tiling, from: Int, to: Int) {
     from % slots_per_job == 0,
     to == min(from + slots_per_job, tiling.slot_count())
 
-  claim from / size * size == from and to / size * size == to and from / size <= to / size by {
-    cases tiling.shift
-  }
+  claim from / size * size == from and to / size * size == to and from / size <= to / size
 }
 
 proof fn changes_in_tile(difference: Difference, partner: TileId?, tile: Int) {
@@ -212,9 +171,7 @@ proof fn changes_in_tile(difference: Difference, partner: TileId?, tile: Int) {
     not earlier.tiling.keys().has(later.tiling.keys()[tile])
   }
 
-  claim later.tiling.has_slot(tile * size + size - 1) and later.tiling.starts_row(tile * size) by {
-    cases later.tiling.shift
-  }
+  claim later.tiling.has_slot(tile * size + size - 1) and later.tiling.starts_row(tile * size)
 
   claim every slot in tile * size..tile * size + size {
     change_in(difference, slot)
@@ -262,9 +219,6 @@ spec fn are_ends_from(
 proof fn no_more_runs(lasts: u64, amounts: [Change], row_starts: u64, done: Int) {
   require 0 <= done <= 64, are_ends_from(0, lasts, amounts, row_starts, done)
   claim every k in done..64 { amounts[k] == 0 }
-
-  zero_has_no_bits()
-  prove every k in done..64 { amounts[k] == 0 }
 }
 
 proof fn next_run(starts: u64, lasts: u64, amounts: [Change], row_starts: u64, done: Int) {
@@ -289,13 +243,8 @@ proof fn next_run(starts: u64, lasts: u64, amounts: [Change], row_starts: u64, d
 
   prove done <= from < 64 and amounts[from] != 0
   prove every k in done..from { amounts[k] == 0 and not has_bit(starts, k) }
-  prove from < to
   prove every k in from..min(to, 64) {
     (k == from or continues_run(amounts, row_starts, k) and not has_bit(lasts, k - 1))
       and (if amounts[from] < 0 { amounts[k] < 0 } else { amounts[k] > 0 })
-  }
-
-  prove to <= 64 by {
-    prove if to > 64 { amounts[63] != 0 and not has_bit(lasts, 63) }
   }
 }

@@ -37,13 +37,3 @@ spec fn is_passed(entry: Entry, keys: [TileKey], key: TileKey) -> Bool {
   entry.tile != no_tile
     and not (entry.hash == hash_of(key) and entry.tile < keys.size and keys[entry.tile] == key)
 }
-
-proof fn vacancy_ends_the_search(entries: [Entry], keys: [TileKey], key: TileKey, steps: Int) {
-  require 0 < entries.size <= 1 << 56, indexes(entries, keys), steps >= 0
-  require every n in 0..steps {
-    is_passed(entries[probe(hash_of(key), n, entries.size)], keys, key)
-  }
-
-  require entries[probe(hash_of(key), steps, entries.size)].tile == no_tile
-  claim not keys.has(key)
-}

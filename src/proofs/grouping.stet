@@ -26,10 +26,6 @@ proof fn members_grow(owners: [Size], done: Int) {
 
   claim every number: Size {
     members(owners[..done + 1], number).size <= members(owners, number).size
-  } by {
-    prove every n in done + 1..=owners.size {
-      members(owners[..done + 1], number).size <= members(owners[..n], number).size
-    }
   }
 }
 
@@ -57,10 +53,6 @@ spec fn are_tallies(tallies: [PatchTally], owners: [Size]) -> Bool {
 proof fn sorting_keeps_tallies(before: [PatchTally], after: [PatchTally], owners: [Size]) {
   require is_permutation(after, before), are_tallies(before, owners)
   claim are_tallies(after, owners)
-
-  permutation_size(after, before)
-  permutation_has_same_items(after, before)
-  permutation_distinct(after, before, tally => tally.number)
 }
 
 // From `first` on, `grouped` has the runs with these indexes.

@@ -60,19 +60,7 @@ proof fn one_more_feed(
   claim is_scanning(text, after, min(i, total), total, at, masks.clear_first_set_bit(feeds))
 
   one_bit_fewer(feeds)
-  if feeds != 0 {
-    prove every k in at..after[i] - 1 { not has_bit(feeds, k - at) }
-    prove is_line(text, after[i - 1], after[i])
-  }
-}
-
-proof fn next_line_starts(text: [u8], from: Int, index: Int, end: Int) {
-  require index >= 0, is_line(text, line_start(text, from, index), end)
-  claim line_start(text, from, index + 1) == end
-
-  start = line_start(text, from, index)
-  prove text[start..][end - 1 - start] == text[end - 1]
-  prove every k in 0..end - 1 - start { text[start..][k] != '\n' }
+  if feeds != 0 { prove is_line(text, after[i - 1], after[i]) }
 }
 
 pub spec fn is_missed(missed: [Miss], index: Int, start: Int, end: Int) -> Bool {
@@ -100,22 +88,6 @@ spec fn has_read(
     is_read(lessons.get(end - start - 1) else [], text, start, end, worth_of(pairs, i))
       or is_missed(missed, i, start, end)
   }
-}
-
-proof fn later_rows_are_free(
-  lessons: [List<u8>],
-  before: [Pair],
-  after: [Pair],
-  missed: [Miss],
-  more: [Miss],
-  text: [u8],
-  from: Int,
-  count: Int,
-) {
-  require has_read(lessons, before, missed, text, from, count),
-    keeps_rows(before, after, count),
-    missed.is_prefix_of(more)
-  claim has_read(lessons, after, more, text, from, count)
 }
 
 proof fn alike_lines_are_read(
@@ -155,20 +127,7 @@ proof fn alike_lines_are_read(
         at + i * size,
         worth_of(after, count + (i - 1)),
       )
-      next_line_starts(text, from, count + i - 1, at + i * size)
     }
-  }
-
-  prove every i in count..count + lanes {
-    line_start(text, from, i) == at + (i - count) * size
-      and line_start(text, from, i + 1) == at + (i - count + 1) * size
-      and is_read(
-        lessons.get(size - 1) else [],
-        text,
-        line_start(text, from, i),
-        line_start(text, from, i + 1),
-        worth_of(after, i),
-      )
   }
 }
 
@@ -199,9 +158,4 @@ proof fn mixed_lines_are_read(
   }
 
   claim has_read(lessons, after, missed, text, from, count + next)
-
-  prove every i in count + done..count + next {
-    line_start(text, from, i) == starts[i - count]
-      and line_start(text, from, i + 1) == starts[i - count + 1]
-  }
 }

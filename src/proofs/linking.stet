@@ -63,14 +63,6 @@ spec fn are_linked(runs: [Run], a: Int, b: Int) -> Bool {
   }
 }
 
-proof fn links_are_shared(runs: [Run], a: Int, b: Int, c: Int) {
-  claim if are_linked(runs, a, c) and are_linked(runs, b, c) {
-    are_linked(runs, a, b) and are_linked(runs, b, a)
-  }
-
-  claim are_linked(runs, a, a) and are_linked(runs, a, b) == are_linked(runs, b, a)
-}
-
 spec fn is_forest(parents: [Size]) -> Bool {
   every i, parent in parents { parent <= i }
 }
@@ -94,26 +86,5 @@ spec fn joins_touching(parents: [Size], runs: [Run], count: Int) -> Bool {
     every a in 0..b {
       if touch(runs[a], runs[b]) { root(parents, a) == root(parents, b) }
     }
-  }
-}
-
-proof fn uniting_links(before: [Size], after: [Size], runs: [Run], a: Size, b: Size) {
-  spec (low, high) = (min(root(before, a), root(before, b)), max(root(before, a), root(before, b)))
-
-  require before.size == runs.size, after.size == runs.size, max(a, b) < runs.size
-  require joins_only_linked(before, runs), touch(runs[a], runs[b])
-  require every k in 0..runs.size {
-    root(after, k) == if root(before, k) == high { low } else { root(before, k) }
-  }
-
-  claim joins_only_linked(after, runs)
-
-  prove are_linked(runs, a, b) by { unfold are_linked(runs, a, b) }
-  links_are_shared(runs, a, root(before, a), a)
-  links_are_shared(runs, b, root(before, b), b)
-  links_are_shared(runs, a, root(before, b), b)
-  links_are_shared(runs, root(before, a), root(before, b), a)
-  prove every k in 0..runs.size { are_linked(runs, k, root(after, k)) } by {
-    links_are_shared(runs, k, low, high)
   }
 }

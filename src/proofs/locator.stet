@@ -12,14 +12,14 @@ proof fn reciprocal_is_exact(distance: Int, reciprocal: Int, shift: Int, divisor
 
   (scale, quotient) = (1 << (distance_bits + shift), distance / divisor)
   excess = reciprocal * divisor - scale
-  prove scale == (1 << distance_bits) * (1 << shift) by { cases shift }
+  prove scale == (1 << distance_bits) * (1 << shift)
   prove 0 <= distance * excess < scale
+
+  // Rounding the reciprocal up adds too little to reach the next quotient.
   prove distance * reciprocal * divisor == distance * scale + distance * excess
   prove quotient * scale * divisor
     <= distance * reciprocal * divisor
     < (quotient + 1) * scale * divisor
-  prove quotient * scale <= distance * reciprocal < (quotient + 1) * scale
-  cases shift
 }
 
 spec fn is_axis(axis: Axis, center: Int, tile_edge: Int) -> Bool {
@@ -47,14 +47,8 @@ proof fn distance_gives_cell(
   spec cell = ((center + square - 1) * square_edge + offset).floor_div(cell_size)
   spec cells = distance / cell_size
   claim distance < 1 << distance_bits and cell_size <= max_tile_edge
-  claim cell >> shift == axis.first_tile + (cells >> shift) by { cases shift }
-  claim cell.floor_mod(1 << shift) == cells & ((1 << shift) - 1) by { cases shift }
-
-  prove distance == axis.margins[square] + offset
-  prove (center + square - 1) * square_edge + offset
-      == (axis.first_tile << shift) * cell_size + distance by {
-    cases shift
-  }
+  claim cell >> shift == axis.first_tile + (cells >> shift)
+  claim cell.floor_mod(1 << shift) == cells & ((1 << shift) - 1)
 
   prove cell == (axis.first_tile << shift) + cells
 }
@@ -105,21 +99,6 @@ spec fn Locator.has_placed(
     and every i in 1..done { is_step(steps[i], tiling, points, @cell_size, i) }
 }
 
-proof fn other_steps_are_free(
-  locator: Locator,
-  points: Batch,
-  tiling: Tiling,
-  before: [i32; capacity],
-  after: [i32; capacity],
-  first_slot: Int,
-  done: Int,
-) {
-  require locator.has_placed(points, tiling, before, first_slot, done),
-    done <= capacity,
-    every i in 1..done { after[i] == before[i] }
-  claim locator.has_placed(points, tiling, after, first_slot, done)
-}
-
 proof fn staying_places(
   locator: Locator,
   points: Batch,
@@ -144,11 +123,8 @@ proof fn staying_places(
     slot_of_point(tiling, points, locator.cell_size, i)
       == tiling.last_start() + locator.offsets[i + 1]
   } by {
-    prove locator.has_column(points, i)
     tiling.last_tile_has(points.spot(i).cell(locator.cell_size))
   }
-
-  unfold locator.has_placed(points, tiling, steps, first_slot, next)
 }
 
 proof fn moving_places(
@@ -169,15 +145,12 @@ proof fn moving_places(
     == locator.offsets[i + 1] - locator.offsets[i] + after.last_start() - before.last_start()
   claim locator.has_placed(points, after, steps, first_slot, i + 1)
 
-  unfold locator.has_placed(points, before, old_steps, first_slot, i)
   prove locator.has_column(points, i - 1) and locator.has_column(points, i)
+
   before.last_tile_has(points.spot(i - 1).cell(locator.cell_size))
-  after.last_tile_has(points.spot(i).cell(locator.cell_size))
   slots_stay(before, after)
   prove every k in 0..i {
     slot_of_point(after, points, locator.cell_size, k)
       == slot_of_point(before, points, locator.cell_size, k)
   }
-
-  unfold locator.has_placed(points, after, steps, first_slot, i + 1)
 }

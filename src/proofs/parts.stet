@@ -63,9 +63,6 @@ pub proof fn cell_summaries_add_up(front: [Spot], back: [Spot], at: Position, se
   claim summary_in_cell(front + back, at, settings) == summary_in_cell(front, at, settings)
     .plus(summary_in_cell(back, at, settings), settings.spike_limit)
 
-  prove heights_in(front + back, at, settings.cell_size)
-    == heights_in(front, at, settings.cell_size) + heights_in(back, at, settings.cell_size)
-
   spikes.summaries_add_up(
     heights_in(front, at, settings.cell_size),
     heights_in(back, at, settings.cell_size),
@@ -84,9 +81,6 @@ pub proof fn one_more_point(spots: [Spot], spot: Spot, settings: Settings) {
       }
   } by {
     cell_summaries_add_up(spots, [spot], at, settings)
-    prove heights_in([spot], at, settings.cell_size)
-      == if at == spot.cell(settings.cell_size) { [spot.height] } else { [] }
-    unfold summary_in_cell([spot], at, settings)
   }
 }
 
@@ -139,8 +133,6 @@ proof fn new_slots_are_empty(
   prove every slot in -1..after.slot_count() + totals.size {
     tally_in(ends, totals, slot) == tally_in(old_ends, old_totals, slot)
   }
-
-  prove are_sound(ends, totals)
 }
 
 spec fn ends_with(ends: [Height; 4], height: Height) -> [Height; 4] {
@@ -173,7 +165,6 @@ proof fn one_more_in_slot(
     == summary_in(old_ends, old_totals, slot, limit).plus(Summary.of_one(height), limit)
 
   prove totals[slot] & max_points == (old_totals[slot] & max_points) + 1
-  prove totals[slot] >> count_bits == (old_totals[slot] >> count_bits) + height
 }
 
 proof fn one_more_is_gathered(
@@ -211,6 +202,4 @@ proof fn one_more_is_gathered(
   prove every other in -1..tiling.slot_count() + totals.size {
     other == slot or tally_in(ends, totals, other) == tally_in(old_ends, old_totals, other)
   }
-
-  prove are_sound(ends, totals)
 }

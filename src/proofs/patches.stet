@@ -27,11 +27,7 @@ proof fn cells_are_covered(runs: [Run], at: Position) {
   claim cells_in(runs).has(at) == any run in runs { run.covers(at.x, at.y) }
   claim if are_disjoint(runs) { cells_in(runs).count_of(at) <= 1 }
 
-  if runs.last() is some(last) {
-    cells_are_covered(runs[..runs.size - 1], at)
-    prove row_of(last, last.size).count_of(at) == Int(last.covers(at.x, at.y))
-    prove row_of(last, last.size).has(at) == last.covers(at.x, at.y)
-  }
+  if runs.last() is some(last) { cells_are_covered(runs[..runs.size - 1], at) }
 }
 
 proof fn depths_add_up(runs: [Run], amounts: [Change], difference: Difference) {
@@ -47,15 +43,6 @@ proof fn depths_add_up(runs: [Run], amounts: [Change], difference: Difference) {
   }
 }
 
-proof fn sorting_keeps_changes(unsorted: Changes, sorted: Changes, difference: Difference) {
-  require unsorted.are_exactly(difference), sorted.amounts == unsorted.amounts
-  require is_permutation(sorted.runs, unsorted.runs), are_sorted(sorted.runs)
-  claim sorted.are_exactly(difference) and are_in_rows(sorted.runs)
-
-  permutation_has_same_items(sorted.runs, unsorted.runs)
-  permutation_all_pairs(sorted.runs, unsorted.runs, (a, b) => not overlap(a, b))
-}
-
 spec fn are_owners(owners: [Size], runs: [Run]) -> Bool {
   owners.size == runs.size and every a in 0..runs.size {
     every b in 0..runs.size {
@@ -69,14 +56,6 @@ proof fn owners_are_patches(runs: [Run], parents: [Size], owners: [Size]) {
   require parents.size == runs.size, owners.size == runs.size, numbers_the_roots(owners, parents)
   require joins_touching(parents, runs, runs.size), joins_only_linked(parents, runs)
   claim are_owners(owners, runs)
-
-  prove every a in 0..runs.size {
-    every b in 0..runs.size {
-      if owners[a] == owners[b] { are_linked(runs, a, b) }
-    }
-  } by {
-    links_are_shared(runs, a, b, root(parents, a))
-  }
 }
 
 spec fn start_of(run: Run) -> Position { Position { x: run.start.x, y: run.start.y } }
@@ -96,7 +75,6 @@ proof fn run_stays_whole(
   if at.x > run.start.x {
     west = Position { x: at.x - 1, y: at.y }
     run_stays_whole(run, amounts, difference, cells, west)
-    prove belong_together(difference, west, at) and belong_together(difference, at, west)
   }
 }
 
@@ -118,7 +96,6 @@ proof fn touching_runs_stay_together(
   in_b = Position { x: min(x, b.start.x + b.size - 1), y: b.start.y }
   run_stays_whole(a, amounts, difference, cells, in_a)
   run_stays_whole(b, amounts, difference, cells, in_b)
-  prove belong_together(difference, in_a, in_b) and belong_together(difference, in_b, in_a)
 }
 
 proof fn linked_runs_stay_together(
@@ -143,9 +120,6 @@ proof fn linked_runs_stay_together(
   } by {
     touching_runs_stay_together(found.runs[i], found.runs[j], found.amounts, difference, cells)
   }
-
-  prove split.parts_none_that_touch(found.runs)
-  unfold are_linked(found.runs, a, b)
 }
 
 // The owner of the run that has this cell, or -1.
@@ -187,19 +161,12 @@ proof fn owned_cells_are_a_patch(
   runs = found.runs
   prove every cell in cells {
     cells.count_of(cell) == 1 and difference.at(cell.x, cell.y) != 0
-  } by {
-    prove cells.has(cell)
   }
 
   prove every a in cells {
     every b: Position {
       if belong_together(difference, a, b) { cells.has(b) }
     }
-  } by {
-    i = runs.find_where(run => run.covers(a.x, a.y)) else 0
-    j = runs.find_where(run => run.covers(b.x, b.y)) else 0
-    prove cells.has(a) and runs[i].covers(a.x, a.y) and runs[j].covers(b.x, b.y)
-    prove touch(runs[i], runs[j])
   }
 
   prove every region: Region {
@@ -211,28 +178,8 @@ proof fn owned_cells_are_a_patch(
   } by {
     i = runs.find_where(run => run.covers(a.x, a.y)) else 0
     j = runs.find_where(run => run.covers(b.x, b.y)) else 0
-    prove cells.has(a) and cells.has(b)
     run_stays_whole(runs[i], found.amounts, difference, region.cells, a)
-    run_stays_whole(runs[j], found.amounts, difference, region.cells, b)
     linked_runs_stay_together(found, i, j, difference, region.cells)
-  }
-
-  unfold is_patch(difference, cells)
-}
-
-proof fn copy_is_true(
-  run: Run,
-  amounts: [Change],
-  other: Run,
-  other_amounts: [Change],
-  difference: Difference,
-) {
-  require run.is_copy_of(amounts, other, other_amounts), other.is_true(other_amounts, difference)
-  claim run.is_true(amounts, difference)
-
-  prove every x in run.start.x..run.start.x + run.size {
-    amounts[run.first_change + (x - run.start.x)]
-      == other_amounts[other.first_change + (x - run.start.x)]
   }
 }
 
@@ -257,10 +204,6 @@ proof fn members_are_owned(
   claim every run in group { run.is_true(amounts, difference) }
   claim are_owned(cells_in(group), found.runs, owners, number)
 
-  prove every m, run in group { run.is_true(amounts, difference) } by {
-    copy_is_true(run, amounts, found.runs[indexes[m]], found.amounts, difference)
-  }
-
   prove are_disjoint(group)
   prove every at: Position {
     cells_in(group).count_of(at) <= 1
@@ -270,14 +213,7 @@ proof fn members_are_owned(
     if group.find_where(run => run.covers(at.x, at.y)) is some(m) {
       run_has_the_owner(found.runs, owners, indexes[m], at)
     }
-
-    if found.runs.find_where(run => run.covers(at.x, at.y)) is some(k)
-        and indexes.find(k) is some(place) {
-      prove group[place].covers(at.x, at.y)
-    }
   }
-
-  cells_are_covered(group, start_of(group[0]))
 }
 
 proof fn groups_are_patches(
@@ -306,14 +242,6 @@ proof fn groups_are_patches(
       and is_patch(difference, comparison.cells_of(i))
       and comparison.runs_in(i).all(run => run.is_true(amounts, difference))
   } by {
-    indexes = members(owners, tallies[i].number)
-    prove grouped.runs.get(comparison.bounds[i] + (indexes.size - 1))
-      == sorted.runs[indexes[indexes.size - 1]]
-    prove comparison.runs_in(i).size == indexes.size
-    prove every m, run in comparison.runs_in(i) {
-      run.is_copy_of(amounts, sorted.runs[indexes[m]], sorted.amounts)
-    }
-
     members_are_owned(comparison.runs_in(i), amounts, sorted, owners, tallies[i].number, difference)
     owned_cells_are_a_patch(comparison.cells_of(i), sorted, owners, tallies[i].number, difference)
   }
@@ -339,10 +267,8 @@ proof fn patches_that_meet_are_one(
   claim is_permutation(cells, others) and depth_of(a, cells) == depth_of(b, others)
 
   unfold is_patch(a, cells)
-  unfold is_patch(b, others)
   prove is_closed(a, Region { cells: others }.cells) and is_closed(b, Region { cells }.cells)
   prove every cell in cells { others.has(cell) }
-  prove every cell in others { cells.has(cell) }
   prove is_permutation(cells, others)
   prove depth_of(a, cells) == depth_of(b, cells)
 }

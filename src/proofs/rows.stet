@@ -61,6 +61,4 @@ proof fn numbers_give_the_point(
   require are_pairs(pairs), x == number_in(pairs, row, 0), y == number_in(pairs, row, 1)
   require height == number_in(pairs, row, 2), square == -number_in(pairs, row, 3)
   claim is_in_range(square, x, y) and Xyz.of(spot_in(square, x, y, height)) == worth_of(pairs, row)
-
-  prove every group in 0..8 { -9999 <= four_in(pairs, row, group) <= 9999 }
 }

@@ -10,15 +10,6 @@ spec fn power_of(place: Int) -> Int {
   if place < 24 { 7 - place % 8 } else { 11 - place % 4 }
 }
 
-proof fn places_are_known(axis: Int, power: Int) {
-  require 0 <= axis < 3, 0 <= power < places[axis].size
-  claim 0 <= places[axis][power] < width and every place in 0..width {
-    (place == places[axis][power]) == (axis_of(place) == axis and power_of(place) == power)
-  } by {
-    cases axis, power
-  }
-}
-
 // Where the digit that's worth this power of ten would be.
 spec fn column_of(numeral: Numeral, power: Int) -> Int {
   numeral.dot + if power < 3 { 3 - power } else { 2 - power }
@@ -115,24 +106,9 @@ proof fn run_ends_at(line: [u8], from: Int, end: Int, of_digits: Bool) {
   if from < end { run_ends_at(line, from + 1, end, of_digits) }
 }
 
-proof fn runs_are_alike(line: [u8], lesson: [u8], from: Int, of_digits: Bool) {
-  require looks_like(line, lesson)
-  decreases max(line.size - from, 0)
-  claim end_of_run(line, from, of_digits) == end_of_run(lesson, from, of_digits)
-
-  if 0 <= from < line.size { runs_are_alike(line, lesson, from + 1, of_digits) }
-}
-
 proof fn numerals_are_alike(line: [u8], lesson: [u8], from: Int) {
   require looks_like(line, lesson)
   claim numeral_from(line, from) == numeral_from(lesson, from)
-
-  numeral = numeral_from(lesson, from)
-  unfold numeral_from(lesson, from)
-  runs_are_alike(line, lesson, from, false)
-  runs_are_alike(line, lesson, numeral.start, true)
-  runs_are_alike(line, lesson, numeral.dot + 1, true)
-  unfold numeral_from(line, from)
 }
 
 // The numeral's digit that's worth this power of ten, or 0 if it has none.
@@ -164,15 +140,11 @@ proof fn digits_add_up(line: [u8], numeral: Numeral) {
 
   size = numeral.dot - numeral.start
   prove 1000 * decimal(line, numeral.start, size, numeral.dot)
-      == 1000 * digit_worth(line, numeral, 3)
-        + 10_000 * four_digits(line, numeral, 4)
-        + square_edge * four_digits(line, numeral, 8) by {
-    unfold decimal(line, numeral.start, size, numeral.dot) 10
-    cases size
-  }
+    == 1000 * digit_worth(line, numeral, 3)
+      + 10_000 * four_digits(line, numeral, 4)
+      + square_edge * four_digits(line, numeral, 8)
 
   unfold decimal(line, numeral.dot + 1, 3, numeral.end) 4
-  unfold millimeters(line, numeral)
 }
 
 spec fn fits(shape: Shape, values: Row, size: Int) -> Bool {
@@ -213,11 +185,7 @@ proof fn group_has_its_digits(
     term(shape, values, place)
       == (if place % 2 == 0 { 10 } else { 1 }) * numeral.sign
         * digit_worth(line, numeral, power_of(place))
-  } by {
-    cases numeral.sign == 1
   }
-
-  cases numeral.sign == 1, group
 }
 
 // `text[start..end]` is a line that looks like the lesson, and has these numbers.
@@ -252,13 +220,7 @@ proof fn fitting_line_is_read(
   claim is_read(lesson, text, at, at + size, worth_of(row, 0))
 
   line = text[at..at + size]
-  prove values[size - 1] <= shape.spans[size - 1] and not lesson.is_empty()
-  unfold is_shape_of(shape, lesson)
-  prove is_row_of(row, shape, line, values) and looks_like(line, lesson)
-  prove every k in at..at + size - 1 { line[k - at] != '\n' }
-  prove is_line(text, at, at + size)
   row_has_the_numbers(row, shape, line, values, lesson)
-  unfold is_read(lesson, text, at, at + size, worth_of(row, 0))
 }
 
 proof fn row_has_the_numbers(row: [Pair], shape: Shape, line: [u8], values: Row, lesson: [u8]) {
@@ -268,19 +230,16 @@ proof fn row_has_the_numbers(row: [Pair], shape: Shape, line: [u8], values: Row,
   x = numeral_from(lesson, 0)
   y = numeral_from(lesson, x.end)
   z = numeral_from(lesson, y.end)
-  unfold is_shape_of(shape, lesson)
   prove worth_of(row, 0).x == millimeters(line, x) by {
     group_has_its_digits(row, shape, line, values, lesson, x, 0)
     group_has_its_digits(row, shape, line, values, lesson, x, 1)
     group_has_its_digits(row, shape, line, values, lesson, x, 6)
-    digits_add_up(line, x)
   }
 
   prove worth_of(row, 0).y == millimeters(line, y) by {
     group_has_its_digits(row, shape, line, values, lesson, y, 2)
     group_has_its_digits(row, shape, line, values, lesson, y, 3)
     group_has_its_digits(row, shape, line, values, lesson, y, 7)
-    digits_add_up(line, y)
   }
 
   prove worth_of(row, 0).z == millimeters(line, z) by {
@@ -291,7 +250,4 @@ proof fn row_has_the_numbers(row: [Pair], shape: Shape, line: [u8], values: Row,
   }
 
   numerals_are_alike(line, lesson, 0)
-  numerals_are_alike(line, lesson, x.end)
-  numerals_are_alike(line, lesson, y.end)
-  unfold numbers_in(line)
 }

@@ -89,10 +89,7 @@ pub proof fn summaries_add_up(front: [Height], back: [Height], limit: Tolerance)
   claim summary_of(front + back, limit)
     == summary_of(front, limit).plus(summary_of(back, limit), limit)
 
-  if back.size > 0 {
-    summaries_add_up(front, back[..back.size - 1], limit)
-    prove (front + back)[..front.size + back.size - 1] == front + back[..back.size - 1]
-  }
+  if back.size > 0 { summaries_add_up(front, back[..back.size - 1], limit) }
 }
 
 proof fn summary_is_true(heights: [Height], limit: Tolerance) {
@@ -111,11 +108,6 @@ proof fn summary_is_true(heights: [Height], limit: Tolerance) {
   if heights.last() is some(last) {
     rest = heights[..heights.size - 1]
     summary_is_true(rest, limit)
-    prove heights == rest + [last]
-    prove count_above(heights, summary.lowest + limit)
-      == count_above(rest, summary.lowest + limit) + Int(last > summary.lowest + limit)
-    prove count_below(heights, summary.highest - limit)
-      == count_below(rest, summary.highest - limit) + Int(last < summary.highest - limit)
     counts_are_full(rest, summary.lowest + limit)
     counts_are_full(rest, summary.highest - limit)
   }
@@ -129,17 +121,6 @@ proof fn counts_are_full(heights: [Height], bound: Int) {
   claim (count_below(heights, bound) == heights.size) == every height in heights { height < bound }
 }
 
-// If two different heights miss a bound, then fewer than all but one pass it.
-proof fn two_that_miss(heights: [Height], a: Height, b: Height, bound: Int) {
-  require heights.has(a), heights.has(b), a != b
-  claim if max(a, b) <= bound { count_above(heights, bound) < heights.size - 1 }
-  claim if min(a, b) >= bound { count_below(heights, bound) < heights.size - 1 }
-
-  rest = heights[..heights.size - 1]
-  counts_are_full(rest, bound)
-  if rest.has(a) and rest.has(b) { two_that_miss(rest, a, b, bound) }
-}
-
 proof fn only_an_end_can_stray(height: Height, heights: [Height], limit: Tolerance) {
   spec summary = summary_of(heights, limit)
 
@@ -150,18 +131,6 @@ proof fn only_an_end_can_stray(height: Height, heights: [Height], limit: Toleran
       or height == summary.highest and summary.is_highest_alone)
 
   summary_is_true(heights, limit)
-  if height != summary.lowest {
-    two_that_miss(heights, height, Height(summary.lowest), height + limit)
-  }
-
-  if height != summary.highest {
-    two_that_miss(heights, height, Height(summary.highest), height - limit)
-  }
-}
-
-proof fn an_end_alone_is_there_once(heights: [Height], end: Height, limit: Tolerance) {
-  claim heights.count_of(end) + count_above(heights, end + limit) <= heights.size
-  claim heights.count_of(end) + count_below(heights, end - limit) <= heights.size
 }
 
 proof fn dropping(
@@ -204,6 +173,4 @@ proof fn mean_is_within(heights: [Height], low: Int, high: Int) {
   claim if heights.size > 0 {
     low <= (2 * heights.sum() + heights.size).floor_div(2 * heights.size) <= high
   }
-
-  prove heights.size * low <= heights.sum() <= heights.size * high
 }

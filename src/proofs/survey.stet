@@ -126,8 +126,6 @@ proof fn only_the_doubtful_can_be_spikes(
     if k > 0 and has_bit(agrees, k - 1) {
       close_neighbors_are_no_spikes(tiling, levels, at + k - 1, limit)
     }
-
-    spike_by_directions(tiling, levels, tiling.position_of(at + k), limit)
   }
 }
 
@@ -172,10 +170,6 @@ proof fn absorbing_builds(before: Builder, part: Part, tiles: [TileId], whole: T
     tiling.absorbed_cell(whole, part.tiling, tiles, at)
     if part.tiling.slot_of(at.x, at.y) is some(source) {
       cells.sources_of_tile(tiles, size, source / size)
-    }
-
-    if whole.slot_of(at.x, at.y) is some(slot) {
-      prove source_of(slot, tiles, size) == (part.tiling.slot_of(at.x, at.y) else -1)
     }
   }
 }
@@ -233,27 +227,5 @@ proof fn levels_are_means(
       settings.spike_limit,
     )
     unfold summary_in_cell(spots, at, settings)
-    unfold mean_at(spots, at, settings)
   }
-}
-
-proof fn means_give_the_ground(
-  spots: [Spot],
-  tiling: Tiling,
-  levels: [Level],
-  at: Position,
-  settings: Settings,
-) {
-  require every other: Position {
-    height_in(tiling, levels, other.x, other.y) == mean_at(spots, other, settings)
-  }
-
-  claim plain_ground(spots, at, settings)
-    == if is_isolated_spike(tiling, levels, at.x, at.y, settings.spike_limit) {
-      none
-    } else {
-      height_in(tiling, levels, at.x, at.y)
-    }
-
-  unfold is_isolated_spike(tiling, levels, at.x, at.y, settings.spike_limit)
 }

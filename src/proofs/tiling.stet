@@ -54,9 +54,7 @@ proof fn one_more_neighbor(
     after[link] == if links[8 - link] == tile { TileId(keys.size) } else { before[link] }
   }
 
-  claim every link in 0..9 { is_link(after[link], link, keys[tile], keys + [key]) } by {
-    cases link
-  }
+  claim every link in 0..9 { is_link(after[link], link, keys[tile], keys + [key]) }
 }
 
 // Where a cell is among its tile's slots.
@@ -70,11 +68,9 @@ proof fn slot_is_in_its_tile(tiling: Tiling, slot: Int) {
   spec (x, y) = (tiling.position_of(slot).x, tiling.position_of(slot).y)
   spec tile = slot >> (2 * tiling.shift)
   claim 0 <= tile < tiling.keys().size by { cases tiling.shift }
-  claim tiling.keys()[tile].x == x >> tiling.shift by { cases tiling.shift }
-  claim tiling.keys()[tile].y == y >> tiling.shift by { cases tiling.shift }
-  claim slot == (tile << (2 * tiling.shift)) + offset_of(x, y, tiling.shift) by {
-    cases tiling.shift
-  }
+  claim tiling.keys()[tile].x == x >> tiling.shift
+  claim tiling.keys()[tile].y == y >> tiling.shift
+  claim slot == (tile << (2 * tiling.shift)) + offset_of(x, y, tiling.shift)
 }
 
 proof fn tile_has_its_cell(tiling: Tiling, tile: Int, x: Int, y: Int) {
@@ -84,8 +80,7 @@ proof fn tile_has_its_cell(tiling: Tiling, tile: Int, x: Int, y: Int) {
 
   slot = (tile << (2 * tiling.shift)) + offset_of(x, y, tiling.shift)
   prove tiling.has_slot(slot) and slot >> (2 * tiling.shift) == tile by { cases tiling.shift }
-  prove tiling.position_of(slot) == Position { x, y } by { cases tiling.shift }
-  a_cell_has_one_slot(tiling, slot)
+  prove tiling.position_of(slot) == Position { x, y }
 }
 
 // A cell has a slot exactly if its tile has been made.
@@ -101,8 +96,6 @@ proof fn slot_is_by_tile(tiling: Tiling, x: Int, y: Int) {
   claim if is_tile_at(no_tile, x >> tiling.shift, y >> tiling.shift, tiling.keys()) {
     tiling.slot_of(x, y) is none
   }
-
-  if tiling.slot_of(x, y) is some(slot) { slot_is_in_its_tile(tiling, slot) }
 }
 
 // Where a step from a slot's cell leads, in terms of the slot's own tile.
@@ -117,12 +110,10 @@ proof fn step_from_slot(tiling: Tiling, slot: Slot, east: Step, north: Step) {
   claim 0 <= tile < tiling.keys().size by { cases shift }
   claim -1 <= x >> shift <= 1 and -1 <= y >> shift <= 1 by { cases shift }
   claim to.x >> shift == tiling.keys()[tile].x + (x >> shift) by { cases shift }
-  claim to.y >> shift == tiling.keys()[tile].y + (y >> shift) by { cases shift }
-  claim offset_of(to.x, to.y, shift) == offset_of(x, y, shift) by { cases shift }
-  claim if (x | y) >> shift == 0 { x >> shift == 0 and y >> shift == 0 } by { cases shift }
+  claim to.y >> shift == tiling.keys()[tile].y + (y >> shift)
+  claim offset_of(to.x, to.y, shift) == offset_of(x, y, shift)
+  claim if (x | y) >> shift == 0 { x >> shift == 0 and y >> shift == 0 }
   claim if x >> shift == 0 and y >> shift == 0 {
     (tile << (2 * shift)) + offset_of(x, y, shift) == slot + (north << shift) + east
-  } by {
-    cases shift
   }
 }
