@@ -6,6 +6,7 @@ SPEC.md is a brief, so these were decided here. README.md has the rules in full.
 - **Which dates are compared?** Each one with the next, in the order that they're named.
 - **Is the stated error that of one survey, or of a difference?** Of a difference. A cell beyond it counts with its whole difference, and not just the excess.
 - **What is an isolated spike?** A height that's more than a limit above all of those around it, or below all of them. Two stray heights that agree with each other are kept, and so is one with nothing measured around it, since a sparse survey has only those. Either can show up as a small patch.
+- **Is a stray height still isolated if there's a larger one beside it?** No. Each height is judged once, against all of those around it. Of points at 0, 0, 0, 0.9 and 5 m in one cell, only the last is rejected, so the cell is at 0.225 m and can show up as a patch. The same goes for two stray cells side by side.
 - **Do cells that meet only at a corner join?** Yes, or a narrow strip that runs diagonally would fall apart.
 - **How is missing ground marked?** By leaving the point out. A height beyond 9,000 m, such as -9999, is refused so that it can't pass as ground.
 - **What's the unit of a whole-number volume?** The cubic millimeter, in which nothing has to be rounded.

@@ -18,6 +18,10 @@ test "two points that disagree leave the cell unmeasured" {
   expect reading_of([100, 2100], 300) == Reading { height: none, spikes: 2 }
 }
 
+test "of two stray points on one side, only the outer one is a spike" {
+  expect reading_of([0, 0, 0, 900, 5000], 300) == Reading { height: 225, spikes: 1 }
+}
+
 test "a half rounds up on both sides of the datum" {
   expect reading_of([1, 2], 9).height == 2 and reading_of([-1, -2], 9).height == -1
 }

@@ -44,6 +44,11 @@ test "a cell at exactly the limit isn't a spike" { expect spike_cells(["00300"])
 test "a cell with no neighbors isn't a spike" { expect spike_cells(["0.9.0"]) == 0 }
 test "removing one spike doesn't make or hide another" { expect spike_cells(["00049.09"]) == 3 }
 
+test "of two stray cells side by side, only the outer one is a spike" {
+  survey = sketched(["0000", "0490", "0000"], each(tile_sizes), 3)
+  expect survey.height_at(1, 1) == 40 and survey.height_at(2, 1) is none
+}
+
 fn expect_same_as_model(pieces: [List<Point>], settings: Settings) {
   survey = built_from(pieces, settings)
   points = pieces.flatten()
