@@ -43,22 +43,37 @@ It exits with 1 for a bad line, which it names, with 2 for a wrong option or an 
 ## Speed
 Each core reads its own 2 MB parts of a file, parses them with vector instructions and tallies them in tiles of its own. The parts are merged in order, at eight bytes for an ordinary cell. One comparison's patches are joined and saved while the next survey is read.
 
-On four cores, twelve surveys of 10 million points each (3.6 GB, already in the system's cache) take about 0.5 s and 75 MB with `--error 0.05` and `--map`. bench/surveys.sh writes such surveys. Lines are read fastest if they have at most 32 bytes and three decimal places, and points if they come in the order that they were scanned.
+On four cores, twelve surveys of 10 million points each (3.6 GB, already in the system's cache) take about 0.5 s and 80 MB with `--error 0.05` and `--map`. bench/surveys.sh writes such surveys. Lines are read fastest if they have at most 32 bytes and three decimal places, and points if they come in the order that they were scanned.
 
 The worst case is points that each get a tile of their own. Two surveys of a million such points take 1 GB, or 0.3 GB with `--tile 2`.
 
 ## What's proved and what's tested
-Proved, for every input:
-- When two tiles are compared, a cell that's missing from either has no change, and nor does one within the measuring error. Any other cell gets its exact difference. Finding the matching tile, passing it the error, and carrying the changes into patches and the report, are only tested.
-- The plain way to place a point assigns it to the cell that contains it, and a cell's tile and its position in that tile identify it exactly, for every tile size. Most points are placed by vector code instead, which is only tested against that.
-- The spike rule never rejects a height that's within the limit of another one around it. Gathering those heights, and the shortcuts that skip the rule where heights are close, are only tested.
-- The reader that takes eight digits at a time never panics. The numbers that it reads are only tested, against the general reader. So is all of the vector reader, which gets most lines.
+The proofs cover each stage from a survey's points to its patches, on the same vector code and packed cells that the program runs. They hold for every input and every tile size, whenever that code returns: they don't show that it ends, or that it never panics. The claims are beside the code, and their lemmas are in src/proofs/.
 
-Tested:
-- Patches have the same cells and volumes wherever the tile boundaries fall. The whole program is compared with a model that has no tiles, on random surveys at random places, for every tile size.
-- A survey is the same however its file is cut into parts, and a packed cell gives the height that all its points would.
-- The report's table and its numbers are compared with plain versions.
-- Spike rejection, the directory, the links between tiles, bad input, and that a failed run leaves the map file whole.
-- Nine million points with known changes, including how many tiles and lookups they take.
+**Proved:**
+- **Heights.** A survey's ground follows from its points alone, by steps 2 and 3 above. Each point counts once, in the cell that contains it. The tile size makes no difference, nor does how the points were cut into parts, nor what an earlier date left in the memory.
+- **Spikes.** Every point or cell that stands out as those steps say is rejected, and no other is. If one point is more than the limit above or below all the rest in its cell, any height that the cell gets is within the range of the rest. NOTES.md says which stray heights don't count as isolated.
+- **Changes.** No patch has a cell that's missing from either survey, or that differs by no more than the error. Every other cell is in exactly one patch, with its exact difference.
+- **Patches.** A patch has just the cells that step 4 joins. Its kind, its number of cells and the sum of its differences are right, and the volume for such a sum is exact. Surveys with the same ground have patches with the same cells and volumes, wherever the tile boundaries fall.
+- **Tiles.** The directory finds every tile that was added, and never another. Tiles are linked if they touch, and only then.
+- **The vector reader,** which gets most lines. It only takes a line that differs in nothing but its digits from one that it has learned, and it gives exactly the line's first three numbers, read as plain decimals. It passes every other line on, and skips none.
 
-Other indexes and arithmetic are checked at run time wherever the compiler can't show that they're safe.
+**Where the proofs stop.** These are only tested:
+- **Reading the other lines.** That's the general reader, which defines the format and refuses bad lines, and the one that takes eight digits at a time, which is only proved never to panic and to stop at a line's end. It's also putting their points among the vector reader's, and that it only ever learns a good line with no exponent.
+- **Getting the points there.** Cutting a file or a pipe into parts, and handing each part's points to the survey once.
+- **The command.** Passing the options on, and comparing each date with the next.
+- **The output.** The text of the report and of the map, including which numbers go in it. Also the order of the patches, their bounds and `depth_m`, the totals, the counts of cells and spikes, and `--stats`.
+- **Failures.** The exit codes, the number of a bad line, and that a failed run leaves the map file whole.
+- **Speed.** The vector code may always give up and leave a line or a point to the plain code. That it takes ordinary ones is tested, as is how many points need a lookup.
+- **Memory.** The plain way to place a point is proved to make no tile but the one that holds it. That the vector code makes the same tiles is tested, and the memory itself is measured.
+
+**The tests of the whole program:**
+- src/main.tests compares the patches and the map with a model that has no tiles. It does so on two random surveys at a random place, for every tile size, and on five dates that each miss other ground, which reuse memory and are split into several jobs.
+- test/model.sh does the same with a second model, in awk, on four surveys that are each read in several parts.
+- test/large.sh has nine million points with known changes.
+- test/memory.sh measures a run's peak memory on one core. Strips take at most 16 bytes a cell, and about the same whether they're close together or spread over two million kilometers. Ten dates instead of two, or eight points in a cell instead of one, take at most half as much again. It's skipped on a machine without GNU time and taskset.
+
+**Checked at run time,** where a failure would stop the program:
+- Two surveys that are compared have the same tile size, a part has its survey's settings, and only a survey with no points yet is given an earlier one's memory.
+- A height from the vector reader is within 9,000 m of 0, and a survey has fewer than 2^32 tiles.
+- Other indexes and arithmetic, wherever the compiler can't show that they're safe.
