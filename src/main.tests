@@ -64,6 +64,17 @@ test "a bad line in the last survey stops the whole report" with scenarios {
   })
 }
 
+test "a survey that can't be read doesn't pass as an empty one" with scenarios {
+  with_tool(() => {
+    write_file("returns", "# June\r0 0 0.9\r0.5 0 0.9\r")
+    write_file("zeros", List.filled(4096, u8(0)))
+    for name in ["returns", "zeros"] {
+      expect run_command("--error 0 march {name}")
+        == refusal(1, "{name}:1: expected text, in lines that end with LF or CR LF")
+    }
+  })
+}
+
 test "lines are numbered across the pieces of a long file" with scenarios {
   with_tool(() => {
     comments = "#{"-".repeat(998)}\n".repeat(600)
