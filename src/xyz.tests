@@ -89,6 +89,46 @@ test "a damaged file is read or refused, and never panics" (position: u8, new_by
   expect points.size <= 2
 }
 
+// The last is in CP949, which Korean Windows uses, and isn't UTF-8.
+const headings: List<List<u8>> = [
+  copy "x\ty\tz".bytes,
+  copy "동 북 높이".bytes,
+  [0xb5, 0xbf, ' ', 0xba, 0xcf],
+]
+
+test "damage never hides a point in a comment or a header" (seed: u64) {
+  var rng = random.new(seed)
+  heading = headings[rng.below(headings.size)]
+  var lines = List.filled_by(1 + rng.below(8), _ => {
+    if rng.below(2) == 0 { concat(["# ", heading]) } else { concat(["{rng.below(99)} 0 1.5"]) }
+  })
+
+  count = lines.count(line => line[0] != '#')
+  if rng.below(2) == 0 { lines.insert(0, heading) }
+  var text = lines.join(["\n", "\r\n"][rng.below(2)].bytes)
+  points = points_in(text)
+  expect points.size == count
+
+  // A stretch is wiped, as on a disk or a memory card, or it gets another system's line endings.
+  from = rng.below(text.size)
+  to = from + 1 + rng.below(text.size - from)
+  if rng.below(2) == 0 {
+    text[from..to].fill([u8(0), 0xff][rng.below(2)])
+  } else {
+    ending = "\r\u{b}\u{c}\u{1e}"[rng.below(4)]
+    for edit byte in text[from..to] {
+      if byte == '\n' { byte = ending }
+    }
+  }
+
+  still_read = points_in(text) catch bad {
+    expect bad.number > text[..from].count(byte => byte == '\n')
+    return
+  }
+
+  expect still_read == points
+}
+
 // The fast reader leaves the last few lines of a text to the general one.
 const padding = "#".repeat(64)
 
