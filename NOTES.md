@@ -22,6 +22,7 @@ SPEC.md is a brief, so these were decided here. README.md has the rules in full.
 ## Other rules
 - Patches of equal volume are listed by their first cell, from the south and then from the west. The map lists a patch's cells in the same order.
 - `--stats` counts how points would find their tiles in one pass over the file, so it's the same on any number of cores. The first point in a tile counts as a lookup.
+- A comment or a header may be in UTF-8, CP949 or the like. It's a bad line if it has a byte 0xff, or one below 0x20 other than a tab, since those can hide points. A CR at either end is only a blank.
 - An empty survey isn't an error. It shares no ground with any other.
 - `--map` is refused if it names one of the surveys.
 - Lengths on the command line have at most three decimal places, and are never rounded.

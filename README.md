@@ -35,7 +35,7 @@ The largest volume comes first. `volume_mm3` is exact, `depth_m` is the largest 
 It exits with 1 for a bad line, which it names, with 2 for a wrong option or an unreadable file, and with 3 if output couldn't be written. After a bad line, no report is printed.
 
 ## How it decides
-1. **Points.** Each line has exactly `x y z` in meters, split by blanks or commas, in the same projection and datum for every survey. Blank lines, `#` comments and a first line with no digits are skipped. Numbers are rounded to the nearest millimeter. x and y may be up to a million kilometers from 0, and z up to 9,000 m, so a "no data" mark of -9999 is refused.
+1. **Points.** Each line has exactly `x y z` in meters, split by blanks or commas, in the same projection and datum for every survey. Blank lines, `#` comments and a first line with no digits are skipped. Lines end with LF or CR LF. Numbers are rounded to the nearest millimeter. x and y may be up to a million kilometers from 0, and z up to 9,000 m, so a "no data" mark of -9999 is refused.
 2. **Cells.** Cells are counted from (0, 0), and include their south and west edges. A point that's more than `--spike` above all the others in its cell, or below them all, is dropped. The cell's height is the mean of the rest, to the nearest millimeter. Halves always round up.
 3. **Spikes among cells.** A cell that stands out in the same way from all the measured cells among its eight neighbors becomes unmeasured. A point or a cell with nothing to compare it with is kept.
 4. **Patches.** A cell has changed if both surveys measured it and the heights differ by more than `--error`. Cells that changed in the same direction join if they share an edge or a corner. A patch's volume is the sum of its cells' whole differences, times a cell's area.

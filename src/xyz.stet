@@ -11,6 +11,7 @@ const max_exponent_digits = 3
 
 pub table Problem | message: Str {
   malformed       | "expected three numbers, x y z"
+  not_text        | "expected text, in lines that end with LF or CR LF"
   too_far         | "x and y must be within 1,000,000,000 m of 0"
   too_high_or_low | "a height must be within 9,000 m of 0"
 }
@@ -77,8 +78,11 @@ inline fn read_next_line(text: [u8], is_first: Bool) -> Point? {
 fn read_line(raw: [u8], is_first: Bool) -> Point? {
   line =
     (if is_first { raw.strip_prefix(byte_order_mark) else raw } else { raw }).trim_chars(blanks)
-  if line.is_empty() or line[0] == '#' { return none }
-  if is_first and line.find_in(digits) is none { return none }
+  is_header = is_first and line.find_in(digits) is none
+  if is_header or line.is_empty() or line[0] == '#' {
+    if not line.all(is_text) { fail Problem.not_text }
+    return none
+  }
 
   var at = 0
   x = read_number(line, edit at)
@@ -89,6 +93,10 @@ fn read_line(raw: [u8], is_first: Bool) -> Point? {
   if at != line.size { fail Problem.malformed }
   checked_point(x, y, z)
 }
+
+// Any other byte in a comment or a header may hide points. It could be a line ending of another
+// kind, or the 0x00 or 0xff that a disk or a memory card gives for lines that were lost.
+fn is_text(byte: u8) -> Bool { byte is '\t' | ' '..=0xfe }
 
 fn checked_point(x: Int, y: Int, z: Int) -> Point {
   east = Coordinate.of(x) else fail Problem.too_far
