@@ -20,8 +20,11 @@ fn any_lines(edit rng: random.Rng) -> List<Text> {
   })
 }
 
+// A file that fits the buffer is read in the way that a pipe is.
+const whole_file = 1 << 16
+
 fn any_sizes(edit rng: random.Rng) -> Sizes {
-  Sizes { part: 10 + rng.below(300), buffer: 1 + rng.below(150) }
+  Sizes { part: 10 + rng.below(300), buffer: each(1 + rng.below(150), whole_file) }
 }
 
 test "every line is read once, wherever the parts and buffers end" (seed: u64) {
@@ -43,4 +46,12 @@ test "the first bad line is named, wherever the parts and buffers end" (seed: u6
   }
 
   panic("a bad line was accepted")
+}
+
+test "a read that fails is never taken for the survey's text or its end" {
+  io.save("survey", "0 0 1\n".repeat(100))
+  sizes = Sizes { part: 200, buffer: each(70, whole_file) }
+  survey = simulate(() => loaded(sizes)) catch io.Error(_) { return }
+  expect Disk.read_at.calls.all(call => call.result is :ok(_))
+  expect survey.counts.points == 100
 }
