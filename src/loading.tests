@@ -55,3 +55,9 @@ test "a read that fails is never taken for the survey's text or its end" {
   expect Disk.read_at.calls.all(call => call.result is :ok(_))
   expect survey.counts.points == 100
 }
+
+test "a survey that's cut short while it's read is said to have changed" {
+  io.save("survey", "0 0 1\n".repeat(100))
+  Disk.read_at.answer_next(:ok(0))
+  expect loaded(Sizes { part: 200, buffer: 70 }) fails io.Error { reason: :changed, .. }
+}
