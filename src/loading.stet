@@ -116,7 +116,7 @@ fn read_exactly(file: io.File, at: Size, edit into: [u8]) {
   var filled: Size = 0
   while filled < into.size {
     match Disk.read_at(file.handle, at + filled, edit into[filled..]) {
-      :ok(0) => fail file.error(:busy)  // The file has become shorter.
+      :ok(0) => fail file.error(:changed)  // The file has become shorter.
       :ok(size) => filled += size
       :failed(reason) => fail file.error(reason)
     }
