@@ -49,6 +49,22 @@ test "--stats says how the tiles were found" with scenarios {
   })
 }
 
+// These are open questions in NOTES.md. The ground hasn't changed in any of them.
+table KeptStray | points: Str                                    | volume: Int {
+  below_another | "0 0 1\n0 0 1\n0 0 1\n0 0 1.9\n0 0 6\n0.5 0 1" | 56_250_000
+  alone         | "0 0 6"                                        | 1_250_000_000
+  left_alone    | "0 0 6\n0.5 0 1\n0.5 0 5\n1 0 1"               | 1_250_000_000
+}
+
+test "a stray height that doesn't count as isolated shows up as buildup" with scenarios {
+  stray = each(KeptStray.all)
+  with_tool(() => {
+    write_file("birds", stray.points)
+    expect run_command("--error 0.03 march birds").stdout
+      .contains("buildup: 1 patch, 1 cell, {stray.volume} mm3")
+  })
+}
+
 test "an empty survey shares no ground" with scenarios {
   with_tool(() => {
     write_file("empty", "")
