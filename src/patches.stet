@@ -211,7 +211,18 @@ fn group_by_patch(edit runs: [Run], owners: [Size], tallies: [PatchTally]) -> Li
   bounds
 }
 
-pub fn Comparison.patch_count(self) -> Size { @bounds.size - 1 }
+pub fn Comparison.patch_count(self) -> Size {
+  // Going through this many patches misses no changed cell.
+  claim every difference: Difference {
+    every at: Position {
+      if @describes(difference) and difference.at(at.x, at.y) != 0 {
+        any i in 0..result { @cells_of(i).has(at) }
+      }
+    }
+  }
+
+  @bounds.size - 1
+}
 
 pub fn Comparison.runs_of(self, index: Size) -> [Run] {
   claim result == @runs_in(index)
