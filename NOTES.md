@@ -5,17 +5,20 @@ SPEC.md is a brief, so these were decided here. README.md has the rules in full.
 - **What do the surveys look like?** One text file for each date, with `x y z` in meters on each line. A fourth column is refused, since it may mean that the first three are something else.
 - **Which dates are compared?** Each one with the next, in the order that they're named.
 - **Is the stated error that of one survey, or of a difference?** Of a difference. A cell beyond it counts with its whole difference, and not just the excess.
-- **What is an isolated spike?** A height that's more than a limit above all of those around it, or below all of them. Two stray heights that agree with each other are kept, and so is one with nothing measured around it, since a sparse survey has only those. Either can show up as a small patch.
-- **Is a stray height still isolated if there's a larger one beside it?** No. Each height is judged once, against all of those around it. Of points at 0, 0, 0, 0.9 and 5 m in one cell, only the last is rejected, so the cell is at 0.225 m and can show up as a patch. The same goes for two stray cells side by side.
+- **What is an isolated spike?** A height that's more than a limit above all of those around it, or below all of them. Two stray heights that agree with each other are kept, and so is one with nothing measured around it, since a sparse survey has only those. Either can show up as a small patch. That includes a cell whose only neighbor lost all its points as spikes: one bird 5 m up is then 1.25 m3 of buildup. The alternative is to drop every height that nothing backs up, which would empty a sparse survey.
+- **Is a stray height still isolated if there's a larger one beside it?** No. Each height is judged once, against all of those around it. Of points at 0, 0, 0, 0.9 and 5 m in one cell, only the last is rejected, so the cell is at 0.225 m and can show up as a patch. The same goes for two stray cells side by side. It matters more with larger cells. On 8 hectares of unchanged ground, with 16 points to a square meter and a bird in every 2,000, it gave no buildup with `--cell 0.5`, but 2.9 m3 with `--cell 2`. The alternative is to call a cell unmeasured if it lost a point and the rest still span more than `--spike`, which would also lose some sloping cells.
 - **Do cells that meet only at a corner join?** Yes, or a narrow strip that runs diagonally would fall apart.
-- **How is missing ground marked?** By leaving the point out. A height beyond 9,000 m, such as -9999, is refused so that it can't pass as ground.
+- **How is missing ground marked?** By leaving the point out. A height beyond 9,000 m, such as -9999, is refused so that it can't pass as ground. A mark of -999 does pass, unless it's a spike. A limit that suits tidal flats, such as 500 m, would catch it.
+- **Is a difference judged before or after rounding?** After. Points and then means are rounded to millimeters, so with finer input, a difference that's less than 1 mm inside the error can be reported. The alternative is a finer unit.
+- **May the last line lack its ending?** Yes, so a file that's cut off inside its last height, as `1.25` to `1`, gives a wrong point. The alternative is to refuse it, along with many files that are written by hand.
+- **May `--map` replace any file but the surveys that are compared?** Yes, so `--map *.xyz`, with the map's name forgotten, replaces the first of three or more surveys. The alternative is to replace only a file that's empty or starts with a map's heading.
 - **What's the unit of a whole-number volume?** The cubic millimeter, in which nothing has to be rounded.
 
 ## Rules that must always hold
 1. Ground that's missing from either survey is never reported as changed.
 2. A difference within the stated measuring error is ignored, and every larger one is in exactly one patch.
 3. A patch has the same cells and the same whole-number volume wherever the tile boundaries fall.
-4. An isolated spike never shows up as erosion or buildup.
+4. An isolated spike, in the sense given above, never shows up as erosion or buildup.
 5. Memory grows with the ground that was measured, and not with the area that it's spread over.
 6. A line that can't be read stops the run. It's never skipped or guessed at.
 
@@ -25,4 +28,7 @@ SPEC.md is a brief, so these were decided here. README.md has the rules in full.
 - A comment or a header may be in UTF-8, CP949 or the like. It's a bad line if it has a byte 0xff, or one below 0x20 other than a tab, since those can hide points. A CR at either end is only a blank.
 - An empty survey isn't an error. It shares no ground with any other.
 - `--map` is refused if it names one of the surveys.
+- The map is saved before the report is printed, so it's new even if printing then fails. A report that's redirected to the map's own file is lost.
+- A run that's interrupted or killed leaves a hidden file beside the map. The next run that saves that map removes it.
+- A survey that's cut short while its parts are being read stops the run.
 - Lengths on the command line have at most three decimal places, and are never rounded.

@@ -32,7 +32,7 @@ The largest volume comes first. `volume_mm3` is exact, `depth_m` is the largest 
 | `--tile CELLS` | A tile's edge, a power of two up to 64, and 8 by default. It only affects speed and memory. |
 | `--stats` | Also says how many tiles each survey took, and how many points needed a lookup. |
 
-It exits with 1 for a bad line, which it names, with 2 for a wrong option or an unreadable file, and with 3 if output couldn't be written. After a bad line, no report is printed.
+It exits with 1 for a bad line, which it names, with 2 for a wrong option or an unreadable file, and with 3 if output couldn't be written. After a bad line, no report is printed. A closed pipe, as with `| head`, ends it with 141.
 
 ## How it decides
 1. **Points.** Each line has exactly `x y z` in meters, split by blanks or commas, in the same projection and datum for every survey. Blank lines, `#` comments and a first line with no digits are skipped. Lines end with LF or CR LF. Numbers are rounded to the nearest millimeter. x and y may be up to a million kilometers from 0, and z up to 9,000 m, so a "no data" mark of -9999 is refused.
@@ -45,7 +45,7 @@ Each core reads its own 2 MB parts of a file, parses them with vector instructio
 
 On four cores, twelve surveys of 10 million points each (3.6 GB, already in the system's cache) take about 0.5 s and 80 MB with `--error 0.05` and `--map`. bench/surveys.sh writes such surveys. Lines are read fastest if they have at most 32 bytes and three decimal places, and points if they come in the order that they were scanned.
 
-The worst case is points that each get a tile of their own. Two surveys of a million such points take 1 GB, or 0.3 GB with `--tile 2`.
+The worst case is points that each get a tile of their own. Two surveys of a million such points take 1 GB, or 0.3 GB with `--tile 2`. A strip that's one cell wide takes about 80 bytes a cell. A line is held whole, so a damaged file with no line endings takes its own size in memory before it's refused.
 
 ## What's proved and what's tested
 The proofs cover each stage from a survey's points to its patches, on the same vector code and packed cells that the program runs. They hold for every input and every tile size, whenever that code returns: they don't show that it ends, or that it never panics. The claims are beside the code, and their lemmas are in src/proofs/.
@@ -63,7 +63,7 @@ The proofs cover each stage from a survey's points to its patches, on the same v
 - **Getting the points there.** Cutting a file or a pipe into parts, and handing each part's points to the survey once.
 - **The command.** Passing the options on, and comparing each date with the next.
 - **The output.** The text of the report and of the map, including which numbers go in it. Also the order of the patches, their bounds and `depth_m`, the totals, the counts of cells and spikes, and `--stats`.
-- **Failures.** The exit codes, the number of a bad line, and that a failed run leaves the map file whole.
+- **Failures.** The exit codes, the number of a bad line, that a failed read or a wiped stretch of a file stops the run, and that a failed run leaves the old map or the whole new one.
 - **Speed.** The vector code may always give up and leave a line or a point to the plain code. That it takes ordinary ones is tested, as is how many points need a lookup.
 - **Memory.** The plain way to place a point is proved to make no tile but the one that holds it. That the vector code makes the same tiles is tested, and the memory itself is measured.
 
@@ -71,7 +71,7 @@ The proofs cover each stage from a survey's points to its patches, on the same v
 - src/main.tests compares the patches and the map with a model that has no tiles. It does so on two random surveys at a random place, for every tile size, and on five dates that each miss other ground, which reuse memory and are split into several jobs.
 - test/model.sh does the same with a second model, in awk, on four surveys that are each read in several parts.
 - test/large.sh has nine million points with known changes.
-- test/memory.sh measures a run's peak memory on one core. Strips take at most 16 bytes a cell, and about the same whether they're close together or spread over two million kilometers. Ten dates instead of two, or eight points in a cell instead of one, take at most half as much again. It's skipped on a machine without GNU time and taskset.
+- test/memory.sh measures a run's peak memory on one core. Strips that are 40 cells wide take at most 16 bytes a cell, and about the same whether they're close together or spread over two million kilometers. Ten dates instead of two, or eight points in a cell instead of one, take at most half as much again. It's skipped on a machine without GNU time and taskset.
 
 **Checked at run time,** where a failure would stop the program:
 - Two surveys that are compared have the same tile size, a part has its survey's settings, and only a survey with no points yet is given an earlier one's memory.

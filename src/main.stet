@@ -111,7 +111,7 @@ fn describe_all<E>(
   }
 }
 
-// If the run fails, a file that was already at the map's path is left as it was.
+// If a survey or the map fails, a file that was already at the map's path is left as it was.
 fn describe_and_save(options: Options, next: fn() -> News) -> List<Section> {
   cell_size = options.cell.units
   map = options.map else return describe_all(cell_size, next, (_, _) => {})
