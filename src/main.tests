@@ -49,6 +49,49 @@ test "--stats says how the tiles were found" with scenarios {
   })
 }
 
+// Compares two surveys with these lines.
+fn compare(earlier: Str, later: Str, options: Str = "--error 0.05") -> CommandResult {
+  write_file("a.xyz", earlier)
+  write_file("b.xyz", later)
+  run_command("{options} a.xyz b.xyz")
+}
+
+test "two birds in one cell aren't buildup" with scenarios {
+  with_tool(() => {
+    expect compare("0 0 1\n", "0 0 15\n0 0 2\n0 0 1\n0 0 1\n0 0 1\n0 0 1\n").stdout
+      .contains("buildup: 0 patches")
+  })
+}
+
+test "a cell that lost a point is only kept if the rest agree" with scenarios {
+  cells = [
+    "0 0 15\n0 0 2\n0 0 1\n0 0 1\n0 0 1\n0 0 1\n",
+    "10 0 1\n10 0 15\n10 0 1.3\n",
+    "20 0 1\n20 0 1.3\n20 0 1.6\n",
+    "30 0 1\n30 0 1.301\n30 0 -4\n30 0 1.15\n",
+    "40 0 9\n40 0 1.1\n40 0 -4\n",
+  ]
+
+  expected = """
+    Survey 1, a.xyz: 5 points read, 0 points and 0 cells rejected as spikes, 5 cells kept
+    Survey 2, b.xyz: 19 points read, 13 points and 0 cells rejected as spikes, 3 cells kept
+
+    Survey 1 to 2: 3 cells measured both times
+    erosion: 0 patches, 0 cells, 0 mm3 (0.000 m3)
+    buildup: 3 patches, 3 cells, 137500000 mm3 (0.138 m3)
+    patch  kind     cells  volume_mm3  volume_m3  depth_m    west  south    east  north
+        1  buildup      1    75000000      0.075    0.300  20.000  0.000  20.500  0.500
+        2  buildup      1    37500000      0.038    0.150  10.000  0.000  10.500  0.500
+        3  buildup      1    25000000      0.025    0.100  40.000  0.000  40.500  0.500
+
+    """
+
+  with_tool(() => {
+    expect compare("0 0 1\n10 0 1\n20 0 1\n30 0 1\n40 0 1\n", cells.join(""))
+      == CommandResult { stdout: expected }
+  })
+}
+
 // These are open questions in NOTES.md. The ground hasn't changed in any of them.
 table KeptStray | points: Str                                    | volume: Int {
   below_another | "0 0 1\n0 0 1\n0 0 1\n0 0 1.9\n0 0 6\n0.5 0 1" | 56_250_000
