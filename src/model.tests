@@ -17,20 +17,31 @@ fn touch(a: Position, b: Position, cell: Int) -> Bool {
   a != b and (a.0 - b.0).abs() <= cell and (a.1 - b.1).abs() <= cell
 }
 
-pub fn ground(points: [(Int, Int, Int)], rules: Rules) -> Map<Position, Int> {
+// The heights that aren't rejected, for each cell that has any.
+pub fn kept_points(points: [(Int, Int, Int)], rules: Rules) -> Map<Position, List<Int>> {
   var gathered = Map<Position, List<Int>>()
   for (x, y, z) in points {
     gathered.get_or_insert((y - y.floor_mod(rules.cell), x - x.floor_mod(rules.cell)), []).push(z)
   }
 
-  var means = Map<Position, Int>()
+  var result = Map<Position, List<Int>>()
   for position, heights in gathered {
     var kept = List<Int>()
     for i, height in heights {
       if not stands_out(height, heights[..i] + heights[i + 1..], rules.spike) { kept.push(height) }
     }
 
-    if kept.is_empty() { continue }
+    is_spread = kept.any(height => kept.any(other => height > other + rules.spike))
+    if kept.is_empty() or (kept.size < heights.size and is_spread) { continue }
+    result[position] = kept
+  }
+
+  result
+}
+
+pub fn ground(points: [(Int, Int, Int)], rules: Rules) -> Map<Position, Int> {
+  var means = Map<Position, Int>()
+  for position, kept in kept_points(points, rules) {
     rounds_up = 2 * kept.sum().floor_mod(kept.size) >= kept.size
     means[position] = kept.sum().floor_div(kept.size) + Int(rounds_up)
   }

@@ -37,12 +37,20 @@ pub spec fn is_stray(height: Height, heights: [Height], limit: Tolerance) -> Boo
       or heights.count(other => other > height + limit) == others)
 }
 
-// The height of a cell that has these points: the mean of those that aren't stray.
+// The height of a cell that has these points: the mean of those that aren't stray. If it had a
+// stray, the rest have to be within the limit of each other.
 pub spec fn plain_height(heights: [Height], limit: Tolerance) -> Int? {
   opaque
 
   kept = heights.filter(height => not is_stray(height, heights, limit))
-  if kept.size == 0 { none } else { (2 * kept.sum() + kept.size).floor_div(2 * kept.size) }
+  if kept.size == 0 or kept.size < heights.size and not all_agree(kept, limit) { return none }
+  (2 * kept.sum() + kept.size).floor_div(2 * kept.size)
+}
+
+pub spec fn all_agree(heights: [Height], limit: Tolerance) -> Bool {
+  every height in heights {
+    every other in heights { height - other <= limit }
+  }
 }
 
 // A cell's height follows from the summary of its points, and a tally is proved to keep that.
@@ -91,6 +99,22 @@ pub proof fn a_spike_never_pulls_a_height(
 
   one_apart(heights, spike, limit)
   mean_is_within(heights.filter(height => not is_stray(height, heights, limit)), low, high)
+}
+
+// However many lesser strays a spike hides, they can't move its cell's height more than the limit
+// from any point of the ground.
+pub proof fn a_spike_never_hides_a_stray(
+  heights: [Height],
+  spike: Height,
+  ground: Height,
+  limit: Tolerance,
+) {
+  require heights.has(spike), is_stray(spike, heights, limit)
+  require heights.has(ground), not is_stray(ground, heights, limit)
+  claim if plain_height(heights, limit) is some(height) { (height - ground).abs() <= limit }
+
+  kept = heights.filter(height => not is_stray(height, heights, limit))
+  if all_agree(kept, limit) { mean_is_within(kept, ground - limit, ground + limit) }
 }
 
 // Sums up a cell's points in a fixed space. Only the highest or the lowest point can be a spike,

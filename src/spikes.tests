@@ -44,6 +44,9 @@ test "a tally agrees with a look at every point" (first: i8, rest: List<i8>, lim
     if others.is_empty() or not (is_above_all or is_below_all) { kept.push(height) }
   }
 
+  is_spread = kept.any(height => kept.any(other => height > other + limit))
+  if kept.size < heights.size and is_spread { kept.clear() }
+
   reading = reading_of(heights, limit)
   expect reading.spikes == heights.size - kept.size
   expect (reading.height is none) == kept.is_empty()

@@ -1,6 +1,6 @@
 import random
 import ./batch { Point }
-import ./model { Rules, ground }
+import ./model { Rules, ground, kept_points }
 import ./parts { Sample }
 import ./sketch { built_from, part_of, sketched, tile_sizes }
 
@@ -53,8 +53,15 @@ fn expect_same_as_model(pieces: [List<Point>], settings: Settings) {
   survey = built_from(pieces, settings)
   points = pieces.flatten()
   rules = Rules { cell: settings.cell_size, spike: settings.spike_limit, error: 0 }
-  heights = ground(points.map(point => (Int(point.x), Int(point.y), Int(point.height))), rules)
-  expect survey.counts.points == points.size and survey.counts.cells == heights.size
+  numbers = points.map(point => (Int(point.x), Int(point.y), Int(point.height)))
+  (kept, heights) = (kept_points(numbers, rules).values(), ground(numbers, rules))
+  expect survey.counts == Counts {
+    points: points.size,
+    cells: heights.size,
+    spike_points: points.size - kept.sum(cell => cell.size),
+    spike_cells: kept.size - heights.size,
+  }
+
   for (south, west), height in heights {
     expect survey.height_at(west / rules.cell, south / rules.cell) == Height(height)
   }

@@ -6,8 +6,9 @@ set -eu
 export LC_ALL=C
 
 # Prints three strips that wander with the date, across the origin and across a corner of the 100 km
-# grid. They have gaps and holes, birds, and whole cells that stand out. Odd dates are flown
-# backward, and the third is the shortest, so it doesn't fill the memory that it gets from the first.
+# grid. They have gaps and holes, birds alone and in flocks, and whole cells that stand out. Odd dates
+# are flown backward, and the third is the shortest, so it doesn't fill the memory that it gets from
+# the first.
 survey() {
   awk -v date="$1" 'BEGIN {
     srand(date + 1)
@@ -21,8 +22,9 @@ survey() {
         if (rand() < 0.05) continue
         y = 200000 * (1 - strip) + row - 600
         z = 0.06 * sin(x / 5 + date) * sin(y / 9 + 2 * date) + (rand() < 0.01 ? rand() - 0.5 : 0)
-        for (points = 1 + int(3 * rand()); points > 0; points--) {
-          noise = rand() < 0.01 ? 2 * rand() : 0.02 * rand()
+        is_flock = rand() < 0.01
+        for (points = 1 + int(3 * rand()) + 3 * is_flock; points > 0; points--) {
+          noise = rand() < (is_flock ? 0.4 : 0.01) ? 2 * rand() : 0.02 * rand()
           printf "%.3f %.3f %.3f\n", (x + rand()) / 2, (y + rand()) / 2, z + noise
         }
       }
@@ -47,9 +49,13 @@ ground() {
         for (i = 1; i <= size; i++) {
           count = 0
           for (j = 1; j <= size; j++) if (j != i) others[++count] = zs[j]
-          if (!stands_out(zs[i], others, count)) { kept++; sum += zs[i] }
+          if (stands_out(zs[i], others, count)) continue
+          if (!kept || zs[i] < low) low = zs[i]
+          if (!kept || zs[i] > high) high = zs[i]
+          kept++
+          sum += zs[i]
         }
-        if (kept) means[cell] = floor(sum / kept + 0.5)
+        if (kept == size || kept && high - low <= 300) means[cell] = floor(sum / kept + 0.5)
       }
       for (cell in means) {
         split(cell, at)
