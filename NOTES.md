@@ -6,7 +6,7 @@ SPEC.md is a brief, so these were decided here. README.md has the rules in full.
 - **Which dates are compared?** Each one with the next, in the order that they're named.
 - **Is the stated error that of one survey, or of a difference?** Of a difference. A cell beyond it counts with its whole difference, and not just the excess.
 - **What is an isolated spike?** A height that's more than a limit above all of those around it, or below all of them. Two stray heights that agree with each other are kept, and so is one with nothing measured around it, since a sparse survey has only those. Either can show up as a small patch. That includes a cell whose only neighbor lost all its points as spikes: one bird 5 m up is then 1.25 m3 of buildup. The alternative is to drop every height that nothing backs up, which would empty a sparse survey.
-- **Is a stray height still isolated if there's a larger one beside it?** No. Each height is judged once, against all of those around it. Of points at 0, 0, 0, 0.9 and 5 m in one cell, only the last is rejected, so the cell is at 0.225 m and can show up as a patch. The same goes for two stray cells side by side. It matters more with larger cells. On 8 hectares of unchanged ground, with 16 points to a square meter and a bird in every 2,000, it gave no buildup with `--cell 0.5`, but 2.9 m3 with `--cell 2`. The alternative is to call a cell unmeasured if it lost a point and the rest still span more than `--spike`, which would also lose some sloping cells.
+- **Is a stray cell still isolated if there's a larger one beside it?** No. Each cell is judged once, against all of those around it, so of two stray cells side by side only the outer one is rejected.
 - **Do cells that meet only at a corner join?** Yes, or a narrow strip that runs diagonally would fall apart.
 - **How is missing ground marked?** By leaving the point out. A height beyond 9,000 m, such as -9999, is refused so that it can't pass as ground. A mark of -999 does pass, unless it's a spike. A limit that suits tidal flats, such as 500 m, would catch it.
 - **Is a difference judged before or after rounding?** After. Points and then means are rounded to millimeters, so with finer input, a difference that's less than 1 mm inside the error can be reported. The alternative is a finer unit.

@@ -36,7 +36,7 @@ It exits with 1 for a bad line, which it names, with 2 for a wrong option or an 
 
 ## How it decides
 1. **Points.** Each line has exactly `x y z` in meters, split by blanks or commas, in the same projection and datum for every survey. Blank lines, `#` comments and a first line with no digits are skipped. Lines end with LF or CR LF. Numbers are rounded to the nearest millimeter. x and y may be up to a million kilometers from 0, and z up to 9,000 m, so a "no data" mark of -9999 is refused.
-2. **Cells.** Cells are counted from (0, 0), and include their south and west edges. A point that's more than `--spike` above all the others in its cell, or below them all, is dropped. The cell's height is the mean of the rest, to the nearest millimeter. Halves always round up.
+2. **Cells.** Cells are counted from (0, 0), and include their south and west edges. A point that's more than `--spike` above all the others in its cell, or below them all, is dropped. The cell's height is the mean of the rest, to the nearest millimeter. Halves always round up. But a spike may hide a lesser stray. So if a cell lost a point, and the rest span more than `--spike`, the cell is unmeasured and all its points count as rejected. A cell that lost no point keeps its height, however steep it is.
 3. **Spikes among cells.** A cell that stands out in the same way from all the measured cells among its eight neighbors becomes unmeasured. A point or a cell with nothing to compare it with is kept.
 4. **Patches.** A cell has changed if both surveys measured it and the heights differ by more than `--error`. Cells that changed in the same direction join if they share an edge or a corner. A patch's volume is the sum of its cells' whole differences, times a cell's area.
 
@@ -52,7 +52,7 @@ The proofs cover each stage from a survey's points to its patches, on the same v
 
 **Proved:**
 - **Heights.** A survey's ground follows from its points alone, by steps 2 and 3 above. Each point counts once, in the cell that contains it. The tile size makes no difference, nor does how the points were cut into parts, nor what an earlier date left in the memory.
-- **Spikes.** Every point or cell that stands out as those steps say is rejected, and no other is. If one point is more than the limit above or below all the rest in its cell, any height that the cell gets is within the range of the rest. NOTES.md says which stray heights don't count as isolated.
+- **Spikes.** Every point or cell that stands out as those steps say is rejected, and no other is. If one point is more than the limit above or below all the rest in its cell, any height that the cell gets is within the range of the rest, and within the limit of each point that wasn't dropped. NOTES.md says which stray heights don't count as isolated.
 - **Changes.** No patch has a cell that's missing from either survey, or that differs by no more than the error. Every other cell is in exactly one patch, with its exact difference.
 - **Patches.** A patch has just the cells that step 4 joins. Its kind, its number of cells and the sum of its differences are right, and the volume for such a sum is exact. Surveys with the same ground have patches with the same cells and volumes, wherever the tile boundaries fall.
 - **Tiles.** The directory finds every tile that was added, and never another. Tiles are linked if they touch, and only then.

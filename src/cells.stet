@@ -278,8 +278,8 @@ inline fn Cells.append_ordinary(edit self, part: Cells, from: Slot, count: Size)
   for edit level in @levels[first..] { level = max(level, unmeasured) }
 }
 
-// The points next to the ends weren't kept. They were near enough to back the ends up, which is all
-// that they're for, so the ends themselves stand in for them.
+// The points next to the ends weren't kept. They were near enough to back the ends up, and only
+// matter beside a spike, so the ends themselves stand in for them.
 inline fn Cells.unpack(self, slot: Slot) -> Tally {
   proved require @levels.get(slot) is some(level) and level > unmeasured
   claim result.is_sound() and result.summary(@spike_limit) == @summary_at(slot)
@@ -297,7 +297,9 @@ inline fn Cells.unpack(self, slot: Slot) -> Tally {
 // Returns each slot's height or `unmeasured`, and how many points were spikes. No cells are left.
 pub fn Cells.finish(edit self) -> (List<Level>, Int) {
   claim @size() == 0 and @spike_limit == old @spike_limit and result.0.size == old @size()
-  claim every slot, level in result.0 { height_of(level) == (old self).summary_at(slot).height() }
+  claim every slot, level in result.0 {
+    height_of(level) == (old self).summary_at(slot).height(@spike_limit)
+  }
 
   var spike_points = 0
   for cell in @unusual {

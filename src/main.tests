@@ -92,11 +92,12 @@ test "a cell that lost a point is only kept if the rest agree" with scenarios {
   })
 }
 
-// These are open questions in NOTES.md. The ground hasn't changed in any of them.
-table KeptStray | points: Str                                    | volume: Int {
-  below_another | "0 0 1\n0 0 1\n0 0 1\n0 0 1.9\n0 0 6\n0.5 0 1" | 56_250_000
-  alone         | "0 0 6"                                        | 1_250_000_000
-  left_alone    | "0 0 6\n0.5 0 1\n0.5 0 5\n1 0 1"               | 1_250_000_000
+// README.md lists these. The ground hasn't changed in any of them.
+table KeptStray  | points: Str                      | volume: Int {
+  in_agreement   | "0 0 1\n0 0 1\n0 0 6\n0 0 6.2"   | 637_500_000
+  between_spikes | "0 0 1\n0 0 6\n0 0 15"           | 1_250_000_000
+  alone          | "0 0 6"                          | 1_250_000_000
+  left_alone     | "0 0 6\n0.5 0 1\n0.5 0 5\n1 0 1" | 1_250_000_000
 }
 
 test "a stray height that doesn't count as isolated shows up as buildup" with scenarios {

@@ -55,7 +55,7 @@ pub spec fn all_agree(heights: [Height], limit: Tolerance) -> Bool {
 
 // A cell's height follows from the summary of its points, and a tally is proved to keep that.
 pub proof fn a_summary_gives_the_height(heights: [Height], limit: Tolerance) {
-  claim summary_of(heights, limit).height() == plain_height(heights, limit)
+  claim summary_of(heights, limit).height(limit) == plain_height(heights, limit)
 
   summary = summary_of(heights, limit)
   summary_is_true(heights, limit)
@@ -80,6 +80,7 @@ pub proof fn a_summary_gives_the_height(heights: [Height], limit: Tolerance) {
       summary.is_highest_alone,
       height => not is_stray(height, heights, limit),
     )
+    inner_ends_span_the_rest(heights, limit)
   }
 }
 
@@ -129,7 +130,7 @@ pub data Tally {
   highest: Height,
 }
 
-// A cell's height, which is none if every point in it was a spike.
+// A cell's height, and how many of its points were rejected. If they all were, it has no height.
 pub data Reading { height: Height?, spikes: Int }
 
 pub fn Tally.new(height: Height) -> Tally {
@@ -161,24 +162,31 @@ pub inline fn Tally.merge(edit self, other: Tally) {
   @highest = max(@highest, other.highest)
 }
 
-// Averages the points that aren't spikes.
+// Averages the points that aren't spikes. A spike may hide a lesser stray, so if there was one and
+// the rest don't agree, they're all rejected.
 pub fn Tally.reading(self, limit: Tolerance) -> Reading {
-  claim if @is_sound() { result.height == @summary(limit).height() }
+  claim if @is_sound() { result.height == @summary(limit).height(limit) }
 
   if @count == 1 { return Reading { height: @lowest, spikes: 0 } }
 
-  var count: Int = @count, sum = @sum
+  var count: Int = @count, sum = @sum, lowest = @lowest, highest = @highest
   if is_spike(@lowest, @second_lowest, @highest, limit) {
     count -= 1
     sum -= @lowest
+    lowest = @second_lowest
   }
 
   if is_spike(@highest, @lowest, @second_highest, limit) {
     count -= 1
     sum -= @highest
+    highest = @second_highest
   }
 
-  Reading { height: if count == 0 { none } else { mean(sum, count) }, spikes: @count - count }
+  if count == 0 or (count < @count and highest - lowest > limit) {
+    return Reading { height: none, spikes: @count }
+  }
+
+  Reading { height: mean(sum, count), spikes: @count - count }
 }
 
 // A half rounds up, as it does when a number is read.

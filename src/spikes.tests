@@ -18,8 +18,14 @@ test "two points that disagree leave the cell unmeasured" {
   expect reading_of([100, 2100], 300) == Reading { height: none, spikes: 2 }
 }
 
-test "of two stray points on one side, only the outer one is a spike" {
-  expect reading_of([0, 0, 0, 900, 5000], 300) == Reading { height: 225, spikes: 1 }
+test "two stray points on one side leave the cell unmeasured" {
+  expect reading_of([0, 0, 0, 900, 5000], 300) == Reading { height: none, spikes: 5 }
+  expect reading_of([0, 0, 0, -900, -5000], 300) == Reading { height: none, spikes: 5 }
+}
+
+test "a steep cell keeps its height unless it loses a point" {
+  expect reading_of([0, 300, 600, 900], 300) == Reading { height: 450, spikes: 0 }
+  expect reading_of([0, 300, 600, 901], 300) == Reading { height: none, spikes: 4 }
 }
 
 test "a half rounds up on both sides of the datum" {

@@ -19,6 +19,8 @@ spec fn summary_of_packed(height: Int, fields: Fields) -> Summary {
     highest: height + fields.above,
     is_lowest_alone: fields.count == 1,
     is_highest_alone: fields.count == 1,
+    inner_lowest: if fields.count == 1 { max_height } else { height - fields.below },
+    inner_highest: if fields.count == 1 { -max_height } else { height + fields.above },
   }
 }
 
@@ -28,7 +30,7 @@ spec fn is_packed(height: Int, fields: Fields, limit: Tolerance) -> Bool {
 
   summary = summary_of_packed(height, fields)
   summary.count > 0
-    and summary.height() == height
+    and summary.height(limit) == height
     and -max_height <= summary.lowest
     and summary.highest <= min(summary.lowest + limit, max_height)
     and summary.count * summary.lowest <= summary.sum <= summary.count * summary.highest

@@ -1,7 +1,8 @@
 // A summary is what each form of a cell's tally stands for, so that proofs can compare them.
 part of spikes
 
-// An end is *alone* if no other point is within the limit of it.
+// An end is *alone* if no other point is within the limit of it. Its *inner* height is then that of
+// the next point in, and otherwise its own. A single point has a `Tally`'s marks for those.
 pub spec data Summary {
   count: Int,
   sum: Int,
@@ -9,6 +10,8 @@ pub spec data Summary {
   highest: Int,
   is_lowest_alone: Bool,
   is_highest_alone: Bool,
+  inner_lowest: Int,
+  inner_highest: Int,
 }
 
 pub spec fn Summary.empty() -> Summary {
@@ -19,6 +22,8 @@ pub spec fn Summary.empty() -> Summary {
     highest: 0,
     is_lowest_alone: false,
     is_highest_alone: false,
+    inner_lowest: 0,
+    inner_highest: 0,
   }
 }
 
@@ -30,30 +35,41 @@ pub spec fn Summary.of_one(height: Int) -> Summary {
     highest: height,
     is_lowest_alone: true,
     is_highest_alone: true,
+    inner_lowest: max_height,
+    inner_highest: -max_height,
   }
 }
 
 pub spec fn Summary.plus(self, other: Summary, limit: Tolerance) -> Summary {
   if other.count == 0 { return self }
   if @count == 0 { return other }
+
+  (lowest, highest) = (min(@lowest, other.lowest), max(@highest, other.highest))
+  is_lowest_alone = @is_lowest_alone and other.lowest - @lowest > limit
+    or other.is_lowest_alone and @lowest - other.lowest > limit
+  is_highest_alone = @is_highest_alone and @highest - other.highest > limit
+    or other.is_highest_alone and other.highest - @highest > limit
+  next_lowest = min(min(@inner_lowest, other.inner_lowest), max(@lowest, other.lowest))
+  next_highest = max(max(@inner_highest, other.inner_highest), min(@highest, other.highest))
   Summary {
     count: @count + other.count,
     sum: @sum + other.sum,
-    lowest: min(@lowest, other.lowest),
-    highest: max(@highest, other.highest),
-    is_lowest_alone: @is_lowest_alone and other.lowest - @lowest > limit
-      or other.is_lowest_alone and @lowest - other.lowest > limit,
-    is_highest_alone: @is_highest_alone and @highest - other.highest > limit
-      or other.is_highest_alone and other.highest - @highest > limit,
+    lowest,
+    highest,
+    is_lowest_alone,
+    is_highest_alone,
+    inner_lowest: if is_lowest_alone { next_lowest } else { lowest },
+    inner_highest: if is_highest_alone { next_highest } else { highest },
   }
 }
 
-pub spec fn Summary.height(self) -> Int? {
+pub spec fn Summary.height(self, limit: Tolerance) -> Int? {
   (drops_lowest, drops_highest) =
     (@count > 1 and @is_lowest_alone, @count > 1 and @is_highest_alone)
   count = @count - Int(drops_lowest) - Int(drops_highest)
   sum = @sum - (if drops_lowest { @lowest } else { 0 }) - (if drops_highest { @highest } else { 0 })
-  if count <= 0 { none } else { (2 * sum + count).floor_div(2 * count) }
+  if count <= 0 or count < @count and @inner_highest - @inner_lowest > limit { return none }
+  (2 * sum + count).floor_div(2 * count)
 }
 
 pub spec fn summary_of(heights: [Height], limit: Tolerance) -> Summary {
@@ -64,13 +80,17 @@ pub spec fn summary_of(heights: [Height], limit: Tolerance) -> Summary {
 }
 
 pub spec fn Tally.summary(self, limit: Tolerance) -> Summary {
+  is_lowest_alone = @count == 1 or @second_lowest - @lowest > limit
+  is_highest_alone = @count == 1 or @highest - @second_highest > limit
   Summary {
     count: @count,
     sum: @sum,
     lowest: @lowest,
     highest: @highest,
-    is_lowest_alone: @count == 1 or @second_lowest - @lowest > limit,
-    is_highest_alone: @count == 1 or @highest - @second_highest > limit,
+    is_lowest_alone,
+    is_highest_alone,
+    inner_lowest: if is_lowest_alone { @second_lowest } else { @lowest },
+    inner_highest: if is_highest_alone { @second_highest } else { @highest },
   }
 }
 
@@ -89,7 +109,29 @@ pub proof fn summaries_add_up(front: [Height], back: [Height], limit: Tolerance)
   claim summary_of(front + back, limit)
     == summary_of(front, limit).plus(summary_of(back, limit), limit)
 
-  if back.size > 0 { summaries_add_up(front, back[..back.size - 1], limit) }
+  if back.last() is some(last) {
+    rest = back[..back.size - 1]
+    summaries_add_up(front, rest, limit)
+    inner_ends_are_within(front, limit)
+    inner_ends_are_within(rest, limit)
+    plus_regroups(summary_of(front, limit), summary_of(rest, limit), last, limit)
+  }
+}
+
+spec fn Summary.has_inner_ends_within(self) -> Bool {
+  @lowest <= @inner_lowest and @inner_highest <= @highest
+}
+
+proof fn inner_ends_are_within(heights: [Height], limit: Tolerance) {
+  claim summary_of(heights, limit).has_inner_ends_within()
+
+  if heights.size > 0 { inner_ends_are_within(heights[..heights.size - 1], limit) }
+}
+
+proof fn plus_regroups(a: Summary, b: Summary, height: Height, limit: Tolerance) {
+  require a.count >= 0, b.count >= 0, a.has_inner_ends_within(), b.has_inner_ends_within()
+  claim a.plus(b, limit).plus(Summary.of_one(height), limit)
+    == a.plus(b.plus(Summary.of_one(height), limit), limit)
 }
 
 proof fn summary_is_true(heights: [Height], limit: Tolerance) {
@@ -110,6 +152,50 @@ proof fn summary_is_true(heights: [Height], limit: Tolerance) {
     summary_is_true(rest, limit)
     counts_are_full(rest, summary.lowest + limit)
     counts_are_full(rest, summary.highest - limit)
+  }
+}
+
+proof fn inner_ends_are_true(heights: [Height], limit: Tolerance) {
+  spec summary = summary_of(heights, limit)
+  claim if heights.size > 1 {
+    (every height in heights {
+      summary.inner_lowest <= height or summary.is_lowest_alone and height == summary.lowest
+    })
+      and (every height in heights {
+        height <= summary.inner_highest or summary.is_highest_alone and height == summary.highest
+      })
+      and (any height in heights { height == summary.inner_lowest })
+      and (any height in heights { height == summary.inner_highest })
+      and summary.is_lowest_alone == (summary.inner_lowest != summary.lowest)
+      and summary.is_highest_alone == (summary.inner_highest != summary.highest)
+  }
+
+  if heights.size > 1 {
+    rest = heights[..heights.size - 1]
+    summary_is_true(rest, limit)
+    inner_ends_are_true(rest, limit)
+  }
+}
+
+proof fn inner_ends_span_the_rest(heights: [Height], limit: Tolerance) {
+  spec summary = summary_of(heights, limit)
+  spec kept = heights.filter(height => not is_stray(height, heights, limit))
+
+  require heights.size > 1
+  require every height in heights {
+    is_stray(height, heights, limit)
+      == (height == summary.lowest and summary.is_lowest_alone
+        or height == summary.highest and summary.is_highest_alone)
+  }
+
+  claim all_agree(kept, limit) == (summary.inner_highest - summary.inner_lowest <= limit)
+
+  inner_ends_are_true(heights, limit)
+  prove every height in kept { summary.inner_lowest <= height <= summary.inner_highest }
+  if summary.inner_highest - summary.inner_lowest > limit {
+    summary_is_true(heights, limit)
+    prove any height in kept { height == summary.inner_lowest }
+    prove any height in kept { height == summary.inner_highest }
   }
 }
 

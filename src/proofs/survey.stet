@@ -218,7 +218,10 @@ proof fn levels_are_means(
   settings: Settings,
 ) {
   require is_built(spots, tiling, cells, settings), levels.size == cells.size()
-  require every slot, level in levels { height_of(level) == cells.summary_at(slot).height() }
+  require every slot, level in levels {
+    height_of(level) == cells.summary_at(slot).height(cells.spike_limit)
+  }
+
   claim every at: Position {
     height_in(tiling, levels, at.x, at.y) == mean_at(spots, at, settings)
   } by {
