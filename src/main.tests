@@ -92,6 +92,72 @@ test "a cell that lost a point is only kept if the rest agree" with scenarios {
   })
 }
 
+// A survey with one point in each cell of a row.
+fn row_of(heights: Str) -> Text {
+  var text = ""
+  for i, height in heights.words().list() { text.add("{meters_text(500 * i)} 0 {height}\n") }
+  text
+}
+
+test "two birds in cells side by side aren't buildup" with scenarios {
+  expected = """
+    Survey 1, a.xyz: 6 points read, 0 points and 0 cells rejected as spikes, 6 cells kept
+    Survey 2, b.xyz: 6 points read, 0 points and 2 cells rejected as spikes, 4 cells kept
+
+    Survey 1 to 2: 4 cells measured both times
+    erosion: 0 patches, 0 cells, 0 mm3 (0.000 m3)
+    buildup: 0 patches, 0 cells, 0 mm3 (0.000 m3)
+
+    """
+
+  with_tool(() => {
+    expect compare(row_of("1 1 1 1 1 1"), row_of("1 1 15 4 1 1"))
+      == CommandResult { stdout: expected }
+  })
+}
+
+test "a steep bank only loses the cell beside its top" with scenarios {
+  expected = """
+    Survey 1, a.xyz: 7 points read, 0 points and 2 cells rejected as spikes, 5 cells kept
+    Survey 2, b.xyz: 7 points read, 0 points and 2 cells rejected as spikes, 5 cells kept
+
+    Survey 1 to 2: 5 cells measured both times
+    erosion: 1 patch, 5 cells, 125000000 mm3 (0.125 m3)
+    buildup: 0 patches, 0 cells, 0 mm3 (0.000 m3)
+    patch  kind     cells  volume_mm3  volume_m3  depth_m   west  south   east  north
+        1  erosion      5   125000000      0.125    0.100  0.000  0.000  2.500  0.500
+
+    """
+
+  with_tool(() => {
+    expect compare(row_of("0 0 0.4 0.8 1.2 1.6 2"), row_of("-0.1 -0.1 0.3 0.7 1.1 1.5 1.9"))
+      == CommandResult { stdout: expected }
+  })
+}
+
+test "a cell at a spike's corner needs a neighbor within the limit" with scenarios {
+  earlier = "-1 -1 1\n-0.5 -0.5 1\n0 0 1\n0.5 0.5 1\n1 1 1\n1.5 1.5 1\n"
+    + "19 -1 1\n19.5 -0.5 1\n20 0 1\n20.5 0.5 1\n21 1 1\n21.5 1.5 1\n"
+  later = "-1 -1 1\n-0.5 -0.5 15\n0 0 1.301\n0.5 0.5 1\n1 1 1\n1.5 1.5 1\n"
+    + "19 -1 1\n19.5 -0.5 15\n20 0 1.3\n20.5 0.5 1\n21 1 1\n21.5 1.5 1\n"
+  expected = """
+    Survey 1, a.xyz: 12 points read, 0 points and 0 cells rejected as spikes, 12 cells kept
+    Survey 2, b.xyz: 12 points read, 0 points and 5 cells rejected as spikes, 7 cells kept
+
+    Survey 1 to 2: 7 cells measured both times
+    erosion: 0 patches, 0 cells, 0 mm3 (0.000 m3)
+    buildup: 1 patch, 1 cell, 75000000 mm3 (0.075 m3)
+    patch  kind     cells  volume_mm3  volume_m3  depth_m    west  south    east  north
+        1  buildup      1    75000000      0.075    0.300  20.000  0.000  20.500  0.500
+
+    """
+
+  with_tool(() => {
+    expect compare(earlier, later, "--error 0.05 --tile {each(tile_sizes)}")
+      == CommandResult { stdout: expected }
+  })
+}
+
 // README.md lists these. The ground hasn't changed in any of them.
 table KeptStray  | points: Str                      | volume: Int {
   in_agreement   | "0 0 1\n0 0 1\n0 0 6\n0 0 6.2"   | 637_500_000
