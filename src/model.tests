@@ -46,17 +46,23 @@ pub fn ground(points: [(Int, Int, Int)], rules: Rules) -> Map<Position, Int> {
     means[position] = kept.sum().floor_div(kept.size) + Int(rounds_up)
   }
 
-  var result = Map<Position, Int>()
+  var spikes = List<Position>(), backed_up = Set<Position>()
   for position, height in means {
     var around = List<Int>()
     for other, other_height in means {
       if touch(position, other, rules.cell) { around.push(other_height) }
     }
 
-    if not stands_out(height, around, rules.spike) { result[position] = height }
+    if stands_out(height, around, rules.spike) { spikes.push(position) }
+    if around.any(other => (height - other).abs() <= rules.spike) { backed_up.add(position) }
   }
 
-  result
+  means.retain((position, _) => {
+    touches_spike = spikes.any(spike => touch(position, spike, rules.cell))
+    not spikes.has(position) and (backed_up.has(position) or not touches_spike)
+  })
+
+  means
 }
 
 pub fn plain_patches(

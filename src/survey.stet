@@ -35,12 +35,24 @@ pub spec fn height_in(tiling: Tiling, levels: [Level], x: Int, y: Int) -> Height
 }
 
 // What a survey's points say of a cell, by README.md's rules and with no tiles: the mean of its
-// points that aren't stray, unless that's an isolated spike.
+// points that aren't stray, unless that stands out, or touches one that does and has no neighbor to
+// back it up.
 pub spec fn plain_ground(spots: [Spot], at: Position, settings: Settings) -> Int? {
   height = try mean_at(spots, at, settings)
-  around = [(-1, 0), (1, 0), (0, -1), (0, 1), (-1, -1), (1, -1), (-1, 1), (1, 1)].map(
-    ((east, north)) => mean_at(spots, Position { x: at.x + east, y: at.y + north }, settings)
-  )
+  touches_spike = any beside in cells_around(at) { stands_out(spots, beside, settings) }
+  is_backed_up = any beside in cells_around(at) {
+    mean_at(spots, beside, settings) is some(other)
+      and (height - other).abs() <= settings.spike_limit
+  }
+
+  if stands_out(spots, at, settings) or touches_spike and not is_backed_up { none } else { height }
+}
+
+pub spec fn stands_out(spots: [Spot], at: Position, settings: Settings) -> Bool {
+  opaque
+
+  height = mean_at(spots, at, settings) else return false
+  around = cells_around(at).map(beside => mean_at(spots, beside, settings))
   is_above = every beside in around {
     if beside is some(other) { height > other + settings.spike_limit }
   }
@@ -49,13 +61,65 @@ pub spec fn plain_ground(spots: [Spot], at: Position, settings: Settings) -> Int
     if beside is some(other) { height < other - settings.spike_limit }
   }
 
-  if around.any(beside => beside is not none) and (is_above or is_below) { none } else { height }
+  around.any(beside => beside is not none) and (is_above or is_below)
+}
+
+pub spec fn cells_around(at: Position) -> [Position] {
+  [(-1, 0), (1, 0), (0, -1), (0, 1), (-1, -1), (1, -1), (-1, 1), (1, 1)].map(
+    ((east, north)) => Position { x: at.x + east, y: at.y + north }
+  )
 }
 
 pub spec fn mean_at(spots: [Spot], at: Position, settings: Settings) -> Int? {
   opaque
 
   spikes.plain_height(parts.heights_in(spots, at, settings.cell_size), settings.spike_limit)
+}
+
+// Two touching cells that disagree are both rejected, if both are far above the ground around them.
+// With a `side` of -1, they're far below it.
+pub proof fn two_strays_never_pass(
+  spots: [Spot],
+  outer: Position,
+  inner: Position,
+  side: Int,
+  settings: Settings,
+) {
+  spec limit = settings.spike_limit
+
+  require side == 1 or side == -1, max((outer.x - inner.x).abs(), (outer.y - inner.y).abs()) == 1
+  require mean_at(spots, outer, settings) is some(far)
+    and mean_at(spots, inner, settings) is some(near)
+    and side * (far - near) > limit
+    and every at in cells_around(outer) + cells_around(inner) {
+      if at != outer and at != inner and mean_at(spots, at, settings) is some(ground) {
+        side * (near - ground) > limit
+      }
+    }
+
+  claim plain_ground(spots, outer, settings) is none
+    and plain_ground(spots, inner, settings) is none
+
+  prove cells_around(outer).has(inner) and cells_around(inner).has(outer)
+  prove stands_out(spots, outer, settings) by { unfold stands_out(spots, outer, settings) }
+}
+
+// Ground that a neighbor backs up is never lost, whatever else is near it.
+pub proof fn agreeing_cells_stay(
+  spots: [Spot],
+  at: Position,
+  beside: Position,
+  settings: Settings,
+) {
+  require max((at.x - beside.x).abs(), (at.y - beside.y).abs()) == 1
+  require mean_at(spots, at, settings) is some(height)
+    and mean_at(spots, beside, settings) is some(other)
+    and (height - other).abs() <= settings.spike_limit
+  claim plain_ground(spots, at, settings) == mean_at(spots, at, settings)
+
+  prove cells_around(at).has(beside)
+
+  unfold stands_out(spots, at, settings)
 }
 
 pub fn Survey.height_at(self, x: Int, y: Int) -> Height? {

@@ -6,9 +6,9 @@ set -eu
 export LC_ALL=C
 
 # Prints three strips that wander with the date, across the origin and across a corner of the 100 km
-# grid. They have gaps and holes, birds alone and in flocks, and whole cells that stand out. Odd dates
-# are flown backward, and the third is the shortest, so it doesn't fill the memory that it gets from
-# the first.
+# grid. They have gaps and holes, and points and whole cells that stand out, alone and in groups. Odd
+# dates are flown backward, and the third is the shortest, so it doesn't fill the memory that it gets
+# from the first.
 survey() {
   awk -v date="$1" 'BEGIN {
     srand(date + 1)
@@ -22,6 +22,7 @@ survey() {
         if (rand() < 0.05) continue
         y = 200000 * (1 - strip) + row - 600
         z = 0.06 * sin(x / 5 + date) * sin(y / 9 + 2 * date) + (rand() < 0.01 ? rand() - 0.5 : 0)
+        if ((x + 1000) % 16 < 3 && row % 16 < 2) z += 3 * rand()
         is_flock = rand() < 0.01
         for (points = 1 + int(3 * rand()) + 3 * is_flock; points > 0; points--) {
           noise = rand() < (is_flock ? 0.4 : 0.01) ? 2 * rand() : 0.02 * rand()
@@ -64,7 +65,16 @@ ground() {
           beside = (at[1] + north) " " (at[2] + east)
           if (beside != cell && beside in means) others[++count] = means[beside]
         }
-        if (!stands_out(means[cell], others, count)) print cell, means[cell]
+        for (i = 1; i <= count; i++) if ((means[cell] - others[i]) ^ 2 <= 300 ^ 2) backed_up[cell] = 1
+        if (!stands_out(means[cell], others, count)) continue
+        spikes[cell] = 1
+        for (north = -1; north <= 1; north++) for (east = -1; east <= 1; east++) {
+          near_spike[(at[1] + north) " " (at[2] + east)] = 1
+        }
+      }
+      for (cell in means) {
+        if (cell in spikes || cell in near_spike && !(cell in backed_up)) continue
+        print cell, means[cell]
       }
     }'
 }
