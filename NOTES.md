@@ -5,8 +5,6 @@ SPEC.md is a brief, so these were decided here. README.md has the rules in full.
 - **What do the surveys look like?** One text file for each date, with `x y z` in meters on each line. A fourth column is refused, since it may mean that the first three are something else.
 - **Which dates are compared?** Each one with the next, in the order that they're named.
 - **Is the stated error that of one survey, or of a difference?** Of a difference. A cell beyond it counts with its whole difference, and not just the excess.
-- **What is an isolated spike?** A height that's more than a limit above all of those around it, or below all of them. Two stray heights that agree with each other are kept, and so is one with nothing measured around it, since a sparse survey has only those. Either can show up as a small patch. That includes a cell whose only neighbor lost all its points as spikes: one bird 5 m up is then 1.25 m3 of buildup. The alternative is to drop every height that nothing backs up, which would empty a sparse survey.
-- **Is a stray cell still isolated if there's a larger one beside it?** No. Each cell is judged once, against all of those around it, so of two stray cells side by side only the outer one is rejected.
 - **Do cells that meet only at a corner join?** Yes, or a narrow strip that runs diagonally would fall apart.
 - **How is missing ground marked?** By leaving the point out. A height beyond 9,000 m, such as -9999, is refused so that it can't pass as ground. A mark of -999 does pass, unless it's a spike. A limit that suits tidal flats, such as 500 m, would catch it.
 - **Is a difference judged before or after rounding?** After. Points and then means are rounded to millimeters, so with finer input, a difference that's less than 1 mm inside the error can be reported. The alternative is a finer unit.
@@ -15,10 +13,10 @@ SPEC.md is a brief, so these were decided here. README.md has the rules in full.
 - **What's the unit of a whole-number volume?** The cubic millimeter, in which nothing has to be rounded.
 
 ## Rules that must always hold
-1. Ground that's missing from either survey is never reported as changed.
+1. Ground that's missing or rejected in either survey is never reported as changed.
 2. A difference within the stated measuring error is ignored, and every larger one is in exactly one patch.
 3. A patch has the same cells and the same whole-number volume wherever the tile boundaries fall.
-4. An isolated spike, in the sense given above, never shows up as erosion or buildup.
+4. An isolated spike never shows up as erosion or buildup. That's a height more than `--spike` above all of those around it, or below them all. Nor does a height near one that README.md's steps 2 and 3 distrust.
 5. Memory grows with the ground that was measured, and not with the area that it's spread over.
 6. A line that can't be read stops the run. It's never skipped or guessed at.
 

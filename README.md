@@ -37,8 +37,15 @@ It exits with 1 for a bad line, which it names, with 2 for a wrong option or an 
 ## How it decides
 1. **Points.** Each line has exactly `x y z` in meters, split by blanks or commas, in the same projection and datum for every survey. Blank lines, `#` comments and a first line with no digits are skipped. Lines end with LF or CR LF. Numbers are rounded to the nearest millimeter. x and y may be up to a million kilometers from 0, and z up to 9,000 m, so a "no data" mark of -9999 is refused.
 2. **Cells.** Cells are counted from (0, 0), and include their south and west edges. A point that's more than `--spike` above all the others in its cell, or below them all, is dropped. The cell's height is the mean of the rest, to the nearest millimeter. Halves always round up. But a spike may hide a lesser stray. So if a cell lost a point, and the rest span more than `--spike`, the cell is unmeasured and all its points count as rejected. A cell that lost no point keeps its height, however steep it is.
-3. **Spikes among cells.** A cell that stands out in the same way from all the measured cells among its eight neighbors becomes unmeasured. A point or a cell with nothing to compare it with is kept.
+3. **Spikes among cells.** A cell that stands out in the same way from all the measured cells among its eight neighbors becomes unmeasured. So does a cell that touches such a spike, by an edge or a corner, unless one of its own neighbors is within `--spike` of it. All of this is judged on the heights from step 2, and it goes no further, so a steep bank isn't eaten away. A point or a cell with nothing to compare it with is kept.
 4. **Patches.** A cell has changed if both surveys measured it and the heights differ by more than `--error`. Cells that changed in the same direction join if they share an edge or a corner. A patch's volume is the sum of its cells' whole differences, times a cell's area.
+
+### Strays that can still show up
+Heights alone can't always tell a bird from a bank, so these can be reported as change:
+- **Strays that agree,** to within `--spike`, with each other or with any height around them. That goes for points in a cell and for cells that touch.
+- **A stray with nothing measured around it,** even if that's because step 2 left its neighbors unmeasured.
+- **A stray between a higher height and a lower one, with no spike to cast doubt on it.** That's a point in a cell that lost none, or a cell that touches no spike. Of cells at 1, 1, 4, 8 and 15 m, the one at 4 m is kept.
+- **A stray point that's left between two spikes.** Of points at 1, 6 and 15 m in one cell, the one at 6 m is kept, since a single point on the ground is a spike too.
 
 ## Speed
 Each core reads its own 2 MB parts of a file, parses them with vector instructions and tallies them in tiles of its own. The parts are merged in order, at eight bytes for an ordinary cell. One comparison's patches are joined and saved while the next survey is read.
@@ -52,7 +59,7 @@ The proofs cover each stage from a survey's points to its patches, on the same v
 
 **Proved:**
 - **Heights.** A survey's ground follows from its points alone, by steps 2 and 3 above. Each point counts once, in the cell that contains it. The tile size makes no difference, nor does how the points were cut into parts, nor what an earlier date left in the memory.
-- **Spikes.** Every point or cell that stands out as those steps say is rejected, and no other is. If one point is more than the limit above or below all the rest in its cell, any height that the cell gets is within the range of the rest, and within the limit of each point that wasn't dropped. NOTES.md says which stray heights don't count as isolated.
+- **Spikes.** Every point or cell that those steps reject is rejected, and no other is. If one point is more than the limit above or below all the rest in its cell, any height that the cell gets is within the range of the rest, and within the limit of each point that wasn't dropped. Two touching cells that differ by more than the limit are both rejected if both are more than that above the rest around them, or below. A cell with a neighbor within the limit is never rejected.
 - **Changes.** No patch has a cell that's missing from either survey, or that differs by no more than the error. Every other cell is in exactly one patch, with its exact difference.
 - **Patches.** A patch has just the cells that step 4 joins. Its kind, its number of cells and the sum of its differences are right, and the volume for such a sum is exact. Surveys with the same ground have patches with the same cells and volumes, wherever the tile boundaries fall.
 - **Tiles.** The directory finds every tile that was added, and never another. Tiles are linked if they touch, and only then.

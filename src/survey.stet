@@ -198,6 +198,7 @@ pub fn Builder.finish(edit self) -> Survey {
   (levels, spike_points) = @cells.finish()
   @spots = proof_only([])
   proof levels_are_means(old @spots, tiling, old @cells, levels, @settings)
+  proof rejecting_gives_the_ground(old @spots, tiling, levels, @settings)
 
   without_spikes(tiling, levels, Counts { points, spike_points }, limit)
 }
@@ -210,10 +211,10 @@ fn without_spikes(
 ) -> Survey {
   proved require finished.size == tiling.slot_count()
 
-  // Every isolated spike becomes unmeasured ground, and every other cell keeps its height.
+  // Every cell that the rule rejects becomes unmeasured ground, and every other keeps its height.
   claim every at: Position {
     result.ground(at.x, at.y)
-      == if is_isolated_spike(tiling, finished, at.x, at.y, limit) {
+      == if is_rejected(tiling, finished, at, limit) {
         none
       } else {
         height_in(tiling, finished, at.x, at.y)
@@ -235,7 +236,7 @@ fn without_spikes(
     invariant levels.size == judged.size
     invariant every slot in 0..levels.size {
       levels[slot]
-        == if slot < job * slots_per_job and is_spike_slot(tiling, judged, slot, limit) {
+        == if slot < job * slots_per_job and is_rejected_slot(tiling, judged, slot, limit) {
           unmeasured
         } else {
           judged[slot]
@@ -243,16 +244,16 @@ fn without_spikes(
     }
 
     spec before = levels
-    for i, slot in verdict.spikes {
+    for i, slot in verdict.rejected {
       invariant every other in 0..levels.size {
-        levels[other] == if verdict.spikes[..i].has(other) { unmeasured } else { before[other] }
+        levels[other] == if verdict.rejected[..i].has(other) { unmeasured } else { before[other] }
       }
 
       levels[slot] = unmeasured
     }
 
-    counts.cells += verdict.measured - verdict.spikes.size
-    counts.spike_cells += verdict.spikes.size
+    counts.cells += verdict.measured - verdict.rejected.size
+    counts.spike_cells += verdict.rejected.size
   }
 
   Survey { tiling, levels, counts }
@@ -271,7 +272,7 @@ pub fn Builder.reuse(edit self, take retired: Survey) {
   @tiling.clear()
 }
 
-data Verdict { measured: Int = 0, spikes: List<Slot> = [] }
+data Verdict { measured: Int = 0, rejected: List<Slot> = [] }
 
 // Nearly every cell is backed up by the one east or west of it, which is quick to see for 16 slots
 // at once. Only the others get the whole rule.
@@ -283,35 +284,35 @@ simd fn judge(
   limit: Tolerance,
 ) -> Verdict {
   proved require levels.size == tiling.slot_count(), start % lanes == 0, start <= end <= levels.size
-  claim are_the_spikes(result.spikes, tiling, levels, start, end, limit)
+  claim are_the_rejected(result.rejected, tiling, levels, start, end, limit)
 
   near = [i32(min(limit, 2 * max_height)); lanes]
   is_followed_in_row = u16.wrap(~tiling.row_starts() >> 1)
   var verdict = Verdict {}, at = start
   while at + lanes <= end {
     invariant start <= at <= end and at % lanes == 0
-    invariant are_the_spikes(verdict.spikes, tiling, levels, start, at, limit)
+    invariant are_the_rejected(verdict.rejected, tiling, levels, start, at, limit)
 
     levels.prefetch(at + prefetch_slots)
     (is_measured, agrees) = compare_eastward(levels, at, near, is_followed_in_row)
     verdict.measured += is_measured.count_ones()
 
     var doubtful = u64(is_measured & ~(agrees | (agrees <<% 1)))
-    proof only_the_doubtful_can_be_spikes(tiling, levels, at, limit, is_measured, agrees)
+    proof only_the_doubtful_can_be_rejected(tiling, levels, at, limit, is_measured, agrees)
     spec var done = 0
     while doubtful != 0 {
       invariant 0 <= done <= lanes
-        and are_the_spikes(verdict.spikes, tiling, levels, start, at + done, limit)
+        and are_the_rejected(verdict.rejected, tiling, levels, start, at + done, limit)
       invariant every k in 0..64 {
         if has_bit(doubtful, k) { done <= k < lanes }
       }
 
       invariant every k in done..lanes {
-        if is_spike_slot(tiling, levels, at + k, limit) { has_bit(doubtful, k) }
+        if is_rejected_slot(tiling, levels, at + k, limit) { has_bit(doubtful, k) }
       }
 
       slot = at + masks.first_set_bit(doubtful)
-      if is_spike_cell(tiling, levels, slot, limit) { verdict.spikes.push(slot) }
+      if is_rejected_cell(tiling, levels, slot, limit) { verdict.rejected.push(slot) }
       doubtful = masks.clear_first_set_bit(doubtful)
       spec done = slot - at + 1
     }
@@ -321,7 +322,7 @@ simd fn judge(
 
   for slot in at..end {
     verdict.measured += Int(levels[slot] > unmeasured)
-    if is_spike_cell(tiling, levels, slot, limit) { verdict.spikes.push(slot) }
+    if is_rejected_cell(tiling, levels, slot, limit) { verdict.rejected.push(slot) }
   }
 
   verdict
@@ -353,12 +354,48 @@ inline fn compare_eastward(
   (is_measured, is_close & is_followed_in_row & is_measured & (is_measured >> 1))
 }
 
+// A spike may hide a lesser stray beside it, so a cell that touches one needs a neighbor to back it
+// up. Only spikes cast that doubt, or a steep bank would be eaten away.
+fn is_rejected_cell(tiling: Tiling, levels: [Level], slot: Slot, limit: Tolerance) -> Bool {
+  proved require levels.size == tiling.slot_count(), slot < levels.size
+  claim result == is_rejected_slot(tiling, levels, slot, limit)
+
+  spec at = tiling.position_of(slot)
+  proof rejection_by_directions(tiling, levels, at, limit)
+  height = height_of(levels[slot]) else return false
+  var has_neighbor = false
+  for i, (east, north) in directions {
+    invariant every k in 0..i {
+      if height_toward(tiling, levels, at, k) is some(other) {
+        has_neighbor and (height - other).abs() > limit
+      }
+    }
+
+    beside = tiling.neighbor(slot, east, north) else continue
+    other = height_of(levels[beside]) else continue
+    if (height - other).abs() <= limit { return false }
+    has_neighbor = true
+  }
+
+  if not has_neighbor { return false }
+  if is_spike_cell(tiling, levels, slot, limit) { return true }
+
+  for i, (east, north) in directions {
+    invariant every k in 0..i { not is_spike_toward(tiling, levels, at, k, limit) }
+
+    beside = tiling.neighbor(slot, east, north) else continue
+    if is_spike_cell(tiling, levels, beside, limit) { return true }
+  }
+
+  false
+}
+
 // A cell with no measured neighbor has nothing to stand out from, and isn't a spike.
 fn is_spike_cell(tiling: Tiling, levels: [Level], slot: Slot, limit: Tolerance) -> Bool {
   proved require levels.size == tiling.slot_count(), slot < levels.size
-  claim result == is_spike_slot(tiling, levels, slot, limit)
-
   spec at = tiling.position_of(slot)
+  claim result == is_isolated_spike(tiling, levels, at.x, at.y, limit)
+
   proof spike_by_directions(tiling, levels, at, limit)
   height = height_of(levels[slot]) else return false
   var lowest: Height = max_height, highest: Height = -max_height, has_neighbor = false

@@ -42,12 +42,23 @@ test "a step halfway up a bank isn't a spike" { expect spike_cells(["00499"]) ==
 test "a ridge that runs diagonally isn't a spike" { expect spike_cells(["900", "090", "009"]) == 0 }
 test "a cell at exactly the limit isn't a spike" { expect spike_cells(["00300"]) == 0 }
 test "a cell with no neighbors isn't a spike" { expect spike_cells(["0.9.0"]) == 0 }
-test "removing one spike doesn't make or hide another" { expect spike_cells(["00049.09"]) == 3 }
 
-test "of two stray cells side by side, only the outer one is a spike" {
-  survey = sketched(["0000", "0490", "0000"], each(tile_sizes), 3)
-  expect survey.height_at(1, 1) == 40 and survey.height_at(2, 1) is none
+test "removing one spike doesn't make or hide another" {
+  expect spike_cells(["00049.09"]) == 4
+  expect sketched(["0002468"], each(tile_sizes), 1).counts.spike_cells == 2
 }
+
+test "two stray cells side by side are both rejected" {
+  survey = sketched(["0000", "0490", "0000"], each(tile_sizes), 3)
+  expect survey.height_at(1, 1) is none and survey.height_at(2, 1) is none
+  expect survey.counts == Counts { points: 12, cells: 10, spike_cells: 2 }
+}
+
+test "a cell between two spikes is counted once" {
+  expect spike_cells(["0090", "0400", "9000"]) == 3
+}
+
+test "a neighbor at exactly the limit backs a cell up" { expect spike_cells(["003900"]) == 1 }
 
 fn expect_same_as_model(pieces: [List<Point>], settings: Settings) {
   survey = built_from(pieces, settings)

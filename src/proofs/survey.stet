@@ -26,18 +26,27 @@ spec fn is_isolated_spike(
   around.any(beside => beside is not none) and (is_above or is_below)
 }
 
-spec fn is_spike_slot(tiling: Tiling, levels: [Level], slot: Int, limit: Tolerance) -> Bool {
-  tiling.has_slot(slot)
-    and is_isolated_spike(
-      tiling,
-      levels,
-      tiling.position_of(slot).x,
-      tiling.position_of(slot).y,
-      limit,
-    )
+// It's a spike, or it touches one and no neighbor is within the limit of it.
+spec fn is_rejected(tiling: Tiling, levels: [Level], at: Position, limit: Tolerance) -> Bool {
+  opaque
+
+  height = height_in(tiling, levels, at.x, at.y) else return false
+  touches_spike = any beside in cells_around(at) {
+    is_isolated_spike(tiling, levels, beside.x, beside.y, limit)
+  }
+
+  is_backed_up = any beside in cells_around(at) {
+    height_in(tiling, levels, beside.x, beside.y) is some(other) and (height - other).abs() <= limit
+  }
+
+  is_isolated_spike(tiling, levels, at.x, at.y, limit) or touches_spike and not is_backed_up
 }
 
-spec fn are_the_spikes(
+spec fn is_rejected_slot(tiling: Tiling, levels: [Level], slot: Int, limit: Tolerance) -> Bool {
+  tiling.has_slot(slot) and is_rejected(tiling, levels, tiling.position_of(slot), limit)
+}
+
+spec fn are_the_rejected(
   slots: [Slot],
   tiling: Tiling,
   levels: [Level],
@@ -46,10 +55,10 @@ spec fn are_the_spikes(
   limit: Tolerance,
 ) -> Bool {
   (every slot in slots {
-    start <= slot < end and is_spike_slot(tiling, levels, slot, limit)
+    start <= slot < end and is_rejected_slot(tiling, levels, slot, limit)
   })
     and every slot in start..end {
-      if is_spike_slot(tiling, levels, slot, limit) { slots.has(slot) }
+      if is_rejected_slot(tiling, levels, slot, limit) { slots.has(slot) }
     }
 }
 
@@ -78,27 +87,58 @@ proof fn spike_by_directions(tiling: Tiling, levels: [Level], at: Position, limi
   unfold is_isolated_spike(tiling, levels, at.x, at.y, limit)
 }
 
-proof fn close_neighbors_are_no_spikes(
+spec fn is_spike_toward(
   tiling: Tiling,
   levels: [Level],
-  slot: Int,
+  at: Position,
+  direction: Int,
   limit: Tolerance,
-) {
+) -> Bool {
+  (east, north) = directions.get(direction) else return false
+  is_isolated_spike(tiling, levels, at.x + east, at.y + north, limit)
+}
+
+// A spike has a height and a neighbor, and none that backs it up.
+proof fn rejection_by_directions(tiling: Tiling, levels: [Level], at: Position, limit: Tolerance) {
+  spec height = height_in(tiling, levels, at.x, at.y) else 0
+  spec has_neighbor = any k in 0..8 { height_toward(tiling, levels, at, k) is not none }
+  spec touches_spike = any k in 0..8 { is_spike_toward(tiling, levels, at, k, limit) }
+  spec is_backed_up = any k in 0..8 {
+    height_toward(tiling, levels, at, k) is some(other) and (height - other).abs() <= limit
+  }
+
+  claim is_rejected(tiling, levels, at, limit)
+    == (height_in(tiling, levels, at.x, at.y) is not none
+      and has_neighbor
+      and not is_backed_up
+      and (is_isolated_spike(tiling, levels, at.x, at.y, limit) or touches_spike))
+
+  spike_by_directions(tiling, levels, at, limit)
+  prove every k in 0..8 {
+    if is_spike_toward(tiling, levels, at, k, limit) {
+      height_toward(tiling, levels, at, k) is not none
+    }
+  }
+
+  unfold is_rejected(tiling, levels, at, limit)
+}
+
+proof fn close_neighbors_are_kept(tiling: Tiling, levels: [Level], slot: Int, limit: Tolerance) {
   require levels.size == tiling.slot_count(), 0 <= slot, slot + 1 < levels.size
   require not tiling.starts_row(slot + 1), min(levels[slot], levels[slot + 1]) > unmeasured
   require (levels[slot] - levels[slot + 1]).abs() <= limit
-  claim not is_spike_slot(tiling, levels, slot, limit)
-    and not is_spike_slot(tiling, levels, slot + 1, limit)
+  claim not is_rejected_slot(tiling, levels, slot, limit)
+    and not is_rejected_slot(tiling, levels, slot + 1, limit)
 
   (west, east) = (tiling.position_of(slot), tiling.position_of(slot + 1))
   tiling.rows_run_east(slot + 1)
-  spike_by_directions(tiling, levels, west, limit)
-  spike_by_directions(tiling, levels, east, limit)
+  rejection_by_directions(tiling, levels, west, limit)
+  rejection_by_directions(tiling, levels, east, limit)
   prove height_toward(tiling, levels, west, 1) == height_of(levels[slot + 1])
   prove height_toward(tiling, levels, east, 0) == height_of(levels[slot])
 }
 
-proof fn only_the_doubtful_can_be_spikes(
+proof fn only_the_doubtful_can_be_rejected(
   tiling: Tiling,
   levels: [Level],
   at: Int,
@@ -118,13 +158,13 @@ proof fn only_the_doubtful_can_be_spikes(
   }
 
   claim every k in 0..lanes {
-    if is_spike_slot(tiling, levels, at + k, limit) {
+    if is_rejected_slot(tiling, levels, at + k, limit) {
       has_bit(is_measured & ~(agrees | (agrees <<% 1)), k)
     }
   } by {
-    if has_bit(agrees, k) { close_neighbors_are_no_spikes(tiling, levels, at + k, limit) }
+    if has_bit(agrees, k) { close_neighbors_are_kept(tiling, levels, at + k, limit) }
     if k > 0 and has_bit(agrees, k - 1) {
-      close_neighbors_are_no_spikes(tiling, levels, at + k - 1, limit)
+      close_neighbors_are_kept(tiling, levels, at + k - 1, limit)
     }
   }
 }
@@ -230,5 +270,32 @@ proof fn levels_are_means(
       settings.spike_limit,
     )
     unfold summary_in_cell(spots, at, settings)
+  }
+}
+
+proof fn rejecting_gives_the_ground(
+  spots: [Spot],
+  tiling: Tiling,
+  levels: [Level],
+  settings: Settings,
+) {
+  spec limit = settings.spike_limit
+
+  require every at: Position {
+    height_in(tiling, levels, at.x, at.y) == mean_at(spots, at, settings)
+  }
+
+  claim every at: Position {
+    plain_ground(spots, at, settings)
+      == if is_rejected(tiling, levels, at, limit) { none } else { mean_at(spots, at, settings) }
+  } by {
+    unfold is_rejected(tiling, levels, at, limit)
+  }
+
+  prove every at: Position {
+    is_isolated_spike(tiling, levels, at.x, at.y, limit) == stands_out(spots, at, settings)
+  } by {
+    unfold is_isolated_spike(tiling, levels, at.x, at.y, limit)
+    unfold stands_out(spots, at, settings)
   }
 }
