@@ -19,6 +19,7 @@ SPEC.md is a brief, so these were decided here. README.md has the rules in full.
 4. An isolated spike never shows up as erosion or buildup. That's a height more than `--spike` above all of those around it, or below them all. Nor does a height near one that README.md's steps 2 and 3 distrust.
 5. Memory grows with the ground that was measured, and not with the area that it's spread over.
 6. A line that can't be read stops the run. It's never skipped or guessed at.
+7. Which cells are rejected doesn't depend on the tile boundaries or on the order of the points.
 
 ## Other rules
 - Patches of equal volume are listed by their first cell, from the south and then from the west. The map lists a patch's cells in the same order.

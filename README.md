@@ -58,7 +58,7 @@ The worst case is points that each get a tile of their own. Two surveys of a mil
 The proofs cover each stage from a survey's points to its patches, on the same vector code and packed cells that the program runs. They hold for every input and every tile size, whenever that code returns: they don't show that it ends, or that it never panics. The claims are beside the code, and their lemmas are in src/proofs/.
 
 **Proved:**
-- **Heights.** A survey's ground follows from its points alone, by steps 2 and 3 above. Each point counts once, in the cell that contains it. The tile size makes no difference, nor does how the points were cut into parts, nor what an earlier date left in the memory.
+- **Heights.** A survey's ground follows from its points alone, by steps 2 and 3 above. Each point counts once, in the cell that contains it. The tile size makes no difference, nor does the order of the points, nor how they were cut into parts, nor what an earlier date left in the memory.
 - **Spikes.** Every point or cell that those steps reject is rejected, and no other is. If one point is more than the limit above or below all the rest in its cell, any height that the cell gets is within the range of the rest, and within the limit of each point that wasn't dropped. Two touching cells that differ by more than the limit are both rejected if both are more than that above the rest around them, or below. A cell with a neighbor within the limit is never rejected.
 - **Changes.** No patch has a cell that's missing from either survey, or that differs by no more than the error. Every other cell is in exactly one patch, with its exact difference.
 - **Patches.** A patch has just the cells that step 4 joins. Its kind, its number of cells and the sum of its differences are right, and the volume for such a sum is exact. Surveys with the same ground have patches with the same cells and volumes, wherever the tile boundaries fall.

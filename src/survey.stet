@@ -76,6 +76,34 @@ pub spec fn mean_at(spots: [Spot], at: Position, settings: Settings) -> Int? {
   spikes.plain_height(parts.heights_in(spots, at, settings.cell_size), settings.spike_limit)
 }
 
+// The order of a survey's points makes no difference.
+pub proof fn order_never_changes_the_ground(spots: [Spot], shuffled: [Spot], settings: Settings) {
+  require is_permutation(spots, shuffled)
+  claim every at: Position {
+    plain_ground(spots, at, settings) == plain_ground(shuffled, at, settings)
+  }
+
+  prove every at: Position {
+    mean_at(spots, at, settings) == mean_at(shuffled, at, settings)
+  } by {
+    permutation_filter(spots, shuffled, spot => spot.cell(settings.cell_size) == at)
+    permutation_map(
+      spots.filter(spot => spot.cell(settings.cell_size) == at),
+      shuffled.filter(spot => spot.cell(settings.cell_size) == at),
+      spot => spot.height,
+    )
+    spikes.order_never_changes_a_height(
+      parts.heights_in(spots, at, settings.cell_size),
+      parts.heights_in(shuffled, at, settings.cell_size),
+      settings.spike_limit,
+    )
+  }
+
+  prove every at: Position {
+    stands_out(spots, at, settings) == stands_out(shuffled, at, settings)
+  }
+}
+
 // Two touching cells that disagree are both rejected, if both are far above the ground around them.
 // With a `side` of -1, they're far below it.
 pub proof fn two_strays_never_pass(
