@@ -8,6 +8,7 @@ import ./sketch { tile_sizes }
 
 const march = "x y z\n0 0 1.00\n0.5 0 1.00\n1 0 1.00\n1.5 0 1.00\n2 0 1.00\n"
 const june = "0,0,0.90\n0.5,0,0.92\n1,0,1.03\n1.5,0,1.10\n2.5,0,1.20\n"
+const earlier_map = "from,to,patch,west,south,change_mm\n1,2,1,9.000,9.000,70\n"
 
 fn with_tool(scene: fn()) {
   scenarios.run(main, autostart: false, files: [("march", march), ("june", june)], scene)
@@ -235,6 +236,42 @@ test "the map never replaces a survey" with scenarios {
     expect run_command("--error 0 --map ./june march june")
       == refusal(2, "--map would overwrite june")
     expect read_file("june") == june
+  })
+}
+
+fn not_a_map(name: Str) -> CommandResult {
+  refusal(2, "--map would overwrite {name}, which isn't a map")
+}
+
+test "a forgotten map name doesn't destroy the first survey" with scenarios {
+  with_tool(() => {
+    write_file("1.xyz", row_of("1 1"))
+    write_file("2.xyz", row_of("1 1"))
+    write_file("3.xyz", row_of("0.9 0.9"))
+    outcome = run_command("--error 0.05 --map 1.xyz 2.xyz 3.xyz")
+    expect read_file("1.xyz") == row_of("1 1")
+    expect outcome == not_a_map("1.xyz")
+  })
+}
+
+test "an earlier map or an empty file is replaced" with scenarios {
+  expected = """
+    Survey 1, a.xyz: 2 points read, 0 points and 0 cells rejected as spikes, 2 cells kept
+    Survey 2, b.xyz: 2 points read, 0 points and 0 cells rejected as spikes, 2 cells kept
+
+    Survey 1 to 2: 2 cells measured both times
+    erosion: 1 patch, 2 cells, 50000000 mm3 (0.050 m3)
+    buildup: 0 patches, 0 cells, 0 mm3 (0.000 m3)
+    patch  kind     cells  volume_mm3  volume_m3  depth_m   west  south   east  north
+        1  erosion      2    50000000      0.050    0.100  0.000  0.000  1.000  0.500
+
+    """
+
+  with_tool(() => {
+    write_file("m.csv", each(earlier_map, ""))
+    expect compare(row_of("1 1"), row_of("0.9 0.9"), "--error 0.05 --map m.csv")
+      == CommandResult { stdout: expected }
+    expect read_file("m.csv") == "{map_heading}1,2,1,0.000,0.000,-100\n1,2,1,0.500,0.000,-100\n"
   })
 }
 
