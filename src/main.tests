@@ -1,7 +1,9 @@
 // These tests run the real main on a simulated machine.
+import file_details
 import random
 import server/scenarios {
-  CommandResult, check_all_or_nothing, read_file, run_command, start_command, write_file,
+  CommandResult, check_all_or_nothing, main_host, read_file, read_file_bytes, run_command,
+  start_command, write_file,
 }
 import ./model { PlainPatch, Rules, ground, plain_patches }
 import ./sketch { tile_sizes }
@@ -272,6 +274,36 @@ test "an earlier map or an empty file is replaced" with scenarios {
     expect compare(row_of("1 1"), row_of("0.9 0.9"), "--error 0.05 --map m.csv")
       == CommandResult { stdout: expected }
     expect read_file("m.csv") == "{map_heading}1,2,1,0.000,0.000,-100\n1,2,1,0.500,0.000,-100\n"
+  })
+}
+
+// The file starts with some or all of a map, and may be reached by a link.
+test "the map only ever replaces a readable file that's empty or begins as a map does" (
+  matching: u8,
+  rest: List<u8>,
+  is_readable: Bool,
+  is_linked: Bool,
+) with scenarios {
+  contents = concat([earlier_map[..Int(matching) % earlier_map.size], rest])
+  is_map = contents.is_empty() or contents.starts_with("from,to,patch,west,south,change_mm")
+  name = if is_linked { "link" } else { "file" }
+  with_tool(() => {
+    write_file("file", contents)
+    main_host().edit_disk(disk => {
+      with Fs, Disk, FileInfo, FileControl = edit disk {
+        file_details.make_symlink("file", "link")
+        if not is_readable { file_details.chmod("file", 0o200) }
+      }
+    })
+
+    outcome = run_command("--error 0 --map {name} march march")
+    if is_readable and is_map {
+      expect outcome.exit_code == 0 and read_file("file") == map_heading
+    } else {
+      expect read_file_bytes("file") == contents
+      expect outcome.exit_code == 2 and outcome.stdout == ""
+      expect outcome.stderr.contains(name) and outcome.stderr.contains("isn't a map")
+    }
   })
 }
 

@@ -34,6 +34,40 @@ expect_text err 'bad:1: expected three numbers'
 expect_exit 2 "$PROGRAM" --error 0.03 march missing
 expect_text err 'no such file or folder'
 
+# A file that appears under the map's name during a run is left alone too. Opening the pipe waits
+# until the program has begun to read its surveys.
+mkfifo slow
+{ cp march late; cat june; } > slow &
+expect_exit 2 "$PROGRAM" --error 0.03 --map late march slow
+wait
+expect_text err "late, which isn't a map"
+cmp march late
+[ ! -s out ]
+
+# A stream is written to and not replaced, even if it's redirected to a file that isn't a map.
+ln -s /dev/stdout link
+for stream in /dev/stdout /dev/fd/1 /dev/stderr link; do
+  echo earlier > log
+  "$PROGRAM" --error 0.03 --map $stream march june >> log 2>&1
+  for text in earlier 1,2,1,0.500,0.000,200 'buildup: 1 patch'; do expect_text log "$text"; done
+done
+
+# Naming that file itself would replace it.
+cp march log
+code=0
+"$PROGRAM" --error 0.03 --map log march june >> log 2> err || code=$?
+[ "$code" = 2 ]
+cmp march log
+
+# Nothing tries to read a named pipe, a device or a folder as a map.
+cat slow > piped &
+expect_exit 0 "$PROGRAM" --error 0.03 --map slow march june
+wait
+expect_text piped 1,2,1,0.500,0.000,200
+expect_exit 0 "$PROGRAM" --error 0.03 --map /dev/null march june
+mkdir folder
+expect_exit 3 "$PROGRAM" --error 0.03 --map folder march june
+
 if [ -w /dev/full ]; then
   code=0
   "$PROGRAM" --error 0.03 march june > /dev/full 2> err || code=$?
