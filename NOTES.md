@@ -9,7 +9,6 @@ SPEC.md is a brief, so these were decided here. README.md has the rules in full.
 - **How is missing ground marked?** By leaving the point out. A height beyond 9,000 m, such as -9999, is refused so that it can't pass as ground. A mark of -999 does pass, unless it's a spike. A limit that suits tidal flats, such as 500 m, would catch it.
 - **Is a difference judged before or after rounding?** After. Points and then means are rounded to millimeters, so with finer input, a difference that's less than 1 mm inside the error can be reported. The alternative is a finer unit.
 - **May the last line lack its ending?** Yes, so a file that's cut off inside its last height, as `1.25` to `1`, gives a wrong point. The alternative is to refuse it, along with many files that are written by hand.
-- **May `--map` replace any file but the surveys that are compared?** Yes, so `--map *.xyz`, with the map's name forgotten, replaces the first of three or more surveys. The alternative is to replace only a file that's empty or starts with a map's heading.
 - **What's the unit of a whole-number volume?** The cubic millimeter, in which nothing has to be rounded.
 
 ## Rules that must always hold
@@ -20,13 +19,16 @@ SPEC.md is a brief, so these were decided here. README.md has the rules in full.
 5. Memory grows with the ground that was measured, and not with the area that it's spread over.
 6. A line that can't be read stops the run. It's never skipped or guessed at.
 7. Which cells are rejected doesn't depend on the tile boundaries or on the order of the points.
+8. `--map` only ever replaces a file that is empty or begins as a map does.
 
 ## Other rules
 - Patches of equal volume are listed by their first cell, from the south and then from the west. The map lists a patch's cells in the same order.
 - `--stats` counts how points would find their tiles in one pass over the file, so it's the same on any number of cores. The first point in a tile counts as a lookup.
 - A comment or a header may be in UTF-8, CP949 or the like. It's a bad line if it has a byte 0xff, or one below 0x20 other than a tab, since those can hide points. A CR at either end is only a blank.
 - An empty survey isn't an error. It shares no ground with any other.
-- `--map` is refused if it names one of the surveys.
+- `--map` is refused if it names one of the surveys, or a file that can't be read, even an empty one.
+- The file at the map's path is checked before any survey is read, and again just before it's replaced. What another program puts there during the map's last write and sync can still be lost.
+- A link to wherever standard output or standard error goes counts as that stream, as /dev/stdout does. The map is written to it, even if it's redirected to a file that isn't a map.
 - The map is saved before the report is printed, so it's new even if printing then fails. A report that's redirected to the map's own file is lost.
 - A run that's interrupted or killed leaves a hidden file beside the map. The next run that saves that map removes it.
 - A survey that's cut short while its parts are being read stops the run.

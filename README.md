@@ -28,11 +28,11 @@ The largest volume comes first. `volume_mm3` is exact, `depth_m` is the largest 
 | `--error METERS` | The measuring error. Differences up to and including it are ignored. Required. |
 | `--cell METERS` | A cell's edge, 0.5 by default. Make it no smaller than the spacing of the points, or cells won't touch. |
 | `--spike METERS` | How far a spike stands out, 0.3 by default. |
-| `--map FILE` | Also writes each changed cell as CSV: `from,to,patch,west,south,change_mm`. |
+| `--map FILE` | Also writes each changed cell as CSV: `from,to,patch,west,south,change_mm`. It only replaces a file that's empty or begins with that heading, even through a link. |
 | `--tile CELLS` | A tile's edge, a power of two up to 64, and 8 by default. It only affects speed and memory. |
 | `--stats` | Also says how many tiles each survey took, and how many points needed a lookup. |
 
-It exits with 1 for a bad line, which it names, with 2 for a wrong option or an unreadable file, and with 3 if output couldn't be written. After a bad line, no report is printed. A closed pipe, as with `| head`, ends it with 141.
+It exits with 1 for a bad line, which it names, with 2 for a wrong option, an unreadable file or a `--map` file that isn't a map, and with 3 if output couldn't be written. After a bad line, no report is printed. A closed pipe, as with `| head`, ends it with 141.
 
 ## How it decides
 1. **Points.** Each line has exactly `x y z` in meters, split by blanks or commas, in the same projection and datum for every survey. Blank lines, `#` comments and a first line with no digits are skipped. Lines end with LF or CR LF. Numbers are rounded to the nearest millimeter. x and y may be up to a million kilometers from 0, and z up to 9,000 m, so a "no data" mark of -9999 is refused.
@@ -64,12 +64,14 @@ The proofs cover each stage from a survey's points to its patches, on the same v
 - **Patches.** A patch has just the cells that step 4 joins. Its kind, its number of cells and the sum of its differences are right, and the volume for such a sum is exact. Surveys with the same ground have patches with the same cells and volumes, wherever the tile boundaries fall.
 - **Tiles.** The directory finds every tile that was added, and never another. Tiles are linked if they touch, and only then.
 - **The vector reader,** which gets most lines. It only takes a line that differs in nothing but its digits from one that it has learned, and it gives exactly the line's first three numbers, read as plain decimals. It passes every other line on, and skips none.
+- **Files.** Only the map's code writes to files, and it's only asked to save to a path that has passed the check of what's already there.
 
 **Where the proofs stop.** These are only tested:
 - **Reading the other lines.** That's the general reader, which defines the format and refuses bad lines, and the one that takes eight digits at a time, which is only proved never to panic and to stop at a line's end. It's also putting their points among the vector reader's, and that it only ever learns a good line with no exponent.
 - **Getting the points there.** Cutting a file or a pipe into parts, and handing each part's points to the survey once.
 - **The command.** Passing the options on, and comparing each date with the next.
 - **The output.** The text of the report and of the map, including which numbers go in it. Also the order of the patches, their bounds and `depth_m`, the totals, the counts of cells and spikes, and `--stats`.
+- **Which files the map may replace.** That the check passes just empty files, maps, new names and what isn't an ordinary file, and that it's made before any survey is read and again at the end.
 - **Failures.** The exit codes, the number of a bad line, that a failed read or a wiped stretch of a file stops the run, and that a failed run leaves the old map or the whole new one.
 - **Speed.** The vector code may always give up and leave a line or a point to the plain code. That it takes ordinary ones is tested, as is how many points need a lookup.
 - **Memory.** The plain way to place a point is proved to make no tile but the one that holds it. That the vector code makes the same tiles is tested, and the memory itself is measured.

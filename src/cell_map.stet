@@ -6,18 +6,40 @@ import ./numerals { max_number_bytes, put_int, put_thousandths }
 import ./patches { Comparison }
 import ./units { CellSize }
 
-const heading = "from,to,patch,west,south,change_mm\n"
+const columns = "from,to,patch,west,south,change_mm"
+const heading = "{columns}\n"
 
 const page_bytes = 256 << 10
 const max_row_bytes = 6 * max_number_bytes
 const bytes_per_sync = 8 << 20
 
+// The file that a map would replace holds something else, or else it couldn't be read.
+pub data NotAMap { read_error: io.Error? = none }
+
+// Fails if saving would replace a file that isn't empty and doesn't begin as a map does.
+pub fn check_replaceable(path: Path) {
+  if io.stat(path)?.kind != :file or is_standard_stream(path) { return }
+
+  var start = [u8(0); columns.size]
+  size = io.open(path).read_at(0, edit start) catch e { fail NotAMap { read_error: e } }
+  if size > 0 and start[..size] != columns.bytes { fail NotAMap {} }
+}
+
+// Such a path may lead to a file, but `io.save_or_print` only adds to the stream. It knows the
+// first two by name.
+fn is_standard_stream(path: Path) -> Bool {
+  path.display() is "/dev/stdout" | "/dev/fd/1"
+    or Disk.open(:path(path), :to_stream, :default) is :ok(_)
+}
+
 // Saves the heading and the lines that `fill` adds. If that fails, a file at `path` is left alone.
+// That file is checked last, since it may have come or changed while the surveys were read.
 pub fn save<E>(path: Path, fill: fn(fn([u8]) fails io.Error) fails E | io.Error) {
   if not is_plain_file(path) {
     io.save_or_print(path, add => {
       add(heading)
       fill(add)
+      check_replaceable(path)
     })
 
     return
@@ -34,6 +56,8 @@ pub fn save<E>(path: Path, fill: fn(fn([u8]) fails io.Error) fails E | io.Error)
         synced = writer.position()
       }
     })
+
+    check_replaceable(path)
   })
 }
 

@@ -47,7 +47,11 @@ Options is cli.Cli {
 }
 
 // The ways that a run can fail. Each one holds the message for the user.
-type Failure = bad_survey(Text) | read_failed(Text) | map_is_a_survey(Text) | write_failed(Text)
+type Failure = bad_survey(Text) | read_failed(Text) | map_refused(Text) | write_failed(Text)
+
+// Only the map's code writes to files, and it only saves to a path that has passed the check.
+claim never uses files except [files.read, cell_map.check_replaceable, cell_map.save]
+claim before cell_map.save(path, _) { cell_map.check_replaceable(path) returned _ }
 
 fn load(file: cli.File, take builder: Builder) -> Builder {
   loading.load(file.path(), builder) catch e {
@@ -120,8 +124,12 @@ fn describe_and_save(options: Options, next: fn() -> News) -> List<Section> {
     sections = describe_all(cell_size, next, (from, comparison) => {
       cell_map.write(from, comparison, cell_size, add)
     })
-  }) catch io.Error(e) {
-    fail Failure.write_failed(e.unquoted())
+  }) catch e {
+    match e {
+      Failure(failure) => fail failure
+      cell_map.NotAMap(found) => fail not_a_map(map, found)
+      io.Error(reason) => fail Failure.write_failed(reason.unquoted())
+    }
   }
 
   sections
@@ -155,13 +163,29 @@ fn compare_all(options: Options) -> List<Section> {
   sections
 }
 
-fn refuse_to_overwrite(surveys: [cli.File], map: Path) {
+fn refuse_to_overwrite(surveys: [cli.File], map: cli.File) {
   for file in surveys {
-    is_same = io.is_same_file(file.path(), map) catch e { fail Failure.read_failed(e.unquoted()) }
+    is_same = io.is_same_file(file.path(), map.path()) catch e {
+      fail Failure.read_failed(e.unquoted())
+    }
+
     if is_same {
-      fail Failure.map_is_a_survey("--map would overwrite {file.text()}")
+      fail Failure.map_refused("--map would overwrite {file.text()}")
     }
   }
+
+  cell_map.check_replaceable(map.path()) catch e {
+    match e {
+      cell_map.NotAMap(found) => fail not_a_map(map, found)
+      io.Error(reason) => fail Failure.read_failed(reason.unquoted())
+    }
+  }
+}
+
+fn not_a_map(map: cli.File, found: cell_map.NotAMap) -> Failure {
+  message = "--map would overwrite {map.text()}, which isn't a map"
+  error = found.read_error else return :map_refused(message)
+  :map_refused("{message} that can be read: {error.reason}")
 }
 
 fn print(sections: [Section]) {
@@ -188,7 +212,7 @@ fn print(sections: [Section]) {
 
 // Nothing is printed until every survey has been read, so a report is never partial.
 fn run(options: Options) {
-  if options.map is some(map) { refuse_to_overwrite(options.surveys, map.path()) }
+  if options.map is some(map) { refuse_to_overwrite(options.surveys, map) }
   sections = compare_all(options)
   print(sections) catch e {
     fail Failure.write_failed("the output is incomplete: {e.text()}")
@@ -205,7 +229,7 @@ fn main() -> u8 {
   run(options) catch failure {
     return match failure {
       :bad_survey(message) => report_error(1, message)
-      :read_failed(message) | :map_is_a_survey(message) => report_error(2, message)
+      :read_failed(message) | :map_refused(message) => report_error(2, message)
       :write_failed(message) => report_error(3, message)
     }
   }

@@ -241,7 +241,7 @@ test "the map never replaces a survey" with scenarios {
   })
 }
 
-fn not_a_map(name: Str) -> CommandResult {
+fn not_a_map_refusal(name: Str) -> CommandResult {
   refusal(2, "--map would overwrite {name}, which isn't a map")
 }
 
@@ -252,7 +252,24 @@ test "a forgotten map name doesn't destroy the first survey" with scenarios {
     write_file("3.xyz", row_of("0.9 0.9"))
     outcome = run_command("--error 0.05 --map 1.xyz 2.xyz 3.xyz")
     expect read_file("1.xyz") == row_of("1 1")
-    expect outcome == not_a_map("1.xyz")
+    expect outcome == not_a_map_refusal("1.xyz")
+  })
+}
+
+test "a map needs all of its heading, with any line ending or none" with scenarios {
+  with_tool(() => {
+    write_file("m.csv", "from,to,patch,west,south,change_m{each("", "\n")}")
+    expect run_command("--error 0 --map m.csv march june") == not_a_map_refusal("m.csv")
+    write_file("m.csv", "from,to,patch,west,south,change_mm{each("", "\r\n")}")
+    expect run_command("--error 0 --map m.csv march june").exit_code == 0
+  })
+}
+
+test "a file that isn't a map is refused before any survey is read" with scenarios {
+  with_tool(() => {
+    write_file("bad", "1\n")
+    expect run_command("--error 0 --map march {each("bad", "missing")} june")
+      == not_a_map_refusal("march")
   })
 }
 
@@ -309,10 +326,10 @@ test "the map only ever replaces a readable file that's empty or begins as a map
 
 test "a bad survey leaves an earlier map alone" with scenarios {
   with_tool(() => {
-    write_file("map.csv", "earlier")
+    write_file("map.csv", earlier_map)
     write_file("bad", "1\n")
     expect run_command("--error 0 --map map.csv march june bad").exit_code == 1
-    expect read_file("map.csv") == "earlier"
+    expect read_file("map.csv") == earlier_map
   })
 }
 
@@ -325,7 +342,7 @@ test "a map that can't be written fails the run" with scenarios {
 
 test "whatever fails, the map is the old one or the new one" with scenarios {
   with_tool(() => {
-    write_file("map.csv", "earlier")
+    write_file("map.csv", earlier_map)
     check_all_or_nothing("--error 0 --map map.csv march june")
   })
 }
