@@ -194,6 +194,48 @@ test "a bad line in the last survey stops the whole report" with scenarios {
   })
 }
 
+test "a no-data mark of -999 isn't erosion" with scenarios {
+  with_tool(() => {
+    expect compare(row_of("1 1"), row_of("-999 -999"))
+      == refusal(1, "b.xyz:1: a height must be from -500 m to 9,000 m")
+  })
+}
+
+test "a no-data mark is refused after good lines of the same shape" with scenarios {
+  lines = List.filled_by(48, i => {
+    "{meters_text(100_000 + 500 * i)} 200.000 {if i is 29 | 30 { "-999" } else { "-100" }}.000\n"
+  })
+
+  with_tool(() => {
+    expect compare(row_of("1 1"), lines.join(""))
+      == refusal(1, "b.xyz:30: a height must be from -500 m to 9,000 m")
+  })
+}
+
+test "the lowest and the highest heights are ground" with scenarios {
+  expected = """
+    Survey 1, a.xyz: 3 points read, 0 points and 0 cells rejected as spikes, 3 cells kept
+    Survey 2, b.xyz: 3 points read, 0 points and 0 cells rejected as spikes, 3 cells kept
+
+    Survey 1 to 2: 3 cells measured both times
+    erosion: 1 patch, 1 cell, 50000000 mm3 (0.050 m3)
+    buildup: 1 patch, 1 cell, 25000000 mm3 (0.025 m3)
+    patch  kind     cells  volume_mm3  volume_m3  depth_m    west  south    east  north
+        1  erosion      1    50000000      0.050    0.200  10.000  0.000  10.500  0.500
+        2  buildup      1    25000000      0.025    0.100   0.000  0.000   0.500  0.500
+
+    """
+
+  with_tool(() => {
+    write_file("empty.csv", "")
+    expect compare(
+      "0 0 -500\n10 0 9000\n20 0 -500.0004\n",
+      "0 0 -499.9\n10 0 8999.8\n20 0 -500.000\n",
+      "--error 0.05 --map empty.csv",
+    ) == CommandResult { stdout: expected }
+  })
+}
+
 test "a survey that can't be read doesn't pass as an empty one" with scenarios {
   with_tool(() => {
     write_file("returns", "# June\r0 0 0.9\r0.5 0 0.9\r")
