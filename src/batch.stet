@@ -1,6 +1,6 @@
 // Points in columns, so that vector code can work on many at a time.
 import ./tiling { Position }
-import ./units { CellSize, Coordinate, Height }
+import ./units { CellSize, Coordinate, Height, PointHeight }
 
 // A batch and the scratch space that goes with it fit in the processor's first cache.
 pub const capacity = 256
@@ -11,7 +11,7 @@ pub const lanes = 16
 
 pub type Count = Int where 0 <= it <= capacity
 
-pub data Point { x: Coordinate, y: Coordinate, height: Height }
+pub data Point { x: Coordinate, y: Coordinate, height: PointHeight }
 
 // So that it fits 32-bit lanes, a position is split into a *square*, which is a corner of a 100 km
 // grid, and two offsets from there. A square's number is `east * square_stride + north`.
@@ -25,7 +25,7 @@ pub type Batch {
   pub readonly squares: [i32; capacity] = [0; capacity],
   pub readonly xs: [i32; capacity] = [0; capacity],
   pub readonly ys: [i32; capacity] = [0; capacity],
-  pub readonly heights: [Height; capacity] = [0; capacity],
+  pub readonly heights: [PointHeight; capacity] = [0; capacity],
   pub size: Count = 0,
 }
   claim every i in 0..capacity { is_in_range(@squares[i], @xs[i], @ys[i]) }
@@ -99,7 +99,7 @@ pub inline fn Batch.set_lanes(
   squares: [i32; lanes],
   xs: [i32; lanes],
   ys: [i32; lanes],
-  heights: [Height; lanes],
+  heights: [PointHeight; lanes],
 ) {
   require first + lanes <= capacity
   proved require every k in 0..lanes { is_in_range(squares[k], xs[k], ys[k]) }

@@ -7,7 +7,7 @@ part proofs/lines, proofs/rows, proofs/shapes
 
 import masks
 import ./batch { Batch, Spot, capacity, is_in_range, lanes, spot_in, square_edge, square_stride }
-import ./units { Height, max_height }
+import ./units { Height, PointHeight, max_height }
 
 // The longest line that can have a shape, with its ending.
 const width = 32
@@ -430,7 +430,7 @@ inline fn Shapes.join_pairs(self, first: Size, edit batch: Batch) {
   (xz_back, ys_back) = unzip(@numbers(first + 8), @numbers(first + 12))
   (xs, zs) = unzip(xz_front, xz_back)
   (ys, minus_squares) = unzip(ys_front, ys_back)
-  var heights = [Height(0); lanes], squares = [i32(0); lanes]
+  var heights = [PointHeight(0); lanes], squares = [i32(0); lanes]
   for k in 0..lanes { heights[k] = zs[k].clamp(-max_height, max_height) }
   if masks.bitmask_x16(k => heights[k] != zs[k]) != 0 { panic("no shape allows such a height") }
 

@@ -4,10 +4,16 @@
 // A million kilometers is more than any map projection needs.
 pub const max_coordinate = 1_000_000_000_000
 
-// No land is higher than this, and it keeps a "no data" mark such as -9999 from passing as ground.
+// No land is outside this range, which keeps a "no data" mark such as -999 from passing as ground.
+pub const min_height = -500_000
 pub const max_height = 9_000_000
 
 pub type Coordinate = Int where -max_coordinate <= it <= max_coordinate
+
+// A height as a survey may give it. No reader can pass on another.
+pub type PointHeight = i32 where min_height <= it <= max_height
+
+// A height in a calculation. Its range is wider so that it can be negated.
 pub type Height = i32 where -max_height <= it <= max_height
 
 // A later height minus an earlier one.

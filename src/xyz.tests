@@ -50,8 +50,8 @@ test "a line that isn't three numbers is refused" {
 }
 
 test "numbers are checked against their ranges" {
-  expect points_in("1000000000 -1000000000 -9000\n")
-    == [Point { x: max_coordinate, y: -max_coordinate, height: -9_000_000 }]
+  expect points_in("1000000000 -1000000000 -500\n")
+    == [Point { x: max_coordinate, y: -max_coordinate, height: -500_000 }]
 
   far = each("1000000000.001", "-1000000000.0006", "99999999999999999999999", "1e999")
   expect points_in("{far} 0 0\n") fails BadLine { number: 1, problem: :too_far }
@@ -247,6 +247,25 @@ test "a long file with lines of a few shapes is read as the general reader would
 
   expect_same_as_plain(text)
   expect_same_as_plain(text[..rng.below(text.size + 1)])
+}
+
+// The lines around it teach the vector reader its shape, or one that's only a digit or a sign away.
+test "a height is read if it's from -500 m to 9,000 m, wherever it comes" (seed: u64) {
+  var rng = random.new(seed)
+  near = [-9_999_000, -1_000_000, -999_000, -500_000, 500_000, 9_000_000][rng.below(6)]
+  reach = [1, 100_000, 900_000][rng.below(3)]
+  height = near + rng.below(2 * reach + 1) - reach
+  (sign, meters) = (if height < 0 { "-" } else { "" }, height.abs() / 1000)
+  whole = meters.zero_pad(3 + rng.below(3))
+  fraction = "{(height.abs() % 1000).zero_pad(3)}{["", "", "0", "e0"][rng.below(4)]}"
+  usual = "1 2 {[sign, "-", "+"][rng.below(3)]}{"0".repeat(whole.size)}.{fraction}\n"
+  count = rng.below(2 * capacity)
+  text = "{usual.repeat(count)}1 2 {sign}{whole}.{fraction}\n{usual.repeat(rng.below(40))}"
+  if -500_000 <= height <= 9_000_000 {
+    expect points_in(text)[count].height == height
+  } else {
+    expect points_in(text) fails BadLine { number: count + 1, problem: :too_high_or_low }
+  }
 }
 
 test "a byte order mark isn't learned as part of a shape" {
