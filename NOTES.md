@@ -6,7 +6,6 @@ SPEC.md is a brief, so these were decided here. README.md has the rules in full.
 - **Which dates are compared?** Each one with the next, in the order that they're named.
 - **Is the stated error that of one survey, or of a difference?** Of a difference. A cell beyond it counts with its whole difference, and not just the excess.
 - **Do cells that meet only at a corner join?** Yes, or a narrow strip that runs diagonally would fall apart.
-- **How is missing ground marked?** By leaving the point out. A height beyond 9,000 m, such as -9999, is refused so that it can't pass as ground. A mark of -999 does pass, unless it's a spike. A limit that suits tidal flats, such as 500 m, would catch it.
 - **Is a difference judged before or after rounding?** After. Points and then means are rounded to millimeters, so with finer input, a difference that's less than 1 mm inside the error can be reported. The alternative is a finer unit.
 - **May the last line lack its ending?** Yes, so a file that's cut off inside its last height, as `1.25` to `1`, gives a wrong point. The alternative is to refuse it, along with many files that are written by hand.
 - **What's the unit of a whole-number volume?** The cubic millimeter, in which nothing has to be rounded.

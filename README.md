@@ -35,7 +35,7 @@ The largest volume comes first. `volume_mm3` is exact, `depth_m` is the largest 
 It exits with 1 for a bad line, which it names, with 2 for a wrong option, an unreadable file or a `--map` file that isn't a map, and with 3 if output couldn't be written. After a bad line, no report is printed. A closed pipe, as with `| head`, ends it with 141.
 
 ## How it decides
-1. **Points.** Each line has exactly `x y z` in meters, split by blanks or commas, in the same projection and datum for every survey. Blank lines, `#` comments and a first line with no digits are skipped. Lines end with LF or CR LF. Numbers are rounded to the nearest millimeter. x and y may be up to a million kilometers from 0, and z up to 9,000 m, so a "no data" mark of -9999 is refused.
+1. **Points.** Each line has exactly `x y z` in meters, split by blanks or commas, in the same projection and datum for every survey. Blank lines, `#` comments and a first line with no digits are skipped. Lines end with LF or CR LF. Numbers are rounded to the nearest millimeter. x and y may be up to a million kilometers from 0, and z from -500 m to 9,000 m after rounding. So a "no data" mark of -999 or -9999 is a bad line, but one inside that range, such as -99, is taken as ground.
 2. **Cells.** Cells are counted from (0, 0), and include their south and west edges. A point that's more than `--spike` above all the others in its cell, or below them all, is dropped. The cell's height is the mean of the rest, to the nearest millimeter. Halves always round up. But a spike may hide a lesser stray. So if a cell lost a point, and the rest span more than `--spike`, the cell is unmeasured and all its points count as rejected. A cell that lost no point keeps its height, however steep it is.
 3. **Spikes among cells.** A cell that stands out in the same way from all the measured cells among its eight neighbors becomes unmeasured. So does a cell that touches such a spike, by an edge or a corner, unless one of its own neighbors is within `--spike` of it. All of this is judged on the heights from step 2, and it goes no further, so a steep bank isn't eaten away. A point or a cell with nothing to compare it with is kept.
 4. **Patches.** A cell has changed if both surveys measured it and the heights differ by more than `--error`. Cells that changed in the same direction join if they share an edge or a corner. A patch's volume is the sum of its cells' whole differences, times a cell's area.
@@ -84,5 +84,5 @@ The proofs cover each stage from a survey's points to its patches, on the same v
 
 **Checked at run time,** where a failure would stop the program:
 - Two surveys that are compared have the same tile size, a part has its survey's settings, and only a survey with no points yet is given an earlier one's memory.
-- A height from the vector reader is within 9,000 m of 0, and a survey has fewer than 2^32 tiles.
+- A height from the vector reader is from -500 m to 9,000 m, and a survey has fewer than 2^32 tiles.
 - Other indexes and arithmetic, wherever the compiler can't show that they're safe.

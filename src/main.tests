@@ -190,7 +190,7 @@ test "a bad line in the last survey stops the whole report" with scenarios {
   with_tool(() => {
     write_file("bad", "0 0 1\n\n0 1 -9999\n")
     expect run_command("--error 0 march june bad")
-      == refusal(1, "bad:3: a height must be within 9,000 m of 0")
+      == refusal(1, "bad:3: a height must be from -500 m to 9,000 m")
   })
 }
 

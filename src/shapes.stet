@@ -7,7 +7,7 @@ part proofs/lines, proofs/rows, proofs/shapes
 
 import masks
 import ./batch { Batch, Spot, capacity, is_in_range, lanes, spot_in, square_edge, square_stride }
-import ./units { Height, PointHeight, max_height }
+import ./units { Height, PointHeight, max_height, min_height }
 
 // The longest line that can have a shape, with its ending.
 const width = 32
@@ -30,8 +30,10 @@ const places: [List<Int>; 3] = [
 // What each group of four digits is worth. Only the negative of a square's stride fits an i16.
 const scales: [i16; 8] = [10_000, 1, 10_000, 1, 10_000, 1, -square_stride, -1]
 
-// Heights of 9,000 m and more are left to the caller, so a line that fits is always in range.
+// Heights from 9,000 m up and from -500 m down are left to the caller, so a line that fits is
+// always in range. That's done by limiting the digits in these places.
 const height_kilometers_place = 17
+const height_hundreds_place = 18
 
 // Learning costs more than reading a line, so lines of ever-changing shapes mustn't each do it.
 const misses_per_lesson = 16
@@ -431,7 +433,7 @@ inline fn Shapes.join_pairs(self, first: Size, edit batch: Batch) {
   (xs, zs) = unzip(xz_front, xz_back)
   (ys, minus_squares) = unzip(ys_front, ys_back)
   var heights = [PointHeight(0); lanes], squares = [i32(0); lanes]
-  for k in 0..lanes { heights[k] = zs[k].clamp(-max_height, max_height) }
+  for k in 0..lanes { heights[k] = zs[k].clamp(min_height, max_height) }
   if masks.bitmask_x16(k => heights[k] != zs[k]) != 0 { panic("no shape allows such a height") }
 
   for k in 0..lanes { squares[k] = -minus_squares[k] }
@@ -564,7 +566,11 @@ fn Shape.learn_number(edit self, line: [u8], from: Size, axis: Int) -> Size? {
     place = try places[axis].get(power)
     @sources[place] = Source(k)
     @weights[place] = Weight(if place % 2 == 0 { 10 * sign } else { sign })
-    if place == height_kilometers_place { @spans[k] = 8 }
+    if place == height_kilometers_place {
+      @spans[k] = if sign < 0 { 0 } else { 8 }
+    }
+
+    if place == height_hundreds_place and sign < 0 { @spans[k] = 4 }
   }
 
   end

@@ -15,12 +15,15 @@ test "a line that only differs in its digits is read" {
     == Point { x: 270_012_345, y: 3_930_456_789, height: -1234 }
   expect read_after("-000000000.000,000000000,0000.\r\n", "-999999999.999,987654321,8999.\r\n")
     == Point { x: -999_999_999_999, y: 987_654_321_000, height: 8_999_000 }
+  expect read_after("1 2 -0000.000\n", "1 2 -0499.999\n")?.height == -499_999
 }
 
 test "any other line is missed" {
   expect read_after("1 2 -3\n", "1 2 13\n") is none
   expect read_after("1 2 3\n", "1 2 34\n") is none
   expect read_after("1 2 1000\n", "1 2 9999\n") is none
+  expect read_after("1 2 -100\n", "1 2 -501\n") is none
+  expect read_after("1 2 -0100\n", "1 2 -1100\n") is none
   expect read_after("1 2 3e1\n", "1 2 3e1\n") is none
   expect read_after("1 2 0.0005\n", "1 2 0.0005\n") is none
 }

@@ -2,7 +2,7 @@
 import ./batch { Batch, Point }
 import ./plain_line
 import ./shapes { Miss, Shapes }
-import ./units { Coordinate, Height, max_coordinate }
+import ./units { Coordinate, PointHeight, max_coordinate }
 
 const blanks = ascii_set(" \t\r")
 const digits = ascii_set("0123456789")
@@ -13,7 +13,7 @@ pub table Problem | message: Str {
   malformed       | "expected three numbers, x y z"
   not_text        | "expected text, in lines that end with LF or CR LF"
   too_far         | "x and y must be within 1,000,000,000 m of 0"
-  too_high_or_low | "a height must be within 9,000 m of 0"
+  too_high_or_low | "a height must be from -500 m to 9,000 m"
 }
 
 pub data BadLine { number: Int, problem: Problem }
@@ -101,7 +101,7 @@ fn is_text(byte: u8) -> Bool { byte is '\t' | ' '..=0xfe }
 fn checked_point(x: Int, y: Int, z: Int) -> Point {
   east = Coordinate.of(x) else fail Problem.too_far
   north = Coordinate.of(y) else fail Problem.too_far
-  height = Height.of(z) else fail Problem.too_high_or_low
+  height = PointHeight.of(z) else fail Problem.too_high_or_low
   Point { x: east, y: north, height }
 }
 

@@ -57,6 +57,8 @@ test "numbers are checked against their ranges" {
   expect points_in("{far} 0 0\n") fails BadLine { number: 1, problem: :too_far }
   expect points_in("0 {far} 0\n") fails BadLine { number: 1, problem: :too_far }
   expect points_in("0 0 -9999\n") fails BadLine { number: 1, problem: :too_high_or_low }
+  expect points_in("0 0 -500.0005\n")[0].height == -500_000
+  expect points_in("0 0 -500.00051\n") fails BadLine { number: 1, problem: :too_high_or_low }
   expect points_in("0 0 9000.001\n") fails BadLine { number: 1, problem: :too_high_or_low }
 }
 
@@ -136,11 +138,11 @@ fn expect_readers_agree(line: [u8]) {
   fast = plain_line.read(concat([line, "\n", padding])) else return
   expect fast.size == line.size + 1
   point = read_line(line, false) catch problem {
-    expect problem == :too_high_or_low and fast.z.abs() > 9_000_000
+    expect problem == :too_high_or_low and not -500_000 <= fast.z <= 9_000_000
     return
   }
 
-  expect point == Point { x: fast.x, y: fast.y, height: Height(fast.z) }
+  expect point == Point { x: fast.x, y: fast.y, height: PointHeight(fast.z) }
 }
 
 test "the fast reader takes ordinary lines" {
