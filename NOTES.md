@@ -2,12 +2,11 @@
 
 ## Open questions
 SPEC.md is a brief, so these were decided here. README.md has the rules in full.
+- **Should a single point between two spikes be trusted?** It is, as the rule for points says. So a cell with one point on the ground at 1 m, and birds at 6 and 15 m, is at 6 m, and shows as 1.25 m3 of buildup unless step 3 rejects it. The alternative is to call such a cell unmeasured, which would also lose one ground point between a bird and an echo.
 - **What do the surveys look like?** One text file for each date, with `x y z` in meters on each line. A fourth column is refused, since it may mean that the first three are something else.
 - **Which dates are compared?** Each one with the next, in the order that they're named.
 - **Is the stated error that of one survey, or of a difference?** Of a difference. A cell beyond it counts with its whole difference, and not just the excess.
 - **Do cells that meet only at a corner join?** Yes, or a narrow strip that runs diagonally would fall apart.
-- **Is a difference judged before or after rounding?** After. Points and then means are rounded to millimeters, so with finer input, a difference that's less than 1 mm inside the error can be reported. The alternative is a finer unit.
-- **May the last line lack its ending?** Yes, so a file that's cut off inside its last height, as `1.25` to `1`, gives a wrong point. The alternative is to refuse it, along with many files that are written by hand.
 - **What's the unit of a whole-number volume?** The cubic millimeter, in which nothing has to be rounded.
 
 ## Rules that must always hold
@@ -21,14 +20,16 @@ SPEC.md is a brief, so these were decided here. README.md has the rules in full.
 8. `--map` only ever replaces a file that is empty or begins as a map does.
 
 ## Other rules
+- Differences are judged after rounding, as the owner decided. With input finer than a millimeter, one that's less than 1 mm inside the error can be reported.
+- The last line may lack its ending, as the owner decided. A file that's cut off inside its last height, as `1.25` to `1`, gives a wrong point.
 - Patches of equal volume are listed by their first cell, from the south and then from the west. The map lists a patch's cells in the same order.
 - `--stats` counts how points would find their tiles in one pass over the file, so it's the same on any number of cores. The first point in a tile counts as a lookup.
-- A comment or a header may be in UTF-8, CP949 or the like. It's a bad line if it has a byte 0xff, or one below 0x20 other than a tab, since those can hide points. A CR at either end is only a blank.
+- A comment or a header may be in UTF-8, CP949 or the like. It's a bad line if it has a byte 0xff, or one below 0x20 other than a tab, since those can hide points, and the owner decided to keep that. A CR at either end is only a blank.
 - An empty survey isn't an error. It shares no ground with any other.
 - `--map` is refused if it names one of the surveys, or a file that can't be read, even an empty one.
 - The file at the map's path is checked before any survey is read, and again just before it's replaced. What another program puts there during the map's last write and sync can still be lost.
 - A link to wherever standard output or standard error goes counts as that stream, as /dev/stdout does. The map is written to it, even if it's redirected to a file that isn't a map.
-- The map is saved before the report is printed, so it's new even if printing then fails. A report that's redirected to the map's own file is lost.
+- The map is saved before the report is printed, so it's new even if printing then fails. A report that's redirected to the map's own file is lost, which the owner accepted as a limit.
 - A run that's interrupted or killed leaves a hidden file beside the map. The next run that saves that map removes it.
 - A survey that's cut short while its parts are being read stops the run.
 - Lengths on the command line have at most three decimal places, and are never rounded.

@@ -67,7 +67,7 @@ The proofs cover each stage from a survey's points to its patches, on the same v
 - **Files.** Only the map's code writes to files, and it's only asked to save to a path that has passed the check of what's already there.
 
 **Where the proofs stop.** These are only tested:
-- **Reading the other lines.** That's the general reader, which defines the format and refuses bad lines, and the one that takes eight digits at a time, which is only proved never to panic and to stop at a line's end. It's also putting their points among the vector reader's, and that it only ever learns a good line with no exponent.
+- **Reading the other lines.** That's the general reader, which defines the format and refuses bad lines, and the one that takes eight digits at a time, which is only proved never to panic and to stop at a line's end (the owner decided that tests will do for the rest). It's also putting their points among the vector reader's, and that it only ever learns a good line with no exponent.
 - **Getting the points there.** Cutting a file or a pipe into parts, and handing each part's points to the survey once.
 - **The command.** Passing the options on, and comparing each date with the next.
 - **The output.** The text of the report and of the map, including which numbers go in it. Also the order of the patches, their bounds and `depth_m`, the totals, the counts of cells and spikes, and `--stats`.
