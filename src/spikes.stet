@@ -59,7 +59,6 @@ pub proof fn a_summary_gives_the_height(heights: [Height], limit: Tolerance) {
 
   summary = summary_of(heights, limit)
   summary_is_true(heights, limit)
-  unfold plain_height(heights, limit)
   if heights.size > 1 {
     prove every height in heights {
       is_stray(height, heights, limit)
@@ -88,16 +87,10 @@ pub proof fn order_never_changes_a_height(heights: [Height], shuffled: [Height],
   require is_permutation(heights, shuffled)
   claim plain_height(heights, limit) == plain_height(shuffled, limit)
 
-  prove every height: Height {
-    is_stray(height, heights, limit) == is_stray(height, shuffled, limit)
-  }
-
   kept = heights.filter(height => not is_stray(height, heights, limit))
   also_kept = shuffled.filter(height => not is_stray(height, shuffled, limit))
-  permutation_filter(heights, shuffled, height => not is_stray(height, heights, limit))
   prove is_permutation(kept, also_kept)
   prove all_agree(kept, limit) == all_agree(also_kept, limit)
-  prove kept.size == also_kept.size and kept.sum() == also_kept.sum()
 }
 
 // However far out a spike is, the cell's height stays within the range of its other points.

@@ -146,8 +146,6 @@ pub proof fn agreeing_cells_stay(
   claim plain_ground(spots, at, settings) == mean_at(spots, at, settings)
 
   prove cells_around(at).has(beside)
-
-  unfold stands_out(spots, at, settings)
 }
 
 pub fn Survey.height_at(self, x: Int, y: Int) -> Height? {

@@ -112,20 +112,12 @@ pub proof fn summaries_add_up(front: [Height], back: [Height], limit: Tolerance)
   if back.last() is some(last) {
     rest = back[..back.size - 1]
     summaries_add_up(front, rest, limit)
-    inner_ends_are_within(front, limit)
-    inner_ends_are_within(rest, limit)
     plus_regroups(summary_of(front, limit), summary_of(rest, limit), last, limit)
   }
 }
 
 spec fn Summary.has_inner_ends_within(self) -> Bool {
   @lowest <= @inner_lowest and @inner_highest <= @highest
-}
-
-proof fn inner_ends_are_within(heights: [Height], limit: Tolerance) {
-  claim summary_of(heights, limit).has_inner_ends_within()
-
-  if heights.size > 0 { inner_ends_are_within(heights[..heights.size - 1], limit) }
 }
 
 proof fn plus_regroups(a: Summary, b: Summary, height: Height, limit: Tolerance) {
@@ -191,12 +183,7 @@ proof fn inner_ends_span_the_rest(heights: [Height], limit: Tolerance) {
   claim all_agree(kept, limit) == (summary.inner_highest - summary.inner_lowest <= limit)
 
   inner_ends_are_true(heights, limit)
-  prove every height in kept { summary.inner_lowest <= height <= summary.inner_highest }
-  if summary.inner_highest - summary.inner_lowest > limit {
-    summary_is_true(heights, limit)
-    prove any height in kept { height == summary.inner_lowest }
-    prove any height in kept { height == summary.inner_highest }
-  }
+  if summary.inner_highest - summary.inner_lowest > limit { summary_is_true(heights, limit) }
 }
 
 spec fn count_above(heights: [Height], bound: Int) -> Int { heights.count(other => other > bound) }

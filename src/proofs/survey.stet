@@ -98,7 +98,7 @@ spec fn is_spike_toward(
   is_isolated_spike(tiling, levels, at.x + east, at.y + north, limit)
 }
 
-// A spike has a height and a neighbor, and none that backs it up.
+// The rule as `is_rejected_cell` takes it. No spike is backed up, so that can be tested first.
 proof fn rejection_by_directions(tiling: Tiling, levels: [Level], at: Position, limit: Tolerance) {
   spec height = height_in(tiling, levels, at.x, at.y) else 0
   spec has_neighbor = any k in 0..8 { height_toward(tiling, levels, at, k) is not none }
