@@ -2,9 +2,9 @@
 
 ## Open questions
 SPEC.md is a brief, so these were decided here. README.md has the rules in full.
-- **Should a single point between two spikes be trusted?** It is, as the rule for points says. So a cell with one point on the ground at 1 m, and birds at 6 and 15 m, is at 6 m, and shows as 1.25 m3 of buildup unless step 3 rejects it. The alternative is to call such a cell unmeasured, which would also lose one ground point between a bird and an echo.
+- **May a season wait for its last survey before it reads the middle ones?** It does, since the last one decides which cells to follow. Any survey can be a pipe, but each needs its own writer, as `<(zcat may.gz)` has. If one program fills a middle survey's named pipe and only then the last one's, both wait forever. The alternative is to keep the middle surveys in temporary files, but so far the map is the only file that the program may write.
 - **What do the surveys look like?** One text file for each date, with `x y z` in meters on each line. A fourth column is refused, since it may mean that the first three are something else.
-- **Which dates are compared?** Each one with the next, in the order that they're named.
+- **Which dates are compared?** Each one with the next, in the order that they're named, unless `--season` is given.
 - **Is the stated error that of one survey, or of a difference?** Of a difference. A cell beyond it counts with its whole difference, and not just the excess.
 - **Do cells that meet only at a corner join?** Yes, or a narrow strip that runs diagonally would fall apart.
 - **What's the unit of a whole-number volume?** The cubic millimeter, in which nothing has to be rounded.
@@ -18,8 +18,15 @@ SPEC.md is a brief, so these were decided here. README.md has the rules in full.
 6. A line that can't be read stops the run. It's never skipped or guessed at.
 7. Which cells are rejected doesn't depend on the tile boundaries or on the order of the points.
 8. `--map` only ever replaces a file that is empty or begins as a map does.
+9. A history never counts ground that its survey missed or rejected, nor a difference within the error.
+10. A patch's last row in a history has exactly its cells and its signed volume, wherever the tile boundaries fall.
+11. Listed and small patches add up to exactly the totals without `--min-area`.
+12. Apart from the history's rows, a season's memory doesn't grow with the number of dates.
 
 ## Other rules
+- A single point between two spikes is trusted, as the owner decided.
+- A stray whose neighbors were all left unmeasured passes, as the owner decided.
+- If several surveys are bad or unreadable, the earliest named decides the message and the exit code, even in a season. Any failing survey means no report, and leaves a saved map as it was.
 - Differences are judged after rounding, as the owner decided. With input finer than a millimeter, one that's less than 1 mm inside the error can be reported.
 - The last line may lack its ending, as the owner decided. A file that's cut off inside its last height, as `1.25` to `1`, gives a wrong point.
 - Patches of equal volume are listed by their first cell, from the south and then from the west. The map lists a patch's cells in the same order.
