@@ -39,4 +39,4 @@ SPEC.md is a brief, so these were decided here. README.md has the rules in full.
 - The map is saved before the report is printed, so it's new even if printing then fails. A report that's redirected to the map's own file is lost, which the owner accepted as a limit.
 - A run that's interrupted or killed leaves a hidden file beside the map. The next run that saves that map removes it.
 - A survey that's cut short while its parts are being read stops the run.
-- Lengths on the command line have at most three decimal places, and are never rounded.
+- Lengths and areas on the command line have at most three decimal places, not counting zeros at the end, and are never rounded.

@@ -28,7 +28,8 @@ The largest volume comes first. `volume_mm3` is exact, `depth_m` is the largest 
 | `--error METERS` | The measuring error. Differences up to and including it are ignored. Required. |
 | `--cell METERS` | A cell's edge, 0.5 by default. Make it no smaller than the spacing of the points, or cells won't touch. |
 | `--spike METERS` | How far a spike stands out, 0.3 by default. |
-| `--map FILE` | Also writes each changed cell as CSV: `from,to,patch,west,south,change_mm`. It only replaces a file that's empty or begins with that heading, even through a link. |
+| `--min-area M2` | Only lists patches whose cells cover at least this many square meters, from 0 to 1,000,000,000 with at most three decimal places. Smaller ones are left out of the table, the map and the `erosion:` and `buildup:` lines, and are added up in `small erosion:` and `small buildup:`. |
+| `--map FILE` | Also writes each cell of the listed patches as CSV: `from,to,patch,west,south,change_mm`. It only replaces a file that's empty or begins with that heading, even through a link. |
 | `--tile CELLS` | A tile's edge, a power of two up to 64, and 8 by default. It only affects speed and memory. |
 | `--stats` | Also says how many tiles each survey took, and how many points needed a lookup. |
 

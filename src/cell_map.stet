@@ -1,9 +1,9 @@
-// Writes every changed cell as a line of CSV.
+// Writes every cell of the listed patches as a line of CSV.
 import file_changes
 import file_details
 import io
+import ./listing { Listing }
 import ./numerals { max_number_bytes, put_int, put_thousandths }
-import ./patches { Comparison }
 import ./units { CellSize }
 
 const columns = "from,to,patch,west,south,change_mm"
@@ -69,17 +69,17 @@ fn is_plain_file(path: Path) -> Bool {
 
 // Passes `add` the lines for the change from survey `from` to the next, a page at a time. Patches
 // are numbered as in the report.
-pub fn write<E>(from: Int, comparison: Comparison, cell_size: CellSize, add: fn([u8]) fails E) {
+pub fn write<E>(from: Int, listing: Listing, cell_size: CellSize, add: fn([u8]) fails E) {
   var page = List.filled(page_bytes + max_row_bytes, u8(0)), at: Size = 0
 
   // These fields are the same for many lines.
   var label = [u8(0); 3 * max_number_bytes], south = [u8(0); max_number_bytes]
   patch_at = put_field(edit label, put_field(edit label, 0, from), from + 1)
-  for i in 0..comparison.patch_count() {
+  for i, index in listing.listed {
     label_size = put_field(edit label, patch_at, i + 1)
-    for run in comparison.runs_of(i) {
+    for run in listing.comparison.runs_of(index) {
       south_size = put_meters_field(edit south, 0, run.start.y * cell_size)
-      for k, change in comparison.changes.amounts_in(run) {
+      for k, change in listing.comparison.changes.amounts_in(run) {
         at = put_copy(edit page, at, label, label_size)
         at = put_meters_field(edit page, at, (run.start.x + k) * cell_size)
         at = put_copy(edit page, at, south, south_size)

@@ -1,4 +1,5 @@
 import ./changes { Changes, Run }
+import ./patches
 import ./tiling { Cell }
 
 test "a map of several pages with long fields has every line" {
@@ -18,6 +19,6 @@ test "a map of several pages with long fields has every line" {
   }
 
   var pages = List<List<u8>>()
-  write(999_999, patches.join(found), 1000, page => pages.push(page))
+  write(999_999, Listing.new(patches.join(found), 1000, none), 1000, page => pages.push(page))
   expect pages.size == 2 and pages.flatten() == expected.bytes
 }

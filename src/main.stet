@@ -10,20 +10,23 @@ import system
 import tasks
 import ./cell_map
 import ./changes { Changes }
+import ./listing { Listing }
 import ./loading
 import ./parts { Settings }
 import ./patch_table { Table }
-import ./patches { Comparison }
+import ./patches
 import ./report { Section }
 import ./survey { Builder, Survey }
 import ./tiling { TileSize }
-import ./units { CellSize, Meters }
+import ./units { Area, Meters }
 import ./xyz
 
 const short_report_rows = 10_000
 
 type Margin = Meters where it >= 0, "can't be negative"
 type Edge = Meters where 0 < it <= 1_000_000_000, "must be from 0.001 to 1000000000"
+type SquareMeters = Decimal(3)
+type MinArea = SquareMeters where 0 <= it <= 1_000_000_000, "must be from 0 to 1000000000"
 
 // Compares each survey of a tidal flat with the next, and reports patches of erosion and buildup.
 // A survey is a text file with x y z, in meters, on each line. Name the earliest first.
@@ -32,7 +35,8 @@ data Options {
   error: Margin,        // ignore height differences up to this measuring error
   cell: Edge = 0.5,     // the length of a cell's edge
   spike: Margin = 0.3,  // reject a height that's more than this above or below all around it
-  map: cli.File?,       // write every changed cell to this CSV file
+  min_area: MinArea?,   // only list patches of at least this many square meters
+  map: cli.File?,       // write every cell of the listed patches to this CSV file
   tile: TileSize = 8,   // cells along a tile's edge, which only affects speed and memory
   stats: Bool,          // also say how many tiles each survey took, and how they were found
 } where surveys.size >= 2, "name at least two surveys"
@@ -42,6 +46,7 @@ Options is cli.Cli {
   error as "--error METERS",
   cell as "--cell METERS",
   spike as "--spike METERS",
+  min_area as "--min-area M2",
   map as "--map FILE",
   tile as "--tile CELLS"
 }
@@ -61,6 +66,12 @@ fn load(file: cli.File, take builder: Builder) -> Builder {
       io.Error(reason) => fail Failure.read_failed(reason.unquoted())
     }
   }
+}
+
+fn list_patches(options: Options, take found: Changes) -> Listing {
+  // The option's units are thousandths of a square meter.
+  square_mm = options.min_area.map(area => Area(1000 * area.units))
+  Listing.new(patches.join(found), options.cell.units, square_mm)
 }
 
 // What the task that reads the surveys tells the one that describes their changes.
@@ -96,18 +107,18 @@ fn read_all(options: Options, handle: fn(take Changes)) -> Text {
 // Returns a section for each comparison, and passes each to `handle` with the number of its earlier
 // survey.
 fn describe_all<E>(
-  cell_size: CellSize,
+  options: Options,
   next: fn() -> News,
-  handle: fn(Int, Comparison) fails E,
+  handle: fn(Int, Listing) fails E,
 ) -> List<Section> {
   var sections = List<Section>()
   loop {
     match next() {
       :compared(found) => {
         from = sections.size + 1
-        comparison = patches.join(found)
-        sections.push(report.describe_comparison(from, comparison, cell_size))
-        handle(from, comparison)
+        listing = list_patches(options, found)
+        sections.push(report.describe_comparison(from, listing, options.cell.units))
+        handle(from, listing)
       }
       :finished => return sections
       :stopped(failure) => fail failure
@@ -117,12 +128,11 @@ fn describe_all<E>(
 
 // If a survey or the map fails, a file that was already at the map's path is left as it was.
 fn describe_and_save(options: Options, next: fn() -> News) -> List<Section> {
-  cell_size = options.cell.units
-  map = options.map else return describe_all(cell_size, next, (_, _) => {})
+  map = options.map else return describe_all(options, next, (_, _) => {})
   var sections = List<Section>()
   cell_map.save(map.path(), add => {
-    sections = describe_all(cell_size, next, (from, comparison) => {
-      cell_map.write(from, comparison, cell_size, add)
+    sections = describe_all(options, next, (from, listing) => {
+      cell_map.write(from, listing, options.cell.units, add)
     })
   }) catch e {
     match e {

@@ -1,7 +1,8 @@
 // Writes the results as text.
 import ./changes { Kind }
+import ./listing { Listing, Total, add_up }
 import ./patch_table { Table, cubic_meters }
-import ./patches { Comparison }
+import ./patches
 import ./survey { Counts }
 import ./tiling { Tiling }
 import ./units { CellSize }
@@ -31,24 +32,23 @@ pub fn describe_tiles(tiling: Tiling) -> Text {
   "  {tiles}: {same_tile} in the last tile used, {by_link} by a link, {by_directory} by a lookup\n"
 }
 
-data Total { patches: Int = 0, cells: Int = 0, depth: Int = 0 }
-
 // Describes the change from survey `from` to the next one.
-pub fn describe_comparison(from: Int, comparison: Comparison, cell_size: CellSize) -> Section {
-  var rows = Table.new(cell_size), totals = [Total {}; 2]
-  for i in 0..comparison.patch_count() {
-    patch = comparison.patch(i)
-    rows.add(patch)
-    edit total = totals[Int(patch.kind)]
-    total.patches += 1
-    total.cells += patch.cells
-    total.depth += patch.total_depth
-  }
-
+pub fn describe_comparison(from: Int, listing: Listing, cell_size: CellSize) -> Section {
+  comparison = listing.comparison
   shared_cells = comparison.changes.shared_cells.with_noun("cell")
   var summary = "\nSurvey {from} to {from + 1}: {shared_cells} measured both times\n"
+
+  var rows = Table.new(cell_size)
+  totals = add_up(comparison, listing.listed, patch => rows.add(patch))
   for kind in Kind.all {
     summary.add(describe_total(kind, totals[Int(kind)], cell_size))
+  }
+
+  if listing.min_area is not none {
+    small = add_up(comparison, listing.small, _ => {})
+    for kind in Kind.all {
+      summary.add("small {describe_total(kind, small[Int(kind)], cell_size)}")
+    }
   }
 
   Section { summary, rows }

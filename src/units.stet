@@ -22,6 +22,9 @@ pub type Change = i32 where -2 * max_height <= it <= 2 * max_height
 // The length of a cell's edge.
 pub type CellSize = Int where 1 <= it <= max_coordinate
 
+// In square millimeters.
+pub type Area = Int where it >= 0
+
 // A difference in height that's still acceptable.
 pub type Tolerance = Int where it >= 0
 
