@@ -2,7 +2,7 @@
 import file_changes
 import file_details
 import io
-import ./listing { Listing }
+import ./listing { Dates, Listing }
 import ./numerals { max_number_bytes, put_int, put_thousandths }
 import ./units { CellSize }
 
@@ -67,14 +67,13 @@ fn is_plain_file(path: Path) -> Bool {
   details.kind is :file
 }
 
-// Passes `add` the lines for the change from survey `from` to the next, a page at a time. Patches
-// are numbered as in the report.
-pub fn write<E>(from: Int, listing: Listing, cell_size: CellSize, add: fn([u8]) fails E) {
+// Passes `add` the lines for a comparison, a page at a time. Patches are numbered as in the report.
+pub fn write<E>(dates: Dates, listing: Listing, cell_size: CellSize, add: fn([u8]) fails E) {
   var page = List.filled(page_bytes + max_row_bytes, u8(0)), at: Size = 0
 
   // These fields are the same for many lines.
   var label = [u8(0); 3 * max_number_bytes], south = [u8(0); max_number_bytes]
-  patch_at = put_field(edit label, put_field(edit label, 0, from), from + 1)
+  patch_at = put_field(edit label, put_field(edit label, 0, dates.from), dates.to)
   for i, index in listing.listed {
     label_size = put_field(edit label, patch_at, i + 1)
     for run in listing.comparison.runs_of(index) {

@@ -19,6 +19,7 @@ test "a map of several pages with long fields has every line" {
   }
 
   var pages = List<List<u8>>()
-  write(999_999, Listing.new(patches.join(found), 1000, none), 1000, page => pages.push(page))
+  listing = Listing.new(patches.join(found), 1000, none)
+  write(Dates { from: 999_999, to: 1_000_000 }, listing, 1000, page => pages.push(page))
   expect pages.size == 2 and pages.flatten() == expected.bytes
 }

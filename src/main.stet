@@ -1,6 +1,7 @@
 // mudflat --error METERS SURVEY SURVEY...
 //
-// Compares each survey with the next, and prints the patches of erosion and buildup.
+// Compares each survey with the next, or the first with the last, and prints the patches of erosion
+// and buildup.
 import cli
 import cores
 import io
@@ -10,7 +11,7 @@ import system
 import tasks
 import ./cell_map
 import ./changes { Changes }
-import ./listing { Listing }
+import ./listing { Dates, Listing }
 import ./loading
 import ./parts { Settings }
 import ./patch_table { Table }
@@ -36,6 +37,7 @@ data Options {
   cell: Edge = 0.5,     // the length of a cell's edge
   spike: Margin = 0.3,  // reject a height that's more than this above or below all around it
   min_area: MinArea?,   // only list patches of at least this many square meters
+  season: Bool,         // only compare the first survey with the last
   map: cli.File?,       // write every cell of the listed patches to this CSV file
   tile: TileSize = 8,   // cells along a tile's edge, which only affects speed and memory
   stats: Bool,          // also say how many tiles each survey took, and how they were found
@@ -68,6 +70,25 @@ fn load(file: cli.File, take builder: Builder) -> Builder {
   }
 }
 
+fn new_builder(options: Options) -> Builder {
+  Builder.new(Settings {
+    cell_size: options.cell.units,
+    tile_size: options.tile,
+    spike_limit: options.spike.units,
+  })
+}
+
+// Returns a survey and the lines that describe it. The builder is left empty, for the next.
+fn read_survey(options: Options, index: Size, edit builder: Builder) -> (Survey, Text) {
+  file = options.surveys[index]
+  builder = load(file, replace(edit builder, new_builder(options)))
+  current = builder.finish()
+  name = printf.replace_control_chars(file.text())
+  var lines = report.describe_survey(index + 1, name, current.counts)
+  if options.stats { lines.add(report.describe_tiles(current.tiling)) }
+  (current, lines)
+}
+
 fn list_patches(options: Options, take found: Changes) -> Listing {
   // The option's units are thousandths of a square meter.
   square_mm = options.min_area.map(area => Area(1000 * area.units))
@@ -80,19 +101,10 @@ type News = compared(Changes) | finished | stopped(Failure)
 // Returns the lines that describe the surveys, and passes each comparison's changes to `handle`.
 // At most two surveys are in memory at a time.
 fn read_all(options: Options, handle: fn(take Changes)) -> Text {
-  settings = Settings {
-    cell_size: options.cell.units,
-    tile_size: options.tile,
-    spike_limit: options.spike.units,
-  }
-
-  var text = "", builder = Builder.new(settings), previous: Survey? = none
-  for i, file in options.surveys {
-    builder = load(file, take builder)
-    current = builder.finish()
-    name = printf.replace_control_chars(file.text())
-    text.add(report.describe_survey(i + 1, name, current.counts))
-    if options.stats { text.add(report.describe_tiles(current.tiling)) }
+  var text = "", builder = new_builder(options), previous: Survey? = none
+  for i in 0..options.surveys.size {
+    (current, lines) = read_survey(options, i, edit builder)
+    text.add(lines)
     if previous.take() is some(earlier) {
       handle(changes.find(earlier, current, options.error.units))
       builder.reuse(take earlier)
@@ -104,21 +116,20 @@ fn read_all(options: Options, handle: fn(take Changes)) -> Text {
   text
 }
 
-// Returns a section for each comparison, and passes each to `handle` with the number of its earlier
-// survey.
+// Returns a section for each comparison, and passes each comparison to `handle`.
 fn describe_all<E>(
   options: Options,
+  handle: fn(Dates, Listing) fails E,
   next: fn() -> News,
-  handle: fn(Int, Listing) fails E,
 ) -> List<Section> {
   var sections = List<Section>()
   loop {
     match next() {
       :compared(found) => {
-        from = sections.size + 1
+        dates = Dates { from: sections.size + 1, to: sections.size + 2 }
         listing = list_patches(options, found)
-        sections.push(report.describe_comparison(from, listing, options.cell.units))
-        handle(from, listing)
+        sections.push(report.describe_comparison(dates, listing, options.cell.units))
+        handle(dates, listing)
       }
       :finished => return sections
       :stopped(failure) => fail failure
@@ -126,20 +137,23 @@ fn describe_all<E>(
   }
 }
 
+// Returns the sections that `describe` does, and saves a map of the comparisons that it passes on.
 // If a survey or the map fails, a file that was already at the map's path is left as it was.
-fn describe_and_save(options: Options, next: fn() -> News) -> List<Section> {
-  map = options.map else return describe_all(options, next, (_, _) => {})
+fn with_map(
+  options: Options,
+  describe: fn(fn(Dates, Listing) fails io.Error) -> List<Section> fails Failure | io.Error,
+) -> List<Section> {
   var sections = List<Section>()
-  cell_map.save(map.path(), add => {
-    sections = describe_all(options, next, (from, listing) => {
-      cell_map.write(from, listing, options.cell.units, add)
-    })
-  }) catch e {
-    match e {
-      Failure(failure) => fail failure
-      cell_map.NotAMap(found) => fail not_a_map(map, found)
-      io.Error(reason) => fail Failure.write_failed(reason.unquoted())
+  {
+    map = options.map else return describe((_, _) => {})
+    cell_map.save(map.path(), add => {
+      sections =
+        describe((dates, listing) => cell_map.write(dates, listing, options.cell.units, add))
+    }) catch cell_map.NotAMap(found) {
+      fail not_a_map(map, found)
     }
+  } catch io.Error(reason) {
+    fail Failure.write_failed(reason.unquoted())
   }
 
   sections
@@ -161,16 +175,47 @@ fn compare_all(options: Options) -> List<Section> {
         _ = queue.put(line, :finished)
         text
       },
-      () => describe_and_save(options, () => {
+      () => with_map(options, add_to_map => describe_all(options, add_to_map, () => {
         :ok(news) = queue.pop(line) else panic("the reading task always says how it ended")
         news
-      }),
+      })),
     )
   )
 
   var sections: List<Section> = [Section { summary, rows: Table.new(options.cell.units) }]
   sections.append(comparisons)
   sections
+}
+
+// Compares the first survey with the last, and passes that comparison to `handle`. The last is read
+// second, so that its patches are known when the middle ones are read, and none has to be kept.
+fn compare_season<E>(options: Options, handle: fn(Dates, Listing) fails E) -> List<Section> {
+  (last_index, cell_size) = (options.surveys.size - 1, options.cell.units)
+  var builder = new_builder(options)
+  (first, first_lines) = read_survey(options, 0, edit builder)
+  (last, last_lines) = read_survey(options, last_index, edit builder) catch failure {
+    // If a middle survey fails too, that's the one to report.
+    for i in 1..last_index { _ = load(options.surveys[i], new_builder(options)) }
+    fail failure
+  }
+
+  listing = list_patches(options, changes.find(first, last, options.error.units))
+  builder.reuse(take last)
+
+  var summary = first_lines
+  for i in 1..last_index {
+    (middle, lines) = read_survey(options, i, edit builder)
+    summary.add(lines)
+    builder.reuse(take middle)
+  }
+
+  summary.add(last_lines)
+  dates = Dates { from: 1, to: options.surveys.size }
+  handle(dates, listing)
+  [
+    Section { summary, rows: Table.new(cell_size) },
+    report.describe_comparison(dates, listing, cell_size),
+  ]
 }
 
 fn refuse_to_overwrite(surveys: [cli.File], map: cli.File) {
@@ -223,7 +268,12 @@ fn print(sections: [Section]) {
 // Nothing is printed until every survey has been read, so a report is never partial.
 fn run(options: Options) {
   if options.map is some(map) { refuse_to_overwrite(options.surveys, map) }
-  sections = compare_all(options)
+  sections = if options.season {
+    with_map(options, add_to_map => compare_season(options, add_to_map))
+  } else {
+    compare_all(options)
+  }
+
   print(sections) catch e {
     fail Failure.write_failed("the output is incomplete: {e.text()}")
   }

@@ -483,6 +483,82 @@ test "--min-area is from 0 to a billion, with at most three decimal places" with
   })
 }
 
+// Runs a season of surveys with these lines, which are named a.xyz, b.xyz and so on.
+fn season(surveys: [Text], options: Str = "--error 0.05") -> CommandResult {
+  names = List.filled_by(surveys.size, i => "{Char('a' + u8(i))}.xyz")
+  for i, name in names { write_file(name, surveys[i]) }
+  run_command("{options} --season {names.join(" ")}")
+}
+
+test "a season finds slow change, and not what came and went" with scenarios {
+  with_tool(() => {
+    surveys = [row_of("1 1 1"), row_of("1.03 1 0.8"), row_of("1.06 1 1")]
+    outcome = season(surveys, "--error 0.05 --map m.csv")
+    expect outcome.stdout.lines().filter(line => line.contains("both times"))
+      == ["Survey 1 to 3: 3 cells measured both times"]
+    expect read_file("m.csv") == "{map_heading}1,3,1,0.000,0.000,60\n"
+  })
+}
+
+test "a season describes every survey as usual, in the order named" with scenarios {
+  with_tool(() => {
+    surveys = List.filled_by(4, i => row_of("1 ".repeat(3 * i + 1)))
+    options = "--error 0 --tile 2 --stats"
+    expect season(surveys, options).stdout.lines()[..9]
+      == run_command("{options} a.xyz b.xyz c.xyz d.xyz").stdout.lines()[..9]
+  })
+}
+
+test "a season with only small patches ends with their totals" with scenarios {
+  expected = """
+    Survey 1, a.xyz: 3 points read, 0 points and 0 cells rejected as spikes, 3 cells kept
+    Survey 2, b.xyz: 3 points read, 0 points and 0 cells rejected as spikes, 3 cells kept
+
+    Survey 1 to 2: 3 cells measured both times
+    erosion: 0 patches, 0 cells, 0 mm3 (0.000 m3)
+    buildup: 0 patches, 0 cells, 0 mm3 (0.000 m3)
+    small erosion: 0 patches, 0 cells, 0 mm3 (0.000 m3)
+    small buildup: 1 patch, 2 cells, 50000000 mm3 (0.050 m3)
+
+    """
+
+  with_tool(() => {
+    expect season([row_of("1 1 1"), row_of("1.1 1.1 1")], "--error 0.05 --min-area 0.75")
+      == CommandResult { stdout: expected }
+  })
+}
+
+test "a bad middle survey is reported before a bad last one" with scenarios {
+  with_tool(() => {
+    expect season([row_of("1 1"), row_of("1 1 -999"), "0 0 x\n"])
+      == refusal(1, "b.xyz:3: a height must be from -500 m to 9,000 m")
+  })
+}
+
+test "whichever surveys fail, a season fails as other runs do, and keeps the map" with scenarios {
+  names = List.filled_by(4, i => "{each("good", "bad", "missing")}{i}")
+  culprit = names.first_where(name => not name.starts_with("good")) else return
+  with_tool(() => {
+    for i in 0..names.size {
+      write_file("good{i}", row_of("{i}"))
+      write_file("bad{i}", "1\n")
+    }
+
+    write_file("m.csv", earlier_map)
+    outcome = run_command("--error 0 --season --map m.csv {names.join(" ")}")
+    expect outcome.stdout == "" and outcome.stderr.contains(culprit)
+    expect outcome == run_command("--error 0 {names.join(" ")}")
+    expect read_file("m.csv") == earlier_map
+  })
+}
+
+test "whatever fails in a season, the map is the old one or the new one" with scenarios {
+  with_tool(() => {
+    write_file("map.csv", earlier_map)
+    check_all_or_nothing("--error 0 --season --map map.csv march march june")
+  })
+}
+
 // Scatters points over ten by ten cells, thinly or thickly, with a spike now and then.
 fn scatter(edit rng: random.Rng, west: Int, south: Int, cell: Int) -> List<(Int, Int, Int)> {
   List.filled_by(20 + rng.below(300), _ => {

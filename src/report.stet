@@ -1,6 +1,6 @@
 // Writes the results as text.
 import ./changes { Kind }
-import ./listing { Listing, Total, add_up }
+import ./listing { Dates, Listing, Total, add_up }
 import ./patch_table { Table, cubic_meters }
 import ./patches
 import ./survey { Counts }
@@ -32,11 +32,10 @@ pub fn describe_tiles(tiling: Tiling) -> Text {
   "  {tiles}: {same_tile} in the last tile used, {by_link} by a link, {by_directory} by a lookup\n"
 }
 
-// Describes the change from survey `from` to the next one.
-pub fn describe_comparison(from: Int, listing: Listing, cell_size: CellSize) -> Section {
+pub fn describe_comparison(dates: Dates, listing: Listing, cell_size: CellSize) -> Section {
   comparison = listing.comparison
   shared_cells = comparison.changes.shared_cells.with_noun("cell")
-  var summary = "\nSurvey {from} to {from + 1}: {shared_cells} measured both times\n"
+  var summary = "\nSurvey {dates.from} to {dates.to}: {shared_cells} measured both times\n"
 
   var rows = Table.new(cell_size)
   totals = add_up(comparison, listing.listed, patch => rows.add(patch))

@@ -13,7 +13,7 @@ test "a survey's counts" {
 test "totals come first, and then a row for each patch" {
   found = changes.find(sketched(["5555", "5555"], 2), sketched(["5356", "155."], 2), 0)
   listing = Listing.new(patches.join(found), 500, none)
-  expect text_of(describe_comparison(2, listing, 500)) == """
+  expect text_of(describe_comparison(Dates { from: 2, to: 3 }, listing, 500)) == """
 
     Survey 2 to 3: 7 cells measured both times
     erosion: 1 patch, 2 cells, 15000000 mm3 (0.015 m3)
@@ -27,7 +27,7 @@ test "totals come first, and then a row for each patch" {
 
 test "there's no table if nothing changed" {
   listing = Listing.new(patches.join(changes.Changes {}), 500, none)
-  expect text_of(describe_comparison(1, listing, 500)) == """
+  expect text_of(describe_comparison(Dates { from: 1, to: 2 }, listing, 500)) == """
 
     Survey 1 to 2: 0 cells measured both times
     erosion: 0 patches, 0 cells, 0 mm3 (0.000 m3)
