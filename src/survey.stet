@@ -151,8 +151,10 @@ pub proof fn agreeing_cells_stay(
 pub fn Survey.height_at(self, x: Int, y: Int) -> Height? {
   claim result == @ground(x, y)
 
-  height_of(@levels[try @tiling.find(Cell { x, y })])
+  @height_in_slot(@tiling.find(Cell { x, y }))
 }
+
+pub fn Survey.height_in_slot(self, slot: Slot?) -> Height? { height_of(@levels[try slot]) }
 
 // `spots` are the points that it has been given, and `points` counts them.
 pub type Builder {
