@@ -2,13 +2,10 @@
 // wait in about six bytes each, where their text would take a hundred.
 import leb128
 import ./changes { Kind }
-import ./numerals { int_size, max_number_bytes, put_int, put_thousandths, thousandths_size }
+import ./columns { align_int, align_thousandths, align_volume, cubic_meters, rows_per_page }
+import ./numerals { int_size, thousandths_size }
 import ./patches { Patch }
 import ./units { CellSize }
-
-const rows_per_page = 2048
-const cubic_mm_per_liter = 1_000_000
-const gap = 2
 
 const headings: [Str; 10] = [
   "patch", "kind   ", "cells", "volume_mm3", "volume_m3", "depth_m", "west", "south", "east",
@@ -113,31 +110,16 @@ inline fn next_number(page: [u8], edit at: Int) -> Int {
 
 // Returns a page's text. The first has the headings.
 pub fn Table.page(self, index: Size) -> List<u8> {
-  // A column's numbers are aligned to its end.
-  var ends = [0; 10], heading = ""
-  for column, width in @widths() {
-    heading.add(headings[column].pad_start(if column == 0 { width } else { gap + width }))
-    ends[column] = heading.size
-  }
-
-  var text = if index == 0 { "{heading}\n".into_bytes() } else { List<u8>() }
-  (first, start, line_size) = (index * rows_per_page, text.size, heading.size + 1)
-  rows = min(rows_per_page, @size - first)
-  text.grow_by(rows * line_size + max_number_bytes, ' ')
-
   var patch = no_patch, at = 0
-  for i in 0..rows {
+  columns.page(headings, @widest(), @size, index, (edit line, ends, row) => {
     patch = unpack(@pages[index], edit at, patch)
-    write_row(edit text[start + i * line_size..], ends, first + i + 1, patch, @cell_size)
-  }
-
-  text.truncate(start + rows * line_size)
-  text
+    write_row(edit line, ends, row + 1, patch, @cell_size)
+  })
 }
 
-fn Table.widths(self) -> List<Int> {
+fn Table.widest(self) -> [Int; 10] {
   volume = patches.volume(@highest.total_depth, @cell_size)
-  widest = [
+  [
     int_size(@size),
     0,
     int_size(@highest.cells),
@@ -149,15 +131,12 @@ fn Table.widths(self) -> List<Int> {
     @bound_width(@lowest.east, @highest.east),
     @bound_width(@lowest.north, @highest.north),
   ]
-
-  List.filled_by(headings.size, column => max(widest[column], headings[column].size))
 }
 
 fn Table.bound_width(self, lowest: Int, highest: Int) -> Int {
   max(thousandths_size(lowest * @cell_size), thousandths_size(highest * @cell_size))
 }
 
-// `line` is blank. It's written from left to right, since a number may blank what follows it.
 inline fn write_row(
   edit line: [u8],
   ends: [Int; 10],
@@ -168,42 +147,9 @@ inline fn write_row(
   align_int(edit line, ends[0], number)
   line[ends[1] - headings[1].size..ends[1]].copy_from(patch.kind.name)
   align_int(edit line, ends[2], patch.cells)
-
-  volume = patches.volume(patch.total_depth, cell_size)
-  if volume < 1 << 62 {
-    align_int(edit line, ends[3], Int(volume))
-    align_thousandths(
-      edit line,
-      ends[4],
-      (Int(volume) + cubic_mm_per_liter / 2) / cubic_mm_per_liter,
-    )
-  } else {
-    align_text(edit line, ends[3], "{volume}")
-    align_text(edit line, ends[4], cubic_meters(volume))
-  }
-
+  align_volume(edit line, ends[3], ends[4], patches.volume(patch.total_depth, cell_size))
   align_thousandths(edit line, ends[5], patch.max_depth)
   for i, bound in [patch.west, patch.south, patch.east, patch.north] {
     align_thousandths(edit line, ends[6 + i], bound * cell_size)
   }
-
-  line[ends[9]] = '\n'
-}
-
-inline fn align_int(edit line: [u8], end: Int, number: Int) {
-  _ = put_int(edit line, end - int_size(number), number)
-}
-
-inline fn align_thousandths(edit line: [u8], end: Int, number: Int) {
-  _ = put_thousandths(edit line, end - thousandths_size(number), number)
-}
-
-fn align_text(edit line: [u8], end: Int, text: Str) { line[end - text.size..end].copy_from(text) }
-
-// Rounds to the nearest liter.
-pub fn cubic_meters(cubic_mm: i128) -> Text {
-  require cubic_mm >= 0
-
-  liters = (cubic_mm + cubic_mm_per_liter / 2) / cubic_mm_per_liter
-  "{liters / 1000}.{Int(liters % 1000).zero_pad(3)}"
 }

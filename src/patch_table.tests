@@ -2,8 +2,6 @@ import random
 import unicode
 import ./units { Meters }
 
-expect cubic_meters(499_999) == "0.000" and cubic_meters(999_500_000) == "1.000"
-
 fn meters(millimeters: Int) -> Text { "{Meters.units(millimeters)}" }
 
 expect meters(-1) == "-0.001"

@@ -1,7 +1,8 @@
 // Writes the results as text.
 import ./changes { Kind }
+import ./columns { cubic_meters }
 import ./listing { Dates, Listing, Total, add_up }
-import ./patch_table { Table, cubic_meters }
+import ./patch_table { Table }
 import ./patches
 import ./survey { Counts }
 import ./tiling { Tiling }
