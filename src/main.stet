@@ -11,10 +11,11 @@ import system
 import tasks
 import ./cell_map
 import ./changes { Changes }
+import ./history
+import ./history_table { HistoryTable }
 import ./listing { Dates, Listing }
 import ./loading
 import ./parts { Settings }
-import ./patch_table { Table }
 import ./patches
 import ./report { Section }
 import ./survey { Builder, Survey }
@@ -33,14 +34,14 @@ type MinArea = SquareMeters where 0 <= it <= 1_000_000_000, "must be from 0 to 1
 // A survey is a text file with x y z, in meters, on each line. Name the earliest first.
 data Options {
   surveys: List<cli.File>,
-  error: Margin,        // ignore height differences up to this measuring error
-  cell: Edge = 0.5,     // the length of a cell's edge
+  error: Margin,  // ignore height differences up to this measuring error
+  cell: Edge = 0.5,  // the length of a cell's edge
   spike: Margin = 0.3,  // reject a height that's more than this above or below all around it
-  min_area: MinArea?,   // only list patches of at least this many square meters
-  season: Bool,         // only compare the first survey with the last
-  map: cli.File?,       // write every cell of the listed patches to this CSV file
-  tile: TileSize = 8,   // cells along a tile's edge, which only affects speed and memory
-  stats: Bool,          // also say how many tiles each survey took, and how they were found
+  min_area: MinArea?,  // only list patches of at least this many square meters
+  season: Bool,  // only compare the first survey with the last, and give each patch's history
+  map: cli.File?,  // write every cell of the listed patches to this CSV file
+  tile: TileSize = 8,  // cells along a tile's edge, which only affects speed and memory
+  stats: Bool,  // also say how many tiles each survey took, and how they were found
 } where surveys.size >= 2, "name at least two surveys"
 
 Options is cli.Cli {
@@ -182,7 +183,7 @@ fn compare_all(options: Options) -> List<Section> {
     )
   )
 
-  var sections: List<Section> = [Section { summary, rows: Table.new(options.cell.units) }]
+  var sections: List<Section> = [Section { summary }]
   sections.append(comparisons)
   sections
 }
@@ -190,7 +191,8 @@ fn compare_all(options: Options) -> List<Section> {
 // Compares the first survey with the last, and passes that comparison to `handle`. The last is read
 // second, so that its patches are known when the middle ones are read, and none has to be kept.
 fn compare_season<E>(options: Options, handle: fn(Dates, Listing) fails E) -> List<Section> {
-  (last_index, cell_size) = (options.surveys.size - 1, options.cell.units)
+  (cell_size, error) = (options.cell.units, options.error.units)
+  last_index = options.surveys.size - 1
   var builder = new_builder(options)
   (first, first_lines) = read_survey(options, 0, edit builder)
   (last, last_lines) = read_survey(options, last_index, edit builder) catch failure {
@@ -199,23 +201,27 @@ fn compare_season<E>(options: Options, handle: fn(Dates, Listing) fails E) -> Li
     fail failure
   }
 
-  listing = list_patches(options, changes.find(first, last, options.error.units))
+  listing = list_patches(options, changes.find(first, last, error))
+  last_snapshot = history.snapshot(listing, first, last, error)
   builder.reuse(take last)
 
-  var summary = first_lines
+  var summary = first_lines, rows = HistoryTable.new(cell_size, listing.listed.size)
   for i in 1..last_index {
     (middle, lines) = read_survey(options, i, edit builder)
     summary.add(lines)
+    rows.add(history.snapshot(listing, first, middle, error))
     builder.reuse(take middle)
   }
 
   summary.add(last_lines)
+  rows.add(last_snapshot)
+
   dates = Dates { from: 1, to: options.surveys.size }
   handle(dates, listing)
-  [
-    Section { summary, rows: Table.new(cell_size) },
-    report.describe_comparison(dates, listing, cell_size),
-  ]
+  var sections: List<Section> = [Section { summary }]
+  sections.push(report.describe_comparison(dates, listing, cell_size))
+  if not listing.listed.is_empty() { sections.push(report.describe_history(rows)) }
+  sections
 }
 
 fn refuse_to_overwrite(surveys: [cli.File], map: cli.File) {
@@ -250,7 +256,7 @@ fn print(sections: [Section]) {
   }
 
   // A short report goes in one write, so that it's all in a pipe before the reader can leave.
-  if sections.sum(section => section.rows.size) <= short_report_rows {
+  if sections.sum(section => section.row_count()) <= short_report_rows {
     text = pages.flat_map(((i, page)) => sections[i].page(page))
     io.with_stdout(add => add(text))
     return

@@ -96,9 +96,12 @@ test "a cell that lost a point is only kept if the rest agree" with scenarios {
 }
 
 // A survey with one point in each cell of a row.
-fn row_of(heights: Str, west: Int = 0) -> Text {
+fn row_of(heights: Str, west: Int = 0, cell: Int = 500) -> Text {
   var text = ""
-  for i, height in heights.words().list() { text.add("{meters_text(west + 500 * i)} 0 {height}\n") }
+  for i, height in heights.words().list() {
+    text.add("{meters_text(west + cell * i)} 0 {height}\n")
+  }
+
   text
 }
 
@@ -525,6 +528,171 @@ test "a season with only small patches ends with their totals" with scenarios {
   with_tool(() => {
     expect season([row_of("1 1 1"), row_of("1.1 1.1 1")], "--error 0.05 --min-area 0.75")
       == CommandResult { stdout: expected }
+  })
+}
+
+test "a season's history says when each patch grew" with scenarios {
+  surveys: List<Text> = [
+    row_of("1 1 1 1"),
+    row_of("1.03 1.03 1 0.98"),
+    "0 0 1.06\n1 0 1\n1.5 0 0.95\n",
+    row_of("1.09 1.09 1 0.93"),
+  ]
+
+  expected = """
+    Survey 1, a.xyz: 4 points read, 0 points and 0 cells rejected as spikes, 4 cells kept
+    Survey 2, b.xyz: 4 points read, 0 points and 0 cells rejected as spikes, 4 cells kept
+    Survey 3, c.xyz: 3 points read, 0 points and 0 cells rejected as spikes, 3 cells kept
+    Survey 4, d.xyz: 4 points read, 0 points and 0 cells rejected as spikes, 4 cells kept
+
+    Survey 1 to 4: 4 cells measured both times
+    erosion: 1 patch, 1 cell, 17500000 mm3 (0.018 m3)
+    buildup: 1 patch, 2 cells, 45000000 mm3 (0.045 m3)
+    patch  kind     cells  volume_mm3  volume_m3  depth_m   west  south   east  north
+        1  buildup      2    45000000      0.045    0.090  0.000  0.000  1.000  0.500
+        2  erosion      1    17500000      0.018    0.070  1.500  0.000  2.000  0.500
+
+    History since survey 1
+    patch  survey  measured  changed    net_mm3  net_m3  mean_m
+      all       2         3        0          0   0.000   0.000
+      all       3         2        1   15000000   0.015   0.030
+      all       4         3        3   27500000   0.028   0.037
+        1       2         2        0          0   0.000   0.000
+        1       3         1        1   15000000   0.015   0.060
+        1       4         2        2   45000000   0.045   0.090
+        2       2         1        0          0   0.000   0.000
+        2       3         1        0          0   0.000   0.000
+        2       4         1        1  -17500000  -0.018  -0.070
+
+    """
+
+  with_tool(() => { expect season(surveys) == CommandResult { stdout: expected } })
+}
+
+test "a history doesn't count what a survey missed or rejected" with scenarios {
+  surveys: List<Text> = [
+    row_of("1 1 1 1 1") + "3 0 1\n",
+    "",
+    row_of("0.9 0.9 9 0.9 0.9 0.9 0.9"),
+    row_of("1.1 0.9 1.05 0.95 1 1 1"),
+    row_of("0.8 0.8 0.8 0.8 0.8 0.8"),
+  ]
+
+  expected = """
+    Survey 1, a.xyz: 6 points read, 0 points and 0 cells rejected as spikes, 6 cells kept
+    Survey 2, b.xyz: 0 points read, 0 points and 0 cells rejected as spikes, 0 cells kept
+    Survey 3, c.xyz: 7 points read, 0 points and 1 cell rejected as spikes, 6 cells kept
+    Survey 4, d.xyz: 7 points read, 0 points and 0 cells rejected as spikes, 7 cells kept
+    Survey 5, e.xyz: 6 points read, 0 points and 0 cells rejected as spikes, 6 cells kept
+
+    Survey 1 to 5: 5 cells measured both times
+    erosion: 1 patch, 5 cells, 250000000 mm3 (0.250 m3)
+    buildup: 0 patches, 0 cells, 0 mm3 (0.000 m3)
+    patch  kind     cells  volume_mm3  volume_m3  depth_m   west  south   east  north
+        1  erosion      5   250000000      0.250    0.200  0.000  0.000  2.500  0.500
+
+    History since survey 1
+    patch  survey  measured  changed     net_mm3  net_m3  mean_m
+      all       2         0        0           -       -       -
+      all       3         4        4  -100000000  -0.100  -0.100
+      all       4         5        2           0   0.000   0.000
+      all       5         5        5  -250000000  -0.250  -0.200
+        1       2         0        0           -       -       -
+        1       3         4        4  -100000000  -0.100  -0.100
+        1       4         5        2           0   0.000   0.000
+        1       5         5        5  -250000000  -0.250  -0.200
+
+    """
+
+  with_tool(() => { expect season(surveys) == CommandResult { stdout: expected } })
+}
+
+test "a history only follows the listed patches" with scenarios {
+  surveys = [
+    row_of("1 1 1") + row_of("1 1 1", 10_000) + row_of("1 1", 20_000) + row_of("1 1 1", 30_000),
+    row_of("0.949 1 1") + row_of("1.2 1.2", 20_000) + row_of("0.5 0.5 0.5", 30_000),
+    row_of("1.1 1.1 1.1")
+      + row_of("0.8 0.8 0.8", 10_000)
+      + row_of("1.4 1.4", 20_000)
+      + row_of("1 1 1", 30_000),
+  ]
+
+  expected = """
+    Survey 1, a.xyz: 11 points read, 0 points and 0 cells rejected as spikes, 11 cells kept
+    Survey 2, b.xyz: 8 points read, 0 points and 0 cells rejected as spikes, 8 cells kept
+    Survey 3, c.xyz: 11 points read, 0 points and 0 cells rejected as spikes, 11 cells kept
+
+    Survey 1 to 3: 11 cells measured both times
+    erosion: 1 patch, 3 cells, 150000000 mm3 (0.150 m3)
+    buildup: 1 patch, 3 cells, 75000000 mm3 (0.075 m3)
+    small erosion: 0 patches, 0 cells, 0 mm3 (0.000 m3)
+    small buildup: 1 patch, 2 cells, 200000000 mm3 (0.200 m3)
+    patch  kind     cells  volume_mm3  volume_m3  depth_m    west  south    east  north
+        1  erosion      3   150000000      0.150    0.200  10.000  0.000  11.500  0.500
+        2  buildup      3    75000000      0.075    0.100   0.000  0.000   1.500  0.500
+
+    History since survey 1
+    patch  survey  measured  changed     net_mm3  net_m3  mean_m
+      all       2         3        1   -12750000  -0.013  -0.017
+      all       3         6        6   -75000000  -0.075  -0.050
+        1       2         0        0           -       -       -
+        1       3         3        3  -150000000  -0.150  -0.200
+        2       2         3        1   -12750000  -0.013  -0.017
+        2       3         3        3    75000000   0.075   0.100
+
+    """
+
+  with_tool(() => {
+    expect season(surveys, "--error 0.05 --min-area 0.501 --map m.csv")
+      == CommandResult { stdout: expected }
+  })
+}
+
+test "a history rounds halves away from zero, and has no -0.000" with scenarios {
+  heights = [
+    "1 1 1 1",
+    "0.989 1 1 1",
+    "0.95 1 1 1",
+    "1.05 1 1 1",
+    "0.979 1.02 1 1",
+    "0.96 0.96 0.96 0.97",
+  ]
+  expected = """
+    Survey 1, a.xyz: 4 points read, 0 points and 0 cells rejected as spikes, 4 cells kept
+    Survey 2, b.xyz: 4 points read, 0 points and 0 cells rejected as spikes, 4 cells kept
+    Survey 3, c.xyz: 4 points read, 0 points and 0 cells rejected as spikes, 4 cells kept
+    Survey 4, d.xyz: 4 points read, 0 points and 0 cells rejected as spikes, 4 cells kept
+    Survey 5, e.xyz: 4 points read, 0 points and 0 cells rejected as spikes, 4 cells kept
+    Survey 6, f.xyz: 4 points read, 0 points and 0 cells rejected as spikes, 4 cells kept
+
+    Survey 1 to 6: 4 cells measured both times
+    erosion: 1 patch, 4 cells, 1500000 mm3 (0.002 m3)
+    buildup: 0 patches, 0 cells, 0 mm3 (0.000 m3)
+    small erosion: 0 patches, 0 cells, 0 mm3 (0.000 m3)
+    small buildup: 0 patches, 0 cells, 0 mm3 (0.000 m3)
+    patch  kind     cells  volume_mm3  volume_m3  depth_m   west  south   east  north
+        1  erosion      4     1500000      0.002    0.040  0.000  0.000  0.400  0.100
+
+    History since survey 1
+    patch  survey  measured  changed   net_mm3  net_m3  mean_m
+      all       2         4        1   -110000   0.000  -0.003
+      all       3         4        1   -500000  -0.001  -0.013
+      all       4         4        1    500000   0.001   0.013
+      all       5         4        2    -10000   0.000   0.000
+      all       6         4        4  -1500000  -0.002  -0.038
+        1       2         4        1   -110000   0.000  -0.003
+        1       3         4        1   -500000  -0.001  -0.013
+        1       4         4        1    500000   0.001   0.013
+        1       5         4        2    -10000   0.000   0.000
+        1       6         4        4  -1500000  -0.002  -0.038
+
+    """
+
+  with_tool(() => {
+    expect season(
+      heights.map(row => row_of(row, cell: 100)),
+      "--error 0.01 --cell 0.1 --min-area 0",
+    ) == CommandResult { stdout: expected }
   })
 }
 

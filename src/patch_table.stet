@@ -36,8 +36,6 @@ pub type Table {
 
 pub fn Table.new(cell_size: CellSize) -> Table { Table { cell_size } }
 
-pub fn Table.page_count(self) -> Size { @pages.size }
-
 pub fn Table.add(edit self, patch: Patch) {
   if @size % rows_per_page == 0 {
     if edit @pages.last() is some(full) { full.shrink_to_fit() }

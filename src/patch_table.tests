@@ -50,7 +50,7 @@ fn expect_same_as_plain(seed: u64, rows: Size) {
   all = List.filled_by(rows, _ => any_patch(edit rng, reach))
   var packed = Table.new(cell_size)
   for patch in all { packed.add(patch) }
-  expect List.filled_by(packed.page_count(), i => packed.page(i)).flatten().utf8_lossy()
+  expect List.filled_by(packed.pages.size, i => packed.page(i)).flatten().utf8_lossy()
     == plain_table(all, cell_size)
 }
 

@@ -1,6 +1,7 @@
 // Writes the results as text.
 import ./changes { Kind }
-import ./columns { cubic_meters }
+import ./columns { cubic_meters, rows_per_page }
+import ./history_table { HistoryTable }
 import ./listing { Dates, Listing, Total, add_up }
 import ./patch_table { Table }
 import ./patches
@@ -8,13 +9,27 @@ import ./survey { Counts }
 import ./tiling { Tiling }
 import ./units { CellSize }
 
-// Some text and then a table, which may be empty. Its pages can be written on different cores.
-pub data Section { summary: Text, rows: Table }
+pub type Rows = no_rows | patches(Table) | history(HistoryTable)
 
-pub fn Section.page_count(self) -> Size { 1 + @rows.page_count() }
+// Some text and then a table, which may be empty. Its pages can be written on different cores.
+pub data Section { summary: Text, rows: Rows = :no_rows }
+
+pub fn Section.row_count(self) -> Size {
+  match @rows {
+    :no_rows => 0
+    :patches(rows) => rows.size
+    :history(rows) => rows.size()
+  }
+}
+
+pub fn Section.page_count(self) -> Size { 1 + @row_count().ceil_div(rows_per_page) }
 
 pub fn Section.page(self, index: Size) -> List<u8> {
-  if index == 0 { @summary.bytes } else { @rows.page(index - 1) }
+  match @rows {
+    :patches(rows) if index > 0 => rows.page(index - 1)
+    :history(rows) if index > 0 => rows.page(index - 1)
+    else => @summary.bytes
+  }
 }
 
 // Surveys are numbered from 1.
@@ -51,11 +66,15 @@ pub fn describe_comparison(dates: Dates, listing: Listing, cell_size: CellSize) 
     }
   }
 
-  Section { summary, rows }
+  Section { summary, rows: :patches(rows) }
 }
 
 fn describe_total(kind: Kind, total: Total, cell_size: CellSize) -> Text {
   volume = patches.volume(total.depth, cell_size)
   counts = "{total.patches.with_noun("patch", "patches")}, {total.cells.with_noun("cell")}"
   "{kind.name}: {counts}, {volume} mm3 ({cubic_meters(volume)} m3)\n"
+}
+
+pub fn describe_history(take rows: HistoryTable) -> Section {
+  Section { summary: "\nHistory since survey 1\n", rows: :history(rows) }
 }
