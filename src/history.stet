@@ -4,8 +4,10 @@ import ./changes { Run, change_between }
 import ./listing { Listing }
 import ./patches { Comparison }
 import ./survey { Survey }
-import ./tiling { Cell, Slot }
 import ./units { Tolerance, height_of }
+
+// A patch with more runs than this is shared among the cores.
+const runs_per_job = 1 << 10
 
 // What a survey says of some cells. `net` is the sum of the changed cells' differences from the
 // first survey, with their sign.
@@ -17,15 +19,19 @@ fn Row.add(edit self, other: Row) {
   @net += other.net
 }
 
+fn sum_of(rows: [Row]) -> Row {
+  var sum = Row {}
+  for row in rows { sum.add(row) }
+  sum
+}
+
 // One survey's rows: one for each listed patch, and one for all of their cells together.
 pub data Snapshot { all: Row, patches: List<Row> }
 
 pub fn snapshot(listing: Listing, first: Survey, later: Survey, error: Tolerance) -> Snapshot {
   rows =
     parallel.map(listing.listed, i => measure_patch(listing.comparison, i, first, later, error))
-  var all = Row {}
-  for row in rows { all.add(row) }
-  Snapshot { all, patches: rows }
+  Snapshot { all: sum_of(rows), patches: rows }
 }
 
 fn measure_patch(
@@ -35,19 +41,27 @@ fn measure_patch(
   later: Survey,
   error: Tolerance,
 ) -> Row {
+  runs = comparison.runs_of(index)
+  if runs.size <= runs_per_job { return measure_runs(runs, first, later, error) }
+
+  sum_of(parallel.filled_by(runs.size.ceil_div(runs_per_job), job => {
+    start = job * runs_per_job
+    measure_runs(runs[start..min(start + runs_per_job, runs.size)], first, later, error)
+  }))
+}
+
+fn measure_runs(runs: [Run], first: Survey, later: Survey, error: Tolerance) -> Row {
   var row = Row {}
-  for run in comparison.runs_of(index) { row.add(measure_run(run, first, later, error)) }
+  for run in runs { row.add(measure_run(run, first, later, error)) }
   row
 }
 
-fn measure_run(run: Run, first: Survey, later: Survey, error: Tolerance) -> Row {
-  var row = Row {}, first_slot: Slot? = none, later_slot: Slot? = none
-  for k in 0..Int(run.size) {
-    cell = Cell { x: run.start.x + k, y: run.start.y }
-    first_slot = first.tiling.find_east_of(first_slot, cell)
-    later_slot = later.tiling.find_east_of(later_slot, cell)
-    now = later.height_in_slot(later_slot)
-    change = change_between(first.height_in_slot(first_slot), now, error)
+inline fn measure_run(run: Run, first: Survey, later: Survey, error: Tolerance) -> Row {
+  before = first.row_at(run.start, run.size)
+  var row = Row {}
+  for k, level in later.row_at(run.start, run.size) {
+    now = height_of(level)
+    change = change_between(height_of(before[k]), now, error)
     row.add(Row { measured: Int(now is not none), changed: Int(change != 0), net: change })
   }
 

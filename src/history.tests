@@ -34,3 +34,11 @@ test "a small patch isn't followed" {
   sunk = Row { measured: 5, changed: 5, net: -150 }
   expect snapshot_of("22222588", min_area: 3) == Snapshot { all: sunk, patches: [sunk] }
 }
+
+test "a patch that's shared among the cores has each cell once" {
+  cells = 2 * runs_per_job + each(0, 1)
+  (first, last) = (sketched(["5".repeat(cells)], 1), sketched(["4".repeat(cells)], 1))
+  listing = Listing.new(patches.join(changes.find(first, last, 0)), 1, none)
+  expect snapshot(listing, first, last, 0).patches
+    == [Row { measured: cells, changed: cells, net: -10 * cells }]
+}

@@ -151,10 +151,17 @@ pub proof fn agreeing_cells_stay(
 pub fn Survey.height_at(self, x: Int, y: Int) -> Height? {
   claim result == @ground(x, y)
 
-  @height_in_slot(@tiling.find(Cell { x, y }))
+  height_of(@levels[try @tiling.find(Cell { x, y })])
 }
 
-pub fn Survey.height_in_slot(self, slot: Slot?) -> Height? { height_of(@levels[try slot]) }
+const unmeasured_row = [Level(unmeasured); 64]
+
+// Returns the levels of some cells from `start` eastward, which have to be in one tile.
+pub fn Survey.row_at(self, start: Cell, size: Size) -> [Level] {
+  slot = @tiling.find_row(start, size) else return unmeasured_row[..size]
+  @levels.prefetch(slot + prefetch_slots)
+  @levels[slot..slot + size]
+}
 
 // `spots` are the points that it has been given, and `points` counts them.
 pub type Builder {

@@ -317,12 +317,11 @@ pub fn Tiling.find(self, cell: Cell) -> Slot? {
   @slot_in(try @directory.get(key_of(cell, @shift)), cell.x, cell.y)
 }
 
-// Like `find`, but it takes no lookup if it's given the slot of the cell to the west.
-pub inline fn Tiling.find_east_of(self, west: Slot?, cell: Cell) -> Slot? {
-  proved require west is none or west == @slot_of(cell.x - 1, cell.y)
-  claim result == @slot_of(cell.x, cell.y)
+// Returns the first slot of some cells from `start` eastward, which have to be in one tile.
+pub fn Tiling.find_row(self, start: Cell, size: Size) -> Slot? {
+  require within_tile(start.x, @shift) + size <= 1 << @shift
 
-  if west is some(slot) { @neighbor(slot, 1, 0) } else { @find(cell) }
+  @find(start)
 }
 
 // Returns the tile here, if any, that's in the place of each of `other`'s in `from..to`.
