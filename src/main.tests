@@ -5,7 +5,7 @@ import server/scenarios {
   CommandResult, check_all_or_nothing, main_host, read_file, read_file_bytes, run_command,
   start_command, write_file,
 }
-import ./model { PlainPatch, Rules, ground, plain_patches }
+import ./model { PlainPatch, Rules, ground, is_small, plain_history, plain_patches }
 import ./sketch { tile_sizes }
 
 const march = "x y z\n0 0 1.00\n0.5 0 1.00\n1 0 1.00\n1.5 0 1.00\n2 0 1.00\n"
@@ -743,12 +743,12 @@ fn survey_text(points: [(Int, Int, Int)]) -> Text {
 
 const map_heading = "from,to,patch,west,south,change_mm\n"
 
-// The map's lines for the change from survey `from` to the next.
-fn expected_lines(from: Int, plain: [PlainPatch]) -> Text {
+// The map's lines for the change from survey `from` to survey `to`.
+fn expected_lines(from: Int, to: Int, plain: [PlainPatch]) -> Text {
   var text = ""
   for i, patch in plain {
     for (south, west, change) in patch.cells {
-      text.add("{from},{from + 1},{i + 1},{meters_text(west)},{meters_text(south)},{change}\n")
+      text.add("{from},{to},{i + 1},{meters_text(west)},{meters_text(south)},{change}\n")
     }
   }
 
@@ -799,7 +799,7 @@ test "it matches a model with no tiles, wherever the boundaries fall" (
       outcome = run_command("{options} --tile {size} earlier later")
       expect outcome.exit_code == 0
       expect table_rows(outcome.stdout) == expected_rows(plain, rules.cell)
-      expect read_file("map.csv") == map_heading + expected_lines(1, plain)
+      expect read_file("map.csv") == map_heading + expected_lines(1, 2, plain)
     }
   })
 }
@@ -834,7 +834,7 @@ test "it matches the model on five dates that each miss other ground" (seed: u64
   for from in 1..dates.size {
     plain = plain_patches(dates[from - 1], dates[from], rules)
     rows.append(expected_rows(plain, rules.cell))
-    map.add(expected_lines(from, plain))
+    map.add(expected_lines(from, from + 1, plain))
     before = ground(dates[from - 1], rules)
     cells = ground(dates[from], rules).keys().count(position => before.has(position))
     shared_lines.push("Survey {from} to {from + 1}: {cells.with_noun("cell")} measured both times")
@@ -859,4 +859,72 @@ test "it matches the model on five dates that each miss other ground" (seed: u64
 // How many tiles each survey took, by `--stats`.
 fn tile_counts(stdout: Str) -> List<Int> {
   stdout.lines().filter_map(line => line.cut_text(" tiles:").0.trim().to_int())
+}
+
+// The starts of the two lines that add these patches up.
+fn expected_totals(label: Str, plain: [PlainPatch]) -> List<Text> {
+  [("erosion", -1), ("buildup", 1)].map(((kind, sign)) => {
+    alike = plain.filter(patch => patch.cells[0].2.sign() == sign)
+    cells = alike.sum(patch => patch.cells.size).with_noun("cell")
+    volume = alike.sum(patch => patch.volume)
+    "\n{label}{kind}: {alike.size.with_noun("patch", "patches")}, {cells}, {volume} mm3"
+  })
+}
+
+// Adding 0 turns a negative zero into a plain one.
+fn rounded_text(thousandths: F64) -> Text { (thousandths.round() / 1000.0 + 0.0).to_fixed(3) }
+
+// The history's rows for some patches' cells, with one blank between columns.
+fn expected_history(
+  label: Str,
+  plain: [PlainPatch],
+  grounds: [Map<model.Position, Int>],
+  rules: Rules,
+) -> List<Text> {
+  List.filled_by(grounds.size - 1, i => {
+    (measured, changed) = plain_history(plain, grounds[0], grounds[i + 1], rules)
+    counts = "{label} {i + 2} {measured} {changed.size}"
+    if measured == 0 { return "{counts} - - -" }
+    net = changed.sum() * rules.cell * rules.cell
+    mean = F64(changed.sum()) / F64(measured)
+    "{counts} {net} {rounded_text(F64(net) / 1e6)} {rounded_text(mean)}"
+  })
+}
+
+test "a season matches the model, wherever the boundaries fall" (seed: u64) with scenarios {
+  set_time_limit(120s)
+  var rng = random.new(seed)
+  rules = Rules { cell: 1 + rng.below(700), spike: 10 + rng.below(60), error: rng.below(20) }
+  min_area = rng.below(4 * rules.cell * rules.cell) / 1000
+  dates = List.filled_by(2 + rng.below(4), _ => islands(edit rng, rules.cell))
+
+  plain = plain_patches(dates[0], dates[dates.size - 1], rules)
+  listed = plain.filter(patch => not is_small(patch, rules, 1000 * min_area))
+  small = plain.filter(patch => is_small(patch, rules, 1000 * min_area))
+  grounds = dates.map(points => ground(points, rules))
+  var rows = expected_history("all", listed, grounds, rules)
+  for i, patch in listed {
+    rows.append(expected_history("{i + 1}", [patch], grounds, rules))
+  }
+
+  options = "--cell {meters_text(rules.cell)} --spike {meters_text(rules.spike)}"
+    + " --error {meters_text(rules.error)} --min-area {meters_text(min_area)} --map map.csv"
+
+  with_tool(() => {
+    for size in [tile_sizes[Int(seed % 6)], 64] {
+      outcome = season(dates.map(points => survey_text(points)), "{options} --tile {size}")
+      (comparison, rest) = outcome.stdout.cut_text("\nHistory since survey 1\n")
+      expect outcome.exit_code == 0
+      expect table_rows(comparison) == expected_rows(listed, rules.cell)
+      expect read_file("map.csv") == map_heading + expected_lines(1, dates.size, listed)
+      for line in expected_totals("", listed) + expected_totals("small ", small) {
+        expect comparison.contains(line)
+      }
+
+      expect (rest is none) == listed.is_empty()
+      if rest is some(text) {
+        expect text.lines()[1..].map(line => line.words().list().join(" ")) == rows
+      }
+    }
+  })
 }

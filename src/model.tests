@@ -98,3 +98,22 @@ pub fn plain_patches(
     })
     .sorted_by(patch => (-patch.volume, patch.cells[0]))
 }
+
+// `min_area` is in square millimeters.
+pub fn is_small(patch: PlainPatch, rules: Rules, min_area: Int) -> Bool {
+  patch.cells.size * rules.cell * rules.cell < min_area
+}
+
+// How many of the patches' cells the later ground has, and the differences of those that changed.
+pub fn plain_history(
+  patches: [PlainPatch],
+  first: Map<Position, Int>,
+  later: Map<Position, Int>,
+  rules: Rules,
+) -> (Int, List<Int>) {
+  differences = patches
+    .flat_map(patch => patch.cells)
+    .filter_map(((south, west, _)) => (try later.get((south, west))) - first[(south, west)])
+
+  (differences.size, differences.filter(difference => difference.abs() > rules.error))
+}
