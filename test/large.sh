@@ -47,12 +47,43 @@ done
 cat date1 | "$PROGRAM" --error 0.02 --stats date0 /dev/stdin > from_pipe
 cmp from_file from_pipe
 
+# In a season with an error of 5 cm, the hollows only count on the last date.
+season() {
+  "$PROGRAM" --error 0.05 --season "$@" > season
+  sed 's/, [^ ]*:/:/' season | tr -s ' '
+}
+
+season date0 date1 date2 > out
+expect_lines 1 'all 2 500000 200000 4000000000000 4000.000 0.032'
+expect_lines 1 'all 3 500000 500000 500000000000 500.000 0.004'
+expect_lines 250 ' 2 800 800 16000000000 16.000 0.080'
+expect_lines 250 ' 3 800 800 32000000000 32.000 0.160'
+expect_lines 250 ' 2 1200 0 0 0.000 0.000'
+expect_lines 250 ' 3 1200 1200 -30000000000 -30.000 -0.100'
+for size in 1 64; do season --tile $size date0 date1 date2 | cmp out -; done
+
+# Any of its surveys can be a pipe, or all of them.
+cat date1 | season date0 /dev/stdin date2 | cmp out -
+for date in 0 1 2; do
+  mkfifo pipe$date
+  cat date$date > pipe$date &
+done
+season pipe0 pipe1 pipe2 | cmp out -
+wait
+
+season --min-area 300 date0 date1 date2 > out
+expect_lines 1 'small buildup: 250 patches, 200,000 cells, 8000000000000 mm3 (8000.000 m3)'
+expect_lines 1 'all 3 300000 300000 -7500000000000 -7500.000 -0.100'
+
 # A long report is written on several cores, and its rows still come in order.
 for height in 0 1; do
   awk -v z=$height 'BEGIN { for (x = 0; x < 30000; x++) print x, 0, z }' > posts$height
 done
 "$PROGRAM" --error 0 posts0 posts1 > long
 awk 'NR > 7 && ($1 != NR - 7 || $7 != NR - 8) { bad = 1 } END { exit bad || NR != 30007 }' long
+"$PROGRAM" --error 0 --season posts0 posts0 posts1 | sed '1,/^ *all *3/d' > long
+awk '$1 != int((NR + 1) / 2) || $2 != 3 - NR % 2 || $4 != $2 - 2 { bad = 1 }
+  END { exit bad || NR != 60000 }' long
 if [ -w /dev/full ]; then
   code=0
   "$PROGRAM" --error 0 posts0 posts1 > /dev/full 2> err || code=$?

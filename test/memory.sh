@@ -48,6 +48,9 @@ grep -qF '2,000,000 cells measured both times' out
 far=$(peak far0 far1)
 grep -qF '2,000,000 cells measured both times' out
 dates=$(peak quarter0 quarter1 quarter0 quarter1 quarter0 quarter1 quarter0 quarter1 quarter0 quarter1)
+short_season=$(peak --season quarter0 quarter1 quarter1)
+long_season=$(peak --season quarter0 $(yes quarter1 | head -n 29))
+grep -qE '^ *125 +30 +400 +400 ' out
 for date in 0 1; do
   for pass in 1 2 3 4 5 6 7 8; do cat quarter$date; done > dense$date
 done
@@ -57,4 +60,6 @@ expect_at_most "two surveys of 2 million cells, at 16 bytes a cell" $((near - ti
 expect_at_most "the same ground, spread over 2 million km" "$far" $((near * 5 / 4))
 expect_at_most "a quarter of the ground" $((quarter - tiny)) $(((near - tiny) / 2))
 expect_at_most "that quarter on ten dates" "$dates" $((quarter * 3 / 2))
+expect_at_most "that quarter in a season of three dates" "$short_season" $((quarter * 3 / 2))
+expect_at_most "that quarter in a season of thirty" "$long_season" $((short_season * 5 / 4))
 expect_at_most "that quarter with eight points in a cell" "$dense" $((quarter * 3 / 2))

@@ -44,6 +44,14 @@ expect_text err "late, which isn't a map"
 cmp march late
 [ ! -s out ]
 
+# The same goes for a season, whose middle surveys are read last.
+rm late
+{ cp march late; cat june; } > slow &
+expect_exit 2 "$PROGRAM" --error 0.03 --season --map late march slow june
+wait
+cmp march late
+[ ! -s out ]
+
 # A stream is written to and not replaced, even if it's redirected to a file that isn't a map.
 ln -s /dev/stdout link
 for stream in /dev/stdout /dev/fd/1 /dev/stderr link; do
