@@ -42,6 +42,8 @@ pub spec fn Comparison.runs_in(self, index: Int) -> [Run] {
 
 pub spec fn Comparison.cells_of(self, index: Int) -> [Position] { cells_in(@runs_in(index)) }
 
+pub spec fn Comparison.indexes(self) -> [Int] { range_list(0, @bounds.size - 1) }
+
 // Any cells at all.
 pub spec data Region { cells: List<Position> }
 
