@@ -158,6 +158,9 @@ const unmeasured_row = [Level(unmeasured); 64]
 
 // Returns the levels of some cells from `start` eastward, which have to be in one tile.
 pub fn Survey.row_at(self, start: Cell, size: Size) -> [Level] {
+  claim result.size == size
+  claim every k, level in result { height_of(level) == @ground(start.x + k, start.y) }
+
   slot = @tiling.find_row(start, size) else return unmeasured_row[..size]
   @levels.prefetch(slot + prefetch_slots)
   @levels[slot..slot + size]

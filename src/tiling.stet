@@ -320,6 +320,21 @@ pub fn Tiling.find(self, cell: Cell) -> Slot? {
 // Returns the first slot of some cells from `start` eastward, which have to be in one tile.
 pub fn Tiling.find_row(self, start: Cell, size: Size) -> Slot? {
   require within_tile(start.x, @shift) + size <= 1 << @shift
+  claim every x in start.x..start.x + size {
+    @slot_of(x, start.y) == if result is some(slot) { slot + x - start.x } else { none }
+  }
+
+  prove every x in start.x..start.x + size {
+    @slot_of(x, start.y)
+      == if @slot_of(start.x, start.y) is some(slot) { slot + x - start.x } else { none }
+  } by {
+    slot_is_by_tile(self, start.x, start.y)
+    slot_is_by_tile(self, x, start.y)
+    prove x >> @shift == start.x >> @shift
+        and offset_of(x, start.y, @shift) == offset_of(start.x, start.y, @shift) + x - start.x by {
+      cases @shift
+    }
+  }
 
   @find(start)
 }

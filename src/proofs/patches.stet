@@ -2,7 +2,7 @@
 part of patches
 
 // The first cells of a run.
-spec fn row_of(run: Run, cells: Int) -> [Position] {
+pub spec fn row_of(run: Run, cells: Int) -> [Position] {
   decreases max(cells, 0)
   claim result.size == max(cells, 0)
   claim every at: Position {
@@ -16,11 +16,23 @@ spec fn row_of(run: Run, cells: Int) -> [Position] {
   }
 }
 
-spec fn cells_in(runs: [Run]) -> [Position] {
+pub spec fn cells_in(runs: [Run]) -> [Position] {
   claim result.size == runs.sum(run => run.size)
 
   last = runs.last() else return []
   cells_in(runs[..runs.size - 1]) + row_of(last, last.size)
+}
+
+pub proof fn cells_join(runs: [Run], from: Int, to: Int) {
+  require 0 <= from <= to <= runs.size
+  decreases to
+  claim cells_in(runs[..to]) == cells_in(runs[..from]) + cells_in(runs[from..to])
+
+  if from < to {
+    cells_join(runs, from, to - 1)
+    prove runs[..to][..to - 1] == runs[..to - 1]
+      and runs[from..to][..to - from - 1] == runs[from..to - 1]
+  }
 }
 
 proof fn cells_are_covered(runs: [Run], at: Position) {
