@@ -102,16 +102,10 @@ pub fn add_up(comparison: Comparison, indexes: [Int], handle: fn(Patch)) -> [Tot
   }
 
   var totals = [Total {}; 2]
-  for i, index in indexes {
-    invariant every difference: Difference {
-      every kind: Kind {
-        if comparison.describes(difference) {
-          totals[Int(kind)].is_of(kind, comparison, indexes[..i], difference)
-        }
-      }
-    }
-
+  for index in indexes {
     patch = comparison.patch(index)
+
+    // The patch counts in full for its own kind, and not at all for the other.
     prove every difference: Difference {
       every kind: Kind {
         if comparison.describes(difference) {
@@ -123,9 +117,6 @@ pub fn add_up(comparison: Comparison, indexes: [Int], handle: fn(Patch)) -> [Tot
             }
         }
       }
-    } by {
-      unfold patches.is_patch(difference, comparison.cells_of(index))
-      unfold share_of(kind, comparison, index, difference)
     }
 
     handle(patch)

@@ -331,9 +331,7 @@ pub fn Tiling.find_row(self, start: Cell, size: Size) -> Slot? {
     slot_is_by_tile(self, start.x, start.y)
     slot_is_by_tile(self, x, start.y)
     prove x >> @shift == start.x >> @shift
-        and offset_of(x, start.y, @shift) == offset_of(start.x, start.y, @shift) + x - start.x by {
-      cases @shift
-    }
+      and offset_of(x, start.y, @shift) == offset_of(start.x, start.y, @shift) + x - start.x
   }
 
   @find(start)

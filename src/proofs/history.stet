@@ -21,8 +21,6 @@ proof fn patches_add_up(
   if rows.size > 0 {
     last = rows.size - 1
     patches_add_up(rows[..last], comparison, indexes[..last], difference)
-    prove indexes.flat_map(i => comparison.cells_of(i))
-      == indexes[..last].flat_map(i => comparison.cells_of(i)) + comparison.cells_of(indexes[last])
   }
 }
 

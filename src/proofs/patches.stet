@@ -28,11 +28,7 @@ pub proof fn cells_join(runs: [Run], from: Int, to: Int) {
   decreases to
   claim cells_in(runs[..to]) == cells_in(runs[..from]) + cells_in(runs[from..to])
 
-  if from < to {
-    cells_join(runs, from, to - 1)
-    prove runs[..to][..to - 1] == runs[..to - 1]
-      and runs[from..to][..to - from - 1] == runs[from..to - 1]
-  }
+  if from < to { cells_join(runs, from, to - 1) }
 }
 
 proof fn cells_are_covered(runs: [Run], at: Position) {
