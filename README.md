@@ -29,11 +29,57 @@ The largest volume comes first. `volume_mm3` is exact, `depth_m` is the largest 
 | `--cell METERS` | A cell's edge, 0.5 by default. Make it no smaller than the spacing of the points, or cells won't touch. |
 | `--spike METERS` | How far a spike stands out, 0.3 by default. |
 | `--min-area M2` | Only lists patches whose cells cover at least this many square meters, from 0 to 1,000,000,000 with at most three decimal places. Smaller ones are left out of the table, the map and the `erosion:` and `buildup:` lines, and are added up in `small erosion:` and `small buildup:`. |
+| `--season` | Only compares the first survey with the last, and gives the listed patches' history. |
 | `--map FILE` | Also writes each cell of the listed patches as CSV: `from,to,patch,west,south,change_mm`. It only replaces a file that's empty or begins with that heading, even through a link. |
 | `--tile CELLS` | A tile's edge, a power of two up to 64, and 8 by default. It only affects speed and memory. |
 | `--stats` | Also says how many tiles each survey took, and how many points needed a lookup. |
 
 It exits with 1 for a bad line, which it names, with 2 for a wrong option, an unreadable file or a `--map` file that isn't a map, and with 3 if output couldn't be written. After a bad line, no report is printed. A closed pipe, as with `| head`, ends it with 141.
+
+## Following a season
+Slow change can stay within the error from each date to the next. `--season` finds it by comparing the first survey with the last, and `--min-area` sets the specks aside.
+
+    printf '0 0 1.00\n0.5 0 1.00\n1 0 1.00\n1.5 0 1.00\n' > april.xyz
+    printf '0 0 1.03\n0.5 0 1.03\n1 0 1.00\n1.5 0 0.98\n' > may.xyz
+    printf '0 0 1.06\n1 0 1.00\n1.5 0 0.95\n' > june.xyz
+    printf '0 0 1.09\n0.5 0 1.09\n1 0 1.00\n1.5 0 0.93\n' > july.xyz
+    out/mudflat --error 0.05 --season --min-area 0.5 april.xyz may.xyz june.xyz july.xyz
+
+prints
+
+    Survey 1, april.xyz: 4 points read, 0 points and 0 cells rejected as spikes, 4 cells kept
+    Survey 2, may.xyz: 4 points read, 0 points and 0 cells rejected as spikes, 4 cells kept
+    Survey 3, june.xyz: 3 points read, 0 points and 0 cells rejected as spikes, 3 cells kept
+    Survey 4, july.xyz: 4 points read, 0 points and 0 cells rejected as spikes, 4 cells kept
+
+    Survey 1 to 4: 4 cells measured both times
+    erosion: 0 patches, 0 cells, 0 mm3 (0.000 m3)
+    buildup: 1 patch, 2 cells, 45000000 mm3 (0.045 m3)
+    small erosion: 1 patch, 1 cell, 17500000 mm3 (0.018 m3)
+    small buildup: 0 patches, 0 cells, 0 mm3 (0.000 m3)
+    patch  kind     cells  volume_mm3  volume_m3  depth_m   west  south   east  north
+        1  buildup      2    45000000      0.045    0.090  0.000  0.000  1.000  0.500
+
+    History since survey 1
+    patch  survey  measured  changed   net_mm3  net_m3  mean_m
+      all       2         2        0         0   0.000   0.000
+      all       3         1        1  15000000   0.015   0.060
+      all       4         2        2  45000000   0.045   0.090
+        1       2         2        0         0   0.000   0.000
+        1       3         1        1  15000000   0.015   0.060
+        1       4         2        2  45000000   0.045   0.090
+
+If any patch is listed, the history has `all` the listed cells together, and then each patch, in every survey from the second on. A patch has the same cells in all its rows.
+- `measured` counts those cells that the survey kept, after its spikes were rejected.
+- `changed` counts the measured ones that differ from survey 1 by more than `--error`, in either direction.
+- `net_mm3` is the sum of the changed cells' differences, times a cell's area, and `net_m3` is the same in cubic meters. Erosion is negative.
+- `mean_m` is that sum divided by `measured`, so dates with different ground under water can be compared.
+
+The last two columns round halves away from zero. Where `measured` is 0, the last three are `-`.
+
+**Change that came and went only appears without `--season`,** unless it's in a listed patch.
+
+The last survey is read second. Any survey can be a pipe, but give each its own writer, as `<(zcat may.xyz.gz)` does. One program that fills named pipes in the order of their dates would wait forever, and so would the season.
 
 ## How it decides
 1. **Points.** Each line has exactly `x y z` in meters, split by blanks or commas, in the same projection and datum for every survey. Blank lines, `#` comments and a first line with no digits are skipped. Lines end with LF or CR LF. Numbers are rounded to the nearest millimeter. x and y may be up to a million kilometers from 0, and z from -500 m to 9,000 m after rounding. So a "no data" mark of -999 or -9999 is a bad line, but one inside that range, such as -99, is taken as ground.
@@ -44,25 +90,29 @@ It exits with 1 for a bad line, which it names, with 2 for a wrong option, an un
 ### Strays that can still show up
 Heights alone can't always tell a bird from a bank, so these can be reported as change:
 - **Strays that agree,** to within `--spike`, with each other or with any height around them. That goes for points in a cell and for cells that touch.
-- **A stray with nothing measured around it,** even if that's because step 2 left its neighbors unmeasured.
+- **A stray with nothing measured around it,** even if that's because step 2 left its neighbors unmeasured. The owner decided to let it pass.
 - **A stray between a higher height and a lower one, with no spike to cast doubt on it.** That's a point in a cell that lost none, or a cell that touches no spike. Of cells at 1, 1, 4, 8 and 15 m, the one at 4 m is kept.
-- **A stray point that's left between two spikes.** Of points at 1, 6 and 15 m in one cell, the one at 6 m is kept, since a single point on the ground is a spike too.
+- **A stray point that's left between two spikes.** Of points at 1, 6 and 15 m in one cell, the one at 6 m is kept, since a single point on the ground is a spike too. The owner decided to trust it.
 
 ## Speed
 Each core reads its own 2 MB parts of a file, parses them with vector instructions and tallies them in tiles of its own. The parts are merged in order, at eight bytes for an ordinary cell. One comparison's patches are joined and saved while the next survey is read.
 
 On four cores, twelve surveys of 10 million points each (3.6 GB, already in the system's cache) take about 0.5 s and 80 MB with `--error 0.05` and `--map`. bench/surveys.sh writes such surveys. Lines are read fastest if they have at most 32 bytes and three decimal places, and points if they come in the order that they were scanned.
 
+A season of those surveys takes about the same time and memory. It holds two surveys and one comparison, whatever the number of dates, and 24 bytes for each row of the history. If all the ground has changed by the last date, but none from one date to the next, it takes half as long again as a run without `--season`.
+
 The worst case is points that each get a tile of their own. Two surveys of a million such points take 1 GB, or 0.3 GB with `--tile 2`. A strip that's one cell wide takes about 80 bytes a cell. A line is held whole, so a damaged file with no line endings takes its own size in memory before it's refused.
 
 ## What's proved and what's tested
-The proofs cover each stage from a survey's points to its patches, on the same vector code and packed cells that the program runs. They hold for every input and every tile size, whenever that code returns: they don't show that it ends, or that it never panics. The claims are beside the code, and their lemmas are in src/proofs/.
+The proofs cover each stage from a survey's points to its patches and their history, on the same vector code and packed cells that the program runs. They hold for every input and every tile size, whenever that code returns: they don't show that it ends, or that it never panics. The claims are beside the code, and their lemmas are in src/proofs/.
 
 **Proved:**
 - **Heights.** A survey's ground follows from its points alone, by steps 2 and 3 above. Each point counts once, in the cell that contains it. The tile size makes no difference, nor does the order of the points, nor how they were cut into parts, nor what an earlier date left in the memory.
 - **Spikes.** Every point or cell that those steps reject is rejected, and no other is. If one point is more than the limit above or below all the rest in its cell, any height that the cell gets is within the range of the rest, and within the limit of each point that wasn't dropped. Two touching cells that differ by more than the limit are both rejected if both are more than that above the rest around them, or below. A cell with a neighbor within the limit is never rejected.
 - **Changes.** No patch has a cell that's missing from either survey, or that differs by no more than the error. Every other cell is in exactly one patch, with its exact difference.
 - **Patches.** A patch has just the cells that step 4 joins. Its kind, its number of cells and the sum of its differences are right, and the volume for such a sum is exact. Surveys with the same ground have patches with the same cells and volumes, wherever the tile boundaries fall.
+- **Small patches.** A patch is small if its cells' area is less than the least area, and is listed otherwise. For each kind, the totals of patches, cells and differences are right, and the listed and small ones add up to exactly those without a least area.
+- **History.** In each listed patch's row, and in the one for `all`, `measured`, `changed` and the sum of differences follow from just those cells' ground in the two surveys, whatever the tiles. Ground that the row's survey missed or rejected adds nothing, and a difference within the error only counts as measured. In the survey that a patch was found in, its row has exactly its cells and the signed sum of their differences.
 - **Tiles.** The directory finds every tile that was added, and never another. Tiles are linked if they touch, and only then.
 - **The vector reader,** which gets most lines. It only takes a line that differs in nothing but its digits from one that it has learned, and it gives exactly the line's first three numbers, read as plain decimals. It passes every other line on, and skips none.
 - **Files.** Only the map's code writes to files, and it's only asked to save to a path that has passed the check of what's already there.
@@ -70,20 +120,21 @@ The proofs cover each stage from a survey's points to its patches, on the same v
 **Where the proofs stop.** These are only tested:
 - **Reading the other lines.** That's the general reader, which defines the format and refuses bad lines, and the one that takes eight digits at a time, which is only proved never to panic and to stop at a line's end (the owner decided that tests will do for the rest). It's also putting their points among the vector reader's, and that it only ever learns a good line with no exponent.
 - **Getting the points there.** Cutting a file or a pipe into parts, and handing each part's points to the survey once.
-- **The command.** Passing the options on, and comparing each date with the next.
-- **The output.** The text of the report and of the map, including which numbers go in it. Also the order of the patches, their bounds and `depth_m`, the totals, the counts of cells and spikes, and `--stats`.
+- **The command.** Passing the options on, with `--min-area` in square millimeters, and comparing each date with the next. In a season, comparing the first with the last, and giving the history each survey in order.
+- **The output.** The text of the report and of the map, including which numbers go in it. Also the order of the patches, their bounds and `depth_m`, the counts of a survey's cells and spikes and of the cells measured both times, `--stats`, and the history's `net_m3` and `mean_m`.
 - **Which files the map may replace.** That the check passes just empty files, maps, new names and what isn't an ordinary file, and that it's made before any survey is read and again at the end.
-- **Failures.** The exit codes, the number of a bad line, that a failed read or a wiped stretch of a file stops the run, and that a failed run leaves the old map or the whole new one.
+- **Failures.** The exit codes, which of several failing surveys is reported, the number of a bad line, that a failed read or a wiped stretch of a file stops the run, and that a failed run leaves the old map or the whole new one.
 - **Speed.** The vector code may always give up and leave a line or a point to the plain code. That it takes ordinary ones is tested, as is how many points need a lookup.
 - **Memory.** The plain way to place a point is proved to make no tile but the one that holds it. That the vector code makes the same tiles is tested, and the memory itself is measured.
 
 **The tests of the whole program:**
-- src/main.tests compares the patches and the map with a model that has no tiles. It does so on two random surveys at a random place, for every tile size, and on five dates that each miss other ground, which reuse memory and are split into several jobs.
-- test/model.sh does the same with a second model, in awk, on four surveys that are each read in several parts.
-- test/large.sh has nine million points with known changes.
-- test/memory.sh measures a run's peak memory on one core. Strips that are 40 cells wide take at most 16 bytes a cell, and about the same whether they're close together or spread over two million kilometers. Ten dates instead of two, or eight points in a cell instead of one, take at most half as much again. It's skipped on a machine without GNU time and taskset.
+- src/main.tests compares the patches and the map with a model that has no tiles. It does so on two random surveys at a random place, for every tile size, and on five dates that each miss other ground, which reuse memory and are split into several jobs. It also compares random seasons' totals and histories, with a random `--min-area`.
+- test/model.sh compares the patches and the map with a second model, in awk, on four surveys that are each read in several parts.
+- test/large.sh has nine million points with known changes, and runs them as a season too, from files and from pipes.
+- test/memory.sh measures a run's peak memory on one core. Strips that are 40 cells wide take at most 16 bytes a cell, and about the same whether they're close together or spread over two million kilometers. Ten dates instead of two, or eight points in a cell instead of one, take at most half as much again. A season of thirty dates takes at most a quarter more than one of three. It's skipped on a machine without GNU time and taskset.
 
 **Checked at run time,** where a failure would stop the program:
 - Two surveys that are compared have the same tile size, a part has its survey's settings, and only a survey with no points yet is given an earlier one's memory.
+- Each stretch of a patch's cells that a history reads is in one tile, and every survey has a row for each listed patch.
 - A height from the vector reader is from -500 m to 9,000 m, and a survey has fewer than 2^32 tiles.
 - Other indexes and arithmetic, wherever the compiler can't show that they're safe.

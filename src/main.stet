@@ -34,14 +34,14 @@ type MinArea = SquareMeters where 0 <= it <= 1_000_000_000, "must be from 0 to 1
 // A survey is a text file with x y z, in meters, on each line. Name the earliest first.
 data Options {
   surveys: List<cli.File>,
-  error: Margin,  // ignore height differences up to this measuring error
-  cell: Edge = 0.5,  // the length of a cell's edge
+  error: Margin,        // ignore height differences up to this measuring error
+  cell: Edge = 0.5,     // the length of a cell's edge
   spike: Margin = 0.3,  // reject a height that's more than this above or below all around it
-  min_area: MinArea?,  // only list patches of at least this many square meters
-  season: Bool,  // only compare the first survey with the last, and give each patch's history
-  map: cli.File?,  // write every cell of the listed patches to this CSV file
-  tile: TileSize = 8,  // cells along a tile's edge, which only affects speed and memory
-  stats: Bool,  // also say how many tiles each survey took, and how they were found
+  min_area: MinArea?,   // only list patches of at least this many square meters
+  season: Bool,         // compare just the first and last surveys, and add a history
+  map: cli.File?,       // write every cell of the listed patches to this CSV file
+  tile: TileSize = 8,   // cells along a tile's edge, which only affects speed and memory
+  stats: Bool,          // also say how many tiles each survey took, and how they were found
 } where surveys.size >= 2, "name at least two surveys"
 
 Options is cli.Cli {
