@@ -2,8 +2,10 @@
 
 ## Open questions
 SPEC.md is a brief, so these were decided here. README.md has the rules in full.
-- **May a season wait for its last survey before it reads the middle ones?** It does, since the last one decides which cells to follow. Any survey can be a pipe, but each needs its own writer, as `<(zcat may.gz)` has. If one program fills a middle survey's named pipe and only then the last one's, both wait forever. The alternative is to keep the middle surveys in temporary files, but so far the map is the only file that the program may write.
-- **What do the surveys look like?** One text file for each date, with `x y z` in meters on each line. A fourth column is refused, since it may mean that the first three are something else.
+- **Are extra columns ignored even if they aren't text?** No. The ticket ignores the rest of the line, but rule 6 outranks it. A wiped stretch of a file, or a line ending such as a lone CR, would pass as columns and hide all the points up to the next LF. So the bytes that make a comment a bad line do the same there.
+- **Should `--extra-columns` refuse a line whose third number may not be its height?** It doesn't, since x, y and z are read as without it. Decimal commas, as in `1,5 2,5 3,5`, give the point 1, 5, 2. Several blanks or tabs are one separator, so if a height is left empty between two tabs, a number in the next column is taken for it. Refusing those would also refuse columns that are lined up with tabs.
+- **May a header's extra columns have digits, as in `x,y,z,band1`?** No, since headers are as without the option. That's a bad line unless it begins with `#`.
+- **What do the surveys look like?** One text file for each date, with `x y z` in meters on each line. Without `--extra-columns` a fourth column is refused, since it may mean that the first three are something else.
 - **Which dates are compared?** Each one with the next, in the order that they're named, unless `--season` is given.
 - **Is the stated error that of one survey, or of a difference?** Of a difference. A cell beyond it counts with its whole difference, and not just the excess.
 - **Do cells that meet only at a corner join?** Yes, or a narrow strip that runs diagonally would fall apart.
@@ -22,16 +24,20 @@ SPEC.md is a brief, so these were decided here. README.md has the rules in full.
 10. A patch's last row in a history has exactly its cells and its signed volume, wherever the tile boundaries fall.
 11. Listed and small patches add up to exactly the totals without `--min-area`.
 12. Apart from the history's rows, a season's memory doesn't grow with the number of dates.
+13. What's in an export's extra columns never changes a height, a count or a volume.
+14. A run that succeeds without `--extra-columns` gives the same report and map with it.
 
 ## Other rules
 - A single point between two spikes is trusted, as the owner decided.
 - A stray whose neighbors were all left unmeasured passes, as the owner decided.
+- A season may wait for its last survey before it reads the middle ones, so each pipe needs its own writer, as the owner decided.
 - If several surveys are bad or unreadable, the earliest named decides the message and the exit code, even in a season. Any failing survey means no report, and leaves a saved map as it was.
 - Differences are judged after rounding, as the owner decided. With input finer than a millimeter, one that's less than 1 mm inside the error can be reported.
 - The last line may lack its ending, as the owner decided. A file that's cut off inside its last height, as `1.25` to `1`, gives a wrong point.
 - Patches of equal volume are listed by their first cell, from the south and then from the west. The map lists a patch's cells in the same order.
 - `--stats` counts how points would find their tiles in one pass over the file, so it's the same on any number of cores. The first point in a tile counts as a lookup.
 - A comment or a header may be in UTF-8, CP949 or the like. It's a bad line if it has a byte 0xff, or one below 0x20 other than a tab, since those can hide points, and the owner decided to keep that. A CR at either end is only a blank.
+- With `--extra-columns`, two lines that have lost the ending between them can pass as one, since the second looks like more columns.
 - An empty survey isn't an error. It shares no ground with any other.
 - `--map` is refused if it names one of the surveys, or a file that can't be read, even an empty one.
 - The file at the map's path is checked before any survey is read, and again just before it's replaced. What another program puts there during the map's last write and sync can still be lost.
