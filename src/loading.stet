@@ -6,7 +6,7 @@ import system
 import tasks
 import ./parts { Gatherer, Part, Settings }
 import ./survey { Builder }
-import ./xyz { BadLine }
+import ./xyz { BadLine, Extras }
 
 // In bytes. A part's tallies and the buffer that it's read through fit in one core's cache.
 pub data Sizes { part: Size = 2 << 20, buffer: Size = 128 << 10 }
@@ -20,14 +20,14 @@ type Outcome = tallied(Part, lines: Int) | refused(BadLine)
 type Progress { builder: Builder, lines: Int = 0 }
 
 // Adds a file's points to an empty builder. If several lines are bad, it fails with the first.
-pub fn load(path: Path, take builder: Builder, sizes: Sizes = Sizes {}) -> Builder {
+pub fn load(path: Path, take builder: Builder, extras: Extras, sizes: Sizes = Sizes {}) -> Builder {
   input = io.reader(path)
   settings = builder.settings
   start = Progress { builder }
   end = if input.size() is some(size) and size > sizes.buffer {
-    read_file(io.open(path), start, settings, sizes)
+    read_file(io.open(path), start, settings, extras, sizes)
   } else {
-    read_stream(input, start, settings, sizes)
+    read_stream(input, start, settings, extras, sizes)
   }
 
   take end.builder
@@ -46,10 +46,11 @@ fn Progress.add(edit self, take outcome: Outcome) {
 // `supply` passes the part's text to its argument, some whole lines at a time.
 fn tally<E>(
   settings: Settings,
+  extras: Extras,
   starts_file: Bool,
   supply: fn(fn([u8]) fails BadLine) fails E | BadLine,
 ) -> Outcome fails E {
-  var gatherer = Gatherer.new(settings), reader = xyz.Reader.new(starts_file)
+  var gatherer = Gatherer.new(settings), reader = xyz.Reader.new(starts_file, extras)
   supply(text => reader.read(text, points => gatherer.add(points))) catch BadLine(bad) {
     return :refused(bad)
   }
@@ -58,13 +59,19 @@ fn tally<E>(
 }
 
 // Each core reads its own parts, so their text never has to move between cores.
-fn read_file(file: io.File, take progress: Progress, settings: Settings, sizes: Sizes) -> Progress {
+fn read_file(
+  file: io.File,
+  take progress: Progress,
+  settings: Settings,
+  extras: Extras,
+  sizes: Sizes,
+) -> Progress {
   size = file.size()
   cores.fold(
     List.filled_by(size.ceil_div(sizes.part), i => i * sizes.part),
     :in_order,
     progress,
-    from => tally(settings, from == 0, add => {
+    from => tally(settings, extras, from == 0, add => {
       each_stretch(file, size, from, min(from + sizes.part, size), sizes.buffer, add)
     }),
     Progress.add,
@@ -139,6 +146,7 @@ fn read_stream(
   take input: io.Reader,
   take progress: Progress,
   settings: Settings,
+  extras: Extras,
   sizes: Sizes,
 ) -> Progress {
   (end, _) = cores.fold_stream(
@@ -146,7 +154,7 @@ fn read_stream(
     Stream.next,
     :in_order,
     progress,
-    piece => tally(settings, piece.starts_file, add => add(piece.text)),
+    piece => tally(settings, extras, piece.starts_file, add => add(piece.text)),
     Progress.add,
   )
 

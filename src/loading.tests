@@ -6,8 +6,8 @@ with Fs, Disk, FileInfo, FileControl = FakeDisk.new()
 
 const settings = Settings { cell_size: 1000, tile_size: 2, spike_limit: 3000 }
 
-fn loaded(sizes: Sizes) -> Survey {
-  var builder = load("survey", Builder.new(settings), sizes)
+fn loaded(sizes: Sizes, extras: Extras = :refused) -> Survey {
+  var builder = load("survey", Builder.new(settings), extras, sizes)
   builder.finish()
 }
 
@@ -34,6 +34,16 @@ test "every line is read once, wherever the parts and buffers end" (seed: u64) {
   cut = loaded(any_sizes(edit rng))
   expect cut.counts == whole.counts and cut.levels == whole.levels
   expect cut.tiling.visits == whole.tiling.visits
+}
+
+test "extra columns are ignored, wherever the parts and buffers end" (seed: u64) {
+  var rng = random.new(seed)
+  points = List.filled_by(1 + rng.below(30), _ => "{rng.below(6)} {rng.below(6)} {rng.below(9)}")
+  io.save("survey", points.join("\n"))
+  whole = loaded(Sizes {})
+  io.save("survey", points.map(point => point + " 1 2 3".repeat(rng.below(70))).join("\n"))
+  cut = loaded(any_sizes(edit rng), :ignored)
+  expect cut.counts == whole.counts and cut.levels == whole.levels
 }
 
 test "the first bad line is named, wherever the parts and buffers end" (seed: u64) {

@@ -37,6 +37,7 @@ data Options {
   error: Margin,        // ignore height differences up to this measuring error
   cell: Edge = 0.5,     // the length of a cell's edge
   spike: Margin = 0.3,  // reject a height that's more than this above or below all around it
+  extra_columns: Bool,  // ignore any columns after x y z, in every survey
   min_area: MinArea?,   // only list patches of at least this many square meters
   season: Bool,         // compare just the first and last surveys, and add a history
   map: cli.File?,       // write every cell of the listed patches to this CSV file
@@ -61,8 +62,9 @@ type Failure = bad_survey(Text) | read_failed(Text) | map_refused(Text) | write_
 claim never uses files except [files.read, cell_map.check_replaceable, cell_map.save]
 claim before cell_map.save(path, _) { cell_map.check_replaceable(path) returned _ }
 
-fn load(file: cli.File, take builder: Builder) -> Builder {
-  loading.load(file.path(), builder) catch e {
+fn load(options: Options, file: cli.File, take builder: Builder) -> Builder {
+  extras: xyz.Extras = if options.extra_columns { :ignored } else { :refused }
+  loading.load(file.path(), builder, extras) catch e {
     match e {
       xyz.BadLine(bad) =>
         fail Failure.bad_survey("{file.text()}:{bad.number}: {bad.problem.message}")
@@ -82,7 +84,7 @@ fn new_builder(options: Options) -> Builder {
 // Returns a survey and the lines that describe it. The builder is left empty, for the next.
 fn read_survey(options: Options, index: Size, edit builder: Builder) -> (Survey, Text) {
   file = options.surveys[index]
-  builder = load(file, replace(edit builder, new_builder(options)))
+  builder = load(options, file, replace(edit builder, new_builder(options)))
   current = builder.finish()
   name = printf.replace_control_chars(file.text())
   var lines = report.describe_survey(index + 1, name, current.counts)
@@ -197,7 +199,7 @@ fn compare_season<E>(options: Options, handle: fn(Dates, Listing) fails E) -> Li
   (first, first_lines) = read_survey(options, 0, edit builder)
   (last, last_lines) = read_survey(options, last_index, edit builder) catch failure {
     // If a middle survey fails too, that's the one to report.
-    for i in 1..last_index { _ = load(options.surveys[i], new_builder(options)) }
+    for i in 1..last_index { _ = load(options, options.surveys[i], new_builder(options)) }
     fail failure
   }
 

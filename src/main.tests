@@ -727,6 +727,148 @@ test "whatever fails in a season, the map is the old one or the new one" with sc
   })
 }
 
+const march_export = "0 0 1.00 2877 2\n0.5 0 1.00 96 2\n1 0 1.00 65535 9\n1.5 0 1.00 0 2\n"
+const june_export = "0 0 0.90 310 2\n0.5 0 0.92 4021 2\n1 0 1.05 17 2\n1.5 0 1.10 1200 9\n"
+
+test "--extra-columns ignores what follows the height" with scenarios {
+  expected = """
+    Survey 1, a.xyz: 4 points read, 0 points and 0 cells rejected as spikes, 4 cells kept
+    Survey 2, b.xyz: 4 points read, 0 points and 0 cells rejected as spikes, 4 cells kept
+
+    Survey 1 to 2: 4 cells measured both times
+    erosion: 1 patch, 2 cells, 45000000 mm3 (0.045 m3)
+    buildup: 1 patch, 1 cell, 25000000 mm3 (0.025 m3)
+    patch  kind     cells  volume_mm3  volume_m3  depth_m   west  south   east  north
+        1  erosion      2    45000000      0.045    0.100  0.000  0.000  1.000  0.500
+        2  buildup      1    25000000      0.025    0.100  1.500  0.000  2.000  0.500
+
+    """
+
+  with_tool(() => {
+    write_file("a.xyz", march_export)
+    write_file("b.xyz", june_export)
+    expect run_command("--error 0.05 --extra-columns a.xyz b.xyz")
+      == CommandResult { stdout: expected }
+  })
+}
+
+test "a survey with three columns can be compared with an export" with scenarios {
+  expected = """
+    Survey 1, a.xyz: 3 points read, 0 points and 0 cells rejected as spikes, 3 cells kept
+    Survey 2, b.csv: 3 points read, 0 points and 0 cells rejected as spikes, 3 cells kept
+
+    Survey 1 to 2: 3 cells measured both times
+    erosion: 0 patches, 0 cells, 0 mm3 (0.000 m3)
+    buildup: 1 patch, 2 cells, 50000000 mm3 (0.050 m3)
+    patch  kind     cells  volume_mm3  volume_m3  depth_m   west  south   east  north
+        1  buildup      2    50000000      0.050    0.100  0.000  0.000  1.000  0.500
+
+    """
+
+  with_tool(() => {
+    write_file("a.xyz", "0 0 1.2\n0.5 0 1.15\n1 0 1.2\n")
+    write_file(
+      "b.csv",
+      "x,y,z,intensity,place\r\n0,0,1.3,120,ground\r\n# 썰물\r\n0.5,0,1.25,,갯벌\r\n\r\n1,0,1.2,88,\r\n",
+    )
+    expect run_command("--error 0.05 --extra-columns a.xyz b.csv")
+      == CommandResult { stdout: expected }
+  })
+}
+
+test "extra columns may hold times and numbers of any size" with scenarios {
+  expected = """
+    Survey 1, a.txt: 2 points read, 0 points and 0 cells rejected as spikes, 2 cells kept
+    Survey 2, b.txt: 4 points read, 1 point and 0 cells rejected as spikes, 2 cells kept
+
+    Survey 1 to 2: 2 cells measured both times
+    erosion: 1 patch, 2 cells, 35000000 mm3 (0.035 m3)
+    buildup: 0 patches, 0 cells, 0 mm3 (0.000 m3)
+    patch  kind     cells  volume_mm3  volume_m3  depth_m        west        south        east        north
+        1  erosion      2    35000000      0.035    0.080  270000.000  3930000.000  270001.000  3930000.500
+
+    """
+
+  with_tool(() => {
+    write_file(
+      "a.txt",
+      "270000.100\t3930000.100\t-1.000\t1799366400.123456789\t10:32:07\n270000.600\t3930000.100\t-1.000\t99999999999999999999999\t10:32:08\n",
+    )
+    write_file(
+      "b.txt",
+      "270000.100 3930000.100 -1.0805 -9999\n270000.200 3930000.200 -1.080 nan\n270000.300 3930000.300 12.000 1e999\n270000.600 3930000.100 -1.06e0 5",
+    )
+    expect run_command("--error 0.05 --extra-columns a.txt b.txt")
+      == CommandResult { stdout: expected }
+  })
+}
+
+test "--extra-columns applies to every survey of a season" with scenarios {
+  expected = """
+    Survey 1, a.xyz: 4 points read, 0 points and 0 cells rejected as spikes, 4 cells kept
+    Survey 2, b.xyz: 3 points read, 0 points and 0 cells rejected as spikes, 3 cells kept
+    Survey 3, c.xyz: 4 points read, 0 points and 0 cells rejected as spikes, 4 cells kept
+
+    Survey 1 to 3: 4 cells measured both times
+    erosion: 1 patch, 2 cells, 45000000 mm3 (0.045 m3)
+    buildup: 0 patches, 0 cells, 0 mm3 (0.000 m3)
+    small erosion: 0 patches, 0 cells, 0 mm3 (0.000 m3)
+    small buildup: 1 patch, 1 cell, 25000000 mm3 (0.025 m3)
+    patch  kind     cells  volume_mm3  volume_m3  depth_m   west  south   east  north
+        1  erosion      2    45000000      0.045    0.100  0.000  0.000  1.000  0.500
+
+    History since survey 1
+    patch  survey  measured  changed    net_mm3  net_m3  mean_m
+      all       2         1        1  -15000000  -0.015  -0.060
+      all       3         2        2  -45000000  -0.045  -0.090
+        1       2         1        1  -15000000  -0.015  -0.060
+        1       3         2        2  -45000000  -0.045  -0.090
+
+    """
+
+  with_tool(() => {
+    write_file("a.xyz", "0 0 1.00\n0.5 0 1.00\n1 0 1.00\n1.5 0 1.00\n")
+    write_file("b.xyz", "0 0 0.94 120 110 95\n1 0 1.00 118 109 90\n1.5 0 1.04 99 98 80\n")
+    write_file("c.xyz", june_export)
+    expect run_command("--error 0.05 --extra-columns --season --min-area 0.5 a.xyz b.xyz c.xyz")
+      == CommandResult { stdout: expected }
+  })
+}
+
+test "a height with a unit is a bad line, even with --extra-columns" with scenarios {
+  with_tool(() => {
+    write_file("a.xyz", march_export)
+    write_file("b.xyz", "0.5 0 1.2 7\n0 0 1.2m 7\n")
+    expect run_command("--error 0.05 --extra-columns a.xyz b.xyz")
+      == refusal(1, "b.xyz:2: expected three numbers, x y z")
+  })
+}
+
+test "the next column never stands in for an empty height between commas" with scenarios {
+  with_tool(() => {
+    write_file("a.xyz", march_export)
+    write_file("b.csv", "x,y,z,class\n0.5,0,1.2,7\n0,0,,7\n")
+    expect run_command("--error 0.05 --extra-columns a.xyz b.csv")
+      == refusal(1, "b.csv:3: expected three numbers, x y z")
+  })
+}
+
+test "a fourth column is refused without --extra-columns" with scenarios {
+  with_tool(() => {
+    write_file("a.xyz", "0 0 1.00\n0.5 0 1.00\n1 0 1.00\n1.5 0 1.00\n")
+    write_file("b.xyz", june_export)
+    expect run_command("--error 0.05 a.xyz b.xyz")
+      == refusal(1, "b.xyz:1: expected three numbers, x y z")
+  })
+}
+
+test "a good export isn't blamed for a season's bad last survey" with scenarios {
+  with_tool(() => {
+    expect season([march_export, june_export, "0 0\n"], "--error 0 --extra-columns")
+      == refusal(1, "c.xyz:1: expected three numbers, x y z")
+  })
+}
+
 // Scatters points over ten by ten cells, thinly or thickly, with a spike now and then.
 fn scatter(edit rng: random.Rng, west: Int, south: Int, cell: Int) -> List<(Int, Int, Int)> {
   List.filled_by(20 + rng.below(300), _ => {

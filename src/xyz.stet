@@ -1,4 +1,4 @@
-// Reads height points from text that has `x y z`, in meters, on each line.
+// Reads height points from text whose lines begin with `x y z`, in meters.
 import ./batch { Batch, Point }
 import ./plain_line
 import ./shapes { Miss, Shapes }
@@ -18,6 +18,9 @@ pub table Problem | message: Str {
 
 pub data BadLine { number: Int, problem: Problem }
 
+// What becomes of a line that has more columns after its height.
+pub type Extras = refused | ignored
+
 // Each line goes to the fastest of three readers that will take it: `shapes`, `plain_line`, and
 // the general one below, which alone defines the format.
 pub type Reader {
@@ -26,11 +29,12 @@ pub type Reader {
   batch: Box<Batch> = Box.of(Batch.new()),
   missed: List<Miss> = [],
   starts_file: Bool,
+  extras: Extras,
   pub readonly lines: Int = 0,  // How many have been read.
 }
 
 // Lines are numbered from the first that this reader gets, even if that doesn't start a file.
-pub fn Reader.new(starts_file: Bool) -> Reader { Reader { starts_file } }
+pub fn Reader.new(starts_file: Bool, extras: Extras) -> Reader { Reader { starts_file, extras } }
 
 // Passes the points in `text` to `add`, in order. The text is the file's next whole lines.
 pub fn Reader.read(edit self, text: [u8], add: fn(Batch)) {
@@ -51,7 +55,7 @@ fn Reader.read_missed(edit self, text: [u8]) {
     Miss { index, start, end } = miss
     number = @lines + index + 1
     is_first = @starts_file and number == 1
-    found = read_next_line(text[start..], is_first) catch problem {
+    found = read_next_line(text[start..], is_first, @extras) catch problem {
       fail BadLine { number, problem }
     }
 
@@ -69,13 +73,13 @@ fn Reader.read_missed(edit self, text: [u8]) {
   @missed.clear()
 }
 
-inline fn read_next_line(text: [u8], is_first: Bool) -> Point? {
+inline fn read_next_line(text: [u8], is_first: Bool, extras: Extras) -> Point? {
   if plain_line.read(text) is some(line) { return checked_point(line.x, line.y, line.z) }
-  read_line(text[..text.find_or_end('\n')], is_first)
+  read_line(text[..text.find_or_end('\n')], is_first, extras)
 }
 
 // Returns none for a blank line, a comment, or a header, which is a first line with no digits.
-fn read_line(raw: [u8], is_first: Bool) -> Point? {
+fn read_line(raw: [u8], is_first: Bool, extras: Extras) -> Point? {
   line =
     (if is_first { raw.strip_prefix(byte_order_mark) else raw } else { raw }).trim_chars(blanks)
   is_header = is_first and line.find_in(digits) is none
@@ -90,12 +94,16 @@ fn read_line(raw: [u8], is_first: Bool) -> Point? {
   y = read_number(line, edit at)
   skip_separator(line, edit at)
   z = read_number(line, edit at)
-  if at != line.size { fail Problem.malformed }
+  if at != line.size {
+    if extras == :refused or line[at] is not ' ' | ',' | '\t' { fail Problem.malformed }
+    if not line[at..].all(is_text) { fail Problem.not_text }
+  }
+
   checked_point(x, y, z)
 }
 
-// Any other byte in a comment or a header may hide points. It could be a line ending of another
-// kind, or the 0x00 or 0xff that a disk or a memory card gives for lines that were lost.
+// Any other byte in a comment, a header or an extra column may hide points. It could be a line
+// ending of another kind, or the 0x00 or 0xff that a disk or a memory card gives for lost lines.
 fn is_text(byte: u8) -> Bool { byte is '\t' | ' '..=0xfe }
 
 fn checked_point(x: Int, y: Int, z: Int) -> Point {

@@ -1,8 +1,8 @@
 import random
 import ./batch { capacity }
 
-fn points_in(text: [u8], starts_file: Bool = true) -> List<Point> {
-  var points = List<Point>(), reader = Reader.new(starts_file)
+fn points_in(text: [u8], starts_file: Bool = true, extras: Extras = :refused) -> List<Point> {
+  var points = List<Point>(), reader = Reader.new(starts_file, extras)
   reader.read(text, found => {
     for i in 0..found.size { points.push(found.get(i)) }
   })
@@ -137,7 +137,7 @@ const padding = "#".repeat(64)
 fn expect_readers_agree(line: [u8]) {
   fast = plain_line.read(concat([line, "\n", padding])) else return
   expect fast.size == line.size + 1
-  point = read_line(line, false) catch problem {
+  point = read_line(line, false, :refused) catch problem {
     expect problem == :too_high_or_low and not -500_000 <= fast.z <= 9_000_000
     return
   }
@@ -189,7 +189,10 @@ test "the fast reader agrees with the general one if any one byte is changed" {
 fn plain_points_in(text: [u8]) -> List<Point> {
   var points = List<Point>()
   for i, line in text.split('\n').list() {
-    found = read_line(line, i == 0) catch problem { fail BadLine { number: i + 1, problem } }
+    found = read_line(line, i == 0, :refused) catch problem {
+      fail BadLine { number: i + 1, problem }
+    }
+
     if found is some(point) { points.push(point) }
   }
 
@@ -279,5 +282,55 @@ test "the zero bytes of a damaged file don't fit a shape that's yet to be learne
   zeros = List.filled(each(32, 1000), u8(0))
   expect points_in(concat(["\n".repeat(each(0, 32)), zeros]), starts_file: false) fails BadLine {
     ..,
+  }
+}
+
+// Reads a line after a good one. It comes once where only the general reader can take it, and once
+// where the fast one can.
+fn with_extras(line: [u8]) -> List<Point> {
+  points_in(concat(["0 0 0\n", line, each("", "\n{padding}")]), extras: :ignored)[1..]
+}
+
+test "whatever text follows a blank, a tab or a comma after the height is ignored" {
+  separator = each(" ", "\t", ",")
+  rest =
+    each("", "7", ",갯벌", "1e999 nan -9999", "10:32:07\r", "\"a, b\" # c \r\r", "9".repeat(500))
+  expect with_extras("1.5 -2 0.25{separator}{rest}") == [Point { x: 1500, y: -2000, height: 250 }]
+}
+
+test "extra columns needn't be UTF-8" {
+  expect with_extras(concat(["1,2,3,", headings[2]])) == [Point { x: 1000, y: 2000, height: 3000 }]
+}
+
+test "a line with extra columns still has to begin with three numbers" {
+  line = each(
+    "0 0 1.2m 7",
+    "0,0,,7",
+    "0,0",
+    "0 0 nan 7",
+    "0 0 1;7",
+    "0 0 1e 7",
+    "0 0 1.2.3 7",
+    "a 0 0 1",
+  )
+  expect with_extras(line) fails BadLine { number: 2, problem: :malformed }
+}
+
+test "a line with extra columns has the same limits" {
+  expect with_extras("0 0 -9999 1") fails BadLine { number: 2, problem: :too_high_or_low }
+  expect with_extras("1000000001 0 1 1") fails BadLine { number: 2, problem: :too_far }
+}
+
+test "extra columns can't hide the points after a lone CR or a wiped stretch" {
+  expect with_extras("1 2 3\r4 5 6") fails BadLine { number: 2, problem: :malformed }
+  damaged = concat([each("1 2 3 ", "1 2 3 7"), [each(u8('\r'), 0, 0x1e, 0xff)], "4 5 6 7"])
+  expect with_extras(damaged) fails BadLine { number: 2, problem: :not_text }
+}
+
+test "a header is still a first line with no digits, if extra columns are ignored" {
+  expect points_in("x,y,z,class\n1,2,3,4\n", extras: :ignored).size == 1
+  expect points_in("x,y,z,band1\n", extras: :ignored) fails BadLine {
+    number: 1,
+    problem: :malformed,
   }
 }
