@@ -1,8 +1,9 @@
 // A fast reader for the lines that nearly every survey is made of, such as `-12.5,300,0.125`. It
 // converts eight digits at a time. It gives up on anything else, and never rejects a line itself.
+import ./xyz { Extras, is_text }
 
 // The bytes that have to follow the start of a line. A number here has a sign, a dot and twice
-// eight digits at most, so no read goes further.
+// eight digits at most, so no read of one goes further.
 const reach = 64
 
 const each_byte = u64(0x0101_0101_0101_0101)
@@ -13,7 +14,7 @@ const ten_nanometers_per_millimeter = 100_000
 pub data PlainLine { x: Int, y: Int, z: Int, size: Int }
 
 // Reads the line at the start of `text`.
-pub inline fn read(text: [u8]) -> PlainLine? {
+pub inline fn read(text: [u8], extras: Extras) -> PlainLine? {
   claim never panics
   claim if result is some(line) { 0 < line.size <= text.size and text[line.size - 1] == '\n' }
 
@@ -24,8 +25,13 @@ pub inline fn read(text: [u8]) -> PlainLine? {
   (y, y_end) = try read_number(text, x_end + 1)
   if text[y_end] is not ' ' | ',' | '\t' { return none }
   (z, z_end) = try read_number(text, y_end + 1)
-  end = z_end + Int(text[z_end] == '\r')
-  if text[end] != '\n' { return none }
+  var end = z_end
+  if extras == :ignored and text[end] is ' ' | ',' | '\t' {
+    end += try text[end..].find_where(byte => not is_text(byte))
+  }
+
+  end += Int(text[end] == '\r')
+  if text.get(end) != '\n' { return none }
   PlainLine { x, y, z, size: end + 1 }
 }
 

@@ -74,7 +74,7 @@ fn Reader.read_missed(edit self, text: [u8]) {
 }
 
 inline fn read_next_line(text: [u8], is_first: Bool, extras: Extras) -> Point? {
-  if plain_line.read(text) is some(line) { return checked_point(line.x, line.y, line.z) }
+  if plain_line.read(text, extras) is some(line) { return checked_point(line.x, line.y, line.z) }
   read_line(text[..text.find_or_end('\n')], is_first, extras)
 }
 
@@ -104,7 +104,7 @@ fn read_line(raw: [u8], is_first: Bool, extras: Extras) -> Point? {
 
 // Any other byte in a comment, a header or an extra column may hide points. It could be a line
 // ending of another kind, or the 0x00 or 0xff that a disk or a memory card gives for lost lines.
-fn is_text(byte: u8) -> Bool { byte is '\t' | ' '..=0xfe }
+pub fn is_text(byte: u8) -> Bool { byte is '\t' | ' '..=0xfe }
 
 fn checked_point(x: Int, y: Int, z: Int) -> Point {
   east = Coordinate.of(x) else fail Problem.too_far

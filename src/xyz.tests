@@ -134,10 +134,10 @@ test "damage never hides a point in a comment or a header" (seed: u64) {
 // The fast reader leaves the last few lines of a text to the general one.
 const padding = "#".repeat(64)
 
-fn expect_readers_agree(line: [u8]) {
-  fast = plain_line.read(concat([line, "\n", padding])) else return
+fn expect_readers_agree(line: [u8], extras: Extras = :refused) {
+  fast = plain_line.read(concat([line, "\n", padding]), extras) else return
   expect fast.size == line.size + 1
-  point = read_line(line, false, :refused) catch problem {
+  point = read_line(line, false, extras) catch problem {
     expect problem == :too_high_or_low and not -500_000 <= fast.z <= 9_000_000
     return
   }
@@ -146,11 +146,15 @@ fn expect_readers_agree(line: [u8]) {
 }
 
 test "the fast reader takes ordinary lines" {
-  expect plain_line.read("-12.5,300\t0.125\r\n{padding}")
+  expect plain_line.read("-12.5,300\t0.125\r\n{padding}", each(Extras.all))
     == plain_line.PlainLine { x: -12_500, y: 300_000, z: 125, size: 17 }
 
   longest = "-99999999.99999999"
-  expect plain_line.read("{longest} {longest} {longest}\r\n{padding}")?.size == 58
+  expect plain_line.read("{longest} {longest} {longest}\r\n{padding}", :refused)?.size == 58
+
+  export = "1,2,3,,갯벌 {"7".repeat(each(0, 100))}{each("\n", "\r\n")}"
+  expect plain_line.read("{export}{padding}", :ignored)
+    == plain_line.PlainLine { x: 1000, y: 2000, z: 3000, size: export.size }
 }
 
 test "a bad line has the same number and problem after fast ones" {
@@ -174,13 +178,14 @@ test "the fast reader rounds as the general one does, at every length" {
 }
 
 test "the fast reader agrees with the general one if any one byte is changed" {
-  original = "-285000.1235 41000001,-0.0005\r"
+  original = "-285000.1235 41000001,-0.0005{each("", " 7,갯벌")}\r"
+  extras = each(Extras.all)
   for at in 0..original.size {
     for byte in 0..256 {
       if byte == '\n' { continue }  // That would make two lines.
       var line = copy original.bytes
       line[at] = u8(byte)
-      expect_readers_agree(line)
+      expect_readers_agree(line, extras)
     }
   }
 }
