@@ -946,6 +946,34 @@ test "it matches a model with no tiles, wherever the boundaries fall" (
   })
 }
 
+test "extra columns change nothing in the report or the map" (seed: u64) with scenarios {
+  var rng = random.new(seed)
+  surveys = List.filled_by(3, _ => survey_text(scatter(edit rng, -2500, -2500, 500)))
+  exports = surveys.map(
+    survey => survey.lines()
+      .map(line => {
+        "{line}{["", " ", ",,갯벌", "\t-9999", " {rng.below(65_536)} 2"][rng.below(5)]}\n"
+      })
+      .join("")
+  )
+
+  options = "--error 0.01 --spike 0.05 --map map.csv --stats"
+    + ["", " --season", " --min-area 0.5 --tile 2"][rng.below(3)]
+
+  with_tool(() => {
+    for i, survey in surveys { write_file("date{i}", survey) }
+    expected = run_command("{options} date0 date1 date2")
+    expected_map = read_file("map.csv")
+    expect expected.exit_code == 0
+    for texts in [surveys, exports] {
+      for i, text in texts { write_file("date{i}", text) }
+      write_file("map.csv", "")
+      expect run_command("{options} --extra-columns date0 date1 date2") == expected
+      expect read_file("map.csv") == expected_map
+    }
+  })
+}
+
 // Ten islands of four by four cells. Each lies on a corner of four tiles, whatever their size. A
 // date skips two islands, and takes the rest in its own order, so a tile's number means other
 // ground on each date.

@@ -98,17 +98,23 @@ const headings: List<List<u8>> = [
   [0xb5, 0xbf, ' ', 0xba, 0xcf],
 ]
 
-test "damage never hides a point in a comment or a header" (seed: u64) {
+test "damage never hides a point in a comment, a header or extra columns" (seed: u64) {
   var rng = random.new(seed)
+  extras = each(Extras.all)
   heading = headings[rng.below(headings.size)]
+  rest = if extras == :ignored { concat([" 7,", heading]) } else { [] }
   var lines = List.filled_by(1 + rng.below(8), _ => {
-    if rng.below(2) == 0 { concat(["# ", heading]) } else { concat(["{rng.below(99)} 0 1.5"]) }
+    if rng.below(2) == 0 {
+      concat(["# ", heading])
+    } else {
+      concat(["{rng.below(99)} 0 1.5", rest])
+    }
   })
 
   count = lines.count(line => line[0] != '#')
   if rng.below(2) == 0 { lines.insert(0, heading) }
   var text = lines.join(["\n", "\r\n"][rng.below(2)].bytes)
-  points = points_in(text)
+  points = points_in(text, extras: extras)
   expect points.size == count
 
   // A stretch is wiped, as on a disk or a memory card, or it gets another system's line endings.
@@ -123,7 +129,7 @@ test "damage never hides a point in a comment or a header" (seed: u64) {
     }
   }
 
-  still_read = points_in(text) catch bad {
+  still_read = points_in(text, extras: extras) catch bad {
     expect bad.number > text[..from].count(byte => byte == '\n')
     return
   }
@@ -191,10 +197,10 @@ test "the fast reader agrees with the general one if any one byte is changed" {
 }
 
 // Reads a file with the general reader alone.
-fn plain_points_in(text: [u8]) -> List<Point> {
+fn plain_points_in(text: [u8], extras: Extras) -> List<Point> {
   var points = List<Point>()
   for i, line in text.split('\n').list() {
-    found = read_line(line, i == 0, :refused) catch problem {
+    found = read_line(line, i == 0, extras) catch problem {
       fail BadLine { number: i + 1, problem }
     }
 
@@ -204,9 +210,9 @@ fn plain_points_in(text: [u8]) -> List<Point> {
   points
 }
 
-fn expect_same_as_plain(text: [u8]) {
-  expected = plain_points_in(text) catch plain_bad {
-    _ = points_in(text) catch bad {
+fn expect_same_as_plain(text: [u8], extras: Extras = :refused) {
+  expected = plain_points_in(text, extras) catch plain_bad {
+    _ = points_in(text, extras: extras) catch bad {
       expect bad == plain_bad
       return
     }
@@ -214,7 +220,7 @@ fn expect_same_as_plain(text: [u8]) {
     panic("a bad line was accepted")
   }
 
-  expect points_in(text) == expected
+  expect points_in(text, extras: extras) == expected
 }
 
 test "a line of a known shape is read the same if any one byte is changed" {
@@ -237,6 +243,10 @@ fn any_pattern(edit rng: random.Rng, max_whole: Int) -> Text {
   "{sign}{"d".repeat(1 + rng.below(max_whole))}{fraction}"
 }
 
+fn with_any_digits(edit rng: random.Rng, pattern: Str) -> List<u8> {
+  pattern.bytes.map(byte => if byte == 'd' { u8('0' + rng.below(10)) } else { byte })
+}
+
 test "a long file with lines of a few shapes is read as the general reader would" (seed: u64) {
   var rng = random.new(seed)
   patterns = List.filled_by(1 + rng.below(5), _ => {
@@ -250,12 +260,10 @@ test "a long file with lines of a few shapes is read as the general reader would
   changes_every = [1, 50][rng.below(2)]
   for _ in 0..rng.below(4 * capacity) {
     if rng.below(changes_every) == 0 { pattern = rng.below(patterns.size) }
-    for byte in patterns[pattern].bytes {
-      text.push(if byte == 'd' { u8('0' + rng.below(10)) } else { byte })
-    }
+    text.extend(with_any_digits(edit rng, patterns[pattern]))
   }
 
-  expect_same_as_plain(text)
+  expect_same_as_plain(text, each(Extras.all))
   expect_same_as_plain(text[..rng.below(text.size + 1)])
 }
 
@@ -338,4 +346,45 @@ test "a header is still a first line with no digits, if extra columns are ignore
     number: 1,
     problem: :malformed,
   }
+}
+
+test "a known shape with extra columns is read the same if any one byte is changed" {
+  original = "12.5 -3 -100.25,65535,,갯벌\r\n"
+  at = each(0..original.size)
+  for byte in 0..256 {
+    var line = copy original.bytes
+    line[at] = u8(byte)
+    expect_same_as_plain(concat([original.repeat(40), line, original.repeat(12)]), :ignored)
+  }
+}
+
+// Lines of a few shapes, some short enough for the vector reader, with other digits each time.
+test "an export has the same points as the file with its extra columns cut off" (seed: u64) {
+  var rng = random.new(seed)
+  patterns = List.filled_by(1 + rng.below(5), _ => {
+    widest = 1 + rng.below(9)
+    numbers = [
+      any_pattern(edit rng, widest),
+      any_pattern(edit rng, widest),
+      any_pattern(edit rng, 2),
+    ]
+    columns = List.filled_by(rng.below(4), _ => {
+      column = ["", "d", "ddddd", "-d.d", ".d", "e-d", "dd:dd", "갯벌", "#"][rng.below(9)]
+      "{[" ", "\t", ","][rng.below(3)]}{column}"
+    })
+
+    (numbers.join([" ", ",", "\t", ", "][rng.below(4)]), columns.join(""))
+  })
+
+  var cut = List<u8>(), export = List<u8>(), pattern = 0
+  ending = ["\n", "\r\n"][rng.below(2)]
+  changes_every = [1, 50][rng.below(2)]
+  for _ in 0..rng.below(4 * capacity) {
+    if rng.below(changes_every) == 0 { pattern = rng.below(patterns.size) }
+    point = with_any_digits(edit rng, patterns[pattern].0)
+    cut.extend(concat([point, ending]))
+    export.extend(concat([point, with_any_digits(edit rng, patterns[pattern].1), ending]))
+  }
+
+  expect points_in(export, extras: :ignored) == plain_points_in(cut, :refused)
 }

@@ -47,6 +47,15 @@ done
 cat date1 | "$PROGRAM" --error 0.02 --stats date0 /dev/stdin > from_pipe
 cmp from_file from_pipe
 
+# Exports with more columns give the same report and map, from files or from a pipe.
+mkdir exports
+cp date0 exports
+awk '{ print $0, NR % 65536, NR % 10 }' date1 > exports/date1
+awk -v OFS=, '{ print $1, $2, $3, "", NR "e999", "갯벌\r" }' date2 > exports/date2
+(cd exports && "$PROGRAM" --error 0.02 --extra-columns --map map date0 date1 date2) | cmp out -
+cmp map exports/map
+cat exports/date1 | "$PROGRAM" --error 0.02 --extra-columns --stats date0 /dev/stdin | cmp from_file -
+
 # In a season with an error of 5 cm, the hollows only count on the last date.
 season() {
   "$PROGRAM" --error 0.05 --season "$@" > season
