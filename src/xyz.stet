@@ -1,4 +1,6 @@
 // Reads height points from text whose lines begin with `x y z`, in meters.
+part proofs/xyz
+
 import ./batch { Batch, Point }
 import ./plain_line
 import ./shapes { Miss, Shapes }
@@ -88,6 +90,11 @@ fn read_line(raw: [u8], is_first: Bool, extras: Extras) -> Point? {
     return none
   }
 
+  read_point(line, extras)
+}
+
+// The line has no blanks at either end.
+fn read_point(line: [u8], extras: Extras) -> Point {
   var at = 0
   x = read_number(line, edit at)
   skip_separator(line, edit at)
@@ -115,6 +122,8 @@ fn checked_point(x: Int, y: Int, z: Int) -> Point {
 
 // A separator is a comma, some blanks, or a comma with blanks around it.
 fn skip_separator(line: [u8], edit at: Int) {
+  claim at == separator_end(line, old at) and succeeds == (at != old at)
+
   start = at
   at = line.skip(at, blanks)
   if skip_byte(line, edit at, ',') { at = line.skip(at, blanks) }
@@ -127,12 +136,23 @@ fn skip_separator(line: [u8], edit at: Int) {
 // A half always rounds up, even below 0. So two heights that are within the measuring error of each
 // other still are after rounding, wherever the datum is.
 fn read_number(line: [u8], edit at: Int) -> Int {
+  spec number = number_at(line, old at)
+  claim succeeds == (number is not none)
+  claim if succeeds and number is some(n) {
+    at == n.end
+      and result
+        == to_millimeters(n.sign, line[n.start..n.dot], line[n.fraction..n.mark], n.exponent)
+  }
+
   sign = read_sign(line, edit at)
   whole = read_digits(line, edit at)
   fraction = if skip_byte(line, edit at, '.') { read_digits(line, edit at) } else { line[..0] }
   if whole.is_empty() and fraction.is_empty() { fail Problem.malformed }
+  to_millimeters(sign, whole, fraction, read_exponent(line, edit at))
+}
 
-  kept_digits = whole.size + read_exponent(line, edit at) + 3
+fn to_millimeters(sign: Int, whole: [u8], fraction: [u8], exponent: Int) -> Int {
+  kept_digits = whole.size + exponent + 3
   var magnitude = 0
   for i in 0..kept_digits {
     magnitude = 10 * magnitude + digit_at(whole, fraction, i)

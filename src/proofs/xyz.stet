@@ -1,0 +1,112 @@
+// Why ignoring extra columns never changes what the general reader finds. The first two functions
+// are never run, and each is proved to return true.
+part of xyz
+
+// A point, a header, a comment or a blank line is the same if extra columns are ignored.
+pub fn good_lines_stay_the_same(line: [u8], is_first: Bool) -> Bool {
+  claim result
+
+  without = read_line(line, is_first, :refused) catch _ { return true }
+  ignoring = read_line(line, is_first, :ignored) catch _ { return false }
+  ignoring == without
+}
+
+// Any text can follow a good `x y z` and a blank, a tab or a comma, and the point stays the same.
+pub fn extra_columns_change_nothing(line: [u8], cut: Size) -> Bool {
+  require cut < line.size, line[cut] is ' ' | ',' | '\t', line[cut..].all(is_text)
+  claim result
+
+  proof {
+    number_stays(line, cut, 0)
+    if number_at(line[..cut], 0) is some(x) {
+      y_start = separator_end(line[..cut], x.end)
+      number_stays(line, cut, y_start)
+      separator_stays(line, cut, x.end)
+      if number_at(line[..cut], y_start) is some(y) {
+        separator_stays(line, cut, y.end)
+        number_stays(line, cut, separator_end(line[..cut], y.end))
+      }
+    }
+  }
+
+  without = read_point(line[..cut], :refused) catch _ { return true }
+  ignoring = read_point(line, :ignored) catch _ { return false }
+  ignoring == without
+}
+
+// The whole part is `start..dot`, the fraction is `fraction..mark`, and any exponent is
+// `mark..end`.
+spec data WrittenNumber {
+  sign: Int,
+  start: Int,
+  dot: Int,
+  fraction: Int,
+  mark: Int,
+  exponent: Int,
+  end: Int,
+}
+
+spec fn run_end(line: [u8], from: Int, set: AsciiSet) -> Int {
+  if 0 <= from <= line.size { line.skip(from, set) } else { from }
+}
+
+spec fn sign_at(line: [u8], at: Int) -> Int {
+  if line.get(at) == '-' { -1 } else { 1 }
+}
+
+spec fn sign_end(line: [u8], at: Int) -> Int {
+  at + Int(line.get(at) == '-' or line.get(at) == '+')
+}
+
+// The number that starts at `from`, or none if it's malformed.
+spec fn number_at(line: [u8], from: Int) -> WrittenNumber? {
+  opaque
+
+  claim if result is some(n) {
+    0 <= from <= n.start <= n.dot <= n.fraction <= n.mark <= n.end <= line.size and from < n.end
+  }
+
+  if not 0 <= from <= line.size { return none }
+  start = sign_end(line, from)
+  dot = run_end(line, start, digits)
+  fraction = dot + Int(line.get(dot) == '.')
+  mark = run_end(line, fraction, digits)
+  if start == dot and fraction == mark { return none }
+  plain = WrittenNumber {
+    sign: sign_at(line, from),
+    start,
+    dot,
+    fraction,
+    mark,
+    exponent: 0,
+    end: mark,
+  }
+
+  if line.get(mark) != 'e' and line.get(mark) != 'E' { return plain }
+  first = sign_end(line, mark + 1)
+  end = run_end(line, first, digits)
+  if end - first > max_exponent_digits { return none }
+  WrittenNumber {
+    ..plain,
+    exponent: sign_at(line, mark + 1) * try line[first..end].parse_digits(10),
+    end,
+  }
+}
+
+spec fn separator_end(line: [u8], from: Int) -> Int {
+  comma = run_end(line, from, blanks)
+  if line.get(comma) == ',' { run_end(line, comma + 1, blanks) } else { comma }
+}
+
+// No number reaches past a blank, a tab or a comma.
+proof fn number_stays(line: [u8], cut: Int, from: Int) {
+  require 0 <= cut < line.size, line[cut] is ' ' | ',' | '\t', 0 <= from <= cut
+  claim number_at(line, from) == number_at(line[..cut], from)
+}
+
+proof fn separator_stays(line: [u8], cut: Int, from: Int) {
+  require 0 <= from <= cut < line.size
+  claim if separator_end(line[..cut], from) < cut {
+    separator_end(line, from) == separator_end(line[..cut], from)
+  }
+}
