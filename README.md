@@ -28,6 +28,7 @@ The largest volume comes first. `volume_mm3` is exact, `depth_m` is the largest 
 | `--error METERS` | The measuring error. Differences up to and including it are ignored. Required. |
 | `--cell METERS` | A cell's edge, 0.5 by default. Make it no smaller than the spacing of the points, or cells won't touch. |
 | `--spike METERS` | How far a spike stands out, 0.3 by default. |
+| `--extra-columns` | Ignores any columns after `x y z`, in every survey. Without it, a fourth column is a bad line. |
 | `--min-area M2` | Only lists patches whose cells cover at least this many square meters, from 0 to 1,000,000,000 with at most three decimal places. Smaller ones are left out of the table, the map and the `erosion:` and `buildup:` lines, and are added up in `small erosion:` and `small buildup:`. |
 | `--season` | Only compares the first survey with the last, and gives the listed patches' history. |
 | `--map FILE` | Also writes each cell of the listed patches as CSV: `from,to,patch,west,south,change_mm`. It only replaces a file that's empty or begins with that heading, even through a link. |
@@ -35,6 +36,17 @@ The largest volume comes first. `volume_mm3` is exact, `depth_m` is the largest 
 | `--stats` | Also says how many tiles each survey took, and how many points needed a lookup. |
 
 It exits with 1 for a bad line, which it names, with 2 for a wrong option, an unreadable file or a `--map` file that isn't a map, and with 3 if output couldn't be written. After a bad line, no report is printed. A closed pipe, as with `| head`, ends it with 141.
+
+## Exports with more columns
+Intensity, class, color or time often follow the height. With `--extra-columns`, if a blank, a tab or a comma follows the height, the rest of the line is ignored. It may hold numbers of any size, times, words in any language, or nothing. Lines with just three columns are still read, so old and new surveys can be compared.
+
+    printf '0 0 1.2\n0.5 0 1.15\n' > old.xyz
+    printf 'x,y,z,intensity,place\n0,0,1.3,120,ground\n0.5,0,1.25,,갯벌\n' > new.csv
+    out/mudflat --error 0.05 --extra-columns old.xyz new.csv
+
+reports one patch of buildup, 0.1 m deep. `0 0 1.2m 7` and `0,0,,7` are bad lines, and so is a header with a digit in it. Extra columns have to be text, as comments do: a byte 0xff, or one below 0x20 other than a tab, may be damage that hides points, and makes the line bad.
+
+**Check that the first three numbers are x, y and z.** Decimal commas split a number in two, so `1,5 2,5 3,5` is the point 1, 5, 2. And several blanks or tabs are one separator, so if a height is left empty between two tabs, a number in the next column is taken for it.
 
 ## Following a season
 Slow change can stay within the error from each date to the next. `--season` finds it by comparing the first survey with the last, and `--min-area` sets the specks aside.
@@ -82,7 +94,7 @@ The last two columns round halves away from zero. Where `measured` is 0, the las
 The last survey is read second. Any survey can be a pipe, but give each its own writer, as `<(zcat may.xyz.gz)` does. One program that fills named pipes in the order of their dates would wait forever, and so would the season.
 
 ## How it decides
-1. **Points.** Each line has exactly `x y z` in meters, split by blanks or commas, in the same projection and datum for every survey. Blank lines, `#` comments and a first line with no digits are skipped. Lines end with LF or CR LF. Numbers are rounded to the nearest millimeter. x and y may be up to a million kilometers from 0, and z from -500 m to 9,000 m after rounding. So a "no data" mark of -999 or -9999 is a bad line, but one inside that range, such as -99, is taken as ground.
+1. **Points.** Each line has `x y z` in meters, split by blanks or commas, in the same projection and datum for every survey. Nothing may follow them, except with `--extra-columns`. Blank lines, `#` comments and a first line with no digits are skipped. Lines end with LF or CR LF. Numbers are rounded to the nearest millimeter. x and y may be up to a million kilometers from 0, and z from -500 m to 9,000 m after rounding. So a "no data" mark of -999 or -9999 is a bad line, but one inside that range, such as -99, is taken as ground.
 2. **Cells.** Cells are counted from (0, 0), and include their south and west edges. A point that's more than `--spike` above all the others in its cell, or below them all, is dropped. The cell's height is the mean of the rest, to the nearest millimeter. Halves always round up. But a spike may hide a lesser stray. So if a cell lost a point, and the rest span more than `--spike`, the cell is unmeasured and all its points count as rejected. A cell that lost no point keeps its height, however steep it is.
 3. **Spikes among cells.** A cell that stands out in the same way from all the measured cells among its eight neighbors becomes unmeasured. So does a cell that touches such a spike, by an edge or a corner, unless one of its own neighbors is within `--spike` of it. All of this is judged on the heights from step 2, and it goes no further, so a steep bank isn't eaten away. A point or a cell with nothing to compare it with is kept.
 4. **Patches.** A cell has changed if both surveys measured it and the heights differ by more than `--error`. Cells that changed in the same direction join if they share an edge or a corner. A patch's volume is the sum of its cells' whole differences, times a cell's area.
@@ -98,6 +110,8 @@ Heights alone can't always tell a bird from a bank, so these can be reported as 
 Each core reads its own 2 MB parts of a file, parses them with vector instructions and tallies them in tiles of its own. The parts are merged in order, at eight bytes for an ordinary cell. One comparison's patches are joined and saved while the next survey is read.
 
 On four cores, twelve surveys of 10 million points each (3.6 GB, already in the system's cache) take about 0.5 s and 80 MB with `--error 0.05` and `--map`. bench/surveys.sh writes such surveys. Lines are read fastest if they have at most 32 bytes and three decimal places, and points if they come in the order that they were scanned.
+
+Extra columns usually make lines longer than that. Two of those surveys take about 0.1 s as they are, 0.4 s with two more numbers on each line, and 0.6 s with lines of 80 bytes.
 
 A season of those surveys takes about the same time and memory. It holds two surveys and one comparison, whatever the number of dates, and 24 bytes for each row of the history. If all the ground has changed by the last date, but none from one date to the next, it takes half as long again as a run without `--season`.
 
@@ -115,10 +129,11 @@ The proofs cover each stage from a survey's points to its patches and their hist
 - **History.** In each listed patch's row, and in the one for `all`, `measured`, `changed` and the sum of differences follow from just those cells' ground in the two surveys, whatever the tiles. Ground that the row's survey missed or rejected adds nothing, and a difference within the error only counts as measured. In the survey that a patch was found in, its row has exactly its cells and the signed sum of their differences.
 - **Tiles.** The directory finds every tile that was added, and never another. Tiles are linked if they touch, and only then.
 - **The vector reader,** which gets most lines. It only takes a line that differs in nothing but its digits from one that it has learned, and it gives exactly the line's first three numbers, read as plain decimals. It passes every other line on, and skips none.
+- **Extra columns, in the general reader.** A line that it accepts without `--extra-columns` is read the same with it. If a good `x y z` is followed by a blank, a tab or a comma and then any text, it gives the same point.
 - **Files.** Only the map's code writes to files, and it's only asked to save to a path that has passed the check of what's already there.
 
 **Where the proofs stop.** These are only tested:
-- **Reading the other lines.** That's the general reader, which defines the format and refuses bad lines, and the one that takes eight digits at a time, which is only proved never to panic and to stop at a line's end (the owner decided that tests will do for the rest). It's also putting their points among the vector reader's, and that it only ever learns a good line with no exponent.
+- **Reading the other lines.** That's the rest of the general reader, which defines the format, trims a line's ends and refuses bad lines, and the one that takes eight digits at a time, which is only proved never to panic and to stop at a line's end (the owner decided that tests will do for the rest). That one gets most lines with extra columns, so it's only tested that those columns, and the option itself, change nothing in a whole run. It's also putting their points among the vector reader's, and that it only ever learns a good line with no exponent.
 - **Getting the points there.** Cutting a file or a pipe into parts, and handing each part's points to the survey once.
 - **The command.** Passing the options on, with `--min-area` in square millimeters, and comparing each date with the next. In a season, comparing the first with the last, and giving the history each survey in order.
 - **The output.** The text of the report and of the map, including which numbers go in it. Also the order of the patches, their bounds and `depth_m`, the counts of a survey's cells and spikes and of the cells measured both times, `--stats`, and the history's `net_m3` and `mean_m`.
@@ -128,9 +143,9 @@ The proofs cover each stage from a survey's points to its patches and their hist
 - **Memory.** The plain way to place a point is proved to make no tile but the one that holds it. That the vector code makes the same tiles is tested, and the memory itself is measured.
 
 **The tests of the whole program:**
-- src/main.tests compares the patches and the map with a model that has no tiles. It does so on two random surveys at a random place, for every tile size, and on five dates that each miss other ground, which reuse memory and are split into several jobs. It also compares random seasons' totals and histories, with a random `--min-area`.
+- src/main.tests compares the patches and the map with a model that has no tiles. It does so on two random surveys at a random place, for every tile size, and on five dates that each miss other ground, which reuse memory and are split into several jobs. It also compares random seasons' totals and histories, with a random `--min-area`. And it checks that random surveys give the same report and map with `--extra-columns`, whether or not columns are added.
 - test/model.sh compares the patches and the map with a second model, in awk, on four surveys that are each read in several parts.
-- test/large.sh has nine million points with known changes, and runs them as a season too, from files and from pipes.
+- test/large.sh has nine million points with known changes, and runs them as a season too, from files and from pipes. It also runs them with extra columns.
 - test/memory.sh measures a run's peak memory on one core. Strips that are 40 cells wide take at most 16 bytes a cell, and about the same whether they're close together or spread over two million kilometers. Ten dates instead of two, or eight points in a cell instead of one, take at most half as much again. A season of thirty dates takes at most a quarter more than one of three. It's skipped on a machine without GNU time and taskset.
 
 **Checked at run time,** where a failure would stop the program:
