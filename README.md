@@ -120,20 +120,23 @@ The worst case is points that each get a tile of their own. Two surveys of a mil
 ## What's proved and what's tested
 The proofs cover each stage from a survey's points to its patches and their history, on the same vector code and packed cells that the program runs. They hold for every input and every tile size, whenever that code returns: they don't show that it ends, or that it never panics. The claims are beside the code, and their lemmas are in src/proofs/.
 
+A line is read by one of three readers. The *vector reader* takes lines of at most 32 bytes and three decimal places, once it has learned their form from an earlier line. The *eight-digit reader* takes most other lines of plain decimals, and so most lines with extra columns. The *general reader* takes the rest, and defines the format. **That the last two read the right numbers is only tested.**
+
 **Proved:**
-- **Heights.** A survey's ground follows from its points alone, by steps 2 and 3 above. Each point counts once, in the cell that contains it. The tile size makes no difference, nor does the order of the points, nor how they were cut into parts, nor what an earlier date left in the memory.
-- **Spikes.** Every point or cell that those steps reject is rejected, and no other is. If one point is more than the limit above or below all the rest in its cell, any height that the cell gets is within the range of the rest, and within the limit of each point that wasn't dropped. Two touching cells that differ by more than the limit are both rejected if both are more than that above the rest around them, or below. A cell with a neighbor within the limit is never rejected.
+- **Heights.** A survey's cell heights follow from its points alone, by steps 2 and 3 above. Each point counts once, in the cell that contains it. The tile size makes no difference, nor does the order of the points, nor how they were cut into parts, nor what an earlier date left in the memory.
+- **Spikes.** Every point or cell that those steps reject is rejected, and no other is. If a cell loses a point as a spike, any height that it gets is within the range of its other points, and within `--spike` of each one that was kept. Two touching cells that differ by more than `--spike` are both rejected if both are more than that above the rest around them, or below. Step 3 never rejects a cell that has a neighbor within `--spike` of it.
 - **Changes.** No patch has a cell that's missing from either survey, or that differs by no more than the error. Every other cell is in exactly one patch, with its exact difference.
-- **Patches.** A patch has just the cells that step 4 joins. Its kind, its number of cells and the sum of its differences are right, and the volume for such a sum is exact. Surveys with the same ground have patches with the same cells and volumes, wherever the tile boundaries fall.
-- **Small patches.** A patch is small if its cells' area is less than the least area, and is listed otherwise. For each kind, the totals of patches, cells and differences are right, and the listed and small ones add up to exactly those without a least area.
-- **History.** In each listed patch's row, and in the one for `all`, `measured`, `changed` and the sum of differences follow from just those cells' ground in the two surveys, whatever the tiles. Ground that the row's survey missed or rejected adds nothing, and a difference within the error only counts as measured. In the survey that a patch was found in, its row has exactly its cells and the signed sum of their differences.
+- **Patches.** A patch has just the cells that step 4 joins. Its kind, its number of cells and the sum of its differences are right, and the volume for such a sum is exact. Surveys with the same cell heights have patches with the same cells and volumes, wherever the tile boundaries fall.
+- **Small patches.** A patch is small if its cells cover less than `--min-area`, and is listed otherwise. For erosion and for buildup, the totals of patches, cells and differences are right, and the listed and small ones add up to exactly those without `--min-area`.
+- **History.** Each row's `measured`, `changed` and sum of differences are as "Following a season" defines them, for `all` too, whatever the tiles. Ground that the row's survey missed or rejected adds nothing, and a difference within the error only counts as measured. A patch's row for the last survey has exactly its cells and the signed sum of their differences.
 - **Tiles.** The directory finds every tile that was added, and never another. Tiles are linked if they touch, and only then.
-- **The vector reader,** which gets most lines. It only takes a line that differs in nothing but its digits from one that it has learned, and it gives exactly the line's first three numbers, read as plain decimals. It passes every other line on, and skips none.
-- **Extra columns, in the general reader.** A line that it accepts without `--extra-columns` is read the same with it. If a good `x y z` is followed by a blank, a tab or a comma and then any text, it gives the same point.
+- **The vector reader.** It gives exactly a line's first three numbers, read as plain decimals, or else passes the line on to the other readers. It skips none. It only takes a line that differs in nothing but its digits from one that it has learned.
+- **Extra columns, in the general reader alone.** A line that it accepts without `--extra-columns` is read the same with it. If an `x y z` that it accepts is followed by a blank, a tab or a comma and then any text, it gives the same point.
 - **Files.** Only the map's code writes to files, and it's only asked to save to a path that has passed the check of what's already there.
 
 **Where the proofs stop.** These are only tested:
-- **Reading the other lines.** That's the rest of the general reader, which defines the format, trims a line's ends and refuses bad lines, and the one that takes eight digits at a time, which is only proved never to panic and to stop at a line's end (the owner decided that tests will do for the rest). That one gets most lines with extra columns, so it's only tested that those columns, and the option itself, change nothing in a whole run. It's also putting their points among the vector reader's, and that it only ever learns a good line with no exponent.
+- **Reading lines.** The numbers that the eight-digit and general readers give, which lines are skipped or refused, and which bytes count as text. Also that the three readers' points are put together correctly, and that the vector reader only learns from a good line with no exponent. The eight-digit reader is proved never to panic, and the owner decided that tests will do for the rest of it.
+- **Extra columns in a whole run.** That those columns, and the option itself, change nothing in the report or the map. Most lines of an export never reach the general reader.
 - **Getting the points there.** Cutting a file or a pipe into parts, and handing each part's points to the survey once.
 - **The command.** Passing the options on, with `--min-area` in square millimeters, and comparing each date with the next. In a season, comparing the first with the last, and giving the history each survey in order.
 - **The output.** The text of the report and of the map, including which numbers go in it. Also the order of the patches, their bounds and `depth_m`, the counts of a survey's cells and spikes and of the cells measured both times, `--stats`, and the history's `net_m3` and `mean_m`.
