@@ -853,6 +853,31 @@ test "the next column never stands in for an empty height between commas" with s
   })
 }
 
+fn empty_column_refusal(line: Int) -> CommandResult {
+  refusal(1, "b.xyz:{line}: expected three numbers, x y z, but a tab leaves a column empty")
+}
+
+test "an intensity never stands in for an empty height between tabs" with scenarios {
+  lines = List.filled_by(40, i => {
+    "{100 + i / 2}.{5 * (i % 2)}\t200.0\t{if i == 29 { "" } else { "1.00" }}\t120\n"
+  })
+
+  options = "--error 0.05 --extra-columns"
+  with_tool(() => {
+    expect compare(row_of("1 1"), "0\t0\t\t120\t2\n0.5\t0\t\t120\t2\n", options)
+      == empty_column_refusal(1)
+    expect compare(row_of("1 1"), "x\ty\tz\tintensity\n{lines.join("")}", options)
+      == empty_column_refusal(31)
+  })
+}
+
+test "a tab can't come before x, but can before a comment or after a height" with scenarios {
+  with_tool(() => {
+    expect compare(row_of("1 1"), "\t# low tide\n\t\t\n0\t0\t1\t\t\n\t0\t1.2\t120\n")
+      == empty_column_refusal(4)
+  })
+}
+
 test "a fourth column is refused without --extra-columns" with scenarios {
   with_tool(() => {
     write_file("a.xyz", "0 0 1.00\n0.5 0 1.00\n1 0 1.00\n1.5 0 1.00\n")
