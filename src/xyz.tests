@@ -329,6 +329,43 @@ test "a line with extra columns still has to begin with three numbers" {
   expect with_extras(line) fails BadLine { number: 2, problem: :malformed }
 }
 
+// Returns none for a bad line. It may follow good ones of its size, whose shape the vector reader
+// learns. It comes last, where only the general reader can take it, or else where any can.
+fn point_in(line: Str, extras: Extras) -> Point? {
+  count = each(0, 40)
+  usual = "0\t0\t0".pad_end(line.size) + "\n"
+  text = "{usual.repeat(count)}{line}{each("", "\n{padding}")}"
+  points = points_in(text, extras: extras) catch bad {
+    expect bad.number == count + 1
+    return none
+  }
+
+  expect points.size == count + 1
+  points[count]
+}
+
+test "a point is a row's first three columns, whichever of them are empty" {
+  separator = each("\t", ",")
+  blank = each("", " ")
+  values = List.filled_by(each(3..6), i => "{i + 1}")
+  given: List<Text> = values.map(value => each(value, ""))
+  row = given.map(value => "{blank}{value}{blank}").join(separator)
+  extras = each(Extras.all)
+  if row.is_blank() {
+    expect points_in(row, extras: extras).is_empty()
+    return
+  }
+
+  has_point = given[..3] == values[..3]
+  has_more = if separator == "," { given.size > 3 } else { given[3..].join("") != "" }
+  point = point_in(row, extras)
+  if has_point and (extras == :ignored or not has_more) {
+    expect point == Point { x: 1000, y: 2000, height: 3000 }
+  } else {
+    expect point is none
+  }
+}
+
 test "a line with extra columns has the same limits" {
   expect with_extras("0 0 -9999 1") fails BadLine { number: 2, problem: :too_high_or_low }
   expect with_extras("1000000001 0 1 1") fails BadLine { number: 2, problem: :too_far }

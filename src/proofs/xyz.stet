@@ -1,5 +1,5 @@
-// Why ignoring extra columns never changes what the general reader finds. The first two functions
-// are never run, and each is proved to return true.
+// Why no other column ever changes the point that the general reader finds. The pub functions are
+// never run, and each is proved to return true.
 part of xyz
 
 // A point, a header, a comment or a blank line is the same if extra columns are ignored.
@@ -32,6 +32,19 @@ pub fn extra_columns_change_nothing(line: [u8], cut: Size) -> Bool {
   without = read_point(line[..cut], :refused) catch _ { return true }
   ignoring = read_point(line, :ignored) catch _ { return false }
   ignoring == without
+}
+
+// `start..end` is an empty column, between tabs or commas. If the line is good, its whole point
+// comes before that column.
+pub fn empty_columns_are_never_filled(line: [u8], start: Size, end: Size, extras: Extras) -> Bool {
+  require start <= end < line.size, line[start..end].all(byte => byte == ' ')
+  require line[end] is ',' | '\t', start == 0 or line[start - 1] == line[end]
+  claim result
+
+  cut = max(start - 1, 0)
+  whole = read_point(line, extras) catch _ { return true }
+  front = read_point(line[..cut], :ignored) catch _ { return false }
+  whole == front
 }
 
 // The whole part is `start..dot`, the fraction is `fraction..mark`, and any exponent is
