@@ -46,7 +46,7 @@ Intensity, class, color or time often follow the height. With `--extra-columns`,
 
 reports one patch of buildup, 0.1 m deep. `0 0 1.2m 7` and `0,0,,7` are bad lines, and so is a header with a digit in it. Extra columns have to be text, as comments do: a byte 0xff, or one below 0x20 other than a tab, may be damage that hides points, and makes the line bad.
 
-**Check that the first three numbers are x, y and z.** Decimal commas split a number in two, so `1,5 2,5 3,5` is the point 1, 5, 2. And several blanks or tabs are one separator, so if a height is left empty between two tabs, a number in the next column is taken for it.
+**Check that the first three numbers are x, y and z.** Decimal commas split a number in two, so `1,5 2,5 3,5` is the point 1, 5, 2. And several blanks are one separator, so if a height is left empty between blanks, a number in the next column is taken for it.
 
 ## Following a season
 Slow change can stay within the error from each date to the next. `--season` finds it by comparing the first survey with the last, and `--min-area` sets the specks aside.
@@ -94,7 +94,7 @@ The last two columns round halves away from zero. Where `measured` is 0, the las
 The last survey is read second. Any survey can be a pipe, but give each its own writer, as `<(zcat may.xyz.gz)` does. One program that fills named pipes in the order of their dates would wait forever, and so would the season.
 
 ## How it decides
-1. **Points.** Each line has `x y z` in meters, split by blanks or commas, in the same projection and datum for every survey. Nothing may follow them, except with `--extra-columns`. Blank lines, `#` comments and a first line with no digits are skipped. Lines end with LF or CR LF. Numbers are rounded to the nearest millimeter. x and y may be up to a million kilometers from 0, and z from -500 m to 9,000 m after rounding. So a "no data" mark of -999 or -9999 is a bad line, but one inside that range, such as -99, is taken as ground.
+1. **Points.** Each line has `x y z` in meters, split by blanks, tabs or commas, in the same projection and datum for every survey. A tab or a comma before x makes a bad line, and so do two tabs or two commas between x and y or between y and z, since they leave a column empty. So columns can't be lined up with several tabs. Only blanks and tabs may follow the height, except with `--extra-columns`. Blank lines, `#` comments and a first line with no digits are skipped. Lines end with LF or CR LF. Numbers are rounded to the nearest millimeter. x and y may be up to a million kilometers from 0, and z from -500 m to 9,000 m after rounding. So a "no data" mark of -999 or -9999 is a bad line, but one inside that range, such as -99, is taken as ground.
 2. **Cells.** Cells are counted from (0, 0), and include their south and west edges. A point that's more than `--spike` above all the others in its cell, or below them all, is dropped. The cell's height is the mean of the rest, to the nearest millimeter. Halves always round up. But a spike may hide a lesser stray. So if a cell lost a point, and the rest span more than `--spike`, the cell is unmeasured and all its points count as rejected. A cell that lost no point keeps its height, however steep it is.
 3. **Spikes among cells.** A cell that stands out in the same way from all the measured cells among its eight neighbors becomes unmeasured. So does a cell that touches such a spike, by an edge or a corner, unless one of its own neighbors is within `--spike` of it. All of this is judged on the heights from step 2, and it goes no further, so a steep bank isn't eaten away. A point or a cell with nothing to compare it with is kept.
 4. **Patches.** A cell has changed if both surveys measured it and the heights differ by more than `--error`. Cells that changed in the same direction join if they share an edge or a corner. A patch's volume is the sum of its cells' whole differences, times a cell's area.
@@ -132,6 +132,7 @@ A line is read by one of three readers. The *vector reader* takes lines of at mo
 - **Tiles.** The directory finds every tile that was added, and never another. Tiles are linked if they touch, and only then.
 - **The vector reader.** It gives exactly a line's first three numbers, read as plain decimals, or else passes the line on to the other readers. It skips none. It only takes a line that differs in nothing but its digits from one that it has learned.
 - **Extra columns, in the general reader alone.** A line that it accepts without `--extra-columns` is read the same with it. If an `x y z` that it accepts is followed by a blank, a tab or a comma and then any text, it gives the same point.
+- **Empty columns, in the general reader alone.** If it accepts a line that has an empty column, marked off by tabs or by commas, all of x, y and z come before that column.
 - **Files.** Only the map's code writes to files, and it's only asked to save to a path that has passed the check of what's already there.
 
 **Where the proofs stop.** These are only tested:

@@ -13,6 +13,7 @@ const max_exponent_digits = 3
 
 pub table Problem | message: Str {
   malformed       | "expected three numbers, x y z"
+  empty_column    | "expected three numbers, x y z, but a tab leaves a column empty"
   not_text        | "expected text, in lines that end with LF or CR LF"
   too_far         | "x and y must be within 1,000,000,000 m of 0"
   too_high_or_low | "a height must be from -500 m to 9,000 m"
@@ -82,20 +83,21 @@ inline fn read_next_line(text: [u8], is_first: Bool, extras: Extras) -> Point? {
 
 // Returns none for a blank line, a comment, or a header, which is a first line with no digits.
 fn read_line(raw: [u8], is_first: Bool, extras: Extras) -> Point? {
-  line =
-    (if is_first { raw.strip_prefix(byte_order_mark) else raw } else { raw }).trim_chars(blanks)
+  unmarked = if is_first { raw.strip_prefix(byte_order_mark) else raw } else { raw }
+  line = unmarked.trim_chars(blanks)
   is_header = is_first and line.find_in(digits) is none
   if is_header or line.is_empty() or line[0] == '#' {
     if not line.all(is_text) { fail Problem.not_text }
     return none
   }
 
-  read_point(line, extras)
+  read_point(unmarked.trim_end_chars(blanks), extras)
 }
 
-// The line has no blanks at either end.
+// The line has no blanks at its end.
 fn read_point(line: [u8], extras: Extras) -> Point {
-  var at = 0
+  var at = line.skip(0, blanks)
+  if line[..at].has('\t') { fail Problem.empty_column }
   x = read_number(line, edit at)
   skip_separator(line, edit at)
   y = read_number(line, edit at)
@@ -120,14 +122,17 @@ fn checked_point(x: Int, y: Int, z: Int) -> Point {
   Point { x: east, y: north, height }
 }
 
-// A separator is a comma, some blanks, or a comma with blanks around it.
+// A separator is a comma, some blanks, or a comma with blanks around it. A second tab or a second
+// comma would end an empty column, and the next one's number would be taken for it.
 fn skip_separator(line: [u8], edit at: Int) {
-  claim at == separator_end(line, old at) and succeeds == (at != old at)
+  claim at == separator_end(line, old at)
+  claim succeeds == (at != old at and line[old at..at].count(byte => byte == '\t') <= 1)
 
   start = at
   at = line.skip(at, blanks)
   if skip_byte(line, edit at, ',') { at = line.skip(at, blanks) }
   if at == start { fail Problem.malformed }
+  if line[start..at].count(byte => byte == '\t') > 1 { fail Problem.empty_column }
 }
 
 // Reads a number of meters, such as -1.25 or 2.5e-3, and returns the nearest millimeter. If that's

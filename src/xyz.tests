@@ -17,6 +17,19 @@ test "columns are split by blanks or commas" {
   expect points_in(line) == [Point { x: 1500, y: -2000, height: 250 }]
 }
 
+test "a tab before x, or two tabs between numbers, make a bad line" {
+  line = each("\t1 2 3", " \r\t 1,2,3", "1\t\t2\t\t3", "1 2 \t\r\t3", "1\t,\t2,3", "1,2,\t\t3")
+  expect points_in(
+    "{each("", "\u{feff}")}{line}\n{padding}",
+    extras: each(Extras.all),
+  ) fails BadLine { number: 1, problem: :empty_column }
+}
+
+test "tabs may follow a height, and be anywhere in a header, a comment or a blank line" {
+  expect points_in("\tx\t\ty\t\tz\n\t\t#\t\t1\n\t\t\n1\t2\t3\t\t\n", extras: each(Extras.all))
+    == [Point { x: 1000, y: 2000, height: 3000 }]
+}
+
 test "a header, comments and blank lines hold no points" {
   start = each("", "x,y,z\n", "\u{feff}", "\u{feff}동 북 높이\r\n", "# 2026-03-01\n\n \r\n")
   expect points_in("{start}1 2 3\n# end") == [Point { x: 1000, y: 2000, height: 3000 }]
@@ -335,7 +348,7 @@ fn point_in(line: Str, extras: Extras) -> Point? {
   count = each(0, 40)
   usual = "0\t0\t0".pad_end(line.size) + "\n"
   text = "{usual.repeat(count)}{line}{each("", "\n{padding}")}"
-  points = points_in(text, extras: extras) catch bad {
+  points = points_in(text, starts_file: false, extras: extras) catch bad {
     expect bad.number == count + 1
     return none
   }

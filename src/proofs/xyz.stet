@@ -16,19 +16,7 @@ pub fn extra_columns_change_nothing(line: [u8], cut: Size) -> Bool {
   require cut < line.size, line[cut] is ' ' | ',' | '\t', line[cut..].all(is_text)
   claim result
 
-  proof {
-    number_stays(line, cut, 0)
-    if number_at(line[..cut], 0) is some(x) {
-      y_start = separator_end(line[..cut], x.end)
-      number_stays(line, cut, y_start)
-      separator_stays(line, cut, x.end)
-      if number_at(line[..cut], y_start) is some(y) {
-        separator_stays(line, cut, y.end)
-        number_stays(line, cut, separator_end(line[..cut], y.end))
-      }
-    }
-  }
-
+  proof numbers_stay(line, cut)
   without = read_point(line[..cut], :refused) catch _ { return true }
   ignoring = read_point(line, :ignored) catch _ { return false }
   ignoring == without
@@ -42,6 +30,16 @@ pub fn empty_columns_are_never_filled(line: [u8], start: Size, end: Size, extras
   claim result
 
   cut = max(start - 1, 0)
+  proof if start > 0 {
+    numbers_stay(line, cut)
+    if number_at(line[..cut], run_end(line, 0, blanks)) is some(x) {
+      no_separator_spans_a_column(line, cut, end, x.end)
+      if number_at(line[..cut], separator_end(line, x.end)) is some(y) {
+        no_separator_spans_a_column(line, cut, end, y.end)
+      }
+    }
+  }
+
   whole = read_point(line, extras) catch _ { return true }
   front = read_point(line[..cut], :ignored) catch _ { return false }
   whole == front
@@ -111,6 +109,23 @@ spec fn separator_end(line: [u8], from: Int) -> Int {
   if line.get(comma) == ',' { run_end(line, comma + 1, blanks) } else { comma }
 }
 
+// Those of x, y and z that start before a blank, a tab or a comma are the same if the line is cut
+// there.
+proof fn numbers_stay(line: [u8], cut: Int) {
+  require 0 <= cut < line.size, line[cut] is ' ' | ',' | '\t'
+  claim every from in 0..=cut { number_at(line, from) == number_at(line[..cut], from) } by {
+    number_stays(line, cut, from)
+  }
+
+  claim every from in 0..=cut {
+    if separator_end(line[..cut], from) < cut {
+      separator_end(line, from) == separator_end(line[..cut], from)
+    }
+  } by {
+    separator_stays(line, cut, from)
+  }
+}
+
 // No number reaches past a blank, a tab or a comma.
 proof fn number_stays(line: [u8], cut: Int, from: Int) {
   require 0 <= cut < line.size, line[cut] is ' ' | ',' | '\t', 0 <= from <= cut
@@ -121,5 +136,16 @@ proof fn separator_stays(line: [u8], cut: Int, from: Int) {
   require 0 <= from <= cut < line.size
   claim if separator_end(line[..cut], from) < cut {
     separator_end(line, from) == separator_end(line[..cut], from)
+  }
+}
+
+// The column between `cut` and `end` is empty, so a separator with a number after it ends sooner.
+proof fn no_separator_spans_a_column(line: [u8], cut: Int, end: Int, from: Int) {
+  require 0 <= from <= cut < end < line.size, line[cut + 1..end].all(byte => byte == ' ')
+  require line[end] is ',' | '\t', line[cut] == line[end]
+
+  spec to = separator_end(line, from)
+  claim if number_at(line, to) is not none and line[from..to].count(byte => byte == '\t') <= 1 {
+    to < cut and separator_end(line[..cut], from) == to
   }
 }
