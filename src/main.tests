@@ -878,6 +878,40 @@ test "a tab can't come before x, but can before a comment or after a height" wit
   })
 }
 
+fn split_number_refusal(line: Int) -> CommandResult {
+  refusal(1, "b.xyz:{line}: expected three numbers, x y z, but a comma may be inside one")
+}
+
+test "a decimal comma or a thousands separator doesn't change a height" with scenarios {
+  line = each("200001\t4000000\t1,99\n", "270,000.25\t3,930,000.25\t1.00\n")
+  with_tool(() => {
+    expect compare(row_of("1 1"), "200000\t4000000\t2\n{line}", "--error 0.05 --extra-columns")
+      == split_number_refusal(2)
+  })
+}
+
+test "tabs and commas are harmless after a point, or in a line with no more columns"
+    with scenarios {
+  later = "0\t0\t1.2\t\t2\n0.5,0 1.2 \n1 0 1.2 mud, soft\n1.5,\t0,\t1.2,\t7\n  2,0,1.2 1,99\n"
+  expected = """
+    Survey 1, a.xyz: 5 points read, 0 points and 0 cells rejected as spikes, 5 cells kept
+    Survey 2, b.xyz: 5 points read, 0 points and 0 cells rejected as spikes, 5 cells kept
+
+    Survey 1 to 2: 5 cells measured both times
+    erosion: 0 patches, 0 cells, 0 mm3 (0.000 m3)
+    buildup: 1 patch, 5 cells, 250000000 mm3 (0.250 m3)
+    patch  kind     cells  volume_mm3  volume_m3  depth_m   west  south   east  north
+        1  buildup      5   250000000      0.250    0.200  0.000  0.000  2.500  0.500
+
+    """
+
+  with_tool(() => {
+    write_file("m.csv", earlier_map.replace("\n", "\r\n"))
+    expect compare(row_of("1 1 1 1 1"), later, "--error 0.05 --extra-columns --map m.csv")
+      == CommandResult { stdout: expected }
+  })
+}
+
 test "a fourth column is refused without --extra-columns" with scenarios {
   with_tool(() => {
     write_file("a.xyz", "0 0 1.00\n0.5 0 1.00\n1 0 1.00\n1.5 0 1.00\n")
