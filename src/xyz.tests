@@ -379,6 +379,37 @@ test "a point is a row's first three columns, whichever of them are empty" {
   }
 }
 
+// README.md names what this leaves out: an x with two commas, and columns that commas separate.
+test "a row is read as the numbers in its columns, or refused if a comma is inside one" {
+  row: List<Text> = [
+    each("270000.25", "270000,25", "270,000.25", "270.000,25"),
+    each("3930000.5", "3930000,5", "3,930,000.5"),
+    each("1001.99", "1001,99", "1,001.99"),
+  ]
+
+  more: List<Text> = each([], [""], ["120", "2"], ["0,5"])
+  point = point_in((row + more).join(each(" ", "\t", " \t ")), :ignored)
+  if row.any(number => number.has(',')) {
+    expect point is none
+  } else {
+    expect point == Point { x: 270_000_250, y: 3_930_000_500, height: 1_001_990 }
+  }
+}
+
+test "before extra columns, commas separate all of x, y and z, or none of them" {
+  separators = [" ", "\t", ",", " , "]
+  (first, second) = (each(separators), each(separators))
+  rest = each("", " ", "\t\r", " 7", "\t7,8", " ,7", ",", ",7")
+  commas = Int(first.has(',')) + Int(second.has(','))
+  is_good = rest.is_blank() or commas == 2 or commas == 0 and not rest.starts_with(",")
+  point = point_in("1{first}2{second}3{rest}", :ignored)
+  if is_good {
+    expect point == Point { x: 1000, y: 2000, height: 3000 }
+  } else {
+    expect point is none
+  }
+}
+
 test "a line with extra columns has the same limits" {
   expect with_extras("0 0 -9999 1") fails BadLine { number: 2, problem: :too_high_or_low }
   expect with_extras("1000000001 0 1 1") fails BadLine { number: 2, problem: :too_far }
