@@ -3,7 +3,6 @@
 ## Open questions
 SPEC.md is a brief, so these were decided here. README.md has the rules in full.
 - **Are extra columns ignored even if they aren't text?** No. The ticket ignores the rest of the line, but rule 6 outranks it. A wiped stretch of a file, or a line ending such as a lone CR, would pass as columns and hide all the points up to the next LF. So the bytes that make a comment a bad line do the same there.
-- **Should `--extra-columns` refuse a line whose third number may not be its height?** It doesn't, since x, y and z are read as without it. Decimal commas, as in `1,5 2,5 3,5`, give the point 1, 5, 2.
 - **May a header's extra columns have digits, as in `x,y,z,band1`?** No, since headers are as without the option. That's a bad line unless it begins with `#`.
 - **What do the surveys look like?** One text file for each date, with `x y z` in meters on each line. Without `--extra-columns` a fourth column is refused, since it may mean that the first three are something else.
 - **Which dates are compared?** Each one with the next, in the order that they're named, unless `--season` is given.

@@ -46,7 +46,14 @@ Intensity, class, color or time often follow the height. With `--extra-columns`,
 
 reports one patch of buildup, 0.1 m deep. `0 0 1.2m 7` and `0,0,,7` are bad lines, and so is a header with a digit in it. Extra columns have to be text, as comments do: a byte 0xff, or one below 0x20 other than a tab, may be damage that hides points, and makes the line bad.
 
-**Check that the first three numbers are x, y and z.** Decimal commas split a number in two, so `1,5 2,5 3,5` is the point 1, 5, 2. And several blanks are one separator, so if a height is left empty between blanks, a number in the next column is taken for it.
+A comma may also be a decimal comma or a thousands separator. So a line with extra columns is bad if just one of the two separators between x, y and z has a comma, as in `270,000.25 3,930,000.25 1.00`, or if neither has and a comma directly follows the height, as in `0 0 1,99`. Commas further on don't matter, and a line that's good without the option is good with it.
+
+**Check that the first three numbers are x, y and z.** These still pass, and give a wrong point:
+- Commas both inside numbers and between them. `1,5,2,5,3,5` is the point 1, 5, 2.
+- An x with two thousands separators. `1,270,000.25 3,930,000.25 1.00` is the point 1, 270, 0.25.
+- Blanks as thousands separators. `270 000.25 3 930 000.25 1.00` is the point 270, 0.25, 3.
+- An x, y or z that's left empty between blanks, since several blanks are one separator.
+- Another column before x, as in `id,x,y,z`.
 
 ## Following a season
 Slow change can stay within the error from each date to the next. `--season` finds it by comparing the first survey with the last, and `--min-area` sets the specks aside.
@@ -131,7 +138,7 @@ A line is read by one of three readers. The *vector reader* takes lines of at mo
 - **History.** Each row's `measured`, `changed` and sum of differences are as "Following a season" defines them, for `all` too, whatever the tiles. Ground that the row's survey missed or rejected adds nothing, and a difference within the error only counts as measured. A patch's row for the last survey has exactly its cells and the signed sum of their differences.
 - **Tiles.** The directory finds every tile that was added, and never another. Tiles are linked if they touch, and only then.
 - **The vector reader.** It gives exactly a line's first three numbers, read as plain decimals, or else passes the line on to the other readers. It skips none. It only takes a line that differs in nothing but its digits from one that it has learned.
-- **Extra columns, in the general reader alone.** A line that it accepts without `--extra-columns` is read the same with it. If an `x y z` that it accepts is followed by a blank, a tab or a comma and then any text, it gives the same point.
+- **Extra columns, in the general reader alone.** A line that it accepts without `--extra-columns` is read the same with it. If an `x y z` that it accepts is followed by a blank, a tab or a comma and then any text, it gives the same point, unless the rule for commas refuses the line. That rule refuses just the lines described above.
 - **Empty columns, in the general reader alone.** If it accepts a line that has an empty column, marked off by tabs or by commas, all of x, y and z come before that column.
 - **Files.** Only the map's code writes to files, and it's only asked to save to a path that has passed the check of what's already there.
 

@@ -1011,7 +1011,7 @@ test "extra columns change nothing in the report or the map" (seed: u64) with sc
   exports = surveys.map(
     survey => survey.lines()
       .map(line => {
-        "{line}{["", " ", ",,갯벌", "\t-9999", " {rng.below(65_536)} 2"][rng.below(5)]}\n"
+        "{line}{["", " ", " ,,갯벌", "\t-9999", " {rng.below(65_536)} 2"][rng.below(5)]}\n"
       })
       .join("")
   )

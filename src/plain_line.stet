@@ -1,6 +1,6 @@
 // A fast reader for the lines that nearly every survey is made of, such as `-12.5,300,0.125`. It
 // converts eight digits at a time. It gives up on anything else, and never rejects a line itself.
-import ./xyz { Extras, is_text }
+import ./xyz { Extras, is_text, may_split_number }
 
 // The bytes that have to follow the start of a line. A number here has a sign, a dot and twice
 // eight digits at most, so no read of one goes further.
@@ -27,6 +27,7 @@ pub inline fn read(text: [u8], extras: Extras) -> PlainLine? {
   (z, z_end) = try read_number(text, y_end + 1)
   var end = z_end
   if extras == :ignored and text[end] is ' ' | ',' | '\t' {
+    if may_split_number(text[x_end] == ',', text[y_end] == ',', text[z_end] == ',') { return none }
     end += try text[end..].find_where(byte => not is_text(byte))
   }
 

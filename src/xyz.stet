@@ -14,6 +14,7 @@ const max_exponent_digits = 3
 pub table Problem | message: Str {
   malformed       | "expected three numbers, x y z"
   empty_column    | "expected three numbers, x y z, but a tab leaves a column empty"
+  split_number    | "expected three numbers, x y z, but a comma may be inside one"
   not_text        | "expected text, in lines that end with LF or CR LF"
   too_far         | "x and y must be within 1,000,000,000 m of 0"
   too_high_or_low | "a height must be from -500 m to 9,000 m"
@@ -99,16 +100,23 @@ fn read_point(line: [u8], extras: Extras) -> Point {
   var at = line.skip(0, blanks)
   if line[..at].has('\t') { fail Problem.empty_column }
   x = read_number(line, edit at)
-  skip_separator(line, edit at)
+  comma_after_x = read_separator(line, edit at).has(',')
   y = read_number(line, edit at)
-  skip_separator(line, edit at)
+  comma_after_y = read_separator(line, edit at).has(',')
   z = read_number(line, edit at)
   if at != line.size {
     if extras == :refused or line[at] is not ' ' | ',' | '\t' { fail Problem.malformed }
     if not line[at..].all(is_text) { fail Problem.not_text }
+    if may_split_number(comma_after_x, comma_after_y, line[at] == ',') { fail Problem.split_number }
   }
 
   checked_point(x, y, z)
+}
+
+// In a line with extra columns, a comma that doesn't separate all of x, y and z may be a decimal
+// comma or a thousands separator.
+pub fn may_split_number(comma_after_x: Bool, comma_after_y: Bool, comma_after_z: Bool) -> Bool {
+  comma_after_x != comma_after_y or comma_after_z and not comma_after_y
 }
 
 // Any other byte in a comment, a header or an extra column may hide points. It could be a line
@@ -124,15 +132,18 @@ fn checked_point(x: Int, y: Int, z: Int) -> Point {
 
 // A separator is a comma, some blanks, or a comma with blanks around it. A second tab or a second
 // comma would end an empty column, and the next one's number would be taken for it.
-fn skip_separator(line: [u8], edit at: Int) {
+fn read_separator(line: [u8], edit at: Int) -> [u8] {
   claim at == separator_end(line, old at)
   claim succeeds == (at != old at and line[old at..at].count(byte => byte == '\t') <= 1)
+  claim if succeeds { result == line[old at..at] }
 
   start = at
   at = line.skip(at, blanks)
   if skip_byte(line, edit at, ',') { at = line.skip(at, blanks) }
-  if at == start { fail Problem.malformed }
-  if line[start..at].count(byte => byte == '\t') > 1 { fail Problem.empty_column }
+  separator = line[start..at]
+  if separator.is_empty() { fail Problem.malformed }
+  if separator.count(byte => byte == '\t') > 1 { fail Problem.empty_column }
+  separator
 }
 
 // Reads a number of meters, such as -1.25 or 2.5e-3, and returns the nearest millimeter. If that's

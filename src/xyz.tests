@@ -197,7 +197,8 @@ test "the fast reader rounds as the general one does, at every length" {
 }
 
 test "the fast reader agrees with the general one if any one byte is changed" {
-  original = "-285000.1235 41000001,-0.0005{each("", " 7,갯벌")}\r"
+  (first, second) = (each(" ", ","), each(" ", ","))
+  original = "-285000.1235{first}41000001{second}-0.0005{each("", " 7,갯벌")}\r"
   extras = each(Extras.all)
   for at in 0..original.size {
     for byte in 0..256 {
@@ -318,10 +319,10 @@ fn with_extras(line: [u8]) -> List<Point> {
 }
 
 test "whatever text follows a blank, a tab or a comma after the height is ignored" {
-  separator = each(" ", "\t", ",")
+  start = each("1.5 -2 0.25 ", "1.5 -2 0.25\t", "1.5,-2,0.25 ", "1.5,-2,0.25\t", "1.5,-2,0.25,")
   rest =
     each("", "7", ",갯벌", "1e999 nan -9999", "10:32:07\r", "\"a, b\" # c \r\r", "9".repeat(500))
-  expect with_extras("1.5 -2 0.25{separator}{rest}") == [Point { x: 1500, y: -2000, height: 250 }]
+  expect with_extras("{start}{rest}") == [Point { x: 1500, y: -2000, height: 250 }]
 }
 
 test "extra columns needn't be UTF-8" {
@@ -430,7 +431,8 @@ test "a header is still a first line with no digits, if extra columns are ignore
 }
 
 test "a known shape with extra columns is read the same if any one byte is changed" {
-  original = "12.5 -3 -100.25,65535,,갯벌\r\n"
+  original = "{each("12.5 -3 -100.25 ", "12.5,-3,-100.25,")}65535,,갯벌\r\n"
+  expect points_in(original, extras: :ignored).size == 1
   at = each(0..original.size)
   for byte in 0..256 {
     var line = copy original.bytes
@@ -454,7 +456,8 @@ test "an export has the same points as the file with its extra columns cut off" 
       "{[" ", "\t", ","][rng.below(3)]}{column}"
     })
 
-    (numbers.join([" ", ",", "\t", ", "][rng.below(4)]), columns.join(""))
+    (point, rest) = (numbers.join([" ", ",", "\t", ", "][rng.below(4)]), columns.join(""))
+    (point, if rest.starts_with(",") and not point.has(',') { " {rest}" } else { rest })
   })
 
   var cut = List<u8>(), export = List<u8>(), pattern = 0

@@ -12,14 +12,17 @@ pub fn good_lines_stay_the_same(line: [u8], is_first: Bool) -> Bool {
 }
 
 // Any text can follow a good `x y z` and a blank, a tab or a comma, and the point stays the same.
+// The line is only refused if `x y z` has one comma, or has none and a comma follows it.
 pub fn extra_columns_change_nothing(line: [u8], cut: Size) -> Bool {
   require cut < line.size, line[cut] is ' ' | ',' | '\t', line[cut..].all(is_text)
   claim result
 
   proof numbers_stay(line, cut)
   without = read_point(line[..cut], :refused) catch _ { return true }
-  ignoring = read_point(line, :ignored) catch _ { return false }
-  ignoring == without
+  commas = line[..cut].count(byte => byte == ',')
+  is_clear = commas == 2 or commas == 0 and line[cut] != ','
+  ignoring = read_point(line, :ignored) catch _ { return not is_clear }
+  is_clear and ignoring == without
 }
 
 // `start..end` is an empty column, between tabs or commas. If the line is good, its whole point
@@ -75,6 +78,10 @@ spec fn number_at(line: [u8], from: Int) -> WrittenNumber? {
 
   claim if result is some(n) {
     0 <= from <= n.start <= n.dot <= n.fraction <= n.mark <= n.end <= line.size and from < n.end
+  }
+
+  claim if result is some(n) {
+    every k in from..n.end { line[k] != ',' }
   }
 
   if not 0 <= from <= line.size { return none }
