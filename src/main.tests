@@ -301,6 +301,16 @@ test "a forgotten map name doesn't destroy the first survey" with scenarios {
   })
 }
 
+test "a map with a column of notes added isn't replaced" with scenarios {
+  notes = "from,to,patch,west,south,change_mm,note\n1,2,1,0.000,0.000,200,new bar\n"
+  with_tool(() => {
+    write_file("m.csv", notes)
+    outcome = compare(row_of("1 1"), row_of("1.2 1.2"), "--error 0.05 --map m.csv")
+    expect read_file("m.csv") == notes
+    expect outcome == not_a_map_refusal("m.csv")
+  })
+}
+
 test "a map needs all of its heading, with any line ending or none" with scenarios {
   with_tool(() => {
     write_file("m.csv", "from,to,patch,west,south,change_m{each("", "\n")}")
