@@ -19,9 +19,25 @@ pub data NotAMap { read_error: io.Error? = none }
 // Fails if saving would replace a file that isn't empty and doesn't begin as a map does.
 pub fn check_replaceable(path: Path) {
   if io.stat(path)?.kind != :file or is_standard_stream(path) { return }
+  check_contents(io.open(path) catch e { fail NotAMap { read_error: e } })
+}
+
+// Without its LF or CR LF, if it has one.
+spec fn first_line(text: [u8]) -> [u8] {
+  feed = text.find_where(byte => byte == '\n') else return text
+  text[..feed - Int(text.get(feed - 1) == '\r')]
+}
+
+fn check_contents(file: io.File) {
+  claim never uses files except [files.read]
+  claim every contents: List<u8> {
+    if succeeds and io.holds(file.name, contents) {
+      contents.is_empty() or first_line(contents) == columns.bytes
+    }
+  }
 
   var start = [u8(0); columns.size]
-  size = io.open(path).read_at(0, edit start) catch e { fail NotAMap { read_error: e } }
+  size = file.read_at(0, edit start) catch e { fail NotAMap { read_error: e } }
   if size > 0 and start[..size] != columns.bytes { fail NotAMap {} }
 }
 

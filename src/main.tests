@@ -350,14 +350,17 @@ test "an earlier map or an empty file is replaced" with scenarios {
 }
 
 // The file starts with some or all of a map, and may be reached by a link.
-test "the map only ever replaces a readable file that's empty or begins as a map does" (
+test "the map only ever replaces a readable file that's empty or has a map's first line" (
   matching: u8,
   rest: List<u8>,
   is_readable: Bool,
   is_linked: Bool,
 ) with scenarios {
-  contents = concat([earlier_map[..Int(matching) % earlier_map.size], rest])
-  is_map = contents.is_empty() or contents.starts_with("from,to,patch,west,south,change_mm")
+  heading = "from,to,patch,west,south,change_mm"
+  contents = concat([each(earlier_map[..Int(matching) % earlier_map.size], heading), rest])
+  is_map = contents.is_empty()
+    or contents == heading.bytes
+    or ["\n", "\r\n"].any(ending => contents.starts_with("{heading}{ending}"))
   name = if is_linked { "link" } else { "file" }
   with_tool(() => {
     write_file("file", contents)
