@@ -18,7 +18,7 @@ SPEC.md is a brief, so these were decided here. README.md has the rules in full.
 5. Memory grows with the ground that was measured, and not with the area that it's spread over.
 6. A line that can't be read stops the run. It's never skipped or guessed at.
 7. Which cells are rejected doesn't depend on the tile boundaries or on the order of the points.
-8. `--map` only ever replaces a file that is empty or begins as a map does.
+8. `--map` only ever replaces a file that is empty, or whose first line is exactly a map's heading.
 9. A history never counts ground that its survey missed or rejected, nor a difference within the error.
 10. A patch's last row in a history has exactly its cells and its signed volume, wherever the tile boundaries fall.
 11. Listed and small patches add up to exactly the totals without `--min-area`.

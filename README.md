@@ -31,7 +31,7 @@ The largest volume comes first. `volume_mm3` is exact, `depth_m` is the largest 
 | `--extra-columns` | Ignores any columns after `x y z`, in every survey. Without it, a fourth column is a bad line. |
 | `--min-area M2` | Only lists patches whose cells cover at least this many square meters, from 0 to 1,000,000,000 with at most three decimal places. Smaller ones are left out of the table, the map and the `erosion:` and `buildup:` lines, and are added up in `small erosion:` and `small buildup:`. |
 | `--season` | Only compares the first survey with the last, and gives the listed patches' history. |
-| `--map FILE` | Also writes each cell of the listed patches as CSV: `from,to,patch,west,south,change_mm`. It only replaces a file that's empty or begins with that heading, even through a link. |
+| `--map FILE` | Also writes each cell of the listed patches as CSV: `from,to,patch,west,south,change_mm`. It only replaces a file that's empty or whose whole first line is that heading, ended by LF, CR LF or the end of the file. That goes for a link's target too. A map with a column added is refused, and left as it is. |
 | `--tile CELLS` | A tile's edge, a power of two up to 64, and 8 by default. It only affects speed and memory. |
 | `--stats` | Also says how many tiles each survey took, and how many points needed a lookup. |
 
@@ -140,7 +140,7 @@ A line is read by one of three readers. The *vector reader* takes lines of at mo
 - **The vector reader.** It gives exactly a line's first three numbers, read as plain decimals, or else passes the line on to the other readers. It skips none. It only takes a line that differs in nothing but its digits from one that it has learned.
 - **Extra columns, in the general reader alone.** A line that it accepts without `--extra-columns` is read the same with it. If an `x y z` that it accepts is followed by a blank, a tab or a comma and then any text, it gives the same point, unless the rule for commas refuses the line. That rule refuses just the lines described above.
 - **Empty columns, in the general reader alone.** If it accepts a line that has an empty column, marked off by tabs or by commas, all of x, y and z come before that column.
-- **Files.** Only the map's code writes to files, and it's only asked to save to a path that has passed the check of what's already there.
+- **Files.** Only the map's code writes to files, and it's only asked to save to a path that has passed the check of what's already there. A file that the check reads only passes if it's empty, or if its first line is exactly a map's heading.
 
 **Where the proofs stop.** These are only tested:
 - **Reading lines.** The numbers that the eight-digit and general readers give, which lines are skipped or refused, and which bytes count as text. Also that the three readers' points are put together correctly, and that the vector reader only learns from a good line with no exponent. The eight-digit reader is proved never to panic, and the owner decided that tests will do for the rest of it.
@@ -148,7 +148,7 @@ A line is read by one of three readers. The *vector reader* takes lines of at mo
 - **Getting the points there.** Cutting a file or a pipe into parts, and handing each part's points to the survey once.
 - **The command.** Passing the options on, with `--min-area` in square millimeters, and comparing each date with the next. In a season, comparing the first with the last, and giving the history each survey in order.
 - **The output.** The text of the report and of the map, including which numbers go in it. Also the order of the patches, their bounds and `depth_m`, the counts of a survey's cells and spikes and of the cells measured both times, `--stats`, and the history's `net_m3` and `mean_m`.
-- **Which files the map may replace.** That the check passes just empty files, maps, new names and what isn't an ordinary file, and that it's made before any survey is read and again at the end.
+- **Which files the map may replace.** That the check reads any ordinary file that would be replaced, that it passes empty files, maps, new names and what isn't an ordinary file, and that it's made before any survey is read and again at the end.
 - **Failures.** The exit codes, which of several failing surveys is reported, the number of a bad line, that a failed read or a wiped stretch of a file stops the run, and that a failed run leaves the old map or the whole new one.
 - **Speed.** The vector code may always give up and leave a line or a point to the plain code. That it takes ordinary ones is tested, as is how many points need a lookup.
 - **Memory.** The plain way to place a point is proved to make no tile but the one that holds it. That the vector code makes the same tiles is tested, and the memory itself is measured.

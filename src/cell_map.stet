@@ -16,7 +16,8 @@ const bytes_per_sync = 8 << 20
 // The file that a map would replace holds something else, or else it couldn't be read.
 pub data NotAMap { read_error: io.Error? = none }
 
-// Fails if saving would replace a file that isn't empty and doesn't begin as a map does.
+// Fails if saving would replace a file that isn't empty, and whose first line isn't just the
+// heading.
 pub fn check_replaceable(path: Path) {
   if io.stat(path)?.kind != :file or is_standard_stream(path) { return }
   check_contents(io.open(path) catch e { fail NotAMap { read_error: e } })
@@ -36,9 +37,11 @@ fn check_contents(file: io.File) {
     }
   }
 
-  var start = [u8(0); columns.size]
+  var start = [u8(0); columns.size + 2]
   size = file.read_at(0, edit start) catch e { fail NotAMap { read_error: e } }
-  if size > 0 and start[..size] != columns.bytes { fail NotAMap {} }
+  if size == 0 { return }
+  ending = start[..size].strip_prefix(columns) else fail NotAMap {}
+  if ending is not [] | ['\n', ..] | ['\r', '\n'] { fail NotAMap {} }
 }
 
 // Such a path may lead to a file, but `io.save_or_print` only adds to the stream. It knows the

@@ -311,9 +311,12 @@ test "a map with a column of notes added isn't replaced" with scenarios {
   })
 }
 
-test "a map needs all of its heading, with any line ending or none" with scenarios {
+test "a map needs just its heading, ended by LF, CR LF or the end of the file" with scenarios {
   with_tool(() => {
-    write_file("m.csv", "from,to,patch,west,south,change_m{each("", "\n")}")
+    write_file(
+      "m.csv",
+      "from,to,patch,west,south,change_m{each("", "\n", "m \n", "m\r", "m\r1", "m\r\r\n")}",
+    )
     expect run_command("--error 0 --map m.csv march june") == not_a_map_refusal("m.csv")
     write_file("m.csv", "from,to,patch,west,south,change_mm{each("", "\r\n")}")
     expect run_command("--error 0 --map m.csv march june").exit_code == 0
