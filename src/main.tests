@@ -182,10 +182,26 @@ test "a stray height that doesn't count as isolated shows up as buildup" with sc
   })
 }
 
-test "an empty survey shares no ground" with scenarios {
+fn no_points_refusal(name: Str) -> CommandResult { refusal(1, "{name}: the survey has no points") }
+
+test "a season doesn't take its own emptied report for the last survey" with scenarios {
   with_tool(() => {
-    write_file("empty", "")
-    expect run_command("--error 0 march empty").stdout.contains("0 cells measured both times")
+    write_file("report.txt", "")
+    expect run_command("--error 0.05 --season march june report.txt")
+      == no_points_refusal("report.txt")
+  })
+}
+
+test "a file that only says Not Found is reported before a later bad line" with scenarios {
+  with_tool(() => {
+    expect season([row_of("1 1"), "Not Found\n", "0 0 x\n"]) == no_points_refusal("b.xyz")
+  })
+}
+
+test "a survey whose points are all spikes shares no ground" with scenarios {
+  with_tool(() => {
+    outcome = compare(row_of("1 1"), each("0 0 1\n0 0 9\n", "0 0 1\n0.5 0 9\n"))
+    expect outcome.exit_code == 0 and outcome.stdout.contains("0 cells measured both times")
   })
 }
 
