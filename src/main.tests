@@ -198,6 +198,17 @@ test "a file that only says Not Found is reported before a later bad line" with 
   })
 }
 
+test "a survey with no points stops the run on any date, whatever else it holds" with scenarios {
+  text = each("", "\n \t\r\n", "\u{feff}", "x y z", "x,y,z\n# 0 0 1\n")
+  names = each("nothing march june", "march nothing june", "march june nothing")
+  options = each("", "--season", "--extra-columns")
+  with_tool(() => {
+    write_file("nothing", text)
+    expect run_command("--error 0 {options} --map m.csv {names}") == no_points_refusal("nothing")
+    expect read_file("m.csv") is none
+  })
+}
+
 test "a survey whose points are all spikes shares no ground" with scenarios {
   with_tool(() => {
     outcome = compare(row_of("1 1"), each("0 0 1\n0 0 9\n", "0 0 1\n0.5 0 9\n"))
@@ -736,11 +747,12 @@ test "a bad middle survey is reported before a bad last one" with scenarios {
 }
 
 test "whichever surveys fail, a season fails as other runs do, and keeps the map" with scenarios {
-  names = List.filled_by(4, i => "{each("good", "bad", "missing")}{i}")
+  names = List.filled_by(4, i => "{each("good", "bad", "empty", "missing")}{i}")
   culprit = names.first_where(name => not name.starts_with("good")) else return
   with_tool(() => {
     for i in 0..names.size {
       write_file("good{i}", row_of("{i}"))
+      write_file("empty{i}", "")
       write_file("bad{i}", "1\n")
     }
 
