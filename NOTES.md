@@ -26,19 +26,19 @@ SPEC.md is a brief, so these were decided here. README.md has the rules in full.
 13. What's in an export's extra columns never changes a height, a count or a volume.
 14. A run that succeeds without `--extra-columns` gives the same report and map with it.
 15. With tabs or commas, an empty x, y or z is never filled from the next column.
+16. A survey with no points stops the run, on any date.
 
 ## Other rules
 - A single point between two spikes is trusted, as the owner decided.
 - A stray whose neighbors were all left unmeasured passes, as the owner decided.
 - A season may wait for its last survey before it reads the middle ones, so each pipe needs its own writer, as the owner decided.
-- If several surveys are bad or unreadable, the earliest named decides the message and the exit code, even in a season. Any failing survey means no report, and leaves a saved map as it was.
+- If several surveys are bad, unreadable or without points, the earliest named decides the message and the exit code, even in a season. Any failing survey means no report, and leaves a saved map as it was.
 - Differences are judged after rounding, as the owner decided. With input finer than a millimeter, one that's less than 1 mm inside the error can be reported.
 - The last line may lack its ending, as the owner decided. A file that's cut off inside its last height, as `1.25` to `1`, gives a wrong point.
 - Patches of equal volume are listed by their first cell, from the south and then from the west. The map lists a patch's cells in the same order.
 - `--stats` counts how points would find their tiles in one pass over the file, so it's the same on any number of cores. The first point in a tile counts as a lookup.
 - A comment or a header may be in UTF-8, CP949 or the like. It's a bad line if it has a byte 0xff, or one below 0x20 other than a tab, since those can hide points, and the owner decided to keep that. A CR at either end is only a blank.
 - With `--extra-columns`, two lines that have lost the ending between them can pass as one, since the second looks like more columns.
-- An empty survey isn't an error. It shares no ground with any other.
 - `--map` is refused if it names one of the surveys, or a file that can't be read, even an empty one.
 - The file at the map's path is checked before any survey is read, and again just before it's replaced. What another program puts there during the map's last write and sync can still be lost.
 - A link to wherever standard output or standard error goes counts as that stream, as /dev/stdout does. The map is written to it, even if it's redirected to a file that isn't a map.

@@ -35,7 +35,9 @@ The largest volume comes first. `volume_mm3` is exact, `depth_m` is the largest 
 | `--tile CELLS` | A tile's edge, a power of two up to 64, and 8 by default. It only affects speed and memory. |
 | `--stats` | Also says how many tiles each survey took, and how many points needed a lookup. |
 
-It exits with 1 for a bad line, which it names, with 2 for a wrong option, an unreadable file or a `--map` file that isn't a map, and with 3 if output couldn't be written. After a bad line, no report is printed. A closed pipe, as with `| head`, ends it with 141.
+It exits with 1 for a bad line or a survey with no points, which it names, with 2 for a wrong option, an unreadable file or a `--map` file that isn't a map, and with 3 if output couldn't be written. If a survey fails, no report is printed. A closed pipe, as with `| head`, ends it with 141.
+
+A survey whose points are all rejected as spikes is no error. **A pipe that's cut short can still pass,** if any of its points got through, so check how many were read.
 
 ## Exports with more columns
 Intensity, class, color or time often follow the height. With `--extra-columns`, if a blank, a tab or a comma follows the height, the rest of the line is ignored. It may hold numbers of any size, times, words in any language, or nothing. Lines with just three columns are still read, so old and new surveys can be compared.
@@ -140,6 +142,7 @@ A line is read by one of three readers. The *vector reader* takes lines of at mo
 - **The vector reader.** It gives exactly a line's first three numbers, read as plain decimals, or else passes the line on to the other readers. It skips none. It only takes a line that differs in nothing but its digits from one that it has learned.
 - **Extra columns, in the general reader alone.** A line that it accepts without `--extra-columns` is read the same with it. If an `x y z` that it accepts is followed by a blank, a tab or a comma and then any text, it gives the same point, unless the rule for commas refuses the line. That rule refuses just the lines described above.
 - **Empty columns, in the general reader alone.** If it accepts a line that has an empty column, marked off by tabs or by commas, all of x, y and z come before that column.
+- **Missing surveys.** Every survey that's described, compared or followed in a history had at least one point.
 - **Files.** Only the map's code writes to files, and it's only asked to save to a path that has passed the check of what's already there. A file that the check reads only passes if it's empty, or if its first line is exactly a map's heading.
 
 **Where the proofs stop.** These are only tested:

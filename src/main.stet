@@ -67,13 +67,19 @@ claim before Builder.finish(builder) { builder.spots.size > 0 }
 
 fn load(options: Options, file: cli.File, take builder: Builder) -> Builder {
   extras: xyz.Extras = if options.extra_columns { :ignored } else { :refused }
-  loading.load(file.path(), builder, extras) catch e {
+  loaded = loading.load(file.path(), builder, extras) catch e {
     match e {
       xyz.BadLine(bad) =>
         fail Failure.bad_survey("{file.text()}:{bad.number}: {bad.problem.message}")
       io.Error(reason) => fail Failure.read_failed(reason.unquoted())
     }
   }
+
+  if loaded.points == 0 {
+    fail Failure.bad_survey("{file.text()}: the survey has no points")
+  }
+
+  loaded
 }
 
 fn new_builder(options: Options) -> Builder {

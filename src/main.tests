@@ -192,6 +192,13 @@ test "a season doesn't take its own emptied report for the last survey" with sce
   })
 }
 
+test "an empty survey in the middle of a season stops it" with scenarios {
+  with_tool(() => {
+    surveys: List<Text> = [row_of("1 1"), "", row_of("0.9 0.9"), row_of("1.1 1"), row_of("0.8 0.8")]
+    expect season(surveys) == no_points_refusal("b.xyz")
+  })
+}
+
 test "a file that only says Not Found is reported before a later bad line" with scenarios {
   with_tool(() => {
     expect season([row_of("1 1"), "Not Found\n", "0 0 x\n"]) == no_points_refusal("b.xyz")
@@ -615,7 +622,7 @@ test "a season's history says when each patch grew" with scenarios {
 test "a history doesn't count what a survey missed or rejected" with scenarios {
   surveys: List<Text> = [
     row_of("1 1 1 1 1") + "3 0 1\n",
-    "",
+    "0 0 1\n0 0 9\n",
     row_of("0.9 0.9 9 0.9 0.9 0.9 0.9"),
     row_of("1.1 0.9 1.05 0.95 1 1 1"),
     row_of("0.8 0.8 0.8 0.8 0.8 0.8"),
@@ -623,7 +630,7 @@ test "a history doesn't count what a survey missed or rejected" with scenarios {
 
   expected = """
     Survey 1, a.xyz: 6 points read, 0 points and 0 cells rejected as spikes, 6 cells kept
-    Survey 2, b.xyz: 0 points read, 0 points and 0 cells rejected as spikes, 0 cells kept
+    Survey 2, b.xyz: 2 points read, 2 points and 0 cells rejected as spikes, 0 cells kept
     Survey 3, c.xyz: 7 points read, 0 points and 1 cell rejected as spikes, 6 cells kept
     Survey 4, d.xyz: 7 points read, 0 points and 0 cells rejected as spikes, 7 cells kept
     Survey 5, e.xyz: 6 points read, 0 points and 0 cells rejected as spikes, 6 cells kept
@@ -1120,6 +1127,11 @@ test "it matches the model on five dates that each miss other ground" (seed: u64
     for i, points in dates { write_file("date{i}", survey_text(points)) }
     for size in [tile_sizes[Int(seed % 6)], 64] {
       outcome = run_command("{options} --tile {size} date0 date1 date2 date3 date4")
+      if dates.find_where(points => points.is_empty()) is some(i) {
+        expect outcome == no_points_refusal("date{i}")
+        continue
+      }
+
       expect outcome.exit_code == 0
       expect table_rows(outcome.stdout) == rows
       expect read_file("map.csv") == map

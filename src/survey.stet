@@ -171,7 +171,7 @@ pub type Builder {
   pub readonly settings: Settings,
   tiling: Tiling,
   cells: Cells,
-  points: Int = 0,
+  pub readonly points: Int = 0,
   pub readonly spots: ProofOnly<List<Spot>> = proof_only([]),
 }
   claim @points == @spots.size and is_built(@spots, @tiling, @cells, @settings)

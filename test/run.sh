@@ -27,6 +27,11 @@ expect_text out 'buildup: 1 patch, 2 cells, 75000000 mm3 (0.075 m3)'
 cat june | expect_exit 0 "$PROGRAM" --error 0.03 march /dev/stdin
 expect_text out 'buildup: 1 patch, 2 cells, 75000000 mm3 (0.075 m3)'
 
+# A pipe whose writer found nothing isn't taken for no change.
+: | expect_exit 1 "$PROGRAM" --error 0.03 march /dev/stdin
+expect_text err '/dev/stdin: the survey has no points'
+[ ! -s out ]
+
 echo '0 0' > bad
 expect_exit 1 "$PROGRAM" --error 0.03 march bad
 expect_text err 'bad:1: expected three numbers'
