@@ -95,6 +95,55 @@ test "a cell that lost a point is only kept if the rest agree" with scenarios {
   })
 }
 
+test "a stray that's given twice isn't buildup" with scenarios {
+  lines = "0 0 1\n0.1 0 1\n0.2 0 1\n0.3 0 2\n0.5 0 1\n"
+  with_tool(() => {
+    stdout = compare(lines, lines.repeat(2)).stdout
+    expect stdout.contains("buildup: 0 patches")
+    expect stdout.contains("10 points read, 2 points and 0 cells rejected as spikes")
+  })
+}
+
+test "points at one height are all spikes if they're at most half of their cell" with scenarios {
+  cells = [
+    "1 1 1 2", "2 1.1 1.1 2 1.1", "1 2 1 2", "0.5 1.1 1.12 0.5", "1 1 1 1.3 1.3", "1 2 2",
+    "1 1 1 2 2.001",
+  ]
+  var earlier = "", later = ""
+  for i, heights in cells {
+    earlier.add("{10 * i} 0 1\n")
+    for height in heights.words() { later.add("{10 * i} 0 {height}\n") }
+  }
+
+  expected = """
+    Survey 1, a.xyz: 7 points read, 0 points and 0 cells rejected as spikes, 7 cells kept
+    Survey 2, b.xyz: 30 points read, 10 points and 0 cells rejected as spikes, 6 cells kept
+    Survey 3, c.xyz: 60 points read, 20 points and 0 cells rejected as spikes, 6 cells kept
+
+    Survey 1 to 2: 6 cells measured both times
+    erosion: 0 patches, 0 cells, 0 mm3 (0.000 m3)
+    buildup: 5 patches, 5 cells, 432500000 mm3 (0.433 m3)
+    patch  kind     cells  volume_mm3  volume_m3  depth_m    west  south    east  north
+        1  buildup      1   250000000      0.250    1.000  50.000  0.000  50.500  0.500
+        2  buildup      1   100000000      0.100    0.400  60.000  0.000  60.500  0.500
+        3  buildup      1    30000000      0.030    0.120  40.000  0.000  40.500  0.500
+        4  buildup      1    27500000      0.028    0.110  30.000  0.000  30.500  0.500
+        5  buildup      1    25000000      0.025    0.100  10.000  0.000  10.500  0.500
+
+    Survey 2 to 3: 6 cells measured both times
+    erosion: 0 patches, 0 cells, 0 mm3 (0.000 m3)
+    buildup: 0 patches, 0 cells, 0 mm3 (0.000 m3)
+
+    """
+
+  with_tool(() => {
+    write_file("a.xyz", earlier)
+    write_file("b.xyz", later)
+    write_file("c.xyz", later.repeat(2))
+    expect run_command("--error 0.05 a.xyz b.xyz c.xyz") == CommandResult { stdout: expected }
+  })
+}
+
 // A survey with one point in each cell of a row.
 fn row_of(heights: Str, west: Int = 0, cell: Int = 500) -> Text {
   var text = ""
