@@ -1133,6 +1133,25 @@ test "extra columns change nothing in the report or the map" (seed: u64) with sc
   })
 }
 
+test "repeating every point, in any order, changes no height and no patch" (seed: u64)
+    with scenarios {
+  var rng = random.new(seed)
+  dates = List.filled_by(2, _ => scatter(edit rng, -2500, -2500, 500))
+  var repeated = List.filled(2 + rng.below(3), dates[1]).flatten()
+  rng.shuffle(edit repeated)
+  (earlier, later) = (survey_text(dates[0]), survey_text(dates[1]))
+  options = "--error 0 --spike {meters_text(rng.below(70))} --map map.csv"
+  with_tool(() => {
+    for first in [earlier, later] {
+      rows = table_rows(compare(first, later, options).stdout)
+      map = read_file("map.csv")
+      outcome = compare(first, survey_text(repeated), options)
+      expect outcome.exit_code == 0
+      expect table_rows(outcome.stdout) == rows and read_file("map.csv") == map
+    }
+  })
+}
+
 // Ten islands of four by four cells. Each lies on a corner of four tiles, whatever their size. A
 // date skips two islands, and takes the rest in its own order, so a tile's number means other
 // ground on each date.

@@ -93,6 +93,10 @@ pub proof fn order_never_changes_a_height(heights: [Height], shuffled: [Height],
   prove all_agree(kept, limit) == all_agree(also_kept, limit)
 }
 
+pub proof fn doubling_never_changes_a_height(heights: [Height], limit: Tolerance) {
+  claim plain_height(heights + heights, limit) == plain_height(heights, limit)
+}
+
 // However far out a spike is, the cell's height stays within the range of its other points.
 pub proof fn a_spike_never_pulls_a_height(
   heights: [Height],

@@ -104,6 +104,23 @@ pub proof fn order_never_changes_the_ground(spots: [Spot], shuffled: [Spot], set
   }
 }
 
+// Nor does giving every point twice.
+pub proof fn doubling_never_changes_the_ground(spots: [Spot], settings: Settings) {
+  claim every at: Position {
+    plain_ground(spots + spots, at, settings) == plain_ground(spots, at, settings)
+  }
+
+  prove every at: Position {
+    mean_at(spots + spots, at, settings) == mean_at(spots, at, settings)
+  } by {
+    spikes.doubling_never_changes_a_height(parts.heights_in(spots, at, settings.cell_size), settings.spike_limit)
+  }
+
+  prove every at: Position {
+    stands_out(spots + spots, at, settings) == stands_out(spots, at, settings)
+  }
+}
+
 // Two touching cells that disagree are both rejected, if both are far above the ground around them.
 // With a `side` of -1, they're far below it.
 pub proof fn two_strays_never_pass(
