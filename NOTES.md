@@ -2,6 +2,7 @@
 
 ## Open questions
 SPEC.md is a brief, so these were decided here. README.md has the rules in full.
+- **Should ground points that tie be dropped, if strays are half of their cell?** They are, since the rule for spikes treats both ends alike. So points at 1, 1, 6 and 15 m give the height 6 m, as 1, 6 and 15 do, and 1, 1, 6 and 6.2 m give 6.1 m.
 - **Are extra columns ignored even if they aren't text?** No. The ticket ignores the rest of the line, but rule 6 outranks it. A wiped stretch of a file, or a line ending such as a lone CR, would pass as columns and hide all the points up to the next LF. So the bytes that make a comment a bad line do the same there.
 - **May a header's extra columns have digits, as in `x,y,z,band1`?** No, since headers are as without the option. That's a bad line unless it begins with `#`.
 - **What do the surveys look like?** One text file for each date, with `x y z` in meters on each line. Without `--extra-columns` a fourth column is refused, since it may mean that the first three are something else.
@@ -27,6 +28,7 @@ SPEC.md is a brief, so these were decided here. README.md has the rules in full.
 14. A run that succeeds without `--extra-columns` gives the same report and map with it.
 15. With tabs or commas, an empty x, y or z is never filled from the next column.
 16. A survey with no points stops the run, on any date.
+17. Giving every point of a survey twice changes no cell's height, and no patch.
 
 ## Other rules
 - A single point between two spikes is trusted, as the owner decided.

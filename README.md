@@ -104,13 +104,14 @@ The last survey is read second. Any survey can be a pipe, but give each its own 
 
 ## How it decides
 1. **Points.** Each line has `x y z` in meters, split by blanks, tabs or commas, in the same projection and datum for every survey. A tab or a comma before x makes a bad line, and so do two tabs or two commas between x and y or between y and z, since they leave a column empty. So columns can't be lined up with several tabs. Only blanks and tabs may follow the height, except with `--extra-columns`. Blank lines, `#` comments and a first line with no digits are skipped. Lines end with LF or CR LF. Numbers are rounded to the nearest millimeter. x and y may be up to a million kilometers from 0, and z from -500 m to 9,000 m after rounding. So a "no data" mark of -999 or -9999 is a bad line, but one inside that range, such as -99, is taken as ground.
-2. **Cells.** Cells are counted from (0, 0), and include their south and west edges. A point that's more than `--spike` above all the others in its cell, or below them all, is dropped. The cell's height is the mean of the rest, to the nearest millimeter. Halves always round up. But a spike may hide a lesser stray. So if a cell lost a point, and the rest span more than `--spike`, the cell is unmeasured and all its points count as rejected. A cell that lost no point keeps its height, however steep it is.
+2. **Cells.** Cells are counted from (0, 0), and include their south and west edges. A cell's points at its highest height are all dropped if they're more than `--spike` above all its other points, and are at most half of its points. The same goes for those at its lowest height, below the others. Every copy of a point counts as read, and as rejected if it's dropped. The cell's height is the mean of the rest, to the nearest millimeter. Halves always round up. But a spike may hide a lesser stray. So if a cell lost a point, and the rest span more than `--spike`, the cell is unmeasured and all its points count as rejected. A cell that lost no point keeps its height, however steep it is.
 3. **Spikes among cells.** A cell that stands out in the same way from all the measured cells among its eight neighbors becomes unmeasured. So does a cell that touches such a spike, by an edge or a corner, unless one of its own neighbors is within `--spike` of it. All of this is judged on the heights from step 2, and it goes no further, so a steep bank isn't eaten away. A point or a cell with nothing to compare it with is kept.
 4. **Patches.** A cell has changed if both surveys measured it and the heights differ by more than `--error`. Cells that changed in the same direction join if they share an edge or a corner. A patch's volume is the sum of its cells' whole differences, times a cell's area.
 
 ### Strays that can still show up
 Heights alone can't always tell a bird from a bank, so these can be reported as change:
-- **Strays that agree,** to within `--spike`, with each other or with any height around them. That goes for points in a cell and for cells that touch.
+- **Strays that agree,** to within `--spike`, with each other or with any height around them. That goes for cells that touch, and for points in a cell if their heights differ, even by a millimeter.
+- **Strays at one height that outnumber the rest of their cell.** Of points at 1, 6 and 6 m, the two at 6 m are kept.
 - **A stray with nothing measured around it,** even if that's because step 2 left its neighbors unmeasured. The owner decided to let it pass.
 - **A stray between a higher height and a lower one, with no spike to cast doubt on it.** That's a point in a cell that lost none, or a cell that touches no spike. Of cells at 1, 1, 4, 8 and 15 m, the one at 4 m is kept.
 - **A stray point that's left between two spikes.** Of points at 1, 6 and 15 m in one cell, the one at 6 m is kept, since a single point on the ground is a spike too. The owner decided to trust it.
@@ -118,7 +119,7 @@ Heights alone can't always tell a bird from a bank, so these can be reported as 
 ## Speed
 Each core reads its own 2 MB parts of a file, parses them with vector instructions and tallies them in tiles of its own. The parts are merged in order, at eight bytes for an ordinary cell. One comparison's patches are joined and saved while the next survey is read.
 
-On four cores, twelve surveys of 10 million points each (3.6 GB, already in the system's cache) take about 0.5 s and 80 MB with `--error 0.05` and `--map`. bench/surveys.sh writes such surveys. Lines are read fastest if they have at most 32 bytes and three decimal places, and points if they come in the order that they were scanned.
+On four cores, twelve surveys of 10 million points each (3.6 GB, already in the system's cache) take about 0.5 s and 80 MB with `--error 0.05` and `--map`. bench/surveys.sh writes such surveys. Lines are read fastest if they have at most 32 bytes and three decimal places, and points if they come in the order that they were scanned and are within `--spike` of the others in their cell.
 
 Extra columns usually make lines longer than that. Two of those surveys take about 0.1 s as they are, 0.4 s with two more numbers on each line, and 0.6 s with lines of 80 bytes.
 
@@ -132,7 +133,7 @@ The proofs cover each stage from a survey's points to its patches and their hist
 A line is read by one of three readers. The *vector reader* takes lines of at most 32 bytes and three decimal places, once it has learned their form from an earlier line. The *eight-digit reader* takes most other lines of plain decimals, and so most lines with extra columns. The *general reader* takes the rest, and defines the format. **That the last two read the right numbers is only tested.**
 
 **Proved:**
-- **Heights.** A survey's cell heights follow from its points alone, by steps 2 and 3 above. Each point counts once, in the cell that contains it. The tile size makes no difference, nor does the order of the points, nor how they were cut into parts, nor what an earlier date left in the memory.
+- **Heights.** A survey's cell heights follow from its points alone, by steps 2 and 3 above. Each point counts once, in the cell that contains it. The tile size makes no difference, nor does the order of the points, nor how they were cut into parts, nor what an earlier date left in the memory. Giving every point twice changes no cell's height, and so no patch.
 - **Spikes.** Every point or cell that those steps reject is rejected, and no other is. If a cell loses a point as a spike, any height that it gets is within the range of its other points, and within `--spike` of each one that was kept. Two touching cells that differ by more than `--spike` are both rejected if both are more than that above the rest around them, or below. Step 3 never rejects a cell that has a neighbor within `--spike` of it.
 - **Changes.** No patch has a cell that's missing from either survey, or that differs by no more than the error. Every other cell is in exactly one patch, with its exact difference.
 - **Patches.** A patch has just the cells that step 4 joins. Its kind, its number of cells and the sum of its differences are right, and the volume for such a sum is exact. Surveys with the same cell heights have patches with the same cells and volumes, wherever the tile boundaries fall.
@@ -157,9 +158,9 @@ A line is read by one of three readers. The *vector reader* takes lines of at mo
 - **Memory.** The plain way to place a point is proved to make no tile but the one that holds it. That the vector code makes the same tiles is tested, and the memory itself is measured.
 
 **The tests of the whole program:**
-- src/main.tests compares the patches and the map with a model that has no tiles. It does so on two random surveys at a random place, for every tile size, and on five dates that each miss other ground, which reuse memory and are split into several jobs. It also compares random seasons' totals and histories, with a random `--min-area`. And it checks that random surveys give the same report and map with `--extra-columns`, whether or not columns are added.
+- src/main.tests compares the patches and the map with a model that has no tiles. It does so on two random surveys at a random place, for every tile size, and on five dates that each miss other ground, which reuse memory and are split into several jobs. It also compares random seasons' totals and histories, with a random `--min-area`. And it checks that random surveys give the same report and map with `--extra-columns`, whether or not columns are added, and the same patches and map if their points are repeated and shuffled.
 - test/model.sh compares the patches and the map with a second model, in awk, on four surveys that are each read in several parts.
-- test/large.sh has nine million points with known changes, and runs them as a season too, from files and from pipes. It also runs them with extra columns.
+- test/large.sh has nine million points with known changes, and runs them as a season too, from files and from pipes. It also runs them with extra columns, and with one date given twice over.
 - test/memory.sh measures a run's peak memory on one core. Strips that are 40 cells wide take at most 16 bytes a cell, and about the same whether they're close together or spread over two million kilometers. Ten dates instead of two, or eight points in a cell instead of one, take at most half as much again. A season of thirty dates takes at most a quarter more than one of three. It's skipped on a machine without GNU time and taskset.
 
 **Checked at run time,** where a failure would stop the program:

@@ -278,20 +278,16 @@ inline fn Cells.append_ordinary(edit self, part: Cells, from: Slot, count: Size)
   for edit level in @levels[first..] { level = max(level, unmeasured) }
 }
 
-// The points next to the ends weren't kept. They were near enough to back the ends up, and only
-// matter beside a spike, so the ends themselves stand in for them.
 inline fn Cells.unpack(self, slot: Slot) -> Tally {
   proved require @levels.get(slot) is some(level) and level > unmeasured
   claim result.is_sound() and result.summary(@spike_limit) == @summary_at(slot)
 
   (height, detail) = (Height(@levels[slot]), Int(@details[slot]))
   count = detail & max_count
-  if count == 1 { return Tally.new(height) }
-
   sum = height * count + ((detail >> remainder_shift) & max_count) - remainder_bias
   lowest = Height(height - ((detail >> below_shift) & max_spread))
   highest = Height(height + (detail >> above_shift))
-  Tally { count, sum, lowest, second_lowest: lowest, second_highest: highest, highest }
+  Tally.of_cluster(count, sum, lowest, highest)
 }
 
 // Returns each slot's height or `unmeasured`, and how many points were spikes. No cells are left.

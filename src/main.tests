@@ -215,7 +215,8 @@ test "a cell at a spike's corner needs a neighbor within the limit" with scenari
 
 // README.md lists these. The ground hasn't changed in any of them.
 table KeptStray  | points: Str                              | volume: Int {
-  in_agreement   | "0 0 1\n0 0 1\n0 0 6\n0 0 6.2"           | 637_500_000
+  in_agreement   | "0 0 1\n0 0 1\n0 0 6\n0 0 6.2"           | 1_275_000_000
+  most_of_a_cell | "0 0 1\n0 0 6\n0 0 6"                    | 1_250_000_000
   between_spikes | "0 0 1\n0 0 6\n0 0 15"                   | 1_250_000_000
   beside_a_stray | "0 0 1\n0.5 0 1\n1 0 4\n1.5 0 8\n2 0 15" | 750_000_000
   alone          | "0 0 6"                                  | 1_250_000_000

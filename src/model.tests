@@ -27,8 +27,10 @@ pub fn kept_points(points: [(Int, Int, Int)], rules: Rules) -> Map<Position, Lis
   var result = Map<Position, List<Int>>()
   for position, heights in gathered {
     var kept = List<Int>()
-    for i, height in heights {
-      if not stands_out(height, heights[..i] + heights[i + 1..], rules.spike) { kept.push(height) }
+    for height in heights {
+      others = heights.filter(other => other != height)
+      is_majority = 2 * others.size < heights.size
+      if is_majority or not stands_out(height, others, rules.spike) { kept.push(height) }
     }
 
     is_spread = kept.any(height => kept.any(other => height > other + rules.spike))

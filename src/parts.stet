@@ -68,15 +68,21 @@ pub type Part {
   claim @points == @spots.size and are_left_over(@leftovers, @spots, @settings.cell_size)
   claim are_tallied(@spots[..@points - @leftovers.size], @tiling, @cells, @settings)
 
-// Each slot has four *ends*: its lowest height, minus its highest, and the same for the next ones
-// in. Smaller is then more extreme for all four, so a point updates them with one vector minimum.
+// A point that's too far from its slot's cluster to join it. It may be ground or a spike. These get
+// a whole tally once the part is read, since keeping one for every slot would slow every point.
+data Outlier { slot: Slot, height: Height }
+
+// A slot's *cluster* is its first point, and each later one that's within the spike limit of all
+// those in it. That's nearly every point, and a cluster needs no more than a total and two *ends*:
+// its lowest height, and minus its highest. A point updates both with one vector minimum.
 pub type Gatherer {
   pub readonly settings: Settings,
   tiling: Tiling,
   locator: Locator,
   steps: [i32; capacity] = [0; capacity],
-  ends: List<[Height; 4]> = [],
+  ends: List<[Height; 2]> = [],
   totals: List<Int> = [],
+  outliers: List<Outlier> = [],
   leftovers: List<Sample> = [],
   points: Int = 0,
   pub readonly spots: ProofOnly<List<Spot>> = proof_only([]),
@@ -86,7 +92,14 @@ pub type Gatherer {
     and @locator.cell_size == @settings.cell_size
   claim @points == @spots.size and are_left_over(@leftovers, @spots, @settings.cell_size)
   claim @totals.size % lanes == 0
-    and are_gathered(@spots[..@points - @leftovers.size], @tiling, @ends, @totals, @settings)
+    and are_gathered(
+      @spots[..@points - @leftovers.size],
+      @tiling,
+      @ends,
+      @totals,
+      @outliers,
+      @settings,
+    )
 
 pub fn Gatherer.new(settings: Settings) -> Gatherer {
   claim result.settings == settings and result.spots.is_empty()
@@ -118,7 +131,7 @@ pub fn Gatherer.add(edit self, points: Batch) {
     }
 
     slots = @tiling.slot_count().round_up(lanes)
-    @ends.grow_to(slots, [max_height; 4])
+    @ends.grow_to(slots, [max_height; 2])
     @totals.grow_to(slots, 0)
     proof new_slots_are_empty(
       @spots,
@@ -128,13 +141,16 @@ pub fn Gatherer.add(edit self, points: Batch) {
       @ends,
       old @totals,
       @totals,
+      @outliers,
       @settings,
     )
     add_heights(
       points,
       @steps,
+      @settings.spike_limit,
       edit @ends,
       edit @totals,
+      edit @outliers,
       proof_only(Layout { spots: @spots, tiling: @tiling, settings: @settings }),
     )
   }
@@ -181,19 +197,28 @@ fn place_one_by_one(
 simd fn add_heights(
   points: Batch,
   steps: [i32; capacity],
-  edit ends: [[Height; 4]],
+  spike_limit: Tolerance,
+  edit ends: [[Height; 2]],
   edit totals: [Int],
+  edit outliers: List<Outlier>,
   layout: ProofOnly<Layout>,
 ) {
   require ends.size == totals.size
-  proved require are_gathered(layout.spots, layout.tiling, ends, totals, layout.settings),
-    layout.spots.size + points.size <= max_points
+  proved require are_gathered(layout.spots, layout.tiling, ends, totals, outliers, layout.settings),
+    layout.spots.size + points.size <= max_points,
+    layout.settings.spike_limit == spike_limit
   proved require every i in 0..points.size {
     is_step(steps[i], layout.tiling, points, layout.settings.cell_size, i)
   }
 
-  claim are_gathered(layout.spots + points.spots(), layout.tiling, ends, totals, layout.settings)
-    and totals.size == old totals.size
+  claim are_gathered(
+    layout.spots + points.spots(),
+    layout.tiling,
+    ends,
+    totals,
+    outliers,
+    layout.settings,
+  ) and totals.size == old totals.size
 
   var slot = 0
   for i in 0..points.size {
@@ -202,6 +227,7 @@ simd fn add_heights(
       layout.tiling,
       ends,
       totals,
+      outliers,
       layout.settings,
     ) and totals.size == old totals.size
     invariant if i == 0 {
@@ -212,22 +238,28 @@ simd fn add_heights(
 
     spec ends_before = ends
     spec totals_before = totals
+    spec outliers_before = outliers
     slot += steps[i]
     height = points.heights[i]
-    var had = [Height(0); 4], offered = [Height(0); 4], floors = [Height(0); 4]
-    for k in 0..4 { had[k] = ends[slot][k] }
+
+    // The narrowest vector has four lanes, and only the first two are used.
+    var joined = [Height(0); 4], offered = [Height(0); 4], minus_spread = [i32(0); 4]
+    for k in 0..2 { joined[k] = ends[slot][k] }
     for k in 0..4 { offered[k] = height }
     for k in 0..4 {
       offered[k] = if k % 2 == 0 { offered[k] } else { -offered[k] }
     }
 
-    for k in 0..4 {
-      floors[k] = if k < 2 { -max_height } else { had[k - 2] }
+    for k in 0..4 { joined[k] = min(joined[k], offered[k]) }
+    for k in 0..4 { minus_spread[k] = joined[k] + joined[k ^ 1] }
+    if minus_spread[0] >= -spike_limit {
+      // Storing the ends first would hold up the load of the total.
+      totals[slot] += (Int(height) << count_bits) + 1
+      for k in 0..2 { ends[slot][k] = joined[k] }
+    } else {
+      outliers.push(Outlier { slot, height })
     }
 
-    for k in 0..4 { had[k] = min(had[k], max(floors[k], offered[k])) }
-    for k in 0..4 { ends[slot][k] = had[k] }
-    totals[slot] += (Int(height) << count_bits) + 1
     proof one_more_is_gathered(
       layout.spots + points.spots()[..i],
       points.spot(i),
@@ -237,6 +269,8 @@ simd fn add_heights(
       ends,
       totals_before,
       totals,
+      outliers_before,
+      outliers,
       layout.settings,
     )
     prove layout.spots + points.spots()[..i] + [points.spot(i)]
@@ -248,6 +282,7 @@ pub fn Gatherer.finish(take self) -> Part {
   claim result.settings == @settings and result.spots == @spots
 
   var cells = pack(@ends, @totals, @settings.spike_limit)
+  add_outliers(@outliers, edit cells)
   Part {
     settings: @settings,
     tiling: take @tiling,
@@ -258,11 +293,27 @@ pub fn Gatherer.finish(take self) -> Part {
   }
 }
 
-simd fn pack(ends: [[Height; 4]], totals: [Int], spike_limit: Tolerance) -> Cells {
-  proved require are_sound(ends, totals), totals.size % lanes == 0
+fn add_outliers(outliers: [Outlier], edit packed: Cells) {
+  spec limit = old packed.spike_limit
+  claim packed.spike_limit == limit and every slot: Slot {
+    packed.summary_at(slot) == with_outliers((old packed).summary_at(slot), outliers, slot, limit)
+  }
+
+  for i, outlier in outliers {
+    invariant packed.spike_limit == limit and every slot: Slot {
+      packed.summary_at(slot)
+        == with_outliers((old packed).summary_at(slot), outliers[..i], slot, limit)
+    }
+
+    packed.add(outlier.slot, Tally.new(outlier.height))
+  }
+}
+
+simd fn pack(ends: [[Height; 2]], totals: [Int], spike_limit: Tolerance) -> Cells {
+  proved require are_sound(ends, totals, spike_limit), totals.size % lanes == 0
   claim result.size() == totals.size and result.spike_limit == spike_limit
   claim every slot: Slot {
-    result.summary_at(slot) == summary_in(ends, totals, slot, spike_limit)
+    result.summary_at(slot) == cluster_in(ends, totals, slot, spike_limit)
   }
 
   var packed = Cells.new(spike_limit)
@@ -289,8 +340,8 @@ simd fn pack(ends: [[Height; 4]], totals: [Int], spike_limit: Tolerance) -> Cell
   packed
 }
 
-inline fn briefs_of(ends: [[Height; 4]], totals: [Int], first: Slot) -> cells.Briefs {
-  proved require are_sound(ends, totals)
+inline fn briefs_of(ends: [[Height; 2]], totals: [Int], first: Slot) -> cells.Briefs {
+  proved require are_sound(ends, totals, 2 * max_height)
   claim every k in 0..lanes { result.stand_for(k, tally_in(ends, totals, first + k)) }
 
   (some_ends, some_totals) = (ends[first..first + lanes], totals[first..first + lanes])
@@ -302,13 +353,6 @@ inline fn briefs_of(ends: [[Height; 4]], totals: [Int], first: Slot) -> cells.Br
   brief
 }
 
-fn tally_of(ends: [Height; 4], total: Int) -> Tally {
-  Tally {
-    count: total & max_points,
-    sum: total >> count_bits,
-    lowest: ends[0],
-    highest: -ends[1],
-    second_lowest: ends[2],
-    second_highest: -ends[3],
-  }
+fn tally_of(ends: [Height; 2], total: Int) -> Tally {
+  Tally.of_cluster(total & max_points, total >> count_bits, ends[0], -ends[1])
 }

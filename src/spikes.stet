@@ -28,13 +28,12 @@ pub proof fn standing_out_is_always_a_spike(height: Height, others: [Height], li
   }
 }
 
-// One of a cell's points is *stray* if there are others, and all of them are more than the limit
-// below it, or all are more than that above it.
+// A cell's points at one height are *stray* if they're at most half of its points, and all the
+// others are more than the limit below them, or all are more than that above them.
 pub spec fn is_stray(height: Height, heights: [Height], limit: Tolerance) -> Bool {
-  others = heights.size - 1
-  others > 0
-    and (heights.count(other => other < height - limit) == others
-      or heights.count(other => other > height + limit) == others)
+  is_above = every other in heights { other == height or other < height - limit }
+  is_below = every other in heights { other == height or other > height + limit }
+  2 * heights.count_of(height) <= heights.size and (is_above or is_below)
 }
 
 // The height of a cell that has these points: the mean of those that aren't stray. If it had a
@@ -59,27 +58,20 @@ pub proof fn a_summary_gives_the_height(heights: [Height], limit: Tolerance) {
 
   summary = summary_of(heights, limit)
   summary_is_true(heights, limit)
-  if heights.size > 1 {
-    prove every height in heights {
-      is_stray(height, heights, limit)
-        == (height == summary.lowest and summary.is_lowest_alone
-          or height == summary.highest and summary.is_highest_alone)
-    } by {
-      only_an_end_can_stray(height, heights, limit)
-    }
+  prove every height in heights { is_stray(height, heights, limit) == summary.drops(height) } by {
+    only_an_end_can_stray(height, heights, limit)
+  }
 
-    (low, high) = (Height(summary.lowest), Height(summary.highest))
-    prove if summary.is_lowest_alone { heights.count_of(low) == 1 and low != high }
-    prove if summary.is_highest_alone { heights.count_of(high) == 1 }
+  if heights.size > 0 {
     dropping(
       heights,
-      low,
-      summary.is_lowest_alone,
-      high,
-      summary.is_highest_alone,
+      Height(summary.lowest),
+      summary.drops_lowest(),
+      Height(summary.highest),
+      summary.drops_highest(),
       height => not is_stray(height, heights, limit),
     )
-    inner_ends_span_the_rest(heights, limit)
+    kept_ends_span_the_rest(heights, limit)
   }
 }
 
@@ -95,9 +87,21 @@ pub proof fn order_never_changes_a_height(heights: [Height], shuffled: [Height],
 
 pub proof fn doubling_never_changes_a_height(heights: [Height], limit: Tolerance) {
   claim plain_height(heights + heights, limit) == plain_height(heights, limit)
+
+  doubled = heights + heights
+  prove every height in heights {
+    is_stray(height, doubled, limit) == is_stray(height, heights, limit)
+  }
+
+  kept = heights.filter(height => not is_stray(height, heights, limit))
+  prove heights.filter(height => not is_stray(height, doubled, limit)) == kept
+  prove doubled.filter(height => not is_stray(height, doubled, limit)) == kept + kept
+  prove all_agree(kept + kept, limit) == all_agree(kept, limit)
+  if kept.size > 0 { doubling_keeps_the_mean(kept.sum(), kept.size) }
 }
 
-// However far out a spike is, the cell's height stays within the range of its other points.
+// However far out a spike is, and even if it's half of a cell's points, the cell's height stays
+// within the range of the others.
 pub proof fn a_spike_never_pulls_a_height(
   heights: [Height],
   spike: Height,
@@ -105,13 +109,10 @@ pub proof fn a_spike_never_pulls_a_height(
   high: Height,
   limit: Tolerance,
 ) {
-  require heights.size > 1,
-    heights.count_of(spike) == 1,
-    spike > high + limit or spike < low - limit
+  require 2 * heights.count_of(spike) <= heights.size, spike > high + limit or spike < low - limit
   require every height in heights { height == spike or low <= height <= high }
   claim if plain_height(heights, limit) is some(height) { low <= height <= high }
 
-  one_apart(heights, spike, limit)
   mean_is_within(heights.filter(height => not is_stray(height, heights, limit)), low, high)
 }
 
@@ -131,9 +132,9 @@ pub proof fn a_spike_never_hides_a_stray(
   if all_agree(kept, limit) { mean_is_within(kept, ground - limit, ground + limit) }
 }
 
-// Sums up a cell's points in a fixed space. Only the highest or the lowest point can be a spike,
-// so it's enough to keep two from each end. Those next to the ends mean nothing until there are
-// two points.
+// Sums up a cell's points in a fixed space. Only those at the highest or the lowest height can be
+// spikes, so it's enough to count them and to keep the next height in from each end. Those next
+// heights mean nothing until two points differ.
 pub data Tally {
   count: Int where it >= 1,
   sum: Int,
@@ -141,6 +142,8 @@ pub data Tally {
   second_lowest: Height,
   second_highest: Height,
   highest: Height,
+  at_lowest: Int,
+  at_highest: Int,
 }
 
 // A cell's height, and how many of its points were rejected. If they all were, it has no height.
@@ -157,6 +160,30 @@ pub fn Tally.new(height: Height) -> Tally {
     second_lowest: max_height,
     second_highest: -max_height,
     highest: height,
+    at_lowest: 1,
+    at_highest: 1,
+  }
+}
+
+// The tally of points that are all within the spike limit of each other. If their ends differ, each
+// backs the other up for good, so it doesn't matter how many are at an end, or what lies between.
+pub inline fn Tally.of_cluster(count: Int, sum: Int, lowest: Height, highest: Height) -> Tally {
+  require count > 0
+  claim never panics
+
+  if lowest == highest {
+    return Tally { ..Tally.new(lowest), count, sum, at_lowest: count, at_highest: count }
+  }
+
+  Tally {
+    count,
+    sum,
+    lowest,
+    second_lowest: highest,
+    second_highest: lowest,
+    highest,
+    at_lowest: 1,
+    at_highest: 1,
   }
 }
 
@@ -169,10 +196,26 @@ pub inline fn Tally.merge(edit self, other: Tally) {
 
   @count += other.count
   @sum += other.sum
-  @second_lowest = min(min(@second_lowest, other.second_lowest), max(@lowest, other.lowest))
-  @second_highest = max(max(@second_highest, other.second_highest), min(@highest, other.highest))
+  @at_lowest = copies_at_end(@at_lowest, other.at_lowest, other.lowest - @lowest)
+  @at_highest = copies_at_end(@at_highest, other.at_highest, @highest - other.highest)
+  @second_lowest = min(@second_lowest, other.second_lowest)
+  @second_highest = max(@second_highest, other.second_highest)
+  if other.lowest != @lowest {
+    @second_lowest = min(@second_lowest, max(@lowest, other.lowest))
+  }
+
+  if other.highest != @highest {
+    @second_highest = max(@second_highest, min(@highest, other.highest))
+  }
+
   @lowest = min(@lowest, other.lowest)
   @highest = max(@highest, other.highest)
+}
+
+// How many points are at one end of two tallies together. Ours is further out than theirs by
+// `lead`.
+inline fn copies_at_end(ours: Int, theirs: Int, lead: Int) -> Int {
+  (if lead >= 0 { ours } else { 0 }) + (if lead <= 0 { theirs } else { 0 })
 }
 
 // Averages the points that aren't spikes. A spike may hide a lesser stray, so if there was one and
@@ -180,18 +223,18 @@ pub inline fn Tally.merge(edit self, other: Tally) {
 pub fn Tally.reading(self, limit: Tolerance) -> Reading {
   claim if @is_sound() { result.height == @summary(limit).height(limit) }
 
-  if @count == 1 { return Reading { height: @lowest, spikes: 0 } }
+  if @lowest == @highest { return Reading { height: @lowest, spikes: 0 } }
 
   var count: Int = @count, sum = @sum, lowest = @lowest, highest = @highest
-  if is_spike(@lowest, @second_lowest, @highest, limit) {
-    count -= 1
-    sum -= @lowest
+  if 2 * @at_lowest <= @count and is_spike(@lowest, @second_lowest, @highest, limit) {
+    count -= @at_lowest
+    sum -= @at_lowest * @lowest
     lowest = @second_lowest
   }
 
-  if is_spike(@highest, @lowest, @second_highest, limit) {
-    count -= 1
-    sum -= @highest
+  if 2 * @at_highest <= @count and is_spike(@highest, @lowest, @second_highest, limit) {
+    count -= @at_highest
+    sum -= @at_highest * @highest
     highest = @second_highest
   }
 

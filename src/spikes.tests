@@ -18,6 +18,13 @@ test "two points that disagree leave the cell unmeasured" {
   expect reading_of([100, 2100], 300) == Reading { height: none, spikes: 2 }
 }
 
+test "strays at one height are all dropped, unless they outnumber the rest" {
+  expect reading_of([900, 0, 900, 2], 300) == Reading { height: 1, spikes: 2 }
+  expect reading_of([-900, 0, -900, 2], 300) == Reading { height: 1, spikes: 2 }
+  expect reading_of([900, 0, 900, 0], 300) == Reading { height: none, spikes: 4 }
+  expect reading_of([900, 0, 900, 5, 900], 300) == Reading { height: 541, spikes: 0 }
+}
+
 test "two stray points on one side leave the cell unmeasured" {
   expect reading_of([0, 0, 0, 900, 5000], 300) == Reading { height: none, spikes: 5 }
   expect reading_of([0, 0, 0, -900, -5000], 300) == Reading { height: none, spikes: 5 }
@@ -38,16 +45,13 @@ test "the highest and lowest possible heights are ordinary" {
   expect reading_of([height, -height, height], 0) == Reading { height, spikes: 1 }
 }
 
-test "a tally agrees with a look at every point" (first: i8, rest: List<i8>, limit: u8) {
-  var heights: List<Height> = [first]
-  for height in rest { heights.push(height) }
-
+fn expect_same_as_plain(heights: [Height], limit: Tolerance) {
   var kept = List<Int>()
-  for i, height in heights {
-    others = heights[..i] + heights[i + 1..]
+  for height in heights {
+    others = heights.filter(other => other != height)
     is_above_all = others.all(other => height > other + limit)
     is_below_all = others.all(other => height < other - limit)
-    if others.is_empty() or not (is_above_all or is_below_all) { kept.push(height) }
+    if 2 * others.size < heights.size or not (is_above_all or is_below_all) { kept.push(height) }
   }
 
   is_spread = kept.any(height => kept.any(other => height > other + limit))
@@ -59,4 +63,14 @@ test "a tally agrees with a look at every point" (first: i8, rest: List<i8>, lim
   if reading.height is some(mean) {
     expect -kept.size < 2 * (mean * kept.size - kept.sum()) <= kept.size
   }
+}
+
+test "a tally agrees with a look at every point" (first: i8, rest: List<i8>, limit: u8) {
+  var heights: List<Height> = [first]
+  for height in rest { heights.push(height) }
+  expect_same_as_plain(heights, limit)
+}
+
+test "a tally agrees with a look at every point, however its points tie" {
+  expect_same_as_plain(List.filled_by(each(1..=6), _ => Height(each(0, 1, 3, 6))), each(0, 1, 2))
 }

@@ -113,7 +113,10 @@ pub proof fn doubling_never_changes_the_ground(spots: [Spot], settings: Settings
   prove every at: Position {
     mean_at(spots + spots, at, settings) == mean_at(spots, at, settings)
   } by {
-    spikes.doubling_never_changes_a_height(parts.heights_in(spots, at, settings.cell_size), settings.spike_limit)
+    spikes.doubling_never_changes_a_height(
+      parts.heights_in(spots, at, settings.cell_size),
+      settings.spike_limit,
+    )
   }
 
   prove every at: Position {

@@ -99,6 +99,23 @@ test "a survey is the same however its file is cut into parts" (seed: u64) {
   })
 }
 
+// With up to 120 points, a cell may be packed, or too full for that, when its next point comes.
+test "repeated heights are counted, whichever parts they're in" (seed: u64) {
+  var rng = random.new(seed)
+  heights = List.filled_by(
+    2 + rng.below(3),
+    _ => Height([-500_000, 0, 1, 300, 301, 1500, max_height][rng.below(7)]),
+  )
+  most = each(4, 40)
+  pieces = List.filled_by(3, _ => List.filled_by(rng.below(most + 1), _ => {
+    Point { x: 0, y: 0, height: heights[rng.below(heights.size)] }
+  }))
+
+  settings = Settings { cell_size: 1, tile_size: 8, spike_limit: each(0, 300, 2000) }
+  expect_same_as_model(pieces, settings)
+  expect_same_as_model([pieces.flatten()], settings)
+}
+
 test "the points that a part has no room for still count" {
   settings = Settings { cell_size: 1, tile_size: 64, spike_limit: 300 }
   points = List.filled_by(600, i => Point {

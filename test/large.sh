@@ -47,6 +47,11 @@ done
 cat date1 | "$PROGRAM" --error 0.02 --stats date0 /dev/stdin > from_pipe
 cmp from_file from_pipe
 
+# A survey that's given twice over has the same heights, and loses both copies of each bird.
+cat date1 date1 | "$PROGRAM" --error 0.02 --map other_map date0 /dev/stdin date2 > doubled
+grep -qF '6,000,000 points read, 2,000 points and 0 cells rejected as spikes' doubled
+cmp map other_map
+
 # Exports with more columns give the same report and map, from files or from a pipe.
 mkdir exports
 cp date0 exports

@@ -8,7 +8,7 @@ export LC_ALL=C
 # Prints three strips that wander with the date, across the origin and across a corner of the 100 km
 # grid. They have gaps and holes, and points and whole cells that stand out, alone and in groups. Odd
 # dates are flown backward, and the third is the shortest, so it doesn't fill the memory that it gets
-# from the first.
+# from the first. Some points are repeated, at once or at the end of the file.
 survey() {
   awk -v date="$1" 'BEGIN {
     srand(date + 1)
@@ -26,10 +26,14 @@ survey() {
         is_flock = rand() < 0.01
         for (points = 1 + int(3 * rand()) + 3 * is_flock; points > 0; points--) {
           noise = rand() < (is_flock ? 0.4 : 0.01) ? 2 * rand() : 0.02 * rand()
-          printf "%.3f %.3f %.3f\n", (x + rand()) / 2, (y + rand()) / 2, z + noise
+          point = sprintf("%.3f %.3f %.3f", (x + rand()) / 2, (y + rand()) / 2, z + noise)
+          print point
+          if (rand() < 0.1) print point
+          if (rand() < 0.1) repeats[++repeat_count] = point
         }
       }
     }
+    for (i = 1; i <= repeat_count; i++) print repeats[i]
   }'
 }
 
@@ -49,8 +53,8 @@ ground() {
         kept = sum = 0
         for (i = 1; i <= size; i++) {
           count = 0
-          for (j = 1; j <= size; j++) if (j != i) others[++count] = zs[j]
-          if (stands_out(zs[i], others, count)) continue
+          for (j = 1; j <= size; j++) if (zs[j] != zs[i]) others[++count] = zs[j]
+          if (size - count <= size / 2 && stands_out(zs[i], others, count)) continue
           if (!kept || zs[i] < low) low = zs[i]
           if (!kept || zs[i] > high) high = zs[i]
           kept++

@@ -12,16 +12,8 @@ spec fn fields_of(detail: u32) -> Fields {
 }
 
 spec fn summary_of_packed(height: Int, fields: Fields) -> Summary {
-  Summary {
-    count: fields.count,
-    sum: height * fields.count + fields.remainder - remainder_bias,
-    lowest: height - fields.below,
-    highest: height + fields.above,
-    is_lowest_alone: fields.count == 1,
-    is_highest_alone: fields.count == 1,
-    inner_lowest: if fields.count == 1 { max_height } else { height - fields.below },
-    inner_highest: if fields.count == 1 { -max_height } else { height + fields.above },
-  }
+  sum = height * fields.count + fields.remainder - remainder_bias
+  Summary.of_cluster(fields.count, sum, height - fields.below, height + fields.above)
 }
 
 // The numbers agree with each other, and no point is a spike.
@@ -34,7 +26,6 @@ spec fn is_packed(height: Int, fields: Fields, limit: Tolerance) -> Bool {
     and -max_height <= summary.lowest
     and summary.highest <= min(summary.lowest + limit, max_height)
     and summary.count * summary.lowest <= summary.sum <= summary.count * summary.highest
-    and (summary.count > 1 or summary.lowest == summary.highest)
 }
 
 spec fn are_sound(levels: [Level], details: [u32], unusual: [Unusual], limit: Tolerance) -> Bool {

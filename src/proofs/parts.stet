@@ -1,29 +1,56 @@
 part of parts
 
-spec fn tally_in(ends: [[Height; 4]], totals: [Int], slot: Int) -> Tally? {
+spec fn tally_in(ends: [[Height; 2]], totals: [Int], slot: Int) -> Tally? {
   total = try totals.get(slot)
-  four = try ends.get(slot)
+  pair = try ends.get(slot)
   if total & max_points == 0 { return none }
-  Tally {
-    count: total & max_points,
-    sum: total >> count_bits,
-    lowest: four[0],
-    highest: -four[1],
-    second_lowest: four[2],
-    second_highest: -four[3],
-  }
+  Tally.of_cluster(total & max_points, total >> count_bits, pair[0], -pair[1])
 }
 
-spec fn summary_in(ends: [[Height; 4]], totals: [Int], slot: Int, limit: Tolerance) -> Summary {
+spec fn cluster_in(ends: [[Height; 2]], totals: [Int], slot: Int, limit: Tolerance) -> Summary {
   if tally_in(ends, totals, slot) is some(tally) { tally.summary(limit) } else { Summary.empty() }
 }
 
-spec fn are_sound(ends: [[Height; 4]], totals: [Int]) -> Bool {
+// Adds the outliers that are in this slot.
+spec fn with_outliers(
+  cluster: Summary,
+  outliers: [Outlier],
+  slot: Int,
+  limit: Tolerance,
+) -> Summary {
+  claim if cluster.is_sound() { result.is_sound() and result.count >= cluster.count }
+  claim result == cluster or any outlier in outliers { outlier.slot == slot }
+
+  last = outliers.last() else return cluster
+  before = with_outliers(cluster, outliers[..outliers.size - 1], slot, limit)
+  if last.slot == slot { before.plus(Summary.of_one(last.height), limit) } else { before }
+}
+
+// A point can join its cluster as if it had come before the outliers.
+proof fn outliers_can_wait(
+  cluster: Summary,
+  height: Height,
+  outliers: [Outlier],
+  slot: Int,
+  limit: Tolerance,
+) {
+  require cluster.is_sound()
+  claim with_outliers(cluster.plus(Summary.of_one(height), limit), outliers, slot, limit)
+    == with_outliers(cluster, outliers, slot, limit).plus(Summary.of_one(height), limit)
+
+  if outliers.last() is some(last) {
+    rest = outliers[..outliers.size - 1]
+    outliers_can_wait(cluster, height, rest, slot, limit)
+    spikes.points_can_swap(with_outliers(cluster, rest, slot, limit), height, last.height, limit)
+  }
+}
+
+spec fn are_sound(ends: [[Height; 2]], totals: [Int], limit: Tolerance) -> Bool {
   ends.size == totals.size and every slot in 0..totals.size {
     if tally_in(ends, totals, slot) is some(tally) {
-      tally.is_sound()
+      tally.is_sound() and tally.highest - tally.lowest <= limit
     } else {
-      totals[slot] == 0 and ends[slot] == [max_height; 4]
+      totals[slot] == 0 and ends[slot] == [max_height; 2]
     }
   }
 }
@@ -31,7 +58,7 @@ spec fn are_sound(ends: [[Height; 4]], totals: [Int]) -> Bool {
 // It has the slots before `end`, apart from those of the last 16 that have a bit in `waiting`.
 spec fn is_packed_up_to(
   packed: Cells,
-  ends: [[Height; 4]],
+  ends: [[Height; 2]],
   totals: [Int],
   limit: Tolerance,
   end: Int,
@@ -40,7 +67,7 @@ spec fn is_packed_up_to(
   packed.size() == totals.size and packed.spike_limit == limit and every slot: Slot {
     packed.summary_at(slot)
       == if slot < end and not has_bit(waiting, slot - (end - lanes)) {
-        summary_in(ends, totals, slot, limit)
+        cluster_in(ends, totals, slot, limit)
       } else {
         Summary.empty()
       }
@@ -97,14 +124,18 @@ spec data Layout { spots: List<Spot>, tiling: Tiling, settings: Settings }
 spec fn are_gathered(
   spots: [Spot],
   tiling: Tiling,
-  ends: [[Height; 4]],
+  ends: [[Height; 2]],
   totals: [Int],
+  outliers: [Outlier],
   settings: Settings,
 ) -> Bool {
-  are_sound(ends, totals)
+  limit = settings.spike_limit
+  are_sound(ends, totals, limit)
     and (every slot in 0..totals.size { tiling.has_slot(slot) or totals[slot] == 0 })
+    and (every outlier in outliers { tiling.has_slot(outlier.slot) })
     and every at: Position {
-      summary_in(ends, totals, tiling.slot_of(at.x, at.y) else -1, settings.spike_limit)
+      slot = tiling.slot_of(at.x, at.y) else -1
+      with_outliers(cluster_in(ends, totals, slot, limit), outliers, slot, limit)
         == summary_in_cell(spots, at, settings)
     }
 }
@@ -113,19 +144,21 @@ proof fn new_slots_are_empty(
   spots: [Spot],
   before: Tiling,
   after: Tiling,
-  old_ends: [[Height; 4]],
-  ends: [[Height; 4]],
+  old_ends: [[Height; 2]],
+  ends: [[Height; 2]],
   old_totals: [Int],
   totals: [Int],
+  outliers: [Outlier],
   settings: Settings,
 ) {
-  require are_gathered(spots, before, old_ends, old_totals, settings), after.extends(before)
+  require are_gathered(spots, before, old_ends, old_totals, outliers, settings),
+    after.extends(before)
   require old_ends.is_prefix_of(ends), old_totals.is_prefix_of(totals), ends.size == totals.size
   require every slot in old_totals.size..totals.size {
-    totals[slot] == 0 and ends[slot] == [max_height; 4]
+    totals[slot] == 0 and ends[slot] == [max_height; 2]
   }
 
-  claim are_gathered(spots, after, ends, totals, settings)
+  claim are_gathered(spots, after, ends, totals, outliers, settings)
 
   slots_stay(before, after)
 
@@ -135,34 +168,32 @@ proof fn new_slots_are_empty(
   }
 }
 
-spec fn ends_with(ends: [Height; 4], height: Height) -> [Height; 4] {
-  [
-    min(ends[0], height),
-    min(ends[1], -height),
-    min(ends[2], max(ends[0], height)),
-    min(ends[3], max(ends[1], -height)),
-  ]
+spec fn ends_with(ends: [Height; 2], height: Height) -> [Height; 2] {
+  [min(ends[0], height), min(ends[1], -height)]
 }
 
+spec fn spread_of(ends: [Height; 2]) -> Int { -ends[1] - ends[0] }
+
 proof fn one_more_in_slot(
-  old_ends: [[Height; 4]],
-  ends: [[Height; 4]],
+  old_ends: [[Height; 2]],
+  ends: [[Height; 2]],
   old_totals: [Int],
   totals: [Int],
   slot: Int,
   height: Height,
   limit: Tolerance,
 ) {
-  require are_sound(old_ends, old_totals),
+  require are_sound(old_ends, old_totals, limit),
     0 <= slot < totals.size,
     ends.size == totals.size,
     totals.size == old_totals.size
-  require summary_in(old_ends, old_totals, slot, limit).count < max_points
+  require cluster_in(old_ends, old_totals, slot, limit).count < max_points,
+    spread_of(ends[slot]) <= limit
   require ends[slot] == ends_with(old_ends[slot], height),
     totals[slot] == old_totals[slot] + (height << count_bits) + 1
   claim tally_in(ends, totals, slot) is some(tally) and tally.is_sound()
-  claim summary_in(ends, totals, slot, limit)
-    == summary_in(old_ends, old_totals, slot, limit).plus(Summary.of_one(height), limit)
+  claim cluster_in(ends, totals, slot, limit)
+    == cluster_in(old_ends, old_totals, slot, limit).plus(Summary.of_one(height), limit)
 
   prove totals[slot] & max_points == (old_totals[slot] & max_points) + 1
 }
@@ -171,35 +202,50 @@ proof fn one_more_is_gathered(
   spots: [Spot],
   spot: Spot,
   tiling: Tiling,
-  slot: Int,
-  old_ends: [[Height; 4]],
-  ends: [[Height; 4]],
+  slot: Slot,
+  old_ends: [[Height; 2]],
+  ends: [[Height; 2]],
   old_totals: [Int],
   totals: [Int],
+  old_outliers: [Outlier],
+  outliers: [Outlier],
   settings: Settings,
 ) {
-  spec cell = spot.cell(settings.cell_size)
+  spec (cell, limit) = (spot.cell(settings.cell_size), settings.spike_limit)
 
-  require are_gathered(spots, tiling, old_ends, old_totals, settings), spots.size < max_points
+  require are_gathered(spots, tiling, old_ends, old_totals, old_outliers, settings),
+    spots.size < max_points
   require tiling.slot_of(cell.x, cell.y) == slot,
     slot < totals.size,
     ends.size == totals.size,
     totals.size == old_totals.size
-  require ends[slot] == ends_with(old_ends[slot], spot.height),
-    totals[slot] == old_totals[slot] + (spot.height << count_bits) + 1
+  require if spread_of(ends_with(old_ends[slot], spot.height)) <= limit {
+    ends[slot] == ends_with(old_ends[slot], spot.height)
+      and totals[slot] == old_totals[slot] + (spot.height << count_bits) + 1
+      and outliers == old_outliers
+  } else {
+    ends == old_ends
+      and totals == old_totals
+      and outliers == old_outliers + [Outlier { slot, height: spot.height }]
+  }
+
   require every other in 0..totals.size {
     other == slot or ends[other] == old_ends[other] and totals[other] == old_totals[other]
   }
 
-  claim are_gathered(spots + [spot], tiling, ends, totals, settings)
+  claim are_gathered(spots + [spot], tiling, ends, totals, outliers, settings)
 
-  prove summary_in(old_ends, old_totals, slot, settings.spike_limit)
-    == summary_in_cell(spots, cell, settings)
-  one_more_in_slot(old_ends, ends, old_totals, totals, slot, spot.height, settings.spike_limit)
+  cluster = cluster_in(old_ends, old_totals, slot, limit)
+  prove with_outliers(cluster, old_outliers, slot, limit) == summary_in_cell(spots, cell, settings)
   one_more_point(spots, spot, settings)
+  if outliers == old_outliers {
+    prove cluster.is_sound()
+    one_more_in_slot(old_ends, ends, old_totals, totals, slot, spot.height, limit)
+    outliers_can_wait(cluster, spot.height, outliers, slot, limit)
 
-  // No other slot changes. Saying so first makes the proof much quicker.
-  prove every other in -1..tiling.slot_count() + totals.size {
-    other == slot or tally_in(ends, totals, other) == tally_in(old_ends, old_totals, other)
+    // No other slot changes. Saying so first makes the proof much quicker.
+    prove every other in -1..tiling.slot_count() + totals.size {
+      other == slot or tally_in(ends, totals, other) == tally_in(old_ends, old_totals, other)
+    }
   }
 }
