@@ -3,8 +3,6 @@
 ## Open questions
 SPEC.md is a brief, so these were decided here. README.md has the rules in full.
 - **Should ground points that tie be dropped, if strays are half of their cell?** They are, since the rule for spikes treats both ends alike. So points at 1, 1, 6 and 15 m give the height 6 m, as 1, 6 and 15 do, and 1, 1, 6 and 6.2 m give 6.1 m.
-- **Are extra columns ignored even if they aren't text?** No. The ticket ignores the rest of the line, but rule 6 outranks it. A wiped stretch of a file, or a line ending such as a lone CR, would pass as columns and hide all the points up to the next LF. So the bytes that make a comment a bad line do the same there.
-- **May a header's extra columns have digits, as in `x,y,z,band1`?** No, since headers are as without the option. That's a bad line unless it begins with `#`.
 - **What do the surveys look like?** One text file for each date, with `x y z` in meters on each line. Without `--extra-columns` a fourth column is refused, since it may mean that the first three are something else.
 - **Which dates are compared?** Each one with the next, in the order that they're named, unless `--season` is given.
 - **Is the stated error that of one survey, or of a difference?** Of a difference. A cell beyond it counts with its whole difference, and not just the excess.
@@ -40,6 +38,9 @@ SPEC.md is a brief, so these were decided here. README.md has the rules in full.
 - Patches of equal volume are listed by their first cell, from the south and then from the west. The map lists a patch's cells in the same order.
 - `--stats` counts how points would find their tiles in one pass over the file, so it's the same on any number of cores. The first point in a tile counts as a lookup.
 - A comment or a header may be in UTF-8, CP949 or the like. It's a bad line if it has a byte 0xff, or one below 0x20 other than a tab, since those can hide points, and the owner decided to keep that. A CR at either end is only a blank.
+- Bytes that aren't text are refused in extra columns too, as the owner decided.
+- A header with a digit, as in `x,y,z,band1`, is a bad line unless it begins with `#`, as the owner decided.
+- A tab next to a comma is one separator, so `0,0,\t120` has the height 120.
 - With `--extra-columns`, two lines that have lost the ending between them can pass as one, since the second looks like more columns.
 - `--map` is refused if it names one of the surveys, or a file that can't be read, even an empty one.
 - The file at the map's path is checked before any survey is read, and again just before it's replaced. What another program puts there during the map's last write and sync can still be lost.
