@@ -222,6 +222,7 @@ simd fn add_heights(
 
   var slot = 0
   for i in 0..points.size {
+    // Each point so far is in its slot's cluster, or else among the outliers.
     invariant are_gathered(
       layout.spots + points.spots()[..i],
       layout.tiling,
@@ -299,14 +300,7 @@ fn add_outliers(outliers: [Outlier], edit packed: Cells) {
     packed.summary_at(slot) == with_outliers((old packed).summary_at(slot), outliers, slot, limit)
   }
 
-  for i, outlier in outliers {
-    invariant packed.spike_limit == limit and every slot: Slot {
-      packed.summary_at(slot)
-        == with_outliers((old packed).summary_at(slot), outliers[..i], slot, limit)
-    }
-
-    packed.add(outlier.slot, Tally.new(outlier.height))
-  }
+  for outlier in outliers { packed.add(outlier.slot, Tally.new(outlier.height)) }
 }
 
 simd fn pack(ends: [[Height; 2]], totals: [Int], spike_limit: Tolerance) -> Cells {

@@ -238,13 +238,6 @@ proof fn kept_ends_span_the_rest(heights: [Height], limit: Tolerance) {
   if summary.kept_spread() > limit { summary_is_true(heights, limit) }
 }
 
-proof fn only_an_end_can_stray(height: Height, heights: [Height], limit: Tolerance) {
-  require heights.has(height)
-  claim is_stray(height, heights, limit) == summary_of(heights, limit).drops(height)
-
-  summary_is_true(heights, limit)
-}
-
 proof fn dropping(
   heights: [Height],
   low: Height,

@@ -128,8 +128,6 @@ proof fn numbers_stay(line: [u8], cut: Int) {
     if separator_end(line[..cut], from) < cut {
       separator_end(line, from) == separator_end(line[..cut], from)
     }
-  } by {
-    separator_stays(line, cut, from)
   }
 }
 
@@ -137,13 +135,6 @@ proof fn numbers_stay(line: [u8], cut: Int) {
 proof fn number_stays(line: [u8], cut: Int, from: Int) {
   require 0 <= cut < line.size, line[cut] is ' ' | ',' | '\t', 0 <= from <= cut
   claim number_at(line, from) == number_at(line[..cut], from)
-}
-
-proof fn separator_stays(line: [u8], cut: Int, from: Int) {
-  require 0 <= from <= cut < line.size
-  claim if separator_end(line[..cut], from) < cut {
-    separator_end(line, from) == separator_end(line[..cut], from)
-  }
 }
 
 // The column between `cut` and `end` is empty, so a separator with a number after it ends sooner.
