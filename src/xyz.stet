@@ -100,14 +100,16 @@ fn read_point(line: [u8], extras: Extras) -> Point {
   var at = line.skip(0, blanks)
   if line[..at].has('\t') { fail Problem.empty_column }
   x = read_number(line, edit at)
-  comma_after_x = read_separator(line, edit at).has(',')
+  after_x = read_separator(line, edit at)
   y = read_number(line, edit at)
-  comma_after_y = read_separator(line, edit at).has(',')
+  after_y = read_separator(line, edit at)
   z = read_number(line, edit at)
   if at != line.size {
     if extras == :refused or line[at] is not ' ' | ',' | '\t' { fail Problem.malformed }
     if not line[at..].all(is_text) { fail Problem.not_text }
-    if may_split_number(comma_after_x, comma_after_y, line[at] == ',') { fail Problem.split_number }
+    if may_split_number(after_x.has(','), after_y.has(','), line[at] == ',') {
+      fail Problem.split_number
+    }
   }
 
   checked_point(x, y, z)
@@ -132,7 +134,7 @@ fn checked_point(x: Int, y: Int, z: Int) -> Point {
 
 // A separator is a comma, some blanks, or a comma with blanks around it. A second tab or a second
 // comma would end an empty column, and the next one's number would be taken for it.
-fn read_separator(line: [u8], edit at: Int) -> [u8] {
+inline fn read_separator(line: [u8], edit at: Int) -> [u8] {
   claim at == separator_end(line, old at)
   claim succeeds == (at != old at and line[old at..at].count(byte => byte == '\t') <= 1)
   claim if succeeds { result == line[old at..at] }
