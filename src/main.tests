@@ -1178,6 +1178,7 @@ test "it matches the model on five dates that each miss other ground" (seed: u64
   rules = Rules { cell: 1 + rng.below(700), spike: 10 + rng.below(60), error: rng.below(20) }
   var dates = List.filled_by(5, _ => islands(edit rng, rules.cell))
   if rng.below(2) == 0 { dates[rng.below(5)].truncate(rng.below(40)) }
+  if rng.below(20) == 0 { dates[rng.below(5)].clear() }
 
   var rows = List<Text>(), map = "{map_heading}", shared_lines = List<Text>()
   for from in 1..dates.size {
