@@ -147,7 +147,7 @@ A line is read by one of three readers. The *vector reader* takes lines of at mo
 - **Files.** Only the map's code writes to files, and it's only asked to save to a path that has passed the check of what's already there. A file that the check reads only passes if it's empty, or if its first line is exactly a map's heading.
 
 **Where the proofs stop.** These are only tested:
-- **Reading lines.** The numbers that the eight-digit and general readers give, which lines are skipped or refused, and which bytes count as text. Also that the three readers' points are put together correctly, and that the vector reader only learns from a good line with no exponent. The eight-digit reader is proved never to panic, and the owner decided that tests will do for the rest of it.
+- **Reading lines.** The numbers that the eight-digit and general readers give, which other lines are skipped or refused, and which bytes count as text. That a tab at a line's start reaches the check for empty columns, and that the faster readers keep to the rules for tabs and commas. Also that the three readers' points are put together correctly, and that the vector reader only learns from a good line with no exponent. The eight-digit reader is proved never to panic, and the owner decided that tests will do for the rest of it.
 - **Extra columns in a whole run.** That those columns, and the option itself, change nothing in the report or the map. Most lines of an export never reach the general reader.
 - **Getting the points there.** Cutting a file or a pipe into parts, and handing each part's points to the survey once.
 - **The command.** Passing the options on, with `--min-area` in square millimeters, and comparing each date with the next. In a season, comparing the first with the last, and giving the history each survey in order.

@@ -62,7 +62,7 @@ type Failure = bad_survey(Text) | read_failed(Text) | map_refused(Text) | write_
 claim never uses files except [files.read, cell_map.check_replaceable, cell_map.save]
 claim before cell_map.save(path, _) { cell_map.check_replaceable(path) returned _ }
 
-// Every survey that's made, for any date, has points. So missing data never reads as no change.
+// Every survey that's made, for any date, has points. So an empty one never reads as no change.
 claim before Builder.finish(builder) { builder.spots.size > 0 }
 
 fn load(options: Options, file: cli.File, take builder: Builder) -> Builder {
