@@ -25,7 +25,7 @@ The largest volume comes first. `volume_mm3` is exact, `depth_m` is the largest 
 
 | Option | Meaning |
 |-|-|
-| `--error METERS` | The measuring error. Differences up to and including it are ignored. Required. |
+| `--error METERS` | The measuring error of a difference between two surveys. Differences up to and including it are ignored. Required. |
 | `--cell METERS` | A cell's edge, 0.5 by default. Make it no smaller than the spacing of the points, or cells won't touch. |
 | `--spike METERS` | How far a spike stands out, 0.3 by default. |
 | `--extra-columns` | Ignores any columns after `x y z`, in every survey. Without it, a fourth column is a bad line. |
@@ -37,7 +37,7 @@ The largest volume comes first. `volume_mm3` is exact, `depth_m` is the largest 
 
 It exits with 1 for a bad line or a survey with no points, which it names, with 2 for a wrong option, an unreadable file or a `--map` file that isn't a map, and with 3 if output couldn't be written. If a survey fails, no report is printed. A closed pipe, as with `| head`, ends it with 141.
 
-A survey whose points are all rejected as spikes is no error. **A pipe that's cut short can still pass,** if any of its points got through, so check how many were read.
+A survey whose points are all rejected as spikes is no error.
 
 ## Exports with more columns
 Intensity, class, color or time often follow the height. With `--extra-columns`, if a blank, a tab or a comma follows the height, the rest of the line is ignored. It may hold numbers of any size, times, words in any language, or nothing. Lines with just three columns are still read, so old and new surveys can be compared.
@@ -50,12 +50,7 @@ reports one patch of buildup, 0.1 m deep. `0 0 1.2m 7` and `0,0,,7` are bad line
 
 A comma may also be a decimal comma or a thousands separator. So a line with extra columns is bad if just one of the two separators between x, y and z has a comma, as in `270,000.25 3,930,000.25 1.00`, or if neither has and a comma directly follows the height, as in `0 0 1,99`. Commas further on don't matter, and a line that's good without the option is good with it.
 
-**Check that the first three numbers are x, y and z.** These still pass, and give a wrong point:
-- Commas both inside numbers and between them. `1,5,2,5,3,5` is the point 1, 5, 2.
-- An x with two thousands separators. `1,270,000.25 3,930,000.25 1.00` is the point 1, 270, 0.25.
-- Blanks as thousands separators. `270 000.25 3 930 000.25 1.00` is the point 270, 0.25, 3.
-- An x, y or z that's left empty between blanks, since several blanks are one separator.
-- Another column before x, as in `id,x,y,z`.
+**Check that the first three numbers are x, y and z,** since some wrong lines still pass. [Limits](#limits) lists them.
 
 ## Following a season
 Slow change can stay within the error from each date to the next. `--season` finds it by comparing the first survey with the last, and `--min-area` sets the specks aside.
@@ -103,18 +98,10 @@ The last two columns round halves away from zero. Where `measured` is 0, the las
 The last survey is read second. Any survey can be a pipe, but give each its own writer, as `<(zcat may.xyz.gz)` does. One program that fills named pipes in the order of their dates would wait forever, and so would the season.
 
 ## How it decides
-1. **Points.** Each line has `x y z` in meters, split by blanks, tabs or commas, in the same projection and datum for every survey. A tab or a comma before x makes a bad line, and so do two tabs or two commas between x and y or between y and z, since they leave a column empty. So columns can't be lined up with several tabs. Only blanks and tabs may follow the height, except with `--extra-columns`. Blank lines, `#` comments and a first line with no digits are skipped. Lines end with LF or CR LF. Numbers are rounded to the nearest millimeter. x and y may be up to a million kilometers from 0, and z from -500 m to 9,000 m after rounding. So a "no data" mark of -999 or -9999 is a bad line, but one inside that range, such as -99, is taken as ground.
+1. **Points.** Each line has `x y z` in meters, split by blanks, tabs or commas, in the same projection and datum for every survey. A tab or a comma before x makes a bad line, and so do two tabs or two commas between x and y or between y and z, since they leave a column empty. So columns can't be lined up with several tabs. Only blanks and tabs may follow the height, except with `--extra-columns`. Blank lines, `#` comments and a first line with no digits are skipped. Lines end with LF or CR LF. Numbers are rounded to the nearest millimeter. x and y may be up to a million kilometers from 0, and z from -500 m to 9,000 m after rounding. So a "no data" mark of -999 or -9999 is a bad line.
 2. **Cells.** Cells are counted from (0, 0), and include their south and west edges. A cell's points at its highest height are all dropped if they're more than `--spike` above all its other points, and are at most half of its points. The same goes for those at its lowest height, below the others. Every copy of a point counts as read, and as rejected if it's dropped. The cell's height is the mean of the rest, to the nearest millimeter. Halves always round up. But a spike may hide a lesser stray. So if a cell lost a point, and the rest span more than `--spike`, the cell is unmeasured and all its points count as rejected. A cell that lost no point keeps its height, however steep it is.
 3. **Spikes among cells.** A cell that stands out in the same way from all the measured cells among its eight neighbors becomes unmeasured. So does a cell that touches such a spike, by an edge or a corner, unless one of its own neighbors is within `--spike` of it. All of this is judged on the heights from step 2, and it goes no further, so a steep bank isn't eaten away. A point or a cell with nothing to compare it with is kept.
 4. **Patches.** A cell has changed if both surveys measured it and the heights differ by more than `--error`. Cells that changed in the same direction join if they share an edge or a corner. A patch's volume is the sum of its cells' whole differences, times a cell's area.
-
-### Strays that can still show up
-Heights alone can't always tell a bird from a bank, so these can be reported as change:
-- **Strays that agree,** to within `--spike`, with each other or with any height around them. That goes for cells that touch, and for points in a cell if their heights differ, even by a millimeter.
-- **Strays at one height that outnumber the rest of their cell.** Of points at 1, 6 and 6 m, the two at 6 m are kept.
-- **A stray with nothing measured around it,** even if that's because step 2 left its neighbors unmeasured. The owner decided to let it pass.
-- **A stray between a higher height and a lower one, with no spike to cast doubt on it.** That's a point in a cell that lost none, or a cell that touches no spike. Of cells at 1, 1, 4, 8 and 15 m, the one at 4 m is kept.
-- **A stray point that's left between two spikes.** Of points at 1, 6 and 15 m in one cell, the one at 6 m is kept, since a single point on the ground is a spike too. The owner decided to trust it.
 
 ## Speed
 Each core reads its own 2 MB parts of a file, parses them with vector instructions and tallies them in tiles of its own. The parts are merged in order, at eight bytes for an ordinary cell. One comparison's patches are joined and saved while the next survey is read.
@@ -125,7 +112,47 @@ Extra columns usually make lines longer than that. Two of those surveys take abo
 
 A season of those surveys takes about the same time and memory. It holds two surveys and one comparison, whatever the number of dates, and 24 bytes for each row of the history. If all the ground has changed by the last date, but none from one date to the next, it takes half as long again as a run without `--season`.
 
-The worst case is points that each get a tile of their own. Two surveys of a million such points take 1 GB, or 0.3 GB with `--tile 2`. A strip that's one cell wide takes about 80 bytes a cell. A line is held whole, so a damaged file with no line endings takes its own size in memory before it's refused.
+## Limits
+Apart from running out of memory, none of these gives a warning.
+
+### Good surveys that give a wrong answer
+- **A bank that hasn't moved can show change,** unless `--error` allows for the slope across a cell. The dates' points fall at different places in a cell, and on a slope of 1 in 5, heights in one 0.5 m cell differ by 0.1 m.
+- **Points that are two cells or more apart get no spike rejection, and too small a volume.** Their cells don't touch, and the ground between them counts as unmeasured. Points 1 m apart give a quarter of the true volume with the default `--cell`, so give them `--cell 1`.
+- **Differences are judged after rounding.** With heights finer than a millimeter, a difference that's less than 1 mm inside the error can be reported.
+
+### Strays that can still show up
+Heights alone can't always tell a bird from a bank, so these can be reported as change:
+- **Strays that agree,** to within `--spike`, with each other or with any height around them. That goes for cells that touch, and for points in a cell if their heights differ, even by a millimeter.
+- **Strays at one height that outnumber the rest of their cell.** Of points at 1, 6 and 6 m, the two at 6 m are kept.
+- **A stray with nothing measured around it,** even if that's because step 2 left its neighbors unmeasured.
+- **A stray between a higher height and a lower one, with no spike to cast doubt on it.** That's a point in a cell that lost none, or a cell that touches no spike. Of cells at 1, 1, 4, 8 and 15 m, the one at 4 m is kept.
+- **A stray point that's left between two spikes.** Of points at 1, 6 and 15 m in one cell, the one at 6 m is kept, since a single point on the ground is a spike too.
+
+### Wrong input that passes
+- Degrees pass as meters, so places that are far apart share a cell. Project a survey to meters first.
+- A "no data" mark from -500 to 9,000, such as -99, is taken as ground.
+- A tab next to a comma is one separator, so `0,0,\t120` has the height 120.
+- A pipe that's cut short can pass if any of its points got through, so check how many were read.
+- The last line may lack its ending, so a file that's cut off inside its last height, as `1.25` to `1`, gives a wrong point.
+
+With `--extra-columns`, these can pass too, and give wrong points:
+- Another column comes before x, as in `id,x,y,z`.
+- An x, y or z is left empty between blanks, since several blanks are one separator.
+- Commas are both inside numbers and between them. `1,5,2,5,3,5` is the point 1, 5, 2.
+- An x has two thousands separators. `1,270,000.25 3,930,000.25 1.00` is the point 1, 270, 0.25.
+- Blanks are thousands separators. `270 000.25 3 930 000.25 1.00` is the point 270, 0.25, 3.
+- Lines are joined by a lost ending, as when `cat` joins a file that has no last one. `0 0 1` and `20 0 1` then give one point, at a height of 120 m.
+- A map is named as a survey, as by `*.csv`. Its `from,to,patch` are read as x, y and z.
+- A lone CR comes before the third number, where it counts as a blank. `0 0\r0.5 0 1` is the point 0, 0, 0.5.
+- A quoted column has a line break. If its second line begins with three numbers, they're read as a point.
+
+### Memory and output
+- Memory is at its worst when each point gets a tile of its own. Two surveys of a million such points take 1 GB with the default tiles, or 0.3 GB with `--tile 2`.
+- **`--tile 64` on scattered points goes far past that.** Two surveys of just 50,000 points that are 40 m apart take 2.4 GB with it, and 59 MB without.
+- A run that runs out of memory exits with 102, and leaves the old map.
+- A strip that's one cell wide takes about 80 bytes a cell.
+- A line is held whole, so a damaged file with no line endings takes its own size in memory before it's refused.
+- A report that's redirected to the map's own file is lost.
 
 ## What's proved and what's tested
 The proofs cover each stage from a survey's points to its patches and their history, on the same vector code and packed cells that the program runs. They hold for every input and every tile size, whenever that code returns: they don't show that it ends, or that it never panics. The claims are beside the code, and their lemmas are in src/proofs/.
