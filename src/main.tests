@@ -10,10 +10,29 @@ import ./sketch { tile_sizes }
 
 const march = "x y z\n0 0 1.00\n0.5 0 1.00\n1 0 1.00\n1.5 0 1.00\n2 0 1.00\n"
 const june = "0,0,0.90\n0.5,0,0.92\n1,0,1.03\n1.5,0,1.10\n2.5,0,1.20\n"
-const earlier_map = "from,to,patch,west,south,change_mm\n1,2,1,9.000,9.000,70\n"
+
+const map_columns = "from,to,patch,west,south,change_mm"
+const map_heading = "{map_columns}\n"
+const earlier_map = "{map_heading}1,2,1,9.000,9.000,70\n"
+
+const survey_names: [Str; 6] = ["a.xyz", "b.xyz", "c.xyz", "d.xyz", "e.xyz", "f.xyz"]
 
 fn with_tool(scene: fn()) {
   scenarios.run(main, autostart: false, files: [("march", march), ("june", june)], scene)
+}
+
+// Writes a file for each survey, and runs the tool on them.
+fn compare(
+  surveys: [Text],
+  options: Str = "--error 0.05",
+  names: [Str] = survey_names,
+) -> CommandResult {
+  for i, text in surveys { write_file(names[i], text) }
+  run_command("{options} {names[..surveys.size].join(" ")}")
+}
+
+fn season(surveys: [Text], options: Str = "--error 0.05") -> CommandResult {
+  compare(surveys, "{options} --season")
 }
 
 fn refusal(exit_code: u8, message: Str) -> CommandResult {
@@ -46,22 +65,15 @@ test "each survey is compared with the next" with scenarios {
 
 test "--stats says how the tiles were found" with scenarios {
   with_tool(() => {
-    write_file("back", "0 0 1\n0.5 0 1\n1 0 1\n0 0 1\n0 0 1\n0 0 1\n")
-    expect run_command("--error 0 --tile 2 --stats back june").stdout.lines()[1]
+    back = "0 0 1\n0.5 0 1\n1 0 1\n0 0 1\n0 0 1\n0 0 1\n"
+    expect compare([back, june], "--error 0 --tile 2 --stats").stdout.lines()[1]
       == "  2 tiles: 3 points in the last tile used, 1 by a link, 2 by a lookup"
   })
 }
 
-// Compares two surveys with these lines.
-fn compare(earlier: Str, later: Str, options: Str = "--error 0.05") -> CommandResult {
-  write_file("a.xyz", earlier)
-  write_file("b.xyz", later)
-  run_command("{options} a.xyz b.xyz")
-}
-
 test "two birds in one cell aren't buildup" with scenarios {
   with_tool(() => {
-    expect compare("0 0 1\n", "0 0 15\n0 0 2\n0 0 1\n0 0 1\n0 0 1\n0 0 1\n").stdout
+    expect compare(["0 0 1\n", "0 0 15\n0 0 2\n0 0 1\n0 0 1\n0 0 1\n0 0 1\n"]).stdout
       .contains("buildup: 0 patches")
   })
 }
@@ -90,7 +102,7 @@ test "a cell that lost a point is only kept if the rest agree" with scenarios {
     """
 
   with_tool(() => {
-    expect compare("0 0 1\n10 0 1\n20 0 1\n30 0 1\n40 0 1\n", cells.join(""))
+    expect compare(["0 0 1\n10 0 1\n20 0 1\n30 0 1\n40 0 1\n", cells.join("")])
       == CommandResult { stdout: expected }
   })
 }
@@ -98,7 +110,7 @@ test "a cell that lost a point is only kept if the rest agree" with scenarios {
 test "a stray that's given twice isn't buildup" with scenarios {
   lines = "0 0 1\n0.1 0 1\n0.2 0 1\n0.3 0 2\n0.5 0 1\n"
   with_tool(() => {
-    stdout = compare(lines, lines.repeat(2)).stdout
+    stdout = compare([lines, lines.repeat(2)]).stdout
     expect stdout.contains("buildup: 0 patches")
     expect stdout.contains("10 points read, 2 points and 0 cells rejected as spikes")
   })
@@ -137,10 +149,7 @@ test "points at one height are all spikes if they're at most half of their cell"
     """
 
   with_tool(() => {
-    write_file("a.xyz", earlier)
-    write_file("b.xyz", later)
-    write_file("c.xyz", later.repeat(2))
-    expect run_command("--error 0.05 a.xyz b.xyz c.xyz") == CommandResult { stdout: expected }
+    expect compare([earlier, later, later.repeat(2)]) == CommandResult { stdout: expected }
   })
 }
 
@@ -166,7 +175,7 @@ test "two birds in cells side by side aren't buildup" with scenarios {
     """
 
   with_tool(() => {
-    expect compare(row_of("1 1 1 1 1 1"), row_of("1 1 15 4 1 1"))
+    expect compare([row_of("1 1 1 1 1 1"), row_of("1 1 15 4 1 1")])
       == CommandResult { stdout: expected }
   })
 }
@@ -185,7 +194,7 @@ test "a steep bank only loses the cell beside its top" with scenarios {
     """
 
   with_tool(() => {
-    expect compare(row_of("0 0 0.4 0.8 1.2 1.6 2"), row_of("-0.1 -0.1 0.3 0.7 1.1 1.5 1.9"))
+    expect compare([row_of("0 0 0.4 0.8 1.2 1.6 2"), row_of("-0.1 -0.1 0.3 0.7 1.1 1.5 1.9")])
       == CommandResult { stdout: expected }
   })
 }
@@ -208,7 +217,7 @@ test "a cell at a spike's corner needs a neighbor within the limit" with scenari
     """
 
   with_tool(() => {
-    expect compare(earlier, later, "--error 0.05 --tile {each(tile_sizes)}")
+    expect compare([earlier, later], "--error 0.05 --tile {each(tile_sizes)}")
       == CommandResult { stdout: expected }
   })
 }
@@ -226,8 +235,7 @@ table KeptStray  | points: Str                              | volume: Int {
 test "a stray height that doesn't count as isolated shows up as buildup" with scenarios {
   stray = each(KeptStray.all)
   with_tool(() => {
-    write_file("birds", stray.points)
-    expect run_command("--error 0.03 march birds").stdout
+    expect compare([march, stray.points], "--error 0.03").stdout
       .contains("buildup: 1 patch, 1 cell, {stray.volume} mm3")
   })
 }
@@ -268,22 +276,21 @@ test "a survey with no points stops the run on any date, whatever else it holds"
 
 test "a survey whose points are all spikes shares no ground" with scenarios {
   with_tool(() => {
-    outcome = compare(row_of("1 1"), each("0 0 1\n0 0 9\n", "0 0 1\n0.5 0 9\n"))
+    outcome = compare([row_of("1 1"), each("0 0 1\n0 0 9\n", "0 0 1\n0.5 0 9\n")])
     expect outcome.exit_code == 0 and outcome.stdout.contains("0 cells measured both times")
   })
 }
 
 test "a bad line in the last survey stops the whole report" with scenarios {
   with_tool(() => {
-    write_file("bad", "0 0 1\n\n0 1 -9999\n")
-    expect run_command("--error 0 march june bad")
-      == refusal(1, "bad:3: a height must be from -500 m to 9,000 m")
+    expect compare([march, june, "0 0 1\n\n0 1 -9999\n"], "--error 0")
+      == refusal(1, "c.xyz:3: a height must be from -500 m to 9,000 m")
   })
 }
 
 test "a no-data mark of -999 isn't erosion" with scenarios {
   with_tool(() => {
-    expect compare(row_of("1 1"), row_of("-999 -999"))
+    expect compare([row_of("1 1"), row_of("-999 -999")])
       == refusal(1, "b.xyz:1: a height must be from -500 m to 9,000 m")
   })
 }
@@ -294,7 +301,7 @@ test "a no-data mark is refused after good lines of the same shape" with scenari
   })
 
   with_tool(() => {
-    expect compare(row_of("1 1"), lines.join(""))
+    expect compare([row_of("1 1"), lines.join("")])
       == refusal(1, "b.xyz:30: a height must be from -500 m to 9,000 m")
   })
 }
@@ -316,8 +323,7 @@ test "the lowest and the highest heights are ground" with scenarios {
   with_tool(() => {
     write_file("empty.csv", "")
     expect compare(
-      "0 0 -500\n10 0 9000\n20 0 -500.0004\n",
-      "0 0 -499.9\n10 0 8999.8\n20 0 -500.000\n",
+      ["0 0 -500\n10 0 9000\n20 0 -500.0004\n", "0 0 -499.9\n10 0 8999.8\n20 0 -500.000\n"],
       "--error 0.05 --map empty.csv",
     ) == CommandResult { stdout: expected }
   })
@@ -337,15 +343,14 @@ test "a survey that can't be read doesn't pass as an empty one" with scenarios {
 test "lines are numbered across the pieces of a long file" with scenarios {
   with_tool(() => {
     comments = "#{"-".repeat(998)}\n".repeat(600)
-    write_file("long", "{comments}1 2\n{comments}3\n")
-    expect run_command("--error 0 march long")
-      == refusal(1, "long:601: expected three numbers, x y z")
+    expect compare([march, "{comments}1 2\n{comments}3\n"], "--error 0")
+      == refusal(1, "b.xyz:601: expected three numbers, x y z")
   })
 }
 
 test "the map lists every changed cell" with scenarios {
   expected = """
-    from,to,patch,west,south,change_mm
+    {map_columns}
     1,2,1,0.000,0.000,-100
     1,2,1,0.500,0.000,-80
     1,2,2,1.500,0.000,100
@@ -376,20 +381,17 @@ fn not_a_map_refusal(name: Str) -> CommandResult {
 
 test "a forgotten map name doesn't destroy the first survey" with scenarios {
   with_tool(() => {
-    write_file("1.xyz", row_of("1 1"))
-    write_file("2.xyz", row_of("1 1"))
-    write_file("3.xyz", row_of("0.9 0.9"))
-    outcome = run_command("--error 0.05 --map 1.xyz 2.xyz 3.xyz")
-    expect read_file("1.xyz") == row_of("1 1")
-    expect outcome == not_a_map_refusal("1.xyz")
+    outcome = compare([row_of("1 1"), row_of("1 1"), row_of("0.9 0.9")], "--error 0.05 --map")
+    expect read_file("a.xyz") == row_of("1 1")
+    expect outcome == not_a_map_refusal("a.xyz")
   })
 }
 
 test "a map with a column of notes added isn't replaced" with scenarios {
-  notes = "from,to,patch,west,south,change_mm,note\n1,2,1,0.000,0.000,200,new bar\n"
+  notes = "{map_columns},note\n1,2,1,0.000,0.000,200,new bar\n"
   with_tool(() => {
     write_file("m.csv", notes)
-    outcome = compare(row_of("1 1"), row_of("1.2 1.2"), "--error 0.05 --map m.csv")
+    outcome = compare([row_of("1 1"), row_of("1.2 1.2")], "--error 0.05 --map m.csv")
     expect read_file("m.csv") == notes
     expect outcome == not_a_map_refusal("m.csv")
   })
@@ -399,10 +401,10 @@ test "a map needs just its heading, ended by LF, CR LF or the end of the file" w
   with_tool(() => {
     write_file(
       "m.csv",
-      "from,to,patch,west,south,change_m{each("", "\n", "m \n", "m\r", "m\r1", "m\r\r\n")}",
+      "{map_columns.trim_suffix("m")}{each("", "\n", "m \n", "m\r", "m\r1", "m\r\r\n")}",
     )
     expect run_command("--error 0 --map m.csv march june") == not_a_map_refusal("m.csv")
-    write_file("m.csv", "from,to,patch,west,south,change_mm{each("", "\r\n")}")
+    write_file("m.csv", "{map_columns}{each("", "\r\n")}")
     expect run_command("--error 0 --map m.csv march june").exit_code == 0
   })
 }
@@ -430,7 +432,7 @@ test "an earlier map or an empty file is replaced" with scenarios {
 
   with_tool(() => {
     write_file("m.csv", each(earlier_map, ""))
-    expect compare(row_of("1 1"), row_of("0.9 0.9"), "--error 0.05 --map m.csv")
+    expect compare([row_of("1 1"), row_of("0.9 0.9")], "--error 0.05 --map m.csv")
       == CommandResult { stdout: expected }
     expect read_file("m.csv") == "{map_heading}1,2,1,0.000,0.000,-100\n1,2,1,0.500,0.000,-100\n"
   })
@@ -443,11 +445,10 @@ test "the map only ever replaces a readable file that's empty or has a map's fir
   is_readable: Bool,
   is_linked: Bool,
 ) with scenarios {
-  heading = "from,to,patch,west,south,change_mm"
-  contents = concat([each(earlier_map[..Int(matching) % earlier_map.size], heading), rest])
+  contents = concat([each(earlier_map[..Int(matching) % earlier_map.size], map_columns), rest])
   is_map = contents.is_empty()
-    or contents == heading.bytes
-    or ["\n", "\r\n"].any(ending => contents.starts_with("{heading}{ending}"))
+    or contents == map_columns.bytes
+    or ["\n", "\r\n"].any(ending => contents.starts_with("{map_columns}{ending}"))
   name = if is_linked { "link" } else { "file" }
   with_tool(() => {
     write_file("file", contents)
@@ -472,8 +473,7 @@ test "the map only ever replaces a readable file that's empty or has a map's fir
 test "a bad survey leaves an earlier map alone" with scenarios {
   with_tool(() => {
     write_file("map.csv", earlier_map)
-    write_file("bad", "1\n")
-    expect run_command("--error 0 --map map.csv march june bad").exit_code == 1
+    expect compare([march, june, "1\n"], "--error 0 --map map.csv").exit_code == 1
     expect read_file("map.csv") == earlier_map
   })
 }
@@ -545,11 +545,14 @@ test "small patches are only counted, and the rest are numbered from 1" with sce
 
     """
 
+  surveys = [
+    square_and_row("1", "1 1 1 1"),
+    square_and_row("1.06", "0.8 0.8 0.8 1.08"),
+    square_and_row("1.06", "0.7 0.7 0.7 0.98"),
+  ]
+
   with_tool(() => {
-    write_file("a.xyz", square_and_row("1", "1 1 1 1"))
-    write_file("b.xyz", square_and_row("1.06", "0.8 0.8 0.8 1.08"))
-    write_file("c.xyz", square_and_row("1.06", "0.7 0.7 0.7 0.98"))
-    expect run_command("--error 0.05 --min-area 1 --tile {each(tile_sizes)} a.xyz b.xyz c.xyz")
+    expect compare(surveys, "--error 0.05 --min-area 1 --tile {each(tile_sizes)}")
       == CommandResult { stdout: expected }
   })
 }
@@ -562,7 +565,7 @@ fn square_and_row(height: Str, row: Str) -> Text {
 test "the map leaves small patches out" with scenarios {
   with_tool(() => {
     options = "--error 0.05 --min-area 0.5 --map m.csv"
-    expect compare(row_of("1 1 1 1"), row_of("1.3 1 0.9 0.9"), options).exit_code == 0
+    expect compare([row_of("1 1 1 1"), row_of("1.3 1 0.9 0.9")], options).exit_code == 0
     expect read_file("m.csv") == "{map_heading}1,2,1,1.000,0.000,-100\n1,2,1,1.500,0.000,-100\n"
   })
 }
@@ -580,17 +583,10 @@ test "--min-area is from 0 to a billion, with at most three decimal places" with
     }
 
     for area in ["0.0625", "wide"] {
-      expect compare(row_of("1 1"), row_of("1 1"), "--error 0.05 --min-area {area}")
+      expect compare([row_of("1 1"), row_of("1 1")], "--error 0.05 --min-area {area}")
         == refusal(2, "--min-area has to be a number with at most 3 decimal places (see --help)")
     }
   })
-}
-
-// Runs a season of surveys with these lines, which are named a.xyz, b.xyz and so on.
-fn season(surveys: [Text], options: Str = "--error 0.05") -> CommandResult {
-  names = List.filled_by(surveys.size, i => "{Char('a' + u8(i))}.xyz")
-  for i, name in names { write_file(name, surveys[i]) }
-  run_command("{options} --season {names.join(" ")}")
 }
 
 test "a season finds slow change, and not what came and went" with scenarios {
@@ -608,7 +604,7 @@ test "a season describes every survey as usual, in the order named" with scenari
     surveys = List.filled_by(4, i => row_of("1 ".repeat(3 * i + 1)))
     options = "--error 0 --tile 2 --stats"
     expect season(surveys, options).stdout.lines()[..9]
-      == run_command("{options} a.xyz b.xyz c.xyz d.xyz").stdout.lines()[..9]
+      == compare(surveys, options).stdout.lines()[..9]
   })
 }
 
@@ -846,9 +842,7 @@ test "--extra-columns ignores what follows the height" with scenarios {
     """
 
   with_tool(() => {
-    write_file("a.xyz", march_export)
-    write_file("b.xyz", june_export)
-    expect run_command("--error 0.05 --extra-columns a.xyz b.xyz")
+    expect compare([march_export, june_export], "--error 0.05 --extra-columns")
       == CommandResult { stdout: expected }
   })
 }
@@ -866,13 +860,13 @@ test "a survey with three columns can be compared with an export" with scenarios
 
     """
 
+  surveys: List<Text> = [
+    "0 0 1.2\n0.5 0 1.15\n1 0 1.2\n",
+    "x,y,z,intensity,place\r\n0,0,1.3,120,ground\r\n# 썰물\r\n0.5,0,1.25,,갯벌\r\n\r\n1,0,1.2,88,\r\n",
+  ]
+
   with_tool(() => {
-    write_file("a.xyz", "0 0 1.2\n0.5 0 1.15\n1 0 1.2\n")
-    write_file(
-      "b.csv",
-      "x,y,z,intensity,place\r\n0,0,1.3,120,ground\r\n# 썰물\r\n0.5,0,1.25,,갯벌\r\n\r\n1,0,1.2,88,\r\n",
-    )
-    expect run_command("--error 0.05 --extra-columns a.xyz b.csv")
+    expect compare(surveys, "--error 0.05 --extra-columns", ["a.xyz", "b.csv"])
       == CommandResult { stdout: expected }
   })
 }
@@ -890,16 +884,13 @@ test "extra columns may hold times and numbers of any size" with scenarios {
 
     """
 
+  surveys: List<Text> = [
+    "270000.100\t3930000.100\t-1.000\t1799366400.123456789\t10:32:07\n270000.600\t3930000.100\t-1.000\t99999999999999999999999\t10:32:08\n",
+    "270000.100 3930000.100 -1.0805 -9999\n270000.200 3930000.200 -1.080 nan\n270000.300 3930000.300 12.000 1e999\n270000.600 3930000.100 -1.06e0 5",
+  ]
+
   with_tool(() => {
-    write_file(
-      "a.txt",
-      "270000.100\t3930000.100\t-1.000\t1799366400.123456789\t10:32:07\n270000.600\t3930000.100\t-1.000\t99999999999999999999999\t10:32:08\n",
-    )
-    write_file(
-      "b.txt",
-      "270000.100 3930000.100 -1.0805 -9999\n270000.200 3930000.200 -1.080 nan\n270000.300 3930000.300 12.000 1e999\n270000.600 3930000.100 -1.06e0 5",
-    )
-    expect run_command("--error 0.05 --extra-columns a.txt b.txt")
+    expect compare(surveys, "--error 0.05 --extra-columns", ["a.txt", "b.txt"])
       == CommandResult { stdout: expected }
   })
 }
@@ -927,30 +918,32 @@ test "--extra-columns applies to every survey of a season" with scenarios {
 
     """
 
+  surveys: List<Text> = [
+    "0 0 1.00\n0.5 0 1.00\n1 0 1.00\n1.5 0 1.00\n",
+    "0 0 0.94 120 110 95\n1 0 1.00 118 109 90\n1.5 0 1.04 99 98 80\n",
+    june_export,
+  ]
+
   with_tool(() => {
-    write_file("a.xyz", "0 0 1.00\n0.5 0 1.00\n1 0 1.00\n1.5 0 1.00\n")
-    write_file("b.xyz", "0 0 0.94 120 110 95\n1 0 1.00 118 109 90\n1.5 0 1.04 99 98 80\n")
-    write_file("c.xyz", june_export)
-    expect run_command("--error 0.05 --extra-columns --season --min-area 0.5 a.xyz b.xyz c.xyz")
+    expect season(surveys, "--error 0.05 --extra-columns --min-area 0.5")
       == CommandResult { stdout: expected }
   })
 }
 
 test "a height with a unit is a bad line, even with --extra-columns" with scenarios {
   with_tool(() => {
-    write_file("a.xyz", march_export)
-    write_file("b.xyz", "0.5 0 1.2 7\n0 0 1.2m 7\n")
-    expect run_command("--error 0.05 --extra-columns a.xyz b.xyz")
+    expect compare([march_export, "0.5 0 1.2 7\n0 0 1.2m 7\n"], "--error 0.05 --extra-columns")
       == refusal(1, "b.xyz:2: expected three numbers, x y z")
   })
 }
 
 test "the next column never stands in for an empty height between commas" with scenarios {
   with_tool(() => {
-    write_file("a.xyz", march_export)
-    write_file("b.csv", "x,y,z,class\n0.5,0,1.2,7\n0,0,,7\n")
-    expect run_command("--error 0.05 --extra-columns a.xyz b.csv")
-      == refusal(1, "b.csv:3: expected three numbers, x y z")
+    expect compare(
+      [march_export, "x,y,z,class\n0.5,0,1.2,7\n0,0,,7\n"],
+      "--error 0.05 --extra-columns",
+      ["a.xyz", "b.csv"],
+    ) == refusal(1, "b.csv:3: expected three numbers, x y z")
   })
 }
 
@@ -965,16 +958,16 @@ test "an intensity never stands in for an empty height between tabs" with scenar
 
   options = "--error 0.05 --extra-columns"
   with_tool(() => {
-    expect compare(row_of("1 1"), "0\t0\t\t120\t2\n0.5\t0\t\t120\t2\n", options)
+    expect compare([row_of("1 1"), "0\t0\t\t120\t2\n0.5\t0\t\t120\t2\n"], options)
       == empty_column_refusal(1)
-    expect compare(row_of("1 1"), "x\ty\tz\tintensity\n{lines.join("")}", options)
+    expect compare([row_of("1 1"), "x\ty\tz\tintensity\n{lines.join("")}"], options)
       == empty_column_refusal(31)
   })
 }
 
 test "a tab can't come before x, but can before a comment or after a height" with scenarios {
   with_tool(() => {
-    expect compare(row_of("1 1"), "\t# low tide\n\t\t\n0\t0\t1\t\t\n\t0\t1.2\t120\n")
+    expect compare([row_of("1 1"), "\t# low tide\n\t\t\n0\t0\t1\t\t\n\t0\t1.2\t120\n"])
       == empty_column_refusal(4)
   })
 }
@@ -986,7 +979,7 @@ fn split_number_refusal(line: Int) -> CommandResult {
 test "a decimal comma or a thousands separator doesn't change a height" with scenarios {
   line = each("200001\t4000000\t1,99\n", "270,000.25\t3,930,000.25\t1.00\n")
   with_tool(() => {
-    expect compare(row_of("1 1"), "200000\t4000000\t2\n{line}", "--error 0.05 --extra-columns")
+    expect compare([row_of("1 1"), "200000\t4000000\t2\n{line}"], "--error 0.05 --extra-columns")
       == split_number_refusal(2)
   })
 }
@@ -1008,16 +1001,14 @@ test "tabs and commas are harmless after a point, or in a line with no more colu
 
   with_tool(() => {
     write_file("m.csv", earlier_map.replace("\n", "\r\n"))
-    expect compare(row_of("1 1 1 1 1"), later, "--error 0.05 --extra-columns --map m.csv")
+    expect compare([row_of("1 1 1 1 1"), later], "--error 0.05 --extra-columns --map m.csv")
       == CommandResult { stdout: expected }
   })
 }
 
 test "a fourth column is refused without --extra-columns" with scenarios {
   with_tool(() => {
-    write_file("a.xyz", "0 0 1.00\n0.5 0 1.00\n1 0 1.00\n1.5 0 1.00\n")
-    write_file("b.xyz", june_export)
-    expect run_command("--error 0.05 a.xyz b.xyz")
+    expect compare(["0 0 1.00\n0.5 0 1.00\n1 0 1.00\n1.5 0 1.00\n", june_export])
       == refusal(1, "b.xyz:1: expected three numbers, x y z")
   })
 }
@@ -1027,6 +1018,16 @@ test "a good export isn't blamed for a season's bad last survey" with scenarios 
     expect season([march_export, june_export, "0 0\n"], "--error 0 --extra-columns")
       == refusal(1, "c.xyz:1: expected three numbers, x y z")
   })
+}
+
+fn any_rules(edit rng: random.Rng) -> Rules {
+  Rules { cell: 1 + rng.below(700), spike: 10 + rng.below(60), error: rng.below(20) }
+}
+
+// The options that give the program the model's rules, and have it save map.csv.
+fn options_for(rules: Rules) -> Text {
+  "--cell {meters_text(rules.cell)} --spike {meters_text(rules.spike)}"
+    + " --error {meters_text(rules.error)} --map map.csv"
 }
 
 // Scatters points over ten by ten cells, thinly or thickly, with a spike now and then.
@@ -1042,8 +1043,6 @@ fn meters_text(millimeters: Int) -> Text { (F64(millimeters) / 1000.0).to_fixed(
 fn survey_text(points: [(Int, Int, Int)]) -> Text {
   points.map(((x, y, z)) => "{meters_text(x)} {meters_text(y)} {meters_text(z)}\n").join("")
 }
-
-const map_heading = "from,to,patch,west,south,change_mm\n"
 
 // The map's lines for the change from survey `from` to survey `to`.
 fn expected_lines(from: Int, to: Int, plain: [PlainPatch]) -> Text {
@@ -1087,18 +1086,14 @@ test "it matches a model with no tiles, wherever the boundaries fall" (
   south: i32,
 ) with scenarios {
   var rng = random.new(seed)
-  rules = Rules { cell: 1 + rng.below(700), spike: 10 + rng.below(60), error: rng.below(20) }
+  rules = any_rules(edit rng)
   earlier = scatter(edit rng, Int(west) - 5 * rules.cell, Int(south) - 5 * rules.cell, rules.cell)
   later = scatter(edit rng, Int(west) - 4 * rules.cell, Int(south) - 6 * rules.cell, rules.cell)
   plain = plain_patches(earlier, later, rules)
-  options = "--cell {meters_text(rules.cell)} --spike {meters_text(rules.spike)}"
-    + " --error {meters_text(rules.error)} --map map.csv"
-
+  surveys = [survey_text(earlier), survey_text(later)]
   with_tool(() => {
-    write_file("earlier", survey_text(earlier))
-    write_file("later", survey_text(later))
     for size in tile_sizes {
-      outcome = run_command("{options} --tile {size} earlier later")
+      outcome = compare(surveys, "{options_for(rules)} --tile {size}")
       expect outcome.exit_code == 0
       expect table_rows(outcome.stdout) == expected_rows(plain, rules.cell)
       expect read_file("map.csv") == map_heading + expected_lines(1, 2, plain)
@@ -1121,14 +1116,12 @@ test "extra columns change nothing in the report or the map" (seed: u64) with sc
     + ["", " --season", " --min-area 0.5 --tile 2"][rng.below(3)]
 
   with_tool(() => {
-    for i, survey in surveys { write_file("date{i}", survey) }
-    expected = run_command("{options} date0 date1 date2")
+    expected = compare(surveys, options)
     expected_map = read_file("map.csv")
     expect expected.exit_code == 0
     for texts in [surveys, exports] {
-      for i, text in texts { write_file("date{i}", text) }
       write_file("map.csv", "")
-      expect run_command("{options} --extra-columns date0 date1 date2") == expected
+      expect compare(texts, "{options} --extra-columns") == expected
       expect read_file("map.csv") == expected_map
     }
   })
@@ -1144,9 +1137,9 @@ test "repeating every point, in any order, changes no height and no patch" (seed
   options = "--error 0 --spike {meters_text(rng.below(70))} --map map.csv"
   with_tool(() => {
     for first in [earlier, later] {
-      rows = table_rows(compare(first, later, options).stdout)
+      rows = table_rows(compare([first, later], options).stdout)
       map = read_file("map.csv")
-      outcome = compare(first, survey_text(repeated), options)
+      outcome = compare([first, survey_text(repeated)], options)
       expect outcome.exit_code == 0
       expect table_rows(outcome.stdout) == rows and read_file("map.csv") == map
     }
@@ -1175,7 +1168,7 @@ fn islands(edit rng: random.Rng, cell: Int) -> List<(Int, Int, Int)> {
 test "it matches the model on five dates that each miss other ground" (seed: u64) with scenarios {
   set_time_limit(120s)
   var rng = random.new(seed)
-  rules = Rules { cell: 1 + rng.below(700), spike: 10 + rng.below(60), error: rng.below(20) }
+  rules = any_rules(edit rng)
   var dates = List.filled_by(5, _ => islands(edit rng, rules.cell))
   if rng.below(2) == 0 { dates[rng.below(5)].truncate(rng.below(40)) }
   if rng.below(20) == 0 { dates[rng.below(5)].clear() }
@@ -1190,15 +1183,12 @@ test "it matches the model on five dates that each miss other ground" (seed: u64
     shared_lines.push("Survey {from} to {from + 1}: {cells.with_noun("cell")} measured both times")
   }
 
-  options = "--cell {meters_text(rules.cell)} --spike {meters_text(rules.spike)}"
-    + " --error {meters_text(rules.error)} --map map.csv --stats"
-
+  surveys = dates.map(points => survey_text(points))
   with_tool(() => {
-    for i, points in dates { write_file("date{i}", survey_text(points)) }
     for size in [tile_sizes[Int(seed % 6)], 64] {
-      outcome = run_command("{options} --tile {size} date0 date1 date2 date3 date4")
+      outcome = compare(surveys, "{options_for(rules)} --stats --tile {size}")
       if dates.find_where(points => points.is_empty()) is some(i) {
-        expect outcome == no_points_refusal("date{i}")
+        expect outcome == no_points_refusal(survey_names[i])
         continue
       }
 
@@ -1249,7 +1239,7 @@ fn expected_history(
 test "a season matches the model, wherever the boundaries fall" (seed: u64) with scenarios {
   set_time_limit(120s)
   var rng = random.new(seed)
-  rules = Rules { cell: 1 + rng.below(700), spike: 10 + rng.below(60), error: rng.below(20) }
+  rules = any_rules(edit rng)
   min_area = rng.below(4 * rules.cell * rules.cell) / 1000
   dates = List.filled_by(2 + rng.below(4), _ => islands(edit rng, rules.cell))
 
@@ -1262,12 +1252,11 @@ test "a season matches the model, wherever the boundaries fall" (seed: u64) with
     rows.append(expected_history("{i + 1}", [patch], grounds, rules))
   }
 
-  options = "--cell {meters_text(rules.cell)} --spike {meters_text(rules.spike)}"
-    + " --error {meters_text(rules.error)} --min-area {meters_text(min_area)} --map map.csv"
-
+  surveys = dates.map(points => survey_text(points))
+  options = "{options_for(rules)} --min-area {meters_text(min_area)}"
   with_tool(() => {
     for size in [tile_sizes[Int(seed % 6)], 64] {
-      outcome = season(dates.map(points => survey_text(points)), "{options} --tile {size}")
+      outcome = season(surveys, "{options} --tile {size}")
       (comparison, rest) = outcome.stdout.cut_text("\nHistory since survey 1\n")
       expect outcome.exit_code == 0
       expect table_rows(comparison) == expected_rows(listed, rules.cell)
