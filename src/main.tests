@@ -329,7 +329,7 @@ test "the lowest and the highest heights are ground" with scenarios {
   })
 }
 
-test "a survey that can't be read doesn't pass as an empty one" with scenarios {
+test "a survey that isn't lines of text is refused at its first line" with scenarios {
   with_tool(() => {
     write_file("returns", "# June\r0 0 0.9\r0.5 0 0.9\r")
     write_file("zeros", List.filled(4096, u8(0)))
@@ -1170,8 +1170,7 @@ test "it matches the model on five dates that each miss other ground" (seed: u64
   var rng = random.new(seed)
   rules = any_rules(edit rng)
   var dates = List.filled_by(5, _ => islands(edit rng, rules.cell))
-  if rng.below(2) == 0 { dates[rng.below(5)].truncate(rng.below(40)) }
-  if rng.below(20) == 0 { dates[rng.below(5)].clear() }
+  if rng.below(2) == 0 { dates[rng.below(5)].truncate(1 + rng.below(39)) }
 
   var rows = List<Text>(), map = "{map_heading}", shared_lines = List<Text>()
   for from in 1..dates.size {
@@ -1187,16 +1186,28 @@ test "it matches the model on five dates that each miss other ground" (seed: u64
   with_tool(() => {
     for size in [tile_sizes[Int(seed % 6)], 64] {
       outcome = compare(surveys, "{options_for(rules)} --stats --tile {size}")
-      if dates.find_where(points => points.is_empty()) is some(i) {
-        expect outcome == no_points_refusal(survey_names[i])
-        continue
-      }
-
       expect outcome.exit_code == 0
       expect table_rows(outcome.stdout) == rows
       expect read_file("map.csv") == map
       for line in shared_lines { expect outcome.stdout.contains(line) }
       expect tile_counts(outcome.stdout).count(tiles => tiles > 16) >= 4
+    }
+  })
+}
+
+test "the earliest empty date of five stops the run" (seed: u64) with scenarios {
+  set_time_limit(120s)
+  var rng = random.new(seed)
+  rules = any_rules(edit rng)
+  var surveys = List.filled_by(5, _ => survey_text(islands(edit rng, rules.cell)))
+  earliest = rng.below(5)
+  surveys[earliest].clear()
+  if rng.below(2) == 0 { surveys[earliest + rng.below(5 - earliest)].clear() }
+
+  with_tool(() => {
+    for size in [tile_sizes[Int(seed % 6)], 64] {
+      expect compare(surveys, "{options_for(rules)} --stats --tile {size}")
+        == no_points_refusal(survey_names[earliest])
     }
   })
 }
