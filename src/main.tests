@@ -5,38 +5,16 @@ import server/scenarios {
   CommandResult, check_all_or_nothing, main_host, read_file, read_file_bytes, run_command,
   start_command, write_file,
 }
+import ./command/helpers {
+  compare, earlier_map, june, map_columns, map_heading, march, meters_text, no_points_refusal,
+  refusal, row_of, season, survey_names,
+}
 import ./model { PlainPatch, Rules, ground, is_small, plain_history, plain_patches }
 import ./sketch { tile_sizes }
 
-const march = "x y z\n0 0 1.00\n0.5 0 1.00\n1 0 1.00\n1.5 0 1.00\n2 0 1.00\n"
-const june = "0,0,0.90\n0.5,0,0.92\n1,0,1.03\n1.5,0,1.10\n2.5,0,1.20\n"
-
-const map_columns = "from,to,patch,west,south,change_mm"
-const map_heading = "{map_columns}\n"
-const earlier_map = "{map_heading}1,2,1,9.000,9.000,70\n"
-
-const survey_names: [Str; 6] = ["a.xyz", "b.xyz", "c.xyz", "d.xyz", "e.xyz", "f.xyz"]
-
-fn with_tool(scene: fn()) {
+// The machine starts with two surveys, named march and june.
+pub fn with_tool(scene: fn()) {
   scenarios.run(main, autostart: false, files: [("march", march), ("june", june)], scene)
-}
-
-// Writes a file for each survey, and runs the tool on them.
-fn compare(
-  surveys: [Text],
-  options: Str = "--error 0.05",
-  names: [Str] = survey_names,
-) -> CommandResult {
-  for i, text in surveys { write_file(names[i], text) }
-  run_command("{options} {names[..surveys.size].join(" ")}")
-}
-
-fn season(surveys: [Text], options: Str = "--error 0.05") -> CommandResult {
-  compare(surveys, "{options} --season")
-}
-
-fn refusal(exit_code: u8, message: Str) -> CommandResult {
-  CommandResult { exit_code, stderr: "mudflat: {message}\n" }
 }
 
 test "each survey is compared with the next" with scenarios {
@@ -153,16 +131,6 @@ test "points at one height are all spikes if they're at most half of their cell"
   })
 }
 
-// A survey with one point in each cell of a row.
-fn row_of(heights: Str, west: Int = 0, cell: Int = 500) -> Text {
-  var text = ""
-  for i, height in heights.words().list() {
-    text.add("{meters_text(west + cell * i)} 0 {height}\n")
-  }
-
-  text
-}
-
 test "two birds in cells side by side aren't buildup" with scenarios {
   expected = """
     Survey 1, a.xyz: 6 points read, 0 points and 0 cells rejected as spikes, 6 cells kept
@@ -239,8 +207,6 @@ test "a stray height that doesn't count as isolated shows up as buildup" with sc
       .contains("buildup: 1 patch, 1 cell, {stray.volume} mm3")
   })
 }
-
-fn no_points_refusal(name: Str) -> CommandResult { refusal(1, "{name}: the survey has no points") }
 
 test "a season doesn't take its own emptied report for the last survey" with scenarios {
   with_tool(() => {
@@ -1037,8 +1003,6 @@ fn scatter(edit rng: random.Rng, west: Int, south: Int, cell: Int) -> List<(Int,
     (west + rng.below(10 * cell), south + rng.below(10 * cell), height)
   })
 }
-
-fn meters_text(millimeters: Int) -> Text { (F64(millimeters) / 1000.0).to_fixed(3) }
 
 fn survey_text(points: [(Int, Int, Int)]) -> Text {
   points.map(((x, y, z)) => "{meters_text(x)} {meters_text(y)} {meters_text(z)}\n").join("")
