@@ -2,9 +2,9 @@
 part proofs/xyz
 
 import ./batch { Batch, Point }
-import ./plain_line
-import ./shapes { Miss, Shapes }
+import ./eight_digit_reader
 import ./units { Coordinate, PointHeight, max_coordinate }
+import ./vector_reader { Miss, Shapes }
 
 const blanks = ascii_set(" \t\r")
 const digits = ascii_set("0123456789")
@@ -25,8 +25,8 @@ pub data BadLine { number: Int, problem: Problem }
 // What becomes of a line that has more columns after its height.
 pub type Extras = refused | ignored
 
-// Each line goes to the fastest of three readers that will take it: `shapes`, `plain_line`, and
-// the general one below, which alone defines the format.
+// Each line goes to the fastest of three readers that will take it: the vector reader, the
+// eight-digit reader, and the general one below, which alone defines the format.
 pub type Reader {
   // Boxes start at a cache line, so no vector has to straddle two.
   shapes: Box<Shapes> = Box.of(Shapes.new()),
@@ -78,7 +78,10 @@ fn Reader.read_missed(edit self, text: [u8]) {
 }
 
 inline fn read_next_line(text: [u8], is_first: Bool, extras: Extras) -> Point? {
-  if plain_line.read(text, extras) is some(line) { return checked_point(line.x, line.y, line.z) }
+  if eight_digit_reader.read(text, extras) is some(line) {
+    return checked_point(line.x, line.y, line.z)
+  }
+
   read_line(text[..text.find_or_end('\n')], is_first, extras)
 }
 

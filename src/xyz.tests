@@ -150,40 +150,40 @@ test "damage never hides a point in a comment, a header or extra columns" (seed:
   expect still_read == points
 }
 
-// The fast reader leaves the last few lines of a text to the general one.
+// The eight-digit reader leaves the last few lines of a text to the general one.
 const padding = "#".repeat(64)
 
 fn expect_readers_agree(line: [u8], extras: Extras = :refused) {
-  fast = plain_line.read(concat([line, "\n", padding]), extras) else return
-  expect fast.size == line.size + 1
+  taken = eight_digit_reader.read(concat([line, "\n", padding]), extras) else return
+  expect taken.size == line.size + 1
   point = read_line(line, false, extras) catch problem {
-    expect problem == :too_high_or_low and not -500_000 <= fast.z <= 9_000_000
+    expect problem == :too_high_or_low and not -500_000 <= taken.z <= 9_000_000
     return
   }
 
-  expect point == Point { x: fast.x, y: fast.y, height: PointHeight(fast.z) }
+  expect point == Point { x: taken.x, y: taken.y, height: PointHeight(taken.z) }
 }
 
-test "the fast reader takes ordinary lines" {
-  expect plain_line.read("-12.5,300\t0.125\r\n{padding}", each(Extras.all))
-    == plain_line.PlainLine { x: -12_500, y: 300_000, z: 125, size: 17 }
+test "the eight-digit reader takes ordinary lines" {
+  expect eight_digit_reader.read("-12.5,300\t0.125\r\n{padding}", each(Extras.all))
+    == eight_digit_reader.Line { x: -12_500, y: 300_000, z: 125, size: 17 }
 
   longest = "-99999999.99999999"
-  expect plain_line.read("{longest} {longest} {longest}\r\n{padding}", :refused)?.size == 58
+  expect eight_digit_reader.read("{longest} {longest} {longest}\r\n{padding}", :refused)?.size == 58
 
   export = "1,2,3,,갯벌 {"7".repeat(each(0, 100))}{each("\n", "\r\n")}"
-  expect plain_line.read("{export}{padding}", :ignored)
-    == plain_line.PlainLine { x: 1000, y: 2000, z: 3000, size: export.size }
+  expect eight_digit_reader.read("{export}{padding}", :ignored)
+    == eight_digit_reader.Line { x: 1000, y: 2000, z: 3000, size: export.size }
 }
 
-test "a bad line has the same number and problem after fast ones" {
+test "a bad line has the same number and problem after lines that the eight-digit reader took" {
   expect points_in("1 2 3\n1 2 3\n1 2 -9999\n{padding}") fails BadLine {
     number: 3,
     problem: :too_high_or_low,
   }
 }
 
-test "the fast reader rounds as the general one does, at every length" {
+test "the eight-digit reader rounds as the general one does, at every length" {
   sign = each("", "-")
   for whole_size in 0..=10 {
     for fraction_size in 0..=10 {
@@ -196,7 +196,7 @@ test "the fast reader rounds as the general one does, at every length" {
   }
 }
 
-test "the fast reader agrees with the general one if any one byte is changed" {
+test "the eight-digit reader agrees with the general one if any one byte is changed" {
   (first, second) = (each(" ", ","), each(" ", ","))
   original = "-285000.1235{first}41000001{second}-0.0005{each("", " 7,갯벌")}\r"
   extras = each(Extras.all)
@@ -211,7 +211,7 @@ test "the fast reader agrees with the general one if any one byte is changed" {
 }
 
 // Reads a file with the general reader alone.
-fn plain_points_in(text: [u8], extras: Extras) -> List<Point> {
+fn general_points_in(text: [u8], extras: Extras) -> List<Point> {
   var points = List<Point>()
   for i, line in text.split('\n').list() {
     found = read_line(line, i == 0, extras) catch problem {
@@ -224,10 +224,10 @@ fn plain_points_in(text: [u8], extras: Extras) -> List<Point> {
   points
 }
 
-fn expect_same_as_plain(text: [u8], extras: Extras = :refused) {
-  expected = plain_points_in(text, extras) catch plain_bad {
+fn expect_same_as_general(text: [u8], extras: Extras = :refused) {
+  expected = general_points_in(text, extras) catch general_bad {
     _ = points_in(text, extras: extras) catch bad {
-      expect bad == plain_bad
+      expect bad == general_bad
       return
     }
 
@@ -245,8 +245,8 @@ test "a line of a known shape is read the same if any one byte is changed" {
     line[at] = u8(byte)
 
     // The blank lines fill up the batch that the shape is learned from.
-    expect_same_as_plain(concat([original, "\n".repeat(capacity), line, padding]))
-    expect_same_as_plain(concat([original.repeat(40), line, original.repeat(12)]))
+    expect_same_as_general(concat([original, "\n".repeat(capacity), line, padding]))
+    expect_same_as_general(concat([original.repeat(40), line, original.repeat(12)]))
   }
 }
 
@@ -277,8 +277,8 @@ test "a long file with lines of a few shapes is read as the general reader would
     text.extend(with_any_digits(edit rng, patterns[pattern]))
   }
 
-  expect_same_as_plain(text, each(Extras.all))
-  expect_same_as_plain(text[..rng.below(text.size + 1)])
+  expect_same_as_general(text, each(Extras.all))
+  expect_same_as_general(text[..rng.below(text.size + 1)])
 }
 
 // The lines around it teach the vector reader its shape, or one that's only a digit or a sign away.
@@ -313,7 +313,7 @@ test "the zero bytes of a damaged file don't fit a shape that's yet to be learne
 }
 
 // Reads a line after a good one. It comes once where only the general reader can take it, and once
-// where the fast one can.
+// where the eight-digit one can.
 fn with_extras(line: [u8]) -> List<Point> {
   points_in(concat(["0 0 0\n", line, each("", "\n{padding}")]), extras: :ignored)[1..]
 }
@@ -437,7 +437,7 @@ test "a known shape with extra columns is read the same if any one byte is chang
   for byte in 0..256 {
     var line = copy original.bytes
     line[at] = u8(byte)
-    expect_same_as_plain(concat([original.repeat(40), line, original.repeat(12)]), :ignored)
+    expect_same_as_general(concat([original.repeat(40), line, original.repeat(12)]), :ignored)
   }
 }
 
@@ -470,5 +470,5 @@ test "an export has the same points as the file with its extra columns cut off" 
     export.extend(concat([point, with_any_digits(edit rng, patterns[pattern].1), ending]))
   }
 
-  expect points_in(export, extras: :ignored) == plain_points_in(cut, :refused)
+  expect points_in(export, extras: :ignored) == general_points_in(cut, :refused)
 }

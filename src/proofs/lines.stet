@@ -1,5 +1,5 @@
 // The words and lemmas for finding where lines end.
-part of shapes
+part of vector_reader
 
 // `text[start..end]` is one whole line, with its line feed unless the text ends without one.
 pub spec fn is_line(text: [u8], start: Int, end: Int) -> Bool {

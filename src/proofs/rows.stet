@@ -1,5 +1,5 @@
 // What a row of digit pairs is worth.
-part of shapes
+part of vector_reader
 
 // A line's three numbers, in millimeters.
 pub spec data Xyz { x: Int, y: Int, z: Int }

@@ -1,5 +1,5 @@
 // Why a line that fits a shape is read as its numbers.
-part of shapes
+part of vector_reader
 
 // `places` the other way around: whose digit a place has, and what power of ten that's worth.
 spec fn axis_of(place: Int) -> Int {

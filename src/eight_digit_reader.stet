@@ -1,5 +1,8 @@
-// A fast reader for the lines that nearly every survey is made of, such as `-12.5,300,0.125`. It
-// converts eight digits at a time. It gives up on anything else, and never rejects a line itself.
+// The eight-digit reader, which converts that many digits at a time.
+//
+// It gets the lines that the vector reader missed, such as those that are too long, have to be
+// rounded or have a new shape. It takes one if x, y and z are plain decimals with a single blank,
+// tab or comma between them. It gives up on anything else, and never rejects a line itself.
 import ./xyz { Extras, is_text, may_split_number }
 
 // The bytes that have to follow the start of a line. A number here has a sign, a dot and twice
@@ -11,10 +14,10 @@ const ten_nanometers_per_meter = 100_000_000
 const ten_nanometers_per_millimeter = 100_000
 
 // The numbers are in millimeters, and `size` includes the line's ending.
-pub data PlainLine { x: Int, y: Int, z: Int, size: Int }
+pub data Line { x: Int, y: Int, z: Int, size: Int }
 
 // Reads the line at the start of `text`.
-pub inline fn read(text: [u8], extras: Extras) -> PlainLine? {
+pub inline fn read(text: [u8], extras: Extras) -> Line? {
   claim never panics
   claim if result is some(line) { 0 < line.size <= text.size and text[line.size - 1] == '\n' }
 
@@ -33,7 +36,7 @@ pub inline fn read(text: [u8], extras: Extras) -> PlainLine? {
 
   end += Int(text[end] == '\r')
   if text.get(end) != '\n' { return none }
-  PlainLine { x, y, z, size: end + 1 }
+  Line { x, y, z, size: end + 1 }
 }
 
 // Returns the nearest millimeter, and where the number ends. If a run has more than eight digits,

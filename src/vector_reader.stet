@@ -1,4 +1,4 @@
-// Reads lines that look like one that was read before, with vector instructions.
+// The vector reader, which takes lines that look like one that was read before.
 //
 // Two lines have the same *shape* if they only differ in the values of their digits. A survey has
 // few shapes, so one is remembered for each size of line. It says which bytes a line may have, and
