@@ -3,7 +3,7 @@
 // It gets the lines that the vector reader missed, such as those that are too long, have to be
 // rounded or have a new shape. It takes one if x, y and z are plain decimals with a single blank,
 // tab or comma between them. It gives up on anything else, and never rejects a line itself.
-import ./xyz { Extras, is_text, may_split_number }
+import ./line_format { Extras, is_text, may_split_number }
 
 // The bytes that have to follow the start of a line. A number here has a sign, a dot and twice
 // eight digits at most, so no read of one goes further.

@@ -4,9 +4,10 @@ import io
 import streams
 import system
 import tasks
+import ./line_format { Extras }
 import ./parts { Gatherer, Part, Settings }
 import ./survey { Builder }
-import ./xyz { BadLine, Extras }
+import ./xyz { BadLine }
 
 // In bytes. A part's tallies and the buffer that it's read through fit in one core's cache.
 pub data Sizes { part: Size = 2 << 20, buffer: Size = 128 << 10 }

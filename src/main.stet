@@ -13,6 +13,7 @@ import ./cell_map
 import ./changes { Changes }
 import ./history
 import ./history_table { HistoryTable }
+import ./line_format { Extras }
 import ./listing { Dates, Listing }
 import ./loading
 import ./parts { Settings }
@@ -66,7 +67,7 @@ claim before cell_map.save(path, _) { cell_map.check_replaceable(path) returned 
 claim before Builder.finish(builder) { builder.spots.size > 0 }
 
 fn load(options: Options, file: cli.File, take builder: Builder) -> Builder {
-  extras: xyz.Extras = if options.extra_columns { :ignored } else { :refused }
+  extras: Extras = if options.extra_columns { :ignored } else { :refused }
   loaded = loading.load(file.path(), builder, extras) catch e {
     match e {
       xyz.BadLine(bad) =>

@@ -1,5 +1,7 @@
 import random
 import ./batch { capacity }
+import ./eight_digit_reader { padding }
+import ./units { max_coordinate }
 
 fn points_in(text: [u8], starts_file: Bool = true, extras: Extras = :refused) -> List<Point> {
   var points = List<Point>(), reader = Reader.new(starts_file, extras)
@@ -150,32 +152,6 @@ test "damage never hides a point in a comment, a header or extra columns" (seed:
   expect still_read == points
 }
 
-// The eight-digit reader leaves the last few lines of a text to the general one.
-const padding = "#".repeat(64)
-
-fn expect_readers_agree(line: [u8], extras: Extras = :refused) {
-  taken = eight_digit_reader.read(concat([line, "\n", padding]), extras) else return
-  expect taken.size == line.size + 1
-  point = read_line(line, false, extras) catch problem {
-    expect problem == :too_high_or_low and not -500_000 <= taken.z <= 9_000_000
-    return
-  }
-
-  expect point == Point { x: taken.x, y: taken.y, height: PointHeight(taken.z) }
-}
-
-test "the eight-digit reader takes ordinary lines" {
-  expect eight_digit_reader.read("-12.5,300\t0.125\r\n{padding}", each(Extras.all))
-    == eight_digit_reader.Line { x: -12_500, y: 300_000, z: 125, size: 17 }
-
-  longest = "-99999999.99999999"
-  expect eight_digit_reader.read("{longest} {longest} {longest}\r\n{padding}", :refused)?.size == 58
-
-  export = "1,2,3,,갯벌 {"7".repeat(each(0, 100))}{each("\n", "\r\n")}"
-  expect eight_digit_reader.read("{export}{padding}", :ignored)
-    == eight_digit_reader.Line { x: 1000, y: 2000, z: 3000, size: export.size }
-}
-
 test "a bad line has the same number and problem after lines that the eight-digit reader took" {
   expect points_in("1 2 3\n1 2 3\n1 2 -9999\n{padding}") fails BadLine {
     number: 3,
@@ -183,38 +159,11 @@ test "a bad line has the same number and problem after lines that the eight-digi
   }
 }
 
-test "the eight-digit reader rounds as the general one does, at every length" {
-  sign = each("", "-")
-  for whole_size in 0..=10 {
-    for fraction_size in 0..=10 {
-      for pattern in ["9876543210", "0005000000", "0005000100", "9994999999", "9999999999"] {
-        number = "{sign}{pattern[..whole_size]}.{pattern[..fraction_size]}"
-        expect_readers_agree("{number} {number} 1")
-        expect_readers_agree("{sign}{pattern[..whole_size]},1,{number}")
-      }
-    }
-  }
-}
-
-test "the eight-digit reader agrees with the general one if any one byte is changed" {
-  (first, second) = (each(" ", ","), each(" ", ","))
-  original = "-285000.1235{first}41000001{second}-0.0005{each("", " 7,갯벌")}\r"
-  extras = each(Extras.all)
-  for at in 0..original.size {
-    for byte in 0..256 {
-      if byte == '\n' { continue }  // That would make two lines.
-      var line = copy original.bytes
-      line[at] = u8(byte)
-      expect_readers_agree(line, extras)
-    }
-  }
-}
-
 // Reads a file with the general reader alone.
 fn general_points_in(text: [u8], extras: Extras) -> List<Point> {
   var points = List<Point>()
   for i, line in text.split('\n').list() {
-    found = read_line(line, i == 0, extras) catch problem {
+    found = general_reader.read_line(line, i == 0, extras) catch problem {
       fail BadLine { number: i + 1, problem }
     }
 

@@ -1,6 +1,6 @@
 // Why no other column ever changes the point that the general reader finds. The pub functions are
 // never run, and each is proved to return true.
-part of xyz
+part of general_reader
 
 // A point, a header, a comment or a blank line is the same if extra columns are ignored.
 pub fn good_lines_stay_the_same(line: [u8], is_first: Bool) -> Bool {
