@@ -3,6 +3,13 @@ import ./batch { capacity }
 import ./eight_digit_reader { padding }
 import ./units { max_coordinate }
 
+// The last is in CP949, which Korean Windows uses, and isn't UTF-8.
+const headings: List<List<u8>> = [
+  copy "x\ty\tz".bytes,
+  copy "동 북 높이".bytes,
+  [0xb5, 0xbf, ' ', 0xba, 0xcf],
+]
+
 fn points_in(text: [u8], starts_file: Bool = true, extras: Extras = :refused) -> List<Point> {
   var points = List<Point>(), reader = Reader.new(starts_file, extras)
   reader.read(text, found => {
@@ -12,7 +19,61 @@ fn points_in(text: [u8], starts_file: Bool = true, extras: Extras = :refused) ->
   points
 }
 
+// Reads one line, or fails with its problem. It comes alone, after a file's first line, or after
+// many good lines of its size, whose shape the vector reader learns. It comes last, where only the
+// general reader can take it, or else where any can.
+fn point_in(line: [u8], extras: Extras) -> Point {
+  count = each(0, 1, 40)
+  usual = "0\t0\t0".pad_end(line.size) + "\n"
+  text = concat([usual.repeat(count), line, each("", "\n{padding}")])
+  points = points_in(text, starts_file: count == 1, extras: extras) catch bad {
+    expect bad.number == count + 1
+    fail bad.problem
+  }
+
+  expect points.size == count + 1
+  points[count]
+}
+
 fn x_of(number: Str) -> Int { points_in("{number} 0 0")[0].x }
+
+// Reads a file with the general reader alone.
+fn general_points_in(text: [u8], extras: Extras) -> List<Point> {
+  var points = List<Point>()
+  for i, line in text.split('\n').list() {
+    found = general_reader.read_line(line, i == 0, extras) catch problem {
+      fail BadLine { number: i + 1, problem }
+    }
+
+    if found is some(point) { points.push(point) }
+  }
+
+  points
+}
+
+fn expect_same_as_general(text: [u8], extras: Extras = :refused) {
+  expected = general_points_in(text, extras) catch general_bad {
+    _ = points_in(text, extras: extras) catch bad {
+      expect bad == general_bad
+      return
+    }
+
+    panic("a bad line was accepted")
+  }
+
+  expect points_in(text, extras: extras) == expected
+}
+
+// Returns a number with a `d` for each digit.
+fn any_pattern(edit rng: random.Rng, max_whole: Int) -> Text {
+  sign = ["", "", "-", "+"][rng.below(4)]
+  fraction = ["", ".", ".d", ".dd", ".ddd", ".ddd", ".dddd", "e-d"][rng.below(8)]
+  "{sign}{"d".repeat(1 + rng.below(max_whole))}{fraction}"
+}
+
+fn with_any_digits(edit rng: random.Rng, pattern: Str) -> List<u8> {
+  pattern.bytes.map(byte => if byte == 'd' { u8('0' + rng.below(10)) } else { byte })
+}
 
 test "columns are split by blanks or commas" {
   line = each("1.5 -2 0.25", "1.5,-2,0.25\n", " 1.5\t-2  +.25 \r\n", "1.500 , -2., 25e-2\n")
@@ -106,13 +167,6 @@ test "a damaged file is read or refused, and never panics" (position: u8, new_by
   expect points.size <= 2
 }
 
-// The last is in CP949, which Korean Windows uses, and isn't UTF-8.
-const headings: List<List<u8>> = [
-  copy "x\ty\tz".bytes,
-  copy "동 북 높이".bytes,
-  [0xb5, 0xbf, ' ', 0xba, 0xcf],
-]
-
 test "damage never hides a point in a comment, a header or extra columns" (seed: u64) {
   var rng = random.new(seed)
   extras = each(Extras.all)
@@ -159,55 +213,25 @@ test "a bad line has the same number and problem after lines that the eight-digi
   }
 }
 
-// Reads a file with the general reader alone.
-fn general_points_in(text: [u8], extras: Extras) -> List<Point> {
-  var points = List<Point>()
-  for i, line in text.split('\n').list() {
-    found = general_reader.read_line(line, i == 0, extras) catch problem {
-      fail BadLine { number: i + 1, problem }
-    }
-
-    if found is some(point) { points.push(point) }
-  }
-
-  points
-}
-
-fn expect_same_as_general(text: [u8], extras: Extras = :refused) {
-  expected = general_points_in(text, extras) catch general_bad {
-    _ = points_in(text, extras: extras) catch bad {
-      expect bad == general_bad
-      return
-    }
-
-    panic("a bad line was accepted")
-  }
-
-  expect points_in(text, extras: extras) == expected
-}
-
 test "a line of a known shape is read the same if any one byte is changed" {
-  original = each("270012.345 3930456.789 -1.234\n", "-123456789.12,+.5 , 8999.999 \t\r\n")
+  samples: [(Str, Extras); 4] = [
+    ("270012.345 3930456.789 -1.234\n", :refused),
+    ("-123456789.12,+.5 , 8999.999 \t\r\n", :refused),
+    ("12.5 -3 -100.25 65535,,갯벌\r\n", :ignored),
+    ("12.5,-3,-100.25,65535,,갯벌\r\n", :ignored),
+  ]
+
+  (original, extras) = each(samples)
+  expect points_in(original, extras: extras).size == 1
   at = each(0..original.size)
   for byte in 0..256 {
     var line = copy original.bytes
     line[at] = u8(byte)
 
     // The blank lines fill up the batch that the shape is learned from.
-    expect_same_as_general(concat([original, "\n".repeat(capacity), line, padding]))
-    expect_same_as_general(concat([original.repeat(40), line, original.repeat(12)]))
+    expect_same_as_general(concat([original, "\n".repeat(capacity), line, padding]), extras)
+    expect_same_as_general(concat([original.repeat(40), line, original.repeat(12)]), extras)
   }
-}
-
-// Returns a number with a `d` for each digit.
-fn any_pattern(edit rng: random.Rng, max_whole: Int) -> Text {
-  sign = ["", "", "-", "+"][rng.below(4)]
-  fraction = ["", ".", ".d", ".dd", ".ddd", ".ddd", ".dddd", "e-d"][rng.below(8)]
-  "{sign}{"d".repeat(1 + rng.below(max_whole))}{fraction}"
-}
-
-fn with_any_digits(edit rng: random.Rng, pattern: Str) -> List<u8> {
-  pattern.bytes.map(byte => if byte == 'd' { u8('0' + rng.below(10)) } else { byte })
 }
 
 test "a long file with lines of a few shapes is read as the general reader would" (seed: u64) {
@@ -261,21 +285,16 @@ test "the zero bytes of a damaged file don't fit a shape that's yet to be learne
   }
 }
 
-// Reads a line after a good one. It comes once where only the general reader can take it, and once
-// where the eight-digit one can.
-fn with_extras(line: [u8]) -> List<Point> {
-  points_in(concat(["0 0 0\n", line, each("", "\n{padding}")]), extras: :ignored)[1..]
-}
-
 test "whatever text follows a blank, a tab or a comma after the height is ignored" {
   start = each("1.5 -2 0.25 ", "1.5 -2 0.25\t", "1.5,-2,0.25 ", "1.5,-2,0.25\t", "1.5,-2,0.25,")
   rest =
     each("", "7", ",갯벌", "1e999 nan -9999", "10:32:07\r", "\"a, b\" # c \r\r", "9".repeat(500))
-  expect with_extras("{start}{rest}") == [Point { x: 1500, y: -2000, height: 250 }]
+  expect point_in("{start}{rest}", :ignored) == Point { x: 1500, y: -2000, height: 250 }
 }
 
 test "extra columns needn't be UTF-8" {
-  expect with_extras(concat(["1,2,3,", headings[2]])) == [Point { x: 1000, y: 2000, height: 3000 }]
+  expect point_in(concat(["1,2,3,", headings[2]]), :ignored)
+    == Point { x: 1000, y: 2000, height: 3000 }
 }
 
 test "a line with extra columns still has to begin with three numbers" {
@@ -289,22 +308,7 @@ test "a line with extra columns still has to begin with three numbers" {
     "0 0 1.2.3 7",
     "a 0 0 1",
   )
-  expect with_extras(line) fails BadLine { number: 2, problem: :malformed }
-}
-
-// Returns none for a bad line. It may follow good ones of its size, whose shape the vector reader
-// learns. It comes last, where only the general reader can take it, or else where any can.
-fn point_in(line: Str, extras: Extras) -> Point? {
-  count = each(0, 40)
-  usual = "0\t0\t0".pad_end(line.size) + "\n"
-  text = "{usual.repeat(count)}{line}{each("", "\n{padding}")}"
-  points = points_in(text, starts_file: false, extras: extras) catch bad {
-    expect bad.number == count + 1
-    return none
-  }
-
-  expect points.size == count + 1
-  points[count]
+  expect point_in(line, :ignored) fails :malformed
 }
 
 test "a point is a row's first three columns, whichever of them are empty" {
@@ -321,11 +325,10 @@ test "a point is a row's first three columns, whichever of them are empty" {
 
   has_point = given[..3] == values[..3]
   has_more = if separator == "," { given.size > 3 } else { given[3..].join("") != "" }
-  point = point_in(row, extras)
   if has_point and (extras == :ignored or not has_more) {
-    expect point == Point { x: 1000, y: 2000, height: 3000 }
+    expect point_in(row, extras) == Point { x: 1000, y: 2000, height: 3000 }
   } else {
-    expect point is none
+    expect point_in(row, extras) fails _
   }
 }
 
@@ -338,11 +341,11 @@ test "a row is read as the numbers in its columns, or refused if a comma is insi
   ]
 
   more: List<Text> = each([], [""], ["120", "2"], ["0,5"])
-  point = point_in((row + more).join(each(" ", "\t", " \t ")), :ignored)
+  line = (row + more).join(each(" ", "\t", " \t "))
   if row.any(number => number.has(',')) {
-    expect point is none
+    expect point_in(line, :ignored) fails _
   } else {
-    expect point == Point { x: 270_000_250, y: 3_930_000_500, height: 1_001_990 }
+    expect point_in(line, :ignored) == Point { x: 270_000_250, y: 3_930_000_500, height: 1_001_990 }
   }
 }
 
@@ -352,23 +355,23 @@ test "before extra columns, commas separate all of x, y and z, or none of them" 
   rest = each("", " ", "\t\r", " 7", "\t7,8", " ,7", ",", ",7")
   commas = Int(first.has(',')) + Int(second.has(','))
   is_good = rest.is_blank() or commas == 2 or commas == 0 and not rest.starts_with(",")
-  point = point_in("1{first}2{second}3{rest}", :ignored)
+  line = "1{first}2{second}3{rest}"
   if is_good {
-    expect point == Point { x: 1000, y: 2000, height: 3000 }
+    expect point_in(line, :ignored) == Point { x: 1000, y: 2000, height: 3000 }
   } else {
-    expect point is none
+    expect point_in(line, :ignored) fails _
   }
 }
 
 test "a line with extra columns has the same limits" {
-  expect with_extras("0 0 -9999 1") fails BadLine { number: 2, problem: :too_high_or_low }
-  expect with_extras("1000000001 0 1 1") fails BadLine { number: 2, problem: :too_far }
+  expect point_in("0 0 -9999 1", :ignored) fails :too_high_or_low
+  expect point_in("1000000001 0 1 1", :ignored) fails :too_far
 }
 
 test "extra columns can't hide the points after a lone CR or a wiped stretch" {
-  expect with_extras("1 2 3\r4 5 6") fails BadLine { number: 2, problem: :malformed }
+  expect point_in("1 2 3\r4 5 6", :ignored) fails :malformed
   damaged = concat([each("1 2 3 ", "1 2 3 7"), [each(u8('\r'), 0, 0x1e, 0xff)], "4 5 6 7"])
-  expect with_extras(damaged) fails BadLine { number: 2, problem: :not_text }
+  expect point_in(damaged, :ignored) fails :not_text
 }
 
 test "a header is still a first line with no digits, if extra columns are ignored" {
@@ -376,17 +379,6 @@ test "a header is still a first line with no digits, if extra columns are ignore
   expect points_in("x,y,z,band1\n", extras: :ignored) fails BadLine {
     number: 1,
     problem: :malformed,
-  }
-}
-
-test "a known shape with extra columns is read the same if any one byte is changed" {
-  original = "{each("12.5 -3 -100.25 ", "12.5,-3,-100.25,")}65535,,갯벌\r\n"
-  expect points_in(original, extras: :ignored).size == 1
-  at = each(0..original.size)
-  for byte in 0..256 {
-    var line = copy original.bytes
-    line[at] = u8(byte)
-    expect_same_as_general(concat([original.repeat(40), line, original.repeat(12)]), :ignored)
   }
 }
 
