@@ -3,7 +3,6 @@
 // Compares each survey with the next, or the first with the last, and prints the patches of erosion
 // and buildup.
 import cli
-import cores
 import io
 import printf
 import queue { Queue }
@@ -11,53 +10,17 @@ import system
 import tasks
 import ./cell_map
 import ./changes { Changes }
+import ./failure { Failure }
 import ./history
 import ./history_table { HistoryTable }
-import ./line_format { Extras }
 import ./listing { Dates, Listing }
 import ./loading
-import ./parts { Settings }
+import ./options { Options }
 import ./patches
+import ./printing
 import ./report { Section }
 import ./survey { Builder, Survey }
-import ./tiling { TileSize }
-import ./units { Area, Meters }
 import ./xyz
-
-const short_report_rows = 10_000
-
-type Margin = Meters where it >= 0, "can't be negative"
-type Edge = Meters where 0 < it <= 1_000_000_000, "must be from 0.001 to 1000000000"
-type SquareMeters = Decimal(3)
-type MinArea = SquareMeters where 0 <= it <= 1_000_000_000, "must be from 0 to 1000000000"
-
-// Compares each survey of a tidal flat with the next, and reports patches of erosion and buildup.
-// A survey is a text file with x y z, in meters, on each line. Name the earliest first.
-data Options {
-  surveys: List<cli.File>,
-  error: Margin,        // ignore height differences up to this measuring error
-  cell: Edge = 0.5,     // the length of a cell's edge
-  spike: Margin = 0.3,  // reject a height that's more than this above or below all around it
-  extra_columns: Bool,  // ignore any columns after x y z, in every survey
-  min_area: MinArea?,   // only list patches of at least this many square meters
-  season: Bool,         // compare just the first and last surveys, and add a history
-  map: cli.File?,       // write every cell of the listed patches to this CSV file
-  tile: TileSize = 8,   // cells along a tile's edge, which only affects speed and memory
-  stats: Bool,          // also say how many tiles each survey took, and how they were found
-} where surveys.size >= 2, "name at least two surveys"
-
-Options is cli.Cli {
-  surveys as "SURVEY",
-  error as "--error METERS",
-  cell as "--cell METERS",
-  spike as "--spike METERS",
-  min_area as "--min-area M2",
-  map as "--map FILE",
-  tile as "--tile CELLS"
-}
-
-// The ways that a run can fail. Each one holds the message for the user.
-type Failure = bad_survey(Text) | read_failed(Text) | map_refused(Text) | write_failed(Text)
 
 // Only the map's code writes to files, and it only saves to a path that has passed the check.
 claim never uses files except [files.read, cell_map.check_replaceable, cell_map.save]
@@ -67,8 +30,7 @@ claim before cell_map.save(path, _) { cell_map.check_replaceable(path) returned 
 claim before Builder.finish(builder) { builder.spots.size > 0 }
 
 fn load(options: Options, file: cli.File, take builder: Builder) -> Builder {
-  extras: Extras = if options.extra_columns { :ignored } else { :refused }
-  loaded = loading.load(file.path(), builder, extras) catch e {
+  loaded = loading.load(file.path(), builder, options.extras()) catch e {
     match e {
       xyz.BadLine(bad) =>
         fail Failure.bad_survey("{file.text()}:{bad.number}: {bad.problem.message}")
@@ -83,18 +45,10 @@ fn load(options: Options, file: cli.File, take builder: Builder) -> Builder {
   loaded
 }
 
-fn new_builder(options: Options) -> Builder {
-  Builder.new(Settings {
-    cell_size: options.cell.units,
-    tile_size: options.tile,
-    spike_limit: options.spike.units,
-  })
-}
-
 // Returns a survey and the lines that describe it. The builder is left empty, for the next.
 fn read_survey(options: Options, index: Size, edit builder: Builder) -> (Survey, Text) {
   file = options.surveys[index]
-  builder = load(options, file, replace(edit builder, new_builder(options)))
+  builder = load(options, file, replace(edit builder, Builder.new(options.settings())))
   current = builder.finish()
   name = printf.replace_control_chars(file.text())
   var lines = report.describe_survey(index + 1, name, current.counts)
@@ -103,9 +57,7 @@ fn read_survey(options: Options, index: Size, edit builder: Builder) -> (Survey,
 }
 
 fn list_patches(options: Options, take found: Changes) -> Listing {
-  // The option's units are thousandths of a square meter.
-  square_mm = options.min_area.map(area => Area(1000 * area.units))
-  Listing.new(patches.join(found), options.cell.units, square_mm)
+  Listing.new(patches.join(found), options.cell.units, options.min_square_mm())
 }
 
 // What the task that reads the surveys tells the one that describes their changes.
@@ -114,7 +66,7 @@ type News = compared(Changes) | finished | stopped(Failure)
 // Returns the lines that describe the surveys, and passes each comparison's changes to `handle`.
 // At most two surveys are in memory at a time.
 fn read_all(options: Options, handle: fn(take Changes)) -> Text {
-  var text = "", builder = new_builder(options), previous: Survey? = none
+  var text = "", builder = Builder.new(options.settings()), previous: Survey? = none
   for i in 0..options.surveys.size {
     (current, lines) = read_survey(options, i, edit builder)
     text.add(lines)
@@ -205,11 +157,14 @@ fn compare_all(options: Options) -> List<Section> {
 fn compare_season<E>(options: Options, handle: fn(Dates, Listing) fails E) -> List<Section> {
   (cell_size, error) = (options.cell.units, options.error.units)
   last_index = options.surveys.size - 1
-  var builder = new_builder(options)
+  var builder = Builder.new(options.settings())
   (first, first_lines) = read_survey(options, 0, edit builder)
   (last, last_lines) = read_survey(options, last_index, edit builder) catch failure {
     // If a middle survey fails too, that's the one to report.
-    for i in 1..last_index { _ = load(options, options.surveys[i], new_builder(options)) }
+    for i in 1..last_index {
+      _ = load(options, options.surveys[i], Builder.new(options.settings()))
+    }
+
     fail failure
   }
 
@@ -261,28 +216,6 @@ fn not_a_map(map: cli.File, found: cell_map.NotAMap) -> Failure {
   :map_refused("{message} that can be read: {error.reason}")
 }
 
-fn print(sections: [Section]) {
-  var pages = List<(Size, Size)>()
-  for i, section in sections {
-    for page in 0..section.page_count() { pages.push((i, page)) }
-  }
-
-  // A short report goes in one write, so that it's all in a pipe before the reader can leave.
-  if sections.sum(section => section.row_count()) <= short_report_rows {
-    text = pages.flat_map(((i, page)) => sections[i].page(page))
-    io.with_stdout(add => add(text))
-    return
-  }
-
-  cores.fold(
-    pages,
-    :in_order,
-    (),
-    ((i, page)) => sections[i].page(page),
-    (edit _, take text) => { io.with_stdout(add => add(text)) },
-  )
-}
-
 // Nothing is printed until every survey has been read, so a report is never partial.
 fn run(options: Options) {
   if options.map is some(map) { refuse_to_overwrite(options.surveys, map) }
@@ -292,7 +225,7 @@ fn run(options: Options) {
     compare_all(options)
   }
 
-  print(sections) catch e {
+  printing.print(sections) catch e {
     fail Failure.write_failed("the output is incomplete: {e.text()}")
   }
 }
