@@ -8,13 +8,13 @@ import printf
 import queue { Queue }
 import system
 import tasks
-import ./cell_map
 import ./changes { Changes }
 import ./failure { Failure }
 import ./history
 import ./history_table { HistoryTable }
 import ./listing { Dates, Listing }
 import ./loading
+import ./map_file { with_map }
 import ./options { Options }
 import ./patches
 import ./printing
@@ -23,8 +23,8 @@ import ./survey { Builder, Survey }
 import ./xyz
 
 // Only the map's code writes to files, and it only saves to a path that has passed the check.
-claim never uses files except [files.read, cell_map.check_replaceable, cell_map.save]
-claim before cell_map.save(path, _) { cell_map.check_replaceable(path) returned _ }
+claim never uses files except [files.read, map_file.check_replaceable, map_file.save]
+claim before map_file.save(path, _) { map_file.check_replaceable(path) returned _ }
 
 // Every survey that's made, for any date, has points. So an empty one never reads as no change.
 claim before Builder.finish(builder) { builder.spots.size > 0 }
@@ -81,15 +81,33 @@ fn read_all(options: Options, handle: fn(take Changes)) -> Text {
   text
 }
 
+// Does `read_all`, and tells the other task of each comparison and of how the reading ended. If
+// nobody takes the news, that task has failed, and that's what is reported.
+fn read_and_tell(
+  options: Options,
+  line: concurrent fn(take queue.Request<News>) -> queue.Response<News>,
+) -> Text {
+  text = read_all(options, (take found) => {
+    _ = queue.put(line, :compared(found))
+  }) catch failure {
+    _ = queue.put(line, :stopped(failure))
+    return ""
+  }
+
+  _ = queue.put(line, :finished)
+  text
+}
+
 // Returns a section for each comparison, and passes each comparison to `handle`.
 fn describe_all<E>(
   options: Options,
   handle: fn(Dates, Listing) fails E,
-  next: fn() -> News,
+  line: concurrent fn(take queue.Request<News>) -> queue.Response<News>,
 ) -> List<Section> {
   var sections = List<Section>()
   loop {
-    match next() {
+    :ok(news) = queue.pop(line) else panic("the reading task always says how it ended")
+    match news {
       :compared(found) => {
         dates = Dates { from: sections.size + 1, to: sections.size + 2 }
         listing = list_patches(options, found)
@@ -102,49 +120,19 @@ fn describe_all<E>(
   }
 }
 
-// Returns the sections that `describe` does, and saves a map of the comparisons that it passes on.
-// If a survey or the map fails, a file that was already at the map's path is left as it was.
-fn with_map(
+fn describe_and_map(
   options: Options,
-  describe: fn(fn(Dates, Listing) fails io.Error) -> List<Section> fails Failure | io.Error,
+  line: concurrent fn(take queue.Request<News>) -> queue.Response<News>,
 ) -> List<Section> {
-  var sections = List<Section>()
-  {
-    map = options.map else return describe((_, _) => {})
-    cell_map.save(map.path(), add => {
-      sections =
-        describe((dates, listing) => cell_map.write(dates, listing, options.cell.units, add))
-    }) catch cell_map.NotAMap(found) {
-      fail not_a_map(map, found)
-    }
-  } catch io.Error(reason) {
-    fail Failure.write_failed(reason.unquoted())
-  }
-
-  sections
+  with_map(options, add_to_map => describe_all(options, add_to_map, line))
 }
 
 // One comparison is described and saved while the other cores get on with the next survey.
 fn compare_all(options: Options) -> List<Section> {
+  // Reading has to be the first task, since only that one can use all the cores. A map can't be
+  // passed from one task to another, so the second opens its own.
   (summary, comparisons) = Queue<News>.new(1).with_handle(
-    line => tasks.all(
-      () => {
-        // If nobody takes the news, the other task has failed, and that's what is reported.
-        text = read_all(options, (take found) => {
-          _ = queue.put(line, :compared(found))
-        }) catch failure {
-          _ = queue.put(line, :stopped(failure))
-          return ""
-        }
-
-        _ = queue.put(line, :finished)
-        text
-      },
-      () => with_map(options, add_to_map => describe_all(options, add_to_map, () => {
-        :ok(news) = queue.pop(line) else panic("the reading task always says how it ended")
-        news
-      })),
-    )
+    line => tasks.all(() => read_and_tell(options, line), () => describe_and_map(options, line))
   )
 
   var sections: List<Section> = [Section { summary }]
@@ -152,9 +140,13 @@ fn compare_all(options: Options) -> List<Section> {
   sections
 }
 
+fn compare_season(options: Options) -> List<Section> {
+  with_map(options, add_to_map => describe_season(options, add_to_map))
+}
+
 // Compares the first survey with the last, and passes that comparison to `handle`. The last is read
 // second, so that its patches are known when the middle ones are read, and none has to be kept.
-fn compare_season<E>(options: Options, handle: fn(Dates, Listing) fails E) -> List<Section> {
+fn describe_season<E>(options: Options, handle: fn(Dates, Listing) fails E) -> List<Section> {
   (cell_size, error) = (options.cell.units, options.error.units)
   last_index = options.surveys.size - 1
   var builder = Builder.new(options.settings())
@@ -191,40 +183,10 @@ fn compare_season<E>(options: Options, handle: fn(Dates, Listing) fails E) -> Li
   sections
 }
 
-fn refuse_to_overwrite(surveys: [cli.File], map: cli.File) {
-  for file in surveys {
-    is_same = io.is_same_file(file.path(), map.path()) catch e {
-      fail Failure.read_failed(e.unquoted())
-    }
-
-    if is_same {
-      fail Failure.map_refused("--map would overwrite {file.text()}")
-    }
-  }
-
-  cell_map.check_replaceable(map.path()) catch e {
-    match e {
-      cell_map.NotAMap(found) => fail not_a_map(map, found)
-      io.Error(reason) => fail Failure.read_failed(reason.unquoted())
-    }
-  }
-}
-
-fn not_a_map(map: cli.File, found: cell_map.NotAMap) -> Failure {
-  message = "--map would overwrite {map.text()}, which isn't a map"
-  error = found.read_error else return :map_refused(message)
-  :map_refused("{message} that can be read: {error.reason}")
-}
-
 // Nothing is printed until every survey has been read, so a report is never partial.
 fn run(options: Options) {
-  if options.map is some(map) { refuse_to_overwrite(options.surveys, map) }
-  sections = if options.season {
-    with_map(options, add_to_map => compare_season(options, add_to_map))
-  } else {
-    compare_all(options)
-  }
-
+  if options.map is some(map) { map_file.check(map, options.surveys) }
+  sections = if options.season { compare_season(options) } else { compare_all(options) }
   printing.print(sections) catch e {
     fail Failure.write_failed("the output is incomplete: {e.text()}")
   }
