@@ -5,8 +5,8 @@ import masks
 import parallel
 import ./batch { lanes }
 import ./directory { TileId }
-import ./survey { Survey, prefetch_slots }
-import ./tiling { Cell, Position, Slot, Tiling, a_cell_has_one_slot }
+import ./survey { Survey }
+import ./tiling { Cell, Position, Slot, Tiling, a_cell_has_one_slot, prefetch_slots }
 import ./units { Change, Height, Level, Tolerance, height_of, max_height, unmeasured }
 
 // How many slots a core compares at a time. It's a whole number of tiles of any size.

@@ -3,6 +3,7 @@ import ./batch { Point }
 import ./model { Rules, ground, kept_points }
 import ./parts { Sample }
 import ./sketch { built_from, part_of, sketched, tile_sizes }
+import ./units { max_height }
 
 fn spike_cells(rows: [Str]) -> Int { sketched(rows, each(tile_sizes), 3).counts.spike_cells }
 

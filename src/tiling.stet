@@ -14,6 +14,9 @@ pub spec data Position { x: Int, y: Int }
 
 pub type Slot = Size
 
+// Slots are asked for this far ahead, so that they're in the cache when their turn comes.
+pub const prefetch_slots = 1024
+
 // The number of cells along a tile's edge.
 pub type TileSize = Int where it is 1 | 2 | 4 | 8 | 16 | 32 | 64, "must be a power of two up to 64"
 
