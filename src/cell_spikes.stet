@@ -8,8 +8,8 @@ import ./spikes
 import ./tiling { Position }
 
 // What a survey's points say of a cell, by README.md's rules and with no tiles: the mean of its
-// points that aren't stray, unless that stands out, or touches one that does and has no neighbor to
-// back it up.
+// points that aren't spikes, unless that stands out, or touches one that does and has no neighbor
+// to back it up.
 pub spec fn plain_ground(spots: [Spot], at: Position, settings: Settings) -> Int? {
   height = try mean_at(spots, at, settings)
   touches_spike = any beside in cells_around(at) { stands_out(spots, beside, settings) }

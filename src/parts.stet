@@ -70,7 +70,7 @@ pub type Part {
 
 // A point that's too far from its slot's cluster to join it. It may be ground or a spike. These get
 // a whole tally once the part is read, since keeping one for every slot would slow every point.
-data Outlier { slot: Slot, height: Height }
+data Unclustered { slot: Slot, height: Height }
 
 // A slot's *cluster* is its first point, and each later one that's within the spike limit of all
 // those in it. That's nearly every point, and a cluster needs no more than a total and two *ends*:
@@ -82,7 +82,7 @@ pub type Gatherer {
   steps: [i32; capacity] = [0; capacity],
   ends: List<[Height; 2]> = [],
   totals: List<Int> = [],
-  outliers: List<Outlier> = [],
+  unclustered: List<Unclustered> = [],
   leftovers: List<Sample> = [],
   points: Int = 0,
   pub readonly spots: ProofOnly<List<Spot>> = proof_only([]),
@@ -97,7 +97,7 @@ pub type Gatherer {
       @tiling,
       @ends,
       @totals,
-      @outliers,
+      @unclustered,
       @settings,
     )
 
@@ -141,7 +141,7 @@ pub fn Gatherer.add(edit self, points: Batch) {
       @ends,
       old @totals,
       @totals,
-      @outliers,
+      @unclustered,
       @settings,
     )
     add_heights(
@@ -150,7 +150,7 @@ pub fn Gatherer.add(edit self, points: Batch) {
       @settings.spike_limit,
       edit @ends,
       edit @totals,
-      edit @outliers,
+      edit @unclustered,
       proof_only(Layout { spots: @spots, tiling: @tiling, settings: @settings }),
     )
   }
@@ -200,11 +200,13 @@ simd fn add_heights(
   spike_limit: Tolerance,
   edit ends: [[Height; 2]],
   edit totals: [Int],
-  edit outliers: List<Outlier>,
+  edit unclustered: List<Unclustered>,
   layout: ProofOnly<Layout>,
 ) {
   require ends.size == totals.size
-  proved require are_gathered(layout.spots, layout.tiling, ends, totals, outliers, layout.settings),
+  proved require are_gathered(
+    layout.spots, layout.tiling, ends, totals, unclustered, layout.settings,
+  ),
     layout.spots.size + points.size <= max_points,
     layout.settings.spike_limit == spike_limit
   proved require every i in 0..points.size {
@@ -216,19 +218,19 @@ simd fn add_heights(
     layout.tiling,
     ends,
     totals,
-    outliers,
+    unclustered,
     layout.settings,
   ) and totals.size == old totals.size
 
   var slot = 0
   for i in 0..points.size {
-    // Each point so far is in its slot's cluster, or else among the outliers.
+    // Each point so far is in its slot's cluster, or else among the unclustered ones.
     invariant are_gathered(
       layout.spots + points.spots()[..i],
       layout.tiling,
       ends,
       totals,
-      outliers,
+      unclustered,
       layout.settings,
     ) and totals.size == old totals.size
     invariant if i == 0 {
@@ -239,7 +241,7 @@ simd fn add_heights(
 
     spec ends_before = ends
     spec totals_before = totals
-    spec outliers_before = outliers
+    spec unclustered_before = unclustered
     slot += steps[i]
     height = points.heights[i]
 
@@ -258,7 +260,7 @@ simd fn add_heights(
       totals[slot] += (Int(height) << count_bits) + 1
       for k in 0..2 { ends[slot][k] = joined[k] }
     } else {
-      outliers.push(Outlier { slot, height })
+      unclustered.push(Unclustered { slot, height })
     }
 
     proof one_more_is_gathered(
@@ -270,8 +272,8 @@ simd fn add_heights(
       ends,
       totals_before,
       totals,
-      outliers_before,
-      outliers,
+      unclustered_before,
+      unclustered,
       layout.settings,
     )
     prove layout.spots + points.spots()[..i] + [points.spot(i)]
@@ -283,7 +285,7 @@ pub fn Gatherer.finish(take self) -> Part {
   claim result.settings == @settings and result.spots == @spots
 
   var cells = pack(@ends, @totals, @settings.spike_limit)
-  add_outliers(@outliers, edit cells)
+  add_unclustered(@unclustered, edit cells)
   Part {
     settings: @settings,
     tiling: take @tiling,
@@ -294,13 +296,14 @@ pub fn Gatherer.finish(take self) -> Part {
   }
 }
 
-fn add_outliers(outliers: [Outlier], edit packed: Cells) {
+fn add_unclustered(unclustered: [Unclustered], edit packed: Cells) {
   spec limit = old packed.spike_limit
   claim packed.spike_limit == limit and every slot: Slot {
-    packed.summary_at(slot) == with_outliers((old packed).summary_at(slot), outliers, slot, limit)
+    packed.summary_at(slot)
+      == with_unclustered((old packed).summary_at(slot), unclustered, slot, limit)
   }
 
-  for outlier in outliers { packed.add(outlier.slot, Tally.new(outlier.height)) }
+  for point in unclustered { packed.add(point.slot, Tally.new(point.height)) }
 }
 
 simd fn pack(ends: [[Height; 2]], totals: [Int], spike_limit: Tolerance) -> Cells {

@@ -1,4 +1,7 @@
 // The rule for spikes, and its use on the points that fall in one cell.
+//
+// A *stray* is a height that isn't the ground's, such as a bird's. The program can't know those. It
+// only knows a *spike*, which is a height that stands out. So a stray may be kept.
 part proofs/spikes
 
 import ./units { Height, Tolerance, max_height }
@@ -28,20 +31,20 @@ pub proof fn standing_out_is_always_a_spike(height: Height, others: [Height], li
   }
 }
 
-// A cell's points at one height are *stray* if they're at most half of its points, and all the
+// A cell's points at one height are spikes if they're at most half of its points, and all the
 // others are more than the limit below them, or all are more than that above them.
-pub spec fn is_stray(height: Height, heights: [Height], limit: Tolerance) -> Bool {
+pub spec fn is_spike_point(height: Height, heights: [Height], limit: Tolerance) -> Bool {
   is_above = every other in heights { other == height or other < height - limit }
   is_below = every other in heights { other == height or other > height + limit }
   2 * heights.count_of(height) <= heights.size and (is_above or is_below)
 }
 
-// The height of a cell that has these points: the mean of those that aren't stray. If it had a
-// stray, the rest have to be within the limit of each other.
+// The height of a cell that has these points: the mean of those that aren't spikes. If it had a
+// spike, the rest have to be within the limit of each other.
 pub spec fn plain_height(heights: [Height], limit: Tolerance) -> Int? {
   opaque
 
-  kept = heights.filter(height => not is_stray(height, heights, limit))
+  kept = heights.filter(height => not is_spike_point(height, heights, limit))
   if kept.size == 0 or kept.size < heights.size and not all_agree(kept, limit) { return none }
   (2 * kept.sum() + kept.size).floor_div(2 * kept.size)
 }
@@ -59,8 +62,10 @@ pub proof fn a_summary_gives_the_height(heights: [Height], limit: Tolerance) {
   summary = summary_of(heights, limit)
   summary_is_true(heights, limit)
 
-  // Only the points at an end can be stray.
-  prove every height in heights { is_stray(height, heights, limit) == summary.drops(height) }
+  // Only the points at an end can be spikes.
+  prove every height in heights {
+    is_spike_point(height, heights, limit) == summary.drops(height)
+  }
 
   if heights.size > 0 {
     dropping(
@@ -69,7 +74,7 @@ pub proof fn a_summary_gives_the_height(heights: [Height], limit: Tolerance) {
       summary.drops_lowest(),
       Height(summary.highest),
       summary.drops_highest(),
-      height => not is_stray(height, heights, limit),
+      height => not is_spike_point(height, heights, limit),
     )
     kept_ends_span_the_rest(heights, limit)
   }
@@ -79,8 +84,8 @@ pub proof fn order_never_changes_a_height(heights: [Height], shuffled: [Height],
   require is_permutation(heights, shuffled)
   claim plain_height(heights, limit) == plain_height(shuffled, limit)
 
-  kept = heights.filter(height => not is_stray(height, heights, limit))
-  also_kept = shuffled.filter(height => not is_stray(height, shuffled, limit))
+  kept = heights.filter(height => not is_spike_point(height, heights, limit))
+  also_kept = shuffled.filter(height => not is_spike_point(height, shuffled, limit))
   prove is_permutation(kept, also_kept)
   prove all_agree(kept, limit) == all_agree(also_kept, limit)
 }
@@ -90,11 +95,11 @@ pub proof fn doubling_never_changes_a_height(heights: [Height], limit: Tolerance
 
   doubled = heights + heights
   prove every height in heights {
-    is_stray(height, doubled, limit) == is_stray(height, heights, limit)
+    is_spike_point(height, doubled, limit) == is_spike_point(height, heights, limit)
   }
 
-  kept = heights.filter(height => not is_stray(height, heights, limit))
-  prove heights.filter(height => not is_stray(height, doubled, limit)) == kept
+  kept = heights.filter(height => not is_spike_point(height, heights, limit))
+  prove heights.filter(height => not is_spike_point(height, doubled, limit)) == kept
   if kept.size > 0 { doubling_keeps_the_mean(kept.sum(), kept.size) }
 }
 
@@ -111,7 +116,7 @@ pub proof fn a_spike_never_pulls_a_height(
   require every height in heights { height == spike or low <= height <= high }
   claim if plain_height(heights, limit) is some(height) { low <= height <= high }
 
-  mean_is_within(heights.filter(height => not is_stray(height, heights, limit)), low, high)
+  mean_is_within(heights.filter(height => not is_spike_point(height, heights, limit)), low, high)
 }
 
 // However many lesser strays a spike hides, they can't move its cell's height more than the limit
@@ -122,11 +127,11 @@ pub proof fn a_spike_never_hides_a_stray(
   ground: Height,
   limit: Tolerance,
 ) {
-  require heights.has(spike), is_stray(spike, heights, limit)
-  require heights.has(ground), not is_stray(ground, heights, limit)
+  require heights.has(spike), is_spike_point(spike, heights, limit)
+  require heights.has(ground), not is_spike_point(ground, heights, limit)
   claim if plain_height(heights, limit) is some(height) { (height - ground).abs() <= limit }
 
-  kept = heights.filter(height => not is_stray(height, heights, limit))
+  kept = heights.filter(height => not is_spike_point(height, heights, limit))
   if all_agree(kept, limit) { mean_is_within(kept, ground - limit, ground + limit) }
 }
 

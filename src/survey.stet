@@ -1,4 +1,19 @@
 // Turns one date's points into a height for each cell that was measured.
+//
+// A point takes this route. Nothing is rejected before step 5, and no way through the earlier steps
+// changes a cell's height. They only differ in speed.
+// 1. A `Gatherer` (parts.stet) gets it with the other points of its part of the file. It nearly
+//    always joins its cell's *cluster*, whose points are all within the spike limit of each other.
+//    If it's too far for that, it's listed as `Unclustered`. That may be good ground, since the
+//    cluster may have begun with a bird. If the part is full, it's listed as a *leftover* instead.
+// 2. `Gatherer.finish` moves the clusters into the part's `Cells` (cells.stet), 16 at a time, as
+//    `Briefs`. Then it adds each unclustered point to its cell.
+// 3. `Builder.add` merges the part's cells into the survey's, and adds each leftover to its cell.
+// 4. Whenever a cell gains points, `Cells` sums them up in a `Tally` (spikes.stet). It packs that
+//    into eight bytes if the points are few and close, and otherwise keeps it whole.
+// 5. `Builder.finish` turns each whole tally into a height by `Tally.reading`, which drops the
+//    points that are spikes. A packed cell has none.
+// 6. It then has spike_search.stet reject the cells that are spikes, or that one casts doubt on.
 part proofs/survey
 
 import ./batch { Spot }

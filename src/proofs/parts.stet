@@ -11,37 +11,37 @@ spec fn cluster_in(ends: [[Height; 2]], totals: [Int], slot: Int, limit: Toleran
   if tally_in(ends, totals, slot) is some(tally) { tally.summary(limit) } else { Summary.empty() }
 }
 
-// Adds the outliers that are in this slot.
-spec fn with_outliers(
+// Adds the unclustered points that are in this slot.
+spec fn with_unclustered(
   cluster: Summary,
-  outliers: [Outlier],
+  unclustered: [Unclustered],
   slot: Int,
   limit: Tolerance,
 ) -> Summary {
   claim if cluster.is_sound() { result.is_sound() and result.count >= cluster.count }
-  claim result == cluster or any outlier in outliers { outlier.slot == slot }
+  claim result == cluster or any point in unclustered { point.slot == slot }
 
-  last = outliers.last() else return cluster
-  before = with_outliers(cluster, outliers[..outliers.size - 1], slot, limit)
+  last = unclustered.last() else return cluster
+  before = with_unclustered(cluster, unclustered[..unclustered.size - 1], slot, limit)
   if last.slot == slot { before.plus(Summary.of_one(last.height), limit) } else { before }
 }
 
-// A point can join its cluster as if it had come before the outliers.
-proof fn outliers_can_wait(
+// A point can join its cluster as if it had come before the unclustered points.
+proof fn unclustered_can_wait(
   cluster: Summary,
   height: Height,
-  outliers: [Outlier],
+  unclustered: [Unclustered],
   slot: Int,
   limit: Tolerance,
 ) {
   require cluster.is_sound()
-  claim with_outliers(cluster.plus(Summary.of_one(height), limit), outliers, slot, limit)
-    == with_outliers(cluster, outliers, slot, limit).plus(Summary.of_one(height), limit)
+  claim with_unclustered(cluster.plus(Summary.of_one(height), limit), unclustered, slot, limit)
+    == with_unclustered(cluster, unclustered, slot, limit).plus(Summary.of_one(height), limit)
 
-  if outliers.last() is some(last) {
-    rest = outliers[..outliers.size - 1]
-    outliers_can_wait(cluster, height, rest, slot, limit)
-    spikes.points_can_swap(with_outliers(cluster, rest, slot, limit), height, last.height, limit)
+  if unclustered.last() is some(last) {
+    rest = unclustered[..unclustered.size - 1]
+    unclustered_can_wait(cluster, height, rest, slot, limit)
+    spikes.points_can_swap(with_unclustered(cluster, rest, slot, limit), height, last.height, limit)
   }
 }
 
@@ -126,16 +126,16 @@ spec fn are_gathered(
   tiling: Tiling,
   ends: [[Height; 2]],
   totals: [Int],
-  outliers: [Outlier],
+  unclustered: [Unclustered],
   settings: Settings,
 ) -> Bool {
   limit = settings.spike_limit
   are_sound(ends, totals, limit)
     and (every slot in 0..totals.size { tiling.has_slot(slot) or totals[slot] == 0 })
-    and (every outlier in outliers { tiling.has_slot(outlier.slot) })
+    and (every point in unclustered { tiling.has_slot(point.slot) })
     and every at: Position {
       slot = tiling.slot_of(at.x, at.y) else -1
-      with_outliers(cluster_in(ends, totals, slot, limit), outliers, slot, limit)
+      with_unclustered(cluster_in(ends, totals, slot, limit), unclustered, slot, limit)
         == summary_in_cell(spots, at, settings)
     }
 }
@@ -148,17 +148,17 @@ proof fn new_slots_are_empty(
   ends: [[Height; 2]],
   old_totals: [Int],
   totals: [Int],
-  outliers: [Outlier],
+  unclustered: [Unclustered],
   settings: Settings,
 ) {
-  require are_gathered(spots, before, old_ends, old_totals, outliers, settings),
+  require are_gathered(spots, before, old_ends, old_totals, unclustered, settings),
     after.extends(before)
   require old_ends.is_prefix_of(ends), old_totals.is_prefix_of(totals), ends.size == totals.size
   require every slot in old_totals.size..totals.size {
     totals[slot] == 0 and ends[slot] == [max_height; 2]
   }
 
-  claim are_gathered(spots, after, ends, totals, outliers, settings)
+  claim are_gathered(spots, after, ends, totals, unclustered, settings)
 
   slots_stay(before, after)
 
@@ -207,13 +207,13 @@ proof fn one_more_is_gathered(
   ends: [[Height; 2]],
   old_totals: [Int],
   totals: [Int],
-  old_outliers: [Outlier],
-  outliers: [Outlier],
+  old_unclustered: [Unclustered],
+  unclustered: [Unclustered],
   settings: Settings,
 ) {
   spec (cell, limit) = (spot.cell(settings.cell_size), settings.spike_limit)
 
-  require are_gathered(spots, tiling, old_ends, old_totals, old_outliers, settings),
+  require are_gathered(spots, tiling, old_ends, old_totals, old_unclustered, settings),
     spots.size < max_points
   require tiling.slot_of(cell.x, cell.y) == slot,
     slot < totals.size,
@@ -222,26 +222,27 @@ proof fn one_more_is_gathered(
   require if spread_of(ends_with(old_ends[slot], spot.height)) <= limit {
     ends[slot] == ends_with(old_ends[slot], spot.height)
       and totals[slot] == old_totals[slot] + (spot.height << count_bits) + 1
-      and outliers == old_outliers
+      and unclustered == old_unclustered
   } else {
     ends == old_ends
       and totals == old_totals
-      and outliers == old_outliers + [Outlier { slot, height: spot.height }]
+      and unclustered == old_unclustered + [Unclustered { slot, height: spot.height }]
   }
 
   require every other in 0..totals.size {
     other == slot or ends[other] == old_ends[other] and totals[other] == old_totals[other]
   }
 
-  claim are_gathered(spots + [spot], tiling, ends, totals, outliers, settings)
+  claim are_gathered(spots + [spot], tiling, ends, totals, unclustered, settings)
 
   cluster = cluster_in(old_ends, old_totals, slot, limit)
-  prove with_outliers(cluster, old_outliers, slot, limit) == summary_in_cell(spots, cell, settings)
+  prove with_unclustered(cluster, old_unclustered, slot, limit)
+    == summary_in_cell(spots, cell, settings)
   one_more_point(spots, spot, settings)
-  if outliers == old_outliers {
+  if unclustered == old_unclustered {
     prove cluster.is_sound()
     one_more_in_slot(old_ends, ends, old_totals, totals, slot, spot.height, limit)
-    outliers_can_wait(cluster, spot.height, outliers, slot, limit)
+    unclustered_can_wait(cluster, spot.height, unclustered, slot, limit)
 
     // No other slot changes. Saying so first makes the proof much quicker.
     prove every other in -1..tiling.slot_count() + totals.size {

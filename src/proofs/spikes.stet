@@ -228,9 +228,11 @@ proof fn inner_ends_are_true(heights: [Height], limit: Tolerance) {
 
 proof fn kept_ends_span_the_rest(heights: [Height], limit: Tolerance) {
   spec summary = summary_of(heights, limit)
-  spec kept = heights.filter(height => not is_stray(height, heights, limit))
+  spec kept = heights.filter(height => not is_spike_point(height, heights, limit))
 
-  require every height in heights { is_stray(height, heights, limit) == summary.drops(height) }
+  require every height in heights {
+    is_spike_point(height, heights, limit) == summary.drops(height)
+  }
 
   claim all_agree(kept, limit) == (summary.kept_spread() <= limit)
 
