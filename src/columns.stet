@@ -6,6 +6,18 @@ pub const rows_per_page = 2048
 const cubic_mm_per_liter = 1_000_000
 const gap = 2
 
+// One of a column's extremes is its widest number.
+pub data Extremes { lowest: Int = 0, highest: Int = 0 }
+
+pub fn Extremes.include(edit self, number: Int) {
+  @lowest = min(@lowest, number)
+  @highest = max(@highest, number)
+}
+
+pub fn Extremes.widest(self, size_of: fn(Int) -> Int) -> Int {
+  max(size_of(@lowest), size_of(@highest))
+}
+
 // Returns a page of a table that has `row_count` rows. The first page has the headings. `widest`
 // has the size of each column's widest entry.
 //

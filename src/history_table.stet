@@ -1,7 +1,7 @@
 // The report's history. It has the rows for `all` and then each patch's, in the order of the
 // surveys.
 import ./columns {
-  align_int, align_text, align_thousandths, align_volume, cubic_meters, rounded_quotient,
+  Extremes, align_int, align_text, align_thousandths, align_volume, cubic_meters, rounded_quotient,
 }
 import ./history { Row, Snapshot }
 import ./numerals { int_size, thousandths_size }
@@ -9,18 +9,6 @@ import ./patches { volume }
 import ./units { CellSize }
 
 const headings: [Str; 7] = ["patch", "survey", "measured", "changed", "net_mm3", "net_m3", "mean_m"]
-
-// One of a column's extremes is its widest number.
-data Extremes { lowest: Int = 0, highest: Int = 0 }
-
-fn Extremes.include(edit self, number: Int) {
-  @lowest = min(@lowest, number)
-  @highest = max(@highest, number)
-}
-
-fn Extremes.widest(self, size_of: fn(Int) -> Int) -> Int {
-  max(size_of(@lowest), size_of(@highest))
-}
 
 // It has a snapshot for each survey from the second on.
 pub type HistoryTable {

@@ -2,11 +2,15 @@
 // wait in about six bytes each, where their text would take a hundred.
 import leb128
 import ./changes { Kind }
-import ./columns { align_int, align_thousandths, align_volume, cubic_meters, rows_per_page }
+import ./columns {
+  Extremes, align_int, align_thousandths, align_volume, cubic_meters, rows_per_page,
+}
 import ./numerals { int_size, thousandths_size }
 import ./patches { Patch }
 import ./units { CellSize }
 
+// Headings are aligned to the right, but the column of kinds reads from the left. So its heading is
+// padded to the size of "erosion" and "buildup", and that also gives the column its width.
 const headings: [Str; 10] = [
   "patch", "kind   ", "cells", "volume_mm3", "volume_m3", "depth_m", "west", "south", "east",
   "north",
@@ -24,43 +28,43 @@ const no_patch = Patch {
   north: 0,
 }
 
-// `lowest` and `highest` have each column's extremes, one of which is its widest number.
-pub type Table {
+pub type PatchTable {
   cell_size: CellSize,
   pages: List<List<u8>> = [],
-  pub readonly size: Size = 0,
+  row_count: Size = 0,
   last: Patch = no_patch,
-  lowest: Patch = no_patch,
-  highest: Patch = no_patch,
+  cells: Extremes = Extremes {},
+  total_depth: Extremes = Extremes {},
+  max_depth: Extremes = Extremes {},
+  west: Extremes = Extremes {},
+  south: Extremes = Extremes {},
+  east: Extremes = Extremes {},
+  north: Extremes = Extremes {},
 }
 
-pub fn Table.new(cell_size: CellSize) -> Table { Table { cell_size } }
+pub fn PatchTable.new(cell_size: CellSize) -> PatchTable { PatchTable { cell_size } }
 
-pub fn Table.add(edit self, patch: Patch) {
-  if @size % rows_per_page == 0 {
+pub fn PatchTable.add(edit self, patch: Patch) {
+  if @row_count % rows_per_page == 0 {
     if edit @pages.last() is some(full) { full.shrink_to_fit() }
     @pages.push([])
     @last = no_patch
   }
 
   pack(patch, @last, edit @pages[@pages.size - 1])
-  @size += 1
+  @row_count += 1
   @last = patch
-  @lowest = combine(@lowest, patch, (a, b) => min(a, b))
-  @highest = combine(@highest, patch, (a, b) => max(a, b))
+  @make_room_for(patch)
 }
 
-inline fn combine(a: Patch, b: Patch, choose: fn(Int, Int) -> Int) -> Patch {
-  Patch {
-    kind: a.kind,
-    cells: choose(a.cells, b.cells),
-    total_depth: choose(a.total_depth, b.total_depth),
-    max_depth: choose(a.max_depth, b.max_depth),
-    west: choose(a.west, b.west),
-    south: choose(a.south, b.south),
-    east: choose(a.east, b.east),
-    north: choose(a.north, b.north),
-  }
+fn PatchTable.make_room_for(edit self, patch: Patch) {
+  @cells.include(patch.cells)
+  @total_depth.include(patch.total_depth)
+  @max_depth.include(patch.max_depth)
+  @west.include(patch.west)
+  @south.include(patch.south)
+  @east.include(patch.east)
+  @north.include(patch.north)
 }
 
 // Most patches are one cell, and are near the row above in volume and position.
@@ -106,33 +110,34 @@ inline fn next_number(page: [u8], edit at: Int) -> Int {
   leb128.from_zigzag(leb128.read(page, edit at) else panic("a page has all of its rows"))
 }
 
+pub fn PatchTable.size(self) -> Size { @row_count }
+
 // Returns a page's text. The first has the headings.
-pub fn Table.page(self, index: Size) -> List<u8> {
+pub fn PatchTable.page(self, index: Size) -> List<u8> {
   var patch = no_patch, at = 0
-  columns.page(headings, @widest(), @size, index, (edit line, ends, row) => {
+  columns.page(headings, @widest(), @row_count, index, (edit line, ends, row) => {
     patch = unpack(@pages[index], edit at, patch)
     write_row(edit line, ends, row + 1, patch, @cell_size)
   })
 }
 
-fn Table.widest(self) -> [Int; 10] {
-  volume = patches.volume(@highest.total_depth, @cell_size)
+fn PatchTable.widest(self) -> [Int; 10] {
   [
-    int_size(@size),
+    int_size(@row_count),
     0,
-    int_size(@highest.cells),
-    "{volume}".size,
-    cubic_meters(volume).size,
-    thousandths_size(@highest.max_depth),
-    @bound_width(@lowest.west, @highest.west),
-    @bound_width(@lowest.south, @highest.south),
-    @bound_width(@lowest.east, @highest.east),
-    @bound_width(@lowest.north, @highest.north),
+    @cells.widest(cells => int_size(cells)),
+    @total_depth.widest(depth => "{patches.volume(depth, @cell_size)}".size),
+    @total_depth.widest(depth => cubic_meters(patches.volume(depth, @cell_size)).size),
+    @max_depth.widest(depth => thousandths_size(depth)),
+    @bound_width(@west),
+    @bound_width(@south),
+    @bound_width(@east),
+    @bound_width(@north),
   ]
 }
 
-fn Table.bound_width(self, lowest: Int, highest: Int) -> Int {
-  max(thousandths_size(lowest * @cell_size), thousandths_size(highest * @cell_size))
+fn PatchTable.bound_width(self, bounds: Extremes) -> Int {
+  bounds.widest(bound => thousandths_size(bound * @cell_size))
 }
 
 inline fn write_row(

@@ -48,7 +48,7 @@ fn expect_same_as_plain(seed: u64, rows: Size) {
   cell_size = 1 + rng.below(10.pow(rng.below(13)))
   reach = 1 + 10.pow(rng.below(13)) / cell_size
   all = List.filled_by(rows, _ => any_patch(edit rng, reach))
-  var packed = Table.new(cell_size)
+  var packed = PatchTable.new(cell_size)
   for patch in all { packed.add(patch) }
   expect List.filled_by(packed.pages.size, i => packed.page(i)).flatten().utf8_lossy()
     == plain_table(all, cell_size)

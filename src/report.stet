@@ -3,13 +3,13 @@ import ./changes { Kind }
 import ./columns { cubic_meters, rows_per_page }
 import ./history_table { HistoryTable }
 import ./listing { Dates, Listing, Total, add_up }
-import ./patch_table { Table }
+import ./patch_table { PatchTable }
 import ./patches
 import ./survey { Counts }
 import ./tiling { Tiling }
 import ./units { CellSize }
 
-pub type Rows = no_rows | patches(Table) | history(HistoryTable)
+pub type Rows = no_rows | patches(PatchTable) | history(HistoryTable)
 
 // Some text and then a table, which may be empty. Its pages can be written on different cores.
 pub data Section { summary: Text, rows: Rows = :no_rows }
@@ -17,7 +17,7 @@ pub data Section { summary: Text, rows: Rows = :no_rows }
 pub fn Section.row_count(self) -> Size {
   match @rows {
     :no_rows => 0
-    :patches(rows) => rows.size
+    :patches(rows) => rows.size()
     :history(rows) => rows.size()
   }
 }
@@ -53,7 +53,7 @@ pub fn describe_comparison(dates: Dates, listing: Listing, cell_size: CellSize) 
   shared_cells = comparison.changes.shared_cells.with_noun("cell")
   var summary = "\nSurvey {dates.from} to {dates.to}: {shared_cells} measured both times\n"
 
-  var rows = Table.new(cell_size)
+  var rows = PatchTable.new(cell_size)
   totals = add_up(comparison, listing.listed, patch => rows.add(patch))
   for kind in Kind.all {
     summary.add(describe_total(kind, totals[Int(kind)], cell_size))
