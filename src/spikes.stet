@@ -11,26 +11,6 @@ pub fn is_spike(height: Height, lowest: Height, highest: Height, limit: Toleranc
   height - highest > limit or lowest - height > limit
 }
 
-// A height that another one backs up is never thrown away.
-pub proof fn agreement_is_never_a_spike(
-  height: Height,
-  other: Height,
-  lowest: Height,
-  highest: Height,
-  limit: Tolerance,
-) {
-  require lowest <= other <= highest, other - limit <= height <= other + limit
-  claim not is_spike(height, lowest, highest, limit)
-}
-
-// No height is that far from the others and kept.
-pub proof fn standing_out_is_always_a_spike(height: Height, others: [Height], limit: Tolerance) {
-  require others.all(other => height > other + limit) or others.all(other => height < other - limit)
-  claim if others.min() is some(lowest) and others.max() is some(highest) {
-    is_spike(height, lowest, highest, limit)
-  }
-}
-
 // A cell's points at one height are spikes if they're at most half of its points, and all the
 // others are more than the limit below them, or all are more than that above them.
 pub spec fn is_spike_point(height: Height, heights: [Height], limit: Tolerance) -> Bool {

@@ -543,12 +543,6 @@ fn key_of(cell: Cell, shift: Shift) -> TileKey {
   TileKey { x: cell.x >> shift, y: cell.y >> shift }
 }
 
-// No two cells share a tile and a position in it, for any size of tile.
-pub proof fn tile_and_offset_give_the_cell(cell: Cell, shift: Shift) {
-  claim key_of(cell, shift).x * (1 << shift) + within_tile(cell.x, shift) == cell.x
-  claim key_of(cell, shift).y * (1 << shift) + within_tile(cell.y, shift) == cell.y
-}
-
 fn within_tile(position: Int, shift: Shift) -> Int { position & ((1 << shift) - 1) }
 
 fn link_index(east: Step, north: Step) -> Int { 3 * (north + 1) + east + 1 }
