@@ -1,6 +1,7 @@
 // Writes every cell of the listed patches as a line of CSV.
-import ./listing { Dates, Listing }
+import ./listing { Listing }
 import ./numerals { max_number_bytes, put_int, put_thousandths }
+import ./report { Dates }
 import ./units { CellSize }
 
 pub const columns = "from,to,patch,west,south,change_mm"

@@ -5,9 +5,6 @@ import ./changes { Difference, Kind }
 import ./patches { Comparison, Patch, depth_of }
 import ./units { Area, CellSize }
 
-// The numbers of the two surveys that are compared, counted from 1.
-pub data Dates { from: Int, to: Int }
-
 // Both lists have indexes of the comparison's patches, in its order. The report and the map number
 // a patch by its place in `listed`.
 pub type Listing {

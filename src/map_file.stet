@@ -5,9 +5,9 @@ import file_details
 import io
 import ./cell_map { columns, heading }
 import ./failure { Failure }
-import ./listing { Dates, Listing }
+import ./listing { Listing }
 import ./options { Options }
-import ./report { Section }
+import ./report { Dates, Section }
 
 const bytes_per_sync = 8 << 20
 

@@ -3,10 +3,10 @@ import queue { Queue }
 import tasks
 import ./changes { Changes }
 import ./failure { Failure }
-import ./listing { Dates, Listing }
+import ./listing { Listing }
 import ./map_file { with_map }
 import ./options { Options }
-import ./report { Section }
+import ./report { Dates, Section }
 import ./steps { list_patches, read_survey }
 import ./survey { Builder, Survey }
 

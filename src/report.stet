@@ -2,12 +2,15 @@
 import ./changes { Kind }
 import ./columns { cubic_meters, rows_per_page }
 import ./history_table { HistoryTable }
-import ./listing { Dates, Listing, Total, add_up }
+import ./listing { Listing, Total, add_up }
 import ./patch_table { PatchTable }
 import ./patches
 import ./survey { Counts }
 import ./tiling { Tiling }
 import ./units { CellSize }
+
+// The numbers of the two surveys that are compared, counted from 1.
+pub data Dates { from: Int, to: Int }
 
 pub type Rows = no_rows | patches(PatchTable) | history(HistoryTable)
 

@@ -2,10 +2,10 @@
 import ./changes
 import ./history
 import ./history_table { HistoryTable }
-import ./listing { Dates, Listing }
+import ./listing { Listing }
 import ./map_file { with_map }
 import ./options { Options }
-import ./report { Section }
+import ./report { Dates, Section }
 import ./steps { list_patches, load, read_survey }
 import ./survey { Builder }
 

@@ -1,7 +1,7 @@
+import ./sketch { tile_sizes }
+
 // The range is small, so that cells often share a tile or touch.
 type Near = Int where -9 <= it <= 9
-
-const tile_sizes: [TileSize; 7] = [1, 2, 4, 8, 16, 32, 64]
 
 test "each cell keeps a slot of its own" (positions: List<(Near, Near)>, far: i32) {
   var tiling = Tiling.new(each(tile_sizes))
