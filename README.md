@@ -1,15 +1,21 @@
 # Mudflat Change Mapper
 
-Compares surveys of a tidal flat, and reports patches of erosion and buildup with their volumes. Heights go into small dense tiles, found through a hash directory, so memory is only used where the ground was measured.
+This command shows researchers where a tidal flat has lost or gained ground between surveys. You give it one file of height points for each date. It averages the points in square cells, rejects spikes such as birds, and reports each patch of erosion or buildup with its volume. It only uses memory where the ground was measured, so it suits narrow strips across a very large area.
+
+Read [Limits](#limits) before you rely on a result.
 
 ## Running it
-Build it with `stet release -o out/mudflat`. Then name two or more surveys, earliest first, and each is compared with the next.
+Build it in this folder:
+
+    stet release -o out/mudflat
+
+A survey is a text file with `x y z`, in meters, on each line. Name two or more surveys, earliest first, and each is compared with the next. This example makes two small surveys, ignores differences of up to 3 cm, and saves the changed cells in map.csv:
 
     printf '0 0 1.00\n0.5 0 1.00\n1 0 1.00\n1.5 0 1.00\n2 0 1.00\n' > march.xyz
     printf '0 0 0.90\n0.5 0 0.92\n1 0 1.03\n1.5 0 1.10\n2.5 0 1.20\n' > june.xyz
     out/mudflat --error 0.03 --map map.csv march.xyz june.xyz
 
-prints
+It prints:
 
     Survey 1, march.xyz: 5 points read, 0 points and 0 cells rejected as spikes, 5 cells kept
     Survey 2, june.xyz: 5 points read, 0 points and 0 cells rejected as spikes, 5 cells kept
@@ -25,19 +31,17 @@ The largest volume comes first. `volume_mm3` is exact, `depth_m` is the largest 
 
 | Option | Meaning |
 |-|-|
-| `--error METERS` | The measuring error of a difference between two surveys. Differences up to and including it are ignored. Required. |
-| `--cell METERS` | A cell's edge, 0.5 by default. Make it no smaller than the spacing of the points, or cells won't touch. |
-| `--spike METERS` | How far a spike stands out, 0.3 by default. |
-| `--extra-columns` | Ignores any columns after `x y z`, in every survey. Without it, a fourth column is a bad line. |
-| `--min-area M2` | Only lists patches whose cells cover at least this many square meters, from 0 to 1,000,000,000 with at most three decimal places. Smaller ones are left out of the table, the map and the `erosion:` and `buildup:` lines, and are added up in `small erosion:` and `small buildup:`. |
-| `--season` | Only compares the first survey with the last, and gives the listed patches' history. |
-| `--map FILE` | Also writes each cell of the listed patches as CSV: `from,to,patch,west,south,change_mm`. It only replaces a file that's empty or whose whole first line is that heading, ended by LF, CR LF or the end of the file. That goes for a link's target too. A map with a column added is refused, and left as it is. |
-| `--tile CELLS` | A tile's edge, a power of two up to 64, and 8 by default. It only affects speed and memory. |
-| `--stats` | Also says how many tiles each survey took, and how many points needed a lookup. |
+| `--error METERS` | This is the measuring error of a difference between two surveys, and you have to give it. Differences up to and including it are ignored. |
+| `--cell METERS` | This is a cell's edge, 0.5 by default. Make it no smaller than the spacing of the points, or spikes can pass and volumes will be too small. |
+| `--spike METERS` | This is how far a spike stands out, 0.3 by default. |
+| `--extra-columns` | It ignores any columns after `x y z`, in every survey. Without it, a fourth column is a bad line. |
+| `--min-area M2` | It only lists patches whose cells cover at least this many square meters, from 0 to 1,000,000,000 with at most three decimal places. Smaller ones are left out of the table, the map and the `erosion:` and `buildup:` lines, and are added up in `small erosion:` and `small buildup:`. |
+| `--season` | It only compares the first survey with the last, and gives the listed patches' history. |
+| `--map FILE` | It also writes each cell of the listed patches as CSV: `from,to,patch,west,south,change_mm`. It only replaces a file that's empty or whose whole first line is that heading, ended by LF, CR LF or the end of the file. That goes for a link's target too. A map with a column added is refused, and left as it is. |
+| `--tile CELLS` | This is a tile's edge, a power of two up to 64, and 8 by default. It only affects speed and memory. |
+| `--stats` | It also says how many tiles each survey took, and how many points needed a lookup. |
 
-It exits with 1 for a bad line or a survey with no points, which it names, with 2 for a wrong option, an unreadable file or a `--map` file that isn't a map, and with 3 if output couldn't be written. If a survey fails, no report is printed. A closed pipe, as with `| head`, ends it with 141.
-
-A survey whose points are all rejected as spikes is no error.
+The command exits with 1 for a bad line or a survey with no points, which it names, with 2 for a wrong option, an unreadable file or a `--map` file that isn't a map, and with 3 if output couldn't be written. If a survey fails, no report is printed. A closed pipe, as with `| head`, ends it with 141, and running out of memory with 102. A survey whose points are all rejected as spikes is no error.
 
 ## Exports with more columns
 Intensity, class, color or time often follow the height. With `--extra-columns`, if a blank, a tab or a comma follows the height, the rest of the line is ignored. It may hold numbers of any size, times, words in any language, or nothing. Lines with just three columns are still read, so old and new surveys can be compared.
@@ -46,7 +50,7 @@ Intensity, class, color or time often follow the height. With `--extra-columns`,
     printf 'x,y,z,intensity,place\n0,0,1.3,120,ground\n0.5,0,1.25,,갯벌\n' > new.csv
     out/mudflat --error 0.05 --extra-columns old.xyz new.csv
 
-reports one patch of buildup, 0.1 m deep. `0 0 1.2m 7` and `0,0,,7` are bad lines, and so is a header with a digit in it. Extra columns have to be text, as comments do: a byte 0xff, or one below 0x20 other than a tab, may be damage that hides points, and makes the line bad.
+This reports one patch of buildup, 0.1 m deep. `0 0 1.2m 7` and `0,0,,7` are bad lines, and so is a header with a digit in it. Extra columns have to be text, as comments do: a byte 0xff, or one below 0x20 other than a tab, may be damage that hides points, and makes the line bad.
 
 A comma may also be a decimal comma or a thousands separator. So a line with extra columns is bad if just one of the two separators between x, y and z has a comma, as in `270,000.25 3,930,000.25 1.00`, or if neither has and a comma directly follows the height, as in `0 0 1,99`. Commas further on don't matter, and a line that's good without the option is good with it.
 
@@ -61,7 +65,7 @@ Slow change can stay within the error from each date to the next. `--season` fin
     printf '0 0 1.09\n0.5 0 1.09\n1 0 1.00\n1.5 0 0.93\n' > july.xyz
     out/mudflat --error 0.05 --season --min-area 0.5 april.xyz may.xyz june.xyz july.xyz
 
-prints
+This prints:
 
     Survey 1, april.xyz: 4 points read, 0 points and 0 cells rejected as spikes, 4 cells kept
     Survey 2, may.xyz: 4 points read, 0 points and 0 cells rejected as spikes, 4 cells kept
@@ -155,43 +159,35 @@ With `--extra-columns`, these can pass too, and give wrong points:
 - A report that's redirected to the map's own file is lost.
 
 ## What's proved and what's tested
-The proofs cover each stage from a survey's points to its patches and their history, on the same vector code and packed cells that the program runs. They hold for every input and every tile size, whenever that code returns: they don't show that it ends, or that it never panics. The claims are beside the code, and their lemmas are in src/proofs/.
+A proved rule holds for every input. A tested one has only been tried, on examples and on random surveys.
 
-A line is read by one of three readers. The *vector reader* takes lines of at most 32 bytes and three decimal places, once it has learned their form from an earlier line. The *eight-digit reader* takes most other lines of plain decimals, and so most lines with extra columns. The *general reader* takes the rest, and defines the format. **That the last two read the right numbers is only tested.**
+Once a survey's points have been read, these are **proved**:
+- Each cell's height follows from the points by the steps in [How it decides](#how-it-decides), and just the spikes that those steps name are rejected.
+- Ground that's missing from either survey is never in a patch, and nor is a difference within the error. Every other cell is in exactly one patch, with its exact difference.
+- Each patch has the right cells, kind and volume, wherever the tile boundaries fall.
+- The totals are right, and so are a season's counts of cells and sums of differences.
 
-**Proved:**
-- **Heights.** A survey's cell heights follow from its points alone, by steps 2 and 3 above. Each point counts once, in the cell that contains it. The tile size makes no difference, nor does the order of the points, nor how they were cut into parts, nor what an earlier date left in the memory. Giving every point twice changes no cell's height, and so no patch.
-- **Spikes.** Every point or cell that those steps reject is rejected, and no other is. If a cell loses a point as a spike, any height that it gets is within the range of its other points, and within `--spike` of each one that was kept. Two touching cells that differ by more than `--spike` are both rejected if both are more than that above the rest around them, or below. Step 3 never rejects a cell that has a neighbor within `--spike` of it.
-- **Changes.** No patch has a cell that's missing from either survey, or that differs by no more than the error. Every other cell is in exactly one patch, with its exact difference.
-- **Patches.** A patch has just the cells that step 4 joins. Its kind, its number of cells and the sum of its differences are right, and the volume for such a sum is exact. Surveys with the same cell heights have patches with the same cells and volumes, wherever the tile boundaries fall.
-- **Small patches.** A patch is small if its cells cover less than `--min-area`, and is listed otherwise. For erosion and for buildup, the totals of patches, cells and differences are right, and the listed and small ones add up to exactly those without `--min-area`.
-- **History.** Each row's `measured`, `changed` and sum of differences are as "Following a season" defines them, for `all` too, whatever the tiles. Ground that the row's survey missed or rejected adds nothing, and a difference within the error only counts as measured. A patch's row for the last survey has exactly its cells and the signed sum of their differences.
-- **Tiles.** The directory finds every tile that was added, and never another. Tiles are linked if they touch, and only then.
-- **The vector reader.** It gives exactly a line's first three numbers, read as plain decimals, or else passes the line on to the other readers. It skips none. It only takes a line that differs in nothing but its digits from one that it has learned.
-- **Extra columns, in the general reader alone.** A line that it accepts without `--extra-columns` is read the same with it. If an `x y z` that it accepts is followed by a blank, a tab or a comma and then any text, it gives the same point, unless the rule for commas refuses the line. That rule refuses just the lines described above.
-- **Empty columns, in the general reader alone.** If it accepts a line that has an empty column, marked off by tabs or by commas, all of x, y and z come before that column.
-- **Missing surveys.** Every survey that's described, compared or followed in a history had at least one point.
-- **Files.** Only the map's code writes to files, and it's only asked to save to a path that has passed the check of what's already there. A file that the check reads only passes if it's empty, or if its first line is exactly a map's heading.
+**Reading the files, applying the options and writing the report and the map are only tested,** apart from the pieces below. So are the order of the patches, their bounds, `depth_m`, `net_m3`, `mean_m`, and the counts of spikes and of cells kept or measured both times. No proof can say that the rules suit your ground, so see [Limits](#limits) too.
 
-**Where the proofs stop.** These are only tested:
-- **Reading lines.** The numbers that the eight-digit and general readers give, which other lines are skipped or refused, and which bytes count as text. That a tab at a line's start reaches the check for empty columns, and that the faster readers keep to the rules for tabs and commas. Also that the three readers' points are put together correctly, and that the vector reader only learns from a good line with no exponent. The eight-digit reader is proved never to panic, and the owner decided that tests will do for the rest of it.
-- **Extra columns in a whole run.** That those columns, and the option itself, change nothing in the report or the map. Most lines of an export never reach the general reader.
-- **Getting the points there.** Cutting a file or a pipe into parts, and handing each part's points to the survey once.
-- **The command.** Passing the options on, with `--min-area` in square millimeters, and comparing each date with the next. In a season, comparing the first with the last, and giving the history each survey in order.
-- **The output.** The text of the report and of the map, including which numbers go in it. Also the order of the patches, their bounds and `depth_m`, the counts of a survey's cells and spikes and of the cells measured both times, `--stats`, and the history's `net_m3` and `mean_m`.
-- **Which files the map may replace.** That the check reads any ordinary file that would be replaced, that it passes empty files, maps, new names and what isn't an ordinary file, and that it's made before any survey is read and again at the end.
-- **Failures.** The exit codes, which of several failing surveys is reported, the number of a bad line, that a failed read or a wiped stretch of a file stops the run, and that a failed run leaves the old map or the whole new one.
-- **Speed.** The vector code may always give up and leave a line or a point to the plain code. That it takes ordinary ones is tested, as is how many points need a lookup.
-- **Memory.** The plain way to place a point is proved to make no tile but the one that holds it. That the vector code makes the same tiles is tested, and the memory itself is measured.
+### In more detail
+The proofs are about the code that the program runs, whenever it returns. They don't show that it ends, or that it never panics. Indexes, arithmetic and preconditions that aren't proved are checked at run time, and would stop the program.
 
-**The tests of the whole program:**
-- src/main.tests compares the patches and the map with a model that has no tiles. It does so on two random surveys at a random place, for every tile size, and on five dates that each miss other ground, which reuse memory and are split into several jobs. It also compares random seasons' totals and histories, with a random `--min-area`. And it checks that random surveys give the same report and map with `--extra-columns`, whether or not columns are added, and the same patches and map if their points are repeated and shuffled.
-- test/model.sh compares the patches and the map with a second model, in awk, on four surveys that are each read in several parts.
-- test/large.sh has nine million points with known changes, and runs them as a season too, from files and from pipes. It also runs them with extra columns, and with one date given twice over.
-- test/memory.sh measures a run's peak memory on one core. Strips that are 40 cells wide take at most 16 bytes a cell, and about the same whether they're close together or spread over two million kilometers. Ten dates instead of two, or eight points in a cell instead of one, take at most half as much again. A season of thirty dates takes at most a quarter more than one of three. It's skipped on a machine without GNU time and taskset.
+A line goes to one of three readers. The *vector reader* takes short lines whose form it has learned from an earlier one. The *eight-digit reader* takes most other plain decimals, and so most lines with extra columns. The *general reader* takes the rest.
 
-**Checked at run time,** where a failure would stop the program:
-- Two surveys that are compared have the same tile size, a part has its survey's settings, and only a survey with no points yet is given an earlier one's memory.
-- Each stretch of a patch's cells that a history reads is in one tile, and every survey has a row for each listed patch.
-- A height from the vector reader is from -500 m to 9,000 m, and a survey has fewer than 2^32 tiles.
-- Other indexes and arithmetic, wherever the compiler can't show that they're safe.
+| Subject | Proved | Only tested |
+|-|-|-|
+| Heights | Each point counts once, in its own cell. No height depends on the tile size, the order of the points, how they were cut into parts, an earlier date, or whether every point is given twice. | A file or a pipe is cut into parts correctly, and each part reaches the survey once. |
+| Spikes | If a cell loses a point, any height that it gets is within the range of its other points, and within `--spike` of each one kept. Two touching cells that differ by more than `--spike` are both rejected if both are more than that above the rest around them, or below. Step 3 never rejects a cell that has a neighbor within `--spike`. | Rejected points and cells are counted correctly. |
+| Small patches | A patch is small exactly if it covers less than the least area. Listed and small patches add up to the totals with no least area. | `--min-area` is converted to that area correctly. |
+| History | Each row's `measured`, `changed` and sum of differences are as defined above, for `all` too. A patch's row for the last survey has exactly its cells and their signed sum. | The right dates are compared, with or without `--season`, and the history gets them in order. |
+| Numbers | The vector reader gives exactly a line's first three numbers, read as plain decimals, or passes the line on. The eight-digit reader never panics. | **The eight-digit and general readers give the right numbers.** The vector reader only learns from a good line with no exponent, and the three readers' points are put together correctly. |
+| Columns | In the general reader, `--extra-columns` changes no good line, and text after a good `x y z` and a separator gives the same point, unless the rule for commas refuses it. That reader never fills an empty column between tabs or commas. | The faster readers keep those rules, and a tab at a line's start reaches the check. The right lines are skipped or refused. Extra columns change nothing in the report or the map. |
+| The map | Only the map's code writes to files, and only after the path has passed its check. A file that the check reads only passes if it's empty, or if its first line is exactly a map's heading. | The check reads any ordinary file that would be replaced, passes what it should, and is made before and after the surveys are read. A failed run leaves the old map or the whole new one. |
+| Failures | Every survey that's used had at least one point. | The exit code, the survey that's blamed and a bad line's number are right. A failed read or a wiped stretch of a file stops the run. |
+| Tiles | The directory finds every tile that was added, and no other. Tiles are linked exactly if they touch. The plain way to place a point makes no tile but its own. | The vector code makes the same tiles, and takes ordinary lines and points. `--stats` is right. Speed and memory are only measured. |
+
+The claims are beside the code in src/, and their lemmas are in src/proofs/. `stet prove --thorough` proves them, and `stet test --thorough --scripts` runs the tests. These try the whole program:
+- src/main.tests and the files in src/command/ run it on a simulated machine. One of them compares its patches, maps and histories with a slow model that has no tiles, on random surveys.
+- test/model.sh compares it with a second model, in awk, and test/run.sh tries real pipes and devices.
+- test/large.sh runs nine million points with known changes, also as a season, from pipes and with extra columns.
+- test/memory.sh checks that strips 40 cells wide take at most 16 bytes a cell, however far apart they are, and that a season of thirty dates takes at most a quarter more than one of three. It's skipped on a machine without GNU time and taskset.
