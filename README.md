@@ -50,7 +50,7 @@ Intensity, class, color or time often follow the height. With `--extra-columns`,
     printf 'x,y,z,intensity,place\n0,0,1.3,120,ground\n0.5,0,1.25,,갯벌\n' > new.csv
     out/mudflat --error 0.05 --extra-columns old.xyz new.csv
 
-This reports one patch of buildup, 0.1 m deep. `0 0 1.2m 7` and `0,0,,7` are bad lines, and so is a header with a digit in it. Extra columns have to be text, as comments do: a byte 0xff, or one below 0x20 other than a tab, may be damage that hides points, and makes the line bad.
+This reports one patch of buildup, 0.1 m deep. `0 0 1.2m 7` and `0,0,,7` are bad lines, and so is a header with a digit in it. Extra columns have to be text, as comments and headers do: a byte 0xff, or one below 0x20 other than a tab, may be damage that hides points, and makes the line bad.
 
 A comma may also be a decimal comma or a thousands separator. So a line with extra columns is bad if just one of the two separators between x, y and z has a comma, as in `270,000.25 3,930,000.25 1.00`, or if neither has and a comma directly follows the height, as in `0 0 1,99`. Commas further on don't matter, and a line that's good without the option is good with it.
 
@@ -131,6 +131,7 @@ Heights alone can't always tell a bird from a bank, so these can be reported as 
 - **A stray with nothing measured around it,** even if that's because step 2 left its neighbors unmeasured.
 - **A stray between a higher height and a lower one, with no spike to cast doubt on it.** That's a point in a cell that lost none, or a cell that touches no spike. Of cells at 1, 1, 4, 8 and 15 m, the one at 4 m is kept.
 - **A stray point that's left between two spikes.** Of points at 1, 6 and 15 m in one cell, the one at 6 m is kept, since a single point on the ground is a spike too.
+- **Strays that are half of a cell whose ground points tie.** The rule treats both ends alike, so the ground is dropped. Points at 1, 1, 6 and 15 m give 6 m, and 1, 1, 6 and 6.2 m give 6.1 m.
 
 ### Wrong input that passes
 - Degrees pass as meters, so places that are far apart share a cell. Project a survey to meters first.
